@@ -1,0 +1,16 @@
+fn read_rows(rows: Str) -> Targets { Targets.read("language,vowel,f1,f2\n{rows}") }
+
+test "a vowel is found by its language and its symbol" {
+  targets = read_rows("en,i,300,2300\nen,ɪ,430,2000\nes, i ,290.5,2250\n")
+  expect targets.find("en", "ɪ") == 1
+  expect targets.find("es", "i") == 2
+  expect targets.find(each("es", "fr"), "ɪ") is none
+  expect targets.all[2].f1 == 290.5
+}
+
+test "targets that can't be used are refused" {
+  expect read_rows("") fails TargetError.empty
+  expect read_rows(each("en,,300,2300", ",i,300,2300")) fails TargetError.unlabeled
+  expect read_rows("en,i,300,2300\nen,i,310,2300") fails TargetError.repeated("en /i/")
+  expect read_rows(each("en,i,3.0,13.9", "en,i,900,800")) fails TargetError.implausible("en /i/")
+}
