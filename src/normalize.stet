@@ -1,0 +1,120 @@
+// Screens one session's samples, estimates its scale, and puts what's left on the adult scale.
+import sorted
+import ./kernels { Point }
+import ./reasons { Reason, Rejection }
+import ./targets { Target, VowelId }
+
+// It takes three points to have a spread in two dimensions.
+pub type Minimum = Int where it >= 3, "must be at least 3"
+
+pub data Screening { minimum: Minimum, max_stray: F32 }
+
+// One measurement, in Hz, and the line of the input that it came from.
+pub data Sample { line: Int, vowel: VowelId, f1: F32, f2: F32 }
+
+// What's kept of one vowel in one session. The other lists have an item for each sample, in Bark.
+pub data Kept {
+  vowel: VowelId,
+  samples: List<Sample>,
+  z1: List<F32>,
+  z2: List<F32>,
+  distances: List<F32>,
+}
+
+// A scale of 1.3 means that the speaker's resonances are 30% higher than the adult targets.
+pub data Outcome { scale: F32?, kept: List<Kept>, rejected: List<Rejection> }
+
+pub fn Outcome.kept_count(self) -> Int { @kept.sum(vowel => vowel.samples.size) }
+
+pub fn reject_all(samples: [Sample], reason: Reason) -> List<Rejection> {
+  samples.map(sample => Rejection { line: sample.line, reason })
+}
+
+// Returns the samples that have no fault, and adds the others to `rejected`.
+fn sift(samples: [Sample], faults: [Reason?], edit rejected: List<Rejection>) -> List<Sample> {
+  require faults.size == samples.size
+
+  var passed = List<Sample>()
+  passed.reserve(samples.size)
+  for i, sample in samples {
+    if faults[i] is some(reason) {
+      rejected.push(Rejection { line: sample.line, reason })
+    } else {
+      passed.push(sample)
+    }
+  }
+
+  passed
+}
+
+fn f1_column(samples: [Sample]) -> List<F32> { samples.map(sample => sample.f1) }
+fn f2_column(samples: [Sample]) -> List<F32> { samples.map(sample => sample.f2) }
+
+fn median(take values: List<F32>) -> F32 {
+  require values.size > 0
+
+  middle = values.size / 2
+  sorted.select_nth(edit values, middle, (a, b) => a < b)
+  if values.size % 2 == 1 { return values[middle] }
+
+  var below = values[0]
+  for value in values[..middle] { below = below.max_ignoring_nan(value) }
+  (below + values[middle]) / 2.0
+}
+
+// How a speaker usually says a vowel, in Hz. These are medians, so tracking errors hardly move
+// them.
+data Usual { vowel: VowelId, f1: F32, f2: F32 }
+
+fn Usual.of(run: [Sample]) -> Usual {
+  Usual { vowel: run[0].vowel, f1: median(f1_column(run)), f2: median(f2_column(run)) }
+}
+
+// Each vowel of either language gives one estimate, against its own target. So the scale doesn't
+// depend on which vowels were recorded or how often, and a mispronounced one is outvoted.
+fn estimate_scale(usuals: [Usual], targets: [Target]) -> F32 {
+  median(usuals.map(usual => {
+    target = targets[usual.vowel]
+    (usual.f1 / target.f1 * (usual.f2 / target.f2)).sqrt()
+  }))
+}
+
+// A tracker that picks the wrong resonance lands far from the speaker's other samples of the vowel.
+// The adult target is left out of this on purpose: the distance from it is what's being studied.
+fn find_strays(run: [Sample], usual: Usual, scale: F32, max_stray: F32) -> List<Reason?> {
+  z1 = kernels.scaled_barks(f1_column(run), scale)
+  z2 = kernels.scaled_barks(f2_column(run), scale)
+  distances = kernels.distances(z1, z2, Point.from_hertz(usual.f1 / scale, usual.f2 / scale))
+  distances.map(distance => if distance > max_stray { some(Reason.stray) } else { none })
+}
+
+fn measure(vowel: VowelId, take samples: List<Sample>, scale: F32, target: Target) -> Kept {
+  z1 = kernels.scaled_barks(f1_column(samples), scale)
+  z2 = kernels.scaled_barks(f2_column(samples), scale)
+  distances = kernels.distances(z1, z2, target.point())
+  Kept { vowel, samples, z1, z2, distances }
+}
+
+pub fn normalize_session(samples: [Sample], targets: [Target], screening: Screening) -> Outcome {
+  var rejected = List<Rejection>()
+  faults = kernels.screen(f1_column(samples), f2_column(samples))
+  var plausible = sift(samples, faults.map(kernels.reason_for), edit rejected)
+  if plausible.size < screening.minimum {
+    rejected.append(reject_all(plausible, :too_few_to_scale))
+    return Outcome { scale: none, kept: [], rejected }
+  }
+
+  plausible.sort_by_int(sample => sample.vowel)
+  runs = plausible.chunks_by(sample => sample.vowel)
+  usuals = runs.map(run => Usual.of(run))
+  scale = estimate_scale(usuals, targets)
+
+  var kept = List<Kept>()
+  for i, run in runs {
+    usual = usuals[i]
+    steady = sift(run, find_strays(run, usual, scale, screening.max_stray), edit rejected)
+    kept.push(measure(usual.vowel, steady, scale, targets[usual.vowel]))
+  }
+
+  Outcome { scale, kept, rejected }
+}
