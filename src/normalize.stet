@@ -9,8 +9,8 @@ pub type Minimum = Int where it >= 3, "must be at least 3"
 
 pub data Screening { minimum: Minimum, max_stray: F32 }
 
-// One measurement, in Hz, and the line of the input that it came from.
-pub data Sample { line: Int, vowel: VowelId, f1: F32, f2: F32 }
+// One measurement, in Hz, and the row of the input that it came from, counting from 0.
+pub data Sample { row: Int, vowel: VowelId, f1: F32, f2: F32 }
 
 // What's kept of one vowel in one session. The other lists have an item for each sample, in Bark.
 pub data Kept {
@@ -27,7 +27,7 @@ pub data Outcome { scale: F32?, kept: List<Kept>, rejected: List<Rejection> }
 pub fn Outcome.kept_count(self) -> Int { @kept.sum(vowel => vowel.samples.size) }
 
 pub fn reject_all(samples: [Sample], reason: Reason) -> List<Rejection> {
-  samples.map(sample => Rejection { line: sample.line, reason })
+  samples.map(sample => Rejection { row: sample.row, reason })
 }
 
 // Returns the samples that have no fault, and adds the others to `rejected`.
@@ -38,7 +38,7 @@ fn sift(samples: [Sample], faults: [Reason?], edit rejected: List<Rejection>) ->
   passed.reserve(samples.size)
   for i, sample in samples {
     if faults[i] is some(reason) {
-      rejected.push(Rejection { line: sample.line, reason })
+      rejected.push(Rejection { row: sample.row, reason })
     } else {
       passed.push(sample)
     }

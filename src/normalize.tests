@@ -11,7 +11,7 @@ const adults: List<Target> = [
 fn say(edit samples: List<Sample>, vowel: VowelId, factor: F32, times: Int = 3) {
   for _ in 0..times {
     (f1, f2) = (adults[vowel].f1 * factor, adults[vowel].f2 * factor)
-    samples.push(Sample { line: samples.size, vowel, f1, f2 })
+    samples.push(Sample { row: samples.size, vowel, f1, f2 })
   }
 }
 
@@ -54,8 +54,8 @@ test "a difference between the languages isn't scaled away" {
 
 test "a vowel that's said often and unlike the adult's is kept, and doesn't move the scale" {
   var samples = every_vowel(1.3).filter(sample => sample.vowel != 0)
-  for line in 100..200 {
-    samples.push(Sample { line, vowel: 0, f1: 975.0, f2: 1560.0 })
+  for row in 100..200 {
+    samples.push(Sample { row, vowel: 0, f1: 975.0, f2: 1560.0 })
   }
 
   outcome = outcome_of(samples)
@@ -66,12 +66,12 @@ test "a vowel that's said often and unlike the adult's is kept, and doesn't move
 
 test "tracking errors are rejected, and don't move the scale" {
   var samples = every_vowel(1.3)
-  samples.push(Sample { line: 100, vowel: 0, f1: 0.0, f2: 2990.0 })
-  samples.push(Sample { line: 101, vowel: 5, f1: 416.0, f2: 3200.0 })  // F3 was taken for F2.
+  samples.push(Sample { row: 100, vowel: 0, f1: 0.0, f2: 2990.0 })
+  samples.push(Sample { row: 101, vowel: 5, f1: 416.0, f2: 3200.0 })  // F3 was taken for F2.
   outcome = outcome_of(samples)
   expect outcome.has_scale(1.3)
   expect outcome.rejected
-    == [Rejection { line: 100, reason: :f1_out_of_range }, Rejection { line: 101, reason: :stray }]
+    == [Rejection { row: 100, reason: :f1_out_of_range }, Rejection { row: 101, reason: :stray }]
 }
 
 test "a session needs the minimum of plausible samples to get a scale" {
@@ -87,16 +87,16 @@ test "a session needs the minimum of plausible samples to get a scale" {
 type AnyVowel = Int where 0 <= it < 6
 type Hertz = Int where 0 <= it <= 5500
 
-test "each sample is kept or rejected, once" (rows: List<(AnyVowel, Hertz, Hertz)>) {
+test "each sample is kept or rejected, once" (extras: List<(AnyVowel, Hertz, Hertz)>) {
   var samples = every_vowel(1.0)
-  for row in rows {
-    samples.push(Sample { line: samples.size, vowel: row.0, f1: F32(row.1), f2: F32(row.2) })
+  for extra in extras {
+    samples.push(Sample { row: samples.size, vowel: extra.0, f1: F32(extra.1), f2: F32(extra.2) })
   }
 
   outcome = outcome_of(samples)
-  var lines = outcome.rejected.map(rejection => rejection.line)
-  for kept in outcome.kept { lines.append(kept.samples.map(sample => sample.line)) }
-  expect lines.sorted() == samples.map(sample => sample.line)
+  var rows = outcome.rejected.map(rejection => rejection.row)
+  for kept in outcome.kept { rows.append(kept.samples.map(sample => sample.row)) }
+  expect rows.sorted() == samples.map(sample => sample.row)
 }
 
 test "the median is the middle of the sorted values" (first: u16, rest: List<u16>) {

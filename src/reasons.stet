@@ -15,4 +15,4 @@ pub table Reason   | meaning: Str {
   stray            | "it's too far from the speaker's usual way of saying this vowel"
 }
 
-pub data Rejection { line: Int, reason: Reason }
+pub data Rejection { row: Int, reason: Reason }

@@ -1,0 +1,169 @@
+// Reads the lab's samples, and gathers them by session.
+import cores
+import io
+import streams
+import system
+import ./normalize { Sample }
+import ./reasons { Reason, Rejection }
+import ./rows { Row }
+import ./targets { Targets }
+
+// The position of each column. Any others are ignored.
+data Columns {
+  count: Size,
+  speaker: Size,
+  session: Size?,
+  age: Size,
+  language: Size,
+  vowel: Size,
+  f1: Size,
+  f2: Size,
+}
+
+pub type HeaderError = unreadable | missing(Text) | repeated(Text)
+
+pub HeaderError is Shown {
+  fn text(self) -> Text {
+    match self {
+      :unreadable => "the first line isn't a CSV header in UTF-8"
+      :missing(name) => "the header has no column called {name}"
+      :repeated(name) => "the header has two columns called {name}"
+    }
+  }
+}
+
+fn find_column(names: [Text], name: Str) -> Size {
+  if names.count(each => each == name) > 1 { fail HeaderError.repeated(name) }
+  names.find_where(each => each == name) else fail HeaderError.missing(name)
+}
+
+fn Columns.of(header: [u8]) -> Columns {
+  cells = rows.split_line(header) catch _ { fail HeaderError.unreadable }
+  names = cells.map(cell => cell.lower_ascii())
+  Columns {
+    count: names.size,
+    speaker: find_column(names, "speaker"),
+    session: if names.has("session") { find_column(names, "session") } else { none },
+    age: find_column(names, "age_months"),
+    language: find_column(names, "language"),
+    vowel: find_column(names, "vowel"),
+    f1: find_column(names, "f1"),
+    f2: find_column(names, "f2"),
+  }
+}
+
+// The label is empty if the file has no session column. The age is in completed months.
+pub data Session { speaker: Text, label: Text, age: Size, samples: List<Sample> = [] }
+
+pub type Corpus {
+  pub readonly row_count: Int = 0,
+  pub readonly sessions: List<Session> = [],
+  pub readonly unreadable: List<Rejection> = [],
+  // This has each session's position, by the key that `write_key` gives it.
+  positions: Map<List<u8>, Size> = Map(),
+}
+
+// Returns a row's line number as an editor shows it, where the header is line 1.
+pub fn line_number(row: Int) -> Int { row + 2 }
+
+// The language is no part of the key, which is what puts both languages in one session. A cell
+// can't hold a line feed, so different labels never give the same key.
+fn write_key(edit key: List<u8>, speaker: [u8], label: [u8], age: Size) {
+  key.clear()
+  key.put_le64(u64(age))
+  key.extend(speaker)
+  key.push('\n')
+  key.extend(label)
+}
+
+data Entry { speaker: [u8], label: [u8], age: Size, sample: Sample }
+
+fn read_age(cell: [u8]) -> Size? {
+  if cell.parse_digits(10) is some(months) { return Size.of(months) }
+  Size.of(try (try cell.to_float()).floor().to_int())
+}
+
+fn read_entry(line: Row, row: Int, columns: Columns, targets: Targets) -> Entry {
+  cells = match line {
+    :cells(found) => found
+    :unreadable(reason) => fail reason
+  }
+
+  if cells.size != columns.count { fail Reason.malformed_row }
+  speaker = cells[columns.speaker]
+  label = if columns.session is some(column) { cells[column] } else { speaker[..0] }
+  if speaker.is_empty() or (label.is_empty() and columns.session is not none) {
+    fail Reason.missing_label
+  }
+
+  age = read_age(cells[columns.age]) else fail Reason.bad_age
+  vowel = targets.find(cells[columns.language], cells[columns.vowel]) else fail Reason.no_target
+  f1 = cells[columns.f1].to_f32() else fail Reason.bad_formant
+  f2 = cells[columns.f2].to_f32() else fail Reason.bad_formant
+  Entry { speaker, label, age, sample: Sample { row, vowel, f1, f2 } }
+}
+
+fn read_batch(text: [u8], columns: Columns, targets: Targets) -> Corpus {
+  var corpus = Corpus {}, key = List<u8>()
+  rows.each_row(text, line => corpus.add_row(line, columns, targets, edit key))
+  corpus
+}
+
+// `key` is scratch space, so that a row needs no allocation.
+fn Corpus.add_row(edit self, line: Row, columns: Columns, targets: Targets, edit key: List<u8>) {
+  row = @row_count
+  @row_count += 1
+  entry = read_entry(line, row, columns, targets) catch reason {
+    @unreadable.push(Rejection { row, reason })
+    return
+  }
+
+  write_key(edit key, entry.speaker, entry.label, entry.age)
+  position = @positions.get_or_insert(key, @sessions.size)
+  if position == @sessions.size {
+    (speaker, label) = (entry.speaker.utf8_lossy(), entry.label.utf8_lossy())
+    @sessions.push(Session { speaker, label, age: entry.age })
+  }
+
+  @sessions[position].samples.push(entry.sample)
+}
+
+// Adds the rows that come next in the file.
+fn Corpus.append(edit self, later: Corpus) {
+  offset = @row_count
+  @row_count += later.row_count
+  @unreadable.append(later.unreadable.map(each => Rejection { ..each, row: offset + each.row }))
+
+  var key = List<u8>()
+  for session in later.sessions {
+    write_key(edit key, session.speaker, session.label, session.age)
+    position = @positions.get_or_insert(key, @sessions.size)
+    if position == @sessions.size {
+      @sessions.push(Session { speaker: session.speaker, label: session.label, age: session.age })
+    }
+
+    renumbered = session.samples.map(each => Sample { ..each, row: offset + each.row })
+    @sessions[position].samples.append(renumbered)
+  }
+}
+
+type Batches { input: io.Reader, lines: streams.LineReader }
+
+fn Batches.next(edit self) -> List<u8>? {
+  if @lines.next(() => @input.next()) { @lines.take_line_with_ending() } else { none }
+}
+
+// Batches of lines are parsed on all cores, and the text isn't kept.
+pub fn Corpus.read(take input: io.Reader, targets: Targets, batch_bytes: Size = 1 << 22) -> Corpus {
+  columns = Columns.of(input.read_line() else fail HeaderError.unreadable)
+  (corpus, _) = cores.fold_stream(
+    Batches { input, lines: streams.LineReader.new_batching(system.no_limit, batch_bytes) },
+    Batches.next,
+    :in_order,
+    Corpus {},
+    text => read_batch(text, columns, targets),
+    (edit whole, take batch) => whole.append(batch),
+  )
+
+  corpus
+}
