@@ -55,10 +55,13 @@ fn Columns.of(header: [u8]) -> Columns {
 // The label is empty if the file has no session column. The age is in completed months.
 pub data Session { speaker: Text, label: Text, age: Size, samples: List<Sample> = [] }
 
-pub type Corpus {
-  pub readonly row_count: Int = 0,
-  pub readonly sessions: List<Session> = [],
-  pub readonly unreadable: List<Rejection> = [],
+pub data Corpus { row_count: Int, sessions: List<Session>, rejected: List<Rejection> }
+
+// The rows so far. Until they're all in, a session that gives two ages is held as two.
+type Gathered {
+  row_count: Int = 0,
+  sessions: List<Session> = [],
+  rejected: List<Rejection> = [],
   // This has each session's position, by the key that `write_key` gives it.
   positions: Map<List<u8>, Size> = Map(),
 }
@@ -103,18 +106,18 @@ fn read_entry(line: Row, row: Int, columns: Columns, targets: Targets) -> Entry 
   Entry { speaker, label, age, sample: Sample { row, vowel, f1, f2 } }
 }
 
-fn read_batch(text: [u8], columns: Columns, targets: Targets) -> Corpus {
-  var corpus = Corpus {}, key = List<u8>()
-  rows.each_row(text, line => corpus.add_row(line, columns, targets, edit key))
-  corpus
+fn read_batch(text: [u8], columns: Columns, targets: Targets) -> Gathered {
+  var batch = Gathered {}, key = List<u8>()
+  rows.each_row(text, line => batch.add_row(line, columns, targets, edit key))
+  batch
 }
 
 // `key` is scratch space, so that a row needs no allocation.
-fn Corpus.add_row(edit self, line: Row, columns: Columns, targets: Targets, edit key: List<u8>) {
+fn Gathered.add_row(edit self, line: Row, columns: Columns, targets: Targets, edit key: List<u8>) {
   row = @row_count
   @row_count += 1
   entry = read_entry(line, row, columns, targets) catch reason {
-    @unreadable.push(Rejection { row, reason })
+    @rejected.push(Rejection { row, reason })
     return
   }
 
@@ -129,10 +132,10 @@ fn Corpus.add_row(edit self, line: Row, columns: Columns, targets: Targets, edit
 }
 
 // Adds the rows that come next in the file.
-fn Corpus.append(edit self, later: Corpus) {
+fn Gathered.append(edit self, later: Gathered) {
   offset = @row_count
   @row_count += later.row_count
-  @unreadable.append(later.unreadable.map(each => Rejection { ..each, row: offset + each.row }))
+  @rejected.append(later.rejected.map(each => Rejection { ..each, row: offset + each.row }))
 
   var key = List<u8>()
   for session in later.sessions {
@@ -147,6 +150,40 @@ fn Corpus.append(edit self, later: Corpus) {
   }
 }
 
+// A session's languages may be recorded days apart, with the child turning a month older between.
+const max_age_gap = 1
+
+// Joins the parts of one session, which differ in age. The largest part gives it its age.
+fn join_parts(take parts: List<Session>, edit rejected: List<Rejection>) -> Session {
+  parts.sort_by(each => (each.samples.size, -each.age))
+  var session = parts.pop() else panic("a session has a part")
+  for other in parts {
+    if (other.age - session.age).abs() <= max_age_gap {
+      session.samples.extend(other.samples)
+    } else {
+      rejected.append(normalize.reject_all(other.samples, :conflicting_age))
+    }
+  }
+
+  session
+}
+
+fn Gathered.settle_ages(take self) -> Corpus {
+  Gathered { row_count, sessions, rejected, .. } = take self
+  var groups = Map<(Text, Text, Size?), List<Session>>()
+  for session in take sessions {
+    age: Size? = if session.label.is_empty() { session.age } else { none }
+    groups.get_or_insert((session.speaker, session.label, age), []).push(session)
+  }
+
+  var corpus = Corpus { row_count, sessions: [], rejected }
+  for _, parts in take groups {
+    corpus.sessions.push(join_parts(parts, edit corpus.rejected))
+  }
+
+  corpus
+}
+
 type Batches { input: io.Reader, lines: streams.LineReader }
 
 fn Batches.next(edit self) -> List<u8>? {
@@ -156,14 +193,14 @@ fn Batches.next(edit self) -> List<u8>? {
 // Batches of lines are parsed on all cores, and the text isn't kept.
 pub fn Corpus.read(take input: io.Reader, targets: Targets, batch_bytes: Size = 1 << 22) -> Corpus {
   columns = Columns.of(input.read_line() else fail HeaderError.unreadable)
-  (corpus, _) = cores.fold_stream(
+  (gathered, _) = cores.fold_stream(
     Batches { input, lines: streams.LineReader.new_batching(system.no_limit, batch_bytes) },
     Batches.next,
     :in_order,
-    Corpus {},
+    Gathered {},
     text => read_batch(text, columns, targets),
     (edit whole, take batch) => whole.append(batch),
   )
 
-  corpus
+  gathered.settle_ages()
 }

@@ -30,10 +30,25 @@ test "columns are found by name, and a session column tells visits apart" {
 
   expect found.rows_by_session() == [[0], [1], [2]]
   expect found.sessions[0].samples == [Sample { row: 0, vowel: 1, f1: 400.0, f2: 2900.5 }]
-  expect found.unreadable == [Rejection { row: 3, reason: :missing_label }]
+  expect found.rejected == [Rejection { row: 3, reason: :missing_label }]
 }
 
-fn reason_of(line: Str) -> Reason { corpus_of("{header}{line}\n").unreadable[0].reason }
+test "a labeled session stays whole across a month's end, and rejects ages further off" {
+  found = corpus_of("""
+    speaker,session,age_months,language,vowel,f1,f2
+    a,1,63,en,i,400,2900
+    a,1,37.1,es,i,400,2900
+    a,1,36.9,en,i,400,2900
+    a,1,38,en,i,400,2900
+    """)
+
+  expect found.rows_by_session() == [[2, 1]]
+  expect found.sessions[0].age == 36  // A tie goes to the youngest.
+  expect found.rejected.map(each => each.row).sorted() == [0, 3]
+  expect found.rejected.all(each => each.reason is :conflicting_age)
+}
+
+fn reason_of(line: Str) -> Reason { corpus_of("{header}{line}\n").rejected[0].reason }
 
 test "each kind of unreadable row has its reason" {
   expect reason_of(each("", " \r")) == :blank_line
