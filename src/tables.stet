@@ -1,0 +1,88 @@
+// Writes the CSV reports that account for the input: its samples, its rejections and its sessions.
+import csv
+import io
+import parallel
+import ./corpus { line_number }
+import ./study { Normalized, Study }
+import ./targets { Target }
+
+// Labels come from the input, so they're written in a way that a spreadsheet won't run.
+fn new_writer() -> csv.Writer { csv.Writer.for_people(',', line_ending: :lf) }
+
+// Appends a comma and a number with three decimals. It's much quicker than `to_fixed`.
+inline fn add_barks(edit out: List<u8>, value: F32) {
+  thousandths = (F64(value) * 1000.0 + 0.5).to_int(0, 99_999) else panic("Barks run from 0 to 27")
+  digits = [10_000, 1000, 100, 10, 1]
+  var text = [u8(0); 5]
+  for k in 0..5 { text[k] = '0' + u8(thousandths / digits[k] % 10) }
+  out.push(',')
+  if text[0] != '0' { out.push(text[0]) }
+  out.extend([text[1], '.', text[2], text[3], text[4]])
+}
+
+fn kept_rows(session: Normalized, targets: [Target]) -> List<u8> {
+  var out = List<u8>(), writer = new_writer()
+  for kept in session.outcome.kept {
+    target = targets[kept.vowel]
+    writer.write_row([
+      session.speaker,
+      session.label,
+      "{session.age}",
+      target.language,
+      target.vowel,
+    ])
+    labels = writer.take_text()
+    for i, sample in kept.samples {
+      out.extend_number(line_number(sample.row), 10)
+      out.push(',')
+      out.extend(labels.bytes[..labels.size - 1])
+      add_barks(edit out, kept.z1[i])
+      add_barks(edit out, kept.z2[i])
+      add_barks(edit out, kept.distances[i])
+      out.push('\n')
+    }
+  }
+
+  out
+}
+
+// This is as large as the input, so it's formatted on all cores, a few sessions at a time.
+pub fn write_kept(results: Study, targets: [Target], add: fn([u8]) fails io.Error) {
+  add("line,speaker,session,age_months,language,vowel,f1_bark,f2_bark,distance_bark\n")
+  for sessions in results.sessions.chunks(64) {
+    for text in parallel.map(sessions, session => kept_rows(session, targets)) { add(text) }
+  }
+}
+
+pub fn rejected(results: Study) -> Text {
+  var out = "line,reason\n"
+  for each in results.rejected { out.add("{line_number(each.row)},{each.reason.name}\n") }
+  out
+}
+
+pub fn sessions(results: Study) -> Text {
+  var writer = new_writer()
+  writer.write_row(["speaker", "session", "age_months", "kept", "screened_out", "scale"])
+  for session in results.sessions {
+    outcome = session.outcome
+    writer.write_row([
+      session.speaker,
+      session.label,
+      "{session.age}",
+      "{outcome.kept_count()}",
+      "{outcome.rejected.size}",
+      outcome.scale?.to_fixed(4) else "",
+    ])
+  }
+
+  writer.take_text()
+}
+
+type Thousandths = Int where 0 <= it <= 27_000
+
+test "numbers are written as to_fixed writes them" (n: Thousandths) {
+  value = (F32(n) + each(F32(0), 0.4, 0.6)) / 1000.0
+  var out = List<u8>()
+  add_barks(edit out, value)
+  expect out.utf8_lossy() == ",{value.to_fixed(3)}"
+}
