@@ -1,0 +1,63 @@
+import ./normalize { Sample }
+
+fn kept_at(points: [(F64, F64)]) -> Kept {
+  Kept {
+    vowel: 0,
+    samples: points.map(_ => Sample { row: 0, vowel: 0, f1: 0.0, f2: 0.0 }),
+    z1: points.map(point => F32(point.0)),
+    z2: points.map(point => F32(point.1)),
+    distances: points.map(point => F32(point.0)),
+  }
+}
+
+fn shape_of(points: [(F64, F64)]) -> Shape {
+  var cloud = Cloud()
+  cloud.add(kept_at(points))
+  cloud.shape(3) else panic("the test gave too few points")
+}
+
+test "clouds add up, and have a shape from the minimum on" {
+  var cloud = Cloud()
+  cloud.add(kept_at([(1.0, 10.0), (3.0, 14.0)]))
+  cloud.add(kept_at([(1.0, 10.0), (3.0, 14.0), (2.0, 12.0)]))
+  expect cloud.shape(6) is none
+  spread = Spread { variance1: 1.0001, variance2: 4.0001, covariance: 2.0 }
+  expect cloud.shape(5) == Shape { z1: 2.0, z2: 12.0, spread, distance: 2.0 }
+}
+
+fn density(shape: Shape, z1: F64, z2: F64) -> F64 {
+  (s1, s2) = (shape.spread.variance1.sqrt(), shape.spread.variance2.sqrt())
+  (x, y, r) = ((z1 - shape.z1) / s1, (z2 - shape.z2) / s2, shape.spread.covariance / (s1 * s2))
+  height = (-(x * x - 2.0 * r * x * y + y * y) / (2.0 * (1.0 - r * r))).exp()
+  height / (math.tau * s1 * s2 * (1.0 - r * r).sqrt())
+}
+
+test "the overlap is the integral that defines it" {
+  a = shape_of([(4.0, 9.0), (5.0, 10.5), (6.0, 11.0), (5.5, 9.5)])
+  b = shape_of([(5.0, 12.0), (6.0, 10.5), (6.5, 11.0), (5.5, 11.0)])
+  var integral = 0.0
+  for i in 0..200 {
+    for j in 0..200 {
+      (z1, z2) = (F64(i) / 10.0, F64(j) / 10.0)
+      integral += (density(a, z1, z2) * density(b, z1, z2)).sqrt() / 100.0
+    }
+  }
+
+  expect 0.1 < integral < 0.9
+  expect (overlap(a, b) - integral).abs() < 1e-9
+}
+
+test "identical samples still have an overlap" {
+  spot = shape_of([(3.3, 13.7); 3])
+  expect (overlap(spot, spot) - 1.0).abs() < 1e-9
+  expect overlap(spot, shape_of([(4.3, 13.7); 3])) < 1e-9
+}
+
+type Points = List<(u8, u8)> where it.size >= 3
+
+test "an overlap is from 0 to 1, and the same both ways" (first: Points, second: Points) {
+  a = shape_of(first.map(point => (F64(point.0) / 10.0, F64(point.1) / 10.0)))
+  b = shape_of(second.map(point => (F64(point.0) / 10.0, F64(point.1) / 10.0)))
+  expect 0.0 <= overlap(a, b) <= 1.0 + 1e-9
+  expect overlap(a, b) == overlap(b, a)
+}
