@@ -2,6 +2,7 @@
 import cli
 import io
 import system
+import ./ages { BandWidth }
 import ./corpus { Corpus }
 import ./normalize { Minimum, Screening }
 import ./study { Study }
@@ -13,10 +14,11 @@ type Barks = F32 where it > 0.0, "must be above 0"
 
 // Puts vowels from speakers of any size on one scale, and reports how much they overlap by age.
 data Options {
-  samples: cli.File,     // a CSV of speaker, age_months, language, vowel, f1, f2 and maybe session
-  targets: cli.File,     // the adult targets: a CSV of language, vowel, f1 and f2
+  samples: cli.File,  // a CSV of speaker, age_months, language, vowel, f1, f2 and maybe session
+  targets: cli.File,  // the adult targets: a CSV of language, vowel, f1 and f2
   min_samples: Minimum,  // the fewest samples that a comparison may rest on
-  out: cli.File,         // where to write the reports
+  out: cli.File,  // where to write the reports
+  band_months: BandWidth = 12,  // the width of an age band
   // reject a sample that's further than this from its speaker's usual vowel
   max_stray: Barks = 2.5,
 }
@@ -26,6 +28,7 @@ Options is cli.Cli {
   targets as "--targets FILE",
   min_samples as "--min-samples N",
   out as "--out FOLDER",
+  band_months as "--band-months N",
   max_stray as "--max-stray BARK"
 }
 
@@ -34,6 +37,8 @@ table Report | file: Str {
   kept       | "kept.csv"
   rejected   | "rejected.csv"
   sessions   | "sessions.csv"
+  vowels     | "vowels.csv"
+  overlap    | "overlap.csv"
   summary    | "summary.txt"
 }
 
@@ -47,7 +52,11 @@ fn would_overwrite(input: Path, folder: Path) -> Bool {
 }
 
 // Returns the summary.
-fn write_reports(folder: Path, results: Study, adults: [Target]) -> Text {
+fn write_reports(options: Options, results: Study, adults: [Target]) -> Text {
+  folder = options.out.path()
+  minimum = options.min_samples
+  bands = ages.bands(results.sessions, options.band_months)
+
   // If this run is cut short, nothing that an earlier one wrote can be taken for its work.
   io.make_folders(folder)
   for report in reverse Report.all { io.remove(report.path(folder)) }
@@ -58,6 +67,8 @@ fn write_reports(folder: Path, results: Study, adults: [Target]) -> Text {
       :kept => tables.write_kept(results, adults, add)
       :rejected => add(tables.rejected(results))
       :sessions => add(tables.sessions(results))
+      :vowels => add(tables.vowels(bands, adults, minimum))
+      :overlap => add(tables.overlap(bands, adults, minimum))
       :summary => add(text)
     })
   }
@@ -84,7 +95,7 @@ fn run(options: Options) -> Text {
       fail Failure.bad_input("a report would overwrite an input, so choose another --out")
     }
 
-    write_reports(folder, results, adults.all)
+    write_reports(options, results, adults.all)
   } catch io.Error(e) {
     fail Failure.write_failed("can't write the reports: {e}")
   }

@@ -55,6 +55,33 @@ test "a file with no samples gives empty reports" with scenarios {
   })
 }
 
+test "the minimum counts kept samples, on each side of a comparison" with scenarios {
+  rows = "ana,30,en,i,300,2300\nana,30,es,a,700,1400\n".repeat(3)
+    + "ana,30,es,i,280,2200\nana,30,es,i,280,2200\nana,30,es,i,280,900\n"
+  with_samples(rows, () => {
+    expect run_command(usual_arguments).exit_code == 0
+    expect rows_of("vowels.csv") == [
+      "24-35mo,en,i,1,3,3.029,13.945,0.000",
+      "24-35mo,es,i,1,2,,,",
+      "24-35mo,es,a,1,3,6.525,10.641,0.000",
+    ]
+    expect rows_of("overlap.csv")
+      == ["24-35mo,en,i,3,es,i,2,", "24-35mo,en,i,3,es,a,3,0.000", "24-35mo,es,i,2,es,a,3,"]
+  })
+}
+
+test "a band pools its sessions, and counts each speaker once" with scenarios {
+  rows = "ana,30,en,i,450,3450\nana,35,en,i,420,3220\nben,24,en,i,480,3680\n".repeat(3)
+  with_samples(rows, () => {
+    expect run_command(usual_arguments).exit_code == 0
+    expect rows_of("vowels.csv") == ["24-35mo,en,i,2,9,3.029,13.945,0.000"]
+
+    expect run_command("{usual_arguments} --band-months 6").exit_code == 0
+    expect rows_of("vowels.csv")
+      == ["24-29mo,en,i,1,3,3.029,13.945,0.000", "30-35mo,en,i,1,6,3.029,13.945,0.000"]
+  })
+}
+
 fn refusal(message: Str) -> CommandResult {
   CommandResult { exit_code: 2, stderr: "vowelspace: {message}\n" }
 }

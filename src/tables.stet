@@ -1,8 +1,10 @@
-// Writes the CSV reports that account for the input: its samples, its rejections and its sessions.
+// Writes the CSV reports.
 import csv
 import io
 import parallel
+import ./ages { Band, Pair }
 import ./corpus { line_number }
+import ./normalize { Minimum }
 import ./study { Normalized, Study }
 import ./targets { Target }
 
@@ -76,6 +78,52 @@ pub fn sessions(results: Study) -> Text {
   }
 
   writer.take_text()
+}
+
+pub fn vowels(bands: [Band], targets: [Target], minimum: Minimum) -> Text {
+  var writer = new_writer()
+  for band in bands {
+    for group in band.groups {
+      (target, shape) = (targets[group.vowel], group.cloud.shape(minimum))
+      writer.write_row([
+        band.label,
+        target.language,
+        target.vowel,
+        "{group.speakers}",
+        "{group.cloud.count}",
+        shape?.z1.to_fixed(3) else "",
+        shape?.z2.to_fixed(3) else "",
+        shape?.distance.to_fixed(3) else "",
+      ])
+    }
+  }
+
+  "age,language,vowel,speakers,samples,f1_bark,f2_bark,distance_bark\n{writer.take_text()}"
+}
+
+const pair_header = "language_a,vowel_a,samples_a,language_b,vowel_b,samples_b,overlap"
+
+fn end_with_pair(edit writer: csv.Writer, pair: Pair, targets: [Target]) {
+  for group in [pair.a, pair.b] {
+    writer.write_cell(targets[group.vowel].language)
+    writer.write_cell(targets[group.vowel].vowel)
+    writer.write_cell("{group.cloud.count}")
+  }
+
+  writer.write_cell(pair.overlap?.to_fixed(3) else "")
+  writer.end_row()
+}
+
+pub fn overlap(bands: [Band], targets: [Target], minimum: Minimum) -> Text {
+  var writer = new_writer()
+  for band in bands {
+    for pair in ages.pairs(band.groups, minimum) {
+      writer.write_cell(band.label)
+      end_with_pair(edit writer, pair, targets)
+    }
+  }
+
+  "age,{pair_header}\n{writer.take_text()}"
 }
 
 type Thousandths = Int where 0 <= it <= 27_000
