@@ -30,6 +30,10 @@ pub fn pool(sessions: [read Normalized]) -> List<Group> {
 // The overlap is none if it's withheld, because a side has too few samples.
 pub data Pair { a: Group, b: Group, overlap: F64? }
 
+pub fn Pair.is_apart(self, apart_below: F64) -> Bool {
+  @overlap is some(overlap) and overlap < apart_below
+}
+
 fn overlap_of(a: Group, b: Group, minimum: Minimum) -> F64? {
   clouds.overlap(try a.cloud.shape(minimum), try b.cloud.shape(minimum))
 }

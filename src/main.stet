@@ -11,6 +11,7 @@ import ./tables
 import ./targets { Target, Targets }
 
 type Barks = F32 where it > 0.0, "must be above 0"
+type Fraction = F64 where 0.0 < it < 1.0, "must be between 0 and 1"
 
 // Puts vowels from speakers of any size on one scale, and reports how much they overlap by age.
 data Options {
@@ -19,6 +20,7 @@ data Options {
   min_samples: Minimum,  // the fewest samples that a comparison may rest on
   out: cli.File,  // where to write the reports
   band_months: BandWidth = 12,  // the width of an age band
+  apart_below: Fraction = 0.5,  // two vowels are apart if their overlap is below this
   // reject a sample that's further than this from its speaker's usual vowel
   max_stray: Barks = 2.5,
 }
@@ -29,6 +31,7 @@ Options is cli.Cli {
   min_samples as "--min-samples N",
   out as "--out FOLDER",
   band_months as "--band-months N",
+  apart_below as "--apart-below X",
   max_stray as "--max-stray BARK"
 }
 
@@ -39,6 +42,7 @@ table Report | file: Str {
   sessions   | "sessions.csv"
   vowels     | "vowels.csv"
   overlap    | "overlap.csv"
+  bilingual  | "bilingual.csv"
   summary    | "summary.txt"
 }
 
@@ -56,12 +60,13 @@ fn write_reports(options: Options, results: Study, adults: [Target]) -> Text {
   folder = options.out.path()
   minimum = options.min_samples
   bands = ages.bands(results.sessions, options.band_months)
+  comparisons = summary.comparisons(bands, adults, minimum, options.apart_below)
+  text = "{summary.accounting(results)}\n{comparisons}"
 
   // If this run is cut short, nothing that an earlier one wrote can be taken for its work.
   io.make_folders(folder)
   for report in reverse Report.all { io.remove(report.path(folder)) }
 
-  text = summary.accounting(results)
   for report in Report.all {
     io.save_with(report.path(folder), add => match report {
       :kept => tables.write_kept(results, adults, add)
@@ -69,6 +74,7 @@ fn write_reports(options: Options, results: Study, adults: [Target]) -> Text {
       :sessions => add(tables.sessions(results))
       :vowels => add(tables.vowels(bands, adults, minimum))
       :overlap => add(tables.overlap(bands, adults, minimum))
+      :bilingual => add(tables.contrasts(results, adults, minimum))
       :summary => add(text)
     })
   }

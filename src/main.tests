@@ -82,6 +82,40 @@ test "a band pools its sessions, and counts each speaker once" with scenarios {
   })
 }
 
+// Each of these has three samples of each vowel, and a scale of 1.
+const opposite_children = """
+  ana,30,en,i,345,2000
+  ana,30,es,i,246.4,2500
+  ben,30,en,i,276,2500
+  ben,30,es,i,308,2000
+
+  """.repeat(3)
+
+test "children who separate two vowels in opposite ways both keep them apart" with scenarios {
+  merged = "cy,30,en,i,290,2250\ncy,30,es,i,290,2250\n".repeat(3)
+  quiet = "di,40,en,i,290,2250\ndi,40,es,i,290,2250\n".repeat(2)
+  with_samples("{opposite_children}{merged}{quiet}", () => {
+    printed = run_command("{usual_arguments} --apart-below 0.1").stdout
+    rows = printed.lines().filter(line => line.contains("~")).map(line => line.words().list())
+    expect rows.size == 2 and rows[0][6] == "-"
+    expect rows[1].join(" ") == "en /i/ ~ es /i/ 2/3 -"
+    expect rows_of("bilingual.csv") == [
+      "ana,,30,en,i,3,es,i,3,0.000",
+      "ben,,30,en,i,3,es,i,3,0.000",
+      "cy,,30,en,i,3,es,i,3,1.000",
+    ]
+  })
+}
+
+test "a band's samples don't count toward a speaker's minimum" with scenarios {
+  with_samples(opposite_children, () => {
+    printed = run_command("in.csv --targets adults.csv --min-samples 4 --out out").stdout
+    expect printed.contains("of those compared\nNo pair has enough samples to be compared.")
+    expect rows_of("bilingual.csv").is_empty()
+    expect rows_of("overlap.csv")[0].starts_with("24-35mo,en,i,6,es,i,6,0.")
+  })
+}
+
 fn refusal(message: Str) -> CommandResult {
   CommandResult { exit_code: 2, stderr: "vowelspace: {message}\n" }
 }

@@ -1,6 +1,11 @@
 // Writes the report that's printed on the terminal.
+import unicode
+import ./ages { Band }
+import ./bilingual
+import ./normalize { Minimum }
 import ./reasons { Reason }
 import ./study { Study }
+import ./targets { Target, VowelId }
 
 pub fn accounting(results: Study) -> Text {
   rejected = results.rejected.size.with_commas()
@@ -13,4 +18,56 @@ pub fn accounting(results: Study) -> Text {
   }
 
   out
+}
+
+// What a table says about one pair of vowels in one band.
+data Cell { vowels: (VowelId, VowelId), band: Size, text: Text, is_apart: Bool }
+
+// Has a column for each band, and a row for each pair that isn't always apart.
+fn layout(cells: [Cell], bands: [Band], targets: [Target]) -> Text {
+  if cells.is_empty() { return "No pair has enough samples to be compared.\n" }
+
+  var rows: List<List<Text>> = [[""] + bands.map(band => band.label)], always_apart = 0
+  by_pair = cells.sorted_by(cell => cell.vowels)
+  for run in by_pair.chunks_by(cell => cell.vowels) {
+    if run.all(cell => cell.is_apart) {
+      always_apart += 1
+      continue
+    }
+
+    (a, b) = run[0].vowels
+    var row: List<Text> = ["{targets[a].label()} ~ {targets[b].label()}"]
+    row.grow_by(bands.size, "-")
+    for cell in run { row[cell.band + 1] = cell.text }
+    rows.push(row)
+  }
+
+  shown = if rows.size > 1 { unicode.format_table(rows, []) } else { "" }
+  "{shown}Apart wherever compared, and not listed: {always_apart.with_noun("pair", "pairs")}\n"
+}
+
+pub fn comparisons(bands: [Band], targets: [Target], minimum: Minimum, apart_below: F64) -> Text {
+  var pooled = List<Cell>(), by_session = List<Cell>()
+  for i, band in bands {
+    for pair in ages.pairs(band.groups, minimum) {
+      overlap = pair.overlap else continue
+      vowels = (pair.a.vowel, pair.b.vowel)
+      is_apart = pair.is_apart(apart_below)
+      pooled.push(Cell { vowels, band: i, text: overlap.to_fixed(2), is_apart })
+    }
+
+    for vowels, tally in bilingual.tally(band, targets, minimum, apart_below) {
+      text = "{tally.apart}/{tally.compared}"
+      by_session.push(Cell { vowels, band: i, text, is_apart: tally.apart == tally.compared })
+    }
+  }
+
+  """
+    Overlap by age, over all speakers (0 is separate, and 1 is the same)
+    {layout(pooled, bands, targets)}
+    Sessions in which a speaker keeps two languages' vowels apart, of those compared
+    {layout(by_session, bands, targets)}
+    Apart means an overlap below {apart_below}. A - means fewer than {minimum} samples of a vowel.
+
+    """
 }

@@ -3,6 +3,7 @@ import csv
 import io
 import parallel
 import ./ages { Band, Pair }
+import ./bilingual
 import ./corpus { line_number }
 import ./normalize { Minimum }
 import ./study { Normalized, Study }
@@ -124,6 +125,21 @@ pub fn overlap(bands: [Band], targets: [Target], minimum: Minimum) -> Text {
   }
 
   "age,{pair_header}\n{writer.take_text()}"
+}
+
+fn contrast_rows(session: Normalized, targets: [Target], minimum: Minimum) -> Text {
+  var writer = new_writer()
+  for pair in bilingual.contrasts(session, targets, minimum) {
+    for cell in [session.speaker, session.label, "{session.age}"] { writer.write_cell(cell) }
+    end_with_pair(edit writer, pair, targets)
+  }
+
+  writer.take_text()
+}
+
+pub fn contrasts(results: Study, targets: [Target], minimum: Minimum) -> Text {
+  rows = parallel.map(results.sessions, session => contrast_rows(session, targets, minimum))
+  "speaker,session,age_months,{pair_header}\n{rows.join("")}"
 }
 
 type Thousandths = Int where 0 <= it <= 27_000

@@ -14,3 +14,6 @@ seq 2 2200001 > lines
 
 echo "the 3% of planted errors are rejected, and little else"
 awk 'END { exit !(65000 < NR && NR < 67000) }' out/rejected.csv
+
+echo "the youngest merge a pair of vowels that the oldest keep apart"
+grep '^en /ɪ/ ~ es /e/' printed | head -1 | awk '{ ok = $6 > 0.9 && $NF < 0.5 } END { exit !ok }'
