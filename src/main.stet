@@ -3,6 +3,7 @@ import cli
 import io
 import system
 import ./ages { BandWidth }
+import ./charts
 import ./corpus { Corpus }
 import ./normalize { Minimum, Screening }
 import ./study { Study }
@@ -43,6 +44,7 @@ table Report | file: Str {
   vowels     | "vowels.csv"
   overlap    | "overlap.csv"
   bilingual  | "bilingual.csv"
+  charts     | "charts.svg"
   summary    | "summary.txt"
 }
 
@@ -75,6 +77,7 @@ fn write_reports(options: Options, results: Study, adults: [Target]) -> Text {
       :vowels => add(tables.vowels(bands, adults, minimum))
       :overlap => add(tables.overlap(bands, adults, minimum))
       :bilingual => add(tables.contrasts(results, adults, minimum))
+      :charts => add(charts.draw(bands, adults, minimum).text())
       :summary => add(text)
     })
   }

@@ -116,6 +116,28 @@ test "a band's samples don't count toward a speaker's minimum" with scenarios {
   })
 }
 
+fn chart() -> Text {
+  read_file("out/charts.svg") else panic("the chart wasn't written")
+}
+
+test "a vowel is drawn only from the minimum on" with scenarios {
+  with_samples("{opposite_children}ana,30,en,i,345,2000\nben,30,en,i,276,2500", () => {
+    for (minimum, drawn) in [(6, 2), (7, 1), (8, 0)] {
+      _ = run_command("in.csv --targets adults.csv --min-samples {minimum} --out out")
+      expect chart().count("<polygon") == drawn
+    }
+  })
+}
+
+test "labels can't become markup or formulas" with scenarios {
+  with_samples("\"=1,2\",30,<b>,&,300,2300\n".repeat(3), () => {
+    write_file("adults.csv", "language,vowel,f1,f2\n<b>,&,300,2300")
+    expect run_command(usual_arguments).exit_code == 0
+    expect chart().contains("&lt;b&gt;</tspan>") and chart().contains(">&amp;</text>")
+    expect rows_of("kept.csv")[0].starts_with("2,\"'=1,2\",")
+  })
+}
+
 fn refusal(message: Str) -> CommandResult {
   CommandResult { exit_code: 2, stderr: "vowelspace: {message}\n" }
 }
