@@ -17,3 +17,7 @@ awk 'END { exit !(65000 < NR && NR < 67000) }' out/rejected.csv
 
 echo "the youngest merge a pair of vowels that the oldest keep apart"
 grep '^en /ɪ/ ~ es /e/' printed | head -1 | awk '{ ok = $6 > 0.9 && $NF < 0.5 } END { exit !ok }'
+
+echo "samples can come from a pipe"
+cat samples.csv | "$PROGRAM" /dev/stdin --targets "$example/targets.csv" --min-samples 20 --out piped > printed
+diff -r out piped

@@ -1,0 +1,141 @@
+#!/usr/bin/env python3
+"""Compares the built program's tables with a plain, double-precision version of the analysis."""
+import csv
+import math
+import os
+import random
+import subprocess
+from collections import defaultdict
+from itertools import combinations
+from pathlib import Path
+from statistics import covariance, fmean, median
+
+MINIMUM = 20
+TARGETS = Path(__file__).parent / "../example/targets.csv"
+
+
+def read(path):
+    with open(path, encoding="utf-8") as file:
+        return list(csv.reader(file))[1:]
+
+
+targets = {(row[0], row[1]): (float(row[2]), float(row[3])) for row in read(TARGETS)}
+
+
+def make_samples():
+    """Shuffled sessions of all sizes, with many vowels close to the minimum."""
+    rng = random.Random(1)
+    samples = []
+    for visit in range(150):
+        session = (f"child, {visit % 60}", f"v{visit // 60}", rng.randrange(12, 260))
+        scale, most = rng.uniform(0.8, 1.7), rng.choice([3, 25, 60])
+        for vowel, target in targets.items():
+            for _ in range(rng.randint(0, most)):
+                error = 0.9 if rng.random() < 0.06 else 0.07
+                hertz = [round(f * scale * rng.lognormvariate(0, error), 1) for f in target]
+                samples.append((session, vowel, *hertz))
+    rng.shuffle(samples)
+    return samples
+
+
+def barks(hertz, scale=1):
+    return [26.81 / (1 + 1960 * scale / f) - 0.53 for f in hertz]
+
+
+def analyze(samples):
+    kept, rejected, scales = [], [], {}
+    sessions = defaultdict(lambda: defaultdict(dict))
+    for line, (session, vowel, f1, f2) in enumerate(samples, 2):
+        scales[session] = ""
+        if not 150 <= f1 <= 2000:
+            rejected.append((line, "f1_out_of_range"))
+        elif not 400 <= f2 <= 5000:
+            rejected.append((line, "f2_out_of_range"))
+        elif f2 <= f1:
+            rejected.append((line, "formants_crossed"))
+        else:
+            sessions[session][vowel][line] = (f1, f2)
+
+    for session, vowels in sessions.items():
+        lines = [line for said in vowels.values() for line in said]
+        if len(lines) < MINIMUM:
+            rejected += [(line, "too_few_to_scale") for line in lines]
+            continue
+        usual = {v: [median(f) for f in zip(*said.values())] for v, said in vowels.items()}
+        scale = median(math.sqrt(math.prod(usual[v]) / math.prod(targets[v])) for v in vowels)
+        scales[session] = scale
+        for vowel, said in vowels.items():
+            for line, hertz in said.items():
+                z = barks(hertz, scale)
+                if math.dist(z, barks(usual[vowel], scale)) > 2.5:
+                    rejected.append((line, "stray"))
+                else:
+                    kept.append((line, session, vowel, (*z, math.dist(z, barks(targets[vowel])))))
+    return kept, rejected, scales
+
+
+def overlap(first, second):
+    def fit(points):
+        x, y, _ = zip(*points)
+        spread = (covariance(x, x) + 1e-4, covariance(y, y) + 1e-4, covariance(x, y))
+        return fmean(x), fmean(y), spread
+
+    def determinant(xx, yy, xy):
+        return xx * yy - xy * xy
+
+    (x1, y1, a), (x2, y2, b) = fit(first), fit(second)
+    xx, yy, xy = map(fmean, zip(a, b))
+    gap = (x1 - x2) ** 2 / xx + (y1 - y2 - xy / xx * (x1 - x2)) ** 2 / (yy - xy * xy / xx)
+    ratio = determinant(xx, yy, xy) / math.sqrt(determinant(*a) * determinant(*b))
+    return math.exp(-gap / 8 - math.log(ratio) / 2)
+
+
+def pairs(groups):
+    for a, b in combinations([vowel for vowel in targets if vowel in groups], 2):
+        enough = min(len(groups[a]), len(groups[b])) >= MINIMUM
+        value = overlap(groups[a], groups[b]) if enough else ""
+        yield (*a, len(groups[a]), *b, len(groups[b]), value)
+
+
+def expect_table(name, key_size, expected):
+    """The first `key_size` cells identify a row. Numbers have to match to their last decimal."""
+    def key(row):
+        return [str(cell) for cell in row[:key_size]]
+
+    assert expected, name
+    found = sorted(read(f"out/{name}.csv"), key=key)
+    for row, wanted in zip(found, sorted(expected, key=key), strict=True):
+        for cell, value in zip(row, wanted, strict=True):
+            is_float = isinstance(value, float)
+            matches = abs(float(cell) - value) < 0.00051 if is_float else cell == str(value)
+            assert matches, (name, row, wanted)
+
+
+samples = make_samples()
+with open("in.csv", "w", encoding="utf-8", newline="") as file:
+    writer = csv.writer(file, quoting=csv.QUOTE_NONNUMERIC)
+    writer.writerow("speaker session age_months language vowel f1 f2".split())
+    writer.writerows((*session, *vowel, f1, f2) for session, vowel, f1, f2 in samples)
+options = ["--targets", TARGETS, "--min-samples", str(MINIMUM), "--out", "out"]
+subprocess.run([os.environ["PROGRAM"], "in.csv", *options], check=True, stdout=subprocess.DEVNULL)
+
+kept, rejected, scales = analyze(samples)
+by_band, by_session = (defaultdict(lambda: defaultdict(list)) for _ in range(2))
+for _, session, vowel, point in kept:
+    years = session[2] // 12
+    by_band["adult" if years >= 18 else f"{years * 12}-{years * 12 + 11}mo"][vowel].append(point)
+    by_session[session][vowel].append(point)
+
+expect_table("kept", 1, [(line, *session, *vowel, *point) for line, session, vowel, point in kept])
+expect_table("rejected", 1, rejected)
+expect_table("sessions", 2, [
+    (*s, sum(row[1] == s for row in kept), sum(samples[n - 2][0] == s for n, _ in rejected), scale)
+    for s, scale in scales.items()
+])
+expect_table("overlap", 6, [(band, *pair) for band in by_band for pair in pairs(by_band[band])])
+expect_table("bilingual", 8, [
+    (*session, *pair)
+    for session, groups in by_session.items()
+    for pair in pairs(groups)
+    if pair[0] != pair[3] and pair[-1] != ""
+])
