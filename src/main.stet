@@ -65,8 +65,10 @@ fn write_reports(options: Options, results: Study, adults: [Target]) -> Text {
   comparisons = summary.comparisons(bands, adults, minimum, options.apart_below)
   text = "{summary.accounting(results)}\n{comparisons}"
 
-  // If this run is cut short, nothing that an earlier one wrote can be taken for its work.
   io.make_folders(folder)
+  _lock = io.lock("{folder}/")
+
+  // If this run is cut short, nothing that an earlier one wrote can be taken for its work.
   for report in reverse Report.all { io.remove(report.path(folder)) }
 
   for report in Report.all {

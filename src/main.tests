@@ -1,5 +1,7 @@
 // These tests run the real main on a simulated machine.
-import server/scenarios { CommandResult, read_file, run_command, write_file }
+import server/scenarios {
+  CommandResult, check_concurrent, main_host, read_file, run_command, write_file,
+}
 
 const header = "speaker,age_months,language,vowel,f1,f2\n"
 const adult_vowels = "language,vowel,f1,f2\nen,i,300,2300\nes,i,280,2200\nes,a,700,1400\n"
@@ -165,4 +167,26 @@ test "an input is never overwritten" (report: Report) with scenarios {
       == refusal("a report would overwrite an input, so choose another --out")
     expect read_file(report.file) == header
   })
+}
+
+test "a disk that fails never leaves old reports among new ones" with scenarios {
+  changes_before_failure = each(0..60)
+  with_samples(mixed_rows, () => {
+    expect run_command(usual_arguments).exit_code == 0
+    for report in Report.all { write_file("out/{report.file}", "old") }
+    main_host().edit_disk(disk => { disk.failing_changes = [changes_before_failure] })
+    exit_code = run_command(usual_arguments).exit_code
+
+    left = Report.all.filter_map(report => read_file("out/{report.file}"))
+    stale = left.count(text => text == "old")
+    expect stale == 0 or stale == left.size
+    expect read_file("out/summary.txt") is none or left.size == Report.all.size
+    expect exit_code == 3 or (exit_code == 0 and stale == 0 and left.size == Report.all.size)
+    if changes_before_failure == 20 { expect exit_code == 3 }
+  })
+}
+
+test "two runs into one folder take turns" with scenarios {
+  other_arguments = "in.csv --targets adults.csv --min-samples 4 --out out"
+  with_samples(mixed_rows, () => check_concurrent(usual_arguments, other_arguments))
 }
