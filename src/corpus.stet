@@ -55,7 +55,14 @@ fn Columns.of(header: [u8]) -> Columns {
 // The label is empty if the file has no session column. The age is in completed months.
 pub data Session { speaker: Text, label: Text, age: Size, samples: List<Sample> = [] }
 
-pub data Corpus { row_count: Int, sessions: List<Session>, rejected: List<Rejection> }
+pub type Corpus {
+  pub readonly row_count: Int,
+  pub readonly sessions: List<Session>,
+  pub readonly rejected: List<Rejection>,
+}
+  claim sample_count(@sessions) + @rejected.size == @row_count
+
+pub spec fn sample_count(sessions: [Session]) -> Int { sessions.sum(each => each.samples.size) }
 
 // The rows so far. Until they're all in, a session that gives two ages is held as two.
 type Gathered {
@@ -65,6 +72,7 @@ type Gathered {
   // This has each session's position, by the key that `write_key` gives it.
   positions: Map<List<u8>, Size> = Map(),
 }
+  claim sample_count(@sessions) + @rejected.size == @row_count
 
 // Returns a row's line number as an editor shows it, where the header is line 1.
 pub fn line_number(row: Int) -> Int { row + 2 }
@@ -114,6 +122,8 @@ fn read_batch(text: [u8], columns: Columns, targets: Targets) -> Gathered {
 
 // `key` is scratch space, so that a row needs no allocation.
 fn Gathered.add_row(edit self, line: Row, columns: Columns, targets: Targets, edit key: List<u8>) {
+  claim @row_count == old @row_count + 1
+
   row = @row_count
   @row_count += 1
   entry = read_entry(line, row, columns, targets) catch reason {
@@ -133,12 +143,17 @@ fn Gathered.add_row(edit self, line: Row, columns: Columns, targets: Targets, ed
 
 // Adds the rows that come next in the file.
 fn Gathered.append(edit self, later: Gathered) {
+  claim @row_count == old @row_count + later.row_count
+
   offset = @row_count
   @row_count += later.row_count
   @rejected.append(later.rejected.map(each => Rejection { ..each, row: offset + each.row }))
 
   var key = List<u8>()
-  for session in later.sessions {
+  for i, session in later.sessions {
+    invariant sample_count(@sessions) + sample_count(later.sessions[i..]) + @rejected.size
+      == @row_count
+
     write_key(edit key, session.speaker, session.label, session.age)
     position = @positions.get_or_insert(key, @sessions.size)
     if position == @sessions.size {
@@ -155,9 +170,14 @@ const max_age_gap = 1
 
 // Joins the parts of one session, which differ in age. The largest part gives it its age.
 fn join_parts(take parts: List<Session>, edit rejected: List<Rejection>) -> Session {
+  claim result.samples.size + rejected.size == sample_count(old parts) + old rejected.size
+
   parts.sort_by(each => (each.samples.size, -each.age))
   var session = parts.pop() else panic("a session has a part")
-  for other in parts {
+  for i, other in parts {
+    invariant session.samples.size + rejected.size + sample_count(parts[i..])
+      == sample_count(old parts) + old rejected.size
+
     if (other.age - session.age).abs() <= max_age_gap {
       session.samples.extend(other.samples)
     } else {
@@ -169,19 +189,31 @@ fn join_parts(take parts: List<Session>, edit rejected: List<Rejection>) -> Sess
 }
 
 fn Gathered.settle_ages(take self) -> Corpus {
+  claim result.row_count == old @row_count
+
   Gathered { row_count, sessions, rejected, .. } = take self
   var groups = Map<(Text, Text, Size?), List<Session>>()
-  for session in take sessions {
+  spec all = sessions
+  for i, session in take sessions {
+    invariant groups.values().sum(each => sample_count(each)) == sample_count(all[..i])
+
     age: Size? = if session.label.is_empty() { session.age } else { none }
     groups.get_or_insert((session.speaker, session.label, age), []).push(session)
   }
 
-  var corpus = Corpus { row_count, sessions: [], rejected }
-  for _, parts in take groups {
-    corpus.sessions.push(join_parts(parts, edit corpus.rejected))
+  var joined = List<Session>(), all_rejected = rejected
+  spec grouped = groups.values()
+  for i, (_, parts) in take groups.into_list() {
+    invariant sample_count(joined)
+        + all_rejected.size
+        + grouped[i..].sum(each => sample_count(each))
+      == row_count
+
+    prove identical(parts, grouped[i])
+    joined.push(join_parts(parts, edit all_rejected))
   }
 
-  corpus
+  Corpus { row_count, sessions: joined, rejected: all_rejected }
 }
 
 type Batches { input: io.Reader, lines: streams.LineReader }

@@ -34,6 +34,8 @@ pub fn reject_all(samples: [Sample], reason: Reason) -> List<Rejection> {
 fn sift(samples: [Sample], faults: [Reason?], edit rejected: List<Rejection>) -> List<Sample> {
   require faults.size == samples.size
 
+  claim result.size + rejected.size == samples.size + old rejected.size
+
   var passed = List<Sample>()
   passed.reserve(samples.size)
   for i, sample in samples {
@@ -88,7 +90,19 @@ fn find_strays(run: [Sample], usual: Usual, scale: F32, max_stray: F32) -> List<
   distances.map(distance => if distance > max_stray { some(Reason.stray) } else { none })
 }
 
+pub spec fn is_scaled_by(kept: Kept, scale: F32) -> Bool {
+  kept.z1.size == kept.samples.size
+    and kept.z2.size == kept.samples.size
+    and every i in 0..kept.samples.size {
+      identical(kept.z1[i], kernels.bark(kept.samples[i].f1 / scale))
+        and identical(kept.z2[i], kernels.bark(kept.samples[i].f2 / scale))
+    }
+}
+
 fn measure(vowel: VowelId, take samples: List<Sample>, scale: F32, target: Target) -> Kept {
+  claim identical(result.samples, old samples)
+  claim is_scaled_by(result, scale)
+
   z1 = kernels.scaled_barks(f1_column(samples), scale)
   z2 = kernels.scaled_barks(f2_column(samples), scale)
   distances = kernels.distances(z1, z2, target.point())
@@ -96,6 +110,10 @@ fn measure(vowel: VowelId, take samples: List<Sample>, scale: F32, target: Targe
 }
 
 pub fn normalize_session(samples: [Sample], targets: [Target], screening: Screening) -> Outcome {
+  // Every kept sample, whatever its language, is divided by the one scale that's reported.
+  claim every vowel in result.kept { result.scale is some(factor) and is_scaled_by(vowel, factor) }
+  claim result.kept.sum(vowel => vowel.samples.size) + result.rejected.size == samples.size
+
   var rejected = List<Rejection>()
   faults = kernels.screen(f1_column(samples), f2_column(samples))
   var plausible = sift(samples, faults.map(kernels.reason_for), edit rejected)
@@ -110,7 +128,13 @@ pub fn normalize_session(samples: [Sample], targets: [Target], screening: Screen
   scale = estimate_scale(usuals, targets)
 
   var kept = List<Kept>()
+  prove runs.sum(each => each.size) == plausible.size
   for i, run in runs {
+    invariant kept.sum(vowel => vowel.samples.size)
+        + rejected.size
+        + runs[i..].sum(each => each.size)
+      == samples.size
+
     usual = usuals[i]
     steady = sift(run, find_strays(run, usual, scale, screening.max_stray), edit rejected)
     kept.push(measure(usual.vowel, steady, scale, targets[usual.vowel]))

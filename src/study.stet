@@ -13,8 +13,16 @@ pub type Study {
   pub readonly sessions: List<Normalized>,
   pub readonly rejected: List<Rejection>,
 }
+  // Kept and rejected samples add up exactly to the input.
+  claim kept_in(@sessions) + @rejected.size == @row_count
+
+pub spec fn kept_in(sessions: [Normalized]) -> Int {
+  sessions.sum(session => session.outcome.kept.sum(vowel => vowel.samples.size))
+}
 
 pub fn Study.of(input: Corpus, targets: [Target], screening: Screening) -> Study {
+  claim result.row_count == input.row_count
+
   sessions = parallel.map(input.sessions, session => Normalized {
     speaker: session.speaker,
     label: session.label,
@@ -23,9 +31,19 @@ pub fn Study.of(input: Corpus, targets: [Target], screening: Screening) -> Study
   })
 
   var rejected = copy input.rejected
-  for session in sessions { rejected.extend(session.outcome.rejected) }
+  for i, session in sessions {
+    invariant kept_in(sessions[..i]) + rejected.size
+      == corpus.sample_count(input.sessions[..i]) + input.rejected.size
+
+    rejected.extend(session.outcome.rejected)
+  }
+
   rejected.sort_by_int(rejection => rejection.row)
   Study { row_count: input.row_count, sessions, rejected }
 }
 
-pub fn Study.kept_count(self) -> Int { @sessions.sum(session => session.outcome.kept_count()) }
+pub fn Study.kept_count(self) -> Int {
+  claim result + @rejected.size == @row_count
+
+  @sessions.sum(session => session.outcome.kept_count())
+}
