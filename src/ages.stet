@@ -39,12 +39,15 @@ fn overlap_of(a: Group, b: Group, minimum: Minimum) -> F64? {
 }
 
 pub fn pairs(groups: [Group], minimum: Minimum) -> List<Pair> {
+  claim 2 * result.size == groups.size * (groups.size - 1)
   claim every pair in result {
     (pair.overlap is not none) == (pair.a.cloud.count >= minimum and pair.b.cloud.count >= minimum)
   }
 
   var found = List<Pair>()
   for i, a in groups {
+    invariant 2 * found.size == i * (2 * groups.size - i - 1)
+
     for b in groups[i + 1..] {
       found.push(Pair { a, b, overlap: overlap_of(a, b, minimum) })
     }

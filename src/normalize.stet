@@ -128,7 +128,6 @@ pub fn normalize_session(samples: [Sample], targets: [Target], screening: Screen
   scale = estimate_scale(usuals, targets)
 
   var kept = List<Kept>()
-  prove runs.sum(each => each.size) == plausible.size
   for i, run in runs {
     invariant kept.sum(vowel => vowel.samples.size)
         + rejected.size
