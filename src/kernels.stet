@@ -2,6 +2,9 @@
 // with no branches, so that it compiles to vector instructions: eight samples at a time with AVX2.
 import ./reasons { Reason }
 
+// The number of samples that vector code takes at a time.
+pub const lanes = 16
+
 // These limits are in Hz, and are wide enough for a large man and for an infant.
 const min_f1: F32 = 150.0
 const max_f1: F32 = 2000.0

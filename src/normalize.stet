@@ -1,6 +1,6 @@
 // Screens one session's samples, estimates its scale, and puts what's left on the adult scale.
-import sorted
 import ./kernels { Point }
+import ./medians
 import ./reasons { Reason, Rejection }
 import ./targets { Target, VowelId }
 
@@ -52,33 +52,26 @@ fn sift(samples: [Sample], faults: [Reason?], edit rejected: List<Rejection>) ->
 fn f1_column(samples: [Sample]) -> List<F32> { samples.map(sample => sample.f1) }
 fn f2_column(samples: [Sample]) -> List<F32> { samples.map(sample => sample.f2) }
 
-fn median(take values: List<F32>) -> F32 {
-  require values.size > 0
-
-  middle = values.size / 2
-  sorted.select_nth(edit values, middle, (a, b) => a < b)
-  if values.size % 2 == 1 { return values[middle] }
-
-  var below = values[0]
-  for value in values[..middle] { below = below.max_ignoring_nan(value) }
-  (below + values[middle]) / 2.0
-}
-
 // How a speaker usually says a vowel, in Hz. These are medians, so tracking errors hardly move
 // them.
 data Usual { vowel: VowelId, f1: F32, f2: F32 }
 
 fn Usual.of(run: [Sample]) -> Usual {
-  Usual { vowel: run[0].vowel, f1: median(f1_column(run)), f2: median(f2_column(run)) }
+  padding = List.filled(run.size.round_up(kernels.lanes) - run.size, F32.infinity())
+  (f1, f2) = medians.of_both(f1_column(run) + padding, f2_column(run) + padding, run.size)
+  Usual { vowel: run[0].vowel, f1, f2 }
 }
 
 // Each vowel of either language gives one estimate, against its own target. So the scale doesn't
 // depend on which vowels were recorded or how often, and a mispronounced one is outvoted.
 fn estimate_scale(usuals: [Usual], targets: [Target]) -> F32 {
-  median(usuals.map(usual => {
+  var ratios = usuals.map(usual => {
     target = targets[usual.vowel]
     (usual.f1 / target.f1 * (usual.f2 / target.f2)).sqrt()
-  }))
+  })
+
+  ratios.sort_by(ratio => ratio)
+  (ratios[(ratios.size - 1) / 2] + ratios[ratios.size / 2]) / 2.0
 }
 
 // A tracker that picks the wrong resonance lands far from the speaker's other samples of the vowel.

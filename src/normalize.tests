@@ -98,10 +98,3 @@ test "each sample is kept or rejected, once" (extras: List<(AnyVowel, Hertz, Her
   for kept in outcome.kept { rows.append(kept.samples.map(sample => sample.row)) }
   expect rows.sorted() == samples.map(sample => sample.row)
 }
-
-test "the median is the middle of the sorted values" (first: u16, rest: List<u16>) {
-  values = rest + [first]
-  ordered = values.sorted()
-  expected = (F32(ordered[(values.size - 1) / 2]) + F32(ordered[values.size / 2])) / 2.0
-  expect median(values.map(value => F32(value))) == expected
-}
