@@ -16,9 +16,9 @@ pub fn pool(sessions: [read Normalized]) -> List<Group> {
   var found = Map<VowelId, (Cloud, Set<Text>)>()
   for session in sessions {
     for kept in session.outcome.kept {
-      if kept.samples.is_empty() { continue }
+      if kept.cloud.count == 0 { continue }
       edit entry = found.get_or_insert(kept.vowel, (Cloud(), Set()))
-      entry.0.add(kept)
+      entry.0.add(kept.cloud)
       entry.1.add(session.speaker)
     }
   }

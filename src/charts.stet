@@ -158,17 +158,7 @@ pub fn draw(bands: [Band], targets: [Target], minimum: Minimum) -> Html {
 }
 
 test "an outline is at the same statistical distance all the way around" {
-  var cloud = clouds.Cloud()
-  sample = normalize.Sample { row: 0, vowel: 0, f1: 0.0, f2: 0.0 }
-  z1: List<F32> = [1.0, 2.0, 3.0]
-  cloud.add(normalize.Kept {
-    vowel: 0,
-    samples: [sample, sample, sample],
-    z1,
-    z2: [9.0, 13.0, 11.0],
-    distances: z1,
-  })
-
+  cloud = clouds.Cloud.of([1.0, 2.0, 3.0], [9.0, 13.0, 11.0], [1.0, 2.0, 3.0])
   for point in outline(cloud.shape(3) else panic("there are three samples")) {
     // The variances are 1 and 4, and the covariance is 1.
     (d1, d2) = (point.0 - 2.0, point.1 - 11.0)

@@ -1,7 +1,7 @@
 // Sums up a set of samples, and compares two such sets. A Cloud's sums are private, and the only
 // way to a statistic is `Cloud.shape`, which asks for the lab's minimum.
 import math
-import ./normalize { Kept, Minimum }
+import ./normalize { Minimum }
 
 // The sums of F1 and F2 in Bark, of their products, and of the distances from the adult target.
 pub type Cloud {
@@ -19,16 +19,31 @@ fn total_product(a: [F32], b: [F32]) -> F64 { math.sum_of_pairs(a, b, (x, y) => 
 
 pub fn Cloud.new() -> Cloud { Cloud {} }
 
-pub fn Cloud.add(edit self, kept: Kept) {
-  claim @count == old @count + kept.samples.size
+// The lists have an item for each sample.
+pub fn Cloud.of(z1: [F32], z2: [F32], distances: [F32]) -> Cloud {
+  claim result.count == z1.size
 
-  @count += kept.samples.size
-  @z1 += total(kept.z1)
-  @z2 += total(kept.z2)
-  @z1_z1 += total_product(kept.z1, kept.z1)
-  @z1_z2 += total_product(kept.z1, kept.z2)
-  @z2_z2 += total_product(kept.z2, kept.z2)
-  @distance += total(kept.distances)
+  Cloud {
+    count: z1.size,
+    z1: total(z1),
+    z2: total(z2),
+    z1_z1: total_product(z1, z1),
+    z1_z2: total_product(z1, z2),
+    z2_z2: total_product(z2, z2),
+    distance: total(distances),
+  }
+}
+
+pub fn Cloud.add(edit self, other: Cloud) {
+  claim @count == old @count + other.count
+
+  @count += other.count
+  @z1 += other.z1
+  @z2 += other.z2
+  @z1_z1 += other.z1_z1
+  @z1_z2 += other.z1_z2
+  @z2_z2 += other.z2_z2
+  @distance += other.distance
 }
 
 // A covariance matrix.

@@ -1,25 +1,16 @@
-import ./normalize { Sample }
-
-fn kept_at(points: [(F64, F64)]) -> Kept {
-  Kept {
-    vowel: 0,
-    samples: points.map(_ => Sample { row: 0, vowel: 0, f1: 0.0, f2: 0.0 }),
-    z1: points.map(point => F32(point.0)),
-    z2: points.map(point => F32(point.1)),
-    distances: points.map(point => F32(point.0)),
-  }
+fn cloud_at(points: [(F64, F64)]) -> Cloud {
+  z1 = points.map(point => F32(point.0))
+  Cloud.of(z1, points.map(point => F32(point.1)), z1)
 }
 
 fn shape_of(points: [(F64, F64)]) -> Shape {
-  var cloud = Cloud()
-  cloud.add(kept_at(points))
-  cloud.shape(3) else panic("the test gave too few points")
+  cloud_at(points).shape(3) else panic("the test gave too few points")
 }
 
 test "clouds add up, and have a shape from the minimum on" {
   var cloud = Cloud()
-  cloud.add(kept_at([(1.0, 10.0), (3.0, 14.0)]))
-  cloud.add(kept_at([(1.0, 10.0), (3.0, 14.0), (2.0, 12.0)]))
+  cloud.add(cloud_at([(1.0, 10.0), (3.0, 14.0)]))
+  cloud.add(cloud_at([(1.0, 10.0), (3.0, 14.0), (2.0, 12.0)]))
   expect cloud.shape(6) is none
   spread = Spread { variance1: 1.0001, variance2: 4.0001, covariance: 2.0 }
   expect cloud.shape(5) == Shape { z1: 2.0, z2: 12.0, spread, distance: 2.0 }

@@ -3,10 +3,10 @@ import cores
 import io
 import streams
 import system
-import ./normalize { Sample }
 import ./reasons { Reason, Rejection }
 import ./rows { Row }
-import ./targets { Targets }
+import ./samples { Run, Samples }
+import ./targets { Targets, VowelId }
 
 // The position of each column. Any others are ignored.
 data Columns {
@@ -53,20 +53,34 @@ fn Columns.of(header: [u8]) -> Columns {
 }
 
 // The label is empty if the file has no session column. The age is in completed months.
-pub data Session { speaker: Text, label: Text, age: Size, samples: List<Sample> = [] }
+pub data Session { speaker: Text, label: Text, age: Size, runs: List<Run> = [] }
+
+fn Session.add(edit self, run: Run) {
+  claim @runs.sum(each => each.size) == (old @runs).sum(each => each.size) + run.size
+
+  if @runs.last()?.end() == run.start {
+    @runs[@runs.size - 1].size += run.size
+  } else {
+    @runs.push(run)
+  }
+}
 
 pub type Corpus {
   pub readonly row_count: Int,
+  pub readonly samples: Samples,
   pub readonly sessions: List<Session>,
   pub readonly rejected: List<Rejection>,
 }
   claim sample_count(@sessions) + @rejected.size == @row_count
 
-pub spec fn sample_count(sessions: [Session]) -> Int { sessions.sum(each => each.samples.size) }
+pub spec fn sample_count(sessions: [Session]) -> Int {
+  sessions.sum(each => each.runs.sum(run => run.size))
+}
 
 // The rows so far. Until they're all in, a session that gives two ages is held as two.
 type Gathered {
   row_count: Int = 0,
+  samples: Samples = Samples {},
   sessions: List<Session> = [],
   rejected: List<Rejection> = [],
   // This has each session's position, by the key that `write_key` gives it.
@@ -87,14 +101,14 @@ fn write_key(edit key: List<u8>, speaker: [u8], label: [u8], age: Size) {
   key.extend(label)
 }
 
-data Entry { speaker: [u8], label: [u8], age: Size, sample: Sample }
+data Entry { speaker: [u8], label: [u8], age: Size, vowel: VowelId, f1: F32, f2: F32 }
 
 fn read_age(cell: [u8]) -> Size? {
   if cell.parse_digits(10) is some(months) { return Size.of(months) }
   Size.of(try (try cell.to_float()).floor().to_int())
 }
 
-fn read_entry(line: Row, row: Int, columns: Columns, targets: Targets) -> Entry {
+fn read_entry(line: Row, columns: Columns, targets: Targets) -> Entry {
   cells = match line {
     :cells(found) => found
     :unreadable(reason) => fail reason
@@ -111,12 +125,13 @@ fn read_entry(line: Row, row: Int, columns: Columns, targets: Targets) -> Entry 
   vowel = targets.find(cells[columns.language], cells[columns.vowel]) else fail Reason.no_target
   f1 = cells[columns.f1].to_f32() else fail Reason.bad_formant
   f2 = cells[columns.f2].to_f32() else fail Reason.bad_formant
-  Entry { speaker, label, age, sample: Sample { row, vowel, f1, f2 } }
+  Entry { speaker, label, age, vowel, f1, f2 }
 }
 
 fn read_batch(text: [u8], columns: Columns, targets: Targets) -> Gathered {
   var batch = Gathered {}, key = List<u8>()
   rows.each_row(text, line => batch.add_row(line, columns, targets, edit key))
+  batch.samples.screen()
   batch
 }
 
@@ -126,7 +141,8 @@ fn Gathered.add_row(edit self, line: Row, columns: Columns, targets: Targets, ed
 
   row = @row_count
   @row_count += 1
-  entry = read_entry(line, row, columns, targets) catch reason {
+  entry = read_entry(line, columns, targets) catch reason {
+    @samples.push(0, 0.0, 0.0)
     @rejected.push(Rejection { row, reason })
     return
   }
@@ -138,7 +154,8 @@ fn Gathered.add_row(edit self, line: Row, columns: Columns, targets: Targets, ed
     @sessions.push(Session { speaker, label, age: entry.age })
   }
 
-  @sessions[position].samples.push(entry.sample)
+  @samples.push(entry.vowel, entry.f1, entry.f2)
+  @sessions[position].add(Run { start: row, size: 1 })
 }
 
 // Adds the rows that come next in the file.
@@ -147,6 +164,7 @@ fn Gathered.append(edit self, later: Gathered) {
 
   offset = @row_count
   @row_count += later.row_count
+  @samples.extend(later.samples)
   @rejected.append(later.rejected.map(each => Rejection { ..each, row: offset + each.row }))
 
   var key = List<u8>()
@@ -160,8 +178,9 @@ fn Gathered.append(edit self, later: Gathered) {
       @sessions.push(Session { speaker: session.speaker, label: session.label, age: session.age })
     }
 
-    renumbered = session.samples.map(each => Sample { ..each, row: offset + each.row })
-    @sessions[position].samples.append(renumbered)
+    for run in session.runs {
+      @sessions[position].add(Run { ..run, start: offset + run.start })
+    }
   }
 }
 
@@ -170,18 +189,23 @@ const max_age_gap = 1
 
 // Joins the parts of one session, which differ in age. The largest part gives it its age.
 fn join_parts(take parts: List<Session>, edit rejected: List<Rejection>) -> Session {
-  claim result.samples.size + rejected.size == sample_count(old parts) + old rejected.size
+  claim result.runs.sum(run => run.size) + rejected.size
+    == sample_count(old parts) + old rejected.size
 
-  parts.sort_by(each => (each.samples.size, -each.age))
+  parts.sort_by(each => (each.runs.sum(run => run.size), -each.age))
   var session = parts.pop() else panic("a session has a part")
   for i, other in parts {
-    invariant session.samples.size + rejected.size + sample_count(parts[i..])
+    invariant session.runs.sum(run => run.size) + rejected.size + sample_count(parts[i..])
       == sample_count(old parts) + old rejected.size
 
     if (other.age - session.age).abs() <= max_age_gap {
-      session.samples.extend(other.samples)
+      session.runs.extend(other.runs)
     } else {
-      rejected.append(normalize.reject_all(other.samples, :conflicting_age))
+      for run in other.runs {
+        for row in run.start..run.end() {
+          rejected.push(Rejection { row, reason: :conflicting_age })
+        }
+      }
     }
   }
 
@@ -191,7 +215,7 @@ fn join_parts(take parts: List<Session>, edit rejected: List<Rejection>) -> Sess
 fn Gathered.settle_ages(take self) -> Corpus {
   claim result.row_count == old @row_count
 
-  Gathered { row_count, sessions, rejected, .. } = take self
+  Gathered { row_count, samples: columns, sessions, rejected, .. } = take self
   var groups = Map<(Text, Text, Size?), List<Session>>()
   spec all = sessions
   for i, session in take sessions {
@@ -213,7 +237,7 @@ fn Gathered.settle_ages(take self) -> Corpus {
     joined.push(join_parts(parts, edit all_rejected))
   }
 
-  Corpus { row_count, sessions: joined, rejected: all_rejected }
+  Corpus { row_count, samples: columns, sessions: joined, rejected: all_rejected }
 }
 
 type Batches { input: io.Reader, lines: streams.LineReader }

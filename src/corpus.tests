@@ -11,7 +11,9 @@ fn corpus_of(text: Str, batch_bytes: Size = 1000) -> Corpus {
 }
 
 fn Corpus.rows_by_session(self) -> List<List<Int>> {
-  @sessions.map(session => session.samples.map(sample => sample.row))
+  @sessions.map(
+    session => session.runs.flat_map(run => List.filled_by(run.size, i => run.start + i))
+  )
 }
 
 test "without a session column, a session is a speaker at one age, in any language" {
@@ -29,7 +31,8 @@ test "columns are found by name, and a session column tells visits apart" {
     """)
 
   expect found.rows_by_session() == [[0], [1], [2]]
-  expect found.sessions[0].samples == [Sample { row: 0, vowel: 1, f1: 400.0, f2: 2900.5 }]
+  expect samples.vowel_in(found.samples.slots[0]) == 1
+  expect (found.samples.f1[0], found.samples.f2[0]) == (400.0, 2900.5)
   expect found.rejected == [Rejection { row: 3, reason: :missing_label }]
 }
 

@@ -1,4 +1,14 @@
-fn screened(f1: F32, f2: F32) -> Reason? { reason_for(screen([f1], [f2])[0]) }
+fn screen_all(f1: [F32], f2: [F32]) -> List<Reason?> {
+  var marks = List.filled(f1.size, u32(0))
+  screen(f1, f2, edit marks, 1)
+  List.filled_by(f1.size, i => if marks[i] == 1 {
+    some(why_implausible(f1[i], f2[i]))
+  } else {
+    none
+  })
+}
+
+fn screened(f1: F32, f2: F32) -> Reason? { screen_all([f1], [f2])[0] }
 
 test "the limits themselves are plausible" {
   expect screened(150.0, 400.0) is none
@@ -20,12 +30,14 @@ fn plain_reason(f1: Int, f2: Int) -> Reason? {
 type Hertz = Int where 0 <= it <= 6000
 
 test "the kernels agree with plain arithmetic" (pairs: List<(Hertz, Hertz)>) {
-  f1 = pairs.map(pair => F32(pair.0))
-  f2 = pairs.map(pair => F32(pair.1))
-  expect screen(f1, f2).map(reason_for) == pairs.map(pair => plain_reason(pair.0, pair.1))
+  var f1 = pairs.map(pair => F32(pair.0))
+  var f2 = pairs.map(pair => F32(pair.1))
+  expect screen_all(f1, f2) == pairs.map(pair => plain_reason(pair.0, pair.1))
 
-  found = distances(scaled_barks(f1, 1.25), scaled_barks(f2, 1.25), Point { z1: 3.0, z2: 14.0 })
-  expect found.size == pairs.size
+  scale_to_barks(edit f1, 1.25)
+  scale_to_barks(edit f2, 1.25)
+  var found = List.filled(pairs.size, F32(0))
+  measure_distances(f1, f2, Point { z1: 3.0, z2: 14.0 }, edit found)
   for i, pair in pairs {
     z1 = 26.81 / (1.0 + 1960.0 * 1.25 / F64(pair.0)) - 0.53
     z2 = 26.81 / (1.0 + 1960.0 * 1.25 / F64(pair.1)) - 0.53

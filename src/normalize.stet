@@ -1,7 +1,11 @@
-// Screens one session's samples, estimates its scale, and puts what's left on the adult scale.
-import ./kernels { Point }
+// Estimates one session's scale, and puts its plausible samples on the adult scale.
+import masks
+import cpu/simd512
+import ./clouds { Cloud }
+import ./kernels { Point, lanes }
 import ./medians
 import ./reasons { Reason, Rejection }
+import ./samples { Run, Samples }
 import ./targets { Target, VowelId }
 
 // It takes three points to have a spread in two dimensions.
@@ -9,57 +13,90 @@ pub type Minimum = Int where it >= 3, "must be at least 3"
 
 pub data Screening { minimum: Minimum, max_stray: F32 }
 
-// One measurement, in Hz, and the row of the input that it came from, counting from 0.
-pub data Sample { row: Int, vowel: VowelId, f1: F32, f2: F32 }
+// What's kept of one vowel in one session, and where that starts in the outcome's columns.
+pub data Kept { vowel: VowelId, start: Size, cloud: Cloud }
 
-// What's kept of one vowel in one session. The other lists have an item for each sample, in Bark.
-pub data Kept {
-  vowel: VowelId,
-  samples: List<Sample>,
-  z1: List<F32>,
-  z2: List<F32>,
-  distances: List<F32>,
+pub fn Kept.end(self) -> Int { @start + @cloud.count }
+
+// A scale of 1.3 means that the speaker's resonances are 30% higher than the adult targets. The
+// columns have each kept sample's row, and its place and distance in Bark, with gaps between
+// vowels.
+pub data Outcome {
+  scale: F32? = none,
+  kept: List<Kept> = [],
+  rows: List<Size> = [],
+  z1: List<F32> = [],
+  z2: List<F32> = [],
+  distances: List<F32> = [],
+  rejected: List<Rejection>,
 }
 
-// A scale of 1.3 means that the speaker's resonances are 30% higher than the adult targets.
-pub data Outcome { scale: F32?, kept: List<Kept>, rejected: List<Rejection> }
+pub fn Outcome.kept_count(self) -> Int { @kept.sum(vowel => vowel.cloud.count) }
 
-pub fn Outcome.kept_count(self) -> Int { @kept.sum(vowel => vowel.samples.size) }
+// The place of one slot's samples in a `Grouped`.
+data Span { start: Size, count: Size }
 
-pub fn reject_all(samples: [Sample], reason: Reason) -> List<Rejection> {
-  samples.map(sample => Rejection { row: sample.row, reason })
+fn Span.end(self) -> Size { @start + @count }
+fn Span.padded_end(self) -> Size { @start + @count.round_up(lanes) }
+
+// A session's samples, with a span for each slot. Infinities pad each span to whole vectors.
+data Grouped { spans: List<Span>, rows: List<Size>, f1: List<F32>, f2: List<F32> }
+
+fn count_slots(slots: [u32], edit counts: [Int]) {
+  for slot in slots { counts[slot] += 1 }
 }
 
-// Returns the samples that have no fault, and adds the others to `rejected`.
-fn sift(samples: [Sample], faults: [Reason?], edit rejected: List<Rejection>) -> List<Sample> {
-  require faults.size == samples.size
+// Copies a run's samples to the next free places in their spans.
+fn deal(
+  input: Samples,
+  run: Run,
+  edit next: [Size],
+  edit rows: [Size],
+  edit f1: [F32],
+  edit f2: [F32],
+) {
+  require f1.size == rows.size, f2.size == rows.size
 
-  claim result.size + rejected.size == samples.size + old rejected.size
-
-  var passed = List<Sample>()
-  passed.reserve(samples.size)
-  for i, sample in samples {
-    if faults[i] is some(reason) {
-      rejected.push(Rejection { row: sample.row, reason })
-    } else {
-      passed.push(sample)
-    }
+  (slots, from_f1, from_f2) =
+    (input.slots[..run.end()], input.f1[..run.end()], input.f2[..run.end()])
+  for row in run.start..run.end() {
+    slot = slots[row]
+    at = next[slot]
+    (rows[at], f1[at], f2[at]) = (row, from_f1[row], from_f2[row])
+    next[slot] = at + 1
   }
-
-  passed
 }
 
-fn f1_column(samples: [Sample]) -> List<F32> { samples.map(sample => sample.f1) }
-fn f2_column(samples: [Sample]) -> List<F32> { samples.map(sample => sample.f2) }
+// This is a counting sort, so a span keeps the runs' order.
+fn Grouped.of(input: Samples, runs: [Run], vowel_count: Size) -> Grouped {
+  var counts = List.filled(vowel_count + 1, 0), total: Size = 0
+  for run in runs { count_slots(input.slots[run.start..run.end()], edit counts) }
+  spans = counts.map(count => {
+    span = Span { start: total, count }
+    total = span.padded_end()
+    span
+  })
+
+  var next = spans.map(span => span.start), rows = List<Size>.filled(total, 0)
+  var f1 = List.filled(total, F32.infinity()), f2 = List.filled(total, F32.infinity())
+  for run in runs { deal(input, run, edit next, edit rows, edit f1, edit f2) }
+  Grouped { spans, rows, f1, f2 }
+}
 
 // How a speaker usually says a vowel, in Hz. These are medians, so tracking errors hardly move
 // them.
-data Usual { vowel: VowelId, f1: F32, f2: F32 }
+data Usual { vowel: VowelId, span: Span, f1: F32, f2: F32 }
 
-fn Usual.of(run: [Sample]) -> Usual {
-  padding = List.filled(run.size.round_up(kernels.lanes) - run.size, F32.infinity())
-  (f1, f2) = medians.of_both(f1_column(run) + padding, f2_column(run) + padding, run.size)
-  Usual { vowel: run[0].vowel, f1, f2 }
+fn Grouped.usuals(self) -> List<Usual> {
+  var found = List<Usual>()
+  for slot, span in @spans {
+    if slot == samples.implausible or span.count == 0 { continue }
+    (start, end) = (span.start, span.padded_end())
+    (f1, f2) = medians.of_both(@f1[start..end], @f2[start..end], span.count)
+    found.push(Usual { vowel: samples.vowel_in(slot), span, f1, f2 })
+  }
+
+  found
 }
 
 // Each vowel of either language gives one estimate, against its own target. So the scale doesn't
@@ -74,63 +111,121 @@ fn estimate_scale(usuals: [Usual], targets: [Target]) -> F32 {
   (ratios[(ratios.size - 1) / 2] + ratios[ratios.size / 2]) / 2.0
 }
 
+inline fn move_block<T: Plain>(edit column: [T], from: Size, to: Size) {
+  require from + lanes <= column.size, to <= from
+
+  var block = [column[from]; lanes]
+  for k in 0..lanes { block[k] = column[from + k] }
+  for k in 0..lanes { column[to + k] = block[k] }
+}
+
 // A tracker that picks the wrong resonance lands far from the speaker's other samples of the vowel.
 // The adult target is left out of this on purpose: the distance from it is what's being studied.
-fn find_strays(run: [Sample], usual: Usual, scale: F32, max_stray: F32) -> List<Reason?> {
-  z1 = kernels.scaled_barks(f1_column(run), scale)
-  z2 = kernels.scaled_barks(f2_column(run), scale)
-  distances = kernels.distances(z1, z2, Point.from_hertz(usual.f1 / scale, usual.f2 / scale))
-  distances.map(distance => if distance > max_stray { some(Reason.stray) } else { none })
-}
+//
+// This takes one padded span, and moves what's left to its front. The padding is NaN by now, so
+// it's never a stray. Returns the number that it rejected.
+simd fn drop_strays(
+  edit rows: [Size],
+  edit z1: [F32],
+  edit z2: [F32],
+  usual: Point,
+  max_stray: F32,
+  edit rejected: List<Rejection>,
+) -> Int {
+  require z1.size == rows.size, z2.size == rows.size, rows.size % lanes == 0
 
-pub spec fn is_scaled_by(kept: Kept, scale: F32) -> Bool {
-  kept.z1.size == kept.samples.size
-    and kept.z2.size == kept.samples.size
-    and every i in 0..kept.samples.size {
-      identical(kept.z1[i], kernels.bark(kept.samples[i].f1 / scale))
-        and identical(kept.z2[i], kernels.bark(kept.samples[i].f2 / scale))
+  tested claim rejected.size == old rejected.size + result
+
+  simd512.enable()
+  rejected_before = rejected.size
+  var to: Size = 0
+  for block in 0..rows.size / lanes {
+    at = block * lanes
+    strays = kernels.further_than(z1[at..at + lanes], z2[at..at + lanes], usual, max_stray)
+    if strays == 0 {
+      move_block(edit rows, at, to)
+      move_block(edit z1, at, to)
+      move_block(edit z2, at, to)
+      to += lanes
+      continue
     }
+
+    var left = u64(strays)
+    while left != 0 {
+      rejected.push(Rejection { row: rows[at + masks.first_set_bit(left)], reason: :stray })
+      left = masks.clear_first_set_bit(left)
+    }
+
+    for k in 0..lanes {
+      (rows[to], z1[to], z2[to]) = (rows[at + k], z1[at + k], z2[at + k])
+      to += Int((~strays >> k) & 1)
+    }
+  }
+
+  rejected.size - rejected_before
 }
 
-fn measure(vowel: VowelId, take samples: List<Sample>, scale: F32, target: Target) -> Kept {
-  claim identical(result.samples, old samples)
-  claim is_scaled_by(result, scale)
-
-  z1 = kernels.scaled_barks(f1_column(samples), scale)
-  z2 = kernels.scaled_barks(f2_column(samples), scale)
-  distances = kernels.distances(z1, z2, target.point())
-  Kept { vowel, samples, z1, z2, distances }
+pub spec fn is_scaled_by(outcome: Outcome, kept: Kept, input: Samples, scale: F32) -> Bool {
+  every i in kept.start..kept.start + kept.cloud.count {
+    identical(outcome.z1[i], kernels.bark(input.f1[outcome.rows[i]] / scale))
+      and identical(outcome.z2[i], kernels.bark(input.f2[outcome.rows[i]] / scale))
+  }
 }
 
-pub fn normalize_session(samples: [Sample], targets: [Target], screening: Screening) -> Outcome {
+// The session is the given runs of `input`, which has been screened.
+pub fn normalize_session(
+  input: Samples,
+  runs: [Run],
+  targets: [Target],
+  screening: Screening,
+) -> Outcome {
   // Every kept sample, whatever its language, is divided by the one scale that's reported.
-  claim every vowel in result.kept { result.scale is some(factor) and is_scaled_by(vowel, factor) }
-  claim result.kept.sum(vowel => vowel.samples.size) + result.rejected.size == samples.size
-
-  var rejected = List<Rejection>()
-  faults = kernels.screen(f1_column(samples), f2_column(samples))
-  var plausible = sift(samples, faults.map(kernels.reason_for), edit rejected)
-  if plausible.size < screening.minimum {
-    rejected.append(reject_all(plausible, :too_few_to_scale))
-    return Outcome { scale: none, kept: [], rejected }
+  tested claim every vowel in result.kept {
+    result.scale is some(factor) and is_scaled_by(result, vowel, input, factor)
   }
 
-  plausible.sort_by_int(sample => sample.vowel)
-  runs = plausible.chunks_by(sample => sample.vowel)
-  usuals = runs.map(run => Usual.of(run))
+  tested claim result.kept.sum(vowel => vowel.cloud.count) + result.rejected.size
+    == runs.sum(run => run.size)
+
+  grouped = Grouped.of(input, runs, targets.size)
+  usuals = grouped.usuals()
+  var rejected = grouped.rows[..grouped.spans[samples.implausible].end()].map(row => {
+    Rejection { row, reason: kernels.why_implausible(input.f1[row], input.f2[row]) }
+  })
+
+  if usuals.sum(usual => usual.span.count) < screening.minimum {
+    for usual in usuals {
+      for row in grouped.rows[usual.span.start..usual.span.end()] {
+        rejected.push(Rejection { row, reason: :too_few_to_scale })
+      }
+    }
+
+    return Outcome { rejected }
+  }
+
   scale = estimate_scale(usuals, targets)
+  var rows = take grouped.rows, z1 = take grouped.f1, z2 = take grouped.f2
+  kernels.scale_to_barks(edit z1, scale)
+  kernels.scale_to_barks(edit z2, scale)
 
-  var kept = List<Kept>()
-  for i, run in runs {
-    invariant kept.sum(vowel => vowel.samples.size)
-        + rejected.size
-        + runs[i..].sum(each => each.size)
-      == samples.size
+  var kept = List<Kept>(), distances = List.filled(rows.size, F32(0))
+  for usual in usuals {
+    (start, end) = (usual.span.start, usual.span.padded_end())
+    strays = drop_strays(
+      edit rows[start..end],
+      edit z1[start..end],
+      edit z2[start..end],
+      Point.from_hertz(usual.f1 / scale, usual.f2 / scale),
+      screening.max_stray,
+      edit rejected,
+    )
 
-    usual = usuals[i]
-    steady = sift(run, find_strays(run, usual, scale, screening.max_stray), edit rejected)
-    kept.push(measure(usual.vowel, steady, scale, targets[usual.vowel]))
+    target = targets[usual.vowel].point()
+    kernels.measure_distances(z1[start..end], z2[start..end], target, edit distances[start..end])
+    kept_end = usual.span.end() - strays
+    cloud = Cloud.of(z1[start..kept_end], z2[start..kept_end], distances[start..kept_end])
+    kept.push(Kept { vowel: usual.vowel, start, cloud })
   }
 
-  Outcome { scale, kept, rejected }
+  Outcome { scale, kept, rows, z1, z2, distances, rejected }
 }

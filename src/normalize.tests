@@ -8,22 +8,26 @@ const adults: List<Target> = [
 ]
 
 // Adds samples of a vowel whose resonances are `factor` times the adult's.
-fn say(edit samples: List<Sample>, vowel: VowelId, factor: F32, times: Int = 3) {
+fn say(edit said: Samples, vowel: VowelId, factor: F32, times: Int = 3) {
   for _ in 0..times {
     (f1, f2) = (adults[vowel].f1 * factor, adults[vowel].f2 * factor)
-    samples.push(Sample { row: samples.size, vowel, f1, f2 })
+    said.push(vowel, f1, f2)
   }
 }
 
-fn every_vowel(factor: F32) -> List<Sample> {
-  var samples = List<Sample>()
-  for vowel in 0..adults.size { say(edit samples, vowel, factor) }
-  samples
+fn every_vowel(factor: F32) -> Samples {
+  var said = Samples {}
+  for vowel in 0..adults.size { say(edit said, vowel, factor) }
+  said
 }
 
-fn outcome_of(samples: [Sample], minimum: Minimum = 3) -> Outcome {
-  normalize_session(samples, adults, Screening { minimum, max_stray: 2.5 })
+fn outcome_of(take said: Samples, minimum: Minimum = 3) -> Outcome {
+  said.screen()
+  runs = [Run { start: 0, size: said.slots.size }]
+  normalize_session(said, runs, adults, Screening { minimum, max_stray: 2.5 })
 }
+
+fn Outcome.distances_of(self, kept: Kept) -> [F32] { @distances[kept.start..kept.end()] }
 
 fn Outcome.has_scale(self, expected: F32) -> Bool {
   @scale is some(scale) and (scale - expected).abs() < 0.00001
@@ -35,51 +39,49 @@ test "a voice of any size lands on the adult targets" (percent: Percent) {
   outcome = outcome_of(every_vowel(F32(percent) / 100.0))
   expect outcome.has_scale(F32(percent) / 100.0)
   expect outcome.kept_count() == 18
-  expect outcome.kept.all(vowel => vowel.distances.all(distance => distance < 0.0001))
+  expect outcome.kept.all(vowel => outcome.distances_of(vowel).all(distance => distance < 0.0001))
 }
 
 test "a difference between the languages isn't scaled away" {
-  var samples = List<Sample>()
+  var said = Samples {}
   for vowel in 0..6 {
-    say(edit samples, vowel, if vowel < 3 { 1.2 } else { 1.4 })
+    say(edit said, vowel, if vowel < 3 { 1.2 } else { 1.4 })
   }
 
-  outcome = outcome_of(samples)
+  outcome = outcome_of(said)
   expect outcome.has_scale(1.3)
   for kept in outcome.kept {
-    expect (kept.z2[0] < adults[kept.vowel].point().z2) == (kept.vowel < 3)
-    expect kept.distances[0] > 0.4
+    expect (outcome.z2[kept.start] < adults[kept.vowel].point().z2) == (kept.vowel < 3)
+    expect outcome.distances_of(kept)[0] > 0.4
   }
 }
 
 test "a vowel that's said often and unlike the adult's is kept, and doesn't move the scale" {
-  var samples = every_vowel(1.3).filter(sample => sample.vowel != 0)
-  for row in 100..200 {
-    samples.push(Sample { row, vowel: 0, f1: 975.0, f2: 1560.0 })
-  }
-
-  outcome = outcome_of(samples)
+  var said = Samples {}
+  for vowel in 1..adults.size { say(edit said, vowel, 1.3) }
+  for _ in 0..100 { said.push(0, 975.0, 1560.0) }
+  outcome = outcome_of(said)
   expect outcome.has_scale(1.3)
   expect outcome.rejected.is_empty()
-  expect outcome.kept[0].distances.all(distance => distance > 5.0)
+  expect outcome.distances_of(outcome.kept[0]).all(distance => distance > 5.0)
 }
 
 test "tracking errors are rejected, and don't move the scale" {
-  var samples = every_vowel(1.3)
-  samples.push(Sample { row: 100, vowel: 0, f1: 0.0, f2: 2990.0 })
-  samples.push(Sample { row: 101, vowel: 5, f1: 416.0, f2: 3200.0 })  // F3 was taken for F2.
-  outcome = outcome_of(samples)
+  var said = every_vowel(1.3)
+  said.push(0, 0.0, 2990.0)
+  said.push(5, 416.0, 3200.0)  // F3 was taken for F2.
+  outcome = outcome_of(said)
   expect outcome.has_scale(1.3)
   expect outcome.rejected
-    == [Rejection { row: 100, reason: :f1_out_of_range }, Rejection { row: 101, reason: :stray }]
+    == [Rejection { row: 18, reason: :f1_out_of_range }, Rejection { row: 19, reason: :stray }]
 }
 
 test "a session needs the minimum of plausible samples to get a scale" {
-  var samples = every_vowel(1.3)
-  say(edit samples, 0, 9.0, times: 1)
-  expect outcome_of(samples, minimum: 18).kept_count() == 18
+  var said = every_vowel(1.3)
+  say(edit said, 0, 9.0, times: 1)
+  expect outcome_of(said, minimum: 18).kept_count() == 18
 
-  outcome = outcome_of(samples, minimum: 19)
+  outcome = outcome_of(said, minimum: 19)
   expect outcome.scale is none and outcome.kept.is_empty()
   expect outcome.rejected.count(rejection => rejection.reason is :too_few_to_scale) == 18
 }
@@ -88,13 +90,11 @@ type AnyVowel = Int where 0 <= it < 6
 type Hertz = Int where 0 <= it <= 5500
 
 test "each sample is kept or rejected, once" (extras: List<(AnyVowel, Hertz, Hertz)>) {
-  var samples = every_vowel(1.0)
-  for extra in extras {
-    samples.push(Sample { row: samples.size, vowel: extra.0, f1: F32(extra.1), f2: F32(extra.2) })
-  }
+  var said = every_vowel(1.0)
+  for extra in extras { said.push(extra.0, F32(extra.1), F32(extra.2)) }
 
-  outcome = outcome_of(samples)
+  outcome = outcome_of(said)
   var rows = outcome.rejected.map(rejection => rejection.row)
-  for kept in outcome.kept { rows.append(kept.samples.map(sample => sample.row)) }
-  expect rows.sorted() == samples.map(sample => sample.row)
+  for kept in outcome.kept { rows.extend(outcome.rows[kept.start..kept.end()]) }
+  expect rows.sorted() == List.filled_by(said.slots.size, row => row)
 }

@@ -17,7 +17,7 @@ pub type Study {
   claim kept_in(@sessions) + @rejected.size == @row_count
 
 pub spec fn kept_in(sessions: [Normalized]) -> Int {
-  sessions.sum(session => session.outcome.kept.sum(vowel => vowel.samples.size))
+  sessions.sum(session => session.outcome.kept.sum(vowel => vowel.cloud.count))
 }
 
 pub fn Study.of(input: Corpus, targets: [Target], screening: Screening) -> Study {
@@ -27,7 +27,7 @@ pub fn Study.of(input: Corpus, targets: [Target], screening: Screening) -> Study
     speaker: session.speaker,
     label: session.label,
     age: session.age,
-    outcome: normalize.normalize_session(session.samples, targets, screening),
+    outcome: normalize.normalize_session(input.samples, session.runs, targets, screening),
   })
 
   var rejected = copy input.rejected

@@ -35,13 +35,13 @@ fn kept_rows(session: Normalized, targets: [Target]) -> List<u8> {
       target.vowel,
     ])
     labels = writer.take_text()
-    for i, sample in kept.samples {
-      out.extend_number(line_number(sample.row), 10)
+    for i in kept.start..kept.end() {
+      out.extend_number(line_number(session.outcome.rows[i]), 10)
       out.push(',')
       out.extend(labels.bytes[..labels.size - 1])
-      add_barks(edit out, kept.z1[i])
-      add_barks(edit out, kept.z2[i])
-      add_barks(edit out, kept.distances[i])
+      add_barks(edit out, session.outcome.z1[i])
+      add_barks(edit out, session.outcome.z2[i])
+      add_barks(edit out, session.outcome.distances[i])
       out.push('\n')
     }
   }

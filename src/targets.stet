@@ -35,7 +35,10 @@ pub fn Targets.read(text: Str) -> Targets {
   var ids = Map<List<u8>, Map<List<u8>, VowelId>>()
   for id, target in all {
     if target.language.is_empty() or target.vowel.is_empty() { fail TargetError.unlabeled }
-    if kernels.faults_of(target.f1, target.f2) != 0 { fail TargetError.implausible(target.label()) }
+    if not kernels.is_plausible(target.f1, target.f2) {
+      fail TargetError.implausible(target.label())
+    }
+
     edit vowels = ids.get_or_insert(target.language.bytes, Map())
     if vowels.has(target.vowel.bytes) { fail TargetError.repeated(target.label()) }
     vowels[copy target.vowel.bytes] = id

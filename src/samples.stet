@@ -1,0 +1,34 @@
+// Holds measurements in columns, so that vector code can read them, in 12 bytes for each row.
+import ./kernels
+import ./targets { VowelId }
+
+// What a sample is filed under within its session: its vowel, or else `implausible`.
+pub type Slot = u32
+
+pub const implausible: Slot = 0
+
+pub fn slot_of(vowel: VowelId) -> Slot { Slot(vowel + 1) }
+pub fn vowel_in(slot: Size) -> VowelId { slot - 1 }
+
+// Each list has an item for every row, which means nothing if the row couldn't be read.
+// Frequencies are in Hz.
+pub data Samples { slots: List<Slot> = [], f1: List<F32> = [], f2: List<F32> = [] }
+
+// Rows that follow one another, were all read, and give the same session and age.
+pub data Run { start: Size, size: Size }
+
+pub fn Run.end(self) -> Size { @start + @size }
+
+pub fn Samples.push(edit self, vowel: VowelId, f1: F32, f2: F32) {
+  @slots.push(slot_of(vowel))
+  @f1.push(f1)
+  @f2.push(f2)
+}
+
+pub fn Samples.extend(edit self, later: Samples) {
+  @slots.extend(later.slots)
+  @f1.extend(later.f1)
+  @f2.extend(later.f2)
+}
+
+pub fn Samples.screen(edit self) { kernels.screen(@f1, @f2, edit @slots, implausible) }
