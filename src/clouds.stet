@@ -1,6 +1,6 @@
 // Sums up a set of samples, and compares two such sets. A Cloud's sums are private, and the only
 // way to a statistic is `Cloud.shape`, which asks for the lab's minimum.
-import math
+import cpu/simd512
 import ./normalize { Minimum }
 
 // The sums of F1 and F2 in Bark, of their products, and of the distances from the adult target.
@@ -14,23 +14,92 @@ pub type Cloud {
   distance: F64 = 0.0,
 }
 
-fn total(values: [F32]) -> F64 { math.sum_of(values, value => F64(value)) }
-fn total_product(a: [F32], b: [F32]) -> F64 { math.sum_of_pairs(a, b, (x, y) => F64(x) * F64(y)) }
-
 pub fn Cloud.new() -> Cloud { Cloud {} }
 
-// The lists have an item for each sample.
-pub fn Cloud.of(z1: [F32], z2: [F32], distances: [F32]) -> Cloud {
+// A Cloud's six sums, each in n parts.
+data Parts<n> { sums: [[F64; n]; 6] }
+
+// Adds the n samples from `at` on, one to each part.
+inline fn Parts.add<n>(edit self, z1: [F32], z2: [F32], distances: [F32], at: Size) {
+  require at + n <= z1.size, z2.size == z1.size, distances.size == z1.size
+
+  for k in 0..n {
+    (x, y) = (F64(z1[at + k]), F64(z2[at + k]))
+    @sums[0][k] += x
+    @sums[1][k] += y
+    @sums[2][k] += x * x
+    @sums[3][k] += x * y
+    @sums[4][k] += y * y
+    @sums[5][k] += F64(distances[at + k])
+  }
+}
+
+inline fn Parts.merge<n>(edit self, other: Parts<n>) {
+  for sum in 0..6 {
+    for k in 0..n { @sums[sum][k] += other.sums[sum][k] }
+  }
+}
+
+// Takes all six sums in one pass. It adds in the order that `math.sum` does, for the same rounding.
+pub simd fn Cloud.of(z1: [F32], z2: [F32], distances: [F32]) -> Cloud {
+  require z2.size == z1.size, distances.size == z1.size
+
   claim result.count == z1.size
 
+  simd512.enable()
+  count = z1.size
+  var four = Parts { sums: [[0.0; 4]; 6] }, at: Size = 0
+  if count >= 32 {
+    zero = Parts { sums: [[0.0; 8]; 6] }
+    var a = copy zero, b = copy zero, c = copy zero, d = copy zero
+    while at + 32 <= count {
+      a.add(z1, z2, distances, at)
+      b.add(z1, z2, distances, at + 8)
+      c.add(z1, z2, distances, at + 16)
+      d.add(z1, z2, distances, at + 24)
+      at += 32
+    }
+
+    a.merge(c)
+    b.merge(d)
+    if at + 16 <= count {
+      a.add(z1, z2, distances, at)
+      b.add(z1, z2, distances, at + 8)
+      at += 16
+    }
+
+    a.merge(b)
+    if at + 8 <= count {
+      a.add(z1, z2, distances, at)
+      at += 8
+    }
+
+    for sum in 0..6 {
+      for k in 0..4 { four.sums[sum][k] = a.sums[sum][k] + a.sums[sum][k + 4] }
+    }
+  }
+
+  while count >= 16 and at + 4 <= count {
+    four.add(z1, z2, distances, at)
+    at += 4
+  }
+
+  var one = Parts { sums: [[0.0; 1]; 6] }
+  for sum in 0..6 {
+    parts = four.sums[sum]
+    one.sums[sum][0] = (parts[0] + parts[2]) + (parts[1] + parts[3])
+  }
+
+  for i in at..count { one.add(z1, z2, distances, i) }
+
   Cloud {
-    count: z1.size,
-    z1: total(z1),
-    z2: total(z2),
-    z1_z1: total_product(z1, z1),
-    z1_z2: total_product(z1, z2),
-    z2_z2: total_product(z2, z2),
-    distance: total(distances),
+    count,
+    z1: one.sums[0][0],
+    z2: one.sums[1][0],
+    z1_z1: one.sums[2][0],
+    z1_z2: one.sums[3][0],
+    z2_z2: one.sums[4][0],
+    distance: one.sums[5][0],
   }
 }
 

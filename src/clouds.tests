@@ -1,3 +1,5 @@
+import math
+
 fn cloud_at(points: [(F64, F64)]) -> Cloud {
   z1 = points.map(point => F32(point.0))
   Cloud.of(z1, points.map(point => F32(point.1)), z1)
@@ -14,6 +16,22 @@ test "clouds add up, and have a shape from the minimum on" {
   expect cloud.shape(6) is none
   spread = Spread { variance1: 1.0001, variance2: 4.0001, covariance: 2.0 }
   expect cloud.shape(5) == Shape { z1: 2.0, z2: 12.0, spread, distance: 2.0 }
+}
+
+test "the sums are the library's, to the last bit" {
+  count = each(0..130)
+  z1 = List.filled_by(count, i => F32(i + 2).sqrt())
+  z2 = List.filled_by(count, i => F32(i + 2).ln())
+  distances = List.filled_by(count, i => F32(-i).exp())
+  expect Cloud.of(z1, z2, distances) == Cloud {
+    count,
+    z1: math.sum_of(z1, x => F64(x)),
+    z2: math.sum_of(z2, y => F64(y)),
+    z1_z1: math.sum_of(z1, x => F64(x) * F64(x)),
+    z1_z2: math.sum_of_pairs(z1, z2, (x, y) => F64(x) * F64(y)),
+    z2_z2: math.sum_of(z2, y => F64(y) * F64(y)),
+    distance: math.sum_of(distances, distance => F64(distance)),
+  }
 }
 
 fn density(shape: Shape, z1: F64, z2: F64) -> F64 {
