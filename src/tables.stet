@@ -5,23 +5,13 @@ import parallel
 import ./ages { Band, Pair }
 import ./bilingual
 import ./corpus { line_number }
+import ./kept_lines
 import ./normalize { Minimum }
 import ./study { Normalized, Study }
 import ./targets { Target }
 
 // Labels come from the input, so they're written in a way that a spreadsheet won't run.
 fn new_writer() -> csv.Writer { csv.Writer.for_people(',', line_ending: :lf) }
-
-// Appends a comma and a number with three decimals. It's much quicker than `to_fixed`.
-inline fn add_barks(edit out: List<u8>, value: F32) {
-  thousandths = (F64(value) * 1000.0 + 0.5).to_int(0, 99_999) else panic("Barks run from 0 to 27")
-  digits = [10_000, 1000, 100, 10, 1]
-  var text = [u8(0); 5]
-  for k in 0..5 { text[k] = '0' + u8(thousandths / digits[k] % 10) }
-  out.push(',')
-  if text[0] != '0' { out.push(text[0]) }
-  out.extend([text[1], '.', text[2], text[3], text[4]])
-}
 
 fn kept_rows(session: Normalized, targets: [Target]) -> List<u8> {
   var out = List<u8>(), writer = new_writer()
@@ -34,16 +24,8 @@ fn kept_rows(session: Normalized, targets: [Target]) -> List<u8> {
       target.language,
       target.vowel,
     ])
-    labels = writer.take_text()
-    for i in kept.start..kept.end() {
-      out.extend_number(line_number(session.outcome.rows[i]), 10)
-      out.push(',')
-      out.extend(labels.bytes[..labels.size - 1])
-      add_barks(edit out, session.outcome.z1[i])
-      add_barks(edit out, session.outcome.z2[i])
-      add_barks(edit out, session.outcome.distances[i])
-      out.push('\n')
-    }
+    labels = ",{writer.take_text().trim_suffix("\n")}"
+    kept_lines.add(edit out, session.outcome, kept, labels, line_number(0))
   }
 
   out
@@ -140,13 +122,4 @@ fn contrast_rows(session: Normalized, targets: [Target], minimum: Minimum) -> Te
 pub fn contrasts(results: Study, targets: [Target], minimum: Minimum) -> Text {
   rows = parallel.map(results.sessions, session => contrast_rows(session, targets, minimum))
   "speaker,session,age_months,{pair_header}\n{rows.join("")}"
-}
-
-type Thousandths = Int where 0 <= it <= 27_000
-
-test "numbers are written as to_fixed writes them" (n: Thousandths) {
-  value = (F32(n) + each(F32(0), 0.4, 0.6)) / 1000.0
-  var out = List<u8>()
-  add_barks(edit out, value)
-  expect out.utf8_lossy() == ",{value.to_fixed(3)}"
 }

@@ -1,0 +1,83 @@
+// Writes numbers as text that's packed into a word, with the first byte lowest. There are no
+// branches or divisions here, so a loop that calls these is vectorized.
+
+// Whole numbers below this fit in a word.
+pub const word_limit = 100_000_000
+
+// Returns the four digits of a number below 10,000, as bytes from 0 to 9.
+inline fn four_digits(number: u32) -> u32 {
+  hundreds = (number *% 5243) >> 19
+  pairs = hundreds | ((number -% hundreds *% 100) <<% 16)
+  tens = ((pairs *% 103) >> 10) & 0x000f_000f
+  tens | ((pairs -% tens *% 10) <<% 8)
+}
+
+// Returns the eight digits of a number below `word_limit`, for `store_whole`.
+pub inline fn of_whole(number: u32) -> u64 {
+  high = u32((u64(number) * 109_951_163) >> 40)
+  u64(four_digits(high)) | (u64(four_digits(number -% high *% 10_000)) << 32)
+}
+
+// Stores the digits of a number above 0, and returns their size. It overwrites 8 bytes.
+pub inline fn store_whole(edit out: [u8], at: Size, word: u64) -> Size {
+  require at + 8 <= out.size
+
+  zeros = word.trailing_zeros() & 56
+  out.store_le64(at, (word | 0x3030_3030_3030_3030) >> zeros)
+  8 - zeros / 8
+}
+
+pub fn add_whole(edit out: List<u8>, number: Int) {
+  if not (0 < number < word_limit) { return out.extend_number(number, 10) }
+  word = of_whole(u32(number))
+  zeros = word.trailing_zeros() & 56
+  out.put_le64((word | 0x3030_3030_3030_3030) >> zeros)
+  out.truncate(out.size - zeros / 8)
+}
+
+pub inline fn is_barks(value: F32) -> Bool { (0.0 <= value) & (value < 99.0) }
+
+// Adding this to a whole number leaves that number in the float's low bits.
+const two_to_52 = 4_503_599_627_370_496.0
+
+// Returns a comma and a value with three decimals, for `store_barks`. The value has to pass
+// `is_barks`. The top three bits hold the size.
+pub inline fn of_barks(value: F32) -> u64 {
+  thousandths = u32.wrap(((F64(value) * 1000.0 + 0.5).floor() + two_to_52).bits())
+  tens = ((thousandths >> 4) *% 6711) >> 22
+  rest = u64(four_digits(thousandths -% tens *% 10_000))
+  text = (rest & 0xff) | ((rest & 0xffff_ff00) << 8) | 0x30_3030_2e30  // These are 0.000.
+  short = (text << 8) | 0xc000_0000_0000_002c
+  long = (text << 16) | (u64(tens) << 8) | 0xe000_0000_0000_302c
+  if tens == 0 { short } else { long }
+}
+
+// Returns the size of what it stored. It overwrites 8 bytes.
+pub inline fn store_barks(edit out: [u8], at: Size, word: u64) -> Size {
+  require at + 8 <= out.size
+
+  out.store_le64(at, word)
+  Int(word >> 61)
+}
+
+type Thousandths = Int where 0 <= it < 98_999
+
+test "numbers are written as to_fixed writes them" (n: Thousandths) {
+  value = (F32(n) + each(F32(0), 0.4, 0.6)) / 1000.0
+  var out = [u8(0); 8]
+  size = store_barks(edit out, 0, of_barks(value))
+  expect out[..size].utf8_lossy() == ",{value.to_fixed(3)}"
+}
+
+test "every group of four digits is right" {
+  for number in 0..10_000 {
+    expect (four_digits(u32(number)) | 0x3030_3030).le_bytes().utf8_lossy() == number.zero_pad(4)
+  }
+}
+
+test "whole numbers are written as usual" (any_number: u32) {
+  number = each(Int(any_number), any_number % word_limit, 9999, 10_000, word_limit - 1, word_limit)
+  var out = List<u8>()
+  add_whole(edit out, number)
+  expect out.utf8_lossy() == "{number}"
+}

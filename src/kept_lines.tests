@@ -1,0 +1,32 @@
+import ./clouds { Cloud }
+
+type Count = Int where 0 <= it <= 48
+type LabelSize = Int where 0 <= it <= 80
+
+test "the lines are those that plain formatting gives" (count: Count, size: LabelSize, seed: u16) {
+  first_line = each(2, 9990, digits.word_limit - 60, 1 << 40)
+  labels = List.filled_by(size, i => u8(',' + i)).utf8_lossy()
+  values = List.filled_by(3 * 64, i => F32((seed + 7919 * i) % 27_000) / 1000.0)
+  outcome = Outcome {
+    rows: List.filled_by(64, i => Size(i + i / 2)),
+    z1: values[..64],
+    z2: values[64..128],
+    distances: values[128..],
+    rejected: [],
+  }
+
+  kept = Kept {
+    vowel: 0,
+    start: 16,
+    cloud: Cloud.of(values[..count], values[..count], values[..count]),
+  }
+
+  var expected = "before\n", out = copy "before\n".bytes
+  for i in kept.start..kept.end() {
+    numbers = [outcome.z1[i], outcome.z2[i], outcome.distances[i]].map(value => value.to_fixed(3))
+    expected.add("{first_line + outcome.rows[i]}{labels},{numbers.join(",")}\n")
+  }
+
+  add(edit out, outcome, kept, labels, first_line)
+  expect out.utf8_lossy() == expected
+}
