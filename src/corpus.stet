@@ -3,54 +3,12 @@ import cores
 import io
 import streams
 import system
+import ./header { Columns, HeaderError }
+import ./quick { Layout, Values }
 import ./reasons { Reason, Rejection }
-import ./rows { Row }
+import ./rows { Block }
 import ./samples { Run, Samples }
 import ./targets { Targets, VowelId }
-
-// The position of each column. Any others are ignored.
-data Columns {
-  count: Size,
-  speaker: Size,
-  session: Size?,
-  age: Size,
-  language: Size,
-  vowel: Size,
-  f1: Size,
-  f2: Size,
-}
-
-pub type HeaderError = unreadable | missing(Text) | repeated(Text)
-
-pub HeaderError is Shown {
-  fn text(self) -> Text {
-    match self {
-      :unreadable => "the first line isn't a CSV header in UTF-8"
-      :missing(name) => "the header has no column called {name}"
-      :repeated(name) => "the header has two columns called {name}"
-    }
-  }
-}
-
-fn find_column(names: [Text], name: Str) -> Size {
-  if names.count(each => each == name) > 1 { fail HeaderError.repeated(name) }
-  names.find_where(each => each == name) else fail HeaderError.missing(name)
-}
-
-fn Columns.of(header: [u8]) -> Columns {
-  cells = rows.split_line(header) catch _ { fail HeaderError.unreadable }
-  names = cells.map(cell => cell.lower_ascii())
-  Columns {
-    count: names.size,
-    speaker: find_column(names, "speaker"),
-    session: if names.has("session") { find_column(names, "session") } else { none },
-    age: find_column(names, "age_months"),
-    language: find_column(names, "language"),
-    vowel: find_column(names, "vowel"),
-    f1: find_column(names, "f1"),
-    f2: find_column(names, "f2"),
-  }
-}
 
 // The label is empty if the file has no session column. The age is in completed months.
 pub data Session { speaker: Text, label: Text, age: Size, runs: List<Run> = [] }
@@ -85,6 +43,7 @@ type Gathered {
   rejected: List<Rejection> = [],
   // This has each session's position, by the key that `write_key` gives it.
   positions: Map<List<u8>, Size> = Map(),
+  key: List<u8> = [],  // This is scratch space, so that a row needs no allocation.
 }
   claim sample_count(@sessions) + @rejected.size == @row_count
 
@@ -108,12 +67,9 @@ fn read_age(cell: [u8]) -> Size? {
   Size.of(try (try cell.to_float()).floor().to_int())
 }
 
-fn read_entry(line: Row, columns: Columns, targets: Targets) -> Entry {
-  cells = match line {
-    :cells(found) => found
-    :unreadable(reason) => fail reason
-  }
+fn read_formant(cell: [u8]) -> F32 { cell.to_f32() else fail Reason.bad_formant }
 
+fn read_entry(cells: [[u8]], columns: Columns, targets: Targets) -> Entry {
   if cells.size != columns.count { fail Reason.malformed_row }
   speaker = cells[columns.speaker]
   label = if columns.session is some(column) { cells[column] } else { speaker[..0] }
@@ -123,39 +79,133 @@ fn read_entry(line: Row, columns: Columns, targets: Targets) -> Entry {
 
   age = read_age(cells[columns.age]) else fail Reason.bad_age
   vowel = targets.find(cells[columns.language], cells[columns.vowel]) else fail Reason.no_target
-  f1 = cells[columns.f1].to_f32() else fail Reason.bad_formant
-  f2 = cells[columns.f2].to_f32() else fail Reason.bad_formant
+  (f1, f2) = (read_formant(cells[columns.f1]), read_formant(cells[columns.f2]))
   Entry { speaker, label, age, vowel, f1, f2 }
 }
 
-fn read_batch(text: [u8], columns: Columns, targets: Targets) -> Gathered {
-  var batch = Gathered {}, key = List<u8>()
-  rows.each_row(text, line => batch.add_row(line, columns, targets, edit key))
-  batch.samples.screen()
-  batch
-}
-
-// `key` is scratch space, so that a row needs no allocation.
-fn Gathered.add_row(edit self, line: Row, columns: Columns, targets: Targets, edit key: List<u8>) {
+// Counts the next row as rejected.
+fn Gathered.reject(edit self, reason: Reason) {
   claim @row_count == old @row_count + 1
 
-  row = @row_count
+  @rejected.push(Rejection { row: @row_count, reason })
   @row_count += 1
-  entry = read_entry(line, columns, targets) catch reason {
-    @samples.push(0, 0.0, 0.0)
-    @rejected.push(Rejection { row, reason })
-    return
+}
+
+// Counts the next rows as a session's. Their samples have been stored.
+fn Gathered.accept(edit self, session: Size, count: Size) {
+  claim @row_count == old @row_count + count
+
+  @sessions[session].add(Run { start: @row_count, size: count })
+  @row_count += count
+}
+
+// Adds the next row, and returns its session's position unless it's rejected.
+fn Gathered.add_cells(edit self, cells: [[u8]], layout: Layout) -> Size? {
+  claim @row_count == old @row_count + 1
+
+  entry = read_entry(cells, layout.columns, layout.targets) catch reason {
+    @reject(reason)
+    return none
   }
 
-  write_key(edit key, entry.speaker, entry.label, entry.age)
-  position = @positions.get_or_insert(key, @sessions.size)
+  write_key(edit @key, entry.speaker, entry.label, entry.age)
+  position = @positions.get_or_insert(@key, @sessions.size)
   if position == @sessions.size {
     (speaker, label) = (entry.speaker.utf8_lossy(), entry.label.utf8_lossy())
     @sessions.push(Session { speaker, label, age: entry.age })
   }
 
-  @samples.push(entry.vowel, entry.f1, entry.f2)
-  @sessions[position].add(Run { start: row, size: 1 })
+  @samples.put(@row_count, samples.slot_of(entry.vowel), entry.f1, entry.f2)
+  @accept(position, 1)
+  position
+}
+
+fn Gathered.add_plainly(edit self, line: [u8], layout: Layout) {
+  claim @row_count == old @row_count + 1
+
+  cells = rows.split_line(line) catch reason { return @reject(reason) }
+  _ = @add_cells(cells.map(cell => cell.bytes), layout)
+}
+
+// Reads what vector code couldn't, of an ordinary line whose session is known.
+fn read_rest(
+  edit into: Samples,
+  row: Size,
+  block: Block,
+  window: [u8],
+  line: Size,
+  layout: Layout,
+) {
+  columns = layout.columns
+  if into.slots[row] == quick.unknown {
+    language = block.cell(window, line, columns.language)
+    vowel = layout.targets.find(language, block.cell(window, line, columns.vowel))
+    into.slots[row] = samples.slot_of(vowel else fail Reason.no_target)
+  }
+
+  if into.f1[row].is_nan() {
+    into.f1[row] = read_formant(block.cell(window, line, columns.f1))
+  }
+
+  if into.f2[row].is_nan() {
+    into.f2[row] = read_formant(block.cell(window, line, columns.f2))
+  }
+}
+
+fn Gathered.add_block(edit self, block: Block, values: Values, window: [u8], layout: Layout) {
+  tested claim @row_count == old @row_count + block.line_count
+
+  (first_row, count) = (@row_count, block.line_count)
+  @samples.extend(values.slots[..count], values.f1[..count], values.f2[..count])
+
+  // This is the session that the line before names, if that's known.
+  var previous: Size? = none
+  var cells = List.filled(layout.columns.count, window[..0])
+  while @row_count < first_row + count {
+    line = @row_count - first_row
+    if previous is some(session) and rows.has_line(values.same_session, line) {
+      complete = values.complete_from(line)
+      if complete == 0 {
+        read_rest(edit @samples, @row_count, block, window, line, layout) catch reason {
+          @reject(reason)
+          continue
+        }
+      }
+
+      @accept(session, max(complete, 1))
+    } else if rows.has_line(block.ordinary, line) {
+      for column in layout.used { cells[column] = block.cell(window, line, column) }
+      previous = @add_cells(cells, layout)
+    } else {
+      @add_plainly(block.line(window, line), layout)
+      previous = none
+    }
+  }
+}
+
+// Reads the lines in the first `size` bytes. The rest are a margin, which may hold anything.
+fn read_batch(text: [u8], size: Size, layout: Layout) -> Gathered {
+  require size + rows.window_size <= text.size
+
+  var batch = Gathered {}, block = Block(layout.columns.count), values = Values(), at: Size = 0
+  while at < size {
+    window = text[at..at + rows.window_size]
+    block.read(window, size - at)
+    if block.size() > 0 {
+      values.read(block, window, layout)
+      batch.add_block(block, values, window, layout)
+      at += block.size()
+    } else {
+      (line, rest) = text[at..size].cut('\n')
+      batch.samples.push(0, 0.0, 0.0)
+      batch.add_plainly(if rest is none { line } else { line.strip_suffix("\r") else line }, layout)
+      at += line.size + 1
+    }
+  }
+
+  for each in batch.rejected { batch.samples.put(each.row, samples.implausible, 0.0, 0.0) }
+  batch.samples.screen()
+  batch
 }
 
 // Adds the rows that come next in the file.
@@ -164,7 +214,7 @@ fn Gathered.append(edit self, later: Gathered) {
 
   offset = @row_count
   @row_count += later.row_count
-  @samples.extend(later.samples)
+  @samples.extend(later.samples.slots, later.samples.f1, later.samples.f2)
   @rejected.append(later.rejected.map(each => Rejection { ..each, row: offset + each.row }))
 
   var key = List<u8>()
@@ -248,13 +298,13 @@ fn Batches.next(edit self) -> List<u8>? {
 
 // Batches of lines are parsed on all cores, and the text isn't kept.
 pub fn Corpus.read(take input: io.Reader, targets: Targets, batch_bytes: Size = 1 << 22) -> Corpus {
-  columns = Columns.of(input.read_line() else fail HeaderError.unreadable)
+  layout = Layout(Columns.of(input.read_line() else fail HeaderError.unreadable), targets)
   (gathered, _) = cores.fold_stream(
     Batches { input, lines: streams.LineReader.new_batching(system.no_limit, batch_bytes) },
     Batches.next,
     :in_order,
     Gathered {},
-    text => read_batch(text, columns, targets),
+    text => read_batch(text + List.filled(rows.window_size, u8(0)), text.size, layout),
     (edit whole, take batch) => whole.append(batch),
   )
 

@@ -1,8 +1,9 @@
+import sim
 import system { FakeDisk }
 
 with Fs, Disk, FileInfo, FileControl = FakeDisk.new()
 
-const header = "speaker,age_months,language,vowel,f1,f2\n"
+const first_line = "speaker,age_months,language,vowel,f1,f2\n"
 
 fn corpus_of(text: Str, batch_bytes: Size = 1000) -> Corpus {
   io.save("samples.csv", text)
@@ -17,7 +18,7 @@ fn Corpus.rows_by_session(self) -> List<List<Int>> {
 }
 
 test "without a session column, a session is a speaker at one age, in any language" {
-  found = corpus_of("{header}a,36,en,i,1,2\nb,36,en,i,1,2\na,36.9,es,i,1,2\na,37,en,i,1,2\n")
+  found = corpus_of("{first_line}a,36,en,i,1,2\nb,36,en,i,1,2\na,36.9,es,i,1,2\na,37,en,i,1,2\n")
   expect found.rows_by_session() == [[0, 2], [1], [3]]
 }
 
@@ -51,7 +52,7 @@ test "a labeled session stays whole across a month's end, and rejects ages furth
   expect found.rejected.all(each => each.reason is :conflicting_age)
 }
 
-fn reason_of(line: Str) -> Reason { corpus_of("{header}{line}\n").rejected[0].reason }
+fn reason_of(line: Str) -> Reason { corpus_of("{first_line}{line}\n").rejected[0].reason }
 
 test "each kind of unreadable row has its reason" {
   expect reason_of(each("", " \r")) == :blank_line
@@ -70,7 +71,7 @@ test "a formant has to be a number" {
 test "a header that can't be used is refused" {
   expect corpus_of(each("", "\n", "\"speaker")) fails HeaderError.unreadable
   expect corpus_of("speaker,age,language,vowel,f1,f2") fails HeaderError.missing("age_months")
-  expect corpus_of("F1,{header}") fails HeaderError.repeated("f1")
+  expect corpus_of("F1,{first_line}") fails HeaderError.repeated("f1")
 }
 
 table Line | text: Str {
@@ -82,8 +83,89 @@ table Line | text: Str {
 }
 
 test "where the batches end makes no difference" (lines: List<Line>, batch_bytes: u8) {
-  text = "{header}{lines.map(line => line.text).join("")}"
+  text = "{first_line}{lines.map(line => line.text).join("")}"
   found = corpus_of(text, Int(batch_bytes) + 1)
   expect found == corpus_of(text, 1 << 20)
   expect found.row_count == lines.size
+}
+
+const odd_cells: List<Text> = [
+  "",
+  " ",
+  "NA",
+  "0",
+  "4e2",
+  "+400",
+  "400.123456789",
+  "400.",
+  ".5",
+  "\"",
+  "\"x,y\"",
+  "a\rb",
+  "\r",
+  "\u{feff}a",
+  "\u{0}i",
+  "i\u{0}",
+  "ẽ",
+  "a cell that makes its line longer than a vector is",
+]
+
+fn any_cell(name: Str) -> Text {
+  if Sim.below(25) == 24 { return sim.one_of(odd_cells) }
+  is_rare = Sim.below(15) == 14
+  cell: Text = match name {
+    "speaker" | "session" => if is_rare { "ab" } else { "a" }
+    "age_months" => if is_rare { sim.one_of(["3", "36.5", "37"]) } else { "36" }
+    "language" => sim.one_of(["en", "en", "Portuguese"])
+    "vowel" => sim.one_of(["i", "ɪ"])
+    else => "{Sim.below(3000)}.{Sim.below(100)}"
+  }
+
+  match Sim.below(40) {
+    38 => "\"{cell}\""
+    39 => " {cell}"
+    else => cell
+  }
+}
+
+test "a batch is read as it would be one plain line at a time" (line_count: u8) {
+  var names = List<Text>()
+  for name in "speaker age_months language vowel f1 f2 word {sim.one_of(["session", "x"])}".words() {
+    names.insert(Sim.below(names.size + 1), name)
+  }
+
+  targets =
+    Targets.read("language,vowel,f1,f2\nen,i,300,2300\nen,ɪ,430,2000\nPortuguese,i,280,2200")
+  layout = Layout(Columns.of(names.join(",")), targets)
+  var text = ""
+  for _ in 0..line_count % 40 {
+    line =
+      "{names.map(name => any_cell(name)).join(",")}{if Sim.below(30) == 29 { "\r" } else { "" }}\n"
+    text.add(line.repeat(sim.one_of([1, 1, 2, 30])))
+  }
+
+  trace(text)
+  var plain = Gathered {}
+  marked = "\u{feff}{text}"  // `lines` drops one byte-order mark.
+  for line in marked.lines() {
+    plain.samples.push(0, 0.0, 0.0)
+    plain.add_plainly(line, layout)
+  }
+
+  plain.samples.screen()
+  found = read_batch(concat([text, List.filled(rows.window_size, u8(0))]), text.size, layout)
+  expect (found.samples, found.sessions, found.rejected)
+    == (plain.samples, plain.sessions, plain.rejected)
+}
+
+test "a line may be longer than a block's window" {
+  line = "{"a".repeat(each(65_380, 65_500, 70_000))},36,en,i,400,2900\r\n"
+  expect corpus_of("{first_line}{line}b,36,en,i,1,2\n{line}").rows_by_session() == [[0, 2], [1]]
+}
+
+test "what's left of an earlier block, or in the margin, isn't taken for rows" {
+  (line, count) = ("a,36,en,i,400,2900\n", each(260..280))
+  targets = Targets.read("language,vowel,f1,f2\nen,i,300,2300")
+  layout = Layout(Columns.of(first_line.trim()), targets)
+  expect read_batch(line.repeat(4000), count * line.size, layout).row_count == count
 }

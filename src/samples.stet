@@ -25,10 +25,14 @@ pub fn Samples.push(edit self, vowel: VowelId, f1: F32, f2: F32) {
   @f2.push(f2)
 }
 
-pub fn Samples.extend(edit self, later: Samples) {
-  @slots.extend(later.slots)
-  @f1.extend(later.f1)
-  @f2.extend(later.f2)
+pub fn Samples.put(edit self, row: Size, slot: Slot, f1: F32, f2: F32) {
+  (@slots[row], @f1[row], @f2[row]) = (slot, f1, f2)
+}
+
+pub fn Samples.extend(edit self, slots: [Slot], f1: [F32], f2: [F32]) {
+  @slots.extend(slots)
+  @f1.extend(f1)
+  @f2.extend(f2)
 }
 
 pub fn Samples.screen(edit self) { kernels.screen(@f1, @f2, edit @slots, implausible) }

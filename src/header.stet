@@ -1,0 +1,46 @@
+// Finds the columns of the samples' file by their names.
+import ./rows
+
+// The position of each column. Any others are ignored.
+pub data Columns {
+  count: Size,
+  speaker: Size,
+  session: Size?,
+  age: Size,
+  language: Size,
+  vowel: Size,
+  f1: Size,
+  f2: Size,
+}
+
+pub type HeaderError = unreadable | missing(Text) | repeated(Text)
+
+pub HeaderError is Shown {
+  fn text(self) -> Text {
+    match self {
+      :unreadable => "the first line isn't a CSV header in UTF-8"
+      :missing(name) => "the header has no column called {name}"
+      :repeated(name) => "the header has two columns called {name}"
+    }
+  }
+}
+
+fn find_column(names: [Text], name: Str) -> Size {
+  if names.count(each => each == name) > 1 { fail HeaderError.repeated(name) }
+  names.find_where(each => each == name) else fail HeaderError.missing(name)
+}
+
+pub fn Columns.of(header: [u8]) -> Columns {
+  cells = rows.split_line(header) catch _ { fail HeaderError.unreadable }
+  names = cells.map(cell => cell.lower_ascii())
+  Columns {
+    count: names.size,
+    speaker: find_column(names, "speaker"),
+    session: if names.has("session") { find_column(names, "session") } else { none },
+    age: find_column(names, "age_months"),
+    language: find_column(names, "language"),
+    vowel: find_column(names, "vowel"),
+    f1: find_column(names, "f1"),
+    f2: find_column(names, "f2"),
+  }
+}
