@@ -1,25 +1,38 @@
-// Sorts sessions into age bands, and compares the vowels within a band or a session.
+// Sorts sessions into age bands, and compares the vowels within a band.
 import ./clouds { Cloud }
-import ./normalize { Minimum }
-import ./study { Normalized }
+import ./corpus { Session }
+import ./normalize { Minimum, Outcome }
 import ./targets { VowelId }
 
 const adult_age = 18 * 12
 
 pub type BandWidth = Int where 1 <= it <= adult_age
 
-// The kept samples of one vowel, from one session or many.
+// All that's remembered of a session: the sums for each of its vowels, in the targets' order.
+pub data Visit { speaker: Text, age: Size, vowels: List<Summed> }
+pub data Summed { vowel: VowelId, cloud: Cloud }
+
+pub fn Visit.of(session: Session, outcome: Outcome) -> Visit {
+  claim result.vowels.sum(each => each.cloud.count) == outcome.kept.sum(each => each.cloud.count)
+
+  var vowels = outcome.kept.map(kept => Summed { vowel: kept.vowel, cloud: kept.cloud })
+  vowels.shrink_to_fit()
+  Visit { speaker: session.speaker, age: session.age, vowels }
+}
+
+// The kept samples of one vowel, from a band's sessions.
 pub data Group { vowel: VowelId, speakers: Size, cloud: Cloud }
 
 // Returns a group for each vowel that has a kept sample, in the targets' order.
-pub fn pool(sessions: [read Normalized]) -> List<Group> {
-  var found = Map<VowelId, (Cloud, Set<Text>)>()
+fn pool(sessions: [read Visit]) -> List<Group> {
+  var found = Map<VowelId, (Cloud, Set<Size>)>(), speakers = Map<Text, Size>()
   for session in sessions {
-    for kept in session.outcome.kept {
+    speaker = speakers.get_or_insert(session.speaker, speakers.size)
+    for kept in session.vowels {
       if kept.cloud.count == 0 { continue }
       edit entry = found.get_or_insert(kept.vowel, (Cloud(), Set()))
       entry.0.add(kept.cloud)
-      entry.1.add(session.speaker)
+      entry.1.add(speaker)
     }
   }
 
@@ -29,10 +42,6 @@ pub fn pool(sessions: [read Normalized]) -> List<Group> {
 
 // The overlap is none if it's withheld, because a side has too few samples.
 pub data Pair { a: Group, b: Group, overlap: F64? }
-
-pub fn Pair.is_apart(self, apart_below: F64) -> Bool {
-  @overlap is some(overlap) and overlap < apart_below
-}
 
 fn overlap_of(a: Group, b: Group, minimum: Minimum) -> F64? {
   clouds.overlap(try a.cloud.shape(minimum), try b.cloud.shape(minimum))
@@ -56,26 +65,34 @@ pub fn pairs(groups: [Group], minimum: Minimum) -> List<Pair> {
   found
 }
 
-pub data Band { label: Text, sessions: List<read Normalized>, groups: List<Group> }
+pub data Band { start: Size, label: Text, sessions: List<read Visit>, groups: List<Group> }
+
+// Returns the first age in an age's band.
+pub fn band_start(age: Size, width: BandWidth) -> Size {
+  if age >= adult_age { adult_age } else { age - age % width }
+}
 
 // The unit keeps a spreadsheet from reading a label such as 6-11 as a date.
 fn band_label(age: Size, width: BandWidth) -> Text {
   if age >= adult_age { return "adult" }
-  first = age - age % width
+  first = band_start(age, width)
   "{first}-{min(first + width, adult_age) - 1}mo"
 }
 
 // Returns the bands that have a kept sample, youngest first.
-pub fn bands(sessions: [Normalized], width: BandWidth) -> List<Band> {
+pub fn bands(sessions: [Visit], width: BandWidth) -> List<Band> {
   var found = List<Band>()
   for i in List.filled_by(sessions.size, i => i).sorted_by(i => sessions[i].age) {
-    if sessions[i].outcome.kept_count() == 0 { continue }
-    label = band_label(sessions[i].age, width)
-    if found.last()?.label != label { found.push(Band { label, sessions: [], groups: [] }) }
+    if sessions[i].vowels.all(kept => kept.cloud.count == 0) { continue }
+    start = band_start(sessions[i].age, width)
+    if found.last()?.start != start {
+      found.push(Band { start, label: band_label(start, width), sessions: [], groups: [] })
+    }
+
     found[found.size - 1].sessions.push(sessions[i])
   }
 
-  for edit band in found { band.groups = pool(band.sessions) }
+  found.parallel_each((_, edit band) => { band.groups = pool(band.sessions) })
   found
 }
 

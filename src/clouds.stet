@@ -161,3 +161,5 @@ pub fn overlap(a: Shape, b: Shape) -> F64 {
   likeness = (a.spread.determinant() * b.spread.determinant()).sqrt() / both.determinant()
   (-gap / both.determinant() / 8.0).exp() * likeness.sqrt()
 }
+
+pub fn is_apart(overlap: F64, apart_below: F64) -> Bool { overlap < apart_below }

@@ -13,6 +13,8 @@ import ./targets { Targets, VowelId }
 // The label is empty if the file has no session column. The age is in completed months.
 pub data Session { speaker: Text, label: Text, age: Size, runs: List<Run> = [] }
 
+pub fn Session.size(self) -> Int { @runs.sum(run => run.size) }
+
 fn Session.add(edit self, run: Run) {
   claim @runs.sum(each => each.size) == (old @runs).sum(each => each.size) + run.size
 
@@ -24,6 +26,8 @@ fn Session.add(edit self, run: Run) {
 }
 
 pub type Corpus {
+  // The line number of row 0 as an editor shows it, where the header is line 1.
+  pub readonly first_line: Size,
   pub readonly row_count: Int,
   pub readonly samples: Samples,
   pub readonly sessions: List<Session>,
@@ -46,9 +50,6 @@ type Gathered {
   key: List<u8> = [],  // This is scratch space, so that a row needs no allocation.
 }
   claim sample_count(@sessions) + @rejected.size == @row_count
-
-// Returns a row's line number as an editor shows it, where the header is line 1.
-pub fn line_number(row: Int) -> Int { row + 2 }
 
 // The language is no part of the key, which is what puts both languages in one session. A cell
 // can't hold a line feed, so different labels never give the same key.
@@ -242,7 +243,7 @@ fn join_parts(take parts: List<Session>, edit rejected: List<Rejection>) -> Sess
   claim result.runs.sum(run => run.size) + rejected.size
     == sample_count(old parts) + old rejected.size
 
-  parts.sort_by(each => (each.runs.sum(run => run.size), -each.age))
+  parts.sort_by(each => (each.size(), -each.age))
   var session = parts.pop() else panic("a session has a part")
   for i, other in parts {
     invariant session.runs.sum(run => run.size) + rejected.size + sample_count(parts[i..])
@@ -262,7 +263,7 @@ fn join_parts(take parts: List<Session>, edit rejected: List<Rejection>) -> Sess
   session
 }
 
-fn Gathered.settle_ages(take self) -> Corpus {
+fn Gathered.settle_ages(take self, first_line: Size) -> Corpus {
   claim result.row_count == old @row_count
 
   Gathered { row_count, samples: columns, sessions, rejected, .. } = take self
@@ -287,7 +288,7 @@ fn Gathered.settle_ages(take self) -> Corpus {
     joined.push(join_parts(parts, edit all_rejected))
   }
 
-  Corpus { row_count, samples: columns, sessions: joined, rejected: all_rejected }
+  Corpus { first_line, row_count, samples: columns, sessions: joined, rejected: all_rejected }
 }
 
 type Batches { input: io.Reader, lines: streams.LineReader }
@@ -308,5 +309,5 @@ pub fn Corpus.read(take input: io.Reader, targets: Targets, batch_bytes: Size = 
     (edit whole, take batch) => whole.append(batch),
   )
 
-  gathered.settle_ages()
+  gathered.settle_ages(first_line: 2)
 }

@@ -35,6 +35,19 @@ pub fn add_whole(edit out: List<u8>, number: Int) {
   out.truncate(out.size - zeros / 8)
 }
 
+// Appends a number as `to_fixed(3)` gives it, and is quick for nearly any from 0 to 1.
+pub fn add_fraction(edit out: List<u8>, value: F64) {
+  nearest = (value * 1000.0 + 0.5).to_int(0, 1000)
+  if value > 0.0
+      and nearest is some(thousandths)
+      and (value * 1000.0 - F64(thousandths)).abs() < 0.499 {
+    text = (four_digits(u32(thousandths)) | 0x3030_3030).le_bytes()
+    out.extend([text[0], '.', text[1], text[2], text[3]])
+  } else {
+    out.extend(value.to_fixed(3))
+  }
+}
+
 pub inline fn is_barks(value: F32) -> Bool { (0.0 <= value) & (value < 99.0) }
 
 // Adding this to a whole number leaves that number in the float's low bits.
@@ -80,4 +93,12 @@ test "whole numbers are written as usual" (any_number: u32) {
   var out = List<u8>()
   add_whole(edit out, number)
   expect out.utf8_lossy() == "{number}"
+}
+
+test "fractions are written as to_fixed writes them, even at a tie" {
+  for quarters in -4..4010 {
+    var out = List<u8>()
+    add_fraction(edit out, F64(quarters) / 4000.0)
+    expect out.utf8_lossy() == (F64(quarters) / 4000.0).to_fixed(3)
+  }
 }

@@ -6,10 +6,12 @@ import ./ages { BandWidth }
 import ./charts
 import ./corpus { Corpus }
 import ./normalize { Minimum, Screening }
-import ./study { Study }
+import ./pipeline
+import ./reports { Drafts }
+import ./study { Settings, Study }
 import ./summary
-import ./tables
-import ./targets { Target, Targets }
+import ./tables { VowelCells }
+import ./targets { Targets }
 
 type Barks = F32 where it > 0.0, "must be above 0"
 type Fraction = F64 where 0.0 < it < 1.0, "must be between 0 and 1"
@@ -36,54 +38,19 @@ Options is cli.Cli {
   max_stray as "--max-stray BARK"
 }
 
-// The files that a run writes, in order. The summary is last, so it marks a finished run.
-table Report | file: Str {
-  kept       | "kept.csv"
-  rejected   | "rejected.csv"
-  sessions   | "sessions.csv"
-  vowels     | "vowels.csv"
-  overlap    | "overlap.csv"
-  bilingual  | "bilingual.csv"
-  charts     | "charts.svg"
-  summary    | "summary.txt"
-}
-
-fn Report.path(self, folder: Path) -> Path { "{folder}/{@file}" }
-
 // Each case holds the message for the user.
 type Failure = bad_input(Text) | write_failed(Text)
 
-fn would_overwrite(input: Path, folder: Path) -> Bool {
-  Report.all.any(report => io.is_same_file(input, report.path(folder)))
-}
-
-// Returns the summary.
-fn write_reports(options: Options, results: Study, adults: [Target]) -> Text {
-  folder = options.out.path()
-  minimum = options.min_samples
-  bands = ages.bands(results.sessions, options.band_months)
-  comparisons = summary.comparisons(bands, adults, minimum, options.apart_below)
+// Writes the reports that are about the whole study, and returns the summary.
+fn conclude(results: Study, settings: Settings, drafts: Drafts) -> Text {
+  (adults, minimum) = (settings.targets, settings.screening.minimum)
+  bands = ages.bands(results.visits, settings.band_months)
+  comparisons = summary.comparisons(bands, results.tallies, adults, minimum, settings.apart_below)
   text = "{summary.accounting(results)}\n{comparisons}"
-
-  io.make_folders(folder)
-  _lock = io.lock("{folder}/")
-
-  // If this run is cut short, nothing that an earlier one wrote can be taken for its work.
-  for report in reverse Report.all { io.remove(report.path(folder)) }
-
-  for report in Report.all {
-    io.save_with(report.path(folder), add => match report {
-      :kept => tables.write_kept(results, adults, add)
-      :rejected => add(tables.rejected(results))
-      :sessions => add(tables.sessions(results))
-      :vowels => add(tables.vowels(bands, adults, minimum))
-      :overlap => add(tables.overlap(bands, adults, minimum))
-      :bilingual => add(tables.contrasts(results, adults, minimum))
-      :charts => add(charts.draw(bands, adults, minimum).text())
-      :summary => add(text)
-    })
-  }
-
+  drafts.add(:vowels, tables.vowels(bands, adults, minimum))
+  drafts.add(:overlap, tables.overlap(bands, adults, minimum))
+  drafts.add(:charts, charts.draw(bands, adults, minimum).text())
+  drafts.add(:summary, text)
   text
 }
 
@@ -92,21 +59,29 @@ fn run(options: Options) -> Text {
     fail Failure.bad_input("can't read the targets: {e}")
   }
 
-  screening = Screening { minimum: options.min_samples, max_stray: options.max_stray }
-  results = {
-    Study.of(Corpus.read(io.reader(options.samples.path()), adults), adults.all, screening)
-  } catch e {
+  settings = Settings {
+    targets: adults.all,
+    vowel_cells: VowelCells.of(adults.all),
+    screening: Screening { minimum: options.min_samples, max_stray: options.max_stray },
+    band_months: options.band_months,
+    apart_below: options.apart_below,
+  }
+
+  input = Corpus.read(io.reader(options.samples.path()), adults) catch e {
     fail Failure.bad_input("can't read the samples: {e}")
   }
 
   folder = options.out.path()
   {
-    if would_overwrite(options.samples.path(), folder)
-        or would_overwrite(options.targets.path(), folder) {
+    if reports.would_overwrite(options.samples.path(), folder)
+        or reports.would_overwrite(options.targets.path(), folder) {
       fail Failure.bad_input("a report would overwrite an input, so choose another --out")
     }
 
-    write_reports(options, results, adults.all)
+    reports.replace_all(
+      folder,
+      drafts => conclude(pipeline.study_whole(input, settings, drafts), settings, drafts),
+    )
   } catch io.Error(e) {
     fail Failure.write_failed("can't write the reports: {e}")
   }

@@ -160,7 +160,7 @@ test "input that can't be used is refused before anything is written" with scena
   })
 }
 
-test "an input is never overwritten" (report: Report) with scenarios {
+test "an input is never overwritten" (report: reports.Report) with scenarios {
   with_samples("", () => {
     write_file(report.file, header)
     expect run_command("{report.file} --targets adults.csv --min-samples 3 --out .")
@@ -173,15 +173,16 @@ test "a disk that fails never leaves old reports among new ones" with scenarios 
   changes_before_failure = each(0..60)
   with_samples(mixed_rows, () => {
     expect run_command(usual_arguments).exit_code == 0
-    for report in Report.all { write_file("out/{report.file}", "old") }
+    for report in reports.Report.all { write_file("out/{report.file}", "old") }
     main_host().edit_disk(disk => { disk.failing_changes = [changes_before_failure] })
     exit_code = run_command(usual_arguments).exit_code
 
-    left = Report.all.filter_map(report => read_file("out/{report.file}"))
+    left = reports.Report.all.filter_map(report => read_file("out/{report.file}"))
     stale = left.count(text => text == "old")
     expect stale == 0 or stale == left.size
-    expect read_file("out/summary.txt") is none or left.size == Report.all.size
-    expect exit_code == 3 or (exit_code == 0 and stale == 0 and left.size == Report.all.size)
+    expect read_file("out/summary.txt") is none or left.size == reports.Report.all.size
+    expect exit_code == 3
+      or (exit_code == 0 and stale == 0 and left.size == reports.Report.all.size)
     if changes_before_failure == 20 { expect exit_code == 3 }
   })
 }

@@ -1,18 +1,19 @@
 // Writes the report that's printed on the terminal.
 import unicode
 import ./ages { Band }
-import ./bilingual
+import ./bilingual { Tallies }
+import ./clouds
 import ./normalize { Minimum }
 import ./reasons { Reason }
 import ./study { Study }
 import ./targets { Target, VowelId }
 
 pub fn accounting(results: Study) -> Text {
-  rejected = results.rejected.size.with_commas()
+  rejected = results.rejected_count.with_commas()
   var out = "{results.row_count.with_noun("sample", "samples")}: "
   out.add("{results.kept_count().with_commas()} kept, {rejected} rejected\n")
   for reason in Reason.all {
-    count = results.rejected.count(rejection => rejection.reason == reason)
+    count = results.by_reason[Int(reason)]
     if count == 0 { continue }
     out.add("  {count.with_commas().pad_start(rejected.size)} {reason.name}: {reason.meaning}\n")
   }
@@ -46,17 +47,23 @@ fn layout(cells: [Cell], bands: [Band], targets: [Target]) -> Text {
   "{shown}Apart wherever compared, and not listed: {always_apart.with_noun("pair", "pairs")}\n"
 }
 
-pub fn comparisons(bands: [Band], targets: [Target], minimum: Minimum, apart_below: F64) -> Text {
+pub fn comparisons(
+  bands: [Band],
+  tallies: Tallies,
+  targets: [Target],
+  minimum: Minimum,
+  apart_below: F64,
+) -> Text {
   var pooled = List<Cell>(), by_session = List<Cell>()
   for i, band in bands {
     for pair in ages.pairs(band.groups, minimum) {
       overlap = pair.overlap else continue
       vowels = (pair.a.vowel, pair.b.vowel)
-      is_apart = pair.is_apart(apart_below)
+      is_apart = clouds.is_apart(overlap, apart_below)
       pooled.push(Cell { vowels, band: i, text: overlap.to_fixed(2), is_apart })
     }
 
-    for vowels, tally in bilingual.tally(band, targets, minimum, apart_below) {
+    for (vowels, tally) in tallies.in_band(band.start) {
       text = "{tally.apart}/{tally.compared}"
       by_session.push(Cell { vowels, band: i, text, is_apart: tally.apart == tally.compared })
     }

@@ -1,66 +1,139 @@
 // Writes the CSV reports.
 import csv
-import io
-import parallel
-import ./ages { Band, Pair }
-import ./bilingual
-import ./corpus { line_number }
+import ./ages { Band }
+import ./bilingual { Contrast }
+import ./corpus { Session }
+import ./digits
 import ./kept_lines
-import ./normalize { Minimum }
-import ./study { Normalized, Study }
+import ./normalize { Minimum, Outcome }
+import ./reasons { Rejection }
+import ./reports { Drafts }
 import ./targets { Target }
 
 // Labels come from the input, so they're written in a way that a spreadsheet won't run.
 fn new_writer() -> csv.Writer { csv.Writer.for_people(',', line_ending: :lf) }
 
-fn kept_rows(session: Normalized, targets: [Target]) -> List<u8> {
-  var out = List<u8>(), writer = new_writer()
-  for kept in session.outcome.kept {
-    target = targets[kept.vowel]
-    writer.write_row([
-      session.speaker,
-      session.label,
-      "{session.age}",
-      target.language,
-      target.vowel,
-    ])
-    labels = ",{writer.take_text().trim_suffix("\n")}"
-    kept_lines.add(edit out, session.outcome, kept, labels, line_number(0))
-  }
-
-  out
-}
-
-// This is as large as the input, so it's formatted on all cores, a few sessions at a time.
-pub fn write_kept(results: Study, targets: [Target], add: fn([u8]) fails io.Error) {
-  add("line,speaker,session,age_months,language,vowel,f1_bark,f2_bark,distance_bark\n")
-  for sessions in results.sessions.chunks(64) {
-    for text in parallel.map(sessions, session => kept_rows(session, targets)) { add(text) }
-  }
-}
-
-pub fn rejected(results: Study) -> Text {
-  var out = "line,reason\n"
-  for each in results.rejected { out.add("{line_number(each.row)},{each.reason.name}\n") }
-  out
-}
-
-pub fn sessions(results: Study) -> Text {
+// Returns a row without its ending.
+fn row_of(cells: [Text]) -> Text {
   var writer = new_writer()
-  writer.write_row(["speaker", "session", "age_months", "kept", "screened_out", "scale"])
-  for session in results.sessions {
-    outcome = session.outcome
-    writer.write_row([
-      session.speaker,
-      session.label,
-      "{session.age}",
-      "{outcome.kept_count()}",
-      "{outcome.rejected.size}",
-      outcome.scale?.to_fixed(4) else "",
-    ])
+  writer.write_row(cells)
+  writer.take_text().trim_suffix("\n")
+}
+
+// Joins cells with commas, if that's all that the writer would do. It may quote a whole row for one
+// cell's sake, so a row is only pieced together by hand if every piece is bare.
+fn bare(cells: [Text]) -> Text? {
+  joined = cells.join(",")
+  if row_of(cells) == joined { joined } else { none }
+}
+
+// Each target's language and vowel.
+pub type VowelCells { targets: List<Target>, bare: List<Text?> }
+
+pub fn VowelCells.of(targets: [Target]) -> VowelCells {
+  VowelCells { targets, bare: targets.map(target => bare([target.language, target.vowel])) }
+}
+
+const pair_header = "language_a,vowel_a,samples_a,language_b,vowel_b,samples_b,overlap"
+
+fn write_side(edit writer: csv.Writer, target: Target, count: Int) {
+  for cell in [target.language, target.vowel, "{count}"] { writer.write_cell(cell) }
+}
+
+// Starts the reports that are written a few sessions at a time.
+pub fn write_headers(drafts: Drafts) {
+  drafts.add(
+    :kept,
+    "line,speaker,session,age_months,language,vowel,f1_bark,f2_bark,distance_bark\n",
+  )
+  drafts.add(:rejected, "line,reason\n")
+  drafts.add(:sessions, "speaker,session,age_months,kept,screened_out,scale\n")
+  drafts.add(:bilingual, "speaker,session,age_months,{pair_header}\n")
+}
+
+// The next lines of those reports.
+pub data Lines {
+  kept: List<u8> = [],
+  rejected: List<u8> = [],
+  sessions: List<u8> = [],
+  bilingual: List<u8> = [],
+}
+
+pub fn Lines.write(self, drafts: Drafts) {
+  drafts.add(:kept, @kept)
+  drafts.add(:rejected, @rejected)
+  drafts.add(:sessions, @sessions)
+  drafts.add(:bilingual, @bilingual)
+}
+
+pub fn Lines.add_session(
+  edit self,
+  session: Session,
+  outcome: Outcome,
+  contrasts: [Contrast],
+  vowel_cells: VowelCells,
+  first_line: Size,
+) {
+  cells: List<Text> = [session.speaker, session.label, "{session.age}"]
+  scale = outcome.scale?.to_fixed(4) else ""
+  @sessions.extend(row_of(cells + ["{outcome.kept_count()}", "{outcome.rejected.size}", scale]))
+  @sessions.push('\n')
+
+  bare_cells = bare(cells)
+  for kept in outcome.kept {
+    target = vowel_cells.targets[kept.vowel]
+    labels = if bare_cells is some(start) and vowel_cells.bare[kept.vowel] is some(vowel) {
+      ",{start},{vowel}"
+    } else {
+      ",{row_of(copy cells + [target.language, target.vowel])}"
+    }
+
+    kept_lines.add(edit @kept, outcome, kept, labels, first_line)
   }
 
+  for pair in contrasts {
+    if bare_cells is some(start)
+        and vowel_cells.bare[pair.a.vowel] is some(a)
+        and vowel_cells.bare[pair.b.vowel] is some(b) {
+      @bilingual.extend(start)
+      add_side(edit @bilingual, a, pair.a.count)
+      add_side(edit @bilingual, b, pair.b.count)
+      @bilingual.push(',')
+      digits.add_fraction(edit @bilingual, pair.overlap)
+      @bilingual.push('\n')
+    } else {
+      @bilingual.extend(contrast_row(cells, pair, vowel_cells.targets))
+    }
+  }
+}
+
+inline fn add_side(edit out: List<u8>, vowel: Str, count: Int) {
+  out.push(',')
+  out.extend(vowel)
+  out.push(',')
+  digits.add_whole(edit out, count)
+}
+
+fn contrast_row(session: [Text], pair: Contrast, targets: [Target]) -> Text {
+  var writer = new_writer()
+  for cell in session { writer.write_cell(cell) }
+  for side in [pair.a, pair.b] { write_side(edit writer, targets[side.vowel], side.count) }
+  writer.write_cell(pair.overlap.to_fixed(3))
+  writer.end_row()
   writer.take_text()
+}
+
+pub fn rejected(take rejections: List<Rejection>, first_line: Size) -> List<u8> {
+  rejections.sort_by_int(each => each.row)
+  var out = List<u8>()
+  for each in rejections {
+    digits.add_whole(edit out, first_line + each.row)
+    out.push(',')
+    out.extend(each.reason.name)
+    out.push('\n')
+  }
+
+  out
 }
 
 pub fn vowels(bands: [Band], targets: [Target], minimum: Minimum) -> Text {
@@ -84,42 +157,19 @@ pub fn vowels(bands: [Band], targets: [Target], minimum: Minimum) -> Text {
   "age,language,vowel,speakers,samples,f1_bark,f2_bark,distance_bark\n{writer.take_text()}"
 }
 
-const pair_header = "language_a,vowel_a,samples_a,language_b,vowel_b,samples_b,overlap"
-
-fn end_with_pair(edit writer: csv.Writer, pair: Pair, targets: [Target]) {
-  for group in [pair.a, pair.b] {
-    writer.write_cell(targets[group.vowel].language)
-    writer.write_cell(targets[group.vowel].vowel)
-    writer.write_cell("{group.cloud.count}")
-  }
-
-  writer.write_cell(pair.overlap?.to_fixed(3) else "")
-  writer.end_row()
-}
-
 pub fn overlap(bands: [Band], targets: [Target], minimum: Minimum) -> Text {
   var writer = new_writer()
   for band in bands {
     for pair in ages.pairs(band.groups, minimum) {
       writer.write_cell(band.label)
-      end_with_pair(edit writer, pair, targets)
+      for group in [pair.a, pair.b] {
+        write_side(edit writer, targets[group.vowel], group.cloud.count)
+      }
+
+      writer.write_cell(pair.overlap?.to_fixed(3) else "")
+      writer.end_row()
     }
   }
 
   "age,{pair_header}\n{writer.take_text()}"
-}
-
-fn contrast_rows(session: Normalized, targets: [Target], minimum: Minimum) -> Text {
-  var writer = new_writer()
-  for pair in bilingual.contrasts(session, targets, minimum) {
-    for cell in [session.speaker, session.label, "{session.age}"] { writer.write_cell(cell) }
-    end_with_pair(edit writer, pair, targets)
-  }
-
-  writer.take_text()
-}
-
-pub fn contrasts(results: Study, targets: [Target], minimum: Minimum) -> Text {
-  rows = parallel.map(results.sessions, session => contrast_rows(session, targets, minimum))
-  "speaker,session,age_months,{pair_header}\n{rows.join("")}"
 }

@@ -1,0 +1,82 @@
+// Keeps the folder of reports. A run writes hidden drafts, and only then takes out the earlier
+// run's reports and puts its own in their place. So samples that can't be read cost nothing.
+import io
+import tasks
+
+// The files that a run leaves, in order. The summary is last, so it marks a finished run.
+pub table Report | file: Str {
+  kept           | "kept.csv"
+  rejected       | "rejected.csv"
+  sessions       | "sessions.csv"
+  vowels         | "vowels.csv"
+  overlap        | "overlap.csv"
+  bilingual      | "bilingual.csv"
+  charts         | "charts.svg"
+  summary        | "summary.txt"
+}
+
+fn Report.path(self, folder: Path) -> Path { "{folder}/{@file}" }
+fn Report.draft_path(self, folder: Path) -> Path { "{folder}/.{@file}.draft" }
+
+pub fn would_overwrite(input: Path, folder: Path) -> Bool {
+  Report.all.any(report => {
+    io.is_same_file(input, report.path(folder)) or io.is_same_file(input, report.draft_path(folder))
+  })
+}
+
+// There's a file for each Report.
+pub type Drafts { files: List<io.File> }
+
+pub fn Drafts.add(self, report: Report, text: [u8]) { @files[Int(report)].add(text) }
+
+// The disk takes about as long over kept.csv as it takes to work out, so the two go on together.
+fn Drafts.keep_syncing(self) {
+  while tasks.sleep(2ms) is :woke {
+    tasks.uncanceled(forever, () => @files[Int(Report.kept)].sync())
+  }
+}
+
+// If a run is cut short after this, nothing that an earlier one wrote can be taken for its work.
+fn remove_reports(folder: Path) {
+  for report in reverse Report.all { io.remove(report.path(folder)) }
+}
+
+fn remove_drafts(folder: Path) {
+  for report in Report.all { io.remove(report.draft_path(folder), durable: false) }
+}
+
+fn draft_and_replace<E>(folder: Path, fill: fn(Drafts) -> Text fails E | io.Error) -> Text
+    fails E | io.Error {
+  remove_drafts(folder)
+  drafts = Drafts {
+    files: Report.all.map(report => io.create_new(report.draft_path(folder), none)),
+  }
+
+  (text, _) = tasks.all(
+    () => {
+      filled = fill(drafts)
+      tasks.cancel_siblings()
+      filled
+    },
+    () => drafts.keep_syncing(),
+  )
+
+  _ = tasks.all(
+    () => remove_reports(folder),
+    () => tasks.each_index(drafts.files.size, i => drafts.files[i].sync()),
+  )
+  for file in take drafts.files { file.close() }
+  for report in Report.all { io.rename(report.draft_path(folder), report.path(folder)) }
+  text
+}
+
+// Replaces the folder's reports with those that `fill` writes, and returns what that returns.
+pub fn replace_all<E>(folder: Path, fill: fn(Drafts) -> Text fails E | io.Error) -> Text
+    fails E | io.Error {
+  io.make_folders(folder)
+  _lock = io.lock("{folder}/")
+  draft_and_replace(folder, fill) catch e {
+    remove_drafts(folder) catch _ {}  // The first failure is the one to report.
+    fail e
+  }
+}
