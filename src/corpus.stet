@@ -1,9 +1,5 @@
 // Reads the lab's samples, and gathers them by session.
-import cores
-import io
-import streams
-import system
-import ./header { Columns, HeaderError }
+import ./header { Columns }
 import ./quick { Layout, Values }
 import ./reasons { Reason, Rejection }
 import ./rows { Block }
@@ -12,6 +8,13 @@ import ./targets { Targets, VowelId }
 
 // The label is empty if the file has no session column. The age is in completed months.
 pub data Session { speaker: Text, label: Text, age: Size, runs: List<Run> = [] }
+
+// What tells one session from another. The age counts only if there's no label.
+pub type SessionKey = (Text, Text, Size?)
+
+pub fn Session.key(self) -> SessionKey {
+  (@speaker, @label, if @label.is_empty() { @age } else { none })
+}
 
 pub fn Session.size(self) -> Int { @runs.sum(run => run.size) }
 
@@ -26,7 +29,7 @@ fn Session.add(edit self, run: Run) {
 }
 
 pub type Corpus {
-  // The line number of row 0 as an editor shows it, where the header is line 1.
+  // The line number of row 0.
   pub readonly first_line: Size,
   pub readonly row_count: Int,
   pub readonly samples: Samples,
@@ -40,8 +43,8 @@ pub spec fn sample_count(sessions: [Session]) -> Int {
 }
 
 // The rows so far. Until they're all in, a session that gives two ages is held as two.
-type Gathered {
-  row_count: Int = 0,
+pub type Gathered {
+  pub readonly row_count: Int = 0,
   samples: Samples = Samples {},
   sessions: List<Session> = [],
   rejected: List<Rejection> = [],
@@ -50,6 +53,11 @@ type Gathered {
   key: List<u8> = [],  // This is scratch space, so that a row needs no allocation.
 }
   claim sample_count(@sessions) + @rejected.size == @row_count
+
+pub fn Gathered.new() -> Gathered { Gathered {} }
+
+// Lines are numbered as an editor shows them.
+pub const line_after_header = 2
 
 // The language is no part of the key, which is what puts both languages in one session. A cell
 // can't hold a line feed, so different labels never give the same key.
@@ -185,7 +193,7 @@ fn Gathered.add_block(edit self, block: Block, values: Values, window: [u8], lay
 }
 
 // Reads the lines in the first `size` bytes. The rest are a margin, which may hold anything.
-fn read_batch(text: [u8], size: Size, layout: Layout) -> Gathered {
+pub fn read_batch(text: [u8], size: Size, layout: Layout) -> Gathered {
   require size + rows.window_size <= text.size
 
   var batch = Gathered {}, block = Block(layout.columns.count), values = Values(), at: Size = 0
@@ -210,7 +218,7 @@ fn read_batch(text: [u8], size: Size, layout: Layout) -> Gathered {
 }
 
 // Adds the rows that come next in the file.
-fn Gathered.append(edit self, later: Gathered) {
+pub fn Gathered.append(edit self, later: Gathered) {
   claim @row_count == old @row_count + later.row_count
 
   offset = @row_count
@@ -233,6 +241,36 @@ fn Gathered.append(edit self, later: Gathered) {
       @sessions[position].add(Run { ..run, start: offset + run.start })
     }
   }
+}
+
+pub fn Gathered.last_session(self) -> SessionKey? { @sessions.last()?.key() }
+
+// Removes the rows from the last session's first one on, and returns them. Returns none, and
+// changes nothing, if another session has rows among those.
+pub fn Gathered.split_off_last_session(edit self) -> Gathered? {
+  key = @last_session() else return Gathered {}
+  first = (@sessions.find_last_where(session => session.key() != key) else -1) + 1
+  at = @sessions[first].runs[0].start
+  if @sessions[..first].any(session => session.runs[session.runs.size - 1].end() > at) {
+    return none
+  }
+
+  var sessions = @sessions.split_off(first)
+  var rejected = @rejected.split_off(@rejected.partition_point(each => each.row < at))
+  for edit session in sessions {
+    for edit run in session.runs { run.start -= at }
+  }
+
+  for edit each in rejected { each.row -= at }
+  var positions = Map<List<u8>, Size>()
+  for written, position in @positions {
+    if position >= first { positions[written] = position - first }
+  }
+
+  @positions.retain((_, position) => position < first)
+  row_count = @row_count - at
+  @row_count = at
+  Gathered { row_count, samples: @samples.split_off(at), sessions, rejected, positions }
 }
 
 // A session's languages may be recorded days apart, with the child turning a month older between.
@@ -263,17 +301,16 @@ fn join_parts(take parts: List<Session>, edit rejected: List<Rejection>) -> Sess
   session
 }
 
-fn Gathered.settle_ages(take self, first_line: Size) -> Corpus {
+pub fn Gathered.settle_ages(take self, first_line: Size) -> Corpus {
   claim result.row_count == old @row_count
 
   Gathered { row_count, samples: columns, sessions, rejected, .. } = take self
-  var groups = Map<(Text, Text, Size?), List<Session>>()
+  var groups = Map<SessionKey, List<Session>>()
   spec all = sessions
   for i, session in take sessions {
     invariant groups.values().sum(each => sample_count(each)) == sample_count(all[..i])
 
-    age: Size? = if session.label.is_empty() { session.age } else { none }
-    groups.get_or_insert((session.speaker, session.label, age), []).push(session)
+    groups.get_or_insert(session.key(), []).push(session)
   }
 
   var joined = List<Session>(), all_rejected = rejected
@@ -291,23 +328,10 @@ fn Gathered.settle_ages(take self, first_line: Size) -> Corpus {
   Corpus { first_line, row_count, samples: columns, sessions: joined, rejected: all_rejected }
 }
 
-type Batches { input: io.Reader, lines: streams.LineReader }
-
-fn Batches.next(edit self) -> List<u8>? {
-  if @lines.next(() => @input.next()) { @lines.take_line_with_ending() } else { none }
-}
-
-// Batches of lines are parsed on all cores, and the text isn't kept.
-pub fn Corpus.read(take input: io.Reader, targets: Targets, batch_bytes: Size = 1 << 22) -> Corpus {
-  layout = Layout(Columns.of(input.read_line() else fail HeaderError.unreadable), targets)
-  (gathered, _) = cores.fold_stream(
-    Batches { input, lines: streams.LineReader.new_batching(system.no_limit, batch_bytes) },
-    Batches.next,
-    :in_order,
-    Gathered {},
-    text => read_batch(text + List.filled(rows.window_size, u8(0)), text.size, layout),
-    (edit whole, take batch) => whole.append(batch),
-  )
-
-  gathered.settle_ages(first_line: 2)
+// Each part's rows follow the last one's.
+pub fn Corpus.of(take parts: List<Gathered>, first_line: Size) -> Corpus {
+  var whole = if parts.is_empty() { Gathered {} } else { parts.remove(0) }
+  whole.samples.reserve(parts.sum(part => part.row_count))
+  for part in take parts { whole.append(part) }
+  whole.settle_ages(first_line)
 }

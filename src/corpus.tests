@@ -1,5 +1,8 @@
+import io
 import sim
 import system { FakeDisk }
+import ./header { HeaderError }
+import ./pipeline { Input }
 
 with Fs, Disk, FileInfo, FileControl = FakeDisk.new()
 
@@ -8,7 +11,7 @@ const first_line = "speaker,age_months,language,vowel,f1,f2\n"
 fn corpus_of(text: Str, batch_bytes: Size = 1000) -> Corpus {
   io.save("samples.csv", text)
   targets = Targets.read("language,vowel,f1,f2\nen,i,300,2300\nes,i,280,2200")
-  Corpus.read(io.reader("samples.csv"), targets, batch_bytes)
+  Input.open("samples.csv", targets).read_whole(batch_bytes)
 }
 
 fn Corpus.rows_by_session(self) -> List<List<Int>> {

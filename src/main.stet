@@ -4,10 +4,10 @@ import io
 import system
 import ./ages { BandWidth }
 import ./charts
-import ./corpus { Corpus }
 import ./normalize { Minimum, Screening }
-import ./pipeline
+import ./pipeline { Input, Unreadable }
 import ./reports { Drafts }
+import ./stitching { Scattered }
 import ./study { Settings, Study }
 import ./summary
 import ./tables { VowelCells }
@@ -54,6 +54,31 @@ fn conclude(results: Study, settings: Settings, drafts: Drafts) -> Text {
   text
 }
 
+// Returns the summary.
+fn write_reports(take input: Input, settings: Settings, folder: Path) -> Text {
+  if input.can_stream() {
+    {
+      return reports.replace_all(
+        folder,
+        drafts => conclude(input.study_streamed(settings, drafts), settings, drafts),
+      )
+    } catch e {
+      match e {
+        // A full disk may have room for the new reports once the old ones can be removed.
+        Scattered(_) | io.Error { reason: :full, .. } => {}
+        io.Error(other) => fail other
+        Unreadable(other) => fail other
+      }
+    }
+  }
+
+  whole = input.read_whole()
+  reports.replace_all(
+    folder,
+    drafts => conclude(pipeline.study_whole(whole, settings, drafts), settings, drafts),
+  )
+}
+
 fn run(options: Options) -> Text {
   adults = Targets.read(io.read_text(options.targets.path())) catch e {
     fail Failure.bad_input("can't read the targets: {e}")
@@ -67,7 +92,7 @@ fn run(options: Options) -> Text {
     apart_below: options.apart_below,
   }
 
-  input = Corpus.read(io.reader(options.samples.path()), adults) catch e {
+  input = Input.open(options.samples.path(), adults) catch e {
     fail Failure.bad_input("can't read the samples: {e}")
   }
 
@@ -78,10 +103,9 @@ fn run(options: Options) -> Text {
       fail Failure.bad_input("a report would overwrite an input, so choose another --out")
     }
 
-    reports.replace_all(
-      folder,
-      drafts => conclude(pipeline.study_whole(input, settings, drafts), settings, drafts),
-    )
+    write_reports(input, settings, folder) catch Unreadable(e) {
+      fail Failure.bad_input("can't read the samples: {e.cause}")
+    }
   } catch io.Error(e) {
     fail Failure.write_failed("can't write the reports: {e}")
   }

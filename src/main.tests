@@ -187,6 +187,25 @@ test "a disk that fails never leaves old reports among new ones" with scenarios 
   })
 }
 
+test "the disk needs room for only one run's reports" with scenarios {
+  with_samples(mixed_rows, () => {
+    first = run_command(usual_arguments)
+    main_host().edit_disk(disk => { disk.free_bytes = 100 })
+    second = run_command(usual_arguments)
+    expect second.exit_code == 0 and second.stdout == first.stdout
+  })
+}
+
+test "a draft that a killed run left is cleared away, unless it's an input" with scenarios {
+  with_samples(mixed_rows, () => {
+    write_file("out/.kept.csv.draft", header)
+    expect run_command("out/.kept.csv.draft --targets adults.csv --min-samples 3 --out out")
+      == refusal("a report would overwrite an input, so choose another --out")
+    expect run_command(usual_arguments).exit_code == 0
+    expect rows_of("kept.csv").size == 3 and read_file("out/.kept.csv.draft") is none
+  })
+}
+
 test "two runs into one folder take turns" with scenarios {
   other_arguments = "in.csv --targets adults.csv --min-samples 4 --out out"
   with_samples(mixed_rows, () => check_concurrent(usual_arguments, other_arguments))

@@ -25,7 +25,7 @@ pub fn would_overwrite(input: Path, folder: Path) -> Bool {
 }
 
 // There's a file for each Report.
-pub type Drafts { files: List<io.File> }
+pub type Drafts { folder: Path, files: List<io.File> }
 
 pub fn Drafts.add(self, report: Report, text: [u8]) { @files[Int(report)].add(text) }
 
@@ -41,6 +41,9 @@ fn remove_reports(folder: Path) {
   for report in reverse Report.all { io.remove(report.path(folder)) }
 }
 
+// Frees the earlier reports' space now, for a run that has already read all its samples.
+pub fn Drafts.make_room(self) { remove_reports(@folder) }
+
 fn remove_drafts(folder: Path) {
   for report in Report.all { io.remove(report.draft_path(folder), durable: false) }
 }
@@ -49,6 +52,7 @@ fn draft_and_replace<E>(folder: Path, fill: fn(Drafts) -> Text fails E | io.Erro
     fails E | io.Error {
   remove_drafts(folder)
   drafts = Drafts {
+    folder,
     files: Report.all.map(report => io.create_new(report.draft_path(folder), none)),
   }
 

@@ -35,4 +35,14 @@ pub fn Samples.extend(edit self, slots: [Slot], f1: [F32], f2: [F32]) {
   @f2.extend(f2)
 }
 
+pub fn Samples.reserve(edit self, more: Int) {
+  @slots.reserve_exact(more)
+  @f1.reserve_exact(more)
+  @f2.reserve_exact(more)
+}
+
+pub fn Samples.split_off(edit self, at: Size) -> Samples {
+  Samples { slots: @slots.split_off(at), f1: @f1.split_off(at), f2: @f2.split_off(at) }
+}
+
 pub fn Samples.screen(edit self) { kernels.screen(@f1, @f2, edit @slots, implausible) }

@@ -67,6 +67,14 @@ pub fn Findings.of(input: Corpus, sessions: [Session], settings: Settings) -> Fi
   Findings { study: Study { row_count, visits, unlisted }, verdicts, lines }
 }
 
+pub fn Findings.of_all(input: Corpus, settings: Settings) -> Findings {
+  claim result.study.row_count == input.row_count
+
+  var findings = Findings.of(input, input.sessions, settings)
+  findings.lines.rejected = findings.study.list_rejections(input)
+  findings
+}
+
 // Returns the lines of rejected.csv for a corpus whose sessions have all been added.
 pub fn Study.list_rejections(edit self, input: Corpus) -> List<u8> {
   claim @row_count == old @row_count + input.rejected.size

@@ -21,3 +21,10 @@ grep '^en /ɪ/ ~ es /e/' printed | head -1 | awk '{ ok = $6 > 0.9 && $NF < 0.5 }
 echo "samples can come from a pipe"
 cat samples.csv | "$PROGRAM" /dev/stdin --targets "$example/targets.csv" --min-samples 20 --out piped > printed
 diff -r out piped
+
+echo "a session that turns up again at the end of the file is still one session"
+sed -n 2,50p samples.csv | cat samples.csv - > late.csv
+"$PROGRAM" late.csv --targets "$example/targets.csv" --min-samples 20 --out out > printed
+cat late.csv | "$PROGRAM" /dev/stdin --targets "$example/targets.csv" --min-samples 20 --out piped > printed
+test "$(wc -l < out/sessions.csv)" -eq 2001
+diff -r out piped

@@ -1,0 +1,102 @@
+import sim
+import system { FakeDisk }
+import ./normalize { Screening }
+import ./tables { VowelCells }
+import ./summary
+
+with Fs, Disk, FileInfo, FileControl = FakeDisk.new()
+
+const first_line = "speaker,session,age_months,language,vowel,f1,f2\n"
+
+fn adults() -> Targets {
+  Targets.read("language,vowel,f1,f2\nen,i,300,2300\nes,i,280,2200")
+}
+
+fn settings() -> Settings {
+  Settings {
+    targets: adults().all,
+    vowel_cells: VowelCells.of(adults().all),
+    screening: Screening { minimum: 3, max_stray: 2.5 },
+    band_months: 12,
+    apart_below: 0.5,
+  }
+}
+
+fn input_of(lines: Str, batch_bytes: Size) -> Input {
+  io.save("in.csv", "{first_line}{lines}")
+  Input.open("in.csv", adults(), batch_bytes)
+}
+
+fn written() -> Text {
+  ["kept", "rejected", "sessions", "bilingual"].map(name => io.read_text("out/{name}.csv")).join("")
+}
+
+fn streamed(input: Input) -> Text {
+  totals = reports.replace_all(
+    "out",
+    drafts => summary.accounting(input.study_streamed(settings(), drafts)),
+  )
+  totals + written()
+}
+
+fn held_whole(lines: Str) -> Text {
+  whole = input_of(lines, 1).read_whole()
+  totals =
+    reports.replace_all("out", drafts => summary.accounting(study_whole(whole, settings(), drafts)))
+  totals + written()
+}
+
+fn any_line(session: Int) -> Text {
+  if Sim.below(8) == 7 { return sim.one_of(["\n", "a,0,36,en,i,NA,2900\n"]) }
+  (age, language) = (sim.one_of([36, 36, 36, 37, 40]), sim.one_of(["en", "es"]))
+  "a,{session},{age},{language},i,{100 + Sim.below(700)},{2500 + Sim.below(500)}\n"
+}
+
+test "streaming gives what holding every sample gives" (batch_bytes: u8) {
+  var lines = ""
+  for session in 0..Sim.below(5) {
+    for _ in 0..Sim.below(16) { lines.add(any_line(session)) }
+  }
+
+  trace(lines)
+  found = streamed(input_of(lines, Int(batch_bytes) + 10))
+  expect found == held_whole(lines)
+  expect found.starts_with("{lines.count("\n")} sample")
+}
+
+test "a session is never split, wherever its rows turn up again" (batch_bytes: u8) {
+  var lines = "", session = 0
+  for _ in 0..30 {
+    if Sim.below(6) == 5 { session = Sim.below(4) }
+    lines.add(any_line(session))
+  }
+
+  trace(lines)
+  found = streamed(input_of(lines, Int(batch_bytes) + 10)) catch Scattered(_) { return }
+  expect found == held_whole(lines)
+}
+
+const three_sessions =
+  ["0", "1", "2"].map(label => "a,{label},36,en,i,400,2900\n".repeat(3)).join("")
+
+test "cores may finish their batches in any order" {
+  expected = held_whole(three_sessions)
+  input = input_of(three_sessions, 40)
+  simulate(() => {
+    found = streamed(input) catch e {
+      expect e is not Scattered(_)
+      return
+    }
+
+    expect found == expected
+  })
+}
+
+test "samples that fail partway leave the earlier reports as they were" {
+  _ = held_whole(three_sessions)
+  (before, names) = (written(), io.list_names("out"))
+  input = input_of(three_sessions, 40)
+  io.open_to_write("in.csv").resize(200)
+  expect streamed(input) fails Unreadable { .. }
+  expect (written(), io.list_names("out")) == (before, names)
+}
