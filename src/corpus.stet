@@ -201,6 +201,11 @@ pub fn read_batch(text: [u8], size: Size, layout: Layout) -> Gathered {
     window = text[at..at + rows.window_size]
     block.read(window, size - at)
     if block.size() > 0 {
+      // The first block says about how many rows to expect.
+      if at == 0 {
+        batch.samples.reserve((size + size / 8) * block.line_count / block.size())
+      }
+
       values.read(block, window, layout)
       batch.add_block(block, values, window, layout)
       at += block.size()

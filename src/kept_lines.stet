@@ -12,19 +12,27 @@ const stride = 32
 // Three numbers and a line feed take at most 22 bytes, and storing them touches no more.
 const numbers_room = 22
 
+// The text is the first `size` bytes. The rest are room for more, which needn't be cleared first.
+pub type Buffer { bytes: List<u8> = [], pub readonly size: Size = 0 }
+
+pub fn Buffer.new() -> Buffer { Buffer {} }
+pub fn Buffer.text(self) -> [u8] { @bytes[..@size] }
+pub fn Buffer.clear(edit self) { @size = 0 }
+
 // Appends a line for each of a vowel's samples. `labels` comes after the line number, and starts
 // with its comma. `first_line` is the line number of row 0.
-pub simd fn add(edit out: List<u8>, outcome: Outcome, kept: Kept, labels: [u8], first_line: Size) {
+pub simd fn add(edit buffer: Buffer, outcome: Outcome, kept: Kept, labels: [u8], first_line: Size) {
   simd512.enable()
   if labels.size > 2 * stride {
-    return add_singly(edit out, outcome, kept.start, kept.end(), labels, first_line)
+    return add_singly(edit buffer, outcome, kept.start, kept.end(), labels, first_line)
   }
 
   var padded = [u8(0); 2 * stride]
   padded[..labels.size].copy_from(labels)
   line_room = 8 + 2 * stride + numbers_room
-  var at: Size = out.size
-  out.grow_by(kept.cloud.count * (8 + labels.size + numbers_room) + line_room, 0)
+  var at: Size = buffer.size
+  edit out = buffer.bytes
+  out.grow_to(at + kept.cloud.count * (8 + labels.size + numbers_room) + line_room, 0)
 
   var words = [u64(0); 4 * lanes], start = kept.start
   end = kept.end()
@@ -63,19 +71,23 @@ pub simd fn add(edit out: List<u8>, outcome: Outcome, kept: Kept, labels: [u8], 
     start += count
   }
 
-  out.truncate(at)
-  add_singly(edit out, outcome, start, end, labels, first_line)
+  buffer.size = at
+  if start < end {
+    add_singly(edit buffer, outcome, start, end, labels, first_line)
+  }
 }
 
 // This is for long labels, and for line numbers that don't fit in a word.
 fn add_singly(
-  edit out: List<u8>,
+  edit buffer: Buffer,
   outcome: Outcome,
   start: Size,
   end: Int,
   labels: [u8],
   first_line: Size,
 ) {
+  edit out = buffer.bytes
+  out.truncate(buffer.size)
   for i in start..end {
     out.extend_number(first_line + outcome.rows[i], 10)
     out.extend(labels)
@@ -89,4 +101,6 @@ fn add_singly(
 
     out.push('\n')
   }
+
+  buffer.size = out.size
 }

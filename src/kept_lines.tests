@@ -21,12 +21,12 @@ test "the lines are those that plain formatting gives" (count: Count, size: Labe
     cloud: Cloud.of(values[..count], values[..count], values[..count]),
   }
 
-  var expected = "before\n", out = copy "before\n".bytes
+  var expected = "", out = Buffer()
   for i in kept.start..kept.end() {
     numbers = [outcome.z1[i], outcome.z2[i], outcome.distances[i]].map(value => value.to_fixed(3))
     expected.add("{first_line + outcome.rows[i]}{labels},{numbers.join(",")}\n")
   }
 
-  add(edit out, outcome, kept, labels, first_line)
-  expect out.utf8_lossy() == expected
+  for _ in 0..2 { add(edit out, outcome, kept, labels, first_line) }
+  expect out.text().utf8_lossy() == expected.repeat(2)
 }

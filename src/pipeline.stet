@@ -3,16 +3,17 @@ import cores
 import io
 import streams
 import system
+import tasks
 import ./batches { Plan }
-import ./corpus { Corpus, Gathered, Session, SessionKey }
+import ./corpus { Corpus, Gathered, Session }
 import ./header { Columns, HeaderError }
 import ./quick { Layout }
 import ./reports { Drafts }
 import ./rows
-import ./stitching { Cut, Scattered, Stitcher }
+import ./stitching { Cut, Stitcher, Stretch }
 import ./study { Findings, Settings, Study }
-import ./tables
 import ./targets { Targets }
+import ./turns
 
 // A batch of this size stays in a core's own cache.
 const streamed_batch_bytes = 1 << 18
@@ -40,33 +41,28 @@ pub fn Input.open(path: Path, targets: Targets, batch_bytes: Size = streamed_bat
 // This keeps a failure to read the samples apart from a failure to write a report.
 pub data Unreadable { cause: Text }
 
-// Buffers are used again, which saves clearing one for each batch.
-type Spares { buffers: List<List<u8>> = [] }
-
-fn Spares.borrow(edit self) -> List<u8> { @buffers.pop() else [] }
-fn Spares.give_back(edit self, take buffer: List<u8>) { @buffers.push(buffer) }
-
-locked port Buffers = Spares { borrow, give_back }
-locked port Stitching = Stitcher { add }
-
-fn read_batch(file: io.File, plan: Plan, number: Size, layout: Layout) -> Gathered {
-  var buffer = Buffers.borrow()
+fn read_batch(
+  file: io.File,
+  plan: Plan,
+  number: Size,
+  layout: Layout,
+  edit buffer: List<u8>,
+) -> Gathered {
   (start, end) = plan.read(file, number, edit buffer) catch e { fail Unreadable { cause: "{e}" } }
-  batch = corpus.read_batch(buffer[start..], end - start, layout)
-  Buffers.give_back(buffer)
-  batch
+  corpus.read_batch(buffer[start..], end - start, layout)
 }
 
 fn gather_file(file: io.File, plan: Plan, layout: Layout) -> Gathered {
-  with Buffers = Spares {} {
-    cores.fold(
-      List.filled_by(plan.count(), number => number),
-      :in_order,
-      Gathered(),
-      number => read_batch(file, plan, number, layout),
-      (edit whole, take batch) => whole.append(batch),
-    )
-  }
+  cores.fold(
+    List.filled_by(plan.count(), number => number),
+    :in_order,
+    Gathered(),
+    number => {
+      var buffer = List<u8>()
+      read_batch(file, plan, number, layout, edit buffer)
+    },
+    (edit whole, take batch) => whole.append(batch),
+  )
 }
 
 type Piped { input: io.Reader, lines: streams.LineReader }
@@ -105,32 +101,25 @@ pub fn Input.read_whole(take self, batch_bytes: Size = gathered_batch_bytes) -> 
   gathered.settle_ages(corpus.line_after_header)
 }
 
-type Progress { study: Study = Study(), seen: Set<SessionKey> = Set() }
+locked port Stitching = Stitcher { add, next_work }
 
-fn stream(input: Input, plan: Plan, settings: Settings, drafts: Drafts) -> Study {
-  tables.write_headers(drafts)
-  progress = with Buffers = Spares {}, Stitching = Stitcher() {
-    cores.fold(
-      List.filled_by(plan.count(), number => number),
-      :in_order,
-      Progress {},
-      number => {
-        batch = read_batch(input.file, plan, number, input.layout)
-        ready = Stitching.add(number, Cut.of(batch, number + 1 == plan.count())).into_corpus()
-        (ready.sessions.map(session => session.key()), Findings.of_all(ready, settings))
-      },
-      (edit so_far, take found) => {
-        (keys, findings) = take found
-        for key in take keys {
-          if not so_far.seen.add(key) { fail Scattered {} }
-        }
+const batch_added = tasks.Notify.new()
 
-        so_far.study.add(findings, drafts)
-      },
-    )
+// Parses batches until some sessions are complete. Returns none if there are no more for this core.
+fn Input.next_stretch(self, plan: Plan, edit buffer: List<u8>) -> Stretch? {
+  while batch_added.wait_for_item(() => Stitching.next_work()) is :ok(work) {
+    match take work {
+      :study(stretch) => return stretch
+      :done => break
+      :parse(number) => {
+        batch = read_batch(@file, plan, number, @layout, edit buffer)
+        Stitching.add(number, Cut.of(batch, is_last: number + 1 == plan.count()))
+        batch_added.wake_all()
+      }
+    }
   }
 
-  progress.study
+  none
 }
 
 pub fn Input.can_stream(self) -> Bool { @plan is not none }
@@ -138,36 +127,54 @@ pub fn Input.can_stream(self) -> Bool { @plan is not none }
 // Reports each session as it's read, and keeps none of its samples. It fails with Scattered if a
 // session turns up again, and the input can then still be read whole.
 pub fn Input.study_streamed(self, settings: Settings, drafts: Drafts) -> Study {
-  stream(self, @plan else panic("a pipe isn't streamed"), settings, drafts)
+  plan = @plan else panic("a pipe isn't streamed")
+  core_count = min(cores.count(), plan.count())
+  with Stitching = Stitcher(plan.count(), max_lead: 4 * core_count) {
+    turns.run(core_count, drafts, (edit buffer, edit kept) => {
+      stretch = try @next_stretch(plan, edit buffer)
+      number = stretch.number
+      some((number, Findings.of_all(stretch.into_corpus(), settings, edit kept)))
+    })
+  }
 }
 
 // A core takes whole sessions that have at least this many samples between them.
 const samples_per_job = 8000
 
-fn jobs(sessions: [Session]) -> List<(Size, Size)> {
-  var ranges = List<(Size, Size)>(), start: Size = 0, size = 0
+data Job { number: Size, start: Size, end: Size }
+type JobList { left: Deque<Job> }
+
+fn JobList.of(sessions: [Session]) -> JobList {
+  var left = Deque<Job>(), start: Size = 0, size = 0
   for i, session in sessions {
     size += session.size()
     if size < samples_per_job and i + 1 < sessions.size { continue }
-    ranges.push((start, i + 1))
+    left.push_back(Job { number: left.size, start, end: i + 1 })
     (start, size) = (i + 1, 0)
   }
 
-  ranges
+  JobList { left }
 }
+
+fn JobList.next(edit self) -> Job? { @left.pop_front() }
+
+locked port Jobs = JobList { next }
 
 pub fn study_whole(input: Corpus, settings: Settings, drafts: Drafts) -> Study {
   tested claim if succeeds { result.row_count == input.row_count }
 
   drafts.make_room()
-  tables.write_headers(drafts)
-  var whole = cores.fold(
-    jobs(input.sessions),
-    :in_order,
-    Study(),
-    ((start, end)) => Findings.of(input, input.sessions[start..end], settings),
-    (edit so_far, take findings) => so_far.add(findings, drafts),
-  )
+  core_count = min(cores.count(), 1 + input.row_count / samples_per_job)
+  var whole = with Jobs = JobList.of(input.sessions) {
+    turns.run(core_count, drafts, (edit _scratch, edit kept) => {
+      job = try Jobs.next()
+      some(
+        (job.number, Findings.of(input, input.sessions[job.start..job.end], settings, edit kept))
+      )
+    }) catch stitching.Scattered(_) {
+      panic("a corpus has each session once")
+    }
+  }
 
   drafts.add(:rejected, whole.list_rejections(input))
   whole

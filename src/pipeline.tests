@@ -1,6 +1,7 @@
 import sim
 import system { FakeDisk }
 import ./normalize { Screening }
+import ./stitching { Scattered }
 import ./tables { VowelCells }
 import ./summary
 

@@ -29,6 +29,12 @@ pub type Drafts { folder: Path, files: List<io.File> }
 
 pub fn Drafts.add(self, report: Report, text: [u8]) { @files[Int(report)].add(text) }
 
+pub fn Drafts.write_at(self, report: Report, at: Size, text: [u8]) {
+  @files[Int(report)].write_at(at, text)
+}
+
+pub fn Drafts.canceled(self) -> io.Error { io.error(@folder, :canceled) }
+
 // The disk takes about as long over kept.csv as it takes to work out, so the two go on together.
 fn Drafts.keep_syncing(self) {
   while tasks.sleep(2ms) is :woke {

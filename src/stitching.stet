@@ -1,6 +1,5 @@
 // Puts parsed batches back in order, and hands out sessions as soon as they seem complete, which is
-// when another session's rows follow. No core waits for another: whichever fills the last gap takes
-// all that has become ready.
+// when another session's rows follow.
 import ./corpus { Corpus, Gathered, SessionKey }
 
 // A session's rows aren't all together, so it can't be normalized until the whole file is read.
@@ -14,43 +13,61 @@ pub fn Cut.of(take batch: Gathered, is_last: Bool) -> Cut {
   Cut { head: batch, tail, is_last }
 }
 
-// Rows that follow one another.
-pub type Stretch { first_line: Size, parts: List<Gathered> }
+// Whole sessions that follow one another. Stretches are numbered in the file's order.
+pub type Stretch { pub readonly number: Size, first_line: Size, parts: List<Gathered> }
 
 pub fn Stretch.into_corpus(take self) -> Corpus { Corpus.of(take @parts, @first_line) }
 
 pub type Stitcher {
-  // The batches that have come before their turn, and whose turn it is.
+  batch_count: Size,
+  // How far parsing may run ahead of a batch that's slow.
+  max_lead: Size,
+  started: Size = 0,
+  // The number of batches that have been put in order, and those that have come before their turn.
+  stitched: Size = 0,
   early: Map<Size, Cut> = Map(),
-  next: Size = 0,
-  // The rows that haven't been handed out, which name one session at most.
-  open: List<Gathered> = [],
+  // The last rows so far, which name one session at most.
+  open: Stretch = Stretch { number: 0, first_line: corpus.line_after_header, parts: [] },
   open_session: SessionKey? = none,
-  first_line: Size = corpus.line_after_header,
+  ready: Deque<Stretch> = Deque(),
 }
 
-pub fn Stitcher.new() -> Stitcher { Stitcher {} }
+pub fn Stitcher.new(batch_count: Size, max_lead: Size) -> Stitcher {
+  Stitcher { batch_count, max_lead }
+}
 
-// Batches may be added in any order. Taken in order of their numbers, the results are the file.
-pub fn Stitcher.add(edit self, number: Size, take batch: Cut) -> Stretch {
+pub type Work = study(Stretch) | parse(Size) | done
+
+// Returns none if the caller has to wait for another core's batch. A core that adds a batch asks
+// again, so nothing is left over when the others are told that they're done.
+pub fn Stitcher.next_work(edit self) -> Work? {
+  if @ready.pop_front() is some(stretch) { return :study(stretch) }
+  if @started == @batch_count { return :done }
+  if @started - @stitched >= @max_lead { return none }
+  @started += 1
+  :parse(@started - 1)
+}
+
+pub fn Stitcher.add(edit self, number: Size, take batch: Cut) {
   @early[number] = batch
-  var ready = List<Gathered>()
-  while @early.swap_remove(@next) is some(cut) {
+  while @early.swap_remove(@stitched) is some(cut) {
     Cut { head, tail, is_last } = take cut
-    @next += 1
+    @stitched += 1
     session = tail.last_session()
     is_new_session =
       session is not none and (session != @open_session or head.last_session() is not none)
-    @open.push(head)
+    if head.row_count > 0 { @open.parts.push(head) }
     if is_last or is_new_session {
-      ready.append(@open.take())
+      first_line = @open.first_line + @open.parts.sum(part => part.row_count)
+      @ready.push_back(replace(edit @open, Stretch {
+        number: @open.number + 1,
+        first_line,
+        parts: [],
+      }))
+
       @open_session = session
     }
 
-    @open.push(tail)
+    if tail.row_count > 0 { @open.parts.push(tail) }
   }
-
-  first_line = @first_line
-  @first_line += ready.sum(part => part.row_count)
-  Stretch { first_line, parts: ready }
 }

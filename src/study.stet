@@ -2,10 +2,10 @@
 // their lines of the reports are written out at once, so only their sums need to be remembered.
 import ./ages { BandWidth, Visit }
 import ./bilingual { Tallies, Verdict }
-import ./corpus { Corpus, Session }
+import ./corpus { Corpus, Session, SessionKey }
+import ./kept_lines { Buffer }
 import ./normalize { Screening }
 import ./reasons { Reason, Rejection }
-import ./reports { Drafts }
 import ./tables { Lines, VowelCells }
 import ./targets { Target }
 
@@ -44,9 +44,19 @@ pub fn Study.kept_count(self) -> Int {
 }
 
 // What some sessions add to a study and to its reports.
-pub type Findings { study: Study = Study(), verdicts: List<Verdict> = [], lines: Lines = Lines {} }
+pub type Findings {
+  pub readonly sessions: List<SessionKey>,
+  pub readonly lines: Lines,
+  study: Study,
+  verdicts: List<Verdict>,
+}
 
-pub fn Findings.of(input: Corpus, sessions: [Session], settings: Settings) -> Findings {
+pub fn Findings.of(
+  input: Corpus,
+  sessions: [Session],
+  settings: Settings,
+  edit kept: Buffer,
+) -> Findings {
   claim result.study.row_count == corpus.sample_count(sessions)
 
   var visits = List<Visit>(), unlisted = List<Rejection>(), verdicts = List<Verdict>()
@@ -58,19 +68,31 @@ pub fn Findings.of(input: Corpus, sessions: [Session], settings: Settings) -> Fi
     contrasts = bilingual.contrasts(visit, settings.targets, settings.screening.minimum)
     band = ages.band_start(session.age, settings.band_months)
     for pair in contrasts { verdicts.push(Verdict.of(pair, band, settings.apart_below)) }
-    lines.add_session(session, outcome, contrasts, settings.vowel_cells, input.first_line)
+    lines.add_session(
+      session,
+      outcome,
+      contrasts,
+      settings.vowel_cells,
+      input.first_line,
+      edit kept,
+    )
     visits.push(visit)
     unlisted.extend(outcome.rejected)
     row_count += session.size()
   }
 
-  Findings { study: Study { row_count, visits, unlisted }, verdicts, lines }
+  Findings {
+    sessions: sessions.map(session => session.key()),
+    study: Study { row_count, visits, unlisted },
+    verdicts,
+    lines,
+  }
 }
 
-pub fn Findings.of_all(input: Corpus, settings: Settings) -> Findings {
+pub fn Findings.of_all(input: Corpus, settings: Settings, edit kept: Buffer) -> Findings {
   claim result.study.row_count == input.row_count
 
-  var findings = Findings.of(input, input.sessions, settings)
+  var findings = Findings.of(input, input.sessions, settings, edit kept)
   findings.lines.rejected = findings.study.list_rejections(input)
   findings
 }
@@ -87,12 +109,9 @@ pub fn Study.list_rejections(edit self, input: Corpus) -> List<u8> {
 }
 
 // Adds the sessions that come next in the file.
-pub fn Study.add(edit self, take findings: Findings, drafts: Drafts) {
-  claim if succeeds {
-    @row_count == old @row_count + (old findings).study.row_count
-  }
+pub fn Study.add(edit self, take findings: Findings) {
+  claim @row_count == old @row_count + (old findings).study.row_count
 
-  findings.lines.write(drafts)
   for verdict in findings.verdicts { @tallies.add(verdict) }
   Study { row_count, visits, rejected_count, by_reason, unlisted, .. } = take findings.study
   @row_count += row_count

@@ -4,7 +4,7 @@ import ./ages { Band }
 import ./bilingual { Contrast }
 import ./corpus { Session }
 import ./digits
-import ./kept_lines
+import ./kept_lines { Buffer }
 import ./normalize { Minimum, Outcome }
 import ./reasons { Rejection }
 import ./reports { Drafts }
@@ -40,30 +40,49 @@ fn write_side(edit writer: csv.Writer, target: Target, count: Int) {
   for cell in [target.language, target.vowel, "{count}"] { writer.write_cell(cell) }
 }
 
-// Starts the reports that are written a few sessions at a time.
-pub fn write_headers(drafts: Drafts) {
-  drafts.add(
-    :kept,
-    "line,speaker,session,age_months,language,vowel,f1_bark,f2_bark,distance_bark\n",
-  )
-  drafts.add(:rejected, "line,reason\n")
-  drafts.add(:sessions, "speaker,session,age_months,kept,screened_out,scale\n")
-  drafts.add(:bilingual, "speaker,session,age_months,{pair_header}\n")
-}
+pub const kept_header =
+  "line,speaker,session,age_months,language,vowel,f1_bark,f2_bark,distance_bark\n"
 
-// The next lines of those reports.
+// Some lines of the other reports that are written a few sessions at a time.
 pub data Lines {
-  kept: List<u8> = [],
   rejected: List<u8> = [],
   sessions: List<u8> = [],
   bilingual: List<u8> = [],
+  // Where each of the three goes in its file.
+  places: [Size; 3] = [0; 3],
+}
+
+pub fn Lines.headers() -> Lines {
+  Lines {
+    rejected: concat(["line,reason\n"]),
+    sessions: concat(["speaker,session,age_months,kept,screened_out,scale\n"]),
+    bilingual: concat(["speaker,session,age_months,{pair_header}\n"]),
+  }
+}
+
+pub fn Lines.size(self) -> Int { @rejected.size + @sessions.size + @bilingual.size }
+
+pub fn Lines.extend(edit self, later: Lines) {
+  @rejected.extend(later.rejected)
+  @sessions.extend(later.sessions)
+  @bilingual.extend(later.bilingual)
+}
+
+// Leaves no lines, with the places that come after those that it returns.
+pub fn Lines.take_unwritten(edit self) -> Lines {
+  replace(edit self, Lines {
+    places: [
+      @places[0] + @rejected.size,
+      @places[1] + @sessions.size,
+      @places[2] + @bilingual.size,
+    ],
+  })
 }
 
 pub fn Lines.write(self, drafts: Drafts) {
-  drafts.add(:kept, @kept)
-  drafts.add(:rejected, @rejected)
-  drafts.add(:sessions, @sessions)
-  drafts.add(:bilingual, @bilingual)
+  drafts.write_at(:rejected, @places[0], @rejected)
+  drafts.write_at(:sessions, @places[1], @sessions)
+  drafts.write_at(:bilingual, @places[2], @bilingual)
 }
 
 pub fn Lines.add_session(
@@ -73,6 +92,7 @@ pub fn Lines.add_session(
   contrasts: [Contrast],
   vowel_cells: VowelCells,
   first_line: Size,
+  edit kept_text: Buffer,
 ) {
   cells: List<Text> = [session.speaker, session.label, "{session.age}"]
   scale = outcome.scale?.to_fixed(4) else ""
@@ -88,7 +108,7 @@ pub fn Lines.add_session(
       ",{row_of(copy cells + [target.language, target.vowel])}"
     }
 
-    kept_lines.add(edit @kept, outcome, kept, labels, first_line)
+    kept_lines.add(edit kept_text, outcome, kept, labels, first_line)
   }
 
   for pair in contrasts {

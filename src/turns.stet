@@ -1,0 +1,127 @@
+// Runs numbered jobs on all cores, and adds their findings to the reports in order. Each core
+// writes its own lines of kept.csv, from buffers that it uses again, since handing that much text
+// from one core's cache to another's costs as much as making it.
+import cores
+import io
+import tasks
+import ./corpus { SessionKey }
+import ./kept_lines { Buffer }
+import ./reports { Drafts }
+import ./stitching { Scattered }
+import ./study { Findings, Study }
+import ./tables { Lines }
+
+// A core stops to wait once it has this many buffers that aren't written.
+const max_unwritten = 3
+
+// The shorter reports are written this many bytes at a time.
+const enough_to_write = 1 << 18
+
+type Ledger {
+  // The number of jobs that have been added, and those that have ended before their turn.
+  added: Size = 0,
+  early: Map<Size, (Findings, Size)> = Map(),
+  study: Study = Study(),
+  seen: Set<SessionKey> = Set(),
+  lines: Lines = Lines.headers(),
+  // Where kept.csv ends so far, and where the lines go of each job that has yet to ask.
+  kept_size: Size = tables.kept_header.size,
+  places: Map<Size, Size> = Map(),
+  writers: Size = 0,
+}
+
+// Returns false if a session has been seen before.
+fn Ledger.end_job(edit self, number: Size, take findings: Findings, kept_size: Size) -> Bool {
+  @early[number] = (findings, kept_size)
+  while @early.swap_remove(@added) is some(ended) {
+    (next, size) = take ended
+    for key in next.sessions {
+      if not @seen.add(key) { return false }
+    }
+
+    @lines.extend(next.lines)
+    @study.add(next)
+    if size > 0 { @places[@added] = @kept_size }
+    @kept_size += size
+    @added += 1
+  }
+
+  true
+}
+
+// The system takes one write to a file at a time, so a core that has other work to do gets no place
+// while another is writing.
+fn Ledger.start_write(edit self, number: Size, is_urgent: Bool) -> Size? {
+  if @writers > 0 and not is_urgent { return none }
+  place = try @places.swap_remove(number)
+  @writers += 1
+  place
+}
+
+fn Ledger.end_write(edit self) { @writers -= 1 }
+
+// Returns lines once there are enough of them, with the places that they go.
+fn Ledger.take_lines(edit self, at_least: Size) -> Lines? {
+  if @lines.size() >= at_least { @lines.take_unwritten() } else { none }
+}
+
+fn Ledger.take_study(edit self) -> Study { replace(edit @study, Study()) }
+
+locked port Turns = Ledger { end_job, start_write, end_write, take_lines, take_study }
+
+const job_ended = tasks.Notify.new()
+
+// One core's buffers. Those that aren't written yet have their jobs' numbers.
+type Desk { spare: List<Buffer> = [], unwritten: Deque<(Size, Buffer)> = Deque() }
+
+// Writes the buffers whose places are known, and waits for places while more than `most` are left.
+fn Desk.write(edit self, drafts: Drafts, most: Size) {
+  while @unwritten.first()?.0 is some(number) {
+    at = Turns.start_write(number, is_urgent: false) else {
+      if @unwritten.size <= most { return }
+      :ok(place) =
+        job_ended.wait_for_item(() => Turns.start_write(number, is_urgent: true)) else return
+      place
+    }
+
+    (_, buffer) = @unwritten.pop_front() else panic("it has a first item")
+    drafts.write_at(:kept, at, buffer.text())
+    Turns.end_write()
+    @spare.push(buffer)
+  }
+}
+
+// Each core calls `next_job` until it returns none. It's given the core's scratch space and an
+// empty buffer for its lines of kept.csv, and returns its number, counting from 0. This fails with
+// Scattered if two jobs have the same session.
+pub fn run<E: Copy>(
+  core_count: Size,
+  drafts: Drafts,
+  next_job: concurrent fn(edit List<u8>, edit Buffer) -> (Size, Findings)? fails E,
+) -> Study fails E | Scattered | io.Error {
+  drafts.add(:kept, tables.kept_header)
+  with Turns = Ledger {} {
+    cores.each(core_count, _core => {
+      var desk = Desk {}, scratch = List<u8>()
+
+      // Yielding lets the drafts be synced, and stops this core if another has failed.
+      while tasks.yield_now() {
+        var kept = desk.spare.pop() else Buffer()
+        kept.clear()
+        (number, findings) = next_job(edit scratch, edit kept) else break
+        if not Turns.end_job(number, findings, kept.size) { fail Scattered {} }
+        job_ended.wake_all()
+        if kept.size > 0 { desk.unwritten.push_back((number, kept)) } else { desk.spare.push(kept) }
+        desk.write(drafts, most: max_unwritten - 1)
+        if Turns.take_lines(enough_to_write) is some(lines) { lines.write(drafts) }
+      }
+
+      desk.write(drafts, most: 0)
+    })
+
+    // A sync that fails cancels the cores, which then stop with jobs left.
+    if tasks.is_canceled() { fail drafts.canceled() }
+    if Turns.take_lines(0) is some(lines) { lines.write(drafts) }
+    Turns.take_study()
+  }
+}
