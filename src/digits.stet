@@ -1,5 +1,4 @@
-// Writes numbers as text that's packed into a word, with the first byte lowest. There are no
-// branches or divisions here, so a loop that calls these is vectorized.
+// Writes numbers as text that's packed into a word, with the first byte lowest.
 
 // Whole numbers below this fit in a word.
 pub const word_limit = 100_000_000
@@ -48,37 +47,41 @@ pub fn add_fraction(edit out: List<u8>, value: F64) {
   }
 }
 
-pub inline fn is_barks(value: F32) -> Bool { (0.0 <= value) & (value < 99.0) }
+// Barks run from about 0 to 27, and distances a little further.
+const barks_limit = 1 << 15
+
+// This has a comma and three decimals for each count of thousandths. The top three bits hold the
+// size.
+const barks_texts: List<u64> = List.filled_by(barks_limit, thousandths => {
+  text = ",{thousandths / 1000}.{(thousandths % 1000).zero_pad(3)}"
+  text.bytes.load_le64_padded() | (u64(text.size) << 61)
+})
+
+pub inline fn is_barks(value: F32) -> Bool { (0.0 <= value) & (value < 32.0) }
 
 // Adding this to a whole number leaves that number in the float's low bits.
 const two_to_52 = 4_503_599_627_370_496.0
 
-// Returns a comma and a value with three decimals, for `store_barks`. The value has to pass
-// `is_barks`. The top three bits hold the size.
-pub inline fn of_barks(value: F32) -> u64 {
-  thousandths = u32.wrap(((F64(value) * 1000.0 + 0.5).floor() + two_to_52).bits())
-  tens = ((thousandths >> 4) *% 6711) >> 22
-  rest = u64(four_digits(thousandths -% tens *% 10_000))
-  text = (rest & 0xff) | ((rest & 0xffff_ff00) << 8) | 0x30_3030_2e30  // These are 0.000.
-  short = (text << 8) | 0xc000_0000_0000_002c
-  long = (text << 16) | (u64(tens) << 8) | 0xe000_0000_0000_302c
-  if tens == 0 { short } else { long }
+// Rounds a value that passes `is_barks` to thousandths.
+pub inline fn thousandths_in(value: F32) -> u16 {
+  u16.wrap(((F64(value) * 1000.0 + 0.5).floor() + two_to_52).bits())
 }
 
-// Returns the size of what it stored. It overwrites 8 bytes.
-pub inline fn store_barks(edit out: [u8], at: Size, word: u64) -> Size {
+// Stores a comma and a number with three decimals, and returns their size. It overwrites 8 bytes.
+pub inline fn store_barks(edit out: [u8], at: Size, thousandths: u16) -> Size {
   require at + 8 <= out.size
 
+  word = barks_texts[thousandths]
   out.store_le64(at, word)
   Int(word >> 61)
 }
 
-type Thousandths = Int where 0 <= it < 98_999
+type Thousandths = Int where 0 <= it < 31_999
 
 test "numbers are written as to_fixed writes them" (n: Thousandths) {
   value = (F32(n) + each(F32(0), 0.4, 0.6)) / 1000.0
   var out = [u8(0); 8]
-  size = store_barks(edit out, 0, of_barks(value))
+  size = store_barks(edit out, 0, thousandths_in(value))
   expect out[..size].utf8_lossy() == ",{value.to_fixed(3)}"
 }
 

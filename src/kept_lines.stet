@@ -34,7 +34,7 @@ pub simd fn add(edit buffer: Buffer, outcome: Outcome, kept: Kept, labels: [u8],
   edit out = buffer.bytes
   out.grow_to(at + kept.cloud.count * (8 + labels.size + numbers_room) + line_room, 0)
 
-  var words = [u64(0); 4 * lanes], start = kept.start
+  var words = [u64(0); lanes], rounded = [u16(0); 3 * lanes], start = kept.start
   end = kept.end()
   while start < end {
     count = min(lanes, end - start)
@@ -48,9 +48,9 @@ pub simd fn add(edit buffer: Buffer, outcome: Outcome, kept: Kept, labels: [u8],
     if (~are_barks).trailing_zeros() < count { panic("Barks run from 0 to 27") }
 
     for k in 0..lanes { words[k] = digits.of_whole(u32.wrap(first_line + rows[k])) }
-    for k in 0..lanes { words[lanes + k] = digits.of_barks(z1[k]) }
-    for k in 0..lanes { words[2 * lanes + k] = digits.of_barks(z2[k]) }
-    for k in 0..lanes { words[3 * lanes + k] = digits.of_barks(distances[k]) }
+    for k in 0..lanes { rounded[k] = digits.thousandths_in(z1[k]) }
+    for k in 0..lanes { rounded[lanes + k] = digits.thousandths_in(z2[k]) }
+    for k in 0..lanes { rounded[2 * lanes + k] = digits.thousandths_in(distances[k]) }
 
     for k in 0..count {
       edit line = out[at..at + line_room]
@@ -61,9 +61,9 @@ pub simd fn add(edit buffer: Buffer, outcome: Outcome, kept: Kept, labels: [u8],
       }
 
       size += labels.size
-      size += digits.store_barks(edit line, size, words[lanes + k])
-      size += digits.store_barks(edit line, size, words[2 * lanes + k])
-      size += digits.store_barks(edit line, size, words[3 * lanes + k])
+      size += digits.store_barks(edit line, size, rounded[k])
+      size += digits.store_barks(edit line, size, rounded[lanes + k])
+      size += digits.store_barks(edit line, size, rounded[2 * lanes + k])
       line[size] = '\n'
       at += size + 1
     }
@@ -95,7 +95,7 @@ fn add_singly(
       if not digits.is_barks(value) { panic("Barks run from 0 to 27") }
       at = out.size
       out.put_le64(0)
-      size = digits.store_barks(edit out, at, digits.of_barks(value))
+      size = digits.store_barks(edit out, at, digits.thousandths_in(value))
       out.truncate(at + size)
     }
 

@@ -16,7 +16,7 @@ import ./targets { Targets }
 import ./turns
 
 // A batch of this size stays in a core's own cache.
-const streamed_batch_bytes = 1 << 18
+const streamed_batch_bytes = 255 << 10
 
 // If sessions are mixed up, most batches name most of them, so larger batches take less merging.
 const gathered_batch_bytes = 1 << 22

@@ -101,19 +101,24 @@ inline fn four_digit_value(digits: u32) -> u32 {
 
 const powers_of_ten: [F32; 8] = [1.0, 1e1, 1e2, 1e3, 1e4, 1e5, 1e6, 1e7]
 
-// Reads up to eight bytes of digits, with at most one point among them, and gives NaN for anything
-// else or for zero. Seven digits and a power of ten are both exact in an F32, so only the division
-// rounds, and the result is the nearest float.
-inline fn short_decimal(word: u64, size: u64) -> F32 {
+// Takes up to eight bytes of digits, with at most one point among them, and returns the digits as
+// bytes from 0 to 9, with the number of decimals in the top three bits. Anything else gives 0.
+inline fn decimal_digits(word: u64, size: u64) -> u64 {
   bytes = right_aligned(word ^ (each_byte * '0'), size)
   point = (((bytes +% each_byte * 0x76) | bytes) >> 7) & each_byte
   cleared = bytes ^ ((point <<% 5) -% (point <<% 1))  // A point is 30 by now.
   before = if point == 0 { 0 } else { cleared & (point -% 1) }
   digits = (cleared ^ before) | (before <<% 8)
   faults = (point & (point -% 1)) | (cleared & ((point <<% 8) -% point))
-  whole = four_digit_value(u32.wrap(digits)) * 10_000 + four_digit_value(u32(digits >> 32))
-  value = F32(i32(whole)) / powers_of_ten[Int(u32(point.leading_zeros()) >> 3) & 7]
-  if (faults == 0) & (digits != 0) { value } else { F32.nan() }
+  if faults == 0 { digits | (u64(point.leading_zeros() >> 3) <<% 61) } else { 0 }
+}
+
+// Takes the halves of `decimal_digits`, and gives NaN for zero. Seven digits and a power of ten are
+// both exact in an F32, so only the division rounds, and the result is the nearest float.
+inline fn decimal_value(first: u32, second: u32) -> F32 {
+  whole = four_digit_value(first) * 10_000 + four_digit_value(second & 0x0fff_ffff)
+  value = F32(i32(whole)) / powers_of_ten[Int(second >> 29)]
+  if whole == 0 { F32.nan() } else { value }
 }
 
 // What was read from each line of a block. A frequency is NaN if it wasn't read.
@@ -177,14 +182,21 @@ inline fn load_words(block: Block, window: [u8], column: Size, edit words: [u64;
 inline fn read_decimals(
   block: Block,
   column: Size,
-  words: [u64; max_lines],
+  edit words: [u64; max_lines],
   edit into: [F32; max_lines],
 ) {
   (starts, ends) = (block.starts[column], block.starts[column + 1])
+  for half in 0..2 * block.group_count() {
+    at = half * 8
+    for k in 0..8 {
+      words[at + k] = decimal_digits(words[at + k], cell_size(starts, ends, at + k))
+    }
+  }
+
   for group in 0..block.group_count() {
     at = group * lanes
     for k in 0..lanes {
-      into[at + k] = short_decimal(words[at + k], cell_size(starts, ends, at + k))
+      into[at + k] = decimal_value(u32.wrap(words[at + k]), u32(words[at + k] >> 32))
     }
   }
 }
@@ -208,21 +220,27 @@ pub simd fn Values.read(edit self, block: Block, window: [u8], layout: Layout) {
   columns = layout.columns
   load_words(block, window, columns.f1, edit @words[0])
   load_words(block, window, columns.f2, edit @words[1])
-  read_decimals(block, columns.f1, @words[0], edit @f1)
-  read_decimals(block, columns.f2, @words[1], edit @f2)
+  read_decimals(block, columns.f1, edit @words[0], edit @f1)
+  read_decimals(block, columns.f2, edit @words[1], edit @f2)
 
   load_words(block, window, columns.language, edit @words[0])
   load_words(block, window, columns.vowel, edit @words[1])
   make_labels(block, columns.language, edit @words[0])
   make_labels(block, columns.vowel, edit @words[1])
   (table, multiplier) = (layout.table[..1 << table_bits], layout.multiplier)
-  for line in 0..block.line_count {
-    (language, vowel) = (@words[0][line], @words[1][line])
-    found = table[hash(language, vowel, multiplier)]
-    @slots[line] = if (found.language == language) & (found.vowel == vowel) {
-      found.slot
-    } else {
-      unknown
+  for group in 0..block.group_count() {
+    at = group * lanes
+    for k in 0..lanes {
+      @slots[at + k] = hash(@words[0][at + k], @words[1][at + k], multiplier)
+    }
+  }
+
+  for group in 0..block.group_count() {
+    for k in 0..lanes {
+      line = group * lanes + k
+      found = table[@slots[line]]
+      difference = (found.language ^ @words[0][line]) | (found.vowel ^ @words[1][line])
+      @slots[line] = if difference == 0 { found.slot } else { unknown }
     }
   }
 

@@ -1,5 +1,6 @@
 fn decimal_of(cell: [u8]) -> F32? {
-  value = short_decimal(concat([cell, ",1.2,345"]).load_le64(0), u64(cell.size))
+  found = decimal_digits(concat([cell, ",1.2,345"]).load_le64(0), u64(cell.size))
+  value = decimal_value(u32.wrap(found), u32(found >> 32))
   if value.is_nan() { none } else { value }
 }
 
