@@ -1,6 +1,7 @@
 // Keeps the folder of reports. A run writes hidden drafts, and only then takes out the earlier
 // run's reports and puts its own in their place. So samples that can't be read cost nothing.
 import io
+import system
 import tasks
 
 // The files that a run leaves, in order. The summary is last, so it marks a finished run.
@@ -32,6 +33,14 @@ pub fn Drafts.add(self, report: Report, text: [u8]) { @files[Int(report)].add(te
 pub fn Drafts.write_at(self, report: Report, at: Size, text: [u8]) {
   @files[Int(report)].write_at(at, text)
 }
+
+// Sets aside disk space, which makes a large file about a third quicker to write. Returns false if
+// the disk can't, and writes then find their own space or fail.
+pub fn Drafts.reserve(self, report: Report, from: Size, to: Size) -> Bool {
+  system.Disk.reserve(@files[Int(report)].handle, from, to - from) is :done
+}
+
+pub fn Drafts.resize(self, report: Report, size: Size) { @files[Int(report)].resize(size) }
 
 pub fn Drafts.canceled(self) -> io.Error { io.error(@folder, :canceled) }
 

@@ -17,6 +17,8 @@ const max_unwritten = 3
 // The shorter reports are written this many bytes at a time.
 const enough_to_write = 1 << 18
 
+const reserve_step = 1 << 24
+
 type Ledger {
   // The number of jobs that have been added, and those that have ended before their turn.
   added: Size = 0,
@@ -28,10 +30,18 @@ type Ledger {
   kept_size: Size = tables.kept_header.size,
   places: Map<Size, Size> = Map(),
   writers: Size = 0,
+  // Where its reserved space ends. A short file gets none.
+  reserved: Size? = reserve_step / 4,
 }
 
 // Returns false if a session has been seen before.
-fn Ledger.end_job(edit self, number: Size, take findings: Findings, kept_size: Size) -> Bool {
+fn Ledger.end_job(
+  edit self,
+  number: Size,
+  take findings: Findings,
+  kept_size: Size,
+  drafts: Drafts,
+) -> Bool {
   @early[number] = (findings, kept_size)
   while @early.swap_remove(@added) is some(ended) {
     (next, size) = take ended
@@ -44,6 +54,12 @@ fn Ledger.end_job(edit self, number: Size, take findings: Findings, kept_size: S
     if size > 0 { @places[@added] = @kept_size }
     @kept_size += size
     @added += 1
+  }
+
+  // This comes before any core learns its place, since some systems can't reserve under a write.
+  if @reserved is some(end) and end < @kept_size {
+    further = @kept_size.round_up(reserve_step)
+    @reserved = if drafts.reserve(:kept, end, further) { further } else { none }
   }
 
   true
@@ -65,9 +81,9 @@ fn Ledger.take_lines(edit self, at_least: Size) -> Lines? {
   if @lines.size() >= at_least { @lines.take_unwritten() } else { none }
 }
 
-fn Ledger.take_study(edit self) -> Study { replace(edit @study, Study()) }
+fn Ledger.finish(edit self) -> (Study, Size) { (replace(edit @study, Study()), @kept_size) }
 
-locked port Turns = Ledger { end_job, start_write, end_write, take_lines, take_study }
+locked port Turns = Ledger { end_job, start_write, end_write, take_lines, finish }
 
 const job_ended = tasks.Notify.new()
 
@@ -109,7 +125,7 @@ pub fn run<E: Copy>(
         var kept = desk.spare.pop() else Buffer()
         kept.clear()
         (number, findings) = next_job(edit scratch, edit kept) else break
-        if not Turns.end_job(number, findings, kept.size) { fail Scattered {} }
+        if not Turns.end_job(number, findings, kept.size, drafts) { fail Scattered {} }
         job_ended.wake_all()
         if kept.size > 0 { desk.unwritten.push_back((number, kept)) } else { desk.spare.push(kept) }
         desk.write(drafts, most: max_unwritten - 1)
@@ -122,6 +138,8 @@ pub fn run<E: Copy>(
     // A sync that fails cancels the cores, which then stop with jobs left.
     if tasks.is_canceled() { fail drafts.canceled() }
     if Turns.take_lines(0) is some(lines) { lines.write(drafts) }
-    Turns.take_study()
+    (whole, kept_size) = Turns.finish()
+    drafts.resize(:kept, kept_size)
+    whole
   }
 }
