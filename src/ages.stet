@@ -15,8 +15,11 @@ pub data Summed { vowel: VowelId, cloud: Cloud }
 pub fn Visit.of(session: Session, outcome: Outcome) -> Visit {
   claim result.vowels.sum(each => each.cloud.count) == outcome.kept.sum(each => each.cloud.count)
 
-  var vowels = outcome.kept.map(kept => Summed { vowel: kept.vowel, cloud: kept.cloud })
-  vowels.shrink_to_fit()
+  vowels = List.filled_by(outcome.kept.size, i => Summed {
+    vowel: outcome.kept[i].vowel,
+    cloud: outcome.kept[i].cloud,
+  })
+
   Visit { speaker: session.speaker, age: session.age, vowels }
 }
 

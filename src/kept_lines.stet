@@ -15,7 +15,16 @@ const numbers_room = 22
 // The text is the first `size` bytes. The rest are room for more, which needn't be cleared first.
 pub type Buffer { bytes: List<u8> = [], pub readonly size: Size = 0 }
 
-pub fn Buffer.new() -> Buffer { Buffer {} }
+// A buffer seldom outgrows this. It takes no memory until it's used, whereas growing to it would
+// leave old blocks behind.
+const usual_room = 15 << 17
+
+pub fn Buffer.new() -> Buffer {
+  var buffer = Buffer {}
+  buffer.bytes.reserve_exact(usual_room)
+  buffer
+}
+
 pub fn Buffer.text(self) -> [u8] { @bytes[..@size] }
 pub fn Buffer.clear(edit self) { @size = 0 }
 
@@ -32,7 +41,8 @@ pub simd fn add(edit buffer: Buffer, outcome: Outcome, kept: Kept, labels: [u8],
   line_room = 8 + 2 * stride + numbers_room
   var at: Size = buffer.size
   edit out = buffer.bytes
-  out.grow_to(at + kept.cloud.count * (8 + labels.size + numbers_room) + line_room, 0)
+  room = at + kept.cloud.count * (8 + labels.size + numbers_room) + line_room
+  if out.size < room { out.grow_to(room, 0) }
 
   var words = [u64(0); lanes], rounded = [u16(0); 3 * lanes], start = kept.start
   end = kept.end()

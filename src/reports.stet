@@ -34,7 +34,7 @@ pub fn Drafts.write_at(self, report: Report, at: Size, text: [u8]) {
   @files[Int(report)].write_at(at, text)
 }
 
-// Sets aside disk space, which makes a large file about a third quicker to write. Returns false if
+// Sets aside disk space, which makes a large file quicker to write. Returns false if
 // the disk can't, and writes then find their own space or fail.
 pub fn Drafts.reserve(self, report: Report, from: Size, to: Size) -> Bool {
   system.Disk.reserve(@files[Int(report)].handle, from, to - from) is :done

@@ -1,5 +1,5 @@
 // Runs numbered jobs on all cores, and adds their findings to the reports in order. Each core
-// writes its own lines of kept.csv, from buffers that it uses again, since handing that much text
+// writes its own lines of kept.csv, from a buffer that it uses again, since handing that much text
 // from one core's cache to another's costs as much as making it.
 import cores
 import io
@@ -11,11 +11,11 @@ import ./stitching { Scattered }
 import ./study { Findings, Study }
 import ./tables { Lines }
 
-// A core stops to wait once it has this many buffers that aren't written.
-const max_unwritten = 3
+// A core stops to wait for its turns once its buffer holds this many bytes.
+const full_buffer = 3 << 18
 
 // The shorter reports are written this many bytes at a time.
-const enough_to_write = 1 << 18
+const enough_to_write = 1 << 17
 
 const reserve_step = 1 << 24
 
@@ -87,28 +87,31 @@ locked port Turns = Ledger { end_job, start_write, end_write, take_lines, finish
 
 const job_ended = tasks.Notify.new()
 
-// One core's buffers. Those that aren't written yet have their jobs' numbers.
-type Desk { spare: List<Buffer> = [], unwritten: Deque<(Size, Buffer)> = Deque() }
+// The part of a core's buffer that a job filled.
+data Unwritten { number: Size, start: Size, end: Size }
 
-// Writes the buffers whose places are known, and waits for places while more than `most` are left.
-fn Desk.write(edit self, drafts: Drafts, most: Size) {
-  while @unwritten.first()?.0 is some(number) {
-    at = Turns.start_write(number, is_urgent: false) else {
-      if @unwritten.size <= most { return }
+type Desk { kept: Buffer = Buffer(), unwritten: Deque<Unwritten> = Deque() }
+
+// Writes the lines whose turn has come, or with `must_wait`, all of them.
+fn Desk.write(edit self, drafts: Drafts, must_wait: Bool) {
+  while @unwritten.first() is some(next) {
+    at = Turns.start_write(next.number, is_urgent: must_wait) else {
+      if not must_wait { return }
       :ok(place) =
-        job_ended.wait_for_item(() => Turns.start_write(number, is_urgent: true)) else return
+        job_ended.wait_for_item(() => Turns.start_write(next.number, is_urgent: true)) else return
       place
     }
 
-    (_, buffer) = @unwritten.pop_front() else panic("it has a first item")
-    drafts.write_at(:kept, at, buffer.text())
+    drafts.write_at(:kept, at, @kept.text()[next.start..next.end])
     Turns.end_write()
-    @spare.push(buffer)
+    @unwritten.pop_front()
   }
+
+  @kept.clear()
 }
 
-// Each core calls `next_job` until it returns none. It's given the core's scratch space and an
-// empty buffer for its lines of kept.csv, and returns its number, counting from 0. This fails with
+// Each core calls `next_job` until it returns none. It's given the core's scratch space, appends
+// its lines of kept.csv to the buffer, and returns its number, counting from 0. This fails with
 // Scattered if two jobs have the same session.
 pub fn run<E: Copy>(
   core_count: Size,
@@ -122,17 +125,17 @@ pub fn run<E: Copy>(
 
       // Yielding lets the drafts be synced, and stops this core if another has failed.
       while tasks.yield_now() {
-        var kept = desk.spare.pop() else Buffer()
-        kept.clear()
-        (number, findings) = next_job(edit scratch, edit kept) else break
-        if not Turns.end_job(number, findings, kept.size, drafts) { fail Scattered {} }
+        start = desk.kept.size
+        (number, findings) = next_job(edit scratch, edit desk.kept) else break
+        end = desk.kept.size
+        if not Turns.end_job(number, findings, end - start, drafts) { fail Scattered {} }
         job_ended.wake_all()
-        if kept.size > 0 { desk.unwritten.push_back((number, kept)) } else { desk.spare.push(kept) }
-        desk.write(drafts, most: max_unwritten - 1)
+        if start < end { desk.unwritten.push_back(Unwritten { number, start, end }) }
+        desk.write(drafts, must_wait: end >= full_buffer)
         if Turns.take_lines(enough_to_write) is some(lines) { lines.write(drafts) }
       }
 
-      desk.write(drafts, most: 0)
+      desk.write(drafts, must_wait: true)
     })
 
     // A sync that fails cancels the cores, which then stop with jobs left.
