@@ -55,7 +55,7 @@ pub simd fn add(edit buffer: Buffer, outcome: Outcome, kept: Kept, labels: [u8],
     are_barks = masks.bitmask_x16(
       k => digits.is_barks(z1[k]) & digits.is_barks(z2[k]) & digits.is_barks(distances[k])
     )
-    if (~are_barks).trailing_zeros() < count { panic("Barks run from 0 to 27") }
+    if (~are_barks).trailing_zeros() < count { break }
 
     for k in 0..lanes { words[k] = digits.of_whole(u32.wrap(first_line + rows[k])) }
     for k in 0..lanes { rounded[k] = digits.thousandths_in(z1[k]) }
@@ -87,7 +87,7 @@ pub simd fn add(edit buffer: Buffer, outcome: Outcome, kept: Kept, labels: [u8],
   }
 }
 
-// This is for long labels, and for line numbers that don't fit in a word.
+// This is for long labels, line numbers that don't fit in a word, and values below 0.
 fn add_singly(
   edit buffer: Buffer,
   outcome: Outcome,
@@ -102,10 +102,15 @@ fn add_singly(
     out.extend_number(first_line + outcome.rows[i], 10)
     out.extend(labels)
     for value in [outcome.z1[i], outcome.z2[i], outcome.distances[i]] {
-      if not digits.is_barks(value) { panic("Barks run from 0 to 27") }
+      thousandths = (F64(value) * 1000.0 + 0.5).to_int() else panic("a Bark is finite")
+      if thousandths < 0 {
+        out.extend(",{value.to_fixed(3)}")
+        continue
+      }
+
       at = out.size
       out.put_le64(0)
-      size = digits.store_barks(edit out, at, digits.thousandths_in(value))
+      size = digits.store_barks(edit out, at, u16(thousandths))
       out.truncate(at + size)
     }
 

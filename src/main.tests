@@ -140,6 +140,13 @@ test "labels can't become markup or formulas" with scenarios {
   })
 }
 
+test "a vowel that's scaled to below 0 Bark is still listed" with scenarios {
+  with_samples("a,30,en,i,2000,5000\na,30,es,i,2000,5000\na,30,es,a,150,400\n", () => {
+    expect run_command(usual_arguments).exit_code == 0
+    expect rows_of("kept.csv")[2].starts_with("4,a,,30,es,a,-0.002,0.834,")
+  })
+}
+
 fn refusal(message: Str) -> CommandResult {
   CommandResult { exit_code: 2, stderr: "vowelspace: {message}\n" }
 }
