@@ -186,7 +186,13 @@ fn Gathered.add_block(edit self, block: Block, values: Values, window: [u8], lay
       for column in layout.used { cells[column] = block.cell(window, line, column) }
       previous = @add_cells(cells, layout)
     } else {
-      @add_plainly(block.line(window, line), layout)
+      text = block.line(window, line)
+      if rows.is_miscounted(text, cells.size) {
+        @reject(:malformed_row)
+      } else {
+        @add_plainly(text, layout)
+      }
+
       previous = none
     }
   }

@@ -15,6 +15,13 @@ pub fn split_line(line: [u8]) -> List<Text> {
   cells.map(cell => copy cell.trim())
 }
 
+// Whether a line without quotes is malformed, going by its commas. This is much quicker than
+// splitting it.
+pub fn is_miscounted(line: [u8], column_count: Size) -> Bool {
+  commas = line.count(byte => byte == ',')
+  commas > 0 and commas + 1 != column_count and not line.has('"') and line.utf8() is not none
+}
+
 // A block is read through a window onto its text and whatever follows. The window is large enough
 // to load a vector at any u16, so those loads need no guards.
 pub const window_size = (1 << 16) + 64
