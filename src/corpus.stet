@@ -28,6 +28,18 @@ fn Session.add(edit self, run: Run) {
   }
 }
 
+// Adds runs whose rows were counted from `offset`.
+fn Session.extend(edit self, runs: [Run], offset: Int) {
+  claim @runs.sum(run => run.size) == (old @runs).sum(run => run.size) + runs.sum(run => run.size)
+
+  for i, run in runs {
+    invariant @runs.sum(each => each.size)
+      == (old @runs).sum(each => each.size) + runs[..i].sum(each => each.size)
+
+    @add(Run { ..run, start: offset + run.start })
+  }
+}
+
 pub type Corpus {
   // The line number of row 0.
   pub readonly first_line: Size,
@@ -162,7 +174,7 @@ fn read_rest(
 }
 
 fn Gathered.add_block(edit self, block: Block, values: Values, window: [u8], layout: Layout) {
-  tested claim @row_count == old @row_count + block.line_count
+  claim @row_count == old @row_count + block.line_count
 
   (first_row, count) = (@row_count, block.line_count)
   @samples.extend(values.slots[..count], values.f1[..count], values.f2[..count])
@@ -171,9 +183,12 @@ fn Gathered.add_block(edit self, block: Block, values: Values, window: [u8], lay
   var previous: Size? = none
   var cells = List.filled(layout.columns.count, window[..0])
   while @row_count < first_row + count {
+    invariant @row_count <= first_row + count
+
     line = @row_count - first_row
     if previous is some(session) and rows.has_line(values.same_session, line) {
       complete = values.complete_from(line)
+      if line + complete > count { panic("only a block's own lines are complete") }
       if complete == 0 {
         read_rest(edit @samples, @row_count, block, window, line, layout) catch reason {
           @reject(reason)
@@ -248,9 +263,7 @@ pub fn Gathered.append(edit self, later: Gathered) {
       @sessions.push(Session { speaker: session.speaker, label: session.label, age: session.age })
     }
 
-    for run in session.runs {
-      @sessions[position].add(Run { ..run, start: offset + run.start })
-    }
+    @sessions[position].extend(session.runs, offset)
   }
 }
 
@@ -259,6 +272,8 @@ pub fn Gathered.last_session(self) -> SessionKey? { @sessions.last()?.key() }
 // Removes the rows from the last session's first one on, and returns them. Returns none, and
 // changes nothing, if another session has rows among those.
 pub fn Gathered.split_off_last_session(edit self) -> Gathered? {
+  claim @row_count + (result?.row_count else 0) == old @row_count
+
   key = @last_session() else return Gathered {}
   first = (@sessions.find_last_where(session => session.key() != key) else -1) + 1
   at = @sessions[first].runs[0].start
@@ -279,13 +294,26 @@ pub fn Gathered.split_off_last_session(edit self) -> Gathered? {
   }
 
   @positions.retain((_, position) => position < first)
-  row_count = @row_count - at
-  @row_count = at
+  row_count = sessions.sum(session => session.size()) + rejected.size
+  @row_count -= row_count
   Gathered { row_count, samples: @samples.split_off(at), sessions, rejected, positions }
 }
 
 // A session's languages may be recorded days apart, with the child turning a month older between.
 const max_age_gap = 1
+
+fn reject_all(runs: [Run], reason: Reason) -> List<Rejection> {
+  claim result.size == runs.sum(run => run.size)
+
+  var rejected = List<Rejection>()
+  for i, run in runs {
+    invariant rejected.size == runs[..i].sum(each => each.size)
+
+    rejected.append(List.filled_by(run.size, k => Rejection { row: run.start + k, reason }))
+  }
+
+  rejected
+}
 
 // Joins the parts of one session, which differ in age. The largest part gives it its age.
 fn join_parts(take parts: List<Session>, edit rejected: List<Rejection>) -> Session {
@@ -301,11 +329,7 @@ fn join_parts(take parts: List<Session>, edit rejected: List<Rejection>) -> Sess
     if (other.age - session.age).abs() <= max_age_gap {
       session.runs.extend(other.runs)
     } else {
-      for run in other.runs {
-        for row in run.start..run.end() {
-          rejected.push(Rejection { row, reason: :conflicting_age })
-        }
-      }
+      rejected.append(reject_all(other.runs, :conflicting_age))
     }
   }
 

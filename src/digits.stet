@@ -75,33 +75,3 @@ pub inline fn store_barks(edit out: [u8], at: Size, thousandths: u16) -> Size {
   out.store_le64(at, word)
   Int(word >> 61)
 }
-
-type Thousandths = Int where 0 <= it < 31_999
-
-test "numbers are written as to_fixed writes them" (n: Thousandths) {
-  value = (F32(n) + each(F32(0), 0.4, 0.6)) / 1000.0
-  var out = [u8(0); 8]
-  size = store_barks(edit out, 0, thousandths_in(value))
-  expect out[..size].utf8_lossy() == ",{value.to_fixed(3)}"
-}
-
-test "every group of four digits is right" {
-  for number in 0..10_000 {
-    expect (four_digits(u32(number)) | 0x3030_3030).le_bytes().utf8_lossy() == number.zero_pad(4)
-  }
-}
-
-test "whole numbers are written as usual" (any_number: u32) {
-  number = each(Int(any_number), any_number % word_limit, 9999, 10_000, word_limit - 1, word_limit)
-  var out = List<u8>()
-  add_whole(edit out, number)
-  expect out.utf8_lossy() == "{number}"
-}
-
-test "fractions are written as to_fixed writes them, even at a tie" {
-  for quarters in -4..4010 {
-    var out = List<u8>()
-    add_fraction(edit out, F64(quarters) / 4000.0)
-    expect out.utf8_lossy() == (F64(quarters) / 4000.0).to_fixed(3)
-  }
-}

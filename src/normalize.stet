@@ -134,7 +134,7 @@ simd fn drop_strays(
 ) -> Int {
   require z1.size == rows.size, z2.size == rows.size, rows.size % lanes == 0
 
-  tested claim rejected.size == old rejected.size + result
+  claim rejected.size == old rejected.size + result
 
   simd512.enable()
   rejected_before = rejected.size

@@ -64,6 +64,10 @@ pub fn Findings.of(
   for session in sessions {
     outcome =
       normalize.normalize_session(input.samples, session.runs, settings.targets, settings.screening)
+    if outcome.kept_count() + outcome.rejected.size != session.size() {
+      panic("each of a session's samples is kept or rejected")
+    }
+
     visit = Visit.of(session, outcome)
     contrasts = bilingual.contrasts(visit, settings.targets, settings.screening.minimum)
     band = ages.band_start(session.age, settings.band_months)
