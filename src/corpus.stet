@@ -32,12 +32,7 @@ fn Session.add(edit self, run: Run) {
 fn Session.extend(edit self, runs: [Run], offset: Int) {
   claim @runs.sum(run => run.size) == (old @runs).sum(run => run.size) + runs.sum(run => run.size)
 
-  for i, run in runs {
-    invariant @runs.sum(each => each.size)
-      == (old @runs).sum(each => each.size) + runs[..i].sum(each => each.size)
-
-    @add(Run { ..run, start: offset + run.start })
-  }
+  for run in runs { @add(Run { ..run, start: offset + run.start }) }
 }
 
 pub type Corpus {
@@ -183,8 +178,6 @@ fn Gathered.add_block(edit self, block: Block, values: Values, window: [u8], lay
   var previous: Size? = none
   var cells = List.filled(layout.columns.count, window[..0])
   while @row_count < first_row + count {
-    invariant @row_count <= first_row + count
-
     line = @row_count - first_row
     if previous is some(session) and rows.has_line(values.same_session, line) {
       complete = values.complete_from(line)
@@ -306,9 +299,7 @@ fn reject_all(runs: [Run], reason: Reason) -> List<Rejection> {
   claim result.size == runs.sum(run => run.size)
 
   var rejected = List<Rejection>()
-  for i, run in runs {
-    invariant rejected.size == runs[..i].sum(each => each.size)
-
+  for run in runs {
     rejected.append(List.filled_by(run.size, k => Rejection { row: run.start + k, reason }))
   }
 
