@@ -13,7 +13,7 @@ The example's samples and targets are made up. Among what it prints is:
     en /i/ ~ es /i/  0/20     0/20     0/20     2/20     10/20    18/20
     en /ɪ/ ~ es /e/  0/20     0/20     0/20     0/20     6/20     18/20
 
-`--help` lists the options. It exits with 2 if an option or an input file can't be used, and with 3 if a report can't be written. Rejected samples aren't an error. Eleven million samples take about 1.3 seconds and 800 MB on four cores.
+`--help` lists the options. It exits with 2 if an option or an input file can't be used, and with 3 if a report can't be written. Rejected samples aren't an error.
 
 ## Input
 Both files are CSV in UTF-8, with a header. Columns may be in any order, others are ignored, and frequencies are in Hz.
@@ -45,9 +45,17 @@ A run replaces these files in the `--out` folder.
 
 The screening, conversion and distances are SIMD loops, in src/kernels.stet.
 
-## What's proved, and what's only tested
-- **One scale.** It's proved that every kept sample of a session, in either language, is divided by that session's one scale. Which rows make up a session, and the value of the scale, are only tested.
-- **The minimum.** It's proved that a vowel has a mean and an ellipse, and a pair has an overlap, exactly when each count of samples reaches the minimum. Gathering the samples for those counts, and writing the results, are only tested.
-- **The totals.** It's proved that the numbers kept and rejected add up to the number of rows that were read, and a rejection can't be made without a reason. Splitting the file into rows, that each line is listed once, and which are rejected and why, are only tested.
+## Speed
+On four cores with AVX-512 and a fast disk, 20 million samples (1 GB) take about 0.25 seconds and 33 MB, and 0.1 seconds more if there are reports as large to replace. To time it:
 
-The arithmetic is tested against a plain version, test/model.py. The charts, the refusal to overwrite an input, and runs that fail or share a folder are also only tested. Indexes and sums that aren't proved safe are checked at run time.
+    python3 bench/make_corpus.py > tmp/corpus.csv
+    tmp/vowelspace tmp/corpus.csv --targets bench/targets.csv --min-samples 20 --out tmp/report
+
+That's for a file that's listed session by session, where each session is reported as soon as the next one starts. Any other order, or a pipe, gives the same results, but has to be held in memory: about 15 bytes a sample, or 45 if the rows are shuffled.
+
+## What's proved, and what's only tested
+- **One scale.** It's proved that the conversion to Bark divides all the frequencies that it's given by one scale. That every kept sample of a session, in either language, comes out divided by that session's scale is only tested. So are which rows make up a session, and the value of the scale.
+- **The minimum.** It's proved that in an age band, a vowel has a mean and an ellipse, and a pair has an overlap, exactly when each count of samples reaches the minimum, and that no pair below it is compared within a session. Gathering the samples for those counts, and writing the results, are only tested.
+- **The totals.** It's proved that gathering rows into sessions and adding up the sessions lose no count, and a rejection can't be made without a reason. That each session's kept and rejected samples add up to its rows is checked on every run. Splitting the file into rows, sharing them among the cores, that each line is listed once, and which are rejected and why, are only tested.
+
+The arithmetic is tested against a plain version, test/model.py. The vector code that parses lines, finds medians and writes digits is tested against the libraries that it stands in for, and streaming against holding every sample. The charts, the refusal to overwrite an input, and runs that fail or share a folder are also only tested. Indexes and sums that aren't proved safe are checked at run time.
