@@ -50,6 +50,9 @@ pub fn add_fraction(edit out: List<u8>, value: F64) {
 // Barks run from about 0 to 27, and distances a little further.
 const barks_limit = 1 << 15
 
+// A count of thousandths that `barks_texts` has.
+pub type TabledBarks = u16 where it < barks_limit
+
 // This has a comma and three decimals for each count of thousandths. The top three bits hold the
 // size.
 const barks_texts: List<u64> = List.filled_by(barks_limit, thousandths => {
@@ -68,10 +71,28 @@ pub inline fn thousandths_in(value: F32) -> u16 {
 }
 
 // Stores a comma and a number with three decimals, and returns their size. It overwrites 8 bytes.
-pub inline fn store_barks(edit out: [u8], at: Size, thousandths: u16) -> Size {
+pub inline fn store_barks(edit out: [u8], at: Size, thousandths: TabledBarks) -> Size {
   require at + 8 <= out.size
+
+  claim never panics
 
   word = barks_texts[thousandths]
   out.store_le64(at, word)
   Int(word >> 61)
+}
+
+// Rounds any value to thousandths, or returns none if the table doesn't have them.
+inline fn tabled(value: F32) -> TabledBarks? {
+  claim never panics
+
+  u16(try (F64(value) * 1000.0 + 0.5).floor().to_int(0, barks_limit - 1))
+}
+
+// Appends a comma and any number, with three decimals.
+pub inline fn add_barks(edit out: List<u8>, value: F32) {
+  thousandths = tabled(value) else return out.extend(",{value.to_fixed(3)}")
+  at = out.size
+  out.put_le64(0)
+  size = store_barks(edit out, at, thousandths)
+  out.truncate(at + size)
 }

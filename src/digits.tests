@@ -7,6 +7,17 @@ test "numbers are written as to_fixed writes them" (n: Thousandths) {
   expect out[..size].utf8_lossy() == ",{value.to_fixed(3)}"
 }
 
+test "the values that vector code rounds are all in the table" {
+  limit = F32(barks_limit) / 1000.0
+  for bits in (limit - 1.0).bits()..limit.bits() by 64 {
+    value = F32.from_bits(bits | 63)
+    if is_barks(value) { expect tabled(value) == thousandths_in(value) }
+  }
+
+  expect not is_barks(each(limit, -0.001, F32.infinity(), F32.nan()))
+  expect thousandths_in(-0.0) == 0
+}
+
 test "every group of four digits is right" {
   for number in 0..10_000 {
     expect (four_digits(u32(number)) | 0x3030_3030).le_bytes().utf8_lossy() == number.zero_pad(4)

@@ -87,7 +87,7 @@ pub simd fn add(edit buffer: Buffer, outcome: Outcome, kept: Kept, labels: [u8],
   }
 }
 
-// This is for long labels, line numbers that don't fit in a word, and values below 0.
+// This is for long labels, line numbers that don't fit in a word, and values outside the table.
 fn add_singly(
   edit buffer: Buffer,
   outcome: Outcome,
@@ -102,16 +102,7 @@ fn add_singly(
     out.extend_number(first_line + outcome.rows[i], 10)
     out.extend(labels)
     for value in [outcome.z1[i], outcome.z2[i], outcome.distances[i]] {
-      thousandths = (F64(value) * 1000.0 + 0.5).to_int() else panic("a Bark is finite")
-      if thousandths < 0 {
-        out.extend(",{value.to_fixed(3)}")
-        continue
-      }
-
-      at = out.size
-      out.put_le64(0)
-      size = digits.store_barks(edit out, at, u16(thousandths))
-      out.truncate(at + size)
+      digits.add_barks(edit out, value)
     }
 
     out.push('\n')

@@ -30,3 +30,30 @@ test "the lines are those that plain formatting gives" (count: Count, size: Labe
   for _ in 0..2 { add(edit out, outcome, kept, labels, first_line) }
   expect out.text().utf8_lossy() == expected.repeat(2)
 }
+
+test "a value at either end of the table of Barks, or beyond it, is written in full" {
+  (value, text) = each(
+    (F32(-0.53), "-0.530"),
+    (F32(-0.001), "-0.001"),
+    (F32(-0.0004), "0.000"),
+    (F32(31.999998), "32.000"),
+    (F32(32.767), "32.767"),
+    (F32(32.768), "32.768"),
+    (F32(70), "70.000"),
+  )
+  labels = ",".repeat(each(1, 2 * stride + 1))
+  values = List.filled(lanes, value)
+  outcome = Outcome {
+    rows: List.filled(lanes, Size(0)),
+    z1: values,
+    z2: values,
+    distances: values,
+    rejected: [],
+  }
+
+  kept = Kept { vowel: 0, start: 0, cloud: Cloud.of(values[..1], values[..1], values[..1]) }
+
+  var out = Buffer()
+  add(edit out, outcome, kept, labels, 2)
+  expect out.text().utf8_lossy() == "2{labels},{text},{text},{text}\n"
+}
