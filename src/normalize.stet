@@ -2,6 +2,7 @@
 import masks
 import cpu/simd512
 import ./clouds { Cloud }
+import ./grouping { Grouped, Span }
 import ./kernels { Point, lanes }
 import ./medians
 import ./reasons { Reason, Rejection }
@@ -33,66 +34,16 @@ pub data Outcome {
 
 pub fn Outcome.kept_count(self) -> Int { @kept.sum(vowel => vowel.cloud.count) }
 
-// The place of one slot's samples in a `Grouped`.
-data Span { start: Size, count: Size }
-
-fn Span.end(self) -> Size { @start + @count }
-fn Span.padded_end(self) -> Size { @start + @count.round_up(lanes) }
-
-// A session's samples, with a span for each slot. Infinities pad each span to whole vectors.
-data Grouped { spans: List<Span>, rows: List<Size>, f1: List<F32>, f2: List<F32> }
-
-fn count_slots(slots: [u32], edit counts: [Int]) {
-  for slot in slots { counts[slot] += 1 }
-}
-
-// Copies a run's samples to the next free places in their spans.
-fn deal(
-  input: Samples,
-  run: Run,
-  edit next: [Size],
-  edit rows: [Size],
-  edit f1: [F32],
-  edit f2: [F32],
-) {
-  require f1.size == rows.size, f2.size == rows.size
-
-  (slots, from_f1, from_f2) =
-    (input.slots[..run.end()], input.f1[..run.end()], input.f2[..run.end()])
-  for row in run.start..run.end() {
-    slot = slots[row]
-    at = next[slot]
-    (rows[at], f1[at], f2[at]) = (row, from_f1[row], from_f2[row])
-    next[slot] = at + 1
-  }
-}
-
-// This is a counting sort, so a span keeps the runs' order.
-fn Grouped.of(input: Samples, runs: [Run], vowel_count: Size) -> Grouped {
-  var counts = List.filled(vowel_count + 1, 0), total: Size = 0
-  for run in runs { count_slots(input.slots[run.start..run.end()], edit counts) }
-  spans = counts.map(count => {
-    span = Span { start: total, count }
-    total = span.padded_end()
-    span
-  })
-
-  var next = spans.map(span => span.start), rows = List<Size>.filled(total, 0)
-  var f1 = List.filled(total, F32.infinity()), f2 = List.filled(total, F32.infinity())
-  for run in runs { deal(input, run, edit next, edit rows, edit f1, edit f2) }
-  Grouped { spans, rows, f1, f2 }
-}
-
 // How a speaker usually says a vowel, in Hz. These are medians, so tracking errors hardly move
 // them.
 data Usual { vowel: VowelId, span: Span, f1: F32, f2: F32 }
 
-fn Grouped.usuals(self) -> List<Usual> {
+fn usuals_of(grouped: Grouped) -> List<Usual> {
   var found = List<Usual>()
-  for slot, span in @spans {
+  for slot, span in grouped.spans {
     if slot == samples.implausible or span.count == 0 { continue }
     (start, end) = (span.start, span.padded_end())
-    (f1, f2) = medians.of_both(@f1[start..end], @f2[start..end], span.count)
+    (f1, f2) = medians.of_both(grouped.f1[start..end], grouped.f2[start..end], span.count)
     found.push(Usual { vowel: samples.vowel_in(slot), span, f1, f2 })
   }
 
@@ -188,7 +139,7 @@ pub fn normalize_session(
     == runs.sum(run => run.size)
 
   grouped = Grouped.of(input, runs, targets.size)
-  usuals = grouped.usuals()
+  usuals = usuals_of(grouped)
   var rejected = grouped.rows[..grouped.spans[samples.implausible].end()].map(row => {
     Rejection { row, reason: kernels.why_implausible(input.f1[row], input.f2[row]) }
   })

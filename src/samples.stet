@@ -19,6 +19,10 @@ pub data Run { start: Size, size: Size }
 
 pub fn Run.end(self) -> Size { @start + @size }
 
+pub spec fn Run.has(self, row: Int) -> Bool { @start <= row < @start + @size }
+
+pub spec fn times_in(runs: [Run], row: Int) -> Int { runs.sum(run => Int(run.has(row))) }
+
 pub fn Samples.push(edit self, vowel: VowelId, f1: F32, f2: F32) {
   @slots.push(slot_of(vowel))
   @f1.push(f1)
