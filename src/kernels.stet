@@ -58,9 +58,18 @@ inline fn distance(z1: F32, z2: F32, to: Point) -> F32 {
   (d1 * d1 + d2 * d2).sqrt()
 }
 
+pub spec fn is_further(z1: F32, z2: F32, center: Point, limit: F32) -> Bool {
+  opaque
+  distance(z1, z2, center) > limit
+}
+
 // Returns a bit for each of a block's samples that's further than `limit` from the center.
 pub inline fn further_than(z1: [F32], z2: [F32], center: Point, limit: F32) -> u16 {
   require z1.size == lanes, z2.size == lanes
+
+  claim every k in 0..lanes {
+    has_bit(result, k) == is_further(z1[k], z2[k], center, limit)
+  }
 
   masks.bitmask_x16(k => distance(z1[k], z2[k], center) > limit)
 }

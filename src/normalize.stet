@@ -1,12 +1,11 @@
 // Estimates one session's scale, and puts its plausible samples on the adult scale.
-import masks
-import cpu/simd512
 import ./clouds { Cloud }
 import ./grouping { Grouped, Span }
-import ./kernels { Point, lanes }
+import ./kernels { Point }
 import ./medians
 import ./reasons { Reason, Rejection }
 import ./samples { Run, Samples }
+import ./strays
 import ./targets { Target, VowelId }
 
 // It takes three points to have a spread in two dimensions.
@@ -62,60 +61,6 @@ fn estimate_scale(usuals: [Usual], targets: [Target]) -> F32 {
   (ratios[(ratios.size - 1) / 2] + ratios[ratios.size / 2]) / 2.0
 }
 
-inline fn move_block<T: Plain>(edit column: [T], from: Size, to: Size) {
-  require from + lanes <= column.size, to <= from
-
-  var block = [column[from]; lanes]
-  for k in 0..lanes { block[k] = column[from + k] }
-  for k in 0..lanes { column[to + k] = block[k] }
-}
-
-// A tracker that picks the wrong resonance lands far from the speaker's other samples of the vowel.
-// The adult target is left out of this on purpose: the distance from it is what's being studied.
-//
-// This takes one padded span, and moves what's left to its front. The padding is NaN by now, so
-// it's never a stray. Returns the number that it rejected.
-simd fn drop_strays(
-  edit rows: [Size],
-  edit z1: [F32],
-  edit z2: [F32],
-  usual: Point,
-  max_stray: F32,
-  edit rejected: List<Rejection>,
-) -> Int {
-  require z1.size == rows.size, z2.size == rows.size, rows.size % lanes == 0
-
-  claim rejected.size == old rejected.size + result
-
-  simd512.enable()
-  rejected_before = rejected.size
-  var to: Size = 0
-  for block in 0..rows.size / lanes {
-    at = block * lanes
-    strays = kernels.further_than(z1[at..at + lanes], z2[at..at + lanes], usual, max_stray)
-    if strays == 0 {
-      move_block(edit rows, at, to)
-      move_block(edit z1, at, to)
-      move_block(edit z2, at, to)
-      to += lanes
-      continue
-    }
-
-    var left = u64(strays)
-    while left != 0 {
-      rejected.push(Rejection { row: rows[at + masks.first_set_bit(left)], reason: :stray })
-      left = masks.clear_first_set_bit(left)
-    }
-
-    for k in 0..lanes {
-      (rows[to], z1[to], z2[to]) = (rows[at + k], z1[at + k], z2[at + k])
-      to += Int((~strays >> k) & 1)
-    }
-  }
-
-  rejected.size - rejected_before
-}
-
 pub spec fn is_scaled_by(outcome: Outcome, kept: Kept, input: Samples, scale: F32) -> Bool {
   every i in kept.start..kept.start + kept.cloud.count {
     identical(outcome.z1[i], kernels.bark(input.f1[outcome.rows[i]] / scale))
@@ -162,10 +107,11 @@ pub fn normalize_session(
   var kept = List<Kept>(), distances = List.filled(rows.size, F32(0))
   for usual in usuals {
     (start, end) = (usual.span.start, usual.span.padded_end())
-    strays = drop_strays(
+    count = strays.drop(
       edit rows[start..end],
       edit z1[start..end],
       edit z2[start..end],
+      usual.span.count,
       Point.from_hertz(usual.f1 / scale, usual.f2 / scale),
       screening.max_stray,
       edit rejected,
@@ -173,7 +119,7 @@ pub fn normalize_session(
 
     target = targets[usual.vowel].point()
     kernels.measure_distances(z1[start..end], z2[start..end], target, edit distances[start..end])
-    kept_end = usual.span.end() - strays
+    kept_end = start + count
     cloud = Cloud.of(z1[start..kept_end], z2[start..kept_end], distances[start..kept_end])
     kept.push(Kept { vowel: usual.vowel, start, cloud })
   }

@@ -16,3 +16,7 @@ pub table Reason   | meaning: Str {
 }
 
 pub data Rejection { row: Int, reason: Reason }
+
+pub spec fn times_rejected(rejected: [Rejection], row: Int) -> Int {
+  rejected.count(each => each.row == row)
+}
