@@ -14,6 +14,10 @@ pub data Summed { vowel: VowelId, cloud: Cloud }
 
 pub fn Visit.of(session: Session, outcome: Outcome) -> Visit {
   claim result.vowels.sum(each => each.cloud.count) == outcome.kept.sum(each => each.cloud.count)
+  claim result.vowels.size == outcome.kept.size
+  claim every i, kept in outcome.kept {
+    result.vowels[i].vowel == kept.vowel and identical(result.vowels[i].cloud, kept.cloud)
+  }
 
   vowels = List.filled_by(outcome.kept.size, i => Summed {
     vowel: outcome.kept[i].vowel,
@@ -26,12 +30,32 @@ pub fn Visit.of(session: Session, outcome: Outcome) -> Visit {
 // The kept samples of one vowel, from a band's sessions.
 pub data Group { vowel: VowelId, speakers: Size, cloud: Cloud }
 
+spec fn samples_of(vowels: [Summed], vowel: VowelId) -> Int {
+  vowels.sum(each => if each.vowel == vowel { each.cloud.count } else { 0 })
+}
+
 // Returns a group for each vowel that has a kept sample, in the targets' order.
 fn pool(sessions: [read Visit]) -> List<Group> {
+  // The count that's held against the minimum is the number of samples that these sessions kept.
+  claim every group in result {
+    group.cloud.count == sessions.sum(session => samples_of(session.vowels, group.vowel))
+  }
+
   var found = Map<VowelId, (Cloud, Set<Size>)>(), speakers = Map<Text, Size>()
-  for session in sessions {
+  for i, session in sessions {
+    invariant every vowel: VowelId {
+      (found.get(vowel)?.0.count else 0)
+        == sessions[..i].sum(each => samples_of(each.vowels, vowel))
+    }
+
     speaker = speakers.get_or_insert(session.speaker, speakers.size)
-    for kept in session.vowels {
+    for j, kept in session.vowels {
+      invariant every vowel: VowelId {
+        (found.get(vowel)?.0.count else 0)
+          == sessions[..i].sum(each => samples_of(each.vowels, vowel))
+            + samples_of(session.vowels[..j], vowel)
+      }
+
       if kept.cloud.count == 0 { continue }
       edit entry = found.get_or_insert(kept.vowel, (Cloud(), Set()))
       entry.0.add(kept.cloud)
