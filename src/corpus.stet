@@ -1,10 +1,12 @@
 // Reads the lab's samples, and gathers them by session.
 import ./header { Columns }
 import ./quick { Layout, Values }
-import ./reasons { Reason, Rejection }
+import ./reasons { Reason, Rejection, times_rejected }
 import ./rows { Block }
-import ./samples { Run, Samples }
+import ./samples { Run, Samples, times_in }
 import ./targets { Targets, VowelId }
+
+part proofs/corpus
 
 // The label is empty if the file has no session column. The age is in completed months.
 pub data Session { speaker: Text, label: Text, age: Size, runs: List<Run> = [] }
@@ -20,6 +22,9 @@ pub fn Session.size(self) -> Int { @runs.sum(run => run.size) }
 
 fn Session.add(edit self, run: Run) {
   claim @runs.sum(each => each.size) == (old @runs).sum(each => each.size) + run.size
+  claim every row: Size {
+    times_in(@runs, row) == times_in(old @runs, row) + Int(run.has(row))
+  }
 
   if @runs.last()?.end() == run.start {
     @runs[@runs.size - 1].size += run.size
@@ -29,21 +34,42 @@ fn Session.add(edit self, run: Run) {
 }
 
 // Adds runs whose rows were counted from `offset`.
-fn Session.extend(edit self, runs: [Run], offset: Int) {
+fn Session.extend(edit self, runs: [Run], offset: Size) {
   claim @runs.sum(run => run.size) == (old @runs).sum(run => run.size) + runs.sum(run => run.size)
+  claim every row: Size {
+    times_in(@runs, row) == times_in(old @runs, row) + times_in(runs, row - offset)
+  }
 
-  for run in runs { @add(Run { ..run, start: offset + run.start }) }
+  for i, run in runs {
+    invariant every row: Size {
+      times_in(@runs, row) == times_in(old @runs, row) + times_in(runs[..i], row - offset)
+    }
+
+    @add(Run { ..run, start: offset + run.start })
+  }
 }
 
 pub type Corpus {
   // The line number of row 0.
   pub readonly first_line: Size,
-  pub readonly row_count: Int,
+  pub readonly row_count: Size,
   pub readonly samples: Samples,
   pub readonly sessions: List<Session>,
   pub readonly rejected: List<Rejection>,
 }
   claim sample_count(@sessions) + @rejected.size == @row_count
+  claim has_each_row_once(@sessions, @rejected, @row_count)
+
+pub spec fn times_filed(sessions: [Session], row: Int) -> Int {
+  sessions.sum(session => times_in(session.runs, row))
+}
+
+// Each of the rows is in one session or is rejected, once, and there are no others.
+pub spec fn has_each_row_once(sessions: [Session], rejected: [Rejection], row_count: Int) -> Bool {
+  every row: Size {
+    times_filed(sessions, row) + times_rejected(rejected, row) == Int(row < row_count)
+  }
+}
 
 pub spec fn sample_count(sessions: [Session]) -> Int {
   sessions.sum(each => each.runs.sum(run => run.size))
@@ -51,7 +77,7 @@ pub spec fn sample_count(sessions: [Session]) -> Int {
 
 // The rows so far. Until they're all in, a session that gives two ages is held as two.
 pub type Gathered {
-  pub readonly row_count: Int = 0,
+  pub readonly row_count: Size = 0,
   samples: Samples = Samples {},
   sessions: List<Session> = [],
   rejected: List<Rejection> = [],
@@ -60,6 +86,7 @@ pub type Gathered {
   key: List<u8> = [],  // This is scratch space, so that a row needs no allocation.
 }
   claim sample_count(@sessions) + @rejected.size == @row_count
+  claim has_each_row_once(@sessions, @rejected, @row_count)
 
 pub fn Gathered.new() -> Gathered { Gathered {} }
 
@@ -244,11 +271,19 @@ pub fn Gathered.append(edit self, later: Gathered) {
   @row_count += later.row_count
   @samples.extend(later.samples.slots, later.samples.f1, later.samples.f2)
   @rejected.append(later.rejected.map(each => Rejection { ..each, row: offset + each.row }))
+  prove every row: Size {
+    times_rejected(@rejected, row)
+      == times_rejected(old @rejected, row) + times_rejected(later.rejected, row - offset)
+  }
 
   var key = List<u8>()
   for i, session in later.sessions {
     invariant sample_count(@sessions) + sample_count(later.sessions[i..]) + @rejected.size
       == @row_count
+    invariant every row: Size {
+      times_filed(@sessions, row)
+        == times_filed(old @sessions, row) + times_filed(later.sessions[..i], row - offset)
+    }
 
     write_key(edit key, session.speaker, session.label, session.age)
     position = @positions.get_or_insert(key, @sessions.size)
@@ -258,9 +293,42 @@ pub fn Gathered.append(edit self, later: Gathered) {
 
     @sessions[position].extend(session.runs, offset)
   }
+
+  prove every row: Size {
+    times_filed(@sessions, row) + times_rejected(@rejected, row) == Int(row < @row_count)
+  } by {
+    once_or_never(later.sessions, later.rejected, later.row_count, row - offset)
+  }
 }
 
 pub fn Gathered.last_session(self) -> SessionKey? { @sessions.last()?.key() }
+
+// Counts rows from `at`, which none of them is before.
+fn renumber(edit sessions: [Session], at: Size) {
+  claim every row: Size {
+    times_filed(sessions, row) == times_filed(old sessions, at + row)
+  }
+
+  claim every row in 0..at { times_filed(old sessions, row) == 0 }
+
+  for i, edit session in sessions {
+    invariant every j in 0..i { is_moved_down((old sessions)[j].runs, sessions[j].runs, at) }
+    invariant sessions[i..] == (old sessions)[i..]
+
+    for edit run in session.runs { run.start -= at }
+  }
+
+  prove every row: Int {
+    times_filed(sessions, row) == times_filed(old sessions, at + row)
+  } by {
+    moved_down(old sessions, sessions, at, row)
+  }
+
+  prove every row in 0..at { times_filed(old sessions, row) == 0 } by {
+    moved_down(old sessions, sessions, at, row - at)
+    none_below_zero(sessions, row - at)
+  }
+}
 
 // Removes the rows from the last session's first one on, and returns them. Returns none, and
 // changes nothing, if another session has rows among those.
@@ -270,25 +338,40 @@ pub fn Gathered.split_off_last_session(edit self) -> Gathered? {
   key = @last_session() else return Gathered {}
   first = (@sessions.find_last_where(session => session.key() != key) else -1) + 1
   at = @sessions[first].runs[0].start
-  if @sessions[..first].any(session => session.runs[session.runs.size - 1].end() > at) {
-    return none
-  }
+  if @sessions[..first].any(session => session.runs.any(run => run.end() > at)) { return none }
 
   var sessions = @sessions.split_off(first)
-  var rejected = @rejected.split_off(@rejected.partition_point(each => each.row < at))
-  for edit session in sessions {
-    for edit run in session.runs { run.start -= at }
+  var rejected =
+    @rejected.filter(each => each.row >= at).map(each => Rejection { ..each, row: each.row - at })
+  @rejected.retain(each => each.row < at)
+  spec moved = sessions
+  renumber(edit sessions, at)
+  prove every row: Size {
+    times_filed(@sessions, row) + times_rejected(@rejected, row) == Int(row < min(at, @row_count))
+  } by {
+    prove old @sessions == @sessions + moved
+    if row >= at { none_after(@sessions, at, row) }
   }
 
-  for edit each in rejected { each.row -= at }
+  prove every row: Size {
+    times_filed(sessions, row) + times_rejected(rejected, row) == Int(at + row < @row_count)
+  } by {
+    prove old @sessions == @sessions + moved
+    none_after(@sessions, at, at + row)
+    once_or_never(old @sessions, old @rejected, @row_count, at + row)
+    prove times_rejected(rejected, row) == times_rejected(old @rejected, at + row)
+  }
+
   var positions = Map<List<u8>, Size>()
   for written, position in @positions {
     if position >= first { positions[written] = position - first }
   }
 
   @positions.retain((_, position) => position < first)
-  row_count = sessions.sum(session => session.size()) + rejected.size
-  @row_count -= row_count
+  row_count: Size = @row_count - at
+  @row_count = at
+  proof counts_follow(@sessions, @rejected, at)
+  proof counts_follow(sessions, rejected, row_count)
   Gathered { row_count, samples: @samples.split_off(at), sessions, rejected, positions }
 }
 
@@ -297,10 +380,21 @@ const max_age_gap = 1
 
 fn reject_all(runs: [Run], reason: Reason) -> List<Rejection> {
   claim result.size == runs.sum(run => run.size)
+  claim every row: Size { times_rejected(result, row) == times_in(runs, row) }
 
   var rejected = List<Rejection>()
-  for run in runs {
-    rejected.append(List.filled_by(run.size, k => Rejection { row: run.start + k, reason }))
+  for i, run in runs {
+    invariant rejected.size == runs[..i].sum(each => each.size)
+    invariant every row: Size { times_rejected(rejected, row) == times_in(runs[..i], row) }
+
+    for next in run.start..run.end() {
+      invariant rejected.size == runs[..i].sum(each => each.size) + next - run.start
+      invariant every row: Size {
+        times_rejected(rejected, row) == times_in(runs[..i], row) + Int(run.start <= row < next)
+      }
+
+      rejected.push(Rejection { row: next, reason })
+    }
   }
 
   rejected
@@ -310,12 +404,21 @@ fn reject_all(runs: [Run], reason: Reason) -> List<Rejection> {
 fn join_parts(take parts: List<Session>, edit rejected: List<Rejection>) -> Session {
   claim result.runs.sum(run => run.size) + rejected.size
     == sample_count(old parts) + old rejected.size
+  claim every row: Size {
+    times_in(result.runs, row) + times_rejected(rejected, row)
+      == times_filed(old parts, row) + times_rejected(old rejected, row)
+  }
 
   parts.sort_by(each => (each.size(), -each.age))
+  prove every row: Size { times_filed(parts, row) == times_filed(old parts, row) }
   var session = parts.pop() else panic("a session has a part")
   for i, other in parts {
     invariant session.runs.sum(run => run.size) + rejected.size + sample_count(parts[i..])
       == sample_count(old parts) + old rejected.size
+    invariant every row: Size {
+      times_in(session.runs, row) + times_rejected(rejected, row) + times_filed(parts[i..], row)
+        == times_filed(old parts, row) + times_rejected(old rejected, row)
+    }
 
     if (other.age - session.age).abs() <= max_age_gap {
       session.runs.extend(other.runs)
@@ -328,13 +431,16 @@ fn join_parts(take parts: List<Session>, edit rejected: List<Rejection>) -> Sess
 }
 
 pub fn Gathered.settle_ages(take self, first_line: Size) -> Corpus {
-  claim result.row_count == old @row_count
+  claim result.row_count == old @row_count, result.first_line == first_line
 
   Gathered { row_count, samples: columns, sessions, rejected, .. } = take self
   var groups = Map<SessionKey, List<Session>>()
   spec all = sessions
   for i, session in take sessions {
     invariant groups.values().sum(each => sample_count(each)) == sample_count(all[..i])
+    invariant every row: Size {
+      groups.values().sum(each => times_filed(each, row)) == times_filed(all[..i], row)
+    }
 
     groups.get_or_insert(session.key(), []).push(session)
   }
@@ -346,6 +452,12 @@ pub fn Gathered.settle_ages(take self, first_line: Size) -> Corpus {
         + all_rejected.size
         + grouped[i..].sum(each => sample_count(each))
       == row_count
+    invariant every row: Size {
+      times_filed(joined, row)
+          + times_rejected(all_rejected, row)
+          + grouped[i..].sum(each => times_filed(each, row))
+        == Int(row < row_count)
+    }
 
     prove identical(parts, grouped[i])
     joined.push(join_parts(parts, edit all_rejected))
@@ -356,8 +468,16 @@ pub fn Gathered.settle_ages(take self, first_line: Size) -> Corpus {
 
 // Each part's rows follow the last one's.
 pub fn Corpus.of(take parts: List<Gathered>, first_line: Size) -> Corpus {
+  claim result.row_count == (old parts).sum(each => each.row_count), result.first_line == first_line
+
   var whole = if parts.is_empty() { Gathered {} } else { parts.remove(0) }
   whole.samples.reserve(parts.sum(part => part.row_count))
-  for part in take parts { whole.append(part) }
+  spec (first, later) = (whole.row_count, parts)
+  for i, part in take parts {
+    invariant whole.row_count == first + later[..i].sum(each => each.row_count)
+
+    whole.append(part)
+  }
+
   whole.settle_ages(first_line)
 }

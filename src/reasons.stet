@@ -15,7 +15,7 @@ pub table Reason   | meaning: Str {
   stray            | "it's too far from the speaker's usual way of saying this vowel"
 }
 
-pub data Rejection { row: Int, reason: Reason }
+pub data Rejection { row: Size, reason: Reason }
 
 pub spec fn times_rejected(rejected: [Rejection], row: Int) -> Int {
   rejected.count(each => each.row == row)
