@@ -6,7 +6,7 @@ import ./rows { Block }
 import ./samples { Run, Samples, times_in }
 import ./targets { Targets, VowelId }
 
-part proofs/corpus
+part proofs/corpus, proofs/names
 
 // The label is empty if the file has no session column. The age is in completed months.
 pub data Session { speaker: Text, label: Text, age: Size, runs: List<Run> = [] }
@@ -17,6 +17,15 @@ pub type SessionKey = (Text, Text, Size?)
 pub fn Session.key(self) -> SessionKey {
   (@speaker, @label, if @label.is_empty() { @age } else { none })
 }
+
+// The same for proofs, in terms of a row's cells. The language is no part of it.
+pub spec data Name { speaker: List<u8>, label: List<u8>, age: Size? }
+
+spec fn name_of(speaker: [u8], label: [u8], age: Size) -> Name {
+  Name { speaker, label, age: if label.size == 0 { some(age) } else { none } }
+}
+
+pub spec fn Session.name(self) -> Name { name_of(@speaker.bytes, @label.bytes, @age) }
 
 pub fn Session.size(self) -> Int { @runs.sum(run => run.size) }
 
@@ -56,9 +65,47 @@ pub type Corpus {
   pub readonly samples: Samples,
   pub readonly sessions: List<Session>,
   pub readonly rejected: List<Rejection>,
+  // The session that each row names, or none if it couldn't be read.
+  pub readonly names: ProofOnly<List<Name?>>,
 }
   claim sample_count(@sessions) + @rejected.size == @row_count
   claim has_each_row_once(@sessions, @rejected, @row_count)
+  claim are_filed_by_name(@sessions, @names)
+  claim have_different_names(@sessions)
+
+pub spec fn are_filed_by_name(sessions: [Session], names: [Name?]) -> Bool {
+  every session in sessions { all_name(session.runs, session.name(), names) }
+}
+
+spec fn all_name(runs: [Run], name: Name, names: [Name?]) -> Bool {
+  every row: Size {
+    times_in(runs, row) == 0 or (row < names.size and names[row] == some(name))
+  }
+}
+
+pub spec fn have_different_names(sessions: [Session]) -> Bool {
+  every j in 0..sessions.size {
+    every i in 0..j { sessions[i].name() != sessions[j].name() }
+  }
+}
+
+// Rows that name the same speaker and visit are in one session, whatever their languages, unless
+// one is rejected.
+pub proof fn rows_that_name_a_session_share_it(
+  corpus: Corpus,
+  session: Size,
+  first: Size,
+  second: Size,
+) {
+  require session < corpus.sessions.size, times_in(corpus.sessions[session].runs, first) > 0
+  require second < corpus.row_count, corpus.names.get(first) == corpus.names.get(second)
+  claim times_in(corpus.sessions[session].runs, second) + times_rejected(corpus.rejected, second)
+    == 1
+
+  prove every i, other in corpus.sessions { i == session or times_in(other.runs, second) == 0 }
+
+  sum_differs_at(corpus.sessions, session, each => times_in(each.runs, second), _ => 0)
+}
 
 pub spec fn times_filed(sessions: [Session], row: Int) -> Int {
   sessions.sum(session => times_in(session.runs, row))
@@ -84,22 +131,26 @@ pub type Gathered {
   // This has each session's position, by the key that `write_key` gives it.
   positions: Map<List<u8>, Size> = Map(),
   key: List<u8> = [],  // This is scratch space, so that a row needs no allocation.
+  names: ProofOnly<List<Name?>> = proof_only([]),
 }
   claim sample_count(@sessions) + @rejected.size == @row_count
   claim has_each_row_once(@sessions, @rejected, @row_count)
+  claim @names.size == @row_count, are_filed_by_name(@sessions, @names)
+  claim is_index(@positions, @sessions)
 
 pub fn Gathered.new() -> Gathered { Gathered {} }
 
 // Lines are numbered as an editor shows them.
 pub const line_after_header = 2
 
-// The language is no part of the key, which is what puts both languages in one session. A cell
-// can't hold a line feed, so different labels never give the same key.
+// The language is no part of the key, which is what puts both languages in one session.
 fn write_key(edit key: List<u8>, speaker: [u8], label: [u8], age: Size) {
+  claim is_key_of(key, speaker, label, age)
+
   key.clear()
   key.put_le64(u64(age))
+  key.put_le64(u64(speaker.size))
   key.extend(speaker)
-  key.push('\n')
   key.extend(label)
 }
 
@@ -112,7 +163,16 @@ fn read_age(cell: [u8]) -> Size? {
 
 fn read_formant(cell: [u8]) -> F32 { cell.to_f32() else fail Reason.bad_formant }
 
+spec fn name_in(cells: [[u8]], columns: Columns) -> Name? {
+  label: [u8] = if columns.session is some(column) { try cells.get(column) } else { [] }
+  name_of(try cells.get(columns.speaker), label, try read_age(try cells.get(columns.age)))
+}
+
 fn read_entry(cells: [[u8]], columns: Columns, targets: Targets) -> Entry {
+  claim if succeeds {
+    name_in(cells, columns) == some(name_of(result.speaker, result.label, result.age))
+  }
+
   if cells.size != columns.count { fail Reason.malformed_row }
   speaker = cells[columns.speaker]
   label = if columns.session is some(column) { cells[column] } else { speaker[..0] }
@@ -132,14 +192,17 @@ fn Gathered.reject(edit self, reason: Reason) {
 
   @rejected.push(Rejection { row: @row_count, reason })
   @row_count += 1
+  @names = proof_only(@names + [none])
 }
 
 // Counts the next rows as a session's. Their samples have been stored.
-fn Gathered.accept(edit self, session: Size, count: Size) {
+fn Gathered.accept(edit self, session: Size, count: Size, name: ProofOnly<Name?>) {
+  proved require session >= @sessions.size or name == some(@sessions[session].name())
   claim @row_count == old @row_count + count
 
   @sessions[session].add(Run { start: @row_count, size: count })
   @row_count += count
+  @names = proof_only(@names + range_list(0, count).map(_ => name))
 }
 
 // Adds the next row, and returns its session's position unless it's rejected.
@@ -154,12 +217,13 @@ fn Gathered.add_cells(edit self, cells: [[u8]], layout: Layout) -> Size? {
   write_key(edit @key, entry.speaker, entry.label, entry.age)
   position = @positions.get_or_insert(@key, @sessions.size)
   if position == @sessions.size {
-    (speaker, label) = (entry.speaker.utf8_lossy(), entry.label.utf8_lossy())
+    (some(speaker), some(label)) = (entry.speaker.utf8(), entry.label.utf8())
+      else panic("only a line in UTF-8 is split into cells")
     @sessions.push(Session { speaker, label, age: entry.age })
   }
 
   @samples.put(@row_count, samples.slot_of(entry.vowel), entry.f1, entry.f2)
-  @accept(position, 1)
+  @accept(position, 1, proof_only(name_in(cells, layout.columns)))
   position
 }
 
@@ -216,7 +280,8 @@ fn Gathered.add_block(edit self, block: Block, values: Values, window: [u8], lay
         }
       }
 
-      @accept(session, max(complete, 1))
+      // The proofs take the vector code's word that these lines name the same session.
+      @accept(session, max(complete, 1), proof_only(@sessions.get(session)?.name()))
     } else if rows.has_line(block.ordinary, line) {
       for column in layout.used { cells[column] = block.cell(window, line, column) }
       previous = @add_cells(cells, layout)
@@ -265,10 +330,11 @@ pub fn read_batch(text: [u8], size: Size, layout: Layout) -> Gathered {
 
 // Adds the rows that come next in the file.
 pub fn Gathered.append(edit self, later: Gathered) {
-  claim @row_count == old @row_count + later.row_count
+  claim @row_count == old @row_count + later.row_count, @names == old @names + later.names
 
   offset = @row_count
   @row_count += later.row_count
+  @names = proof_only(@names + later.names)
   @samples.extend(later.samples.slots, later.samples.f1, later.samples.f2)
   @rejected.append(later.rejected.map(each => Rejection { ..each, row: offset + each.row }))
   prove every row: Size {
@@ -284,6 +350,8 @@ pub fn Gathered.append(edit self, later: Gathered) {
       times_filed(@sessions, row)
         == times_filed(old @sessions, row) + times_filed(later.sessions[..i], row - offset)
     }
+
+    invariant are_filed_by_name(@sessions, @names), is_index(@positions, @sessions)
 
     write_key(edit key, session.speaker, session.label, session.age)
     position = @positions.get_or_insert(key, @sessions.size)
@@ -310,9 +378,10 @@ fn renumber(edit sessions: [Session], at: Size) {
   }
 
   claim every row in 0..at { times_filed(old sessions, row) == 0 }
+  claim every i, was in old sessions { is_renumbered(was, sessions[i], at) }
 
   for i, edit session in sessions {
-    invariant every j in 0..i { is_moved_down((old sessions)[j].runs, sessions[j].runs, at) }
+    invariant every j in 0..i { is_renumbered((old sessions)[j], sessions[j], at) }
     invariant sessions[i..] == (old sessions)[i..]
 
     for edit run in session.runs { run.start -= at }
@@ -334,6 +403,7 @@ fn renumber(edit sessions: [Session], at: Size) {
 // changes nothing, if another session has rows among those.
 pub fn Gathered.split_off_last_session(edit self) -> Gathered? {
   claim @row_count + (result?.row_count else 0) == old @row_count
+  claim old @names == if result is some(tail) { @names + tail.names } else { @names }
 
   key = @last_session() else return Gathered {}
   first = (@sessions.find_last_where(session => session.key() != key) else -1) + 1
@@ -345,6 +415,7 @@ pub fn Gathered.split_off_last_session(edit self) -> Gathered? {
     @rejected.filter(each => each.row >= at).map(each => Rejection { ..each, row: each.row - at })
   @rejected.retain(each => each.row < at)
   spec moved = sessions
+  proof all_in_range(old @sessions, old @rejected, @row_count)
   renumber(edit sessions, at)
   prove every row: Size {
     times_filed(@sessions, row) + times_rejected(@rejected, row) == Int(row < min(at, @row_count))
@@ -364,15 +435,34 @@ pub fn Gathered.split_off_last_session(edit self) -> Gathered? {
 
   var positions = Map<List<u8>, Size>()
   for written, position in @positions {
+    invariant is_index(positions, sessions)
+
     if position >= first { positions[written] = position - first }
   }
 
   @positions.retain((_, position) => position < first)
   row_count: Size = @row_count - at
   @row_count = at
+  spec names = @names[at..]
+  @names = proof_only(@names[..at])
+  prove every session in @sessions { all_name(session.runs, session.name(), @names) } by {
+    named_before(session, old @names, at)
+  }
+
+  prove every i, session in sessions { all_name(session.runs, session.name(), names) } by {
+    named_after(moved[i], session, old @names, at)
+  }
+
   proof counts_follow(@sessions, @rejected, at)
   proof counts_follow(sessions, rejected, row_count)
-  Gathered { row_count, samples: @samples.split_off(at), sessions, rejected, positions }
+  Gathered {
+    row_count,
+    samples: @samples.split_off(at),
+    sessions,
+    rejected,
+    positions,
+    names: proof_only(names),
+  }
 }
 
 // A session's languages may be recorded days apart, with the child turning a month older between.
@@ -402,6 +492,8 @@ fn reject_all(runs: [Run], reason: Reason) -> List<Rejection> {
 
 // Joins the parts of one session, which differ in age. The largest part gives it its age.
 fn join_parts(take parts: List<Session>, edit rejected: List<Rejection>) -> Session {
+  claim any each in old parts { each.name() == result.name() }
+  claim every row: Size { times_in(result.runs, row) <= times_filed(old parts, row) }
   claim result.runs.sum(run => run.size) + rejected.size
     == sample_count(old parts) + old rejected.size
   claim every row: Size {
@@ -420,6 +512,10 @@ fn join_parts(take parts: List<Session>, edit rejected: List<Rejection>) -> Sess
         == times_filed(old parts, row) + times_rejected(old rejected, row)
     }
 
+    invariant every row: Size {
+      times_rejected(rejected, row) >= times_rejected(old rejected, row)
+    }
+
     if (other.age - session.age).abs() <= max_age_gap {
       session.runs.extend(other.runs)
     } else {
@@ -432,8 +528,9 @@ fn join_parts(take parts: List<Session>, edit rejected: List<Rejection>) -> Sess
 
 pub fn Gathered.settle_ages(take self, first_line: Size) -> Corpus {
   claim result.row_count == old @row_count, result.first_line == first_line
+  claim result.names == old @names
 
-  Gathered { row_count, samples: columns, sessions, rejected, .. } = take self
+  Gathered { row_count, samples: columns, sessions, rejected, names, .. } = take self
   var groups = Map<SessionKey, List<Session>>()
   spec all = sessions
   for i, session in take sessions {
@@ -442,11 +539,18 @@ pub fn Gathered.settle_ages(take self, first_line: Size) -> Corpus {
       groups.values().sum(each => times_filed(each, row)) == times_filed(all[..i], row)
     }
 
+    invariant every key, parts in groups { are_parts_of(parts, key_name(key), names) }
+
     groups.get_or_insert(session.key(), []).push(session)
   }
 
   var joined = List<Session>(), all_rejected = rejected
-  spec grouped = groups.values()
+  spec (keys, grouped) = (groups.keys(), groups.values())
+  prove every i, key in keys { are_parts_of(grouped[i], key_name(key), names) }
+  prove every j in 0..keys.size {
+    every i in 0..j { key_name(keys[i]) != key_name(keys[j]) }
+  }
+
   for i, (_, parts) in take groups.into_list() {
     invariant sample_count(joined)
         + all_rejected.size
@@ -459,11 +563,23 @@ pub fn Gathered.settle_ages(take self, first_line: Size) -> Corpus {
         == Int(row < row_count)
     }
 
+    invariant joined.size == i, every j in 0..i { joined[j].name() == key_name(keys[j]) }
+    invariant are_filed_by_name(joined, names)
+
     prove identical(parts, grouped[i])
-    joined.push(join_parts(parts, edit all_rejected))
+    session = join_parts(parts, edit all_rejected)
+    proof named_as_parts(session, grouped[i], key_name(keys[i]), names)
+    joined.push(session)
   }
 
-  Corpus { first_line, row_count, samples: columns, sessions: joined, rejected: all_rejected }
+  Corpus {
+    first_line,
+    row_count,
+    samples: columns,
+    sessions: joined,
+    rejected: all_rejected,
+    names,
+  }
 }
 
 // Each part's rows follow the last one's.

@@ -88,8 +88,10 @@ table Line | text: Str {
 test "where the batches end makes no difference" (lines: List<Line>, batch_bytes: u8) {
   text = "{first_line}{lines.map(line => line.text).join("")}"
   found = corpus_of(text, Int(batch_bytes) + 1)
-  expect found == corpus_of(text, 1 << 20)
-  expect found.row_count == lines.size
+  whole = corpus_of(text, 1 << 20)
+  expect (found.first_line, found.samples, found.sessions, found.rejected)
+    == (whole.first_line, whole.samples, whole.sessions, whole.rejected)
+  expect found.row_count == lines.size and whole.row_count == lines.size
 }
 
 const odd_cells: List<Text> = [
