@@ -131,7 +131,7 @@ pub type Gathered {
   // This has each session's position, by the key that `write_key` gives it.
   positions: Map<List<u8>, Size> = Map(),
   key: List<u8> = [],  // This is scratch space, so that a row needs no allocation.
-  names: ProofOnly<List<Name?>> = proof_only([]),
+  pub readonly names: ProofOnly<List<Name?>> = proof_only([]),
 }
   claim sample_count(@sessions) + @rejected.size == @row_count
   claim has_each_row_once(@sessions, @rejected, @row_count)
@@ -582,15 +582,23 @@ pub fn Gathered.settle_ages(take self, first_line: Size) -> Corpus {
   }
 }
 
+pub spec fn names_in(parts: [Gathered]) -> [Name?] { parts.flat_map(each => each.names) }
+
 // Each part's rows follow the last one's.
 pub fn Corpus.of(take parts: List<Gathered>, first_line: Size) -> Corpus {
   claim result.row_count == (old parts).sum(each => each.row_count), result.first_line == first_line
+  claim result.names == names_in(old parts)
 
   var whole = if parts.is_empty() { Gathered {} } else { parts.remove(0) }
   whole.samples.reserve(parts.sum(part => part.row_count))
-  spec (first, later) = (whole.row_count, parts)
+  spec (first, later) = (whole, parts)
+  prove names_in(old parts) == first.names + names_in(later) by {
+    if not (old parts).is_empty() { prove identical(old parts, [first] + later) }
+  }
+
   for i, part in take parts {
-    invariant whole.row_count == first + later[..i].sum(each => each.row_count)
+    invariant whole.row_count == first.row_count + later[..i].sum(each => each.row_count)
+    invariant whole.names == first.names + names_in(later[..i])
 
     whole.append(part)
   }

@@ -113,7 +113,7 @@ fn Input.next_stretch(self, plan: Plan, edit buffer: List<u8>) -> Stretch? {
       :done => break
       :parse(number) => {
         batch = read_batch(@file, plan, number, @layout, edit buffer)
-        Stitching.add(number, Cut.of(batch, is_last: number + 1 == plan.count()))
+        Stitching.add(Cut.of(batch, number, is_last: number + 1 == plan.count()))
         batch_added.wake_all()
       }
     }
