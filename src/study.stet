@@ -2,12 +2,16 @@
 // their lines of the reports are written out at once, so only their sums need to be remembered.
 import ./ages { BandWidth, Visit }
 import ./bilingual { Tallies, Verdict }
-import ./corpus { Corpus, Session, SessionKey }
+import ./corpus { Corpus, Session, SessionKey, times_filed }
+import ./grouping { times_at }
 import ./kept_lines { Buffer }
-import ./normalize { Screening }
-import ./reasons { Reason, Rejection }
+import ./normalize { Kept, Screening, times_kept }
+import ./reasons { Reason, Rejection, times_rejected }
+import ./samples
 import ./tables { Lines, VowelCells }
 import ./targets { Target }
+
+part proofs/study
 
 pub data Settings {
   targets: List<Target>,
@@ -26,9 +30,37 @@ pub type Study {
   pub readonly by_reason: List<Int> = List.filled(Reason.all.size, 0),
   // These wait until the rest of their corpus is done, since they're listed in the input's order.
   unlisted: List<Rejection> = [],
+  // The session that each visit is of, and the line numbers that were given to kept.csv and
+  // rejected.csv.
+  pub readonly sessions: ProofOnly<List<SessionKey>> = proof_only([]),
+  listed: ProofOnly<List<Line>> = proof_only([]),
 }
   // Kept and rejected samples add up exactly to the input.
   claim kept_in(@visits) + @rejected_count + @unlisted.size == @row_count
+  claim @sessions.size == @visits.size
+
+spec data Line { number: Int }
+
+pub spec fn Study.times_listed(self, line: Int) -> Int { times_among(@listed, line) }
+
+pub spec fn Study.times_unlisted(self, row: Int) -> Int { times_rejected(@unlisted, row) }
+
+// Each line from `first_line` on is listed as kept or as rejected, once, and no other line is.
+pub spec fn Study.lists_each_line_once(self, first_line: Int) -> Bool {
+  @unlisted.is_empty() and every line: Size {
+    @times_listed(line) == Int(first_line <= line < first_line + @row_count)
+  }
+}
+
+// The study has these sessions, and accounts for just their rows.
+pub spec fn Study.is_of(self, sessions: [Session], first_line: Int) -> Bool {
+  @row_count == corpus.sample_count(sessions)
+    and @sessions == sessions.map(session => session.key())
+    and every line: Size {
+      @times_listed(line) + @times_unlisted(line - first_line)
+        == times_filed(sessions, line - first_line)
+    }
+}
 
 pub spec fn kept_in(visits: [Visit]) -> Int {
   visits.sum(visit => visit.vowels.sum(each => each.cloud.count))
@@ -47,9 +79,10 @@ pub fn Study.kept_count(self) -> Int {
 pub type Findings {
   pub readonly sessions: List<SessionKey>,
   pub readonly lines: Lines,
-  study: Study,
+  pub readonly study: Study,
   verdicts: List<Verdict>,
 }
+  claim @sessions == @study.sessions
 
 pub fn Findings.of(
   input: Corpus,
@@ -57,17 +90,22 @@ pub fn Findings.of(
   settings: Settings,
   edit kept: Buffer,
 ) -> Findings {
-  claim result.study.row_count == corpus.sample_count(sessions)
+  claim result.study.is_of(sessions, input.first_line)
 
   var visits = List<Visit>(), unlisted = List<Rejection>(), verdicts = List<Verdict>()
   var lines = Lines {}, row_count = 0
-  for session in sessions {
-    outcome =
-      normalize.normalize_session(input.samples, session.runs, settings.targets, settings.screening)
-    if outcome.kept_count() + outcome.rejected.size != session.size() {
-      panic("each of a session's samples is kept or rejected")
+  spec var listed: [Line] = []
+  for i, session in sessions {
+    invariant visits.size == i,
+      row_count == corpus.sample_count(sessions[..i]),
+      kept_in(visits) + unlisted.size == row_count
+    invariant every line: Size {
+      times_among(listed, line) + times_rejected(unlisted, line - input.first_line)
+        == times_filed(sessions[..i], line - input.first_line)
     }
 
+    outcome =
+      normalize.normalize_session(input.samples, session.runs, settings.targets, settings.screening)
     visit = Visit.of(session, outcome)
     contrasts = bilingual.contrasts(visit, settings.targets, settings.screening.minimum)
     band = ages.band_start(session.age, settings.band_months)
@@ -80,6 +118,15 @@ pub fn Findings.of(
       input.first_line,
       edit kept,
     )
+    spec added = kept_lines_of(outcome.kept, outcome.rows, input.first_line)
+    prove every line: Size {
+      times_among(added, line) + times_rejected(outcome.rejected, line - input.first_line)
+        == samples.times_in(session.runs, line - input.first_line)
+    } by {
+      kept_lines_count(outcome.kept, outcome.rows, input.first_line, line)
+    }
+
+    spec listed = listed + added
     visits.push(visit)
     unlisted.extend(outcome.rejected)
     row_count += session.size()
@@ -87,14 +134,22 @@ pub fn Findings.of(
 
   Findings {
     sessions: sessions.map(session => session.key()),
-    study: Study { row_count, visits, unlisted },
+    study: Study {
+      row_count,
+      visits,
+      unlisted,
+      sessions: proof_only(sessions.map(session => session.key())),
+      listed: proof_only(listed),
+    },
     verdicts,
     lines,
   }
 }
 
 pub fn Findings.of_all(input: Corpus, settings: Settings, edit kept: Buffer) -> Findings {
-  claim result.study.row_count == input.row_count
+  claim result.study.row_count == input.row_count,
+    result.study.lists_each_line_once(input.first_line)
+  claim result.sessions == input.sessions.map(session => session.key())
 
   var findings = Findings.of(input, input.sessions, settings, edit kept)
   findings.lines.rejected = findings.study.list_rejections(input)
@@ -103,24 +158,43 @@ pub fn Findings.of_all(input: Corpus, settings: Settings, edit kept: Buffer) -> 
 
 // Returns the lines of rejected.csv for a corpus whose sessions have all been added.
 pub fn Study.list_rejections(edit self, input: Corpus) -> List<u8> {
-  claim @row_count == old @row_count + input.rejected.size
+  claim @row_count == old @row_count + input.rejected.size, @sessions == old @sessions
+  claim if (old self).is_of(input.sessions, input.first_line) {
+    @lists_each_line_once(input.first_line)
+  }
 
   rejected = @unlisted.take() + input.rejected
   @row_count += input.rejected.size
   @rejected_count += rejected.size
   for each in rejected { @by_reason[Int(each.reason)] += 1 }
+  @listed = proof_only(@listed + rejected.map(each => Line { number: input.first_line + each.row }))
+  prove every line: Size {
+    times_among(@listed, line)
+      == times_among(old @listed, line) + times_rejected(rejected, line - input.first_line)
+  }
+
+  prove every line in 0..input.first_line {
+    times_filed(input.sessions, line - input.first_line) == 0
+      and times_rejected(input.rejected, line - input.first_line) == 0
+  }
+
   tables.rejected(rejected, input.first_line)
 }
 
 // Adds the sessions that come next in the file.
 pub fn Study.add(edit self, take findings: Findings) {
-  claim @row_count == old @row_count + (old findings).study.row_count
+  spec later = (old findings).study
+  claim @row_count == old @row_count + later.row_count, @sessions == old @sessions + later.sessions
+  claim @listed == old @listed + later.listed, @unlisted == old @unlisted + later.unlisted
 
   for verdict in findings.verdicts { @tallies.add(verdict) }
-  Study { row_count, visits, rejected_count, by_reason, unlisted, .. } = take findings.study
+  Study { row_count, visits, rejected_count, by_reason, unlisted, sessions, listed, .. } =
+    take findings.study
   @row_count += row_count
   @visits.append(visits)
   @rejected_count += rejected_count
   for reason, count in by_reason { @by_reason[reason] += count }
   @unlisted.append(unlisted)
+  @sessions = proof_only(@sessions + sessions)
+  @listed = proof_only(@listed + listed)
 }
