@@ -5,15 +5,16 @@ import streams
 import system
 import tasks
 import ./batches { Plan }
+import ./collecting { Chapter, Collector }
 import ./corpus { Corpus, Gathered, Session }
 import ./header { Columns, HeaderError }
 import ./quick { Layout }
 import ./reports { Drafts }
 import ./rows
-import ./stitching { Cut, Stitcher, Stretch }
+import ./stitching { Cut, Scattered, Stitcher, Stretch }
 import ./study { Findings, Settings, Study }
 import ./targets { Targets }
-import ./turns
+import ./turns { Ledger, Turns }
 
 // A batch of this size stays in a core's own cache.
 const streamed_batch_bytes = 255 << 10
@@ -102,6 +103,7 @@ pub fn Input.read_whole(take self, batch_bytes: Size = gathered_batch_bytes) -> 
 }
 
 locked port Stitching = Stitcher { add, next_work }
+locked port Collecting = Collector { add, take_all }
 
 const batch_added = tasks.Notify.new()
 
@@ -122,6 +124,22 @@ fn Input.next_stretch(self, plan: Plan, edit buffer: List<u8>) -> Stretch? {
   none
 }
 
+// This is one core's share of the work.
+fn Input.study_stretches(self, plan: Plan, settings: Settings, drafts: Drafts) {
+  var desk = Turns.borrow_desk(), buffer = List<u8>()
+
+  // Yielding lets the drafts be synced, and stops this core if another has failed.
+  while tasks.yield_now() {
+    stretch = @next_stretch(plan, edit buffer) else break
+    number = stretch.number
+    chapter = Chapter.of(stretch.into_corpus(), settings, edit desk.kept, edit desk.lines)
+    if not Collecting.add(chapter) { fail Scattered {} }
+    desk.end_job(number, drafts)
+  }
+
+  Turns.return_desk(desk)
+}
+
 pub fn Input.can_stream(self) -> Bool { @plan is not none }
 
 // Reports each session as it's read, and keeps none of its samples. It fails with Scattered if a
@@ -129,12 +147,12 @@ pub fn Input.can_stream(self) -> Bool { @plan is not none }
 pub fn Input.study_streamed(self, settings: Settings, drafts: Drafts) -> Study {
   plan = @plan else panic("a pipe isn't streamed")
   core_count = min(cores.count(), plan.count())
-  with Stitching = Stitcher(plan.count(), max_lead: 4 * core_count) {
-    turns.run(core_count, drafts, (edit buffer, edit kept) => {
-      stretch = try @next_stretch(plan, edit buffer)
-      number = stretch.number
-      some((number, Findings.of_all(stretch.into_corpus(), settings, edit kept)))
-    })
+  with Stitching = Stitcher(plan.count(), max_lead: 4 * core_count),
+      Collecting = Collector(),
+      Turns = Ledger.start(drafts) {
+    cores.each(core_count, _core => @study_stretches(plan, settings, drafts))
+    turns.finish(drafts)
+    Collecting.take_all().into_study()
   }
 }
 
@@ -142,38 +160,48 @@ pub fn Input.study_streamed(self, settings: Settings, drafts: Drafts) -> Study {
 const samples_per_job = 8000
 
 data Job { number: Size, start: Size, end: Size }
-type JobList { left: Deque<Job> }
 
-fn JobList.of(sessions: [Session]) -> JobList {
-  var left = Deque<Job>(), start: Size = 0, size = 0
+fn jobs_for(sessions: [Session], job_size: Size) -> List<Job> {
+  var jobs = List<Job>(), start: Size = 0, size = 0
   for i, session in sessions {
     size += session.size()
-    if size < samples_per_job and i + 1 < sessions.size { continue }
-    left.push_back(Job { number: left.size, start, end: i + 1 })
+    if size < job_size and i + 1 < sessions.size { continue }
+    jobs.push(Job { number: jobs.size, start, end: i + 1 })
     (start, size) = (i + 1, 0)
   }
 
-  JobList { left }
+  jobs
 }
 
-fn JobList.next(edit self) -> Job? { @left.pop_front() }
+fn Job.run(self, input: Corpus, settings: Settings, drafts: Drafts) -> Findings {
+  if not tasks.yield_now() { fail drafts.canceled() }
+  var desk = Turns.borrow_desk()
+  findings =
+    Findings.of(input, input.sessions[@start..@end], settings, edit desk.kept, edit desk.lines)
+  desk.end_job(@number, drafts)
+  Turns.return_desk(desk)
+  findings
+}
 
-locked port Jobs = JobList { next }
-
-pub fn study_whole(input: Corpus, settings: Settings, drafts: Drafts) -> Study {
+pub fn study_whole(
+  input: Corpus,
+  settings: Settings,
+  drafts: Drafts,
+  job_size: Size = samples_per_job,
+) -> Study {
   tested claim if succeeds { result.row_count == input.row_count }
 
   drafts.make_room()
-  core_count = min(cores.count(), 1 + input.row_count / samples_per_job)
-  var whole = with Jobs = JobList.of(input.sessions) {
-    turns.run(core_count, drafts, (edit _scratch, edit kept) => {
-      job = try Jobs.next()
-      some(
-        (job.number, Findings.of(input, input.sessions[job.start..job.end], settings, edit kept))
-      )
-    }) catch stitching.Scattered(_) {
-      panic("a corpus has each session once")
-    }
+  var whole = with Turns = Ledger.start(drafts) {
+    joined = cores.fold(
+      jobs_for(input.sessions, job_size),
+      :in_order,
+      Study(),
+      job => job.run(input, settings, drafts),
+      (edit so_far, take findings) => so_far.add(findings),
+    )
+    turns.finish(drafts)
+    joined
   }
 
   drafts.add(:rejected, whole.list_rejections(input))

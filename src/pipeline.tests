@@ -40,10 +40,13 @@ fn streamed(input: Input) -> Text {
   totals + written()
 }
 
-fn held_whole(lines: Str) -> Text {
-  whole = input_of(lines, 1).read_whole()
-  totals =
-    reports.replace_all("out", drafts => summary.accounting(study_whole(whole, settings(), drafts)))
+fn held_whole(lines: Str) -> Text { in_jobs(input_of(lines, 1).read_whole(), samples_per_job) }
+
+fn in_jobs(whole: Corpus, job_size: Size) -> Text {
+  totals = reports.replace_all(
+    "out",
+    drafts => summary.accounting(study_whole(whole, settings(), drafts, job_size)),
+  )
   totals + written()
 }
 
@@ -89,6 +92,16 @@ test "cores may finish their batches in any order" {
       return
     }
 
+    expect found == expected
+  })
+}
+
+test "cores may finish a whole corpus's jobs in any order" {
+  expected = held_whole(three_sessions)
+  whole = input_of(three_sessions, 1).read_whole()
+  expect in_jobs(whole, job_size: 1) == expected
+  simulate(() => {
+    found = in_jobs(whole, job_size: 1) catch io.Error(_) { return }
     expect found == expected
   })
 }

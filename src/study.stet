@@ -75,25 +75,26 @@ pub fn Study.kept_count(self) -> Int {
   @visits.sum(visit => visit.vowels.sum(each => each.cloud.count))
 }
 
-// What some sessions add to a study and to its reports.
+// What some sessions add to a study.
 pub type Findings {
   pub readonly sessions: List<SessionKey>,
-  pub readonly lines: Lines,
   pub readonly study: Study,
   verdicts: List<Verdict>,
 }
   claim @sessions == @study.sessions
 
+// Appends the sessions' lines of the reports to `kept` and `lines`.
 pub fn Findings.of(
   input: Corpus,
   sessions: [Session],
   settings: Settings,
   edit kept: Buffer,
+  edit lines: Lines,
 ) -> Findings {
   claim result.study.is_of(sessions, input.first_line)
 
   var visits = List<Visit>(), unlisted = List<Rejection>(), verdicts = List<Verdict>()
-  var lines = Lines {}, row_count = 0
+  var row_count = 0
   spec var listed: [Line] = []
   for i, session in sessions {
     invariant visits.size == i,
@@ -142,17 +143,21 @@ pub fn Findings.of(
       listed: proof_only(listed),
     },
     verdicts,
-    lines,
   }
 }
 
-pub fn Findings.of_all(input: Corpus, settings: Settings, edit kept: Buffer) -> Findings {
+pub fn Findings.of_all(
+  input: Corpus,
+  settings: Settings,
+  edit kept: Buffer,
+  edit lines: Lines,
+) -> Findings {
   claim result.study.row_count == input.row_count,
     result.study.lists_each_line_once(input.first_line)
   claim result.sessions == input.sessions.map(session => session.key())
 
-  var findings = Findings.of(input, input.sessions, settings, edit kept)
-  findings.lines.rejected = findings.study.list_rejections(input)
+  var findings = Findings.of(input, input.sessions, settings, edit kept, edit lines)
+  lines.rejected.append(findings.study.list_rejections(input))
   findings
 }
 

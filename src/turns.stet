@@ -1,14 +1,9 @@
-// Runs numbered jobs on all cores, and adds their findings to the reports in order. Each core
+// Adds the lines of numbered jobs to the reports in order, whichever cores ran them. Each core
 // writes its own lines of kept.csv, from a buffer that it uses again, since handing that much text
 // from one core's cache to another's costs as much as making it.
-import cores
-import io
 import tasks
-import ./corpus { SessionKey }
 import ./kept_lines { Buffer }
 import ./reports { Drafts }
-import ./stitching { Scattered }
-import ./study { Findings, Study }
 import ./tables { Lines }
 
 // A core stops to wait for its turns once its buffer holds this many bytes.
@@ -19,12 +14,10 @@ const enough_to_write = 1 << 17
 
 const reserve_step = 1 << 24
 
-type Ledger {
+pub type Ledger {
   // The number of jobs that have been added, and those that have ended before their turn.
   added: Size = 0,
-  early: Map<Size, (Findings, Size)> = Map(),
-  study: Study = Study(),
-  seen: Set<SessionKey> = Set(),
+  early: Map<Size, (Lines, Size)> = Map(),
   lines: Lines = Lines.headers(),
   // Where kept.csv ends so far, and where the lines go of each job that has yet to ask.
   kept_size: Size = tables.kept_header.size,
@@ -32,25 +25,19 @@ type Ledger {
   writers: Size = 0,
   // Where its reserved space ends. A short file gets none.
   reserved: Size? = reserve_step / 4,
+  idle: List<Desk> = [],
 }
 
-// Returns false if a session has been seen before.
-fn Ledger.end_job(
-  edit self,
-  number: Size,
-  take findings: Findings,
-  kept_size: Size,
-  drafts: Drafts,
-) -> Bool {
-  @early[number] = (findings, kept_size)
+pub fn Ledger.start(drafts: Drafts) -> Ledger {
+  drafts.add(:kept, tables.kept_header)
+  Ledger {}
+}
+
+fn Ledger.end_job(edit self, number: Size, take lines: Lines, kept_size: Size, drafts: Drafts) {
+  @early[number] = (lines, kept_size)
   while @early.swap_remove(@added) is some(ended) {
     (next, size) = take ended
-    for key in next.sessions {
-      if not @seen.add(key) { return false }
-    }
-
-    @lines.extend(next.lines)
-    @study.add(next)
+    @lines.extend(next)
     if size > 0 { @places[@added] = @kept_size }
     @kept_size += size
     @added += 1
@@ -61,8 +48,6 @@ fn Ledger.end_job(
     further = @kept_size.round_up(reserve_step)
     @reserved = if drafts.reserve(:kept, end, further) { further } else { none }
   }
-
-  true
 }
 
 // The system takes one write to a file at a time, so a core that has other work to do gets no place
@@ -81,16 +66,36 @@ fn Ledger.take_lines(edit self, at_least: Size) -> Lines? {
   if @lines.size() >= at_least { @lines.take_unwritten() } else { none }
 }
 
-fn Ledger.finish(edit self) -> (Study, Size) { (replace(edit @study, Study()), @kept_size) }
+// The latest desk to be returned is nearly always the caller's own.
+fn Ledger.borrow_desk(edit self) -> Desk { @idle.pop() else Desk {} }
+fn Ledger.return_desk(edit self, take desk: Desk) { @idle.push(desk) }
 
-locked port Turns = Ledger { end_job, start_write, end_write, take_lines, finish }
+fn Ledger.finish(edit self) -> (List<Desk>, Size) {
+  if not @early.is_empty() { panic("every job has had its turn") }
+  (@idle.take(), @kept_size)
+}
+
+pub locked port Turns = Ledger {
+  borrow_desk,
+  return_desk,
+  end_job,
+  start_write,
+  end_write,
+  take_lines,
+  finish,
+}
 
 const job_ended = tasks.Notify.new()
 
 // The part of a core's buffer that a job filled.
 data Unwritten { number: Size, start: Size, end: Size }
 
-type Desk { kept: Buffer = Buffer(), unwritten: Deque<Unwritten> = Deque() }
+// A job appends its lines of kept.csv to `kept`, and its others to `lines`.
+pub type Desk {
+  pub kept: Buffer = Buffer(),
+  pub lines: Lines = Lines {},
+  unwritten: Deque<Unwritten> = Deque(),
+}
 
 // Writes the lines whose turn has come, or with `must_wait`, all of them.
 fn Desk.write(edit self, drafts: Drafts, must_wait: Bool) {
@@ -110,39 +115,23 @@ fn Desk.write(edit self, drafts: Drafts, must_wait: Bool) {
   @kept.clear()
 }
 
-// Each core calls `next_job` until it returns none. It's given the core's scratch space, appends
-// its lines of kept.csv to the buffer, and returns its number, counting from 0. This fails with
-// Scattered if two jobs have the same session.
-pub fn run<E: Copy>(
-  core_count: Size,
-  drafts: Drafts,
-  next_job: concurrent fn(edit List<u8>, edit Buffer) -> (Size, Findings)? fails E,
-) -> Study fails E | Scattered | io.Error {
-  drafts.add(:kept, tables.kept_header)
-  with Turns = Ledger {} {
-    cores.each(core_count, _core => {
-      var desk = Desk {}, scratch = List<u8>()
+// Hands in the lines that were appended since the last job. Jobs are numbered from 0.
+pub fn Desk.end_job(edit self, number: Size, drafts: Drafts) {
+  (start, end) = (@unwritten.last()?.end else 0, @kept.size)
+  Turns.end_job(number, replace(edit @lines, Lines {}), end - start, drafts)
+  job_ended.wake_all()
+  if start < end { @unwritten.push_back(Unwritten { number, start, end }) }
+  @write(drafts, must_wait: end >= full_buffer)
+  if Turns.take_lines(enough_to_write) is some(lines) { lines.write(drafts) }
+}
 
-      // Yielding lets the drafts be synced, and stops this core if another has failed.
-      while tasks.yield_now() {
-        start = desk.kept.size
-        (number, findings) = next_job(edit scratch, edit desk.kept) else break
-        end = desk.kept.size
-        if not Turns.end_job(number, findings, end - start, drafts) { fail Scattered {} }
-        job_ended.wake_all()
-        if start < end { desk.unwritten.push_back(Unwritten { number, start, end }) }
-        desk.write(drafts, must_wait: end >= full_buffer)
-        if Turns.take_lines(enough_to_write) is some(lines) { lines.write(drafts) }
-      }
-
-      desk.write(drafts, must_wait: true)
-    })
-
-    // A sync that fails cancels the cores, which then stop with jobs left.
-    if tasks.is_canceled() { fail drafts.canceled() }
-    if Turns.take_lines(0) is some(lines) { lines.write(drafts) }
-    (whole, kept_size) = Turns.finish()
-    drafts.resize(:kept, kept_size)
-    whole
-  }
+// Writes what's left, once every desk has been returned.
+pub fn finish(drafts: Drafts) {
+  // A sync that fails cancels the cores, which then stop with jobs left.
+  if tasks.is_canceled() { fail drafts.canceled() }
+  (desks, kept_size) = Turns.finish()
+  var left = desks
+  for edit desk in left { desk.write(drafts, must_wait: true) }
+  if Turns.take_lines(0) is some(lines) { lines.write(drafts) }
+  drafts.resize(:kept, kept_size)
 }
