@@ -2,11 +2,12 @@
 // turns up in two of them.
 import ./corpus { Corpus, SessionKey, line_after_header }
 import ./kept_lines { Buffer }
-import ./study { Findings, Settings, Study }
+import ./study { Findings, Settings, Study, are_distinct }
 import ./tables { Lines }
 
 // The findings of one stretch.
 pub type Chapter { first_line: Size, findings: Findings }
+  claim @findings.study.lists_each_line_once(@first_line), are_distinct(@findings.sessions)
 
 pub fn Chapter.of(
   input: Corpus,
@@ -26,6 +27,9 @@ pub type Collector {
   // The chapters that have come before their turn, by their first lines.
   early: Map<Int, Chapter> = Map(),
 }
+  claim @study.lists_each_line_once(line_after_header)
+  claim @seen.keys() == @study.sessions
+  claim every line, chapter in @early { chapter.first_line == line }
 
 pub fn Collector.new() -> Collector { Collector {} }
 
@@ -42,12 +46,27 @@ pub fn Collector.add(edit self, take chapter: Chapter) -> Bool {
 }
 
 fn Collector.append(edit self, take next: Chapter) -> Bool {
+  proved require next.first_line == line_after_header + @study.row_count
+  claim result == not (old next).findings.sessions.any(key => (old @study).sessions.has(key))
+  claim if result {
+    @study.row_count == old @study.row_count + (old next).findings.study.row_count
+  }
+
   if next.findings.sessions.any(key => @seen.has(key)) { return false }
-  for key in next.findings.sessions { @seen.add(key) }
+  for i, key in next.findings.sessions {
+    invariant @seen.keys() == @study.sessions + next.findings.sessions[..i]
+
+    @seen.add(key)
+  }
+
   @study.add(take next.findings)
   true
 }
 
 pub fn Collector.take_all(edit self) -> Collector { replace(edit self, Collector {}) }
 
-pub fn Collector.into_study(take self) -> Study { take @study }
+pub fn Collector.into_study(take self) -> Study {
+  claim result.lists_each_line_once(line_after_header), are_distinct(result.sessions)
+
+  take @study
+}

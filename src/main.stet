@@ -4,6 +4,7 @@ import io
 import system
 import ./ages { BandWidth }
 import ./charts
+import ./corpus
 import ./normalize { Minimum, Screening }
 import ./pipeline { Input, Unreadable }
 import ./reports { Drafts }
@@ -43,6 +44,11 @@ type Failure = bad_input(Text) | write_failed(Text)
 
 // Writes the reports that are about the whole study, and returns the summary.
 fn conclude(results: Study, settings: Settings, drafts: Drafts) -> Text {
+  // Whichever way the samples were read, no line is lost or repeated, and no session is scaled
+  // twice.
+  proved require results.lists_each_line_once(corpus.line_after_header),
+    study.are_distinct(results.sessions)
+
   (adults, minimum) = (settings.targets, settings.screening.minimum)
   bands = ages.bands(results.visits, settings.band_months)
   comparisons = summary.comparisons(bands, results.tallies, adults, minimum, settings.apart_below)

@@ -6,13 +6,13 @@ import system
 import tasks
 import ./batches { Plan }
 import ./collecting { Chapter, Collector }
-import ./corpus { Corpus, Gathered, Session }
+import ./corpus { Corpus, Gathered, Session, line_after_header }
 import ./header { Columns, HeaderError }
 import ./quick { Layout }
 import ./reports { Drafts }
 import ./rows
 import ./stitching { Cut, Scattered, Stitcher, Stretch }
-import ./study { Findings, Settings, Study }
+import ./study { Findings, Settings, Study, are_distinct }
 import ./targets { Targets }
 import ./turns { Ledger, Turns }
 
@@ -93,16 +93,18 @@ fn gather_pipe(take input: io.Reader, batch_bytes: Size, layout: Layout) -> Gath
 
 // Reads every sample into memory. The text isn't kept.
 pub fn Input.read_whole(take self, batch_bytes: Size = gathered_batch_bytes) -> Corpus {
+  claim if succeeds { result.first_line == line_after_header }
+
   Input { file, rest, layout, plan } = take self
   gathered = match plan {
     some(ranges) => gather_file(file, Plan { ..ranges, batch_bytes }, layout)
     none => gather_pipe(rest, batch_bytes, layout)
   }
 
-  gathered.settle_ages(corpus.line_after_header)
+  gathered.settle_ages(line_after_header)
 }
 
-locked port Stitching = Stitcher { add, next_work }
+locked port Stitching = Stitcher { add, next_work, finish }
 locked port Collecting = Collector { add, take_all }
 
 const batch_added = tasks.Notify.new()
@@ -145,6 +147,15 @@ pub fn Input.can_stream(self) -> Bool { @plan is not none }
 // Reports each session as it's read, and keeps none of its samples. It fails with Scattered if a
 // session turns up again, and the input can then still be read whole.
 pub fn Input.study_streamed(self, settings: Settings, drafts: Drafts) -> Study {
+  claim if succeeds {
+    result.lists_each_line_once(line_after_header) and are_distinct(result.sessions)
+  }
+
+  // It has as many rows as the batches did. This one holds because it's checked below.
+  claim if succeeds {
+    any Stitcher.finish returned parsed { result.row_count == parsed }
+  }
+
   plan = @plan else panic("a pipe isn't streamed")
   core_count = min(cores.count(), plan.count())
   with Stitching = Stitcher(plan.count(), max_lead: 4 * core_count),
@@ -152,7 +163,9 @@ pub fn Input.study_streamed(self, settings: Settings, drafts: Drafts) -> Study {
       Turns = Ledger.start(drafts) {
     cores.each(core_count, _core => @study_stretches(plan, settings, drafts))
     turns.finish(drafts)
-    Collecting.take_all().into_study()
+    whole = Collecting.take_all().into_study()
+    if whole.row_count != Stitching.finish() { panic("every stretch has been studied") }
+    whole
   }
 }
 
@@ -161,7 +174,12 @@ const samples_per_job = 8000
 
 data Job { number: Size, start: Size, end: Size }
 
+spec fn end_of(jobs: [Job]) -> Int { jobs.last()?.end else 0 }
+
 fn jobs_for(sessions: [Session], job_size: Size) -> List<Job> {
+  claim every i, job in result { job.number == i and job.start == end_of(result[..i]) }
+  claim end_of(result) == sessions.size
+
   var jobs = List<Job>(), start: Size = 0, size = 0
   for i, session in sessions {
     size += session.size()
@@ -173,7 +191,14 @@ fn jobs_for(sessions: [Session], job_size: Size) -> List<Job> {
   jobs
 }
 
+spec fn Job.gives(self, findings: Findings, input: Corpus) -> Bool {
+  @start <= @end <= input.sessions.size
+    and findings.study.is_of(input.sessions[@start..@end], input.first_line)
+}
+
 fn Job.run(self, input: Corpus, settings: Settings, drafts: Drafts) -> Findings {
+  claim if succeeds { @gives(result, input) }
+
   if not tasks.yield_now() { fail drafts.canceled() }
   var desk = Turns.borrow_desk()
   findings =
@@ -189,21 +214,33 @@ pub fn study_whole(
   drafts: Drafts,
   job_size: Size = samples_per_job,
 ) -> Study {
-  tested claim if succeeds { result.row_count == input.row_count }
-
-  drafts.make_room()
-  var whole = with Turns = Ledger.start(drafts) {
-    joined = cores.fold(
-      jobs_for(input.sessions, job_size),
-      :in_order,
-      Study(),
-      job => job.run(input, settings, drafts),
-      (edit so_far, take findings) => so_far.add(findings),
-    )
-    turns.finish(drafts)
-    joined
+  claim if succeeds { result.row_count == input.row_count }
+  claim if succeeds {
+    result.lists_each_line_once(input.first_line) and are_distinct(result.sessions)
   }
 
+  drafts.make_room()
+  jobs = jobs_for(input.sessions, job_size)
+  found = with Turns = Ledger.start(drafts) {
+    by_job = cores.map(jobs, job => job.run(input, settings, drafts))
+    turns.finish(drafts)
+    by_job
+  }
+
+  prove found.size == jobs.size, every i, job in jobs { job.gives(found[i], input) }
+  spec all_found = found
+  var whole = Study()
+  for i, findings in take found {
+    invariant end_of(jobs[..i]) <= input.sessions.size
+    invariant whole.is_of(input.sessions[..end_of(jobs[..i])], input.first_line)
+
+    spec (start, end) = (jobs[i].start, jobs[i].end)
+    prove identical(findings, all_found[i])
+    prove input.sessions[..end] == input.sessions[..start] + input.sessions[start..end]
+    whole.add(findings)
+  }
+
+  prove whole.is_of(input.sessions, input.first_line)
   drafts.add(:rejected, whole.list_rejections(input))
   whole
 }

@@ -90,6 +90,14 @@ pub fn Stitcher.new(batch_count: Size, max_lead: Size) -> Stitcher {
   Stitcher { batch_count, max_lead }
 }
 
+// Returns the number of rows that the batches had.
+pub fn Stitcher.finish(self) -> Int {
+  claim @stitched == @batch_count, result == @row_count
+
+  if @stitched != @batch_count { panic("every batch has been added") }
+  @row_count
+}
+
 pub type Work = study(Stretch) | parse(Size) | done
 
 // Returns none if the caller has to wait for another core's batch. A core that adds a batch asks

@@ -22,7 +22,7 @@ pub data Settings {
 }
 
 pub type Study {
-  pub readonly row_count: Int = 0,
+  pub readonly row_count: Size = 0,
   pub readonly visits: List<Visit> = [],
   pub readonly tallies: Tallies = Tallies(),
   // The number of rows that rejected.csv lists, in all and for each Reason.
@@ -49,6 +49,12 @@ pub spec fn Study.times_unlisted(self, row: Int) -> Int { times_rejected(@unlist
 pub spec fn Study.lists_each_line_once(self, first_line: Int) -> Bool {
   @unlisted.is_empty() and every line: Size {
     @times_listed(line) == Int(first_line <= line < first_line + @row_count)
+  }
+}
+
+pub spec fn are_distinct(sessions: [SessionKey]) -> Bool {
+  every j in 0..sessions.size {
+    every i in 0..j { sessions[i] != sessions[j] }
   }
 }
 
@@ -154,7 +160,8 @@ pub fn Findings.of_all(
 ) -> Findings {
   claim result.study.row_count == input.row_count,
     result.study.lists_each_line_once(input.first_line)
-  claim result.sessions == input.sessions.map(session => session.key())
+  claim result.sessions == input.sessions.map(session => session.key()),
+    are_distinct(result.sessions)
 
   var findings = Findings.of(input, input.sessions, settings, edit kept, edit lines)
   lines.rejected.append(findings.study.list_rejections(input))
