@@ -59,6 +59,10 @@ pub spec fn Grouped.has_samples(self, span: Span, slot: Int, input: Samples) -> 
     }
 }
 
+pub spec fn count_in_slot(input: Samples, runs: [Run], slot: Int) -> Int {
+  in_slot(input.slots, rows_in(runs), slot).size
+}
+
 fn count_slots(slots: [u32], edit counts: [Int]) {
   claim every slot in 0..counts.size {
     counts[slot] == (old counts)[slot] + slots.count(each => each == slot)
@@ -175,6 +179,8 @@ fn lay_out(counts: [Int]) -> (List<Span>, Size) {
 pub fn Grouped.of(input: Samples, runs: [Run], vowel_count: Size) -> Grouped {
   claim result.spans.size == vowel_count + 1, are_apart(result.spans, result.rows.size)
   claim every slot, span in result.spans { result.has_samples(span, slot, input) }
+
+  claim every slot, span in result.spans { span.count == count_in_slot(input, runs, slot) }
 
   // No row is lost, repeated or brought in.
   claim result.spans.sum(span => span.count) == runs.sum(run => run.size)

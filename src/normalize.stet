@@ -1,6 +1,6 @@
 // Estimates one session's scale, and puts its plausible samples on the adult scale.
 import ./clouds { Cloud }
-import ./grouping { Grouped, Span, are_apart, times_at }
+import ./grouping { Grouped, Span, are_apart, count_in_slot, times_at }
 import ./kernels { Point }
 import ./medians
 import ./reasons { Reason, Rejection, times_rejected }
@@ -110,6 +110,11 @@ pub fn normalize_session(
   claim every vowel in result.kept {
     result.scale is some(factor) and is_scaled_by(result, vowel, input, runs, factor)
   }
+
+  // It has a scale if enough of its samples are plausible.
+  claim (result.scale is not none)
+    == (runs.sum(run => run.size) - count_in_slot(input, runs, samples.implausible)
+      >= screening.minimum)
 
   // Each of the session's rows is kept or rejected, once, and no other row is either.
   claim every row: Size {

@@ -104,7 +104,10 @@ pub simd fn drop(
       == times_at(old rows, 0, count, row) + times_rejected(old rejected, row)
   }
 
-  // A row that's left still has its own values.
+  // It rejects as many as are too far. A row that's left isn't, and still has its own values.
+  claim count - result
+    == range_list(0, count).count(i => is_further((old z1)[i], (old z2)[i], usual, max_stray))
+  claim every i in 0..result { not is_further(z1[i], z2[i], usual, max_stray) }
   claim every i in 0..result {
     any j in 0..count {
       rows[i] == (old rows)[j] and identical(z1[i], (old z1)[j]) and identical(z2[i], (old z2)[j])

@@ -18,7 +18,7 @@ spec fn Given.is_stray(self, i: Int) -> Bool {
 
 // The places before `end` that aren't strays.
 spec fn Given.near(self, end: Int) -> [Int] {
-  claim result.size <= max(end, 0), every i in result { 0 <= i < end }
+  claim result.size <= max(end, 0), every i in result { 0 <= i < end and not @is_stray(i) }
 
   if end <= 0 { return [] }
   if @is_stray(end - 1) { @near(end - 1) } else { @near(end - 1) + [end - 1] }
@@ -83,6 +83,7 @@ proof fn pack_one(given: Given, rows: [Size], z1: [F32], z2: [F32], at: Int, to:
 
 proof fn sizes_add_up(given: Given, end: Size) {
   claim given.near(end).size + given.rejected_by(end).size == end + given.rejected.size
+  claim given.near(end).size + range_list(0, end).count(i => given.is_stray(i)) == end
 }
 
 proof fn times_add_up(given: Given, rows: [Size], end: Size, row: Int) {
