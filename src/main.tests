@@ -176,6 +176,15 @@ test "an input is never overwritten" (report: reports.Report) with scenarios {
   })
 }
 
+test "the targets are never overwritten" (report: reports.Report) with scenarios {
+  with_samples("", () => {
+    write_file(report.file, adult_vowels)
+    expect run_command("in.csv --targets {report.file} --min-samples 3 --out .")
+      == refusal("a report would overwrite an input, so choose another --out")
+    expect read_file(report.file) == adult_vowels
+  })
+}
+
 test "a disk that fails never leaves old reports among new ones" with scenarios {
   changes_before_failure = each(0..60)
   with_samples(mixed_rows, () => {

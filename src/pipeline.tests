@@ -32,6 +32,11 @@ fn written() -> Text {
   ["kept", "rejected", "sessions", "bilingual"].map(name => io.read_text("out/{name}.csv")).join("")
 }
 
+fn listed_lines() -> List<Int> {
+  text = io.read_text("out/kept.csv") + io.read_text("out/rejected.csv")
+  text.lines().filter_map(line => line.cut(',').0.to_int()).sorted()
+}
+
 fn streamed(input: Input) -> Text {
   totals = reports.replace_all(
     "out",
@@ -66,6 +71,7 @@ test "streaming gives what holding every sample gives" (batch_bytes: u8) {
   found = streamed(input_of(lines, Int(batch_bytes) + 10))
   expect found == held_whole(lines)
   expect found.starts_with("{lines.count("\n")} sample")
+  expect listed_lines() == List.filled_by(lines.count("\n"), row => row + 2)
 }
 
 test "a session is never split, wherever its rows turn up again" (batch_bytes: u8) {
@@ -78,6 +84,20 @@ test "a session is never split, wherever its rows turn up again" (batch_bytes: u
   trace(lines)
   found = streamed(input_of(lines, Int(batch_bytes) + 10)) catch Scattered(_) { return }
   expect found == held_whole(lines)
+}
+
+fn both_speakers(vowel: Str) -> Text { "a,1,36,{vowel}\n".repeat(3) + "b,1,36,{vowel}\n".repeat(3) }
+
+// Alone, the English would have a scale of 1.2, and the Spanish 1.4.
+const english_first = both_speakers("en,i,360,2760") + both_speakers("es,i,392,3080")
+
+test "a file with its English first isn't streamed, wherever its batches end" {
+  expect streamed(input_of(english_first, each(1..english_first.size))) fails Scattered {}
+}
+
+test "a file with its English first gets one scale for each session" {
+  expect held_whole(english_first) == streamed(input_of(english_first, english_first.size))
+  expect io.read_text("out/sessions.csv").lines()[1..] == ["a,1,36,6,0,1.3000", "b,1,36,6,0,1.3000"]
 }
 
 const three_sessions =
