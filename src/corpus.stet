@@ -371,6 +371,12 @@ pub fn Gathered.append(edit self, later: Gathered) {
 
 pub fn Gathered.last_session(self) -> SessionKey? { @sessions.last()?.key() }
 
+fn renumber_runs(edit runs: [Run], at: Size) {
+  claim is_moved_down(old runs, runs, at)
+
+  for edit run in runs { run.start -= at }
+}
+
 // Counts rows from `at`, which none of them is before.
 fn renumber(edit sessions: [Session], at: Size) {
   claim every row: Size {
@@ -384,7 +390,7 @@ fn renumber(edit sessions: [Session], at: Size) {
     invariant every j in 0..i { is_renumbered((old sessions)[j], sessions[j], at) }
     invariant sessions[i..] == (old sessions)[i..]
 
-    for edit run in session.runs { run.start -= at }
+    renumber_runs(edit session.runs, at)
   }
 
   prove every row: Int {
