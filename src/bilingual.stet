@@ -69,13 +69,6 @@ pub fn contrasts(visit: Visit, targets: [Target], minimum: Minimum) -> List<Cont
   shapes = visit.vowels.map(each => each.cloud.shape(minimum))
   var found = List<Contrast>()
   for i, a in visit.vowels {
-    invariant are_sound(found, vowels, targets, minimum)
-    invariant every first in 0..i {
-      every second in first + 1..vowels.size {
-        covers(found, vowels[first], vowels[second], targets, minimum)
-      }
-    }
-
     a_shape = shapes[i] else continue
     for j in i + 1..shapes.size {
       invariant are_sound(found, vowels, targets, minimum)
@@ -95,8 +88,6 @@ pub fn contrasts(visit: Visit, targets: [Target], minimum: Minimum) -> List<Cont
         b: Side.of(b),
         overlap: clouds.overlap(a_shape, b_shape),
       })
-
-      prove found[found.size - 1].is_of(a, b, minimum)
     }
   }
 

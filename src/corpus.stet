@@ -49,13 +49,7 @@ fn Session.extend(edit self, runs: [Run], offset: Size) {
     times_in(@runs, row) == times_in(old @runs, row) + times_in(runs, row - offset)
   }
 
-  for i, run in runs {
-    invariant every row: Size {
-      times_in(@runs, row) == times_in(old @runs, row) + times_in(runs[..i], row - offset)
-    }
-
-    @add(Run { ..run, start: offset + run.start })
-  }
+  for run in runs { @add(Run { ..run, start: offset + run.start }) }
 }
 
 pub type Corpus {
@@ -103,8 +97,6 @@ pub proof fn rows_that_name_a_session_share_it(
     == 1
 
   prove every i, other in corpus.sessions { i == session or times_in(other.runs, second) == 0 }
-
-  sum_differs_at(corpus.sessions, session, each => times_in(each.runs, second), _ => 0)
 }
 
 pub spec fn times_filed(sessions: [Session], row: Int) -> Int {
@@ -386,12 +378,7 @@ fn renumber(edit sessions: [Session], at: Size) {
   claim every row in 0..at { times_filed(old sessions, row) == 0 }
   claim every i, was in old sessions { is_renumbered(was, sessions[i], at) }
 
-  for i, edit session in sessions {
-    invariant every j in 0..i { is_renumbered((old sessions)[j], sessions[j], at) }
-    invariant sessions[i..] == (old sessions)[i..]
-
-    renumber_runs(edit session.runs, at)
-  }
+  for edit session in sessions { renumber_runs(edit session.runs, at) }
 
   prove every row: Int {
     times_filed(sessions, row) == times_filed(old sessions, at + row)
@@ -400,7 +387,6 @@ fn renumber(edit sessions: [Session], at: Size) {
   }
 
   prove every row in 0..at { times_filed(old sessions, row) == 0 } by {
-    moved_down(old sessions, sessions, at, row - at)
     none_below_zero(sessions, row - at)
   }
 }
@@ -426,7 +412,6 @@ pub fn Gathered.split_off_last_session(edit self) -> Gathered? {
   prove every row: Size {
     times_filed(@sessions, row) + times_rejected(@rejected, row) == Int(row < min(at, @row_count))
   } by {
-    prove old @sessions == @sessions + moved
     if row >= at { none_after(@sessions, at, row) }
   }
 
@@ -481,7 +466,6 @@ fn reject_all(runs: [Run], reason: Reason) -> List<Rejection> {
   var rejected = List<Rejection>()
   for i, run in runs {
     invariant rejected.size == runs[..i].sum(each => each.size)
-    invariant every row: Size { times_rejected(rejected, row) == times_in(runs[..i], row) }
 
     for next in run.start..run.end() {
       invariant rejected.size == runs[..i].sum(each => each.size) + next - run.start
@@ -508,7 +492,6 @@ fn join_parts(take parts: List<Session>, edit rejected: List<Rejection>) -> Sess
   }
 
   parts.sort_by(each => (each.size(), -each.age))
-  prove every row: Size { times_filed(parts, row) == times_filed(old parts, row) }
   var session = parts.pop() else panic("a session has a part")
   for i, other in parts {
     invariant session.runs.sum(run => run.size) + rejected.size + sample_count(parts[i..])

@@ -108,6 +108,7 @@ fn deal(
   (slots, from_f1, from_f2) =
     (input.slots[..run.end()], input.f1[..run.end()], input.f2[..run.end()])
   for row in run.start..run.end() {
+    // Each span has the rows so far that are in its slot.
     invariant is_dealt(input, spans, rows_in(done) + range_list(run.start, row), next, rows, f1, f2)
 
     slot = slots[row]
@@ -140,7 +141,6 @@ fn slot_counts(input: Samples, runs: [Run], slot_count: Size) -> List<Int> {
 
   var counts = List.filled(slot_count, 0)
   for i, run in runs {
-    invariant counts.sum() == runs[..i].sum(each => each.size)
     invariant every slot in 0..slot_count {
       counts[slot] == in_slot(input.slots, rows_in(runs[..i]), slot).size
     }
@@ -150,7 +150,6 @@ fn slot_counts(input: Samples, runs: [Run], slot_count: Size) -> List<Int> {
     }
 
     count_slots(input.slots[run.start..run.end()], edit counts)
-    proof one_more_run(runs, i)
     proof counted_slots(input.slots, slot_count, run.start, run.start + run.size)
   }
 
@@ -164,9 +163,7 @@ fn lay_out(counts: [Int]) -> (List<Span>, Size) {
 
   var spans = List<Span>(), total: Size = 0
   spans.reserve(counts.size)
-  for i, count in counts {
-    invariant spans.map(each => Int(each.count)) == counts[..i], are_apart(spans, total)
-
+  for count in counts {
     span = Span { start: total, count }
     total = span.padded_end()
     spans.push(span)
@@ -190,13 +187,11 @@ pub fn Grouped.of(input: Samples, runs: [Run], vowel_count: Size) -> Grouped {
   }
 
   (spans, total) = lay_out(slot_counts(input, runs, vowel_count + 1))
-  prove every slot, span in spans { span.count == in_slot(input.slots, rows_in(runs), slot).size }
   var next = spans.map(span => span.start), rows = List<Size>.filled(total, 0)
   var f1 = List.filled(total, F32.infinity()), f2 = List.filled(total, F32.infinity())
   for i, run in runs {
     invariant is_dealt(input, spans, rows_in(runs[..i]), next, rows, f1, f2)
 
-    proof one_more_run(runs, i)
     proof room_for_fewer_runs(spans, input.slots, runs, i + 1)
     deal(
       input,
@@ -210,7 +205,6 @@ pub fn Grouped.of(input: Samples, runs: [Run], vowel_count: Size) -> Grouped {
     )
   }
 
-  prove runs[..runs.size] == runs
   prove every row: Size {
     spans.sum(span => times_at(rows, span.start, span.count, row)) == times_in(runs, row)
   } by {

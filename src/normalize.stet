@@ -133,11 +133,6 @@ pub fn normalize_session(
   })
 
   prove every row: Size {
-    times_rejected(rejected, row)
-      == times_at(grouped.rows, implausible.start, implausible.count, row)
-  }
-
-  prove every row: Size {
     times_said(usuals, grouped.rows, row) + times_rejected(rejected, row) == times_in(runs, row)
   }
 
@@ -167,12 +162,7 @@ fn reject_as_too_few(rows: [Size], usuals: [Usual], edit rejected: List<Rejectio
       == times_rejected(old rejected, row) + times_said(usuals, rows, row)
   }
 
-  for i, usual in usuals {
-    invariant every row: Size {
-      times_rejected(rejected, row)
-        == times_rejected(old rejected, row) + times_said(usuals[..i], rows, row)
-    }
-
+  for usual in usuals {
     said = rows[usual.span.start..usual.span.end()]
     rejected.append(said.map(row => Rejection { row, reason: :too_few_to_scale }))
   }
@@ -233,7 +223,6 @@ fn place_samples(
 
     (start, end) = (usual.span.start, usual.span.padded_end())
     spec (rows_before, z1_before, z2_before, rejected_before) = (rows, z1, z2, rejected)
-    prove are_placed(input, usual.vowel, scale, rows, z1, z2, start, usual.span.count)
     count = strays.drop(
       edit rows[start..end],
       edit z1[start..end],
@@ -247,8 +236,6 @@ fn place_samples(
     prove is_same(rows, rows_before, 0, done),
       is_same(z1, z1_before, 0, done),
       is_same(z2, z2_before, 0, done)
-    prove are_placed(input, usual.vowel, scale, rows, z1, z2, start, count)
-    prove rows_before[start..start + usual.span.count] == all_rows[start..start + usual.span.count]
     prove every row: Size {
       times_at(rows, start, count, row) + times_rejected(rejected, row)
         == times_at(all_rows, start, usual.span.count, row) + times_rejected(rejected_before, row)

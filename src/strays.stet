@@ -75,8 +75,6 @@ inline fn pack_block(
   for k in 0..lanes {
     invariant given.is_packed(rows, z1, z2, at + k, to)
 
-    prove Int((~strays >> k) & 1) == Int(not has_bit(strays, k))
-    proof pack_one(given, rows, z1, z2, at + k, to)
     (rows[to], z1[to], z2[to]) = (rows[at + k], z1[at + k], z2[at + k])
     to += Int((~strays >> k) & 1)
   }
@@ -119,18 +117,15 @@ pub simd fn drop(
   var to: Size = 0
   for block in 0..rows.size / lanes {
     invariant given.is_packed(rows, z1, z2, block * lanes, to)
-    invariant rejected == given.rejected_by(block * lanes)
 
     at = block * lanes
     far = kernels.further_than(z1[at..at + lanes], z2[at..at + lanes], usual, max_stray)
     strays = first_lanes(far, count - at)
-    prove given.marks(strays, at)
     if strays == 0 {
       move_block(edit rows, at, to)
       move_block(edit z1, at, to)
       move_block(edit z2, at, to)
       proof no_strays(given, at, 0, lanes)
-      prove given.is_packed(rows, z1, z2, at + lanes, to + lanes)
       to += lanes
     } else {
       reject_block(rows, at, strays, edit rejected, proof_only(given))

@@ -3,7 +3,6 @@
 import ./ages { BandWidth, Visit }
 import ./bilingual { Tallies, Verdict }
 import ./corpus { Corpus, Session, SessionKey, times_filed }
-import ./grouping { times_at }
 import ./kept_lines { Buffer }
 import ./normalize { Kept, Screening, times_kept }
 import ./reasons { Reason, Rejection, times_rejected }

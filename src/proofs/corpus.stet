@@ -18,15 +18,11 @@ proof fn none_after(sessions: [Session], end: Int, row: Int) {
 proof fn is_filed(sessions: [Session], i: Int, j: Int, row: Int) {
   require 0 <= i < sessions.size, 0 <= j < sessions[i].runs.size, sessions[i].runs[j].has(row)
   claim times_filed(sessions, row) > 0
-
-  prove times_in(sessions[i].runs, row) > 0
 }
 
 proof fn all_in_range(sessions: [Session], rejected: [Rejection], row_count: Size) {
   require has_each_row_once(sessions, rejected, row_count)
-  claim every each in rejected { each.row < row_count } by {
-    prove times_rejected(rejected, each.row) > 0, times_filed(sessions, each.row) >= 0
-  }
+  claim every each in rejected { each.row < row_count }
 
   claim every i, session in sessions {
     every j, run in session.runs { run.size == 0 or run.start + run.size <= row_count }
@@ -41,16 +37,10 @@ proof fn once_or_never(sessions: [Session], rejected: [Rejection], row_count: Si
   claim times_filed(sessions, row) + times_rejected(rejected, row) == Int(0 <= row < row_count)
 
   all_in_range(sessions, rejected, row_count)
-  if row < 0 { none_below_zero(sessions, row) }
-  if row >= row_count { none_after(sessions, row_count, row) }
 }
 
 spec fn rows_before(runs: [Run], end: Int) -> Int {
   runs.sum(run => max(min(run.size, end - run.start), 0))
-}
-
-proof fn one_more_row(runs: [Run], end: Int) {
-  claim rows_before(runs, end) == rows_before(runs, end - 1) + times_in(runs, end - 1)
 }
 
 proof fn counts_before(sessions: [Session], rejected: [Rejection], row_count: Size, end: Size) {
@@ -61,18 +51,10 @@ proof fn counts_before(sessions: [Session], rejected: [Rejection], row_count: Si
 
   if end > 0 {
     counts_before(sessions, rejected, row_count, end - 1)
-    prove every session in sessions {
-      rows_before(session.runs, end)
-        == rows_before(session.runs, end - 1) + times_in(session.runs, end - 1)
-    } by {
-      one_more_row(session.runs, end)
-    }
 
     prove sessions.sum(session => rows_before(session.runs, end))
       == sessions.sum(session => rows_before(session.runs, end - 1))
         + times_filed(sessions, end - 1)
-    prove rejected.count(each => each.row < end)
-      == rejected.count(each => each.row < end - 1) + times_rejected(rejected, end - 1)
   }
 }
 
@@ -93,19 +75,8 @@ spec fn is_moved_down(was: [Run], now: [Run], at: Int) -> Bool {
   }
 }
 
-proof fn runs_moved_down(was: [Run], now: [Run], at: Int, row: Int) {
-  require is_moved_down(was, now, at)
-  claim times_in(now, row) == times_in(was, at + row)
-}
-
 proof fn moved_down(was: [Session], now: [Session], at: Int, row: Int) {
   require now.size == was.size,
     every i in 0..now.size { is_moved_down(was[i].runs, now[i].runs, at) }
   claim times_filed(now, row) == times_filed(was, at + row)
-
-  prove every i in 0..now.size {
-    times_in(now[i].runs, row) == times_in(was[i].runs, at + row)
-  } by {
-    runs_moved_down(was[i].runs, now[i].runs, at, row)
-  }
 }

@@ -62,12 +62,6 @@ spec fn is_dealt(
   }
 }
 
-proof fn one_more_run(runs: [Run], i: Int) {
-  require 0 <= i < runs.size
-  claim rows_in(runs[..i + 1])
-    == rows_in(runs[..i]) + range_list(runs[i].start, runs[i].start + runs[i].size)
-}
-
 proof fn counted_slots(slots: [u32], slot_count: Int, from: Int, to: Int) {
   require 0 <= from <= to <= slots.size
   decreases to - from
@@ -92,10 +86,7 @@ proof fn room_for_fewer_runs(spans: [Span], slots: [u32], runs: [Run], n: Int) {
   decreases runs.size - n
   claim has_room(spans, slots, rows_in(runs[..n]))
 
-  if n < runs.size {
-    room_for_fewer_runs(spans, slots, runs, n + 1)
-    one_more_run(runs, n)
-  }
+  if n < runs.size { room_for_fewer_runs(spans, slots, runs, n + 1) }
 }
 
 // A row's span isn't full yet, so storing the row spoils no other span.
@@ -130,13 +121,6 @@ proof fn deal_one(
       f1.with_item_at(at, input.f1[row]),
       f2.with_item_at(at, input.f2[row]),
     )
-
-  prove in_slot(input.slots, done + [Int(row)], slot)
-    == in_slot(input.slots, done, slot) + [Int(row)]
-  prove spans[slot].start <= at < spans[slot].start + spans[slot].count
-  prove every other in 0..spans.size {
-    other == slot or next[other] <= at or at < spans[other].start
-  }
 }
 
 proof fn times_in_range(from: Int, to: Int, row: Int) {

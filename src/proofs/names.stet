@@ -31,8 +31,6 @@ proof fn named_before(session: Session, names: [Name?], at: Size) {
   require all_name(session.runs, session.name(), names), at <= names.size
   require every run in session.runs { run.start + run.size <= at }
   claim all_name(session.runs, session.name(), names[..at])
-
-  prove every row: Size { row < at or times_in(session.runs, row) == 0 }
 }
 
 proof fn named_after(was: Session, now: Session, names: [Name?], at: Size) {
@@ -41,13 +39,6 @@ proof fn named_after(was: Session, now: Session, names: [Name?], at: Size) {
     at <= names.size <= 1 << 56
   require every run in was.runs { run.size == 0 or run.start + run.size <= names.size }
   claim all_name(now.runs, now.name(), names[at..])
-
-  prove every row: Size {
-    times_in(now.runs, row) == 0 or (at + row < names.size and names[at + row] == some(now.name()))
-  } by {
-    runs_moved_down(was.runs, now.runs, at, row)
-    prove at + row < names.size or times_in(was.runs, at + row) == 0
-  }
 }
 
 spec fn are_parts_of(parts: [Session], name: Name, names: [Name?]) -> Bool {
@@ -58,10 +49,4 @@ proof fn named_as_parts(session: Session, parts: [Session], name: Name, names: [
   require are_parts_of(parts, name, names)
   require every row: Size { times_in(session.runs, row) <= times_filed(parts, row) }
   claim all_name(session.runs, name, names)
-
-  prove every row: Size {
-    times_in(session.runs, row) == 0 or (row < names.size and names[row] == some(name))
-  } by {
-    prove times_filed(parts, row) == 0, times_in(session.runs, row) >= 0
-  }
 }

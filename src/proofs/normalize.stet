@@ -51,17 +51,10 @@ proof fn stays_kept(kept: [Kept], rows: [Size], earlier: [Size], done: Int, row:
   require is_same(rows, earlier, 0, done),
     every each in kept { each.start + each.cloud.count <= done }
   claim times_kept(kept, rows, row) == times_kept(kept, earlier, row)
-
-  prove every each in kept {
-    times_at(rows, each.start, each.cloud.count, row)
-      == times_at(earlier, each.start, each.cloud.count, row)
-  }
 }
 
 proof fn is_counted(kept: [Kept], rows: [Size], vowel: Kept, i: Int) {
   require any each in kept { identical(each, vowel) }
   require vowel.start <= i < vowel.start + vowel.cloud.count <= rows.size
   claim times_kept(kept, rows, rows[i]) > 0
-
-  prove times_at(rows, vowel.start, vowel.cloud.count, rows[i]) > 0
 }

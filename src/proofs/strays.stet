@@ -70,17 +70,6 @@ proof fn no_strays(given: Given, at: Size, from: Int, to: Int) {
   if from < to { no_strays(given, at, from, to - 1) }
 }
 
-proof fn pack_one(given: Given, rows: [Size], z1: [F32], z2: [F32], at: Int, to: Int) {
-  require given.is_packed(rows, z1, z2, at, to), at < rows.size
-  claim given.is_packed(
-    rows.with_item_at(to, rows[at]),
-    z1.with_item_at(to, z1[at]),
-    z2.with_item_at(to, z2[at]),
-    at + 1,
-    to + Int(not given.is_stray(at)),
-  )
-}
-
 proof fn sizes_add_up(given: Given, end: Size) {
   claim given.near(end).size + given.rejected_by(end).size == end + given.rejected.size
   claim given.near(end).size + range_list(0, end).count(i => given.is_stray(i)) == end

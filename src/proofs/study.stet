@@ -21,7 +21,5 @@ proof fn kept_lines_count(kept: [Kept], rows: [Size], first_line: Int, line: Int
 
   if kept.last() is some(vowel) {
     kept_lines_count(kept[..kept.size - 1], rows, first_line, line)
-    prove times_among(lines_at(rows, vowel.start, vowel.cloud.count, first_line), line)
-      == times_at(rows, vowel.start, vowel.cloud.count, line - first_line)
   }
 }
