@@ -15,6 +15,8 @@ pub data Session { speaker: Text, label: Text, age: Size, runs: List<Run> = [] }
 pub type SessionKey = (Text, Text, Size?)
 
 pub fn Session.key(self) -> SessionKey {
+  claim key_name(result) == @name()
+
   (@speaker, @label, if @label.is_empty() { @age } else { none })
 }
 

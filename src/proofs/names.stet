@@ -16,7 +16,7 @@ spec fn is_index(positions: Map<List<u8>, Size>, sessions: [Session]) -> Bool {
   }
 }
 
-pub spec fn key_name(key: SessionKey) -> Name {
+spec fn key_name(key: SessionKey) -> Name {
   Name { speaker: key.0.bytes, label: key.1.bytes, age: key.2 }
 }
 
