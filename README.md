@@ -54,8 +54,23 @@ On four cores with AVX-512 and a fast disk, 20 million samples (1 GB) take about
 That's for a file that's listed session by session, where each session is reported as soon as the next one starts. Any other order, or a pipe, gives the same results, but has to be held in memory: about 15 bytes a sample, or 45 if the rows are shuffled.
 
 ## What's proved, and what's only tested
-- **One scale.** It's proved that the conversion to Bark divides all the frequencies that it's given by one scale. That every kept sample of a session, in either language, comes out divided by that session's scale is only tested. So are which rows make up a session, and the value of the scale.
-- **The minimum.** It's proved that in an age band, a vowel has a mean and an ellipse, and a pair has an overlap, exactly when each count of samples reaches the minimum, and that no pair below it is compared within a session. Gathering the samples for those counts, and writing the results, are only tested.
-- **The totals.** It's proved that gathering rows into sessions and adding up the sessions lose no count, and a rejection can't be made without a reason. That each session's kept and rejected samples add up to its rows is checked on every run. Splitting the file into rows, sharing them among the cores, that each line is listed once, and which are rejected and why, are only tested.
+The proofs cover runs that finish, from the rows as they were parsed to the values that are handed to the code that writes the reports. Their lemmas are in src/proofs/.
 
-The arithmetic is tested against a plain version, test/model.py. The vector code that parses lines, finds medians and writes digits is tested against the libraries that it stands in for, and streaming against holding every sample. The charts, the refusal to overwrite an input, and runs that fail or share a folder are also only tested. Indexes and sums that aren't proved safe are checked at run time.
+**One scale**
+- Proved: rows that name the same speaker and visit are put in one session, whatever their language, unless they're rejected. No finished study has a session twice, whether the file was streamed or held whole.
+- Proved: a session gets a scale exactly when the samples that passed the first screen reach the minimum. Each sample that it keeps is one of its own rows, under that row's vowel, with both frequencies divided by that one scale.
+- Only tested: the vector code that says a line names the same session as the line before, that a row's stored vowel and frequencies are its line's, the value of the scale, and that a file which can't be streamed is then read whole.
+
+**The minimum**
+- Proved: in an age band, a vowel has a mean and an ellipse, and a pair has an overlap, exactly when each count reaches the minimum. That count is the number of the vowel's samples that the band's sessions kept.
+- Proved: a session compares all its pairs of vowels that span two languages and reach the minimum, and no others. The counts that it gives are those of the samples that were compared.
+- Only tested: which sessions are in a band, that no pair is listed twice, and the summary's tallies.
+
+**The totals**
+- Proved: each parsed row is in one session or is rejected, and each of a session's rows is kept or rejected, exactly once. This goes by row numbers, so a repeat can't hide a loss. A rejection can't be made without a reason.
+- Proved: a study of samples that are held whole lists each of their line numbers once, and its kept and rejected counts add up to their number.
+- Proved: streaming joins the batches in the file's order with no row lost or repeated. Its study lists each line number once, from the first sample on with no gap, and its counts add up to that many.
+- Checked on every run: that a streamed study goes as far as the last batch's last row. The proofs don't follow work from one core to another there.
+- Only tested: splitting the file into batches and rows, which rows are rejected and why, and the counts by reason.
+
+Writing the reports' text and putting it in its place in the files are only tested, though it's proved that a Bark which is written singly is never looked up beyond the table of digits. The arithmetic is tested against a plain version, test/model.py. That a voice's size doesn't change its results, and that a vowel isn't rejected for being unlike the adult's, are only tested. The vector code that parses lines, finds medians and writes digits is tested against the libraries that it stands in for, and streaming against holding every sample. The charts, the refusal to overwrite an input, and runs that fail or share a folder are also only tested. Indexes and sums that aren't proved safe are checked at run time.
