@@ -76,6 +76,13 @@ test "tracking errors are rejected, and don't move the scale" {
     == [Rejection { row: 18, reason: :f1_out_of_range }, Rejection { row: 19, reason: :stray }]
 }
 
+test "a tracking error that's a vowel's only sample doesn't move the scale" {
+  var said = Samples {}
+  say(edit said, 0, 1.3, times: 100)
+  said.push(5, 1040.0, 3200.0)  // F2 and F3 were taken for F1 and F2.
+  expect outcome_of(said, minimum: 20).has_scale(1.3)
+}
+
 test "a session needs the minimum of plausible samples to get a scale" {
   var said = every_vowel(1.3)
   say(edit said, 0, 9.0, times: 1)
