@@ -105,3 +105,17 @@ test "each sample is kept or rejected, once" (extras: List<(AnyVowel, Hertz, Her
   for kept in outcome.kept { rows.extend(outcome.rows[kept.start..kept.end()]) }
   expect rows.sorted() == List.filled_by(said.slots.size, row => row)
 }
+
+type Sayings = List<AnyVowel> where 4 <= it.size <= 12
+
+test "one tracking error never moves the scale of four good samples or more" (
+  good: Sayings,
+  f1: Hertz,
+  f2: Hertz,
+) {
+  var said = Samples {}
+  vowel_count = each(1, 2, 6)
+  for vowel in good { say(edit said, vowel % vowel_count, 1.3, times: 1) }
+  said.push(each(0..6), F32(f1), F32(f2))
+  expect outcome_of(said).has_scale(1.3)
+}
