@@ -37,7 +37,7 @@ A run replaces these files in the `--out` folder.
 
 ## Method
 1. **Screen.** F1 has to be from 150 to 2,000 Hz, and F2 above it and from 400 to 5,000 Hz.
-2. **Scale.** Each vowel in a session, in either language, gives a ratio: the geometric mean of its median F1 and F2, over its target's. The session's scale is the median ratio, and all its frequencies are divided by that.
+2. **Scale.** Each vowel in a session, in either language, gives a ratio: the geometric mean of its median F1 and F2, over its target's. The session's scale is the median ratio, counting each once for each of its vowel's first three samples. All its frequencies are divided by that.
 3. **Convert** to Bark, by Traunmüller's formula.
 4. **Screen again.** A sample over 2.5 Bark from that session's median for the vowel is taken for a tracking error.
 5. **Measure** the straight-line distance to the adult target.

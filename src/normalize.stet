@@ -60,13 +60,19 @@ fn usuals_of(grouped: Grouped) -> List<Usual> {
   found
 }
 
-// Each vowel of either language gives one estimate, against its own target. So the scale doesn't
-// depend on which vowels were recorded or how often, and a mispronounced one is outvoted.
+// It takes this many samples for their median to withstand a tracking error.
+const most_votes = 3
+
+// Each vowel of either language gives one estimate, against its own target, and has a vote for each
+// of its first few samples. So one that's mispronounced is outvoted however often it was said, and
+// so is one whose only sample was mistracked.
 fn estimate_scale(usuals: [Usual], targets: [Target]) -> F32 {
-  var ratios = usuals.map(usual => {
+  var ratios = List<F32>()
+  for usual in usuals {
     target = targets[usual.vowel]
-    (usual.f1 / target.f1 * (usual.f2 / target.f2)).sqrt()
-  })
+    ratio = (usual.f1 / target.f1 * (usual.f2 / target.f2)).sqrt()
+    ratios.grow_by(min(usual.span.count, most_votes), ratio)
+  }
 
   ratios.sort_by(ratio => ratio)
   (ratios[(ratios.size - 1) / 2] + ratios[ratios.size / 2]) / 2.0

@@ -62,7 +62,8 @@ def analyze(samples):
             rejected += [(line, "too_few_to_scale") for line in lines]
             continue
         usual = {v: [median(f) for f in zip(*said.values())] for v, said in vowels.items()}
-        scale = median(math.sqrt(math.prod(usual[v]) / math.prod(targets[v])) for v in vowels)
+        votes = [v for v, said in vowels.items() for _ in list(said)[:3]]
+        scale = median(math.sqrt(math.prod(usual[v]) / math.prod(targets[v])) for v in votes)
         scales[session] = scale
         for vowel, said in vowels.items():
             for line, hertz in said.items():
