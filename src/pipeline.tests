@@ -134,3 +134,9 @@ test "samples that fail partway leave the earlier reports as they were" {
   expect streamed(input) fails Unreadable { .. }
   expect (written(), io.list_names("out")) == (before, names)
 }
+
+test "a file that's still being written isn't reported in part" {
+  input = input_of(three_sessions[..100], 40)
+  io.open_to_write("in.csv").add(three_sessions[100..])
+  expect streamed(input) fails Unreadable { .. }
+}
