@@ -140,3 +140,16 @@ test "a file that's still being written isn't reported in part" {
   io.open_to_write("in.csv").add(three_sessions[100..])
   expect streamed(input) fails Unreadable { .. }
 }
+
+test "samples that change in any way once they're opened are refused, streamed or whole" {
+  input = input_of(three_sessions, 40)
+  _ = tasks.sleep(1s)
+  lines = three_sessions.replace("400", each("400", "410")).repeat(2)
+  size = three_sessions.size + each(-30..=30)
+  file = io.open_to_write("in.csv")
+  file.write_at(first_line.size, lines)
+  file.resize(first_line.size + size)
+
+  expect streamed(input) fails Unreadable { .. }
+  expect input.read_whole() fails Unreadable { .. }
+}
