@@ -27,4 +27,5 @@
 - `screened_out` in sessions.csv leaves out rows that couldn't be read, or whose age conflicts.
 - Reports are first written as hidden files, such as `.kept.csv.draft`. A run that's killed may leave those, and the next one removes them.
 - An earlier run's reports stay until all the samples have been read, so a file that can't be read doesn't cost them.
+- A file of samples whose size or modification time changes while it's read is refused. A pipe is read to its end.
 - A scale near 4 or more can put a low F1 below 0 Bark. Such a sample is listed like any other.

@@ -24,7 +24,10 @@ pub fn Plan.read(self, file: io.File, number: Size, edit buffer: List<u8>) -> (S
   loop {
     end = min(wanted, available)
     buffer.grow_to(end + rows.window_size, 0)
-    if file.read_at(offset + size, edit buffer[size..end]) < end - size { fail file.error(:busy) }
+    if file.read_at(offset + size, edit buffer[size..end]) < end - size {
+      fail file.error(:changed)
+    }
+
     (size, wanted) = (end, 2 * end)
 
     first = buffer[..range].find('\n') else return (0, 0)

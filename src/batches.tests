@@ -36,5 +36,5 @@ test "a file that has shrunk isn't taken for a short one" {
   io.save("in.csv", "h\na\n")
   var buffer = List<u8>()
   plan = Plan { start: 2, end: 6, batch_bytes: 100 }
-  expect plan.read(io.open("in.csv"), 0, edit buffer) fails io.Error { reason: :busy, .. }
+  expect plan.read(io.open("in.csv"), 0, edit buffer) fails io.Error { reason: :changed, .. }
 }

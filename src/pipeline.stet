@@ -23,10 +23,11 @@ const streamed_batch_bytes = 255 << 10
 const gathered_batch_bytes = 1 << 22
 
 // The samples' file, after its header. A pipe has no plan, since it can only be read in order.
-pub type Input { file: io.File, rest: io.Reader, layout: Layout, plan: Plan? }
+pub type Input { file: io.File, as_opened: io.Stat, rest: io.Reader, layout: Layout, plan: Plan? }
 
 pub fn Input.open(path: Path, targets: Targets, batch_bytes: Size = streamed_batch_bytes) -> Input {
   file = io.open(path)
+  as_opened = file.stat()
   var rest = file.reader()
   columns = Columns.of(rest.read_line() else fail HeaderError.unreadable)
   start = rest.position()
@@ -36,31 +37,34 @@ pub fn Input.open(path: Path, targets: Targets, batch_bytes: Size = streamed_bat
     none
   }
 
-  Input { file, rest, layout: Layout(columns, targets), plan }
+  Input { file, as_opened, rest, layout: Layout(columns, targets), plan }
 }
 
 // This keeps a failure to read the samples apart from a failure to write a report.
 pub data Unreadable { cause: Text }
 
-fn read_batch(
-  file: io.File,
-  plan: Plan,
-  number: Size,
-  layout: Layout,
-  edit buffer: List<u8>,
-) -> Gathered {
-  (start, end) = plan.read(file, number, edit buffer) catch e { fail Unreadable { cause: "{e}" } }
-  corpus.read_batch(buffer[start..], end - start, layout)
+fn Input.read_batch(self, plan: Plan, number: Size, edit buffer: List<u8>) -> Gathered {
+  (start, end) = {
+    lines = plan.read(@file, number, edit buffer)
+
+    // The plan would leave out the rest of a file that's still being written.
+    if @file.stat() != @as_opened { fail @file.error(:changed) }
+    lines
+  } catch e {
+    fail Unreadable { cause: "{e}" }
+  }
+
+  corpus.read_batch(buffer[start..], end - start, @layout)
 }
 
-fn gather_file(file: io.File, plan: Plan, layout: Layout) -> Gathered {
+fn Input.gather_file(self, plan: Plan) -> Gathered {
   cores.fold(
     List.filled_by(plan.count(), number => number),
     :in_order,
     Gathered(),
     number => {
       var buffer = List<u8>()
-      read_batch(file, plan, number, layout, edit buffer)
+      @read_batch(plan, number, edit buffer)
     },
     (edit whole, take batch) => whole.append(batch),
   )
@@ -95,10 +99,9 @@ fn gather_pipe(take input: io.Reader, batch_bytes: Size, layout: Layout) -> Gath
 pub fn Input.read_whole(take self, batch_bytes: Size = gathered_batch_bytes) -> Corpus {
   claim if succeeds { result.first_line == line_after_header }
 
-  Input { file, rest, layout, plan } = take self
-  gathered = match plan {
-    some(ranges) => gather_file(file, Plan { ..ranges, batch_bytes }, layout)
-    none => gather_pipe(rest, batch_bytes, layout)
+  gathered = match @plan {
+    some(ranges) => @gather_file(Plan { ..ranges, batch_bytes })
+    none => gather_pipe(take @rest, batch_bytes, @layout)
   }
 
   gathered.settle_ages(line_after_header)
@@ -116,7 +119,7 @@ fn Input.next_stretch(self, plan: Plan, edit buffer: List<u8>) -> Stretch? {
       :study(stretch) => return stretch
       :done => break
       :parse(number) => {
-        batch = read_batch(@file, plan, number, @layout, edit buffer)
+        batch = @read_batch(plan, number, edit buffer)
         Stitching.add(Cut.of(batch, number, is_last: number + 1 == plan.count()))
         batch_added.wake_all()
       }
