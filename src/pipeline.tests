@@ -153,3 +153,17 @@ test "samples that change in any way once they're opened are refused, streamed o
   expect streamed(input) fails Unreadable { .. }
   expect input.read_whole() fails Unreadable { .. }
 }
+
+// Their kept.csv is large enough to have space reserved for it, and their sessions.csv is over 1
+// MB.
+fn bulky_sessions() -> Corpus {
+  speaker = "a".repeat(10_000)
+  lines = List.filled_by(150, label => "{speaker},{label},36,en,i,400,2900\n".repeat(3))
+  input_of(lines.join(""), 1).read_whole()
+}
+
+test "a disk with 17 MB free takes 6 MB of reports" {
+  whole = bulky_sessions()
+  Fs.free_bytes = 17 << 20
+  expect in_jobs(whole, job_size: 30).starts_with("450 samples: 450 kept")
+}
