@@ -212,6 +212,21 @@ test "the disk needs room for only one run's reports" with scenarios {
   })
 }
 
+test "large reports are written on any disk that has room for them" with scenarios {
+  speaker = "a".repeat(10_000)
+  rows = List.filled_by(300, age => "{speaker},{age},en,i,400,2900\n".repeat(3)).join("")
+  spare = each(0..8) << 20
+  with_samples(rows, () => {
+    expected = run_command("in.csv --targets adults.csv --min-samples 3 --out roomy")
+    needed = reports.Report.all.filter_map(report => read_file("roomy/{report.file}")?.size).sum()
+    main_host().edit_disk(disk => { disk.free_bytes = needed + spare })
+    expect run_command(usual_arguments) == expected
+    for report in reports.Report.all {
+      expect read_file("out/{report.file}") == read_file("roomy/{report.file}")
+    }
+  })
+}
+
 test "a draft that a killed run left is cleared away, unless it's an input" with scenarios {
   with_samples(mixed_rows, () => {
     write_file("out/.kept.csv.draft", header)
