@@ -70,7 +70,7 @@ fn write_reports(take input: Input, settings: Settings, folder: Path) -> Text {
       )
     } catch e {
       match e {
-        // A full disk may have room for the new reports once the old ones can be removed.
+        // A full disk may have room once the old reports are removed, and nothing is reserved.
         Scattered(_) | io.Error { reason: :full, .. } => {}
         io.Error(other) => fail other
         Unreadable(other) => fail other

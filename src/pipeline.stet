@@ -163,7 +163,7 @@ pub fn Input.study_streamed(self, settings: Settings, drafts: Drafts) -> Study {
   core_count = min(cores.count(), plan.count())
   with Stitching = Stitcher(plan.count(), max_lead: 4 * core_count),
       Collecting = Collector(),
-      Turns = Ledger.start(drafts) {
+      Turns = Ledger.start(drafts, may_reserve: true) {
     cores.each(core_count, _core => @study_stretches(plan, settings, drafts))
     turns.finish(drafts)
     whole = Collecting.take_all().into_study()
@@ -224,7 +224,7 @@ pub fn study_whole(
 
   drafts.make_room()
   jobs = jobs_for(input.sessions, job_size)
-  found = with Turns = Ledger.start(drafts) {
+  found = with Turns = Ledger.start(drafts, may_reserve: false) {
     by_job = cores.map(jobs, job => job.run(input, settings, drafts))
     turns.finish(drafts)
     by_job

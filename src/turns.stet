@@ -23,14 +23,16 @@ pub type Ledger {
   kept_size: Size = tables.kept_header.size,
   places: Map<Size, Size> = Map(),
   writers: Size = 0,
-  // Where its reserved space ends. A short file gets none.
-  reserved: Size? = reserve_step / 4,
+  // Where its reserved space ends, or none if no more is to be reserved.
+  reserved: Size?,
   idle: List<Desk> = [],
 }
 
-pub fn Ledger.start(drafts: Drafts) -> Ledger {
+// Reserving is a little quicker, but may take space that the other reports need. So it's only for a
+// run that can start again if the disk fills. A short file gets none.
+pub fn Ledger.start(drafts: Drafts, may_reserve: Bool) -> Ledger {
   drafts.add(:kept, tables.kept_header)
-  Ledger {}
+  Ledger { reserved: if may_reserve { reserve_step / 4 } else { none } }
 }
 
 fn Ledger.end_job(edit self, number: Size, take lines: Lines, kept_size: Size, drafts: Drafts) {
