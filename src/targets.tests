@@ -14,3 +14,9 @@ test "targets that can't be used are refused" {
   expect read_rows("en,i,300,2300\nen,i,310,2300") fails TargetError.repeated("en /i/")
   expect read_rows(each("en,i,3.0,13.9", "en,i,900,800")) fails TargetError.implausible("en /i/")
 }
+
+test "the header may have capitals, and other columns that share a name" {
+  text =
+    each("Language,Vowel,F1,F2\nen,i,300,2300", "language,vowel,f1,sd,f2,sd\nen,i,300,9,2300,9")
+  expect Targets.read(text).all == [Target { language: "en", vowel: "i", f1: 300.0, f2: 2300.0 }]
+}
