@@ -3,6 +3,7 @@ import sim
 import system { FakeDisk }
 import ./header { HeaderError }
 import ./pipeline { Input }
+import ./targets { Target }
 
 with Fs, Disk, FileInfo, FileControl = FakeDisk.new()
 
@@ -75,6 +76,30 @@ test "a header that can't be used is refused" {
   expect corpus_of(each("", "\n", "\"speaker")) fails HeaderError.unreadable
   expect corpus_of("speaker,age,language,vowel,f1,f2") fails HeaderError.missing("age_months")
   expect corpus_of("F1,{first_line}") fails HeaderError.repeated("f1")
+}
+
+test "a table's columns and cells mean the same as samples and as targets" (_seed: u8) {
+  var columns = List<(Text, Text)>()
+  for column in "speaker=a age_months=36 language=en vowel=ɪ f1=4.3e2 f2=2000.5 sd=1 sd=2 =".words() {
+    (name, some(cell)) = column.cut('=') else panic("each column has a cell")
+    cased: Text = if Sim.below(2) == 0 { name } else { name.upper_ascii() }
+    columns.insert(Sim.below(columns.size + 1), (any_spelling(cased), any_spelling(cell)))
+  }
+
+  text =
+    "{columns.map(column => column.0).join(",")}\n{columns.map(column => column.1).join(",")}\n"
+  trace(text)
+  targets = Targets.read(text)
+  expect targets.all == [Target { language: "en", vowel: "ɪ", f1: 430.0, f2: 2000.5 }]
+
+  io.save("samples.csv", text)
+  expect Input.open("samples.csv", targets).read_whole().samples
+    == Samples { slots: [samples.slot_of(0)], f1: [430.0], f2: [2000.5] }
+}
+
+fn any_spelling(cell: Str) -> Text {
+  (quote, space) = (sim.one_of(["", "\""]), sim.one_of(["", " ", "\t", "\u{c}"]))
+  "{quote}{space}{cell}{space}{quote}"
 }
 
 table Line | text: Str {
