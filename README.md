@@ -16,7 +16,7 @@ The example's samples and targets are made up. Among what it prints is:
 `--help` lists the options. It exits with 2 if an option or an input file can't be used, and with 3 if a report can't be written. Rejected samples aren't an error.
 
 ## Input
-Both files are CSV in UTF-8, with a header. Columns may be in any order, others are ignored, and frequencies are in Hz.
+Both files are CSV in UTF-8, with a header. Columns may be in any order and named in either case, others are ignored, and frequencies are in Hz.
 
 - **Samples,** one on each line: `speaker`, `age_months`, `language`, `vowel`, `f1`, `f2`, and optionally `session`. Without that, a session is one speaker at one age.
 - **Adult targets:** `language`, `vowel`, `f1`, `f2`.

@@ -1,4 +1,4 @@
-// Finds the columns of the samples' file by their names.
+// Finds the columns of a CSV file by their names, in either case.
 import ./rows
 
 // The position of each column. Any others are ignored.
@@ -25,18 +25,21 @@ pub HeaderError is Shown {
   }
 }
 
-fn find_column(names: [Text], name: Str) -> Size {
-  if names.count(each => each == name) > 1 { fail HeaderError.repeated(name) }
-  names.find_where(each => each == name) else fail HeaderError.missing(name)
+fn find_optional(names: [Text], name: Str) -> Size? {
+  if names.count(each => each.equals_no_case_ascii(name)) > 1 { fail HeaderError.repeated(name) }
+  names.find_where(each => each.equals_no_case_ascii(name))
+}
+
+pub fn find_column(names: [Text], name: Str) -> Size {
+  find_optional(names, name) else fail HeaderError.missing(name)
 }
 
 pub fn Columns.of(header: [u8]) -> Columns {
-  cells = rows.split_line(header) catch _ { fail HeaderError.unreadable }
-  names = cells.map(cell => cell.lower_ascii())
+  names = rows.split_line(header) catch _ { fail HeaderError.unreadable }
   Columns {
     count: names.size,
     speaker: find_column(names, "speaker"),
-    session: if names.has("session") { find_column(names, "session") } else { none },
+    session: find_optional(names, "session"),
     age: find_column(names, "age_months"),
     language: find_column(names, "language"),
     vowel: find_column(names, "vowel"),

@@ -30,9 +30,8 @@ data Spelling { language: u64 = 0, vowel: u64 = 0, slot: Slot = unknown }
 fn spellings(targets: Targets) -> List<Spelling> {
   var found = List<Spelling>()
   for quote in ["", "\""] {
-    for target in targets.all {
+    for id, target in targets.all {
       if "{target.language}{target.vowel}".find_in(ascii_set(",\"")) is not none { continue }
-      id = targets.find(target.language.bytes.trim(), target.vowel.bytes.trim()) else continue
       words = [target.language, target.vowel].map(label => {
         cell = "{quote}{label}{quote}"
         label_word(cell.bytes.load_le64_padded(), u64(cell.size))

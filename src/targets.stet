@@ -1,10 +1,9 @@
 // The adult targets, which are also the list of vowels that the program knows.
 import csv
+import ./header { find_column }
 import ./kernels { Point }
 
 pub data Target { language: Text, vowel: Text, f1: F32, f2: F32 }
-
-Target is csv.Csv
 
 pub fn Target.point(self) -> Point { Point.from_hertz(@f1, @f2) }
 
@@ -15,12 +14,20 @@ pub type VowelId = Size
 
 pub type Targets { pub readonly all: List<Target>, ids: Map<List<u8>, Map<List<u8>, VowelId>> }
 
-pub type TargetError = empty | unlabeled | repeated(Text) | implausible(Text)
+pub type TargetError =
+  | empty
+  | miscounted(Size)
+  | not_a_number(Size)
+  | unlabeled
+  | repeated(Text)
+  | implausible(Text)
 
 pub TargetError is Shown {
   fn text(self) -> Text {
     match self {
       :empty => "there are no targets"
+      :miscounted(line) => "line {line} doesn't have the header's number of cells"
+      :not_a_number(line) => "F1 or F2 on line {line} isn't a number"
       :unlabeled => "a target has no language or no vowel"
       :repeated(label) => "{label} has two targets"
       :implausible(label) => "the target for {label} isn't a possible vowel, in Hz"
@@ -28,8 +35,33 @@ pub TargetError is Shown {
   }
 }
 
+fn trimmed(cells: [Text]) -> List<Text> { cells.map(cell => copy cell.trim()) }
+
+// Columns and cells are read as the samples' are, but a blank row is skipped.
+fn parse(text: Str) -> List<Target> {
+  var reader = csv.reader(text, ','), found = List<Target>()
+  if not reader.next() { return found }
+  names = trimmed(reader.row)
+  (language, vowel) = (find_column(names, "language"), find_column(names, "vowel"))
+  (f1, f2) = (find_column(names, "f1"), find_column(names, "f2"))
+
+  while reader.next() {
+    cells = trimmed(reader.row)
+    if cells.all(cell => cell.is_empty()) { continue }
+    if cells.size != names.size { fail TargetError.miscounted(reader.line) }
+    found.push(Target {
+      language: cells[language],
+      vowel: cells[vowel],
+      f1: cells[f1].to_f32() else fail TargetError.not_a_number(reader.line),
+      f2: cells[f2].to_f32() else fail TargetError.not_a_number(reader.line),
+    })
+  }
+
+  found
+}
+
 pub fn Targets.read(text: Str) -> Targets {
-  all = csv.decode<Target>(text, ',', csv.RecordOptions { trim_cells: true })
+  all = parse(text)
   if all.is_empty() { fail TargetError.empty }
 
   var ids = Map<List<u8>, Map<List<u8>, VowelId>>()
