@@ -22,7 +22,7 @@ Both files are CSV in UTF-8, with a header. Columns may be in any order and name
 - **Adult targets:** `language`, `vowel`, `f1`, `f2`.
 
 ## Output
-A run replaces these files in the `--out` folder.
+A run replaces these files in the `--out` folder, and keeps their permissions.
 
 | File | What it has |
 |-|-|

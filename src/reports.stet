@@ -68,7 +68,9 @@ fn draft_and_replace<E>(folder: Path, fill: fn(Drafts) -> Text fails E | io.Erro
   remove_drafts(folder)
   drafts = Drafts {
     folder,
-    files: Report.all.map(report => io.create_new(report.draft_path(folder), none)),
+    files: Report.all.map(
+      report => io.create_new(report.draft_path(folder), replacing: report.path(folder))
+    ),
   }
 
   (text, _) = tasks.all(
