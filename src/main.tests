@@ -140,6 +140,15 @@ test "labels can't become markup or formulas" with scenarios {
   })
 }
 
+test "a label can't put a character that XML forbids in the chart" with scenarios {
+  odd = each("\u{0}", "\u{b}", "\u{1b}", "\u{fffe}", "\u{ffff}")
+  with_samples("a,30,e{odd}n,i{odd}j,300,2300\n".repeat(3), () => {
+    write_file("adults.csv", "language,vowel,f1,f2\ne{odd}n,i{odd}j,300,2300")
+    expect run_command(usual_arguments).exit_code == 0
+    expect chart().contains("<polygon") and not chart().contains(odd)
+  })
+}
+
 test "a vowel that's scaled to below 0 Bark is still listed" with scenarios {
   with_samples("a,30,en,i,2000,5000\na,30,es,i,2000,5000\na,30,es,a,150,400\n", () => {
     expect run_command(usual_arguments).exit_code == 0
