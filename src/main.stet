@@ -55,7 +55,7 @@ fn conclude(results: Study, settings: Settings, drafts: Drafts) -> Text {
   text = "{summary.accounting(results)}\n{comparisons}"
   drafts.add(:vowels, tables.vowels(bands, adults, minimum))
   drafts.add(:overlap, tables.overlap(bands, adults, minimum))
-  drafts.add(:charts, charts.draw(bands, adults, minimum).text())
+  drafts.add(:charts, charts.draw(bands, adults, minimum).xml())
   drafts.add(:summary, text)
   text
 }
