@@ -246,6 +246,15 @@ test "a draft that a killed run left is cleared away, unless it's an input" with
   })
 }
 
+test "a reader that stops early ends the run quietly, with its reports in place" with scenarios {
+  with_samples(mixed_rows, () => {
+    process = scenarios.start_command(usual_arguments, has_piped_output: true)
+    process.close_output()
+    expect process.wait_for_exit(10s) == 141 and process.stderr() == ""
+    expect read_file("out/summary.txt") is not none
+  })
+}
+
 test "two runs into one folder take turns" with scenarios {
   other_arguments = "in.csv --targets adults.csv --min-samples 4 --out out"
   with_samples(mixed_rows, () => check_concurrent(usual_arguments, other_arguments))

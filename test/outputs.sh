@@ -13,3 +13,11 @@ chmod 600 out/*
 report samples.csv > printed
 cat samples.csv | report /dev/stdin > printed
 test "$(ls -l out/* | cut -c 1-10 | sort -u)" = "-rw-------"
+
+if [ -c /dev/full ]; then
+  echo "a summary that can't be printed is a report that can't be written"
+  status=0
+  report samples.csv > /dev/full 2> message || status=$?
+  test $status -eq 3
+  grep -q "^vowelspace: can't print the summary: .*full" message
+fi
