@@ -13,7 +13,7 @@ The example's samples and targets are made up. Among what it prints is:
     en /i/ ~ es /i/  0/20     0/20     0/20     2/20     10/20    18/20
     en /ɪ/ ~ es /e/  0/20     0/20     0/20     0/20     6/20     18/20
 
-`--help` lists the options. It exits with 2 if an option or an input file can't be used, and with 3 if a report can't be written. Rejected samples aren't an error.
+`--help` lists the options. It exits with 2 if an option or an input file can't be used, and with 3 if a report can't be written or printed. Rejected samples aren't an error.
 
 ## Input
 Both files are CSV in UTF-8, with a header. Columns may be in any order and named in either case, others are ignored, and frequencies are in Hz.

@@ -130,6 +130,10 @@ fn main() -> u8 {
     }
   }
 
-  Console.print(text.trim_end())
+  io.write_stdout(text) catch e {
+    if e.reason is :closed { return 141 }  // This is how any command ends under `| head`.
+    return report_error(3, "can't print the summary: {e}")
+  }
+
   0
 }
