@@ -41,6 +41,16 @@ fn pool(sessions: [read Visit]) -> List<Group> {
     group.cloud.count == sessions.sum(session => samples_of(session.vowels, group.vowel))
   }
 
+  // No vowel that they kept is left out, and none is listed twice.
+  claim every vowel: VowelId {
+    sessions.sum(session => samples_of(session.vowels, vowel)) == 0
+      or any group in result { group.vowel == vowel }
+  }
+
+  claim every j in 0..result.size {
+    every i in 0..j { result[i].vowel < result[j].vowel }
+  }
+
   var found = Map<VowelId, (Cloud, Set<Size>)>(), speakers = Map<Text, Size>()
   for i, session in sessions {
     invariant every vowel: VowelId {
@@ -74,7 +84,27 @@ fn overlap_of(a: Group, b: Group, minimum: Minimum) -> F64? {
   clouds.overlap(try a.cloud.shape(minimum), try b.cloud.shape(minimum))
 }
 
+// The pair is of these two groups, and any overlap that it has is theirs.
+spec fn Pair.is_of(self, a: Group, b: Group, minimum: Minimum) -> Bool {
+  identical(@a, a)
+    and identical(@b, b)
+    and if @overlap is some(overlap) {
+      a.cloud.shape(minimum) is some(first)
+        and b.cloud.shape(minimum) is some(second)
+        and identical(overlap, clouds.overlap(first, second))
+    }
+}
+
+spec fn has_pair(found: [Pair], a: Group, b: Group, minimum: Minimum) -> Bool {
+  any pair in found { pair.is_of(a, b, minimum) }
+}
+
 pub fn pairs(groups: [Group], minimum: Minimum) -> List<Pair> {
+  // It has every two of the groups, and no room for anything else.
+  claim every i in 0..groups.size {
+    every j in i + 1..groups.size { has_pair(result, groups[i], groups[j], minimum) }
+  }
+
   claim 2 * result.size == groups.size * (groups.size - 1)
   claim every pair in result {
     (pair.overlap is not none) == (pair.a.cloud.count >= minimum and pair.b.cloud.count >= minimum)
@@ -84,7 +114,16 @@ pub fn pairs(groups: [Group], minimum: Minimum) -> List<Pair> {
   for i, a in groups {
     invariant 2 * found.size == i * (2 * groups.size - i - 1)
 
-    for b in groups[i + 1..] {
+    for j in i + 1..groups.size {
+      invariant every first in 0..i {
+        every second in first + 1..groups.size {
+          has_pair(found, groups[first], groups[second], minimum)
+        }
+      }
+
+      invariant every second in i + 1..j { has_pair(found, a, groups[second], minimum) }
+
+      b = groups[j]
       found.push(Pair { a, b, overlap: overlap_of(a, b, minimum) })
     }
   }
