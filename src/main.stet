@@ -4,6 +4,7 @@ import io
 import system
 import ./ages { BandWidth }
 import ./charts
+import ./clouds
 import ./corpus
 import ./normalize { Minimum, Screening }
 import ./pipeline { Input, Unreadable }
@@ -13,6 +14,11 @@ import ./study { Settings, Study }
 import ./summary
 import ./tables { VowelCells }
 import ./targets { Targets }
+
+// Every statistic comes from a Shape, and every Shape is held to the minimum that the lab gave.
+claim before clouds.Cloud.shape(_, minimum) {
+  any cli.read<Options>(_, _, _, _, _) returned options { minimum == options.min_samples }
+}
 
 type Barks = F32 where it > 0.0, "must be above 0"
 type Fraction = F64 where 0.0 < it < 1.0, "must be between 0 and 1"
