@@ -98,6 +98,18 @@ pub fn Findings.of(
 ) -> Findings {
   claim result.study.is_of(sessions, input.first_line)
 
+  // The reports are handed each session once, normalized as a whole.
+  claim Lines.add_session.calls.size == sessions.size
+  claim before Lines.add_session(_, session, outcome, _, _, first_line, _) {
+    sessions.get(Lines.add_session.calls.size) == some(session)
+      and first_line == input.first_line
+      and any normalize.normalize_session(columns, runs, _, _) returned normalized {
+        identical(columns, input.samples)
+          and runs == session.runs
+          and identical(normalized, outcome)
+      }
+  }
+
   var visits = List<Visit>(), unlisted = List<Rejection>(), verdicts = List<Verdict>()
   var row_count = 0
   spec var listed: [Line] = []
@@ -172,6 +184,14 @@ pub fn Study.list_rejections(edit self, input: Corpus) -> List<u8> {
   claim @row_count == old @row_count + input.rejected.size, @sessions == old @sessions
   claim if (old self).is_of(input.sessions, input.first_line) {
     @lists_each_line_once(input.first_line)
+  }
+
+  // The lines that count as listed are those that the text is made from.
+  claim any tables.rejected(given, first_line) returned text {
+    result == text and every line: Size {
+      @times_listed(line)
+        == (old self).times_listed(line) + times_rejected(given, line - first_line)
+    }
   }
 
   rejected = @unlisted.take() + input.rejected
