@@ -105,6 +105,15 @@ spec fn is_placed(input: Samples, row: Size, vowel: VowelId, scale: F32, z1: F32
     and identical(z2, kernels.bark(input.f2[row] / scale))
 }
 
+// The vowel's sums are those of its own kept samples.
+spec fn is_summed(kept: Kept, z1: [F32], z2: [F32], distances: [F32]) -> Bool {
+  (start, end) = (kept.start, kept.start + kept.cloud.count)
+  start <= end <= z1.size
+    and z2.size == z1.size
+    and distances.size == z1.size
+    and identical(kept.cloud, Cloud.of(z1[start..end], z2[start..end], distances[start..end]))
+}
+
 // The session is the given runs of `input`, which has been screened.
 pub fn normalize_session(
   input: Samples,
@@ -116,6 +125,8 @@ pub fn normalize_session(
   claim every vowel in result.kept {
     result.scale is some(factor) and is_scaled_by(result, vowel, input, runs, factor)
   }
+
+  claim every each in result.kept { is_summed(each, result.z1, result.z2, result.distances) }
 
   // It has a scale if enough of its samples are plausible.
   claim (result.scale is not none)
@@ -200,6 +211,8 @@ fn place_samples(
       == times_said(usuals, (old grouped).rows, row) + times_rejected(old rejected, row)
   }
 
+  claim every each in result.kept { is_summed(each, result.z1, result.z2, result.distances) }
+
   var rows = take grouped.rows, z1 = take grouped.f1, z2 = take grouped.f2
   kernels.scale_to_barks(edit z1, scale)
   kernels.scale_to_barks(edit z2, scale)
@@ -215,6 +228,7 @@ fn place_samples(
     invariant is_same(rows, all_rows, done, rows.size),
       is_same(z1, all_z1, done, z1.size),
       is_same(z2, all_z2, done, z2.size)
+    invariant every each in kept { is_summed(each, z1, z2, distances) }
     invariant every each in kept { each.start + each.cloud.count <= done }
     invariant every each in kept {
       are_placed(input, each.vowel, scale, rows, z1, z2, each.start, each.cloud.count)
