@@ -122,9 +122,12 @@ subprocess.run([os.environ["PROGRAM"], "in.csv", *options], check=True, stdout=s
 
 kept, rejected, scales = analyze(samples)
 by_band, by_session = (defaultdict(lambda: defaultdict(list)) for _ in range(2))
+speakers = defaultdict(set)
 for _, session, vowel, point in kept:
     years = session[2] // 12
-    by_band["adult" if years >= 18 else f"{years * 12}-{years * 12 + 11}mo"][vowel].append(point)
+    band = "adult" if years >= 18 else f"{years * 12}-{years * 12 + 11}mo"
+    by_band[band][vowel].append(point)
+    speakers[band, vowel].add(session[0])
     by_session[session][vowel].append(point)
 
 expect_table("kept", 1, [(line, *session, *vowel, *point) for line, session, vowel, point in kept])
@@ -132,6 +135,12 @@ expect_table("rejected", 1, rejected)
 expect_table("sessions", 2, [
     (*s, sum(row[1] == s for row in kept), sum(samples[n - 2][0] == s for n, _ in rejected), scale)
     for s, scale in scales.items()
+])
+expect_table("vowels", 3, [
+    (band, *vowel, len(speakers[band, vowel]), len(points),
+     *(fmean(column) if len(points) >= MINIMUM else "" for column in zip(*points)))
+    for band, groups in by_band.items()
+    for vowel, points in groups.items()
 ])
 expect_table("overlap", 6, [(band, *pair) for band in by_band for pair in pairs(by_band[band])])
 expect_table("bilingual", 8, [
