@@ -41,12 +41,12 @@ A run replaces these files in the `--out` folder, and keeps their permissions.
 3. **Convert** to Bark, by Traunmüller's formula.
 4. **Screen again.** A sample over 2.5 Bark from that session's median for the vowel is taken for a tracking error.
 5. **Measure** the straight-line distance to the adult target.
-6. **Compare.** Overlap is the Bhattacharyya coefficient of the normal distributions that fit two vowels, from 0 (separate) to 1 (the same). It runs low on a handful of samples, so a small minimum makes vowels look further apart than they are.
+6. **Compare.** Overlap is the Bhattacharyya coefficient of the normal distributions that fit two vowels, from 0 (separate) to 1 (the same). It runs low on a handful of samples, so a minimum below about 10 makes vowels look apart when they aren't.
 
 The screening, conversion and distances are SIMD loops, in src/kernels.stet.
 
 ## Speed
-On four cores with AVX-512 and a fast disk, 20 million samples (1 GB) take about 0.25 seconds and 33 MB, and 0.1 seconds more if there are reports as large to replace. To time it:
+On four cores with AVX-512 and a fast disk, 20 million samples (1 GB) take from 0.25 to 0.5 seconds, depending on the machine, and 33 MB. They take about 0.1 seconds more if there are reports as large to replace. To time it:
 
     python3 bench/make_corpus.py > tmp/corpus.csv
     tmp/vowelspace tmp/corpus.csv --targets bench/targets.csv --min-samples 20 --out tmp/report
@@ -58,19 +58,20 @@ The proofs cover runs that finish, from the rows as they were parsed to the valu
 
 **One scale**
 - Proved: rows that name the same speaker and visit are put in one session, whatever their language, unless they're rejected. No finished study has a session twice, whether the file was streamed or held whole.
-- Proved: a session gets a scale exactly when the samples that passed the first screen reach the minimum. Each sample that it keeps is one of its own rows, under that row's vowel, with both frequencies divided by that one scale.
+- Proved: a session gets a scale exactly when the samples that passed the first screen reach the minimum. Each sample that it keeps is one of its own rows, under that row's vowel, with both frequencies divided by that one scale. The reports are handed each session once, scaled as a whole.
 - Only tested: the vector code that says a line names the same session as the line before, that a row's stored vowel and frequencies are its line's, the value of the scale, and that a file which can't be streamed is then read whole.
 
 **The minimum**
-- Proved: in an age band, a vowel has a mean and an ellipse, and a pair has an overlap, exactly when each count reaches the minimum. That count is the number of the vowel's samples that the band's sessions kept.
-- Proved: a session compares all its pairs of vowels that span two languages and reach the minimum, and no others. The counts that it gives are those of the samples that were compared.
-- Only tested: which sessions are in a band, that no pair is listed twice, and the summary's tallies.
+- Proved: every mean, ellipse and overlap is held to the minimum that was given on the command line.
+- Proved: in an age band, a vowel has a mean and an ellipse, and a pair has an overlap, exactly when each count reaches the minimum. That count is the number of the vowel's samples that the band's sessions kept. No such vowel or pair is left out, and a pair's overlap is that of its own two vowels.
+- Proved: a session compares all its pairs of vowels that span two languages and reach the minimum, and no others. The counts and sums that it compares are those of each vowel's own kept samples.
+- Only tested: which sessions are in a band, that a session lists no pair twice, that each report is given its own band's or session's pairs, and the summary's tallies.
 
 **The totals**
 - Proved: each parsed row is in one session or is rejected, and each of a session's rows is kept or rejected, exactly once. This goes by row numbers, so a repeat can't hide a loss. A rejection can't be made without a reason.
 - Proved: a study of samples that are held whole lists each of their line numbers once, and its kept and rejected counts add up to their number.
 - Proved: streaming joins the batches in the file's order with no row lost or repeated. Its study lists each line number once, from the first sample on with no gap, and its counts add up to that many.
 - Checked on every run: that a streamed study goes as far as the last batch's last row. The proofs don't follow work from one core to another there.
-- Only tested: splitting the file into batches and rows, which rows are rejected and why, and the counts by reason.
+- Only tested: splitting the file into batches and rows, refusing one that changes meanwhile, which rows are rejected and why, and the counts by reason.
 
-Writing the reports' text and putting it in its place in the files are only tested, though it's proved that a Bark which is written singly is never looked up beyond the table of digits. The arithmetic is tested against a plain version, test/model.py. That a voice's size doesn't change its results, and that a vowel isn't rejected for being unlike the adult's, are only tested. The vector code that parses lines, finds medians and writes digits is tested against the libraries that it stands in for, and streaming against holding every sample. The charts, the refusal to overwrite an input, and runs that fail or share a folder are also only tested. Indexes and sums that aren't proved safe are checked at run time.
+Writing the reports' text and putting it in its place in the files are only tested, though it's proved that a Bark which is written singly is never looked up beyond the table of digits. The arithmetic is tested against a plain version, test/model.py. That a voice's size doesn't change its results, that one tracking error doesn't move the scale of four good samples or more, and that a vowel isn't rejected for being unlike the adult's, are only tested. The vector code that parses lines, finds medians and writes digits is tested against the libraries that it stands in for, and streaming against holding every sample. The charts, the refusal to overwrite an input, and runs that fail or share a folder are also only tested. Indexes and sums that aren't proved safe are checked at run time.

@@ -228,8 +228,10 @@ fn place_samples(
     invariant is_same(rows, all_rows, done, rows.size),
       is_same(z1, all_z1, done, z1.size),
       is_same(z2, all_z2, done, z2.size)
-    invariant every each in kept { is_summed(each, z1, z2, distances) }
+
+    // The vowels so far lie before this one's span, so their places and sums stay right.
     invariant every each in kept { each.start + each.cloud.count <= done }
+    invariant every each in kept { is_summed(each, z1, z2, distances) }
     invariant every each in kept {
       are_placed(input, each.vowel, scale, rows, z1, z2, each.start, each.cloud.count)
     }
