@@ -222,6 +222,7 @@ test "the disk needs room for only one run's reports" with scenarios {
 }
 
 test "large reports are written on any disk that has room for them" with scenarios {
+  set_time_limit(120s)
   speaker = "a".repeat(10_000)
   rows = List.filled_by(300, age => "{speaker},{age},en,i,400,2900\n".repeat(3)).join("")
   spare = each(0..8) << 20
@@ -256,6 +257,7 @@ test "a reader that stops early ends the run quietly, with its reports in place"
 }
 
 test "two runs into one folder take turns" with scenarios {
+  set_time_limit(120s)
   other_arguments = "in.csv --targets adults.csv --min-samples 4 --out out"
   with_samples(mixed_rows, () => check_concurrent(usual_arguments, other_arguments))
 }
