@@ -1,12 +1,21 @@
 // Asks whether each speaker keeps their two languages' vowels apart. A band's pooled overlap can't
 // say that: children who separate two vowels in different ways look as if they merged them.
 import ./ages { Summed, Visit }
-import ./clouds
+import ./clouds { Difference }
 import ./normalize { Minimum }
 import ./targets { Target, VowelId }
 
 pub data Side { vowel: VowelId, count: Int }
-pub data Contrast { a: Side, b: Side, overlap: F64 }
+pub data Contrast { a: Side, b: Side, overlap: F64, difference: Difference }
+
+pub type Verdict = apart | overlapping | unclear
+pub data Thresholds { apart_below: F64, significance: F64 }
+
+// A handful of samples often has a low overlap by chance, so that alone isn't enough to be apart.
+pub fn Contrast.verdict(self, thresholds: Thresholds) -> Verdict {
+  if not clouds.is_apart(@overlap, thresholds.apart_below) { return :overlapping }
+  if @difference.p < thresholds.significance { :apart } else { :unclear }
+}
 
 fn Side.of(summed: Summed) -> Side { Side { vowel: summed.vowel, count: summed.cloud.count } }
 
@@ -19,13 +28,14 @@ spec fn are_comparable(a: Summed, b: Summed, targets: [Target], minimum: Minimum
     and first.language != second.language
 }
 
-// The pair's vowels, counts and overlap are all those of these two clouds.
+// The pair's vowels, counts and statistics are all those of these two clouds.
 spec fn Contrast.is_of(self, a: Summed, b: Summed, minimum: Minimum) -> Bool {
   @a == Side { vowel: a.vowel, count: a.cloud.count }
     and @b == Side { vowel: b.vowel, count: b.cloud.count }
     and a.cloud.shape(minimum) is some(first)
     and b.cloud.shape(minimum) is some(second)
     and identical(@overlap, clouds.overlap(first, second))
+    and identical(@difference, clouds.difference(first, second))
 }
 
 spec fn covers(
@@ -87,6 +97,7 @@ pub fn contrasts(visit: Visit, targets: [Target], minimum: Minimum) -> List<Cont
         a: Side.of(a),
         b: Side.of(b),
         overlap: clouds.overlap(a_shape, b_shape),
+        difference: clouds.difference(a_shape, b_shape),
       })
     }
   }
@@ -95,15 +106,10 @@ pub fn contrasts(visit: Visit, targets: [Target], minimum: Minimum) -> List<Cont
 }
 
 // What one session says about a pair of vowels. A band is known by its first age.
-pub data Verdict { band: Size, a: VowelId, b: VowelId, is_apart: Bool }
+pub data Vote { band: Size, a: VowelId, b: VowelId, is_apart: Bool }
 
-pub fn Verdict.of(pair: Contrast, band: Size, apart_below: F64) -> Verdict {
-  Verdict {
-    band,
-    a: pair.a.vowel,
-    b: pair.b.vowel,
-    is_apart: clouds.is_apart(pair.overlap, apart_below),
-  }
+pub fn Vote.of(pair: Contrast, band: Size, thresholds: Thresholds) -> Vote {
+  Vote { band, a: pair.a.vowel, b: pair.b.vowel, is_apart: pair.verdict(thresholds) is :apart }
 }
 
 // How many sessions could compare a pair of vowels, and how many of those keep them apart.
@@ -114,7 +120,7 @@ pub type Tallies { by_band: List<List<List<Tally>>> }
 
 pub fn Tallies.new() -> Tallies { Tallies { by_band: [] } }
 
-pub fn Tallies.add(edit self, verdict: Verdict) {
+pub fn Tallies.add(edit self, verdict: Vote) {
   if @by_band.size <= verdict.band { @by_band.grow_to(verdict.band + 1, []) }
   edit band = @by_band[verdict.band]
   if band.size <= verdict.a { band.grow_to(verdict.a + 1, []) }

@@ -120,8 +120,15 @@ pub data Spread { variance1: F64, variance2: F64, covariance: F64 }
 
 fn Spread.determinant(self) -> F64 { @variance1 * @variance2 - @covariance * @covariance }
 
+// Returns dᵀS⁻¹d, where S is this matrix and d is the difference of the two means.
+fn Spread.squared_gap(self, a: Shape, b: Shape) -> F64 {
+  (d1, d2) = (a.z1 - b.z1, a.z2 - b.z2)
+  (d1 * d1 * @variance2 - 2.0 * d1 * d2 * @covariance + d2 * d2 * @variance1) / @determinant()
+}
+
 // The normal distribution that fits a cloud, and its samples' mean distance from the adult target.
 pub type Shape {
+  count: F64,
   pub readonly z1: F64,
   pub readonly z2: F64,
   pub readonly spread: Spread,
@@ -144,7 +151,7 @@ pub fn Cloud.shape(self, minimum: Minimum) -> Shape? {
     covariance: (@z1_z2 - n * z1 * z2) / (n - 1.0),
   }
 
-  Shape { z1, z2, spread, distance: @distance / n }
+  Shape { count: n, z1, z2, spread, distance: @distance / n }
 }
 
 // Returns the Bhattacharyya coefficient, which is 1 for the same shape and near 0 for separate
@@ -156,10 +163,25 @@ pub fn overlap(a: Shape, b: Shape) -> F64 {
     covariance: (a.spread.covariance + b.spread.covariance) / 2.0,
   }
 
-  (d1, d2) = (a.z1 - b.z1, a.z2 - b.z2)
-  gap = d1 * d1 * both.variance2 - 2.0 * d1 * d2 * both.covariance + d2 * d2 * both.variance1
   likeness = (a.spread.determinant() * b.spread.determinant()).sqrt() / both.determinant()
-  (-gap / both.determinant() / 8.0).exp() * likeness.sqrt()
+  (-both.squared_gap(a, b) / 8.0).exp() * likeness.sqrt()
 }
 
 pub fn is_apart(overlap: F64, apart_below: F64) -> Bool { overlap < apart_below }
+
+// Pillai's score runs from 0 for the same mean to 1 for distant ones, and p is the chance of so
+// high a score if the two vowels were really one.
+pub data Difference { pillai: F64, p: F64 }
+
+pub fn difference(a: Shape, b: Shape) -> Difference {
+  (a_weight, b_weight) = (a.count - 1.0, b.count - 1.0)
+  within = Spread {
+    variance1: a_weight * a.spread.variance1 + b_weight * b.spread.variance1,
+    variance2: a_weight * a.spread.variance2 + b_weight * b.spread.variance2,
+    covariance: a_weight * a.spread.covariance + b_weight * b.spread.covariance,
+  }
+
+  total = a.count + b.count
+  h = a.count * b.count / total * within.squared_gap(a, b)
+  Difference { pillai: h / (1.0 + h), p: (1.0 + h).pow(-(total - 3.0) / 2.0) }
+}

@@ -1,4 +1,5 @@
 import math
+import random
 
 fn cloud_at(points: [(F64, F64)]) -> Cloud {
   z1 = points.map(point => F32(point.0))
@@ -15,7 +16,7 @@ test "clouds add up, and have a shape from the minimum on" {
   cloud.add(cloud_at([(1.0, 10.0), (3.0, 14.0), (2.0, 12.0)]))
   expect cloud.shape(6) is none
   spread = Spread { variance1: 1.0001, variance2: 4.0001, covariance: 2.0 }
-  expect cloud.shape(5) == Shape { z1: 2.0, z2: 12.0, spread, distance: 2.0 }
+  expect cloud.shape(5) == Shape { count: 5.0, z1: 2.0, z2: 12.0, spread, distance: 2.0 }
 }
 
 test "the sums are the library's, to the last bit" {
@@ -69,4 +70,34 @@ test "an overlap is from 0 to 1, and the same both ways" (first: Points, second:
   b = shape_of(second.map(point => (F64(point.0) / 10.0, F64(point.1) / 10.0)))
   expect 0.0 <= overlap(a, b) <= 1.0 + 1e-9
   expect overlap(a, b) == overlap(b, a)
+}
+
+test "Pillai's score weighs each side's spread by its count" {
+  a = shape_of([(1.0, 9.0), (2.0, 9.0), (3.0, 9.0)])
+  b = shape_of([(4.0, 9.0), (4.0, 9.0), (6.0, 9.0), (8.0, 9.0), (8.0, 9.0)])
+
+  // Along one line, it's the share of the squares that's between the two vowels.
+  (between, within) = (30.0, 18.0 + 6.0 * least_variance)
+  expect (difference(a, b).pillai - between / (between + within)).abs() < 1e-12
+  expect (difference(a, b).p - (within / (between + within)).pow(2.5)).abs() < 1e-12
+  expect difference(b, a) == difference(a, b)
+  expect difference(a, a) == Difference { pillai: 0.0, p: 1.0 }
+}
+
+fn normal_shape(edit rng: random.Rng, count: Size) -> Shape {
+  shape_of(List.filled_by(count, _ => {
+    (radius, angle) = ((-2.0 * (1.0 - rng.float()).ln()).sqrt(), math.tau * rng.float())
+    (5.0 + 0.3 * radius * angle.cos(), 12.0 + 0.5 * radius * (angle + 1.0).sin())
+  }))
+}
+
+test "p is below 0.05 for one in twenty children who merge two vowels" {
+  (a, b) = each((3, 3), (3, 12), (20, 20))
+  var rng = random.new(1), significant = 0
+  for _ in 0..4000 {
+    first = normal_shape(edit rng, a)
+    if difference(first, normal_shape(edit rng, b)).p < 0.05 { significant += 1 }
+  }
+
+  expect 160 <= significant <= 240  // That's three standard deviations either side of 200.
 }

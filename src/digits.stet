@@ -34,16 +34,19 @@ pub fn add_whole(edit out: List<u8>, number: Int) {
   out.truncate(out.size - zeros / 8)
 }
 
-// Appends a number as `to_fixed(3)` gives it, and is quick for nearly any from 0 to 1.
-pub fn add_fraction(edit out: List<u8>, value: F64) {
-  nearest = (value * 1000.0 + 0.5).to_int(0, 1000)
-  if value > 0.0
-      and nearest is some(thousandths)
-      and (value * 1000.0 - F64(thousandths)).abs() < 0.499 {
-    text = (four_digits(u32(thousandths)) | 0x3030_3030).le_bytes()
-    out.extend([text[0], '.', text[1], text[2], text[3]])
+// Appends a number as `to_fixed` gives it, and is quick for nearly any from 0 to 1.
+pub inline fn add_fraction(edit out: List<u8>, value: F64, places: Size) {
+  require places == 3 or places == 4
+
+  one = if places == 3 { 1000 } else { 10_000 }
+  scaled = value * F64(one)
+  if (value > 0.0 or value.bits() == 0)
+      and (scaled + 0.5).to_int(0, one) is some(nearest)
+      and (scaled - F64(nearest)).abs() < 0.499 {
+    out.extend(if nearest == one { "1." } else { "0." })
+    out.extend((four_digits(u32(nearest % one)) | 0x3030_3030).le_bytes()[4 - places..])
   } else {
-    out.extend(value.to_fixed(3))
+    out.extend(value.to_fixed(places))
   }
 }
 

@@ -32,9 +32,11 @@ test "whole numbers are written as usual" (any_number: u32) {
 }
 
 test "fractions are written as to_fixed writes them, even at a tie" {
-  for quarters in -4..4010 {
+  (places, quarters_in_one) = each((3, 4000), (4, 40_000))
+  values = List.filled_by(quarters_in_one + 14, i => F64(i - 4) / F64(quarters_in_one))
+  for value in values + [-0.0, 1e-320] {
     var out = List<u8>()
-    add_fraction(edit out, F64(quarters) / 4000.0)
-    expect out.utf8_lossy() == (F64(quarters) / 4000.0).to_fixed(3)
+    add_fraction(edit out, value, places)
+    expect out.utf8_lossy() == value.to_fixed(places)
   }
 }

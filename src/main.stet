@@ -3,6 +3,7 @@ import cli
 import io
 import system
 import ./ages { BandWidth }
+import ./bilingual { Thresholds }
 import ./charts
 import ./clouds
 import ./corpus
@@ -31,6 +32,7 @@ data Options {
   out: cli.File,  // where to write the reports
   band_months: BandWidth = 12,  // the width of an age band
   apart_below: Fraction = 0.5,  // two vowels are apart if their overlap is below this
+  significance: Fraction = 0.05,  // for one speaker, p also has to be below this
   // reject a sample that's further than this from its speaker's usual vowel
   max_stray: Barks = 2.5,
 }
@@ -42,6 +44,7 @@ Options is cli.Cli {
   out as "--out FOLDER",
   band_months as "--band-months N",
   apart_below as "--apart-below X",
+  significance as "--significance P",
   max_stray as "--max-stray BARK"
 }
 
@@ -57,7 +60,7 @@ fn conclude(results: Study, settings: Settings, drafts: Drafts) -> Text {
 
   (adults, minimum) = (settings.targets, settings.screening.minimum)
   bands = ages.bands(results.visits, settings.band_months)
-  comparisons = summary.comparisons(bands, results.tallies, adults, minimum, settings.apart_below)
+  comparisons = summary.comparisons(bands, results.tallies, adults, minimum, settings.thresholds)
   text = "{summary.accounting(results)}\n{comparisons}"
   drafts.add(:vowels, tables.vowels(bands, adults, minimum))
   drafts.add(:overlap, tables.overlap(bands, adults, minimum))
@@ -101,7 +104,7 @@ fn run(options: Options) -> Text {
     vowel_cells: VowelCells.of(adults.all),
     screening: Screening { minimum: options.min_samples, max_stray: options.max_stray },
     band_months: options.band_months,
-    apart_below: options.apart_below,
+    thresholds: Thresholds { apart_below: options.apart_below, significance: options.significance },
   }
 
   input = Input.open(options.samples.path(), adults) catch e {

@@ -102,9 +102,9 @@ test "children who separate two vowels in opposite ways both keep them apart" wi
     expect rows.size == 2 and rows[0][6] == "-"
     expect rows[1].join(" ") == "en /i/ ~ es /i/ 2/3 -"
     expect rows_of("bilingual.csv") == [
-      "ana,,30,en,i,3,es,i,3,0.000",
-      "ben,,30,en,i,3,es,i,3,0.000",
-      "cy,,30,en,i,3,es,i,3,1.000",
+      "ana,,30,en,i,3,es,i,3,0.000,1.000,0.0000,apart",
+      "ben,,30,en,i,3,es,i,3,0.000,1.000,0.0000,apart",
+      "cy,,30,en,i,3,es,i,3,1.000,0.000,1.0000,overlapping",
     ]
   })
 }
@@ -173,6 +173,14 @@ test "input that can't be used is refused before anything is written" with scena
     write_file("adults.csv", "{adult_vowels}en,i,300,2300")
     expect run_command(usual_arguments) == refusal("can't read the targets: en /i/ has two targets")
     expect read_file("out/kept.csv") is none
+  })
+}
+
+test "a significance has to be strictly between 0 and 1" with scenarios {
+  value = each("0", "1", "-0.1", "5", "nan", "often")
+  with_samples(mixed_rows, () => {
+    result = run_command("{usual_arguments} --significance {value}")
+    expect result.exit_code == 2 and result.stdout == "" and result.stderr.contains("significance")
   })
 }
 

@@ -1,5 +1,6 @@
 import sim
 import system { FakeDisk }
+import ./bilingual { Thresholds }
 import ./normalize { Screening }
 import ./stitching { Scattered }
 import ./tables { VowelCells }
@@ -19,7 +20,7 @@ fn settings() -> Settings {
     vowel_cells: VowelCells.of(adults().all),
     screening: Screening { minimum: 3, max_stray: 2.5 },
     band_months: 12,
-    apart_below: 0.5,
+    thresholds: Thresholds { apart_below: 0.5, significance: 0.05 },
   }
 }
 

@@ -1,7 +1,7 @@
 // Normalizes sessions, and accounts for each of their rows. A few sessions are taken at a time, and
 // their lines of the reports are written out at once, so only their sums need to be remembered.
 import ./ages { BandWidth, Visit }
-import ./bilingual { Tallies, Verdict }
+import ./bilingual { Tallies, Thresholds, Vote }
 import ./corpus { Corpus, Session, SessionKey, times_filed }
 import ./kept_lines { Buffer }
 import ./normalize { Kept, Screening, times_kept }
@@ -17,7 +17,7 @@ pub data Settings {
   vowel_cells: VowelCells,
   screening: Screening,
   band_months: BandWidth,
-  apart_below: F64,
+  thresholds: Thresholds,
 }
 
 pub type Study {
@@ -84,7 +84,7 @@ pub fn Study.kept_count(self) -> Int {
 pub type Findings {
   pub readonly sessions: List<SessionKey>,
   pub readonly study: Study,
-  verdicts: List<Verdict>,
+  verdicts: List<Vote>,
 }
   claim @sessions == @study.sessions
 
@@ -100,7 +100,7 @@ pub fn Findings.of(
 
   // The reports are handed each session once, normalized as a whole.
   claim Lines.add_session.calls.size == sessions.size
-  claim before Lines.add_session(_, session, outcome, _, _, first_line, _) {
+  claim before Lines.add_session(_, session, outcome, _, _, _, first_line, _) {
     sessions.get(Lines.add_session.calls.size) == some(session)
       and first_line == input.first_line
       and any normalize.normalize_session(columns, runs, _, _) returned normalized {
@@ -110,7 +110,7 @@ pub fn Findings.of(
       }
   }
 
-  var visits = List<Visit>(), unlisted = List<Rejection>(), verdicts = List<Verdict>()
+  var visits = List<Visit>(), unlisted = List<Rejection>(), verdicts = List<Vote>()
   var row_count = 0
   spec var listed: [Line] = []
   for i, session in sessions {
@@ -127,11 +127,12 @@ pub fn Findings.of(
     visit = Visit.of(session, outcome)
     contrasts = bilingual.contrasts(visit, settings.targets, settings.screening.minimum)
     band = ages.band_start(session.age, settings.band_months)
-    for pair in contrasts { verdicts.push(Verdict.of(pair, band, settings.apart_below)) }
+    for pair in contrasts { verdicts.push(Vote.of(pair, band, settings.thresholds)) }
     lines.add_session(
       session,
       outcome,
       contrasts,
+      settings.thresholds,
       settings.vowel_cells,
       input.first_line,
       edit kept,

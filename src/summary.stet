@@ -1,7 +1,7 @@
 // Writes the report that's printed on the terminal.
 import unicode
 import ./ages { Band }
-import ./bilingual { Tallies }
+import ./bilingual { Tallies, Thresholds }
 import ./clouds
 import ./normalize { Minimum }
 import ./reasons { Reason }
@@ -52,14 +52,14 @@ pub fn comparisons(
   tallies: Tallies,
   targets: [Target],
   minimum: Minimum,
-  apart_below: F64,
+  thresholds: Thresholds,
 ) -> Text {
   var pooled = List<Cell>(), by_session = List<Cell>()
   for i, band in bands {
     for pair in ages.pairs(band.groups, minimum) {
       overlap = pair.overlap else continue
       vowels = (pair.a.vowel, pair.b.vowel)
-      is_apart = clouds.is_apart(overlap, apart_below)
+      is_apart = clouds.is_apart(overlap, thresholds.apart_below)
       pooled.push(Cell { vowels, band: i, text: overlap.to_fixed(2), is_apart })
     }
 
@@ -69,12 +69,14 @@ pub fn comparisons(
     }
   }
 
+  Thresholds { apart_below, significance } = thresholds
   """
     Overlap by age, over all speakers (0 is separate, and 1 is the same)
     {layout(pooled, bands, targets)}
     Sessions in which a speaker keeps two languages' vowels apart, of those compared
     {layout(by_session, bands, targets)}
-    Apart means an overlap below {apart_below}. A - means fewer than {minimum} samples of a vowel.
+    Apart means an overlap below {apart_below}, and for one speaker also p below {significance}.
+    A - means fewer than {minimum} samples of a vowel.
 
     """
 }

@@ -1,7 +1,7 @@
 // Writes the CSV reports.
 import csv
 import ./ages { Band }
-import ./bilingual { Contrast }
+import ./bilingual { Contrast, Thresholds, Verdict }
 import ./corpus { Session }
 import ./digits
 import ./kept_lines { Buffer }
@@ -56,7 +56,7 @@ pub fn Lines.headers() -> Lines {
   Lines {
     rejected: concat(["line,reason\n"]),
     sessions: concat(["speaker,session,age_months,kept,screened_out,scale\n"]),
-    bilingual: concat(["speaker,session,age_months,{pair_header}\n"]),
+    bilingual: concat(["speaker,session,age_months,{pair_header},pillai,p,verdict\n"]),
   }
 }
 
@@ -90,6 +90,7 @@ pub fn Lines.add_session(
   session: Session,
   outcome: Outcome,
   contrasts: [Contrast],
+  thresholds: Thresholds,
   vowel_cells: VowelCells,
   first_line: Size,
   edit kept_text: Buffer,
@@ -112,6 +113,7 @@ pub fn Lines.add_session(
   }
 
   for pair in contrasts {
+    verdict = pair.verdict(thresholds)
     if bare_cells is some(start)
         and vowel_cells.bare[pair.a.vowel] is some(a)
         and vowel_cells.bare[pair.b.vowel] is some(b) {
@@ -119,10 +121,16 @@ pub fn Lines.add_session(
       add_side(edit @bilingual, a, pair.a.count)
       add_side(edit @bilingual, b, pair.b.count)
       @bilingual.push(',')
-      digits.add_fraction(edit @bilingual, pair.overlap)
+      digits.add_fraction(edit @bilingual, pair.overlap, 3)
+      @bilingual.push(',')
+      digits.add_fraction(edit @bilingual, pair.difference.pillai, 3)
+      @bilingual.push(',')
+      digits.add_fraction(edit @bilingual, pair.difference.p, 4)
+      @bilingual.push(',')
+      @bilingual.extend(verdict.name)
       @bilingual.push('\n')
     } else {
-      @bilingual.extend(contrast_row(cells, pair, vowel_cells.targets))
+      @bilingual.extend(contrast_row(cells, pair, verdict, vowel_cells.targets))
     }
   }
 }
@@ -134,11 +142,14 @@ inline fn add_side(edit out: List<u8>, vowel: Str, count: Int) {
   digits.add_whole(edit out, count)
 }
 
-fn contrast_row(session: [Text], pair: Contrast, targets: [Target]) -> Text {
+fn contrast_row(session: [Text], pair: Contrast, verdict: Verdict, targets: [Target]) -> Text {
   var writer = new_writer()
   for cell in session { writer.write_cell(cell) }
   for side in [pair.a, pair.b] { write_side(edit writer, targets[side.vowel], side.count) }
   writer.write_cell(pair.overlap.to_fixed(3))
+  writer.write_cell(pair.difference.pillai.to_fixed(3))
+  writer.write_cell(pair.difference.p.to_fixed(4))
+  writer.write_cell(verdict.name)
   writer.end_row()
   writer.take_text()
 }

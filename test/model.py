@@ -11,7 +11,13 @@ from pathlib import Path
 from statistics import covariance, fmean, median
 
 MINIMUM = 20
+# With these, the closest pairs of vowels get all three verdicts.
+APART_BELOW, SIGNIFICANCE = 0.7, 1e-8
 TARGETS = Path(__file__).parent / "../example/targets.csv"
+
+
+class FourPlaces(float):
+    """A number that's written with four decimals."""
 
 
 def read(path):
@@ -75,20 +81,35 @@ def analyze(samples):
     return kept, rejected, scales
 
 
+def fit(points):
+    x, y, _ = zip(*points)
+    spread = (covariance(x, x) + 1e-4, covariance(y, y) + 1e-4, covariance(x, y))
+    return fmean(x), fmean(y), spread
+
+
+def determinant(xx, yy, xy):
+    return xx * yy - xy * xy
+
+
 def overlap(first, second):
-    def fit(points):
-        x, y, _ = zip(*points)
-        spread = (covariance(x, x) + 1e-4, covariance(y, y) + 1e-4, covariance(x, y))
-        return fmean(x), fmean(y), spread
-
-    def determinant(xx, yy, xy):
-        return xx * yy - xy * xy
-
     (x1, y1, a), (x2, y2, b) = fit(first), fit(second)
     xx, yy, xy = map(fmean, zip(a, b))
     gap = (x1 - x2) ** 2 / xx + (y1 - y2 - xy / xx * (x1 - x2)) ** 2 / (yy - xy * xy / xx)
     ratio = determinant(xx, yy, xy) / math.sqrt(determinant(*a) * determinant(*b))
     return math.exp(-gap / 8 - math.log(ratio) / 2)
+
+
+def judge(first, second):
+    """Pillai's score, p and the verdict. Wilks's lambda, a ratio of determinants, is 1/(1+h)."""
+    (x1, y1, spread_a), (x2, y2, spread_b) = fit(first), fit(second)
+    a, b, dx, dy = len(first), len(second), x1 - x2, y1 - y2
+    within = [(a - 1) * u + (b - 1) * v for u, v in zip(spread_a, spread_b)]
+    total = [w + a * b / (a + b) * d for w, d in zip(within, (dx * dx, dy * dy, dx * dy))]
+    wilks = determinant(*within) / determinant(*total)
+    p = FourPlaces(wilks ** ((a + b - 3) / 2))
+    if overlap(first, second) >= APART_BELOW:
+        return 1 - wilks, p, "overlapping"
+    return 1 - wilks, p, "apart" if p < SIGNIFICANCE else "unclear"
 
 
 def pairs(groups):
@@ -108,7 +129,8 @@ def expect_table(name, key_size, expected):
     for row, wanted in zip(found, sorted(expected, key=key), strict=True):
         for cell, value in zip(row, wanted, strict=True):
             is_float = isinstance(value, float)
-            matches = abs(float(cell) - value) < 0.00051 if is_float else cell == str(value)
+            tolerance = 0.000051 if isinstance(value, FourPlaces) else 0.00051
+            matches = abs(float(cell) - value) < tolerance if is_float else cell == str(value)
             assert matches, (name, row, wanted)
 
 
@@ -118,6 +140,7 @@ with open("in.csv", "w", encoding="utf-8", newline="") as file:
     writer.writerow("speaker session age_months language vowel f1 f2".split())
     writer.writerows((*session, *vowel, f1, f2) for session, vowel, f1, f2 in samples)
 options = ["--targets", TARGETS, "--min-samples", str(MINIMUM), "--out", "out"]
+options += ["--apart-below", str(APART_BELOW), "--significance", str(SIGNIFICANCE)]
 subprocess.run([os.environ["PROGRAM"], "in.csv", *options], check=True, stdout=subprocess.DEVNULL)
 
 kept, rejected, scales = analyze(samples)
@@ -144,7 +167,7 @@ expect_table("vowels", 3, [
 ])
 expect_table("overlap", 6, [(band, *pair) for band in by_band for pair in pairs(by_band[band])])
 expect_table("bilingual", 8, [
-    (*session, *pair)
+    (*session, *pair, *judge(groups[pair[0:2]], groups[pair[3:5]]))
     for session, groups in by_session.items()
     for pair in pairs(groups)
     if pair[0] != pair[3] and pair[-1] != ""
