@@ -1,5 +1,5 @@
 // Sorts sessions into age bands, and compares the vowels within a band.
-import ./clouds { Cloud }
+import ./clouds { Cloud, Shape }
 import ./corpus { Session }
 import ./normalize { Minimum, Outcome }
 import ./targets { VowelId }
@@ -7,6 +7,10 @@ import ./targets { VowelId }
 const adult_age = 18 * 12
 
 pub type BandWidth = Int where 1 <= it <= adult_age
+pub type MinSpeakers = Int where it >= 1, "must be at least 1"
+
+// The fewest samples and speakers that a group's statistic may rest on.
+pub data Minimums { samples: Minimum, speakers: MinSpeakers }
 
 // All that's remembered of a session: the sums for each of its vowels, in the targets' order.
 pub data Visit { speaker: Text, age: Size, vowels: List<Summed> }
@@ -29,6 +33,17 @@ pub fn Visit.of(session: Session, outcome: Outcome) -> Visit {
 
 // The kept samples of one vowel, from a band's sessions.
 pub data Group { vowel: VowelId, speakers: Size, cloud: Cloud }
+
+spec fn Group.reaches(self, minimums: Minimums) -> Bool {
+  @cloud.count >= minimums.samples and @speakers >= minimums.speakers
+}
+
+pub fn Group.shape(self, minimums: Minimums) -> Shape? {
+  claim (result is not none) == @reaches(minimums)
+  claim result is none or identical(result, @cloud.shape(minimums.samples))
+
+  if @speakers < minimums.speakers { none } else { @cloud.shape(minimums.samples) }
+}
 
 spec fn samples_of(vowels: [Summed], vowel: VowelId) -> Int {
   vowels.sum(each => if each.vowel == vowel { each.cloud.count } else { 0 })
@@ -77,37 +92,37 @@ fn pool(sessions: [read Visit]) -> List<Group> {
   groups.sorted_by(group => group.vowel)
 }
 
-// The overlap is none if it's withheld, because a side has too few samples.
+// The overlap is none if it's withheld, because a side has too few samples or speakers.
 pub data Pair { a: Group, b: Group, overlap: F64? }
 
-fn overlap_of(a: Group, b: Group, minimum: Minimum) -> F64? {
-  clouds.overlap(try a.cloud.shape(minimum), try b.cloud.shape(minimum))
+fn overlap_of(a: Group, b: Group, minimums: Minimums) -> F64? {
+  clouds.overlap(try a.shape(minimums), try b.shape(minimums))
 }
 
 // The pair is of these two groups, and any overlap that it has is theirs.
-spec fn Pair.is_of(self, a: Group, b: Group, minimum: Minimum) -> Bool {
+spec fn Pair.is_of(self, a: Group, b: Group, minimums: Minimums) -> Bool {
   identical(@a, a)
     and identical(@b, b)
     and if @overlap is some(overlap) {
-      a.cloud.shape(minimum) is some(first)
-        and b.cloud.shape(minimum) is some(second)
+      a.shape(minimums) is some(first)
+        and b.shape(minimums) is some(second)
         and identical(overlap, clouds.overlap(first, second))
     }
 }
 
-spec fn has_pair(found: [Pair], a: Group, b: Group, minimum: Minimum) -> Bool {
-  any pair in found { pair.is_of(a, b, minimum) }
+spec fn has_pair(found: [Pair], a: Group, b: Group, minimums: Minimums) -> Bool {
+  any pair in found { pair.is_of(a, b, minimums) }
 }
 
-pub fn pairs(groups: [Group], minimum: Minimum) -> List<Pair> {
+pub fn pairs(groups: [Group], minimums: Minimums) -> List<Pair> {
   // It has every two of the groups, and no room for anything else.
   claim every i in 0..groups.size {
-    every j in i + 1..groups.size { has_pair(result, groups[i], groups[j], minimum) }
+    every j in i + 1..groups.size { has_pair(result, groups[i], groups[j], minimums) }
   }
 
   claim 2 * result.size == groups.size * (groups.size - 1)
   claim every pair in result {
-    (pair.overlap is not none) == (pair.a.cloud.count >= minimum and pair.b.cloud.count >= minimum)
+    (pair.overlap is not none) == (pair.a.reaches(minimums) and pair.b.reaches(minimums))
   }
 
   var found = List<Pair>()
@@ -117,14 +132,14 @@ pub fn pairs(groups: [Group], minimum: Minimum) -> List<Pair> {
     for j in i + 1..groups.size {
       invariant every first in 0..i {
         every second in first + 1..groups.size {
-          has_pair(found, groups[first], groups[second], minimum)
+          has_pair(found, groups[first], groups[second], minimums)
         }
       }
 
-      invariant every second in i + 1..j { has_pair(found, a, groups[second], minimum) }
+      invariant every second in i + 1..j { has_pair(found, a, groups[second], minimums) }
 
       b = groups[j]
-      found.push(Pair { a, b, overlap: overlap_of(a, b, minimum) })
+      found.push(Pair { a, b, overlap: overlap_of(a, b, minimums) })
     }
   }
 

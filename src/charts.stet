@@ -2,9 +2,8 @@
 // to the right and F1 rises downward, so that the chart is a mouth that faces left.
 import markup
 import math
-import ./ages { Band }
+import ./ages { Band, Minimums }
 import ./clouds { Shape }
-import ./normalize { Minimum }
 import ./targets { Target }
 
 // Sizes are in pixels. A panel is a plot, with room around it for its title and axes.
@@ -45,20 +44,20 @@ fn Axis.around(values: [F64]) -> Axis {
 fn Axis.fraction(self, value: F64) -> F64 { (value - F64(@low)) / F64(@high - @low) }
 
 // What all the panels share.
-data Chart { f1: Axis, f2: Axis, targets: [Target], languages: List<Text>, minimum: Minimum }
+data Chart { f1: Axis, f2: Axis, targets: [Target], languages: List<Text>, minimums: Minimums }
 
-fn Chart.of(bands: [Band], targets: [Target], minimum: Minimum) -> Chart {
+fn Chart.of(bands: [Band], targets: [Target], minimums: Minimums) -> Chart {
   var points = targets.map(target => (F64(target.point().z1), F64(target.point().z2)))
   for band in bands {
     for group in band.groups {
-      if group.cloud.shape(minimum) is some(shape) { points.append(outline(shape)) }
+      if group.shape(minimums) is some(shape) { points.append(outline(shape)) }
     }
   }
 
   f1 = Axis.around(points.map(point => point.0))
   f2 = Axis.around(points.map(point => point.1))
   languages = Set.of(targets.map(target => target.language)).keys()
-  Chart { f1, f2, targets, languages, minimum }
+  Chart { f1, f2, targets, languages, minimums }
 }
 
 fn Chart.x(self, z2: F64) -> F64 { (F64(plot_width) * (1.0 - @f2.fraction(z2))).round_to(1) }
@@ -112,7 +111,7 @@ fn Chart.vowel(self, target: Target, shape: Shape) -> Html {
 fn Chart.panel(self, band: Band, position: Size) -> Html {
   var vowels = List<Html>()
   for group in band.groups {
-    shape = group.cloud.shape(@minimum) else continue
+    shape = group.shape(@minimums) else continue
     vowels.push(@vowel(@targets[group.vowel], shape))
   }
 
@@ -133,8 +132,8 @@ fn Chart.panel(self, band: Band, position: Size) -> Html {
     """
 }
 
-pub fn draw(bands: [Band], targets: [Target], minimum: Minimum) -> Html {
-  chart = Chart.of(bands, targets, minimum)
+pub fn draw(bands: [Band], targets: [Target], minimums: Minimums) -> Html {
+  chart = Chart.of(bands, targets, minimums)
   var legend = List<Html>(), panels = List<Html>()
   for i, name in chart.languages {
     legend.push("<tspan dx='20' fill='{color_of(i)}'>● {name}</tspan>")
@@ -144,8 +143,9 @@ pub fn draw(bands: [Band], targets: [Target], minimum: Minimum) -> Html {
 
   width = margin / 2 + bands.size.clamp(2, columns) * panel_width
   height = margin + 20 + bands.size.ceil_div(columns) * panel_height
+  speakers = if minimums.speakers > 1 { " from {minimums.speakers} speakers" } else { "" }
   key = "An ellipse is fitted to hold 68% of a vowel's samples, a dot is their mean, and a ring is "
-    + "the adult target. A vowel needs {minimum} samples."
+    + "the adult target. A vowel needs {minimums.samples} samples{speakers}."
   """
     <svg xmlns='http://www.w3.org/2000/svg' viewBox='0 0 {width} {height}'
       font-family='sans-serif' font-size='12' fill='#444444'>
@@ -167,6 +167,7 @@ test "an outline is at the same statistical distance all the way around" {
 }
 
 test "the i of see is above and to the left of the a of father" {
-  chart = Chart.of([], [Target { language: "en", vowel: "e", f1: 500.0, f2: 1800.0 }], 3)
+  target = Target { language: "en", vowel: "e", f1: 500.0, f2: 1800.0 }
+  chart = Chart.of([], [target], Minimums { samples: 3, speakers: 1 })
   expect chart.x(14.0) < chart.x(9.0) and chart.y(3.0) < chart.y(7.0)
 }

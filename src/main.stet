@@ -2,7 +2,7 @@
 import cli
 import io
 import system
-import ./ages { BandWidth }
+import ./ages { BandWidth, MinSpeakers }
 import ./bilingual { Thresholds }
 import ./charts
 import ./clouds
@@ -29,6 +29,7 @@ data Options {
   samples: cli.File,  // a CSV of speaker, age_months, language, vowel, f1, f2 and maybe session
   targets: cli.File,  // the adult targets: a CSV of language, vowel, f1 and f2
   min_samples: Minimum,  // the fewest samples that a comparison may rest on
+  min_speakers: MinSpeakers = 1,  // the fewest speakers that a group's statistic may rest on
   out: cli.File,  // where to write the reports
   band_months: BandWidth = 12,  // the width of an age band
   apart_below: Fraction = 0.5,  // two vowels are apart if their overlap is below this
@@ -41,6 +42,7 @@ Options is cli.Cli {
   samples as "SAMPLES",
   targets as "--targets FILE",
   min_samples as "--min-samples N",
+  min_speakers as "--min-speakers N",
   out as "--out FOLDER",
   band_months as "--band-months N",
   apart_below as "--apart-below X",
@@ -58,13 +60,13 @@ fn conclude(results: Study, settings: Settings, drafts: Drafts) -> Text {
   proved require results.lists_each_line_once(corpus.line_after_header),
     study.are_distinct(results.sessions)
 
-  (adults, minimum) = (settings.targets, settings.screening.minimum)
+  (adults, minimums) = (settings.targets, settings.minimums())
   bands = ages.bands(results.visits, settings.band_months)
-  comparisons = summary.comparisons(bands, results.tallies, adults, minimum, settings.thresholds)
+  comparisons = summary.comparisons(bands, results.tallies, adults, minimums, settings.thresholds)
   text = "{summary.accounting(results)}\n{comparisons}"
-  drafts.add(:vowels, tables.vowels(bands, adults, minimum))
-  drafts.add(:overlap, tables.overlap(bands, adults, minimum))
-  drafts.add(:charts, charts.draw(bands, adults, minimum).xml())
+  drafts.add(:vowels, tables.vowels(bands, adults, minimums))
+  drafts.add(:overlap, tables.overlap(bands, adults, minimums))
+  drafts.add(:charts, charts.draw(bands, adults, minimums).xml())
   drafts.add(:summary, text)
   text
 }
@@ -105,6 +107,7 @@ fn run(options: Options) -> Text {
     screening: Screening { minimum: options.min_samples, max_stray: options.max_stray },
     band_months: options.band_months,
     thresholds: Thresholds { apart_below: options.apart_below, significance: options.significance },
+    min_speakers: options.min_speakers,
   }
 
   input = Input.open(options.samples.path(), adults) catch e {

@@ -112,7 +112,9 @@ test "children who separate two vowels in opposite ways both keep them apart" wi
 test "a band's samples don't count toward a speaker's minimum" with scenarios {
   with_samples(opposite_children, () => {
     printed = run_command("in.csv --targets adults.csv --min-samples 4 --out out").stdout
-    expect printed.contains("of those compared\nNo pair has enough samples to be compared.")
+    expect printed.contains(
+      "of those compared\nNo pair has enough samples and speakers to be compared."
+    )
     expect rows_of("bilingual.csv").is_empty()
     expect rows_of("overlap.csv")[0].starts_with("24-35mo,en,i,6,es,i,6,0.")
   })
@@ -128,6 +130,39 @@ test "a vowel is drawn only from the minimum on" with scenarios {
       _ = run_command("in.csv --targets adults.csv --min-samples {minimum} --out out")
       expect chart().count("<polygon") == drawn
     }
+  })
+}
+
+// Three sessions of two speakers have the English, and only one speaker has the Spanish.
+const one_speaks_spanish = """
+  ana,30,en,i,300,2300
+  ana,30,es,a,1100,1200
+  ana,31,en,i,300,2300
+  ana,31,es,a,1100,1200
+  ben,30,en,i,300,2300
+
+  """.repeat(5)
+
+test "a vowel with too few speakers has no mean, distance, ellipse or overlap" with scenarios {
+  (fewest, shown) = each((1, 2), (2, 1), (3, 0))
+  with_samples(one_speaks_spanish, () => {
+    expect run_command("{usual_arguments} --min-speakers {fewest}").exit_code == 0
+    withheld: List<Text> = ["24-35mo,en,i,2,15,,,", "24-35mo,es,a,1,10,,,"]
+    expect rows_of("vowels.csv").filter(row => row.ends_with(",")) == withheld[shown..]
+    expect (rows_of("overlap.csv") == ["24-35mo,en,i,15,es,a,10,"]) == (shown < 2)
+    expect chart().count("<polygon") == shown
+    expect chart().contains("needs 3 samples from {fewest} speakers.") == (fewest > 1)
+    expect rows_of("bilingual.csv").size == 2 and rows_of("kept.csv").size == 25
+  })
+}
+
+test "the chart's axes don't give away a vowel that has too few speakers" with scenarios {
+  with_samples("ana,30,es,a,700,1400\n".repeat(3), () => {
+    _ = run_command("{usual_arguments} --min-speakers 2")
+    on_target = chart()
+    write_file("in.csv", header + "ana,30,es,a,980,1000\n".repeat(3))
+    expect run_command("{usual_arguments} --min-speakers 2").exit_code == 0
+    expect chart() == on_target
   })
 }
 
@@ -176,11 +211,15 @@ test "input that can't be used is refused before anything is written" with scena
   })
 }
 
-test "a significance has to be strictly between 0 and 1" with scenarios {
-  value = each("0", "1", "-0.1", "5", "nan", "often")
+test "a significance is strictly between 0 and 1, and there's at least 1 speaker" with scenarios {
+  (option, values) =
+    each(("significance", ["0", "1", "-0.1", "nan"]), ("min-speakers", ["0", "-1", "1.5", "few"]))
+
   with_samples(mixed_rows, () => {
-    result = run_command("{usual_arguments} --significance {value}")
-    expect result.exit_code == 2 and result.stdout == "" and result.stderr.contains("significance")
+    for value in values {
+      result = run_command("{usual_arguments} --{option} {value}")
+      expect result.exit_code == 2 and result.stdout == "" and result.stderr.contains(option)
+    }
   })
 }
 

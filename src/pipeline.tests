@@ -21,6 +21,7 @@ fn settings() -> Settings {
     screening: Screening { minimum: 3, max_stray: 2.5 },
     band_months: 12,
     thresholds: Thresholds { apart_below: 0.5, significance: 0.05 },
+    min_speakers: 1,
   }
 }
 

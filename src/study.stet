@@ -1,6 +1,6 @@
 // Normalizes sessions, and accounts for each of their rows. A few sessions are taken at a time, and
 // their lines of the reports are written out at once, so only their sums need to be remembered.
-import ./ages { BandWidth, Visit }
+import ./ages { BandWidth, MinSpeakers, Minimums, Visit }
 import ./bilingual { Tallies, Thresholds, Vote }
 import ./corpus { Corpus, Session, SessionKey, times_filed }
 import ./kept_lines { Buffer }
@@ -18,6 +18,11 @@ pub data Settings {
   screening: Screening,
   band_months: BandWidth,
   thresholds: Thresholds,
+  min_speakers: MinSpeakers,
+}
+
+pub fn Settings.minimums(self) -> Minimums {
+  Minimums { samples: @screening.minimum, speakers: @min_speakers }
 }
 
 pub type Study {

@@ -1,9 +1,8 @@
 // Writes the report that's printed on the terminal.
 import unicode
-import ./ages { Band }
+import ./ages { Band, Minimums }
 import ./bilingual { Tallies, Thresholds }
 import ./clouds
-import ./normalize { Minimum }
 import ./reasons { Reason }
 import ./study { Study }
 import ./targets { Target, VowelId }
@@ -26,7 +25,9 @@ data Cell { vowels: (VowelId, VowelId), band: Size, text: Text, is_apart: Bool }
 
 // Has a column for each band, and a row for each pair that isn't always apart.
 fn layout(cells: [Cell], bands: [Band], targets: [Target]) -> Text {
-  if cells.is_empty() { return "No pair has enough samples to be compared.\n" }
+  if cells.is_empty() {
+    return "No pair has enough samples and speakers to be compared.\n"
+  }
 
   var rows: List<List<Text>> = [[""] + bands.map(band => band.label)], always_apart = 0
   by_pair = cells.sorted_by(cell => cell.vowels)
@@ -51,12 +52,12 @@ pub fn comparisons(
   bands: [Band],
   tallies: Tallies,
   targets: [Target],
-  minimum: Minimum,
+  minimums: Minimums,
   thresholds: Thresholds,
 ) -> Text {
   var pooled = List<Cell>(), by_session = List<Cell>()
   for i, band in bands {
-    for pair in ages.pairs(band.groups, minimum) {
+    for pair in ages.pairs(band.groups, minimums) {
       overlap = pair.overlap else continue
       vowels = (pair.a.vowel, pair.b.vowel)
       is_apart = clouds.is_apart(overlap, thresholds.apart_below)
@@ -70,13 +71,14 @@ pub fn comparisons(
   }
 
   Thresholds { apart_below, significance } = thresholds
+  Minimums { samples, speakers } = minimums
   """
     Overlap by age, over all speakers (0 is separate, and 1 is the same)
     {layout(pooled, bands, targets)}
     Sessions in which a speaker keeps two languages' vowels apart, of those compared
     {layout(by_session, bands, targets)}
     Apart means an overlap below {apart_below}, and for one speaker also p below {significance}.
-    A - means fewer than {minimum} samples of a vowel.
+    A - means too few samples or speakers. The minimums are {samples} and {speakers}.
 
     """
 }

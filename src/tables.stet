@@ -1,11 +1,11 @@
 // Writes the CSV reports.
 import csv
-import ./ages { Band }
+import ./ages { Band, Minimums }
 import ./bilingual { Contrast, Thresholds, Verdict }
 import ./corpus { Session }
 import ./digits
 import ./kept_lines { Buffer }
-import ./normalize { Minimum, Outcome }
+import ./normalize { Outcome }
 import ./reasons { Rejection }
 import ./reports { Drafts }
 import ./targets { Target }
@@ -167,11 +167,11 @@ pub fn rejected(take rejections: List<Rejection>, first_line: Size) -> List<u8> 
   out
 }
 
-pub fn vowels(bands: [Band], targets: [Target], minimum: Minimum) -> Text {
+pub fn vowels(bands: [Band], targets: [Target], minimums: Minimums) -> Text {
   var writer = new_writer()
   for band in bands {
     for group in band.groups {
-      (target, shape) = (targets[group.vowel], group.cloud.shape(minimum))
+      (target, shape) = (targets[group.vowel], group.shape(minimums))
       writer.write_row([
         band.label,
         target.language,
@@ -188,10 +188,10 @@ pub fn vowels(bands: [Band], targets: [Target], minimum: Minimum) -> Text {
   "age,language,vowel,speakers,samples,f1_bark,f2_bark,distance_bark\n{writer.take_text()}"
 }
 
-pub fn overlap(bands: [Band], targets: [Target], minimum: Minimum) -> Text {
+pub fn overlap(bands: [Band], targets: [Target], minimums: Minimums) -> Text {
   var writer = new_writer()
   for band in bands {
-    for pair in ages.pairs(band.groups, minimum) {
+    for pair in ages.pairs(band.groups, minimums) {
       writer.write_cell(band.label)
       for group in [pair.a, pair.b] {
         write_side(edit writer, targets[group.vowel], group.cloud.count)

@@ -10,7 +10,7 @@ from itertools import combinations
 from pathlib import Path
 from statistics import covariance, fmean, median
 
-MINIMUM = 20
+MINIMUM, MIN_SPEAKERS = 20, 3
 # With these, the closest pairs of vowels get all three verdicts.
 APART_BELOW, SIGNIFICANCE = 0.7, 1e-8
 TARGETS = Path(__file__).parent / "../example/targets.csv"
@@ -112,9 +112,9 @@ def judge(first, second):
     return 1 - wilks, p, "apart" if p < SIGNIFICANCE else "unclear"
 
 
-def pairs(groups):
+def pairs(groups, withheld=()):
     for a, b in combinations([vowel for vowel in targets if vowel in groups], 2):
-        enough = min(len(groups[a]), len(groups[b])) >= MINIMUM
+        enough = all(len(groups[v]) >= MINIMUM and v not in withheld for v in (a, b))
         value = overlap(groups[a], groups[b]) if enough else ""
         yield (*a, len(groups[a]), *b, len(groups[b]), value)
 
@@ -141,6 +141,7 @@ with open("in.csv", "w", encoding="utf-8", newline="") as file:
     writer.writerows((*session, *vowel, f1, f2) for session, vowel, f1, f2 in samples)
 options = ["--targets", TARGETS, "--min-samples", str(MINIMUM), "--out", "out"]
 options += ["--apart-below", str(APART_BELOW), "--significance", str(SIGNIFICANCE)]
+options += ["--min-speakers", str(MIN_SPEAKERS)]
 subprocess.run([os.environ["PROGRAM"], "in.csv", *options], check=True, stdout=subprocess.DEVNULL)
 
 kept, rejected, scales = analyze(samples)
@@ -152,6 +153,7 @@ for _, session, vowel, point in kept:
     by_band[band][vowel].append(point)
     speakers[band, vowel].add(session[0])
     by_session[session][vowel].append(point)
+rare = {band: [v for v in targets if len(speakers[band, v]) < MIN_SPEAKERS] for band in by_band}
 
 expect_table("kept", 1, [(line, *session, *vowel, *point) for line, session, vowel, point in kept])
 expect_table("rejected", 1, rejected)
@@ -161,11 +163,14 @@ expect_table("sessions", 2, [
 ])
 expect_table("vowels", 3, [
     (band, *vowel, len(speakers[band, vowel]), len(points),
-     *(fmean(column) if len(points) >= MINIMUM else "" for column in zip(*points)))
+     *(fmean(column) if len(points) >= MINIMUM and vowel not in rare[band] else ""
+       for column in zip(*points)))
     for band, groups in by_band.items()
     for vowel, points in groups.items()
 ])
-expect_table("overlap", 6, [(band, *pair) for band in by_band for pair in pairs(by_band[band])])
+expect_table("overlap", 6, [
+    (band, *pair) for band in by_band for pair in pairs(by_band[band], rare[band])
+])
 expect_table("bilingual", 8, [
     (*session, *pair, *judge(groups[pair[0:2]], groups[pair[3:5]]))
     for session, groups in by_session.items()
