@@ -13,7 +13,7 @@ pub type MinSpeakers = Int where it >= 1, "must be at least 1"
 pub data Minimums { samples: Minimum, speakers: MinSpeakers }
 
 // All that's remembered of a session: the sums for each of its vowels, in the targets' order.
-pub data Visit { speaker: Text, age: Size, vowels: List<Summed> }
+pub data Visit { speaker: Text, label: Text, age: Size, vowels: List<Summed> }
 pub data Summed { vowel: VowelId, cloud: Cloud }
 
 pub fn Visit.of(session: Session, outcome: Outcome) -> Visit {
@@ -28,7 +28,16 @@ pub fn Visit.of(session: Session, outcome: Outcome) -> Visit {
     cloud: outcome.kept[i].cloud,
   })
 
-  Visit { speaker: session.speaker, age: session.age, vowels }
+  Visit { speaker: session.speaker, label: session.label, age: session.age, vowels }
+}
+
+// Puts each speaker's sessions in order of time. No two sessions tie, so the file's order can't
+// change a result, even by how a sum is rounded.
+pub fn in_order(sessions: [Visit]) -> List<read Visit> {
+  var ordered = List<read Visit>()
+  for session in sessions { ordered.push(session) }
+  ordered.sort_by(session => (session.age, session.label[..], session.speaker[..]))
+  ordered
 }
 
 // The kept samples of one vowel, from a band's sessions.
@@ -160,17 +169,17 @@ fn band_label(age: Size, width: BandWidth) -> Text {
   "{first}-{min(first + width, adult_age) - 1}mo"
 }
 
-// Returns the bands that have a kept sample, youngest first.
-pub fn bands(sessions: [Visit], width: BandWidth) -> List<Band> {
+// Returns the bands that have a kept sample, youngest first. The sessions come from `in_order`.
+pub fn bands(sessions: [read Visit], width: BandWidth) -> List<Band> {
   var found = List<Band>()
-  for i in List.filled_by(sessions.size, i => i).sorted_by(i => sessions[i].age) {
-    if sessions[i].vowels.all(kept => kept.cloud.count == 0) { continue }
-    start = band_start(sessions[i].age, width)
+  for session in sessions {
+    if session.vowels.all(kept => kept.cloud.count == 0) { continue }
+    start = band_start(session.age, width)
     if found.last()?.start != start {
       found.push(Band { start, label: band_label(start, width), sessions: [], groups: [] })
     }
 
-    found[found.size - 1].sessions.push(sessions[i])
+    found[found.size - 1].sessions.push(session)
   }
 
   found.parallel_each((_, edit band) => { band.groups = pool(band.sessions) })
@@ -181,4 +190,20 @@ test "bands start at multiples of their width, and adults have one of their own"
   expect [0, 35, 36, 47].map(age => band_label(age, 12))
     == ["0-11mo", "24-35mo", "36-47mo", "36-47mo"]
   expect [215, 216, 900].map(age => band_label(age, 100)) == ["200-215mo", "adult", "adult"]
+}
+
+test "sessions go by completed months, and then by their labels' bytes" {
+  expected: List<(Size, Text, Text)> = [
+    (9, "z", "ana"),
+    (10, "", "ana"),
+    (10, "Z", "ana"),
+    (10, "v10", "ana"),
+    (10, "v2", "ana"),
+    (10, "v2", "ben"),
+    (10, "é", "ana"),
+  ]
+
+  var visits = expected.map(((age, label, speaker)) => Visit { speaker, label, age, vowels: [] })
+  visits.swap(each(0..7), each(0..7))
+  expect in_order(visits).map(visit => (visit.age, visit.label, visit.speaker)) == expected
 }

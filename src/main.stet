@@ -61,7 +61,8 @@ fn conclude(results: Study, settings: Settings, drafts: Drafts) -> Text {
     study.are_distinct(results.sessions)
 
   (adults, minimums) = (settings.targets, settings.minimums())
-  bands = ages.bands(results.visits, settings.band_months)
+  sessions = ages.in_order(results.visits)
+  bands = ages.bands(sessions, settings.band_months)
   comparisons = summary.comparisons(bands, results.tallies, adults, minimums, settings.thresholds)
   text = "{summary.accounting(results)}\n{comparisons}"
   drafts.add(:vowels, tables.vowels(bands, adults, minimums))
