@@ -158,7 +158,7 @@ pub fn pairs(groups: [Group], minimums: Minimums) -> List<Pair> {
 pub data Band { start: Size, label: Text, sessions: List<read Visit>, groups: List<Group> }
 
 // Returns the first age in an age's band.
-pub fn band_start(age: Size, width: BandWidth) -> Size {
+fn band_start(age: Size, width: BandWidth) -> Size {
   if age >= adult_age { adult_age } else { age - age % width }
 }
 

@@ -104,41 +104,3 @@ pub fn contrasts(visit: Visit, targets: [Target], minimum: Minimum) -> List<Cont
 
   found
 }
-
-// What one session says about a pair of vowels. A band is known by its first age.
-pub data Vote { band: Size, a: VowelId, b: VowelId, is_apart: Bool }
-
-pub fn Vote.of(pair: Contrast, band: Size, thresholds: Thresholds) -> Vote {
-  Vote { band, a: pair.a.vowel, b: pair.b.vowel, is_apart: pair.verdict(thresholds) is :apart }
-}
-
-// How many sessions could compare a pair of vowels, and how many of those keep them apart.
-pub data Tally { compared: Int = 0, apart: Int = 0 }
-
-// This is indexed by a band and then by each vowel, and only grows as far as it's used.
-pub type Tallies { by_band: List<List<List<Tally>>> }
-
-pub fn Tallies.new() -> Tallies { Tallies { by_band: [] } }
-
-pub fn Tallies.add(edit self, verdict: Vote) {
-  if @by_band.size <= verdict.band { @by_band.grow_to(verdict.band + 1, []) }
-  edit band = @by_band[verdict.band]
-  if band.size <= verdict.a { band.grow_to(verdict.a + 1, []) }
-  edit row = band[verdict.a]
-  if row.size <= verdict.b { row.grow_to(verdict.b + 1, Tally {}) }
-  row[verdict.b].compared += 1
-  row[verdict.b].apart += Int(verdict.is_apart)
-}
-
-// Returns the pairs that any of a band's sessions compared.
-pub fn Tallies.in_band(self, band: Size) -> List<((VowelId, VowelId), Tally)> {
-  var found = List<((VowelId, VowelId), Tally)>()
-  rows = @by_band.get(band) else return found
-  for a, row in rows {
-    for b, tally in row {
-      if tally.compared > 0 { found.push(((a, b), tally)) }
-    }
-  }
-
-  found
-}

@@ -1,6 +1,7 @@
 // vowelspace SAMPLES --targets FILE --min-samples N --out FOLDER
 import cli
 import io
+import parallel
 import system
 import ./ages { BandWidth, MinSpeakers }
 import ./bilingual { Thresholds }
@@ -14,6 +15,7 @@ import ./stitching { Scattered }
 import ./study { Settings, Study }
 import ./summary
 import ./tables { VowelCells }
+import ./tallies
 import ./targets { Targets }
 
 // Every statistic comes from a Shape, and every Shape is held to the minimum that the lab gave.
@@ -63,10 +65,12 @@ fn conclude(results: Study, settings: Settings, drafts: Drafts) -> Text {
   (adults, minimums) = (settings.targets, settings.minimums())
   sessions = ages.in_order(results.visits)
   bands = ages.bands(sessions, settings.band_months)
-  comparisons = summary.comparisons(bands, results.tallies, adults, minimums, settings.thresholds)
+  tallied = parallel.map(bands, band => tallies.of_band(band, settings))
+  comparisons = summary.comparisons(bands, tallied, adults, minimums, settings.thresholds)
   text = "{summary.accounting(results)}\n{comparisons}"
   drafts.add(:vowels, tables.vowels(bands, adults, minimums))
   drafts.add(:overlap, tables.overlap(bands, adults, minimums))
+  drafts.add(:speakers_by_age, tables.speakers_by_age(bands, tallied, adults))
   drafts.add(:charts, charts.draw(bands, adults, minimums).xml())
   drafts.add(:summary, text)
   text

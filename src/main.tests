@@ -308,3 +308,139 @@ test "two runs into one folder take turns" with scenarios {
   other_arguments = "in.csv --targets adults.csv --min-samples 4 --out out"
   with_samples(mixed_rows, () => check_concurrent(usual_arguments, other_arguments))
 }
+
+// The tests from here on are about what's said of each speaker.
+
+fn with_speakers(samples: Str, scene: fn()) {
+  with_samples("", () => {
+    write_file("in.csv", samples)
+    write_file("adults.csv", "language,vowel,f1,f2\nen,i,300,2700\nes,i,380,2400\nes,a,800,1500\n")
+    scene()
+  })
+}
+
+fn printed_with(options: Str) -> Text {
+  result = run_command("{usual_arguments} {options}".trim())
+  expect result.exit_code == 0 and result.stderr == ""
+  result.stdout
+}
+
+const three_children = header + """
+  ana,40,en,i,364,3445
+  ana,40,en,i,416,3458
+  ana,40,en,i,390,3627
+  ana,40,es,i,468,3055
+  ana,40,es,i,520,3068
+  ana,40,es,i,494,3237
+  ana,40,es,a,1014,1885
+  ana,40,es,a,1066,1898
+  ana,40,es,a,1040,2067
+  ben,41,en,i,497,3318
+  ben,41,en,i,553,3332
+  ben,41,en,i,525,3514
+  ben,41,es,i,504,3290
+  ben,41,es,i,560,3304
+  ben,41,es,i,532,3486
+  ben,41,es,a,1092,2030
+  ben,41,es,a,1148,2044
+  ben,41,es,a,1120,2226
+  cai,42,en,i,384,2976
+  cai,42,en,i,432,2988
+  cai,42,en,i,408,3144
+  cai,42,es,i,432,2820
+  cai,42,es,i,480,2832
+  cai,42,es,i,456,2988
+  cai,42,es,a,936,1740
+  cai,42,es,a,984,1752
+  cai,42,es,a,960,1908
+  """
+
+test "a speaker is apart only if p is below the significance" with scenarios {
+  expected = """
+    27 samples: 27 kept, 0 rejected
+
+    Overlap by age, over all speakers (0 is separate, and 1 is the same)
+                     36-47mo
+    en /i/ ~ es /i/  0.58
+    Apart wherever compared, and not listed: 2 pairs
+
+    Speakers who keep two languages' vowels apart, of those compared
+                     36-47mo
+    en /i/ ~ es /i/  1/3 (1 unclear)
+    Apart wherever compared, and not listed: 1 pair
+
+    Apart means an overlap below 0.5, and for one speaker also p below 0.05.
+    A - means too few samples or speakers. The minimums are 3 and 1.
+
+    """
+
+  with_speakers(three_children, () => {
+    expect printed_with("") == expected
+    expect printed_with("--significance 0.3")
+      == expected.replace("1/3 (1 unclear)", "2/3").replace("0.05", "0.3")
+  })
+}
+
+// A session's English /i/, which is named for how it compares with `spanish_i`. Their
+// overlaps are 0.016, 0.400 and 0.984.
+const apart: List<Text> = ["364,3445", "416,3458", "390,3627"]
+const unclear: List<Text> = ["416,3224", "468,3237", "442,3406"]
+const overlapping: List<Text> = ["462,3081", "514,3094", "488,3263"]
+const spanish_i: List<Text> = ["468,3055", "520,3068", "494,3237"]
+
+fn session(labels: Str, english_i: [Text]) -> Text {
+  english_i.map(hertz => "{labels},en,i,{hertz}\n").join("")
+    + spanish_i.map(hertz => "{labels},es,i,{hertz}\n").join("")
+}
+
+const labeled_header = "speaker,session,age_months,language,vowel,f1,f2\n"
+
+const within_one_band: List<Text> = [
+  session("ana,c,46", unclear),
+  session("ana,b,42", apart),
+  session("ana,z,37", overlapping),
+  session("ben,b,40.1", apart),
+  session("ben,a,40.9", overlapping),
+  session("cai,a,38", overlapping),
+  session("cai,b,45", apart[..2]),
+  session("dee,a,36", unclear),
+  session("dee,b,47", unclear),
+]
+
+test "a speaker counts once in a band, by their last clear verdict" with scenarios {
+  columns = "age,language_a,vowel_a,language_b,vowel_b,speakers,apart,overlapping,unclear"
+  with_speakers(labeled_header + within_one_band.join(""), () => {
+    expect printed_with("--min-speakers 4").contains("  2/4 (1 unclear)\n")
+    expect read_file("out/speakers_by_age.csv")
+      == "{columns},median_overlap\n36-47mo,en,i,es,i,4,2,1,1,0.208\n"
+  })
+}
+
+test "a row with too few speakers has no tally, and isn't compared in the summary" with scenarios {
+  with_speakers(labeled_header + within_one_band.join(""), () => {
+    expect printed_with("--min-speakers 5") == """
+      53 samples: 53 kept, 0 rejected
+
+      Overlap by age, over all speakers (0 is separate, and 1 is the same)
+      No pair has enough samples and speakers to be compared.
+
+      Speakers who keep two languages' vowels apart, of those compared
+      No pair has enough samples and speakers to be compared.
+
+      Apart means an overlap below 0.5, and for one speaker also p below 0.05.
+      A - means too few samples or speakers. The minimums are 3 and 5.
+
+      """
+
+    expect rows_of("speakers_by_age.csv") == ["36-47mo,en,i,es,i,4,,,,"]
+  })
+}
+
+test "a talkative child counts no more than any other" with scenarios {
+  quiet = List.filled_by(19, child => session("child{child},40", apart)).join("")
+  talkative = List.filled_by(12, month => session("tal,{36 + month}", overlapping).repeat(50))
+  with_speakers(header + quiet + talkative.join(""), () => {
+    expect printed_with("").contains("  19/20\n")
+    expect rows_of("speakers_by_age.csv") == ["36-47mo,en,i,es,i,20,19,1,0,0.016"]
+  })
+}

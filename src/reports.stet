@@ -5,15 +5,16 @@ import system
 import tasks
 
 // The files that a run leaves, in order. The summary is last, so it marks a finished run.
-pub table Report | file: Str {
-  kept           | "kept.csv"
-  rejected       | "rejected.csv"
-  sessions       | "sessions.csv"
-  vowels         | "vowels.csv"
-  overlap        | "overlap.csv"
-  bilingual      | "bilingual.csv"
-  charts         | "charts.svg"
-  summary        | "summary.txt"
+pub table Report  | file: Str {
+  kept            | "kept.csv"
+  rejected        | "rejected.csv"
+  sessions        | "sessions.csv"
+  vowels          | "vowels.csv"
+  overlap         | "overlap.csv"
+  bilingual       | "bilingual.csv"
+  speakers_by_age | "speakers_by_age.csv"
+  charts          | "charts.svg"
+  summary         | "summary.txt"
 }
 
 fn Report.path(self, folder: Path) -> Path { "{folder}/{@file}" }

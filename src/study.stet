@@ -1,7 +1,7 @@
 // Normalizes sessions, and accounts for each of their rows. A few sessions are taken at a time, and
 // their lines of the reports are written out at once, so only their sums need to be remembered.
 import ./ages { BandWidth, MinSpeakers, Minimums, Visit }
-import ./bilingual { Tallies, Thresholds, Vote }
+import ./bilingual { Thresholds }
 import ./corpus { Corpus, Session, SessionKey, times_filed }
 import ./kept_lines { Buffer }
 import ./normalize { Kept, Screening, times_kept }
@@ -28,7 +28,6 @@ pub fn Settings.minimums(self) -> Minimums {
 pub type Study {
   pub readonly row_count: Size = 0,
   pub readonly visits: List<Visit> = [],
-  pub readonly tallies: Tallies = Tallies(),
   // The number of rows that rejected.csv lists, in all and for each Reason.
   pub readonly rejected_count: Int = 0,
   pub readonly by_reason: List<Int> = List.filled(Reason.all.size, 0),
@@ -86,11 +85,7 @@ pub fn Study.kept_count(self) -> Int {
 }
 
 // What some sessions add to a study.
-pub type Findings {
-  pub readonly sessions: List<SessionKey>,
-  pub readonly study: Study,
-  verdicts: List<Vote>,
-}
+pub type Findings { pub readonly sessions: List<SessionKey>, pub readonly study: Study }
   claim @sessions == @study.sessions
 
 // Appends the sessions' lines of the reports to `kept` and `lines`.
@@ -115,7 +110,7 @@ pub fn Findings.of(
       }
   }
 
-  var visits = List<Visit>(), unlisted = List<Rejection>(), verdicts = List<Vote>()
+  var visits = List<Visit>(), unlisted = List<Rejection>()
   var row_count = 0
   spec var listed: [Line] = []
   for i, session in sessions {
@@ -131,8 +126,6 @@ pub fn Findings.of(
       normalize.normalize_session(input.samples, session.runs, settings.targets, settings.screening)
     visit = Visit.of(session, outcome)
     contrasts = bilingual.contrasts(visit, settings.targets, settings.screening.minimum)
-    band = ages.band_start(session.age, settings.band_months)
-    for pair in contrasts { verdicts.push(Vote.of(pair, band, settings.thresholds)) }
     lines.add_session(
       session,
       outcome,
@@ -165,7 +158,6 @@ pub fn Findings.of(
       sessions: proof_only(sessions.map(session => session.key())),
       listed: proof_only(listed),
     },
-    verdicts,
   }
 }
 
@@ -224,8 +216,7 @@ pub fn Study.add(edit self, take findings: Findings) {
   claim @row_count == old @row_count + later.row_count, @sessions == old @sessions + later.sessions
   claim @listed == old @listed + later.listed, @unlisted == old @unlisted + later.unlisted
 
-  for verdict in findings.verdicts { @tallies.add(verdict) }
-  Study { row_count, visits, rejected_count, by_reason, unlisted, sessions, listed, .. } =
+  Study { row_count, visits, rejected_count, by_reason, unlisted, sessions, listed } =
     take findings.study
   @row_count += row_count
   @visits.append(visits)

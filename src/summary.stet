@@ -1,11 +1,12 @@
 // Writes the report that's printed on the terminal.
 import unicode
 import ./ages { Band, Minimums }
-import ./bilingual { Tallies, Thresholds }
+import ./bilingual { Thresholds }
 import ./clouds
 import ./reasons { Reason }
 import ./study { Study }
-import ./targets { Target, VowelId }
+import ./tallies
+import ./targets { Target, VowelPair }
 
 pub fn accounting(results: Study) -> Text {
   rejected = results.rejected_count.with_commas()
@@ -21,7 +22,7 @@ pub fn accounting(results: Study) -> Text {
 }
 
 // What a table says about one pair of vowels in one band.
-data Cell { vowels: (VowelId, VowelId), band: Size, text: Text, is_apart: Bool }
+data Cell { vowels: VowelPair, band: Size, text: Text, is_apart: Bool }
 
 // Has a column for each band, and a row for each pair that isn't always apart.
 fn layout(cells: [Cell], bands: [Band], targets: [Target]) -> Text {
@@ -50,12 +51,12 @@ fn layout(cells: [Cell], bands: [Band], targets: [Target]) -> Text {
 
 pub fn comparisons(
   bands: [Band],
-  tallies: Tallies,
+  tallied: [List<tallies.Row>],
   targets: [Target],
   minimums: Minimums,
   thresholds: Thresholds,
 ) -> Text {
-  var pooled = List<Cell>(), by_session = List<Cell>()
+  var pooled = List<Cell>(), by_speaker = List<Cell>()
   for i, band in bands {
     for pair in ages.pairs(band.groups, minimums) {
       overlap = pair.overlap else continue
@@ -64,9 +65,12 @@ pub fn comparisons(
       pooled.push(Cell { vowels, band: i, text: overlap.to_fixed(2), is_apart })
     }
 
-    for (vowels, tally) in tallies.in_band(band.start) {
-      text = "{tally.apart}/{tally.compared}"
-      by_session.push(Cell { vowels, band: i, text, is_apart: tally.apart == tally.compared })
+    for row in tallied[i] {
+      tally = row.tally else continue
+      unclear = if tally.unclear > 0 { " ({tally.unclear} unclear)" } else { "" }
+      text = "{tally.apart}/{row.speakers}{unclear}"
+      is_apart = tally.apart == row.speakers
+      by_speaker.push(Cell { vowels: row.vowels, band: i, text, is_apart })
     }
   }
 
@@ -75,8 +79,8 @@ pub fn comparisons(
   """
     Overlap by age, over all speakers (0 is separate, and 1 is the same)
     {layout(pooled, bands, targets)}
-    Sessions in which a speaker keeps two languages' vowels apart, of those compared
-    {layout(by_session, bands, targets)}
+    Speakers who keep two languages' vowels apart, of those compared
+    {layout(by_speaker, bands, targets)}
     Apart means an overlap below {apart_below}, and for one speaker also p below {significance}.
     A - means too few samples or speakers. The minimums are {samples} and {speakers}.
 

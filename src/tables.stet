@@ -8,7 +8,8 @@ import ./kept_lines { Buffer }
 import ./normalize { Outcome }
 import ./reasons { Rejection }
 import ./reports { Drafts }
-import ./targets { Target }
+import ./tallies
+import ./targets { Target, VowelPair }
 
 // Labels come from the input, so they're written in a way that a spreadsheet won't run.
 fn new_writer() -> csv.Writer { csv.Writer.for_people(',', line_ending: :lf) }
@@ -203,4 +204,31 @@ pub fn overlap(bands: [Band], targets: [Target], minimums: Minimums) -> Text {
   }
 
   "age,{pair_header}\n{writer.take_text()}"
+}
+
+const vowels_header = "language_a,vowel_a,language_b,vowel_b"
+
+fn pair_cells(vowels: VowelPair, targets: [Target]) -> List<Text> {
+  (a, b) = (targets[vowels.0], targets[vowels.1])
+  [a.language, a.vowel, b.language, b.vowel]
+}
+
+// `tallied` has the rows of each band.
+pub fn speakers_by_age(bands: [Band], tallied: [List<tallies.Row>], targets: [Target]) -> Text {
+  var writer = new_writer()
+  for i, band in bands {
+    for row in tallied[i] {
+      writer.write_cell(band.label)
+      for cell in pair_cells(row.vowels, targets) { writer.write_cell(cell) }
+      writer.write_cell("{row.speakers}")
+      for count in [row.tally?.apart, row.tally?.overlapping, row.tally?.unclear] {
+        writer.write_cell(count.map(shown => "{shown}") else "")
+      }
+
+      writer.write_cell(row.tally?.median_overlap.to_fixed(3) else "")
+      writer.end_row()
+    }
+  }
+
+  "age,{vowels_header},speakers,apart,overlapping,unclear,median_overlap\n{writer.take_text()}"
 }

@@ -12,6 +12,9 @@ pub fn Target.label(self) -> Text { "{@language} /{@vowel}/" }
 // A position in `Targets.all`. The same symbol in two languages is two vowels.
 pub type VowelId = Size
 
+// Two vowels, in the targets' order.
+pub type VowelPair = (VowelId, VowelId)
+
 pub type Targets { pub readonly all: List<Target>, ids: Map<List<u8>, Map<List<u8>, VowelId>> }
 
 pub type TargetError =

@@ -5,7 +5,7 @@ import math
 import os
 import random
 import subprocess
-from collections import defaultdict
+from collections import defaultdict, namedtuple
 from itertools import combinations
 from pathlib import Path
 from statistics import covariance, fmean, median
@@ -32,8 +32,11 @@ def make_samples():
     """Shuffled sessions of all sizes, with many vowels close to the minimum."""
     rng = random.Random(1)
     samples = []
-    for visit in range(150):
-        session = (f"child, {visit % 60}", f"v{visit // 60}", rng.randrange(12, 260))
+    for visit in range(300):
+        if visit < 150:
+            session = (f"child, {visit % 60}", f"v{visit // 60}", rng.randrange(12, 260))
+        else:  # These children come often, and sometimes twice in a month.
+            session = (rng.choice("aZé") + rng.choice("1234"), f"v{visit - 150}", rng.randrange(30, 54))
         scale, most = rng.uniform(0.8, 1.7), rng.choice([3, 25, 60])
         for vowel, target in targets.items():
             for _ in range(rng.randint(0, most)):
@@ -119,8 +122,43 @@ def pairs(groups, withheld=()):
         yield (*a, len(groups[a]), *b, len(groups[b]), value)
 
 
+def band_of(age):
+    years = age // 12
+    return "adult" if years >= 18 else f"{years * 12}-{years * 12 + 11}mo"
+
+
+Reading = namedtuple("Reading", "age label speaker overlap verdict")
+
+
+def readings(by_session, a, b):
+    """What each session that compared two vowels says of them, in order of time."""
+    return sorted(
+        Reading(age, label.encode(), speaker, overlap(*sides), judge(*sides)[2])
+        for (speaker, label, age), groups in by_session.items()
+        for sides in [(groups.get(a, []), groups.get(b, []))]
+        if a[0] != b[0] and min(map(len, sides)) >= MINIMUM
+    )
+
+
+def speakers_by_age(by_pair):
+    for band in map(band_of, range(0, 19 * 12, 12)):
+        for pair, found in by_pair.items():
+            here = [each for each in found if band_of(each.age) == band]
+            last = {each.speaker: each for each in here}
+            last |= {each.speaker: each for each in here if each.verdict != "unclear"}
+            if len(last) >= MIN_SPEAKERS:
+                verdicts = [each.verdict for each in last.values()]
+                counts = map(verdicts.count, ["apart", "overlapping", "unclear"])
+                yield (band, *pair, len(last), *counts, median(r.overlap for r in last.values()))
+            elif last:
+                yield (band, *pair, len(last), "", "", "", "")
+
+
 def expect_table(name, key_size, expected):
-    """The first `key_size` cells identify a row. Numbers have to match to their last decimal."""
+    """The first `key_size` cells identify a row, or with 0, the rows have to be in order.
+
+    Numbers have to match to their last decimal.
+    """
     def key(row):
         return [str(cell) for cell in row[:key_size]]
 
@@ -148,8 +186,7 @@ kept, rejected, scales = analyze(samples)
 by_band, by_session = (defaultdict(lambda: defaultdict(list)) for _ in range(2))
 speakers = defaultdict(set)
 for _, session, vowel, point in kept:
-    years = session[2] // 12
-    band = "adult" if years >= 18 else f"{years * 12}-{years * 12 + 11}mo"
+    band = band_of(session[2])
     by_band[band][vowel].append(point)
     speakers[band, vowel].add(session[0])
     by_session[session][vowel].append(point)
@@ -177,3 +214,5 @@ expect_table("bilingual", 8, [
     for pair in pairs(groups)
     if pair[0] != pair[3] and pair[-1] != ""
 ])
+by_pair = {(*a, *b): readings(by_session, a, b) for a, b in combinations(targets, 2)}
+expect_table("speakers_by_age", 0, list(speakers_by_age(by_pair)))
