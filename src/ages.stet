@@ -4,7 +4,7 @@ import ./corpus { Session }
 import ./normalize { Minimum, Outcome }
 import ./targets { VowelId }
 
-const adult_age = 18 * 12
+pub const adult_age = 18 * 12
 
 pub type BandWidth = Int where 1 <= it <= adult_age
 pub type MinSpeakers = Int where it >= 1, "must be at least 1"

@@ -8,6 +8,7 @@ import ./bilingual { Thresholds }
 import ./charts
 import ./clouds
 import ./corpus
+import ./following
 import ./normalize { Minimum, Screening }
 import ./pipeline { Input, Unreadable }
 import ./reports { Drafts }
@@ -66,6 +67,7 @@ fn conclude(results: Study, settings: Settings, drafts: Drafts) -> Text {
   sessions = ages.in_order(results.visits)
   bands = ages.bands(sessions, settings.band_months)
   tallied = parallel.map(bands, band => tallies.of_band(band, settings))
+  following.follow_children(sessions, settings, drafts)
   comparisons = summary.comparisons(bands, tallied, adults, minimums, settings.thresholds)
   text = "{summary.accounting(results)}\n{comparisons}"
   drafts.add(:vowels, tables.vowels(bands, adults, minimums))

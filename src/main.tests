@@ -1,4 +1,5 @@
 // These tests run the real main on a simulated machine.
+import csv
 import server/scenarios {
   CommandResult, check_concurrent, main_host, read_file, run_command, write_file,
 }
@@ -242,7 +243,7 @@ test "the targets are never overwritten" (report: reports.Report) with scenarios
 }
 
 test "a disk that fails never leaves old reports among new ones" with scenarios {
-  changes_before_failure = each(0..60)
+  changes_before_failure = each(0..100)
   with_samples(mixed_rows, () => {
     expect run_command(usual_arguments).exit_code == 0
     for report in reports.Report.all { write_file("out/{report.file}", "old") }
@@ -255,7 +256,10 @@ test "a disk that fails never leaves old reports among new ones" with scenarios 
     expect read_file("out/summary.txt") is none or left.size == reports.Report.all.size
     expect exit_code == 3
       or (exit_code == 0 and stale == 0 and left.size == reports.Report.all.size)
-    if changes_before_failure == 20 { expect exit_code == 3 }
+
+    // The first changes make the drafts, and one that can't be given its permissions stays private.
+    if 2 * reports.Report.all.size < changes_before_failure < 80 { expect exit_code == 3 }
+    if changes_before_failure == 99 { expect exit_code == 0 }  // So every change has been tried.
   })
 }
 
@@ -442,5 +446,62 @@ test "a talkative child counts no more than any other" with scenarios {
   with_speakers(header + quiet + talkative.join(""), () => {
     expect printed_with("").contains("  19/20\n")
     expect rows_of("speakers_by_age.csv") == ["36-47mo,en,i,es,i,20,19,1,0,0.016"]
+  })
+}
+
+const over_the_years: List<Text> = [
+  session("ana,30", apart),
+  session("ana,42", overlapping),
+  session("ana,50", apart),
+  session("ana,62", apart),
+  session("ben,31", overlapping),
+  session("ben,39", unclear),
+  session("ben,45", apart),
+  session("cai,40", apart),
+  session("cai,52", overlapping),
+  session("dee,41", overlapping),
+  session("dee,53", overlapping),
+  session("eli,44", apart),
+  session("eli,55", apart),
+  session("fay,43", apart),
+  session("mum,400", apart),
+  session("mum,412", apart),
+]
+
+test "each child has a course, whatever the fewest speakers" with scenarios {
+  fewest = each(1, 99)
+  with_speakers(header + over_the_years.join(""), () => {
+    _ = printed_with("--min-speakers {fewest}")
+    expect read_file("out/children.csv") == """
+      speaker,language_a,vowel_a,language_b,vowel_b,sessions,course,separated_at_months
+      ana,en,i,es,i,4,separated,50
+      ben,en,i,es,i,3,separated,45
+      cai,en,i,es,i,2,merged,
+      dee,en,i,es,i,2,never_apart,
+      eli,en,i,es,i,2,always_apart,
+      fay,en,i,es,i,1,unknown,
+
+      """
+  })
+}
+
+test "a child is followed until they turn 18" with scenarios {
+  sessions = [
+    session("a,214", overlapping),
+    session("a,215.9", apart),
+    session("a,216", overlapping),
+  ]
+  with_speakers(header + sessions.join(""), () => {
+    _ = printed_with("")
+    expect rows_of("children.csv") == ["a,en,i,es,i,2,separated,215"]
+  })
+}
+
+test "children go by their names' own bytes, and a name can't become a formula" with scenarios {
+  sessions = ["é", "b", "=1", "\"a,b\"", "Z", "9"].map(name => session("{name},40", apart))
+  with_speakers(header + sessions.join(""), () => {
+    _ = printed_with("")
+    text = read_file("out/children.csv") else panic("the report wasn't written")
+    expect csv.rows(text, ',').map(row => row[0]) == ["speaker", "9", "'=1", "Z", "a,b", "b", "é"]
   })
 }

@@ -13,6 +13,7 @@ pub table Report  | file: Str {
   overlap         | "overlap.csv"
   bilingual       | "bilingual.csv"
   speakers_by_age | "speakers_by_age.csv"
+  children        | "children.csv"
   charts          | "charts.svg"
   summary         | "summary.txt"
 }

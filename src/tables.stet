@@ -3,6 +3,7 @@ import csv
 import ./ages { Band, Minimums }
 import ./bilingual { Contrast, Thresholds, Verdict }
 import ./corpus { Session }
+import ./courses
 import ./digits
 import ./kept_lines { Buffer }
 import ./normalize { Outcome }
@@ -231,4 +232,24 @@ pub fn speakers_by_age(bands: [Band], tallied: [List<tallies.Row>], targets: [Ta
   }
 
   "age,{vowels_header},speakers,apart,overlapping,unclear,median_overlap\n{writer.take_text()}"
+}
+
+pub const children_header = "speaker,{vowels_header},sessions,course,separated_at_months\n"
+
+pub fn add_child(edit out: List<u8>, name: Str, rows: [courses.Row], vowel_cells: VowelCells) {
+  is_bare = bare([name]) is not none
+  for row in rows {
+    course = courses.word_for(row.course)
+    age = if row.course is :separated(months) { "{months}" } else { "" }
+    if is_bare
+        and vowel_cells.bare[row.vowels.0] is some(a)
+        and vowel_cells.bare[row.vowels.1] is some(b) {
+      out.extend("{name},{a},{b},{row.sessions},{course},{age}")
+    } else {
+      labels: List<Text> = [name] + pair_cells(row.vowels, vowel_cells.targets)
+      out.extend(row_of(labels + ["{row.sessions}", course, age]))
+    }
+
+    out.push('\n')
+  }
 }

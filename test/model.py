@@ -6,7 +6,7 @@ import os
 import random
 import subprocess
 from collections import defaultdict, namedtuple
-from itertools import combinations
+from itertools import combinations, groupby
 from pathlib import Path
 from statistics import covariance, fmean, median
 
@@ -154,6 +154,23 @@ def speakers_by_age(by_pair):
                 yield (band, *pair, len(last), "", "", "", "")
 
 
+def course(found):
+    clear = [each for each in found if each.verdict != "unclear"]
+    runs = [list(run) for _, run in groupby(clear, lambda each: each.verdict)]
+    if len(clear) < 2:
+        return "unknown", ""
+    if clear[-1].verdict == "apart":
+        return ("always_apart", "") if len(runs) == 1 else ("separated", runs[-1][0].age)
+    return "never_apart" if len(runs) == 1 else "merged", ""
+
+
+def children(names, by_pair):
+    for name in sorted(names, key=str.encode):
+        for pair, found in by_pair.items():
+            if own := [each for each in found if each.speaker == name and each.age < 18 * 12]:
+                yield (name, *pair, len(own), *course(own))
+
+
 def expect_table(name, key_size, expected):
     """The first `key_size` cells identify a row, or with 0, the rows have to be in order.
 
@@ -216,3 +233,6 @@ expect_table("bilingual", 8, [
 ])
 by_pair = {(*a, *b): readings(by_session, a, b) for a, b in combinations(targets, 2)}
 expect_table("speakers_by_age", 0, list(speakers_by_age(by_pair)))
+followed = list(children({speaker for speaker, _, _ in by_session}, by_pair))
+assert len({row[6] for row in followed}) == 5, "the samples should have every kind of course"
+expect_table("children", 0, followed)
