@@ -1,8 +1,9 @@
 // Follows each child over time, to see whether a pair of vowels comes apart, and when.
-import ./ages { Visit, adult_age }
+import ./ages { MinSpeakers, Visit, adult_age }
 import ./histories { Reading }
 import ./study { Settings }
 import ./targets { VowelPair }
+import ./medians
 
 // `separated` holds the age in months from which the pair has stayed apart.
 pub type Course = unknown | always_apart | never_apart | separated(Size) | merged
@@ -45,4 +46,60 @@ pub fn Child.rows(self, settings: Settings) -> List<Row> {
 
   rows.sort_by(row => row.vowels)
   rows
+}
+
+// One pair's known courses. Each child who separated is there as their age.
+type Known {
+  always_apart: Size = 0,
+  separated: List<F64> = [],
+  merged: Size = 0,
+  never_apart: Size = 0,
+}
+
+fn Known.size(self) -> Int { @always_apart + @separated.size + @merged + @never_apart }
+
+fn Known.add(edit self, course: Course) {
+  match course {
+    :unknown => {}
+    :always_apart => @always_apart += 1
+    :separated(age) => @separated.push(F64(age))
+    :merged => @merged += 1
+    :never_apart => @never_apart += 1
+  }
+}
+
+pub data Tally {
+  vowels: VowelPair,
+  always_apart: Size,
+  separated: Size,
+  merged: Size,
+  never_apart: Size,
+  median_age: F64?,  // This is none if too few children separated.
+}
+
+fn Known.tally(self, vowels: VowelPair, min_speakers: MinSpeakers) -> Tally? {
+  if @size() < min_speakers { return none }
+  Tally {
+    vowels,
+    always_apart: @always_apart,
+    separated: @separated.size,
+    merged: @merged,
+    never_apart: @never_apart,
+    median_age: if @separated.size < min_speakers { none } else { medians.of(@separated) },
+  }
+}
+
+// The children who have been followed so far.
+pub type Cohort { by_pair: Map<VowelPair, Known> = Map() }
+
+pub fn Cohort.new() -> Cohort { Cohort {} }
+
+pub fn Cohort.add_child(edit self, rows: [Row]) {
+  for row in rows { @by_pair.get_or_insert(row.vowels, Known {}).add(row.course) }
+}
+
+// Returns the pairs that have enough known courses, in the targets' order.
+pub fn Cohort.tallies(self, min_speakers: MinSpeakers) -> List<Tally> {
+  found = @by_pair.filter_map((vowels, known) => known.tally(vowels, min_speakers))
+  found.sorted_by(tally => tally.vowels)
 }

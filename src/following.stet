@@ -2,30 +2,37 @@
 // sessions has millions of rows.
 import cores
 import ./ages { Visit }
-import ./courses { Child }
+import ./courses { Child, Cohort, Row }
 import ./reports { Drafts }
 import ./study { Settings }
 import ./tables
 
 const children_per_job = 32
 
-fn lines_of(children: [Child], settings: Settings) -> List<u8> {
+// Some children's rows, and their lines of children.csv.
+data Followed { rows: List<List<Row>>, lines: List<u8> }
+
+fn Followed.of(children: [Child], settings: Settings) -> Followed {
+  rows = children.map(child => child.rows(settings))
   var lines = List<u8>()
-  for child in children {
-    tables.add_child(edit lines, child.name, child.rows(settings), settings.vowel_cells)
+  for i, child in children {
+    tables.add_child(edit lines, child.name, rows[i], settings.vowel_cells)
   }
 
-  lines
+  Followed { rows, lines }
 }
 
-pub fn follow_children(sessions: [read Visit], settings: Settings, drafts: Drafts) {
+pub fn follow_children(sessions: [read Visit], settings: Settings, drafts: Drafts) -> Cohort {
   children = courses.children(sessions)
   drafts.add(:children, tables.children_header)
-  _ = cores.fold(
+  cores.fold(
     children.chunks(children_per_job).list(),
     :in_order,
-    0,
-    job => lines_of(job, settings),
-    (edit _total, take lines) => drafts.add(:children, lines),
+    Cohort(),
+    job => Followed.of(job, settings),
+    (edit cohort, take followed) => {
+      drafts.add(:children, followed.lines)
+      for rows in followed.rows { cohort.add_child(rows) }
+    },
   )
 }

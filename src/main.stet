@@ -67,8 +67,8 @@ fn conclude(results: Study, settings: Settings, drafts: Drafts) -> Text {
   sessions = ages.in_order(results.visits)
   bands = ages.bands(sessions, settings.band_months)
   tallied = parallel.map(bands, band => tallies.of_band(band, settings))
-  following.follow_children(sessions, settings, drafts)
-  comparisons = summary.comparisons(bands, tallied, adults, minimums, settings.thresholds)
+  cohort = following.follow_children(sessions, settings, drafts)
+  comparisons = summary.comparisons(bands, tallied, cohort, adults, minimums, settings.thresholds)
   text = "{summary.accounting(results)}\n{comparisons}"
   drafts.add(:vowels, tables.vowels(bands, adults, minimums))
   drafts.add(:overlap, tables.overlap(bands, adults, minimums))

@@ -1,5 +1,6 @@
 // These tests run the real main on a simulated machine.
 import csv
+import random
 import server/scenarios {
   CommandResult, check_concurrent, main_host, read_file, run_command, write_file,
 }
@@ -503,5 +504,108 @@ test "children go by their names' own bytes, and a name can't become a formula" 
     _ = printed_with("")
     text = read_file("out/children.csv") else panic("the report wasn't written")
     expect csv.rows(text, ',').map(row => row[0]) == ["speaker", "9", "'=1", "Z", "a,b", "b", "é"]
+  })
+}
+
+test "the summary counts each pair's courses" with scenarios {
+  with_speakers(header + over_the_years.join(""), () => {
+    expect printed_with("") == """
+      96 samples: 96 kept, 0 rejected
+
+      Overlap by age, over all speakers (0 is separate, and 1 is the same)
+                       24-35mo  36-47mo  48-59mo  60-71mo  adult
+      en /i/ ~ es /i/  0.57     0.46     0.56     0.02     0.01
+      Apart wherever compared, and not listed: 0 pairs
+
+      Speakers who keep two languages' vowels apart, of those compared
+                       24-35mo  36-47mo  48-59mo  60-71mo  adult
+      en /i/ ~ es /i/  1/2      4/6      2/4      1/1      1/1
+      Apart wherever compared, and not listed: 0 pairs
+
+      Children followed over time
+                       always apart  separated  merged  never apart  median age at separation
+      en /i/ ~ es /i/  1             2          1       1            47.5mo
+      Apart wherever compared, and not listed: 0 pairs
+
+      Apart means an overlap below 0.5, and for one speaker also p below 0.05.
+      A - means too few samples or speakers. The minimums are 3 and 1.
+
+      """
+  })
+}
+
+test "a median age needs enough children who separated, and a row enough courses" with scenarios {
+  with_speakers(header + over_the_years.join(""), () => {
+    expect printed_with("--min-speakers 4") == """
+      96 samples: 96 kept, 0 rejected
+
+      Overlap by age, over all speakers (0 is separate, and 1 is the same)
+                       24-35mo  36-47mo  48-59mo  60-71mo  adult
+      en /i/ ~ es /i/  -        0.46     0.56     -        -
+      Apart wherever compared, and not listed: 0 pairs
+
+      Speakers who keep two languages' vowels apart, of those compared
+                       24-35mo  36-47mo  48-59mo  60-71mo  adult
+      en /i/ ~ es /i/  -        4/6      2/4      -        -
+      Apart wherever compared, and not listed: 0 pairs
+
+      Children followed over time
+                       always apart  separated  merged  never apart  median age at separation
+      en /i/ ~ es /i/  1             2          1       1            -
+      Apart wherever compared, and not listed: 0 pairs
+
+      Apart means an overlap below 0.5, and for one speaker also p below 0.05.
+      A - means too few samples or speakers. The minimums are 3 and 4.
+
+      """
+
+    expect printed_with("--min-speakers 2").contains("47.5mo")
+    expect printed_with("--min-speakers 5").contains("over time")
+    expect not printed_with("--min-speakers 6").contains("over time")
+  })
+}
+
+test "a pair that's always apart is only counted, if it has enough known courses" with scenarios {
+  sessions = ["ana,30", "ana,40", "ben,30", "ben,40", "cai,30"].map(each => session(each, apart))
+  spanish_a = "ana,30,es,a,1040,1950\nana,40,es,a,1040,1950\n".repeat(3)
+  (fewest, count) = each((1, "2 pairs"), (2, "1 pair"))
+  with_speakers(header + sessions.join("") + spanish_a, () => {
+    expect printed_with("--min-speakers {fewest}")
+      .contains("over time\nApart wherever compared, and not listed: {count}\n\n")
+  })
+}
+
+test "the order of sessions changes no verdict, count or course" with scenarios {
+  var sessions = within_one_band, rng = random.new(each(0..8))
+  with_speakers(labeled_header + within_one_band.join(""), () => {
+    expect printed_with("") == """
+      53 samples: 53 kept, 0 rejected
+
+      Overlap by age, over all speakers (0 is separate, and 1 is the same)
+                       36-47mo
+      en /i/ ~ es /i/  0.57
+      Apart wherever compared, and not listed: 0 pairs
+
+      Speakers who keep two languages' vowels apart, of those compared
+                       36-47mo
+      en /i/ ~ es /i/  2/4 (1 unclear)
+      Apart wherever compared, and not listed: 0 pairs
+
+      Children followed over time
+                       always apart  separated  merged  never apart  median age at separation
+      en /i/ ~ es /i/  0             2          0       0            41.0mo
+      Apart wherever compared, and not listed: 0 pairs
+
+      Apart means an overlap below 0.5, and for one speaker also p below 0.05.
+      A - means too few samples or speakers. The minimums are 3 and 1.
+
+      """
+
+    files = ["summary.txt", "speakers_by_age.csv", "children.csv", "overlap.csv"]
+    before = (files.map(rows_of), rows_of("bilingual.csv").sorted())
+    rng.shuffle(edit sessions)
+    write_file("in.csv", labeled_header + sessions.join(""))
+    _ = printed_with("")
+    expect (files.map(rows_of), rows_of("bilingual.csv").sorted()) == before
   })
 }

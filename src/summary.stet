@@ -3,6 +3,7 @@ import unicode
 import ./ages { Band, Minimums }
 import ./bilingual { Thresholds }
 import ./clouds
+import ./courses { Cohort }
 import ./reasons { Reason }
 import ./study { Study }
 import ./tallies
@@ -19,6 +20,16 @@ pub fn accounting(results: Study) -> Text {
   }
 
   out
+}
+
+fn pair_label(vowels: VowelPair, targets: [Target]) -> Text {
+  "{targets[vowels.0].label()} ~ {targets[vowels.1].label()}"
+}
+
+// The first row is the headings, which aren't shown alone.
+fn listing(rows: [List<Text>], always_apart: Int) -> Text {
+  shown = if rows.size > 1 { unicode.format_table(rows, []) } else { "" }
+  "{shown}Apart wherever compared, and not listed: {always_apart.with_noun("pair", "pairs")}\n"
 }
 
 // What a table says about one pair of vowels in one band.
@@ -38,20 +49,41 @@ fn layout(cells: [Cell], bands: [Band], targets: [Target]) -> Text {
       continue
     }
 
-    (a, b) = run[0].vowels
-    var row: List<Text> = ["{targets[a].label()} ~ {targets[b].label()}"]
+    var row: List<Text> = [pair_label(run[0].vowels, targets)]
     row.grow_by(bands.size, "-")
     for cell in run { row[cell.band + 1] = cell.text }
     rows.push(row)
   }
 
-  shown = if rows.size > 1 { unicode.format_table(rows, []) } else { "" }
-  "{shown}Apart wherever compared, and not listed: {always_apart.with_noun("pair", "pairs")}\n"
+  listing(rows, always_apart)
+}
+
+// Returns the table with a blank line after it, or nothing if no pair has enough known courses.
+fn over_time(by_pair: [courses.Tally], targets: [Target]) -> Text {
+  if by_pair.is_empty() { return "" }
+
+  var rows: List<List<Text>> = [
+    ["", "always apart", "separated", "merged", "never apart", "median age at separation"],
+  ]
+  listed = by_pair.filter(tally => tally.separated + tally.merged + tally.never_apart > 0)
+  for tally in listed {
+    rows.push([
+      pair_label(tally.vowels, targets),
+      "{tally.always_apart}",
+      "{tally.separated}",
+      "{tally.merged}",
+      "{tally.never_apart}",
+      tally.median_age.map(age => "{age.to_fixed(1)}mo") else "-",
+    ])
+  }
+
+  "Children followed over time\n{listing(rows, by_pair.size - listed.size)}\n"
 }
 
 pub fn comparisons(
   bands: [Band],
   tallied: [List<tallies.Row>],
+  cohort: Cohort,
   targets: [Target],
   minimums: Minimums,
   thresholds: Thresholds,
@@ -76,13 +108,17 @@ pub fn comparisons(
 
   Thresholds { apart_below, significance } = thresholds
   Minimums { samples, speakers } = minimums
+  key = """
+    Apart means an overlap below {apart_below}, and for one speaker also p below {significance}.
+    A - means too few samples or speakers. The minimums are {samples} and {speakers}.
+    """
+
   """
     Overlap by age, over all speakers (0 is separate, and 1 is the same)
     {layout(pooled, bands, targets)}
     Speakers who keep two languages' vowels apart, of those compared
     {layout(by_speaker, bands, targets)}
-    Apart means an overlap below {apart_below}, and for one speaker also p below {significance}.
-    A - means too few samples or speakers. The minimums are {samples} and {speakers}.
+    {over_time(cohort.tallies(speakers), targets)}{key}
 
     """
 }

@@ -33,5 +33,7 @@ echo "a file with all its English before all its Spanish gets the same scales"
 { grep -v ',es,' samples.csv; grep ',es,' samples.csv; } > by_language.csv
 "$PROGRAM" samples.csv --targets "$example/targets.csv" --min-samples 20 --out out > printed
 "$PROGRAM" by_language.csv --targets "$example/targets.csv" --min-samples 20 --out split > printed
-for report in sessions.csv bilingual.csv summary.txt; do cmp out/$report split/$report; done
+for report in sessions.csv bilingual.csv speakers_by_age.csv children.csv summary.txt; do
+  cmp out/$report split/$report
+done
 { tail -n +2 split/kept.csv; tail -n +2 split/rejected.csv; } | cut -d, -f1 | sort -n | cmp - lines
