@@ -128,7 +128,7 @@ fn Spread.squared_gap(self, a: Shape, b: Shape) -> F64 {
 
 // The normal distribution that fits a cloud, and its samples' mean distance from the adult target.
 pub type Shape {
-  count: F64,
+  count: Int,
   pub readonly z1: F64,
   pub readonly z2: F64,
   pub readonly spread: Spread,
@@ -151,7 +151,7 @@ pub fn Cloud.shape(self, minimum: Minimum) -> Shape? {
     covariance: (@z1_z2 - n * z1 * z2) / (n - 1.0),
   }
 
-  Shape { count: n, z1, z2, spread, distance: @distance / n }
+  Shape { count: @count, z1, z2, spread, distance: @distance / n }
 }
 
 // Returns the Bhattacharyya coefficient, which is 1 for the same shape and near 0 for separate
@@ -174,7 +174,7 @@ pub fn is_apart(overlap: F64, apart_below: F64) -> Bool { overlap < apart_below 
 pub data Difference { pillai: F64, p: F64 }
 
 pub fn difference(a: Shape, b: Shape) -> Difference {
-  (a_weight, b_weight) = (a.count - 1.0, b.count - 1.0)
+  (a_weight, b_weight) = (F64(a.count - 1), F64(b.count - 1))
   within = Spread {
     variance1: a_weight * a.spread.variance1 + b_weight * b.spread.variance1,
     variance2: a_weight * a.spread.variance2 + b_weight * b.spread.variance2,
@@ -182,6 +182,8 @@ pub fn difference(a: Shape, b: Shape) -> Difference {
   }
 
   total = a.count + b.count
-  h = a.count * b.count / total * within.squared_gap(a, b)
-  Difference { pillai: h / (1.0 + h), p: (1.0 + h).pow(-(total - 3.0) / 2.0) }
+  h = F64(a.count) * F64(b.count) / F64(total) * within.squared_gap(a, b)
+
+  // A whole power of the root is several times quicker than `pow`.
+  Difference { pillai: h / (1.0 + h), p: 1.0 / (1.0 + h).sqrt().powi(total - 3) }
 }

@@ -16,7 +16,7 @@ test "clouds add up, and have a shape from the minimum on" {
   cloud.add(cloud_at([(1.0, 10.0), (3.0, 14.0), (2.0, 12.0)]))
   expect cloud.shape(6) is none
   spread = Spread { variance1: 1.0001, variance2: 4.0001, covariance: 2.0 }
-  expect cloud.shape(5) == Shape { count: 5.0, z1: 2.0, z2: 12.0, spread, distance: 2.0 }
+  expect cloud.shape(5) == Shape { count: 5, z1: 2.0, z2: 12.0, spread, distance: 2.0 }
 }
 
 test "the sums are the library's, to the last bit" {
@@ -100,4 +100,12 @@ test "p is below 0.05 for one in twenty children who merge two vowels" {
   }
 
   expect 160 <= significant <= 240  // That's three standard deviations either side of 200.
+}
+
+test "p is right for any number of samples, and is 0 when it's too small to hold" {
+  (count, gap) = (each(3, 4, 1000, 10_000_000), each(0.0005, 0.1, 20.0))
+  a = Shape { ..shape_of([(1.0, 9.0), (2.0, 8.0), (3.0, 9.0)]), count }
+  Difference { pillai, p } = difference(a, Shape { ..a, z1: a.z1 + gap })
+  expected = (1.0 - pillai).pow(F64(2 * count - 3) / 2.0)
+  expect (p - expected).abs() <= 1e-8 * expected
 }
