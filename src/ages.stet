@@ -40,6 +40,10 @@ pub fn in_order(sessions: [Visit]) -> List<read Visit> {
   ordered
 }
 
+pub fn by_speaker(sessions: [read Visit]) -> Map<Text, List<read Visit>> {
+  sessions.group_by(session => session.speaker)
+}
+
 // The kept samples of one vowel, from a band's sessions.
 pub data Group { vowel: VowelId, speakers: Size, cloud: Cloud }
 

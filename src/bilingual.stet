@@ -13,6 +13,10 @@ pub data Thresholds { apart_below: F64, significance: F64 }
 
 // A handful of samples often has a low overlap by chance, so that alone isn't enough to be apart.
 pub fn Contrast.verdict(self, thresholds: Thresholds) -> Verdict {
+  claim (result is :overlapping) == not (@overlap < thresholds.apart_below)
+  claim (result is :apart)
+    == (@overlap < thresholds.apart_below and @difference.p < thresholds.significance)
+
   if not clouds.is_apart(@overlap, thresholds.apart_below) { return :overlapping }
   if @difference.p < thresholds.significance { :apart } else { :unclear }
 }
@@ -20,7 +24,7 @@ pub fn Contrast.verdict(self, thresholds: Thresholds) -> Verdict {
 fn Side.of(summed: Summed) -> Side { Side { vowel: summed.vowel, count: summed.cloud.count } }
 
 // They're in two languages, and each has enough samples.
-spec fn are_comparable(a: Summed, b: Summed, targets: [Target], minimum: Minimum) -> Bool {
+pub spec fn are_comparable(a: Summed, b: Summed, targets: [Target], minimum: Minimum) -> Bool {
   a.cloud.count >= minimum
     and b.cloud.count >= minimum
     and targets.get(a.vowel) is some(first)

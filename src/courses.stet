@@ -30,7 +30,7 @@ pub data Child { name: Text, sessions: List<read Visit> }
 
 // Returns each speaker's sessions before adulthood, by name. They come from `ages.in_order`.
 pub fn children(sessions: [read Visit]) -> List<Child> {
-  by_name = sessions.filter(session => session.age < adult_age).group_by(session => session.speaker)
+  by_name = ages.by_speaker(sessions.filter(session => session.age < adult_age))
   var found = by_name.map((name, own) => Child { name, sessions: own })
   found.sort_by(child => child.name[..])
   found
