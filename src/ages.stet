@@ -62,12 +62,26 @@ spec fn samples_of(vowels: [Summed], vowel: VowelId) -> Int {
   vowels.sum(each => if each.vowel == vowel { each.cloud.count } else { 0 })
 }
 
+spec fn has_kept(vowels: [Summed], vowel: VowelId) -> Bool {
+  any each in vowels { each.vowel == vowel and each.cloud.count != 0 }
+}
+
+// Each speaker who has a kept sample of the vowel, once.
+spec fn speakers_of(sessions: [read Visit], vowel: VowelId) -> [Text] {
+  last = sessions.last() else return []
+  earlier = speakers_of(sessions[..sessions.size - 1], vowel)
+  is_new = has_kept(last.vowels, vowel) and not earlier.has(last.speaker)
+  if is_new { earlier + [last.speaker] } else { earlier }
+}
+
 // Returns a group for each vowel that has a kept sample, in the targets' order.
 fn pool(sessions: [read Visit]) -> List<Group> {
   // The count that's held against the minimum is the number of samples that these sessions kept.
   claim every group in result {
     group.cloud.count == sessions.sum(session => samples_of(session.vowels, group.vowel))
   }
+
+  claim every group in result { group.speakers == speakers_of(sessions, group.vowel).size }
 
   // No vowel that they kept is left out, and none is listed twice.
   claim every vowel: VowelId {
@@ -79,14 +93,17 @@ fn pool(sessions: [read Visit]) -> List<Group> {
     every i in 0..j { result[i].vowel < result[j].vowel }
   }
 
-  var found = Map<VowelId, (Cloud, Set<Size>)>(), speakers = Map<Text, Size>()
+  var found = Map<VowelId, (Cloud, Set<Text>)>()
   for i, session in sessions {
     invariant every vowel: VowelId {
       (found.get(vowel)?.0.count else 0)
         == sessions[..i].sum(each => samples_of(each.vowels, vowel))
     }
 
-    speaker = speakers.get_or_insert(session.speaker, speakers.size)
+    invariant every vowel: VowelId {
+      (found.get(vowel)?.1.keys() else []) == speakers_of(sessions[..i], vowel)
+    }
+
     for j, kept in session.vowels {
       invariant every vowel: VowelId {
         (found.get(vowel)?.0.count else 0)
@@ -94,10 +111,15 @@ fn pool(sessions: [read Visit]) -> List<Group> {
             + samples_of(session.vowels[..j], vowel)
       }
 
+      invariant every vowel: VowelId {
+        (found.get(vowel)?.1.keys() else [])
+          == speakers_of(sessions[..i + Int(has_kept(session.vowels[..j], vowel))], vowel)
+      }
+
       if kept.cloud.count == 0 { continue }
       edit entry = found.get_or_insert(kept.vowel, (Cloud(), Set()))
       entry.0.add(kept.cloud)
-      entry.1.add(speaker)
+      entry.1.add(session.speaker)
     }
   }
 

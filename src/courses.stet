@@ -78,6 +78,9 @@ pub data Tally {
 }
 
 fn Known.tally(self, vowels: VowelPair, min_speakers: MinSpeakers) -> Tally? {
+  claim (result is not none)
+    == (@always_apart + @separated.size + @merged + @never_apart >= min_speakers)
+
   if @size() < min_speakers { return none }
   Tally {
     vowels,
@@ -100,6 +103,11 @@ pub fn Cohort.add_child(edit self, rows: [Row]) {
 
 // Returns the pairs that have enough known courses, in the targets' order.
 pub fn Cohort.tallies(self, min_speakers: MinSpeakers) -> List<Tally> {
+  claim every tally in result {
+    tally.always_apart + tally.separated + tally.merged + tally.never_apart >= min_speakers
+      and (tally.median_age is not none) == (tally.separated >= min_speakers)
+  }
+
   found = @by_pair.filter_map((vowels, known) => known.tally(vowels, min_speakers))
   found.sorted_by(tally => tally.vowels)
 }

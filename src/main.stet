@@ -1,13 +1,15 @@
 // vowelspace SAMPLES --targets FILE --min-samples N --out FOLDER
 import cli
+import cores
 import io
-import parallel
 import system
+import tasks
 import ./ages { BandWidth, MinSpeakers }
 import ./bilingual { Thresholds }
 import ./charts
 import ./clouds
 import ./corpus
+import ./courses
 import ./following
 import ./normalize { Minimum, Screening }
 import ./pipeline { Input, Unreadable }
@@ -22,6 +24,24 @@ import ./targets { Targets }
 // Every statistic comes from a Shape, and every Shape is held to the minimum that the lab gave.
 claim before clouds.Cloud.shape(_, minimum) {
   any cli.read<Options>(_, _, _, _, _) returned options { minimum == options.min_samples }
+}
+
+// Only a session's own pairs and a band's vowels have a Shape. Those vowels, and every tally of
+// verdicts or courses, are also held to the fewest speakers that the lab gave.
+claim never uses clouds.Cloud.shape except [bilingual.contrasts, ages.Group.shape]
+
+claim before ages.Group.shape(_, minimums) {
+  any cli.read<Options>(_, _, _, _, _) returned options {
+    minimums.speakers == options.min_speakers
+  }
+}
+
+claim before tallies.Counted.tally(_, fewest) {
+  any cli.read<Options>(_, _, _, _, _) returned options { fewest == options.min_speakers }
+}
+
+claim before courses.Known.tally(_, _, fewest) {
+  any cli.read<Options>(_, _, _, _, _) returned options { fewest == options.min_speakers }
 }
 
 type Barks = F32 where it > 0.0, "must be above 0"
@@ -62,11 +82,17 @@ fn conclude(results: Study, settings: Settings, drafts: Drafts) -> Text {
   // twice.
   proved require results.lists_each_line_once(corpus.line_after_header),
     study.are_distinct(results.sessions)
+  claim before clouds.Cloud.shape(_, minimum) { minimum == settings.screening.minimum }
 
   (adults, minimums) = (settings.targets, settings.minimums())
   sessions = ages.in_order(results.visits)
   bands = ages.bands(sessions, settings.band_months)
-  tallied = parallel.map(bands, band => tallies.of_band(band, settings))
+  tallied = cores.map(bands, band => {
+    // Yielding lets the drafts be synced, and stops the work if that has failed.
+    if not tasks.yield_now() { fail drafts.canceled() }
+    tallies.of_band(band, settings)
+  })
+
   cohort = following.follow_children(sessions, settings, drafts)
   comparisons = summary.comparisons(bands, tallied, cohort, adults, minimums, settings.thresholds)
   text = "{summary.accounting(results)}\n{comparisons}"
