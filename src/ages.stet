@@ -31,13 +31,29 @@ pub fn Visit.of(session: Session, outcome: Outcome) -> Visit {
   Visit { speaker: session.speaker, label: session.label, age: session.age, vowels }
 }
 
+spec fn comes_before(a: Visit, b: Visit) -> Bool {
+  (a.age, a.label, a.speaker) < (b.age, b.label, b.speaker)
+}
+
 // Puts each speaker's sessions in order of time. No two sessions tie, so the file's order can't
 // change a result, even by how a sum is rounded.
 pub fn in_order(sessions: [Visit]) -> List<read Visit> {
+  claim is_permutation(result, sessions)
+  claim every i in 1..result.size { not comes_before(result[i], result[i - 1]) }
+
   var ordered = List<read Visit>()
   for session in sessions { ordered.push(session) }
   ordered.sort_by(session => (session.age, session.label[..], session.speaker[..]))
   ordered
+}
+
+pub proof fn file_order_is_ignored(sessions: [Visit], shuffled: [Visit]) {
+  require is_permutation(sessions, shuffled)
+  require sessions.all_distinct(each => (each.age, each.label, each.speaker))
+  claim identical(in_order(sessions), in_order(shuffled))
+
+  permutation_distinct(sessions, in_order(sessions), each => (each.age, each.label, each.speaker))
+  permutation_sorted(in_order(shuffled), in_order(sessions), (a, b) => comes_before(a, b))
 }
 
 pub fn by_speaker(sessions: [read Visit]) -> Map<Text, List<read Visit>> {

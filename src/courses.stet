@@ -1,5 +1,6 @@
 // Follows each child over time, to see whether a pair of vowels comes apart, and when.
 import ./ages { MinSpeakers, Visit, adult_age }
+import ./bilingual { Verdict }
 import ./histories { Reading }
 import ./study { Settings }
 import ./targets { VowelPair }
@@ -16,7 +17,38 @@ pub table word_for(course: Course) -> Str {
   :merged       => "merged"
 }
 
+spec fn times(history: [Reading], verdict: Verdict) -> Int {
+  history.count(each => each.verdict == verdict)
+}
+
+// The reading at `last` is overlapping, and all the later ones are unclear up to `end`, and not
+// overlapping from there on.
+spec fn overlaps_last_at(history: [Reading], last: Int, end: Int) -> Bool {
+  history.get(last)?.verdict == some(:overlapping) and every i, each in history {
+    if i > last {
+      each.verdict is :unclear or (i >= end and each.verdict is :apart)
+    }
+  }
+}
+
 fn Course.of(history: [Reading]) -> Course {
+  spec times_apart = times(history, :apart)
+  spec times_overlapping = times(history, :overlapping)
+  claim (result is :unknown) == (times_apart + times_overlapping < 2)
+  claim (result is :always_apart) == (times_apart >= 2 and times_overlapping == 0)
+  claim (result is :never_apart) == (times_overlapping >= 2 and times_apart == 0)
+  claim if result is :merged {
+    any last in 0..history.size { overlaps_last_at(history, last, history.size) }
+  }
+
+  claim if result is :separated(age) {
+    any i, first in history {
+      first.verdict is :apart
+        and first.age == age
+        and any last in 0..i { overlaps_last_at(history, last, i) }
+    }
+  }
+
   apart = history.count(each => each.verdict is :apart)
   if apart + history.count(each => each.verdict is :overlapping) < 2 { return :unknown }
   if apart == 0 { return :never_apart }
