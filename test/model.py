@@ -236,3 +236,4 @@ expect_table("speakers_by_age", 0, list(speakers_by_age(by_pair)))
 followed = list(children({speaker for speaker, _, _ in by_session}, by_pair))
 assert len({row[6] for row in followed}) == 5, "the samples should have every kind of course"
 expect_table("children", 0, followed)
+assert any(each.verdict == "unclear" for found in by_pair.values() for each in found)

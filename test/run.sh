@@ -37,3 +37,14 @@ for report in sessions.csv bilingual.csv speakers_by_age.csv children.csv summar
   cmp out/$report split/$report
 done
 { tail -n +2 split/kept.csv; tail -n +2 split/rejected.csv; } | cut -d, -f1 | sort -n | cmp - lines
+
+echo "the order of the sessions changes nothing that's said of a group or a child"
+{ head -1 samples.csv; tail -n +2 samples.csv | LC_ALL=C sort -s -r -t, -k1,1; } > reordered.csv
+"$PROGRAM" reordered.csv --targets "$example/targets.csv" --min-samples 20 --out reordered > printed
+for report in vowels.csv overlap.csv speakers_by_age.csv children.csv charts.svg summary.txt; do
+  cmp out/$report reordered/$report
+done
+
+echo "each child's 30 pairs are listed by name, whichever cores followed them"
+test "$(wc -l < out/children.csv)" -eq 60001
+tail -n +2 out/children.csv | cut -d, -f1 | LC_ALL=C sort -c
