@@ -52,7 +52,6 @@ pub proof fn file_order_is_ignored(sessions: [Visit], shuffled: [Visit]) {
   require sessions.all_distinct(each => (each.age, each.label, each.speaker))
   claim identical(in_order(sessions), in_order(shuffled))
 
-  permutation_distinct(sessions, in_order(sessions), each => (each.age, each.label, each.speaker))
   permutation_sorted(in_order(shuffled), in_order(sessions), (a, b) => comes_before(a, b))
 }
 
@@ -181,6 +180,7 @@ pub fn pairs(groups: [Group], minimums: Minimums) -> List<Pair> {
     invariant 2 * found.size == i * (2 * groups.size - i - 1)
 
     for j in i + 1..groups.size {
+      // It has all the earlier groups' pairs, and this group's so far.
       invariant every first in 0..i {
         every second in first + 1..groups.size {
           has_pair(found, groups[first], groups[second], minimums)
