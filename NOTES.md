@@ -20,7 +20,7 @@ None. The owner has settled the earlier ones as the program behaves today.
 - An age may have decimals, and is rounded down to completed months.
 - A labeled session's age is the one that most of its readable rows give, or the youngest in a tie. Rows within a month of it stay in the session, and others are rejected.
 - A session with fewer plausible samples than the minimum gets no scale, and they're all rejected.
-- A rare pronunciation that's far from the speaker's usual one can't be told from a tracking error, and is rejected as a stray. A vowel's only sample in a session is never a stray.
+- A vowel's only sample in a session is never a stray.
 - With no session label, two visits in the same month are one session, and languages recorded either side of a month's end are two.
 - The targets aren't worked out from any adults among the samples. Both languages' targets have to be for adults of the same size.
 - The minimum of samples has no default, and is at least 3. It counts kept samples, on each side of a comparison.
@@ -28,7 +28,10 @@ None. The owner has settled the earlier ones as the program behaves today.
 - A vowel's speakers in a band are all those with a kept sample of it. A pooled overlap needs `--min-speakers` of each vowel, who needn't be the same people.
 - A vowel with too few speakers still shows its numbers of speakers and samples. It doesn't stretch the charts' axes.
 - Among a speaker's sessions at one age, one with no label comes first, and `v10` comes before `v2`.
-- The summary's table of speakers lists a pair if anyone it counts is unclear, even if all the others are apart.
+- Verdicts go by unrounded values. Every median of an even number is the mean of the middle two.
+- speakers_by_age.csv is in overlap.csv's order. children.csv goes by the names' bytes, before any `'` is added, and then by the targets.
+- The summary's table of speakers lists a pair if anyone it counts is unclear, even if all the others are apart. It treats a row with too few speakers as not compared.
+- The summary's table of children neither lists nor counts a pair with too few known courses, and is left out if no pair has enough. Its median age is `-` if too few children separated.
 - A report that has no earlier one to replace gets the usual permissions for a new file, even if the folder's other reports are private.
 - Speakers of 18 and over share one band, `adult`. A band or a vowel with no kept sample isn't listed.
 - `screened_out` in sessions.csv leaves out rows that couldn't be read, or whose age conflicts.

@@ -8,7 +8,7 @@ Puts vowel measurements from speakers of any size on one scale, and shows whethe
 
 The example's samples and targets are made up. Among what it prints is:
 
-    Sessions in which a speaker keeps two languages' vowels apart, of those compared
+    Speakers who keep two languages' vowels apart, of those compared
                      24-35mo  36-47mo  48-59mo  60-71mo  72-83mo  84-95mo
     en /i/ ~ es /i/  0/20     0/20     0/20     2/20     10/20    18/20
     en /ɪ/ ~ es /e/  0/20     0/20     0/20     0/20     6/20     18/20
@@ -28,9 +28,11 @@ A run replaces these files in the `--out` folder, and keeps their permissions.
 |-|-|
 | summary.txt | What was printed. It's written last, so a folder without it is unfinished. |
 | charts.svg | A vowel chart for each age band |
-| overlap.csv | Each pair of vowels in each age band. The overlap is empty below the minimum. |
-| bilingual.csv | Each session's overlaps across its languages, where both vowels reach the minimum |
-| vowels.csv | Each vowel's mean, and mean distance from its target, by age band. These are empty below the minimum. |
+| overlap.csv | Each pair of vowels in each age band. The overlap is empty below either minimum. |
+| bilingual.csv | Each session's pairs across its languages, where both vowels reach `--min-samples`: the overlap, Pillai's score, p and the verdict |
+| speakers_by_age.csv | For each band and pair across languages, how many speakers have each verdict, and their median overlap. These are empty below `--min-speakers`. |
+| children.csv | Each child's course over time for each pair, and the age at which it separated |
+| vowels.csv | Each vowel's mean, and mean distance from its target, by age band. These are empty below either minimum. |
 | sessions.csv | Each session's scale |
 | kept.csv | Each kept sample's line number, its scaled place in Bark, and its distance from its target |
 | rejected.csv | Each other line's number, and the reason. src/reasons.stet lists the reasons. |
@@ -41,9 +43,19 @@ A run replaces these files in the `--out` folder, and keeps their permissions.
 3. **Convert** to Bark, by Traunmüller's formula.
 4. **Screen again.** A sample over 2.5 Bark from that session's median for the vowel is taken for a tracking error.
 5. **Measure** the straight-line distance to the adult target.
-6. **Compare.** Overlap is the Bhattacharyya coefficient of the normal distributions that fit two vowels, from 0 (separate) to 1 (the same). It runs low on a handful of samples, so a minimum below about 10 makes vowels look apart when they aren't.
+6. **Compare.** Overlap is the Bhattacharyya coefficient of the normal distributions that fit two vowels, from 0 (separate) to 1 (the same). It runs low on a handful of samples, so below about 10, a low overlap alone says little.
+7. **Judge each session.** A pair is `overlapping` unless its overlap is below `--apart-below` (0.5). Then it's `apart` if the p of its Pillai score is below `--significance` (0.05), and else `unclear`.
+8. **Count speakers by age.** A speaker's sessions go by completed months, and then by their labels' bytes. They count once in a band, by their last clear verdict there, or else their last unclear one.
+9. **Follow each child** until they turn 18, by clear verdicts alone. With fewer than two, the course is `unknown`. If they agree, it's `always_apart` or `never_apart`. Otherwise it's `separated` if the last is apart, and else `merged`. The age at separation is that of the first apart verdict after the last overlapping one.
+
+`--min-speakers` (1) withholds any group's mean, ellipse, overlap, median or tally that would rest on fewer speakers. It never affects one session's or one child's own rows.
 
 The screening, conversion and distances are SIMD loops, in src/kernels.stet.
+
+## Limits
+- **A vowel that's said in two distant ways.** Strays are measured from one median, so the rarer way is rejected. In an even split the median lies between the two, and both can go: 38 of 40 samples did in a trial. `--max-stray` widens the limit.
+- **Scaling from few vowels.** A session with only a vowel or two still gets a scale, which then absorbs part of their distance from the targets.
+- **Labels that only look alike.** `ana` and `Ana` are two speakers, as is `José` with its accent encoded in two ways. Each gets its own scale, count and course. There are no codes for missing values, so `NA` is a speaker, and an age of 999 is an adult's.
 
 ## Speed
 On four cores with AVX-512 and a fast disk, 20 million samples (1 GB) take from 0.25 to 0.5 seconds, depending on the machine, and 33 MB. They take about 0.1 seconds more if there are reports as large to replace. To time it:
@@ -53,6 +65,8 @@ On four cores with AVX-512 and a fast disk, 20 million samples (1 GB) take from 
 
 That's for a file that's listed session by session, where each session is reported as soon as the next one starts. Any other order, or a pipe, gives the same results, but has to be held in memory: about 15 bytes a sample, or 45 if the rows are shuffled.
 
+Time and memory also grow with the number of sessions, of which that corpus has 6,000. As many samples in 47,000 sessions take about a second and 110 MB, and in 390,000 about 6 seconds and 800 MB.
+
 ## What's proved, and what's only tested
 The proofs cover runs that finish, from the rows as they were parsed to the values that are handed to the code that writes the reports. Their lemmas are in src/proofs/.
 
@@ -61,11 +75,18 @@ The proofs cover runs that finish, from the rows as they were parsed to the valu
 - Proved: a session gets a scale exactly when the samples that passed the first screen reach the minimum. Each sample that it keeps is one of its own rows, under that row's vowel, with both frequencies divided by that one scale. The reports are handed each session once, scaled as a whole.
 - Only tested: the vector code that says a line names the same session as the line before, that a row's stored vowel and frequencies are its line's, the value of the scale, and that a file which can't be streamed is then read whole.
 
-**The minimum**
-- Proved: every mean, ellipse and overlap is held to the minimum that was given on the command line.
-- Proved: in an age band, a vowel has a mean and an ellipse, and a pair has an overlap, exactly when each count reaches the minimum. That count is the number of the vowel's samples that the band's sessions kept. No such vowel or pair is left out, and a pair's overlap is that of its own two vowels.
+**The minimums**
+- Proved: every mean, ellipse and overlap is held to the `--min-samples` that was given on the command line. A band's vowels, and the tallies of verdicts and courses, are held to its `--min-speakers`.
+- Proved: in an age band, a vowel has a mean and an ellipse, and a pair has an overlap, exactly when each vowel's samples and speakers reach the minimums. Those are the vowel's samples that the band's sessions kept, and the different speakers who gave them. No such vowel or pair is left out, and a pair's overlap is that of its own two vowels.
 - Proved: a session compares all its pairs of vowels that span two languages and reach the minimum, and no others. The counts and sums that it compares are those of each vowel's own kept samples.
-- Only tested: which sessions are in a band, that a session lists no pair twice, that each report is given its own band's or session's pairs, and the summary's tallies.
+- Proved: a row of speakers_by_age.csv has its counts and median exactly when it has enough speakers. A pair's courses are tallied only if enough are known, and then have a median age exactly when enough separated.
+- Only tested: which sessions are in a band, that a session lists no pair twice, that each report is given its own band's or session's pairs, that each child's course is tallied once, and that no pair with enough courses is left out.
+
+**Speakers and children**
+- Proved: a verdict follows from the overlap, p and thresholds as step 7 says. Given a speaker's verdicts in order, the one that counts is chosen as in step 8, and the course and its age are as in step 9.
+- Proved: a band has one row of speakers_by_age.csv for each pair that its sessions compared, and no others. `speakers` counts everyone who was compared exactly once, and the three counts, where shown, add up to it.
+- Proved: sessions that differ in speaker, label or age are sorted into the same order, whatever order they come in.
+- Only tested: that the order of the file's sessions therefore changes no verdict, count or course, that each speaker's own verdicts reach steps 8 and 9 in that order, that adults' sessions aren't followed, that each verdict or course goes in its own column, and the medians.
 
 **The totals**
 - Proved: each parsed row is in one session or is rejected, and each of a session's rows is kept or rejected, exactly once. This goes by row numbers, so a repeat can't hide a loss. A rejection can't be made without a reason.
