@@ -56,6 +56,11 @@ pub proof fn file_order_is_ignored(sessions: [Visit], shuffled: [Visit]) {
 }
 
 pub fn by_speaker(sessions: [read Visit]) -> Map<Text, List<read Visit>> {
+  claim every session in sessions { result.has(session.speaker) }
+  claim every name, own in result {
+    identical(own, sessions.filter(session => session.speaker == name))
+  }
+
   sessions.group_by(session => session.speaker)
 }
 

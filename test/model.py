@@ -36,7 +36,8 @@ def make_samples():
         if visit < 150:
             session = (f"child, {visit % 60}", f"v{visit // 60}", rng.randrange(12, 260))
         else:  # These children come often, and sometimes twice in a month.
-            session = (rng.choice("aZé") + rng.choice("1234"), f"v{visit - 150}", rng.randrange(30, 54))
+            name = rng.choice("aZé") + rng.choice("1234")
+            session = (name, f"v{visit - 150}", rng.randrange(30, 54))
         scale, most = rng.uniform(0.8, 1.7), rng.choice([3, 25, 60])
         for vowel, target in targets.items():
             for _ in range(rng.randint(0, most)):
