@@ -1,7 +1,8 @@
 # Notes
 
 ## Open questions
-None. The owner has settled the earlier ones as the program behaves today.
+- **What if a session's rows give different scales, or only some give one?** The ticket doesn't say, and using each row's own would break rule 1. So the whole session takes the median of the scales that its rows give, or the lower of the middle two, and no row is rejected for differing. Should one that differs be rejected instead?
+- **Does a rejected row's scale count?** It does if the row's speaker, session and age can be read and its age doesn't conflict, so that a failed F1 can't cost a session its only scale (rule 10). A row whose age conflicts may be from another visit, so its scale is left out.
 
 ## Rules that must always hold
 1. One speaker's two languages always get the same scaling within a session.
@@ -13,13 +14,17 @@ None. The owner has settled the earlier ones as the program behaves today.
 7. In speakers_by_age.csv, everyone compared counts exactly once in a row, however many samples or sessions they gave, and the three counts, where shown, add up to `speakers`.
 8. No group's mean, overlap, median or tally of verdicts or courses is reported from fewer speakers than `--min-speakers`.
 9. The order of sessions in the file changes no verdict, count or course.
+10. An estimate from the vowels is never put in place of a scale that the lab gave.
+11. A `scale` column whose cells are all empty changes no report.
 
 ## Other rules
 - Every line after the header is a sample, so a blank one is rejected and counted. A quoted cell can't hold a line break.
 - Labels are compared exactly, apart from the spaces around them.
 - An age may have decimals, and is rounded down to completed months.
 - A labeled session's age is the one that most of its readable rows give, or the youngest in a tie. Rows within a month of it stay in the session, and others are rejected.
-- A session with fewer plausible samples than the minimum gets no scale, and they're all rejected.
+- A session with no scale from the lab, and fewer plausible samples than the minimum, gets no scale, and they're all rejected. With a scale from the lab, even its rows with an empty cell are kept.
+- A `bad_scale` cell gives no scale, so a session whose other cells are empty is estimated.
+- sessions.csv shows the lab's scale even if every sample was screened out. A session with no readable sample isn't listed.
 - A vowel's only sample in a session is never a stray.
 - With no session label, two visits in the same month are one session, and languages recorded either side of a month's end are two.
 - The targets aren't worked out from any adults among the samples. Both languages' targets have to be for adults of the same size.
@@ -28,7 +33,7 @@ None. The owner has settled the earlier ones as the program behaves today.
 - A vowel's speakers in a band are all those with a kept sample of it. A pooled overlap needs `--min-speakers` of each vowel, who needn't be the same people.
 - A vowel with too few speakers still shows its numbers of speakers and samples. It doesn't stretch the charts' axes.
 - Among a speaker's sessions at one age, one with no label comes first, and `v10` comes before `v2`.
-- Verdicts go by unrounded values. Every median of an even number is the mean of the middle two.
+- Verdicts go by unrounded values. Every median of an even number is the mean of the middle two, except that of the lab's scales.
 - speakers_by_age.csv is in overlap.csv's order. children.csv goes by the names' bytes, before any `'` is added, and then by the targets.
 - The summary's table of speakers lists a pair if anyone it counts is unclear, even if all the others are apart. It treats a row with too few speakers as not compared.
 - The summary's table of children neither lists nor counts a pair with too few known courses, and is left out if no pair has enough. Its median age is `-` if too few children separated.
