@@ -4,6 +4,7 @@ import ./quick { Layout, Values }
 import ./reasons { Reason, Rejection, times_rejected }
 import ./rows { Block }
 import ./samples { Run, Samples, times_in }
+import ./scales
 import ./targets { Targets, VowelId }
 
 part proofs/corpus, proofs/names
@@ -148,7 +149,7 @@ fn write_key(edit key: List<u8>, speaker: [u8], label: [u8], age: Size) {
   key.extend(label)
 }
 
-data Entry { speaker: [u8], label: [u8], age: Size, vowel: VowelId, f1: F32, f2: F32 }
+data Entry { speaker: [u8], label: [u8], age: Size, vowel: VowelId, f1: F32, f2: F32, scale: F32? }
 
 fn read_age(cell: [u8]) -> Size? {
   if cell.parse_digits(10) is some(months) { return Size.of(months) }
@@ -177,7 +178,8 @@ fn read_entry(cells: [[u8]], columns: Columns, targets: Targets) -> Entry {
   age = read_age(cells[columns.age]) else fail Reason.bad_age
   vowel = targets.find(cells[columns.language], cells[columns.vowel]) else fail Reason.no_target
   (f1, f2) = (read_formant(cells[columns.f1]), read_formant(cells[columns.f2]))
-  Entry { speaker, label, age, vowel, f1, f2 }
+  scale = if columns.scale is some(column) { scales.read_cell(cells[column]) } else { none }
+  Entry { speaker, label, age, vowel, f1, f2, scale }
 }
 
 // Counts the next row as rejected.
@@ -233,6 +235,7 @@ fn read_rest(
   edit into: Samples,
   row: Size,
   block: Block,
+  values: Values,
   window: [u8],
   line: Size,
   layout: Layout,
@@ -251,6 +254,8 @@ fn read_rest(
   if into.f2[row].is_nan() {
     into.f2[row] = read_formant(block.cell(window, line, columns.f2))
   }
+
+  if values.scales[line].is_nan() { fail Reason.bad_scale }
 }
 
 fn Gathered.add_block(edit self, block: Block, values: Values, window: [u8], layout: Layout) {
@@ -268,7 +273,7 @@ fn Gathered.add_block(edit self, block: Block, values: Values, window: [u8], lay
       complete = values.complete_from(line)
       if line + complete > count { panic("only a block's own lines are complete") }
       if complete == 0 {
-        read_rest(edit @samples, @row_count, block, window, line, layout) catch reason {
+        read_rest(edit @samples, @row_count, block, values, window, line, layout) catch reason {
           @reject(reason)
           continue
         }

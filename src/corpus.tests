@@ -148,6 +148,7 @@ fn any_cell(name: Str) -> Text {
     "age_months" => if is_rare { sim.one_of(["3", "36.5", "37"]) } else { "36" }
     "language" => sim.one_of(["en", "en", "Portuguese"])
     "vowel" => sim.one_of(["i", "ɪ"])
+    "scale" => if is_rare { "NA" } else { sim.one_of(["", "1.3", "1.45", "1.23456789012345"]) }
     else => "{Sim.below(3000)}.{Sim.below(100)}"
   }
 
@@ -160,7 +161,8 @@ fn any_cell(name: Str) -> Text {
 
 test "a batch is read as it would be one plain line at a time" (line_count: u8) {
   var names = List<Text>()
-  for name in "speaker age_months language vowel f1 f2 word {sim.one_of(["session", "x"])}".words() {
+  optional = "{sim.one_of(["session", "x"])} {each("scale", "")}"
+  for name in "speaker age_months language vowel f1 f2 word {optional}".words() {
     names.insert(Sim.below(names.size + 1), name)
   }
 

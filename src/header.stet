@@ -11,6 +11,7 @@ pub data Columns {
   vowel: Size,
   f1: Size,
   f2: Size,
+  scale: Size?,
 }
 
 pub type HeaderError = unreadable | missing(Text) | repeated(Text)
@@ -45,5 +46,6 @@ pub fn Columns.of(header: [u8]) -> Columns {
     vowel: find_column(names, "vowel"),
     f1: find_column(names, "f1"),
     f2: find_column(names, "f2"),
+    scale: find_optional(names, "scale"),
   }
 }

@@ -609,3 +609,67 @@ test "the order of sessions changes no verdict, count or course" with scenarios 
     expect (files.map(rows_of), rows_of("bilingual.csv").sorted()) == before
   })
 }
+
+// The tests from here on are about scales that the lab gives.
+
+const scale_header = "speaker,age_months,language,vowel,f1,f2,scale\n"
+
+const ana = session("ana,40", apart)
+
+const ben = """
+  ben,41,en,i,497,3318
+  ben,41,en,i,553,3332
+  ben,41,en,i,525,3514
+  ben,41,es,i,504,3290
+  ben,41,es,i,560,3304
+  ben,41,es,i,532,3486
+
+  """
+
+// Ends each row with the next of the cells, going round them.
+fn scaled(rows: Str, cells: [Str]) -> Text {
+  var text = ""
+  for i, row in rows.lines() { text.add("{row},{cells[i % cells.size]}\n") }
+  text
+}
+
+const closing_lines = """
+  Apart means an overlap below 0.2, and for one speaker also p below 0.05.
+  A - means too few samples or speakers. The minimums are 3 and 1.
+
+  """
+
+// What's printed after the totals, if both tables have only this line.
+fn bare_tables(line: Str) -> Text {
+  """
+    Overlap by age, over all speakers (0 is separate, and 1 is the same)
+    {line}
+
+    Speakers who keep two languages' vowels apart, of those compared
+    {line}
+
+    {closing_lines}
+    """
+}
+
+test "a bad scale rejects its sample, after a bad formant and before the screens" with scenarios {
+  rows = scaled(ana, ["1.3"])
+    + scaled(ben, ["NA", "0", "-1.4", "0.49", "3.01", `"1,4"`])
+    + "ben,41,es,a,NA,2030,NA\nben,41,es,a,100,2030,9\n"
+  with_speakers(scale_header + rows, () => {
+    expect printed_with("--apart-below 0.2") == """
+      14 samples: 6 kept, 8 rejected
+        1 bad_formant: F1 or F2 isn't a number
+        7 bad_scale: its scale isn't a number from 0.5 to 3
+
+      {bare_tables("Apart wherever compared, and not listed: 1 pair")}
+      """
+  })
+}
+
+test "two columns of scales are refused" with scenarios {
+  with_speakers("{scale_header.trim()},SCALE\n{scaled(ana, ["1.3,1.3"])}", () => {
+    expect run_command(usual_arguments)
+      == refusal("can't read the samples: the header has two columns called scale")
+  })
+}

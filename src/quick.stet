@@ -6,6 +6,7 @@ import ./header { Columns }
 import ./kernels { lanes }
 import ./rows { Block, LineSet, Positions, max_groups, max_lines, window_size }
 import ./samples { Slot }
+import ./scales
 import ./targets { Targets }
 
 // The slot of a line whose vowel wasn't found here.
@@ -88,7 +89,8 @@ pub fn Layout.new(columns: Columns, targets: Targets) -> Layout {
 
   var table = List.filled(1 << table_bits, Spelling {})
   for each in reverse known { table[hash(each.language, each.vowel, multiplier)] = each }
-  used = naming + [columns.language, columns.vowel, columns.f1, columns.f2]
+  var used = naming + [columns.language, columns.vowel, columns.f1, columns.f2]
+  if columns.scale is some(column) { used.push(column) }
   Layout { columns, targets, used, session_spans, table, multiplier }
 }
 
@@ -125,9 +127,11 @@ pub type Values {
   pub readonly slots: [Slot; max_lines] = [unknown; max_lines],
   pub readonly f1: [F32; max_lines] = [0.0; max_lines],
   pub readonly f2: [F32; max_lines] = [0.0; max_lines],
+  // Every ordinary line's scale is read, so this is NaN only if it's bad.
+  pub readonly scales: [F32; max_lines] = [scales.blank; max_lines],
   // The ordinary lines that name their session as the line before does, if that's ordinary too.
   pub readonly same_session: LineSet = [0; max_groups],
-  // Those of them whose vowel and frequencies were all read.
+  // Those of them whose vowel, frequencies and scale were all read.
   complete: LineSet = [0; max_groups],
   // This is scratch space, with a word for each line from each of two columns.
   words: [[u64; max_lines]; 2] = [[0; max_lines]; 2],
@@ -200,6 +204,18 @@ inline fn read_decimals(
   }
 }
 
+inline fn Values.read_scales(edit self, block: Block, window: [u8], column: Size) {
+  require window.size == window_size
+
+  load_words(block, window, column, edit @words[0])
+  read_decimals(block, column, edit @words[0], edit @scales)
+  for line in 0..block.line_count {
+    if scales.is_in_range(@scales[line]) or not rows.has_line(block.ordinary, line) { continue }
+    cell = block.cell(window, line, column)
+    @scales[line] = (scales.read_cell(cell) else scales.blank) catch _ { F32.nan() }
+  }
+}
+
 inline fn make_labels(block: Block, column: Size, edit words: [u64; max_lines]) {
   (starts, ends) = (block.starts[column], block.starts[column + 1])
   for group in 0..block.group_count() {
@@ -221,6 +237,7 @@ pub simd fn Values.read(edit self, block: Block, window: [u8], layout: Layout) {
   load_words(block, window, columns.f2, edit @words[1])
   read_decimals(block, columns.f1, edit @words[0], edit @f1)
   read_decimals(block, columns.f2, edit @words[1], edit @f2)
+  if columns.scale is some(column) { @read_scales(block, window, column) }
 
   load_words(block, window, columns.language, edit @words[0])
   load_words(block, window, columns.vowel, edit @words[1])
@@ -247,7 +264,10 @@ pub simd fn Values.read(edit self, block: Block, window: [u8], layout: Layout) {
   for group in 0..block.group_count() {
     at = group * lanes
     missing = masks.bitmask_x16(
-      k => (@slots[at + k] == unknown) | @f1[at + k].is_nan() | @f2[at + k].is_nan()
+      k => (@slots[at + k] == unknown)
+        | @f1[at + k].is_nan()
+        | @f2[at + k].is_nan()
+        | @scales[at + k].is_nan()
     )
     @complete[group] = @same_session[group] & ~missing
   }

@@ -7,6 +7,7 @@ pub table Reason   | meaning: Str {
   bad_age          | "its age isn't a number of months"
   no_target        | "its language and vowel have no adult target"
   bad_formant      | "F1 or F2 isn't a number"
+  bad_scale        | "its scale isn't a number from 0.5 to 3"
   conflicting_age  | "its age is over a month from its session's"
   f1_out_of_range  | "no vowel has such an F1"
   f2_out_of_range  | "no vowel has such an F2"
