@@ -4,13 +4,19 @@ import ./quick { Layout, Values }
 import ./reasons { Reason, Rejection, times_rejected }
 import ./rows { Block }
 import ./samples { Run, Samples, times_in }
-import ./scales
+import ./scales { Measured }
 import ./targets { Targets, VowelId }
 
 part proofs/corpus, proofs/names
 
 // The label is empty if the file has no session column. The age is in completed months.
-pub data Session { speaker: Text, label: Text, age: Size, runs: List<Run> = [] }
+pub data Session {
+  speaker: Text,
+  label: Text,
+  age: Size,
+  runs: List<Run> = [],
+  measured: Measured = Measured(),
+}
 
 // What tells one session from another. The age counts only if there's no label.
 pub type SessionKey = (Text, Text, Size?)
@@ -219,6 +225,7 @@ fn Gathered.add_cells(edit self, cells: [[u8]], layout: Layout) -> Size? {
   }
 
   @samples.put(@row_count, samples.slot_of(entry.vowel), entry.f1, entry.f2)
+  if entry.scale is some(scale) { @sessions[position].measured.add([scale]) }
   @accept(position, 1, proof_only(name_in(cells, layout.columns)))
   position
 }
@@ -277,6 +284,10 @@ fn Gathered.add_block(edit self, block: Block, values: Values, window: [u8], lay
           @reject(reason)
           continue
         }
+      }
+
+      if layout.columns.scale is not none {
+        @sessions[session].measured.add(values.scales[line..line + max(complete, 1)])
       }
 
       // The proofs take the vector code's word that these lines name the same session.
@@ -359,6 +370,7 @@ pub fn Gathered.append(edit self, later: Gathered) {
     }
 
     @sessions[position].extend(session.runs, offset)
+    @sessions[position].measured.extend(session.measured)
   }
 
   prove every row: Size {
@@ -514,6 +526,7 @@ fn join_parts(take parts: List<Session>, edit rejected: List<Rejection>) -> Sess
 
     if (other.age - session.age).abs() <= max_age_gap {
       session.runs.extend(other.runs)
+      session.measured.extend(other.measured)
     } else {
       rejected.append(reject_all(other.runs, :conflicting_age))
     }

@@ -49,13 +49,14 @@ type Fraction = F64 where 0.0 < it < 1.0, "must be between 0 and 1"
 
 // Puts vowels from speakers of any size on one scale, and reports how much they overlap by age.
 data Options {
-  samples: cli.File,  // a CSV of speaker, age_months, language, vowel, f1, f2 and maybe session
-  targets: cli.File,  // the adult targets: a CSV of language, vowel, f1 and f2
-  min_samples: Minimum,  // the fewest samples that a comparison may rest on
+  // a CSV of speaker, age_months, language, vowel, f1, f2 and maybe session and scale
+  samples: cli.File,
+  targets: cli.File,              // the adult targets: a CSV of language, vowel, f1 and f2
+  min_samples: Minimum,           // the fewest samples that a comparison may rest on
   min_speakers: MinSpeakers = 1,  // the fewest speakers that a group's statistic may rest on
-  out: cli.File,  // where to write the reports
-  band_months: BandWidth = 12,  // the width of an age band
-  apart_below: Fraction = 0.5,  // two vowels are apart if their overlap is below this
+  out: cli.File,                  // where to write the reports
+  band_months: BandWidth = 12,    // the width of an age band
+  apart_below: Fraction = 0.5,    // two vowels are apart if their overlap is below this
   significance: Fraction = 0.05,  // for one speaker, p also has to be below this
   // reject a sample that's further than this from its speaker's usual vowel
   max_stray: Barks = 2.5,

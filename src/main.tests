@@ -673,3 +673,114 @@ test "two columns of scales are refused" with scenarios {
       == refusal("can't read the samples: the header has two columns called scale")
   })
 }
+
+// What's printed for two sessions in one band, up to any table of children.
+fn twelve_kept(overlap: Str, speakers: Str) -> Text {
+  """
+    12 samples: 12 kept, 0 rejected
+
+    Overlap by age, over all speakers (0 is separate, and 1 is the same)
+                     36-47mo
+    en /i/ ~ es /i/  {overlap}
+    Apart wherever compared, and not listed: 0 pairs
+
+    Speakers who keep two languages' vowels apart, of those compared
+                     36-47mo
+    en /i/ ~ es /i/  {speakers}
+    Apart wherever compared, and not listed: 0 pairs
+
+
+    """
+}
+
+test "the lab's scale is used in place of the estimate" with scenarios {
+  with_speakers(scale_header + scaled(ana, ["1.1"]) + scaled(ben, ["1.6"]), () => {
+    expect printed_with("--apart-below 0.2") == twelve_kept("0.38", "1/2") + closing_lines
+    expect rows_of("sessions.csv") == ["ana,,40,6,0,1.1000", "ben,,41,6,0,1.6000"]
+  })
+}
+
+test "an empty cell, or one of spaces, gives no scale" with scenarios {
+  with_speakers(scale_header + scaled(ana, [""]) + scaled(ben, ["  "]), () => {
+    expect printed_with("--apart-below 0.2") == twelve_kept("0.57", "1/2") + closing_lines
+  })
+}
+
+fn all_reports() -> List<Text?> {
+  _ = printed_with("")
+  reports.Report.all.map(report => read_file("out/{report.file}"))
+}
+
+test "a column of empty scales changes no report" with scenarios {
+  rows = "{ana}{ben}cai,40,en,i,NA,3000\n{mixed_rows}"
+  with_speakers(header + rows, () => {
+    without = all_reports()
+    write_file("in.csv", scale_header + scaled(rows, ["", " ", `""`]))
+    expect all_reports() == without
+  })
+}
+
+test "a file can hold measured and unmeasured children, with the column anywhere" with scenarios {
+  rows = ana.replace("ana", `"1.7",ana`) + ben.replace("ben", ",ben")
+  with_speakers("Scale,{header}{rows}", () => {
+    expect printed_with("--apart-below 0.2") == twelve_kept("0.38", "1/2") + closing_lines
+    expect rows_of("sessions.csv") == ["ana,,40,6,0,1.7000", "ben,,41,6,0,1.4289"]
+  })
+}
+
+test "each of a child's sessions has its own scale" with scenarios {
+  rows = scaled(ana, ["1.45"]) + scaled(ben.replace("ben,41", "ana,46"), [" 12e-1 "])
+  with_speakers(scale_header + rows, () => {
+    expect printed_with("--apart-below 0.2") == twelve_kept("0.37", "0/1") + """
+      Children followed over time
+                       always apart  separated  merged  never apart  median age at separation
+      en /i/ ~ es /i/  0             0          1       0            -
+      Apart wherever compared, and not listed: 0 pairs
+
+      {closing_lines}
+      """
+  })
+}
+
+test "a measured session is never too small to scale, but is too small to compare" with scenarios {
+  rows = """
+    cai,42,en,i,160,1400,0.5
+    dev,42,en,i,900,4900,3
+    eva,42,en,i,420,3500,1.3
+    eva,42,es,i,500,3100,1.3
+    fay,42,es,i,480,3000,
+    fay,42,es,i,510,3150,
+    """
+
+  with_speakers(scale_header + rows, () => {
+    expect printed_with("--apart-below 0.2") == """
+      6 samples: 4 kept, 2 rejected
+        2 too_few_to_scale: its session has fewer plausible samples than the minimum
+
+      {bare_tables("No pair has enough samples and speakers to be compared.")}
+      """
+  })
+}
+
+test "measured samples are screened as any others, by their frequencies as written" with scenarios {
+  rows = "{ana}ana,40,en,i,390,1700\nana,40,en,i,390,5001\nana,40,es,a,150,1900"
+  with_speakers(scale_header + scaled(rows, ["1.3"]), () => {
+    expect printed_with("--apart-below 0.2") == """
+      9 samples: 7 kept, 2 rejected
+        1 f2_out_of_range: no vowel has such an F2
+        1 stray: it's too far from the speaker's usual way of saying this vowel
+
+      {bare_tables("Apart wherever compared, and not listed: 1 pair")}
+      """
+  })
+}
+
+test "both languages get one of the lab's scales, if the rows differ or some give none"
+    with scenarios {
+  cells = each("1.2,1.2,1.2,1.6,1.6,1.6", ",,,,,1.2", "3,1.1,,1.2,0.5,1.25").split(',').list()
+  with_speakers(scale_header + scaled(ana, ["1.2"]), () => {
+    alike = all_reports()
+    write_file("in.csv", scale_header + scaled(ana, cells))
+    expect all_reports() == alike
+  })
+}

@@ -1,4 +1,5 @@
-// Estimates one session's scale, and puts its plausible samples on the adult scale.
+// Estimates one session's scale, unless the lab measured it, and puts its plausible samples on the
+// adult scale.
 import ./clouds { Cloud }
 import ./grouping { Grouped, Span, are_apart, count_in_slot, times_at }
 import ./kernels { Point }
@@ -118,6 +119,7 @@ spec fn is_summed(kept: Kept, z1: [F32], z2: [F32], distances: [F32]) -> Bool {
 pub fn normalize_session(
   input: Samples,
   runs: [Run],
+  measured: F32?,
   targets: [Target],
   screening: Screening,
 ) -> Outcome {
@@ -128,10 +130,14 @@ pub fn normalize_session(
 
   claim every each in result.kept { is_summed(each, result.z1, result.z2, result.distances) }
 
-  // It has a scale if enough of its samples are plausible.
-  claim (result.scale is not none)
-    == (runs.sum(run => run.size) - count_in_slot(input, runs, samples.implausible)
-      >= screening.minimum)
+  // It has the lab's scale if there is one, and else has a scale if enough samples are plausible.
+  claim if measured is not none {
+    identical(result.scale, measured)
+  } else {
+    (result.scale is not none)
+      == (runs.sum(run => run.size) - count_in_slot(input, runs, samples.implausible)
+        >= screening.minimum)
+  }
 
   // Each of the session's rows is kept or rejected, once, and no other row is either.
   claim every row: Size {
@@ -153,12 +159,12 @@ pub fn normalize_session(
     times_said(usuals, grouped.rows, row) + times_rejected(rejected, row) == times_in(runs, row)
   }
 
-  if usuals.sum(usual => usual.span.count) < screening.minimum {
+  if measured is none and usuals.sum(usual => usual.span.count) < screening.minimum {
     reject_as_too_few(grouped.rows, usuals, edit rejected)
     return Outcome { rejected }
   }
 
-  scale = estimate_scale(usuals, targets)
+  scale = measured else estimate_scale(usuals, targets)
   outcome =
     place_samples(grouped, usuals, scale, targets, screening.max_stray, rejected, proof_only(input))
   prove every vowel in outcome.kept { is_scaled_by(outcome, vowel, input, runs, scale) } by {

@@ -24,7 +24,7 @@ fn every_vowel(factor: F32) -> Samples {
 fn outcome_of(take said: Samples, minimum: Minimum = 3) -> Outcome {
   said.screen()
   runs = [Run { start: 0, size: said.slots.size }]
-  normalize_session(said, runs, adults, Screening { minimum, max_stray: 2.5 })
+  normalize_session(said, runs, none, adults, Screening { minimum, max_stray: 2.5 })
 }
 
 fn Outcome.distances_of(self, kept: Kept) -> [F32] { @distances[kept.start..kept.end()] }

@@ -1,4 +1,5 @@
 // The scales that a lab measured for itself, and gave beside its samples.
+import sorted
 import ./reasons { Reason }
 
 pub inline fn is_in_range(scale: F64) -> Bool { (0.5 <= scale) & (scale <= 3.0) }
@@ -15,3 +16,39 @@ pub fn read_cell(cell: [u8]) -> F32? {
 
 // Vector code holds this for an empty cell.
 pub const blank: F32 = 0.0
+
+// The scales that one session's rows gave. They're usually all the same, so the first is only
+// counted.
+pub type Measured { first: F32 = blank, repeats: Size = 0, others: List<F32> = [] }
+
+pub fn Measured.new() -> Measured { Measured {} }
+
+// Takes a scale, or `blank`, for each of some rows.
+pub fn Measured.add(edit self, cells: [F32]) {
+  for scale in cells {
+    if not is_in_range(scale) { continue }
+    if @repeats == 0 { @first = scale }
+    if scale == @first { @repeats += 1 } else { @others.push(scale) }
+  }
+}
+
+pub fn Measured.extend(edit self, more: Measured) {
+  if @repeats == 0 { @first = more.first }
+  if more.first == @first {
+    @repeats += more.repeats
+  } else {
+    @others.grow_by(more.repeats, more.first)
+  }
+
+  @others.extend(more.others)
+}
+
+// Of an even number, this is the lower of the middle two, so it's always one that the lab gave.
+pub fn Measured.median(self) -> F32? {
+  if @repeats == 0 { return none }
+  if @repeats > @others.size { return @first }
+  var all = List.filled(@repeats, @first) + @others
+  middle = (all.size - 1) / 2
+  sorted.select_nth(edit all, middle, (a, b) => a < b)
+  all[middle]
+}

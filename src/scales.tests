@@ -10,3 +10,21 @@ test "any other scale is bad, however near the range it is" {
     each("NA", "NaN", "inf", "1e999", "0", "-1.4", "0.49", "3.01", "1,4", "0.49999999", "3.0000001")
   expect read_cell(cell) fails Reason.bad_scale
 }
+
+type Halves = Int where 0 <= it <= 6
+
+test "the median is the lower middle scale, however the rows are split" (
+  parts: List<List<Halves>>,
+) {
+  var whole = Measured(), given = List<F32>()
+  for halves in parts {
+    cells = halves.map(count => F32(count) / 2.0)
+    var piece = Measured()
+    piece.add(cells[..cells.size / 2])
+    piece.add(cells[cells.size / 2..])
+    whole.extend(piece)
+    given.append(cells.filter(cell => cell != blank))
+  }
+
+  expect whole.median() == given.sorted_by(scale => scale).get((given.size - 1) / 2)
+}

@@ -101,11 +101,12 @@ pub fn Findings.of(
   // The reports are handed each session once, normalized as a whole.
   claim Lines.add_session.calls.size == sessions.size
   claim before Lines.add_session(_, session, outcome, _, _, _, first_line, _) {
-    sessions.get(Lines.add_session.calls.size) == some(session)
+    identical(sessions.get(Lines.add_session.calls.size), some(session))
       and first_line == input.first_line
-      and any normalize.normalize_session(columns, runs, _, _) returned normalized {
+      and any normalize.normalize_session(columns, runs, measured, _, _) returned normalized {
         identical(columns, input.samples)
           and runs == session.runs
+          and identical(measured, session.measured.median())
           and identical(normalized, outcome)
       }
   }
@@ -122,8 +123,13 @@ pub fn Findings.of(
         == times_filed(sessions[..i], line - input.first_line)
     }
 
-    outcome =
-      normalize.normalize_session(input.samples, session.runs, settings.targets, settings.screening)
+    outcome = normalize.normalize_session(
+      input.samples,
+      session.runs,
+      session.measured.median(),
+      settings.targets,
+      settings.screening,
+    )
     visit = Visit.of(session, outcome)
     contrasts = bilingual.contrasts(visit, settings.targets, settings.screening.minimum)
     lines.add_session(
