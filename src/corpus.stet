@@ -9,7 +9,8 @@ import ./targets { Targets, VowelId }
 
 part proofs/corpus, proofs/names
 
-// The label is empty if the file has no session column. The age is in completed months.
+// The label is empty if the file has no session column. The age is in completed months. A session
+// has no samples if it's only named by rejected rows that give its scale.
 pub data Session {
   speaker: Text,
   label: Text,
@@ -155,7 +156,8 @@ fn write_key(edit key: List<u8>, speaker: [u8], label: [u8], age: Size) {
   key.extend(label)
 }
 
-data Entry { speaker: [u8], label: [u8], age: Size, vowel: VowelId, f1: F32, f2: F32, scale: F32? }
+data Naming { speaker: [u8], label: [u8], age: Size }
+data Entry { vowel: VowelId, f1: F32, f2: F32, scale: F32? }
 
 fn read_age(cell: [u8]) -> Size? {
   if cell.parse_digits(10) is some(months) { return Size.of(months) }
@@ -169,7 +171,7 @@ spec fn name_in(cells: [[u8]], columns: Columns) -> Name? {
   name_of(try cells.get(columns.speaker), label, try read_age(try cells.get(columns.age)))
 }
 
-fn read_entry(cells: [[u8]], columns: Columns, targets: Targets) -> Entry {
+fn read_naming(cells: [[u8]], columns: Columns) -> Naming {
   claim if succeeds {
     name_in(cells, columns) == some(name_of(result.speaker, result.label, result.age))
   }
@@ -181,11 +183,17 @@ fn read_entry(cells: [[u8]], columns: Columns, targets: Targets) -> Entry {
     fail Reason.missing_label
   }
 
-  age = read_age(cells[columns.age]) else fail Reason.bad_age
+  Naming { speaker, label, age: read_age(cells[columns.age]) else fail Reason.bad_age }
+}
+
+fn read_scale(cells: [[u8]], columns: Columns) -> F32? {
+  scales.read_cell(cells[try columns.scale])
+}
+
+fn read_entry(cells: [[u8]], columns: Columns, targets: Targets) -> Entry {
   vowel = targets.find(cells[columns.language], cells[columns.vowel]) else fail Reason.no_target
   (f1, f2) = (read_formant(cells[columns.f1]), read_formant(cells[columns.f2]))
-  scale = if columns.scale is some(column) { scales.read_cell(cells[column]) } else { none }
-  Entry { speaker, label, age, vowel, f1, f2, scale }
+  Entry { vowel, f1, f2, scale: read_scale(cells, columns) }
 }
 
 // Counts the next row as rejected.
@@ -207,23 +215,45 @@ fn Gathered.accept(edit self, session: Size, count: Size, name: ProofOnly<Name?>
   @names = proof_only(@names + range_list(0, count).map(_ => name))
 }
 
+// Returns the position of the session that the next row names. A new one starts with an empty run
+// at that row.
+fn Gathered.find_or_start(edit self, naming: Naming) -> Size {
+  claim @row_count == old @row_count
+  claim @sessions.get(result)?.name() == some(name_of(naming.speaker, naming.label, naming.age))
+
+  write_key(edit @key, naming.speaker, naming.label, naming.age)
+  position = @positions.get_or_insert(@key, @sessions.size)
+  if position == @sessions.size {
+    (some(speaker), some(label)) = (naming.speaker.utf8(), naming.label.utf8())
+      else panic("only a line in UTF-8 is split into cells")
+    runs: List<Run> = [Run { start: @row_count, size: 0 }]
+    @sessions.push(Session { speaker, label, age: naming.age, runs })
+  }
+
+  position
+}
+
 // Adds the next row, and returns its session's position unless it's rejected.
 fn Gathered.add_cells(edit self, cells: [[u8]], layout: Layout) -> Size? {
   claim @row_count == old @row_count + 1
 
-  entry = read_entry(cells, layout.columns, layout.targets) catch reason {
+  naming = read_naming(cells, layout.columns) catch reason {
     @reject(reason)
     return none
   }
 
-  write_key(edit @key, entry.speaker, entry.label, entry.age)
-  position = @positions.get_or_insert(@key, @sessions.size)
-  if position == @sessions.size {
-    (some(speaker), some(label)) = (entry.speaker.utf8(), entry.label.utf8())
-      else panic("only a line in UTF-8 is split into cells")
-    @sessions.push(Session { speaker, label, age: entry.age })
+  entry = read_entry(cells, layout.columns, layout.targets) catch reason {
+    // This may be the only row that gives its session's scale.
+    if (read_scale(cells, layout.columns) catch _ { none }) is some(scale) {
+      session = @find_or_start(naming)
+      @sessions[session].measured.add([scale])
+    }
+
+    @reject(reason)
+    return none
   }
 
+  position = @find_or_start(naming)
   @samples.put(@row_count, samples.slot_of(entry.vowel), entry.f1, entry.f2)
   if entry.scale is some(scale) { @sessions[position].measured.add([scale]) }
   @accept(position, 1, proof_only(name_in(cells, layout.columns)))
@@ -279,15 +309,15 @@ fn Gathered.add_block(edit self, block: Block, values: Values, window: [u8], lay
     if previous is some(session) and rows.has_line(values.same_session, line) {
       complete = values.complete_from(line)
       if line + complete > count { panic("only a block's own lines are complete") }
+      if layout.columns.scale is not none {
+        @sessions[session].measured.add(values.scales[line..line + max(complete, 1)])
+      }
+
       if complete == 0 {
         read_rest(edit @samples, @row_count, block, values, window, line, layout) catch reason {
           @reject(reason)
           continue
         }
-      }
-
-      if layout.columns.scale is not none {
-        @sessions[session].measured.add(values.scales[line..line + max(complete, 1)])
       }
 
       // The proofs take the vector code's word that these lines name the same session.
@@ -538,6 +568,11 @@ fn join_parts(take parts: List<Session>, edit rejected: List<Rejection>) -> Sess
 pub fn Gathered.settle_ages(take self, first_line: Size) -> Corpus {
   claim result.row_count == old @row_count, result.first_line == first_line
   claim result.names == old @names
+
+  // Sessions are listed by their first samples, which a rejected row's scale may have come before.
+  @sessions.sort_by_int(
+    session => session.runs.first_where(run => run.size > 0)?.start else Int.max_value()
+  )
 
   Gathered { row_count, samples: columns, sessions, rejected, names, .. } = take self
   var groups = Map<SessionKey, List<Session>>()

@@ -784,3 +784,33 @@ test "both languages get one of the lab's scales, if the rows differ or some giv
     expect all_reports() == alike
   })
 }
+
+test "a session's only scale is used, even if its row is rejected" with scenarios {
+  rejected = "ana,40,{each("en,i,NA,3000", "fr,y,400,3000", "en,i,90,3000", "en,i,390,900")},1.7\n"
+  var rows = scaled(ana + ben, [""]).lines().map(row => "{row}\n")
+  rows.insert(each(0, 3, 12), rejected)
+  with_speakers(scale_header + rows.join(""), () => {
+    expect printed_with("").starts_with("13 samples: 12 kept, 1 rejected\n")
+    expect rows_of("sessions.csv").map(row => copy row.last_bytes(6)) == ["1.7000", "1.4289"]
+  })
+}
+
+test "an unreadable row's scale neither adds a session to the reports nor moves one"
+    with scenarios {
+  rows = scaled("cai,40,en,i,NA,3000\nben,41,en,i,NA,3000\n{ana}{ben}dee,40,en,i,90,3000", ["1.3"])
+  with_speakers(scale_header + rows, () => {
+    _ = printed_with("")
+    expect rows_of("sessions.csv")
+      == ["ana,,40,6,0,1.3000", "ben,,41,6,0,1.3000", "dee,,40,0,1,1.3000"]
+  })
+}
+
+test "a scale counts across a month's end, but not from a row whose age conflicts" with scenarios {
+  f1 = each("390", "NA")
+  rows = scaled(session("ana,v1,40", apart), [""])
+    + "ana,v1,41,en,i,{f1},3500,1.7\nana,v1,60,en,i,{f1},3500,1.1\n"
+  with_speakers("{labeled_header.trim()},scale\n{rows}", () => {
+    _ = printed_with("")
+    expect rows_of("sessions.csv") == ["ana,v1,40,{6 + Int(f1 != "NA")},0,1.7000"]
+  })
+}

@@ -25,8 +25,8 @@ fn settings() -> Settings {
   }
 }
 
-fn input_of(lines: Str, batch_bytes: Size) -> Input {
-  io.save("in.csv", "{first_line}{lines}")
+fn input_of(lines: Str, batch_bytes: Size, columns: Str = first_line) -> Input {
+  io.save("in.csv", "{columns}{lines}")
   Input.open("in.csv", adults(), batch_bytes)
 }
 
@@ -86,6 +86,35 @@ test "a session is never split, wherever its rows turn up again" (batch_bytes: u
   trace(lines)
   found = streamed(input_of(lines, Int(batch_bytes) + 10)) catch Scattered(_) { return }
   expect found == held_whole(lines)
+}
+
+test "a session gets the median of the lab's scales, wherever its rows and batches are" (
+  batch_bytes: u8,
+) {
+  is_in_order = each(true, false)
+  var lines = "", session = 0, given = Map<Text, List<Text>>()
+  for _ in 0..20 {
+    if Sim.below(4) == 3 {
+      session = if is_in_order { session + 1 } else { Sim.below(4) }
+    }
+
+    (age, f1) = (sim.one_of([36, 37]), sim.one_of(["400", "400", "NA", "90"]))
+    scale = sim.one_of(["", "", "", "0.9000", "1.6000", "1.70000000"])
+    lines.add("a,{session},{age},{sim.one_of(["en", "es"])},i,{f1},2900,{scale}\n")
+    if scale != "" { given.get_or_insert("{session}", []).push(scale[..6]) }
+  }
+
+  trace(lines)
+  size = Int(batch_bytes) + 10
+  input = input_of(lines, size, "{first_line.trim()},scale\n")
+  found = some(streamed(input)) catch Scattered(_) { none }
+  whole = in_jobs(input.read_whole(size), samples_per_job)
+  expect found == whole or (found is none and not is_in_order)
+  for row in io.read_text("out/sessions.csv").lines() {
+    cells = row.split(',').list()
+    scales = given.get(cells[1]) else continue
+    expect cells[5] == scales.sorted()[(scales.size - 1) / 2]
+  }
 }
 
 fn both_speakers(vowel: Str) -> Text { "a,1,36,{vowel}\n".repeat(3) + "b,1,36,{vowel}\n".repeat(3) }

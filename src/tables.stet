@@ -97,6 +97,7 @@ pub fn Lines.add_session(
   first_line: Size,
   edit kept_text: Buffer,
 ) {
+  if session.size() == 0 { return }
   cells: List<Text> = [session.speaker, session.label, "{session.age}"]
   scale = outcome.scale?.to_fixed(4) else ""
   @sessions.extend(row_of(cells + ["{outcome.kept_count()}", "{outcome.rejected.size}", scale]))
