@@ -190,6 +190,15 @@ test "a batch is read as it would be one plain line at a time" (line_count: u8) 
     == (plain.samples, plain.sessions, plain.rejected)
 }
 
+test "a repeated scale isn't taken from a line that vector code didn't read" {
+  (start, cell) = ("a,36,en,i,400,2900", each("1.25", "1.2500000000"))
+  lines = "{start},NA,x\n".repeat(each(13..18))
+    + "{start},{cell},\"x,y\"\n"
+    + "{start},{cell},x\n".repeat(40)
+  found = corpus_of("{first_line.trim()},scale,word\n{lines}", 1 << 20)
+  expect found.sessions[0].size() == 41 and found.sessions[0].measured.median() == 1.25
+}
+
 test "a line may be longer than a block's window" {
   line = "{"a".repeat(each(65_380, 65_500, 70_000))},36,en,i,400,2900\r\n"
   expect corpus_of("{first_line}{line}b,36,en,i,1,2\n{line}").rows_by_session() == [[0, 2], [1]]

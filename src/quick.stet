@@ -143,31 +143,45 @@ inline fn cell_size(starts: Positions, ends: Positions, line: Size) -> u64 {
   u64(ends[line] -% starts[line] -% 1)
 }
 
+// Leaves in `lines` those whose cells, from `starts` to `ends`, are as on the line before.
+inline fn keep_repeats(
+  block: Block,
+  window: [u8],
+  starts: Positions,
+  ends: Positions,
+  edit words: [u64; max_lines],
+  edit lines: LineSet,
+) {
+  require window.size == window_size
+
+  lines[0] &= ~1
+  var before = [u8(0); 64]
+  for group in 0..block.group_count() {
+    for k in 0..lanes {
+      start = Int(starts[group * lanes + k])
+      var text = [u8(0); 64]
+      for j in 0..64 { text[j] = window[start + j] }
+      words[group * lanes + k] = masks.bitmask_x64(j => text[j] != before[j])
+      before = text
+    }
+  }
+
+  // The byte after the cells has to match too, or the line before might go on.
+  for group in 0..block.group_count() {
+    at = group * lanes
+    lines[group] &= masks.bitmask_x16(
+      k => u64(words[at + k].trailing_zeros()) > cell_size(starts, ends, at + k)
+    )
+  }
+}
+
 inline fn Values.compare_sessions(edit self, block: Block, window: [u8], layout: Layout) {
   require window.size == window_size
 
   @same_session = block.ordinary
-  @same_session[0] &= ~1
   for (first, end) in layout.session_spans {
     (starts, ends) = (block.starts[first], block.starts[end])
-    var before = [u8(0); 64]
-    for group in 0..block.group_count() {
-      for k in 0..lanes {
-        start = Int(starts[group * lanes + k])
-        var text = [u8(0); 64]
-        for j in 0..64 { text[j] = window[start + j] }
-        @words[0][group * lanes + k] = masks.bitmask_x64(j => text[j] != before[j])
-        before = text
-      }
-    }
-
-    // The byte after the cells has to match too, or the line before might go on.
-    for group in 0..block.group_count() {
-      at = group * lanes
-      @same_session[group] &= masks.bitmask_x16(
-        k => u64(@words[0][at + k].trailing_zeros()) > cell_size(starts, ends, at + k)
-      )
-    }
+    keep_repeats(block, window, starts, ends, edit @words[0], edit @same_session)
   }
 }
 
@@ -209,10 +223,32 @@ inline fn Values.read_scales(edit self, block: Block, window: [u8], column: Size
 
   load_words(block, window, column, edit @words[0])
   read_decimals(block, column, edit @words[0], edit @scales)
-  for line in 0..block.line_count {
-    if scales.is_in_range(@scales[line]) or not rows.has_line(block.ordinary, line) { continue }
-    cell = block.cell(window, line, column)
-    @scales[line] = (scales.read_cell(cell) else scales.blank) catch _ { F32.nan() }
+
+  // Any other cell, such as an empty one or one of 15 digits, is read only where it changes.
+  var repeats = block.ordinary
+  (starts, ends) = (block.starts[column], block.starts[column + 1])
+  keep_repeats(block, window, starts, ends, edit @words[0], edit repeats)
+  var last_ordinary: u16 = 0
+  for group in 0..block.group_count() {
+    (at, ordinary) = (group * lanes, block.ordinary[group])
+    copies = repeats[group] & ((ordinary <<% 1) | (last_ordinary >> 15))
+    last_ordinary = ordinary
+    if copies == u16.max_value() {
+      @scales[at..at + lanes].fill(@scales[at - 1])
+      continue
+    }
+
+    var left = u64(ordinary & ~masks.bitmask_x16(k => scales.is_in_range(@scales[at + k])))
+    while left != 0 {
+      k = masks.first_set_bit(left)
+      left = masks.clear_first_set_bit(left)
+      @scales[at + k] = if ((copies >> k) & 1) == 1 {
+        @scales[at + k - 1]
+      } else {
+        cell = block.cell(window, at + k, column)
+        (scales.read_cell(cell) else scales.blank) catch _ { F32.nan() }
+      }
+    }
   }
 }
 

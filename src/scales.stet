@@ -25,6 +25,12 @@ pub fn Measured.new() -> Measured { Measured {} }
 
 // Takes a scale, or `blank`, for each of some rows.
 pub fn Measured.add(edit self, cells: [F32]) {
+  // This is the usual case, and takes only vector instructions.
+  if cells.count(scale => scale == @first) == cells.size {
+    if @repeats > 0 { @repeats += cells.size }
+    return
+  }
+
   for scale in cells {
     if not is_in_range(scale) { continue }
     if @repeats == 0 { @first = scale }
