@@ -8,7 +8,7 @@ import subprocess
 from collections import defaultdict, namedtuple
 from itertools import combinations, groupby
 from pathlib import Path
-from statistics import covariance, fmean, median
+from statistics import covariance, fmean, median, median_low
 
 MINIMUM, MIN_SPEAKERS = 20, 3
 # With these, the closest pairs of vowels get all three verdicts.
@@ -48,6 +48,21 @@ def make_samples():
     return samples
 
 
+def with_scales(samples):
+    """A session gives one scale throughout, a new one on each row, one on a rare row, or none."""
+    rng = random.Random(2)
+    habits = defaultdict(lambda: (rng.uniform(0.8, 1.7), rng.randrange(4)))
+    for session, vowel, f1, f2 in samples:
+        size, habit = habits[session]
+        varied, rare = round(size + rng.uniform(-0.2, 0.2), 3), size if rng.random() < 0.01 else ""
+        scale = [size, varied, rare, ""][habit]
+        if rng.random() < (0.5 if habit == 2 and rare else 0.01):
+            f1 = "NA"
+        if rng.random() < 0.01:
+            scale = rng.choice(["NA", 0, 0.499, 3.001])
+        yield session, vowel, f1, f2, scale
+
+
 def barks(hertz, scale=1):
     return [26.81 / (1 + 1960 * scale / f) - 0.53 for f in hertz]
 
@@ -55,7 +70,15 @@ def barks(hertz, scale=1):
 def analyze(samples):
     kept, rejected, scales = [], [], {}
     sessions = defaultdict(lambda: defaultdict(dict))
-    for line, (session, vowel, f1, f2) in enumerate(samples, 2):
+    measured = defaultdict(list)
+    for line, (session, vowel, f1, f2, *more) in enumerate(samples, 2):
+        cell = more[0] if more else ""
+        is_scale = not isinstance(cell, str) and 0.5 <= cell <= 3
+        if is_scale:
+            measured[session].append(cell)
+        if f1 == "NA" or not (is_scale or cell == ""):
+            rejected.append((line, "bad_formant" if f1 == "NA" else "bad_scale"))
+            continue
         scales[session] = ""
         if not 150 <= f1 <= 2000:
             rejected.append((line, "f1_out_of_range"))
@@ -66,15 +89,16 @@ def analyze(samples):
         else:
             sessions[session][vowel][line] = (f1, f2)
 
+    scales |= {s: median_low(given) for s, given in measured.items() if s in scales}
     for session, vowels in sessions.items():
         lines = [line for said in vowels.values() for line in said]
-        if len(lines) < MINIMUM:
+        if len(lines) < MINIMUM and session not in measured:
             rejected += [(line, "too_few_to_scale") for line in lines]
             continue
         usual = {v: [median(f) for f in zip(*said.values())] for v, said in vowels.items()}
         votes = [v for v, said in vowels.items() for _ in list(said)[:3]]
-        scale = median(math.sqrt(math.prod(usual[v]) / math.prod(targets[v])) for v in votes)
-        scales[session] = scale
+        estimate = median(math.sqrt(math.prod(usual[v]) / math.prod(targets[v])) for v in votes)
+        scale = scales[session] = scales[session] or estimate
         for vowel, said in vowels.items():
             for line, hertz in said.items():
                 z = barks(hertz, scale)
@@ -190,51 +214,57 @@ def expect_table(name, key_size, expected):
             assert matches, (name, row, wanted)
 
 
-samples = make_samples()
-with open("in.csv", "w", encoding="utf-8", newline="") as file:
-    writer = csv.writer(file, quoting=csv.QUOTE_NONNUMERIC)
-    writer.writerow("speaker session age_months language vowel f1 f2".split())
-    writer.writerows((*session, *vowel, f1, f2) for session, vowel, f1, f2 in samples)
-options = ["--targets", TARGETS, "--min-samples", str(MINIMUM), "--out", "out"]
-options += ["--apart-below", str(APART_BELOW), "--significance", str(SIGNIFICANCE)]
-options += ["--min-speakers", str(MIN_SPEAKERS)]
-subprocess.run([os.environ["PROGRAM"], "in.csv", *options], check=True, stdout=subprocess.DEVNULL)
+def compare(samples, more_columns):
+    with open("in.csv", "w", encoding="utf-8", newline="") as file:
+        writer = csv.writer(file, quoting=csv.QUOTE_NONNUMERIC)
+        writer.writerow("speaker session age_months language vowel f1 f2".split() + more_columns)
+        writer.writerows((*session, *vowel, *cells) for session, vowel, *cells in samples)
+    options = ["--targets", TARGETS, "--min-samples", str(MINIMUM), "--out", "out"]
+    options += ["--apart-below", str(APART_BELOW), "--significance", str(SIGNIFICANCE)]
+    options += ["--min-speakers", str(MIN_SPEAKERS)]
+    command = [os.environ["PROGRAM"], "in.csv", *options]
+    subprocess.run(command, check=True, stdout=subprocess.DEVNULL)
 
-kept, rejected, scales = analyze(samples)
-by_band, by_session = (defaultdict(lambda: defaultdict(list)) for _ in range(2))
-speakers = defaultdict(set)
-for _, session, vowel, point in kept:
-    band = band_of(session[2])
-    by_band[band][vowel].append(point)
-    speakers[band, vowel].add(session[0])
-    by_session[session][vowel].append(point)
-rare = {band: [v for v in targets if len(speakers[band, v]) < MIN_SPEAKERS] for band in by_band}
+    kept, rejected, scales = analyze(samples)
+    by_band, by_session = (defaultdict(lambda: defaultdict(list)) for _ in range(2))
+    speakers = defaultdict(set)
+    for _, session, vowel, point in kept:
+        band = band_of(session[2])
+        by_band[band][vowel].append(point)
+        speakers[band, vowel].add(session[0])
+        by_session[session][vowel].append(point)
+    rare = {b: [v for v in targets if len(speakers[b, v]) < MIN_SPEAKERS] for b in by_band}
 
-expect_table("kept", 1, [(line, *session, *vowel, *point) for line, session, vowel, point in kept])
-expect_table("rejected", 1, rejected)
-expect_table("sessions", 2, [
-    (*s, sum(row[1] == s for row in kept), sum(samples[n - 2][0] == s for n, _ in rejected), scale)
-    for s, scale in scales.items()
-])
-expect_table("vowels", 3, [
-    (band, *vowel, len(speakers[band, vowel]), len(points),
-     *(fmean(column) if len(points) >= MINIMUM and vowel not in rare[band] else ""
-       for column in zip(*points)))
-    for band, groups in by_band.items()
-    for vowel, points in groups.items()
-])
-expect_table("overlap", 6, [
-    (band, *pair) for band in by_band for pair in pairs(by_band[band], rare[band])
-])
-expect_table("bilingual", 8, [
-    (*session, *pair, *judge(groups[pair[0:2]], groups[pair[3:5]]))
-    for session, groups in by_session.items()
-    for pair in pairs(groups)
-    if pair[0] != pair[3] and pair[-1] != ""
-])
-by_pair = {(*a, *b): readings(by_session, a, b) for a, b in combinations(targets, 2)}
-expect_table("speakers_by_age", 0, list(speakers_by_age(by_pair)))
-followed = list(children({speaker for speaker, _, _ in by_session}, by_pair))
-assert len({row[6] for row in followed}) == 5, "the samples should have every kind of course"
-expect_table("children", 0, followed)
-assert any(each.verdict == "unclear" for found in by_pair.values() for each in found)
+    expect_table("kept", 1, [(line, *s, *vowel, *point) for line, s, vowel, point in kept])
+    expect_table("rejected", 1, rejected)
+    screened_out = [samples[n - 2][0] for n, reason in rejected if not reason.startswith("bad_")]
+    expect_table("sessions", 2, [
+        (*s, sum(row[1] == s for row in kept), screened_out.count(s), scale)
+        for s, scale in scales.items()
+    ])
+    expect_table("vowels", 3, [
+        (band, *vowel, len(speakers[band, vowel]), len(points),
+         *(fmean(column) if len(points) >= MINIMUM and vowel not in rare[band] else ""
+           for column in zip(*points)))
+        for band, groups in by_band.items()
+        for vowel, points in groups.items()
+    ])
+    expect_table("overlap", 6, [
+        (band, *pair) for band in by_band for pair in pairs(by_band[band], rare[band])
+    ])
+    expect_table("bilingual", 8, [
+        (*session, *pair, *judge(groups[pair[0:2]], groups[pair[3:5]]))
+        for session, groups in by_session.items()
+        for pair in pairs(groups)
+        if pair[0] != pair[3] and pair[-1] != ""
+    ])
+    by_pair = {(*a, *b): readings(by_session, a, b) for a, b in combinations(targets, 2)}
+    expect_table("speakers_by_age", 0, list(speakers_by_age(by_pair)))
+    followed = list(children({speaker for speaker, _, _ in by_session}, by_pair))
+    assert len({row[6] for row in followed}) == 5, "the samples should have every kind of course"
+    expect_table("children", 0, followed)
+    assert any(each.verdict == "unclear" for found in by_pair.values() for each in found)
+
+
+compare(make_samples(), [])
+compare(list(with_scales(make_samples())), ["scale"])

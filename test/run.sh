@@ -48,3 +48,15 @@ done
 echo "each child's 30 pairs are listed by name, whichever cores followed them"
 test "$(wc -l < out/children.csv)" -eq 60001
 tail -n +2 out/children.csv | cut -d, -f1 | LC_ALL=C sort -c
+
+echo "a column of empty scales changes no report"
+sed '1s/$/,scale/; 2,$s/$/,/' samples.csv > unmeasured.csv
+"$PROGRAM" unmeasured.csv --targets "$example/targets.csv" --min-samples 20 --out unmeasured > printed
+diff -r out unmeasured
+
+echo "a scale reaches its session from an unreadable row at the other end of the file"
+{ cat unmeasured.csv; echo child1,24,en,i,NA,NA,1.25; } > measured.csv
+"$PROGRAM" measured.csv --targets "$example/targets.csv" --min-samples 20 --out measured > printed
+grep -q '^child1,,24,.*,1\.2500$' measured/sessions.csv
+sed 2d out/sessions.csv > others
+sed 2d measured/sessions.csv | cmp - others
