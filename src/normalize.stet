@@ -133,6 +133,7 @@ pub fn normalize_session(
   // It has the lab's scale if there is one, and else has a scale if enough samples are plausible.
   claim if measured is not none {
     identical(result.scale, measured)
+      and every each in result.rejected { each.reason is not :too_few_to_scale }
   } else {
     (result.scale is not none)
       == (runs.sum(run => run.size) - count_in_slot(input, runs, samples.implausible)
@@ -204,6 +205,7 @@ fn place_samples(
   proved require are_in_order(usuals)
   proved require every usual in usuals { grouped.has_samples(usual.span, usual.vowel + 1, input) }
   claim result.scale is some(factor) and identical(factor, scale)
+  claim strays.adds_only_strays(old rejected, result.rejected)
   claim every each in result.kept {
     are_placed(
       input, each.vowel, scale, result.rows, result.z1, result.z2, each.start, each.cloud.count,
@@ -242,6 +244,7 @@ fn place_samples(
       are_placed(input, each.vowel, scale, rows, z1, z2, each.start, each.cloud.count)
     }
 
+    invariant strays.adds_only_strays(old rejected, rejected)
     invariant kept.sum(each => each.cloud.count) + rejected.size
       == usuals[..i].sum(each => each.span.count) + old rejected.size
     invariant every row: Size {

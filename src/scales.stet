@@ -20,18 +20,40 @@ pub const blank: F32 = 0.0
 // The scales that one session's rows gave. They're usually all the same, so the first is only
 // counted.
 pub type Measured { first: F32 = blank, repeats: Size = 0, others: List<F32> = [] }
+  claim if @repeats == 0 { @first == blank and @others.is_empty() } else { is_in_range(@first) }
+  claim every other in @others { is_in_range(other) }
+
+spec fn Measured.has(self, scale: F32) -> Bool {
+  (@repeats > 0 and @first == scale) or any other in @others { other == scale }
+}
 
 pub fn Measured.new() -> Measured { Measured {} }
 
 // Takes a scale, or `blank`, for each of some rows.
 pub fn Measured.add(edit self, cells: [F32]) {
+  claim every scale: F32 {
+    @has(scale)
+      == ((old self).has(scale) or any cell in cells { cell == scale and 0.5 <= cell <= 3.0 })
+  }
+
   // This is the usual case, and takes only vector instructions.
   if cells.count(scale => scale == @first) == cells.size {
     if @repeats > 0 { @repeats += cells.size }
     return
   }
 
-  for scale in cells {
+  for i, scale in cells {
+    invariant every each: F32 {
+      @has(each)
+        == ((old self).has(each) or any cell in cells[..i] { cell == each and 0.5 <= cell <= 3.0 })
+    }
+
+    invariant if @repeats == 0 {
+      @first == blank and @others.is_empty()
+    } else {
+      is_in_range(@first)
+    }
+
     if not is_in_range(scale) { continue }
     if @repeats == 0 { @first = scale }
     if scale == @first { @repeats += 1 } else { @others.push(scale) }
@@ -39,6 +61,8 @@ pub fn Measured.add(edit self, cells: [F32]) {
 }
 
 pub fn Measured.extend(edit self, more: Measured) {
+  claim every scale: F32 { @has(scale) == ((old self).has(scale) or more.has(scale)) }
+
   if @repeats == 0 { @first = more.first }
   if more.first == @first {
     @repeats += more.repeats
@@ -47,14 +71,26 @@ pub fn Measured.extend(edit self, more: Measured) {
   }
 
   @others.extend(more.others)
+  prove if more.repeats > 0 and more.first != @first { @others[old @others.size] == more.first }
 }
 
 // Of an even number, this is the lower of the middle two, so it's always one that the lab gave.
 pub fn Measured.median(self) -> F32? {
+  claim if result is some(chosen) {
+    @has(chosen)
+  } else {
+    every scale: F32 { not @has(scale) }
+  }
+
   if @repeats == 0 { return none }
   if @repeats > @others.size { return @first }
-  var all = List.filled(@repeats, @first) + @others
+
+  // Positive floats are in the same order as their bits.
+  var all = List.filled(@repeats, @first.bits()) + @others.map(scale => scale.bits())
+  spec given = all
+  prove every bits in given { @has(F32.from_bits(bits)) }
   middle = (all.size - 1) / 2
   sorted.select_nth(edit all, middle, (a, b) => a < b)
-  all[middle]
+  proof permutation_all(all, given, bits => @has(F32.from_bits(bits)))
+  F32.from_bits(all[middle])
 }

@@ -82,6 +82,10 @@ inline fn pack_block(
   to
 }
 
+pub spec fn adds_only_strays(was: [Rejection], now: [Rejection]) -> Bool {
+  every each in now { each.reason is :stray or was.has(each) }
+}
+
 // This takes one padded span, which has `count` samples. It moves those that are left to its front,
 // and returns their number.
 pub simd fn drop(
@@ -97,6 +101,7 @@ pub simd fn drop(
   require count <= rows.size < count + lanes
 
   claim result <= count, result + rejected.size == count + old rejected.size
+  claim adds_only_strays(old rejected, rejected)
   claim every row: Size {
     times_at(rows, 0, result, row) + times_rejected(rejected, row)
       == times_at(old rows, 0, count, row) + times_rejected(old rejected, row)
