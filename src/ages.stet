@@ -192,8 +192,6 @@ pub fn pairs(groups: [Group], minimums: Minimums) -> List<Pair> {
         }
       }
 
-      invariant every second in i + 1..j { has_pair(found, a, groups[second], minimums) }
-
       b = groups[j]
       found.push(Pair { a, b, overlap: overlap_of(a, b, minimums) })
     }

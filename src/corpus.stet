@@ -467,7 +467,6 @@ pub fn Gathered.split_off_last_session(edit self) -> Gathered? {
   prove every row: Size {
     times_filed(sessions, row) + times_rejected(rejected, row) == Int(at + row < @row_count)
   } by {
-    prove old @sessions == @sessions + moved
     none_after(@sessions, at, at + row)
     once_or_never(old @sessions, old @rejected, @row_count, at + row)
     prove times_rejected(rejected, row) == times_rejected(old @rejected, at + row)

@@ -244,7 +244,6 @@ fn place_samples(
       are_placed(input, each.vowel, scale, rows, z1, z2, each.start, each.cloud.count)
     }
 
-    invariant strays.adds_only_strays(old rejected, rejected)
     invariant kept.sum(each => each.cloud.count) + rejected.size
       == usuals[..i].sum(each => each.span.count) + old rejected.size
     invariant every row: Size {

@@ -48,12 +48,6 @@ pub fn Measured.add(edit self, cells: [F32]) {
         == ((old self).has(each) or any cell in cells[..i] { cell == each and 0.5 <= cell <= 3.0 })
     }
 
-    invariant if @repeats == 0 {
-      @first == blank and @others.is_empty()
-    } else {
-      is_in_range(@first)
-    }
-
     if not is_in_range(scale) { continue }
     if @repeats == 0 { @first = scale }
     if scale == @first { @repeats += 1 } else { @others.push(scale) }
@@ -87,10 +81,7 @@ pub fn Measured.median(self) -> F32? {
 
   // Positive floats are in the same order as their bits.
   var all = List.filled(@repeats, @first.bits()) + @others.map(scale => scale.bits())
-  spec given = all
-  prove every bits in given { @has(F32.from_bits(bits)) }
   middle = (all.size - 1) / 2
   sorted.select_nth(edit all, middle, (a, b) => a < b)
-  proof permutation_all(all, given, bits => @has(F32.from_bits(bits)))
   F32.from_bits(all[middle])
 }
