@@ -18,8 +18,13 @@ The example's samples and targets are made up. Among what it prints is:
 ## Input
 Both files are CSV in UTF-8, with a header. Columns may be in any order and named in either case, others are ignored, and frequencies are in Hz.
 
-- **Samples,** one on each line: `speaker`, `age_months`, `language`, `vowel`, `f1`, `f2`, and optionally `session`. Without that, a session is one speaker at one age.
+- **Samples,** one on each line: `speaker`, `age_months`, `language`, `vowel`, `f1`, `f2`, and optionally `session` and `scale`. Without `session`, a session is one speaker at one age.
 - **Adult targets:** `language`, `vowel`, `f1`, `f2`.
+
+`scale` is for a lab that measures voice size itself, from F3 say. 1.3 means resonances that are 30% higher than the targets'. It's used in place of the estimate, however few samples the session has.
+- It has to be a number from 0.5 to 3. Anything else, `NA` too, rejects the sample as `bad_scale`.
+- An empty cell gives no scale. A session whose rows give none is estimated, so one file can hold both measured and unmeasured children.
+- A session has one scale for both its languages, so giving it on one row is enough, even if that row's F1, F2 or vowel is rejected. If its rows differ, it takes their median, or the lower of the middle two.
 
 ## Output
 A run replaces these files in the `--out` folder, and keeps their permissions.
@@ -33,13 +38,13 @@ A run replaces these files in the `--out` folder, and keeps their permissions.
 | speakers_by_age.csv | For each band and pair across languages, how many speakers have each verdict, and their median overlap. These are empty below `--min-speakers`. |
 | children.csv | Each child's course over time for each pair, and the age at which it separated |
 | vowels.csv | Each vowel's mean, and mean distance from its target, by age band. These are empty below either minimum. |
-| sessions.csv | Each session's scale |
+| sessions.csv | Each session's scale, measured or estimated |
 | kept.csv | Each kept sample's line number, its scaled place in Bark, and its distance from its target |
 | rejected.csv | Each other line's number, and the reason. src/reasons.stet lists the reasons. |
 
 ## Method
-1. **Screen.** F1 has to be from 150 to 2,000 Hz, and F2 above it and from 400 to 5,000 Hz.
-2. **Scale.** Each vowel in a session, in either language, gives a ratio: the geometric mean of its median F1 and F2, over its target's. The session's scale is the median ratio, counting each once for each of its vowel's first three samples. All its frequencies are divided by that.
+1. **Screen.** F1 has to be from 150 to 2,000 Hz, and F2 above it and from 400 to 5,000 Hz, before any scaling.
+2. **Scale.** Unless the lab gave the session's scale, each of its vowels, in either language, gives a ratio: the geometric mean of its median F1 and F2, over its target's. The session's scale is the median ratio, counting each once for each of its vowel's first three samples. All its frequencies are divided by that.
 3. **Convert** to Bark, by Traunmüller's formula.
 4. **Screen again.** A sample over 2.5 Bark from that session's median for the vowel is taken for a tracking error.
 5. **Measure** the straight-line distance to the adult target.
@@ -54,8 +59,9 @@ The screening, conversion and distances are SIMD loops, in src/kernels.stet.
 
 ## Limits
 - **A vowel that's said in two distant ways.** Strays are measured from one median, so the rarer way is rejected. In an even split the median lies between the two, and both can go: 38 of 40 samples did in a trial. `--max-stray` widens the limit.
-- **Scaling from few vowels.** A session with only a vowel or two still gets a scale, which then absorbs part of their distance from the targets.
+- **Scaling from few vowels.** A session with only a vowel or two still gets an estimate, which then absorbs part of their distance from the targets. A measured `scale` avoids that.
 - **Labels that only look alike.** `ana` and `Ana` are two speakers, as is `José` with its accent encoded in two ways. Each gets its own scale, count and course. There are no codes for missing values, so `NA` is a speaker, and an age of 999 is an adult's.
+- **A course by chance.** A pair whose overlap stays near `--apart-below` can read as `separated` or `merged` by chance.
 
 ## Speed
 On four cores with AVX-512 and a fast disk, 20 million samples (1 GB) take from 0.25 to 0.5 seconds, depending on the machine, and 33 MB. They take about 0.1 seconds more if there are reports as large to replace. To time it:
@@ -65,6 +71,8 @@ On four cores with AVX-512 and a fast disk, 20 million samples (1 GB) take from 
 
 That's for a file that's listed session by session, where each session is reported as soon as the next one starts. Any other order, or a pipe, gives the same results, but has to be held in memory: about 15 bytes a sample, or 45 if the rows are shuffled.
 
+A `scale` column adds little time or memory. Scales of 15 digits take about a third longer, mostly for the longer lines. Scales that differ from row to row take about a tenth longer, and 5 more bytes for each sample that's held in memory.
+
 Time and memory also grow with the number of sessions, of which that corpus has 6,000. As many samples in 47,000 sessions take about a second and 110 MB, and in 390,000 about 6 seconds and 800 MB.
 
 ## What's proved, and what's only tested
@@ -72,7 +80,9 @@ The proofs cover runs that finish, from the rows as they were parsed to the valu
 
 **One scale**
 - Proved: rows that name the same speaker and visit are put in one session, whatever their language, unless they're rejected. No finished study has a session twice, whether the file was streamed or held whole.
-- Proved: a session gets a scale exactly when the samples that passed the first screen reach the minimum. Each sample that it keeps is one of its own rows, under that row's vowel, with both frequencies divided by that one scale. The reports are handed each session once, scaled as a whole.
+- Proved: if any of the lab's scales were gathered for a session, its scale is one of those, never an estimate, and none of its samples is `too_few_to_scale`. Adding to a session's scales, or joining two sets of them, loses no value and invents none.
+- Only tested: reading the `scale` column, that each row's scale is gathered for its own session, that the one chosen is the median, and that an empty column changes no report.
+- Proved: an unmeasured session gets a scale exactly when the samples that passed the first screen reach the minimum. Measured or not, each sample that a session keeps is one of its own rows, under that row's vowel, with both frequencies divided by that one scale. The reports are handed each session once, scaled as a whole.
 - Only tested: the vector code that says a line names the same session as the line before, that a row's stored vowel and frequencies are its line's, the value of the scale, and that a file which can't be streamed is then read whole.
 
 **The minimums**
