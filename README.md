@@ -76,33 +76,39 @@ A `scale` column adds little time or memory. Scales of 15 digits take about a th
 Time and memory also grow with the number of sessions, of which that corpus has 6,000. As many samples in 47,000 sessions take about a second and 110 MB, and in 390,000 about 6 seconds and 800 MB.
 
 ## What's proved, and what's only tested
-The proofs cover runs that finish, from the rows as they were parsed to the values that are handed to the code that writes the reports. Their lemmas are in src/proofs/.
+The proofs cover runs that finish. They start from the rows as they were parsed, and end at the values that are handed to the code that writes the reports. So for every rule below, reading the cells and writing the reports are only tested. The lemmas are in src/proofs/.
 
 **One scale**
-- Proved: rows that name the same speaker and visit are put in one session, whatever their language, unless they're rejected. No finished study has a session twice, whether the file was streamed or held whole.
-- Proved: if any of the lab's scales were gathered for a session, its scale is one of those, never an estimate, and none of its samples is `too_few_to_scale`. Adding to a session's scales, or joining two sets of them, loses no value and invents none.
-- Only tested: reading the `scale` column, that each row's scale is gathered for its own session, that the one chosen is the median, and that an empty column changes no report.
-- Proved: an unmeasured session gets a scale exactly when the samples that passed the first screen reach the minimum. Measured or not, each sample that a session keeps is one of its own rows, under that row's vowel, with both frequencies divided by that one scale. The reports are handed each session once, scaled as a whole.
-- Only tested: the vector code that says a line names the same session as the line before, that a row's stored vowel and frequencies are its line's, the value of the scale, and that a file which can't be streamed is then read whole.
+- Proved: rows that name the same speaker and session are put in one session, whatever their language, unless they're rejected. No session is scaled or reported twice.
+- Proved: each sample that a session keeps is one of its own rows, under that row's vowel, with both frequencies divided by the session's one scale.
+- Proved: once a session has any scales from the lab, it's scaled by one of them, never by an estimate, and none of its samples is `too_few_to_scale`.
+- Proved: a session with no scale from the lab gets an estimate exactly when enough of its samples pass the first screen.
+- Only tested: that the scale on a row reaches that row's session. It doesn't if the line is malformed, its speaker, session or age can't be read, or its age conflicts. A session that's left with no scale is then estimated.
+- Only tested: that the lab's scale which is chosen is the median, the value of an estimate, and that an empty `scale` column changes no report.
 
 **The minimums**
 - Proved: every mean, ellipse and overlap is held to the `--min-samples` that was given on the command line. A band's vowels, and the tallies of verdicts and courses, are held to its `--min-speakers`.
-- Proved: in an age band, a vowel has a mean and an ellipse, and a pair has an overlap, exactly when each vowel's samples and speakers reach the minimums. Those are the vowel's samples that the band's sessions kept, and the different speakers who gave them. No such vowel or pair is left out, and a pair's overlap is that of its own two vowels.
-- Proved: a session compares all its pairs of vowels that span two languages and reach the minimum, and no others. The counts and sums that it compares are those of each vowel's own kept samples.
+- Proved: in an age band, a vowel has a mean and an ellipse, and a pair has an overlap, exactly when each vowel has enough kept samples from enough different speakers. No such vowel or pair is left out, and a pair's overlap is that of its own two vowels.
+- Proved: a session compares all its pairs of vowels that span two languages and reach the minimum, and no others. Each side of a comparison is that vowel's own kept samples.
 - Proved: a row of speakers_by_age.csv has its counts and median exactly when it has enough speakers. A pair's courses are tallied only if enough are known, and then have a median age exactly when enough separated.
 - Only tested: which sessions are in a band, that a session lists no pair twice, that each report is given its own band's or session's pairs, that each child's course is tallied once, and that no pair with enough courses is left out.
 
 **Speakers and children**
-- Proved: a verdict follows from the overlap, p and thresholds as step 7 says. Given a speaker's verdicts in order, the one that counts is chosen as in step 8, and the course and its age are as in step 9.
+- Proved: given the overlap, p and the two thresholds, the verdict is as in step 7. Given a speaker's verdicts in order, the one that counts is chosen as in step 8, and the course and its age are as in step 9.
 - Proved: a band has one row of speakers_by_age.csv for each pair that its sessions compared, and no others. `speakers` counts everyone who was compared exactly once, and the three counts, where shown, add up to it.
-- Proved: sessions that differ in speaker, label or age are sorted into the same order, whatever order they come in.
-- Only tested: that the order of the file's sessions therefore changes no verdict, count or course, that each speaker's own verdicts reach steps 8 and 9 in that order, that adults' sessions aren't followed, that each verdict or course goes in its own column, and the medians.
+- Proved: sessions are sorted into the same order, whatever order they come in. That this leaves every verdict, count and course the same is only tested.
+- Only tested: that the thresholds are the `--apart-below` and `--significance` that were given, that each speaker's own verdicts reach steps 8 and 9 in order, that adults' sessions aren't followed, that each verdict or course goes in its own column, and the medians.
 
 **The totals**
-- Proved: each parsed row is in one session or is rejected, and each of a session's rows is kept or rejected, exactly once. This goes by row numbers, so a repeat can't hide a loss. A rejection can't be made without a reason.
-- Proved: a study of samples that are held whole lists each of their line numbers once, and its kept and rejected counts add up to their number.
-- Proved: streaming joins the batches in the file's order with no row lost or repeated. Its study lists each line number once, from the first sample on with no gap, and its counts add up to that many.
-- Checked on every run: that a streamed study goes as far as the last batch's last row. The proofs don't follow work from one core to another there.
-- Only tested: splitting the file into batches and rows, refusing one that changes meanwhile, which rows are rejected and why, and the counts by reason.
+- Proved: each parsed row is kept or rejected exactly once, under its own line number, and the two counts add up to the number of rows. Every rejection has a reason.
+- For a file that's reported session by session as it's read, it's proved that the line numbers have no gap or repeat. That they go on to the last parsed row is checked on every run.
+- Only tested: splitting the file into rows, refusing one that changes meanwhile, which rows are rejected and why, and the counts by reason.
 
-Writing the reports' text and putting it in its place in the files are only tested, though it's proved that a Bark which is written singly is never looked up beyond the table of digits. The arithmetic is tested against a plain version, test/model.py. That a voice's size doesn't change its results, that one tracking error doesn't move the scale of four good samples or more, and that a vowel isn't rejected for being unlike the adult's, are only tested. The vector code that parses lines, finds medians and writes digits is tested against the libraries that it stands in for, and streaming against holding every sample. The charts, the refusal to overwrite an input, and runs that fail or share a folder are also only tested. Indexes and sums that aren't proved safe are checked at run time.
+**Also only tested**
+- The arithmetic, against a plain version, test/model.py.
+- That a voice's size doesn't change its results, that one tracking error doesn't throw off the estimate from four good samples or more, and that a vowel isn't rejected for being unlike the adult's.
+- The vector code that parses lines, sees that a line names the same session as the one before, finds medians and writes digits.
+- That a file gives the same reports whether or not it's held in memory, and that it's read again if its sessions turn out to be mixed up.
+- The charts, the refusal to overwrite an input, and runs that fail or share a folder.
+
+Indexes and sums that aren't proved safe are checked at run time.
