@@ -1,8 +1,7 @@
 # Notes
 
 ## Open questions
-- **What if a session's rows give different scales, or only some give one?** The ticket doesn't say, and using each row's own would break rule 1. So the whole session takes the median of the scales that its rows give, or the lower of the middle two, and no row is rejected for differing. Should one that differs be rejected instead?
-- **Does a rejected row's scale count?** It does if the row's speaker, session and age can be read and its age doesn't conflict, so that a failed F1 can't cost a session its only scale (rule 10). A row whose age conflicts may be from another visit, so its scale is left out.
+None.
 
 ## Rules that must always hold
 1. One speaker's two languages always get the same scaling within a session.
@@ -23,6 +22,7 @@
 - An age may have decimals, and is rounded down to completed months.
 - A labeled session's age is the one that most of its readable rows give, or the youngest in a tie. Rows within a month of it stay in the session, and others are rejected.
 - A session with no scale from the lab, and fewer plausible samples than the minimum, gets no scale, and they're all rejected. With a scale from the lab, even its rows with an empty cell are kept.
+- A rejected row's scale counts if its speaker, session and age can be read and its age doesn't conflict. No row is rejected for giving a different scale from the others.
 - A `bad_scale` cell gives no scale, so a session whose other cells are empty is estimated.
 - sessions.csv shows the lab's scale even if every sample was screened out. A session with no readable sample isn't listed.
 - A vowel's only sample in a session is never a stray.
