@@ -814,3 +814,67 @@ test "a scale counts across a month's end, but not from a row whose age conflict
     expect rows_of("sessions.csv") == ["ana,v1,40,{6 + Int(f1 != "NA")},0,1.7000"]
   })
 }
+
+// The tests from here on are about input that comes by a pipe.
+
+const lab_targets =
+  "language,vowel,f1,f2\nen,i,310,2600\nen,u,350,1400\nes,i,350,2520\nes,u,370,880\n"
+
+fn with_lab(samples: Str, scene: fn()) {
+  with_speakers(samples, () => {
+    write_file("adults.csv", lab_targets)
+    scene()
+  })
+}
+
+// Returns a row for each pair of frequencies.
+fn said(labels: Str, hertz: [Text]) -> Text { hertz.map(pair => "{labels},{pair}\n").join("") }
+
+const usual_u: List<Text> = ["450,1300", "470,1380", "440,1400", "460,1250"]
+const same_u = labeled_header + said("ana,v1,40,en,u", usual_u) + said("ana,v1,40,es,u", usual_u)
+
+table Pipe | inputs: Str                       | text: Str {
+  samples  | "/dev/stdin --targets adults.csv" | same_u
+  targets  | "in.csv --targets /dev/stdin"     | lab_targets
+}
+
+// A simulated machine has a device in place of the pipe.
+fn Pipe.run(self) -> CommandResult {
+  write_file("/dev/stdin", @text)
+  run_command("{@inputs} --min-samples 3 --out out")
+}
+
+fn not_a_report(file: Str) -> CommandResult {
+  refusal(
+    "{file} may be the piped input, since that report's header wasn't found in it. "
+      + "Move it, or choose another --out"
+  )
+}
+
+test "measurements that are piped from a file with a report's name are left alone" with scenarios {
+  with_lab(same_u, () => {
+    write_file("out/vowels.csv", lab_targets.replace(",", ";"))
+    expect Pipe.targets.run() == not_a_report("vowels.csv")
+
+    write_file("out/vowels.csv", same_u)
+    expect Pipe.samples.run() == not_a_report("vowels.csv")
+    expect run_command("out/vowels.csv --targets adults.csv --min-samples 3 --out new").stdout
+      == """
+        8 samples: 8 kept, 0 rejected
+
+        Overlap by age, over all speakers (0 is separate, and 1 is the same)
+                         36-47mo
+        en /u/ ~ es /u/  1.00
+        Apart wherever compared, and not listed: 0 pairs
+
+        Speakers who keep two languages' vowels apart, of those compared
+                         36-47mo
+        en /u/ ~ es /u/  0/1
+        Apart wherever compared, and not listed: 0 pairs
+
+        Apart means an overlap below 0.5, and for one speaker also p below 0.05.
+        A - means too few samples or speakers. The minimums are 3 and 1.
+
+        """
+  })
+}
