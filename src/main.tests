@@ -838,7 +838,7 @@ table Pipe | inputs: Str                       | text: Str {
   targets  | "in.csv --targets /dev/stdin"     | lab_targets
 }
 
-// A simulated machine has a device in place of the pipe.
+// A simulated machine has a device in place of the pipe. test/outputs.sh tries real ones.
 fn Pipe.run(self) -> CommandResult {
   write_file("/dev/stdin", @text)
   run_command("{@inputs} --min-samples 3 --out out")
@@ -876,5 +876,49 @@ test "measurements that are piped from a file with a report's name are left alon
         A - means too few samples or speakers. The minimums are 3 and 1.
 
         """
+  })
+}
+
+fn files_in_out() -> Map<Text, List<u8>> {
+  var files = main_host().edit_disk(disk => copy disk.files)
+  files.retain((path, _) => path.starts_with("out/"))
+  files
+}
+
+// What a file with a report's name may hold. # stands for that report's header.
+table Contents   | text: Str      | may_go: Bool {
+  empty          | ""             | true
+  header_alone   | "#"            | true
+  rows           | "#\n1,2\n"     | true
+  crlf_rows      | "#\r\n1,2\r\n" | true
+  samples        | same_u         | false
+  blank_line     | "\n"           | false
+  late_header    | "\n#\n"        | false
+  added_column   | "#,notes\n"    | false
+  trailing_space | "# \n"         | false
+  stray_cr       | "#\r,notes\n"  | false
+  marked         | "\u{feff}#\n"  | false
+}
+
+test "a run on a pipe replaces a CSV file only if it's empty or has that report's header" (
+  report: reports.Report,
+  pipe: Pipe,
+) with scenarios {
+  with_lab(same_u, () => {
+    expected = run_command(usual_arguments)
+    (finished, path) = (files_in_out(), "out/{report.file}")
+    written = read_file(path) else panic("the report wasn't written")
+    for contents in Contents.all {
+      write_file(path, contents.text.replace("#", written.cut('\n').0))
+      before = files_in_out()
+      if contents.may_go or not report.file.ends_with(".csv") {
+        expect pipe.run() == expected and files_in_out() == finished
+      } else {
+        expect pipe.run() == not_a_report(report.file) and files_in_out() == before
+        expect run_command(usual_arguments) == expected
+      }
+    }
+
+    expect finished.size == reports.Report.all.size
   })
 }

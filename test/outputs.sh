@@ -21,3 +21,25 @@ if [ -c /dev/full ]; then
   test $status -eq 3
   grep -q "^vowelspace: can't print the summary: .*full" message
 fi
+
+is_refused() {
+  status=0
+  "$@" > printed 2> message || status=$?
+  test $status -eq 2 && grep -q vowels.csv message
+}
+
+echo "no kind of pipe costs the file that it came from"
+cp samples.csv out/vowels.csv
+cp -R out before
+cat out/vowels.csv | is_refused report /dev/stdin
+cat "$example/targets.csv" | is_refused "$PROGRAM" samples.csv --targets /dev/stdin --min-samples 20 --out out
+mkfifo named
+cat out/vowels.csv > named &
+is_refused report named
+wait
+diff -r before out
+
+echo "nor a file that's only filled as the pipe is read"
+rm out/vowels.csv
+{ cat samples.csv; sleep 1; cp samples.csv out/vowels.csv; true; } | is_refused report /dev/stdin
+diff -r before out
