@@ -15,6 +15,7 @@ None.
 9. The order of sessions in the file changes no verdict, count or course.
 10. An estimate from the vowels is never put in place of a scale that the lab gave.
 11. A `scale` column whose cells are all empty changes no report.
+12. A run on a pipe never replaces a CSV file that has anything in it and lacks that report's header.
 
 ## Other rules
 - Every line after the header is a sample, so a blank one is rejected and counted. A quoted cell can't hold a line break.
@@ -43,6 +44,7 @@ None.
 - Reports are first written as hidden files, such as `.kept.csv.draft`. A run that's killed may leave those, and the next one removes them.
 - An earlier run's reports stay until all the samples have been read, so a file that can't be read doesn't cost them.
 - A file of samples whose size or modification time changes while it's read is refused. A pipe is read to its end.
+- Any input that isn't a regular file, such as a terminal, counts as a pipe. A report's header may end in LF, CR LF or the end of the file, but a byte-order mark makes it differ, and a file that can't be read lacks it.
 - In the CSV reports, a label that a spreadsheet would run gets a `'` in front, so SAMPA's `@` is written `'@`.
 - Blank rows among the targets are skipped.
 - A scale near 4 or more can put a low F1 below 0 Bark. Such a sample is listed like any other.

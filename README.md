@@ -42,6 +42,15 @@ A run replaces these files in the `--out` folder, and keeps their permissions.
 | kept.csv | Each kept sample's line number, its scaled place in Bark, and its distance from its target |
 | rejected.csv | Each other line's number, and the reason. src/reasons.stet lists the reasons. |
 
+### Pipes
+Either input may be a pipe, such as `/dev/stdin`. The program can't see which file a pipe comes from, so it then replaces a file with a CSV report's name only if that's empty, or its first line is exactly that report's header. Otherwise it exits with 2, names the file, and changes nothing. This rule has limits:
+- Only the first line is looked at, so a report that you've edited below its header is replaced.
+- charts.svg, summary.txt and the program's hidden files are replaced whatever they hold.
+- The files are looked at once, when the pipe has ended. One that's put in the folder after that isn't protected.
+- A report from a version with other columns is refused too. Remove it, or run once on files.
+
+**Input that was cut short reads as whole.** If `zcat` fails halfway, the reports look finished, but have only the samples that arrived, and the last of those may have lost digits. Check the summary's total.
+
 ## Method
 1. **Screen.** F1 has to be from 150 to 2,000 Hz, and F2 above it and from 400 to 5,000 Hz, before any scaling.
 2. **Scale.** Unless the lab gave the session's scale, each of its vowels, in either language, gives a ratio: the geometric mean of its median F1 and F2, over its target's. The session's scale is the median ratio, counting each once for each of its vowel's first three samples. All its frequencies are divided by that.

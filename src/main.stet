@@ -13,7 +13,7 @@ import ./courses
 import ./following
 import ./normalize { Minimum, Screening }
 import ./pipeline { Input, Unreadable }
-import ./reports { Drafts }
+import ./reports { Drafts, NotAReport }
 import ./stitching { Scattered }
 import ./study { Settings, Study }
 import ./summary
@@ -106,11 +106,12 @@ fn conclude(results: Study, settings: Settings, drafts: Drafts) -> Text {
 }
 
 // Returns the summary.
-fn write_reports(take input: Input, settings: Settings, folder: Path) -> Text {
+fn write_reports(take input: Input, settings: Settings, folder: Path, is_piped: Bool) -> Text {
   if input.can_stream() {
     {
       return reports.replace_all(
         folder,
+        is_piped,
         drafts => conclude(input.study_streamed(settings, drafts), settings, drafts),
       )
     } catch e {
@@ -118,6 +119,7 @@ fn write_reports(take input: Input, settings: Settings, folder: Path) -> Text {
         // A full disk may have room once the old reports are removed, and nothing is reserved.
         Scattered(_) | io.Error { reason: :full, .. } => {}
         io.Error(other) => fail other
+        NotAReport(other) => fail other
         Unreadable(other) => fail other
       }
     }
@@ -126,9 +128,13 @@ fn write_reports(take input: Input, settings: Settings, folder: Path) -> Text {
   whole = input.read_whole()
   reports.replace_all(
     folder,
+    is_piped,
     drafts => conclude(pipeline.study_whole(whole, settings, drafts), settings, drafts),
   )
 }
+
+// A terminal or a socket counts too, since it also hides where its input comes from.
+fn is_pipe(input: Path) -> Bool { io.stat(input)?.kind != :file }
 
 fn run(options: Options) -> Text {
   adults = Targets.read(io.read_text(options.targets.path())) catch e {
@@ -155,8 +161,16 @@ fn run(options: Options) -> Text {
       fail Failure.bad_input("a report would overwrite an input, so choose another --out")
     }
 
-    write_reports(input, settings, folder) catch Unreadable(e) {
-      fail Failure.bad_input("can't read the samples: {e.cause}")
+    is_piped = is_pipe(options.samples.path()) or is_pipe(options.targets.path())
+    write_reports(input, settings, folder, is_piped) catch e {
+      match e {
+        Unreadable { cause } => fail Failure.bad_input("can't read the samples: {cause}")
+        NotAReport { file } => fail Failure.bad_input(
+          "{file} may be the piped input, since that report's header wasn't found in it. "
+            + "Move it, or choose another --out"
+        )
+        io.Error(other) => fail other
+      }
     }
   } catch io.Error(e) {
     fail Failure.write_failed("can't write the reports: {e}")

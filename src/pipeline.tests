@@ -42,7 +42,8 @@ fn listed_lines() -> List<Int> {
 fn streamed(input: Input) -> Text {
   totals = reports.replace_all(
     "out",
-    drafts => summary.accounting(input.study_streamed(settings(), drafts)),
+    is_piped: false,
+    fill: drafts => summary.accounting(input.study_streamed(settings(), drafts)),
   )
   totals + written()
 }
@@ -52,7 +53,8 @@ fn held_whole(lines: Str) -> Text { in_jobs(input_of(lines, 1).read_whole(), sam
 fn in_jobs(whole: Corpus, job_size: Size) -> Text {
   totals = reports.replace_all(
     "out",
-    drafts => summary.accounting(study_whole(whole, settings(), drafts, job_size)),
+    is_piped: false,
+    fill: drafts => summary.accounting(study_whole(whole, settings(), drafts, job_size)),
   )
   totals + written()
 }

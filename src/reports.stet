@@ -3,19 +3,20 @@
 import io
 import system
 import tasks
+import ./headings
 
 // The files that a run leaves, in order. The summary is last, so it marks a finished run.
-pub table Report  | file: Str {
-  kept            | "kept.csv"
-  rejected        | "rejected.csv"
-  sessions        | "sessions.csv"
-  vowels          | "vowels.csv"
-  overlap         | "overlap.csv"
-  bilingual       | "bilingual.csv"
-  speakers_by_age | "speakers_by_age.csv"
-  children        | "children.csv"
-  charts          | "charts.svg"
-  summary         | "summary.txt"
+pub table Report  | file: Str             | header: Str? {
+  kept            | "kept.csv"            | headings.kept
+  rejected        | "rejected.csv"        | headings.rejected
+  sessions        | "sessions.csv"        | headings.sessions
+  vowels          | "vowels.csv"          | headings.vowels
+  overlap         | "overlap.csv"         | headings.overlap
+  bilingual       | "bilingual.csv"       | headings.bilingual
+  speakers_by_age | "speakers_by_age.csv" | headings.speakers_by_age
+  children        | "children.csv"        | headings.children
+  charts          | "charts.svg"          | none
+  summary         | "summary.txt"         | none
 }
 
 fn Report.path(self, folder: Path) -> Path { "{folder}/{@file}" }
@@ -25,6 +26,27 @@ pub fn would_overwrite(input: Path, folder: Path) -> Bool {
   Report.all.any(report => {
     io.is_same_file(input, report.path(folder)) or io.is_same_file(input, report.draft_path(folder))
   })
+}
+
+// A file has a report's name, but may be the one that a pipe's input came from.
+pub data NotAReport { file: Text }
+
+fn is_empty_or_headed(path: Path, header: Str) -> Bool {
+  stat = io.stat(path) else return true
+  if stat.kind is not :file or stat.size == 0 { return true }  // Only a file is ever replaced.
+  start = io.open(path).read_exact(0, min(stat.size, header.size + 2)) else return false
+  ending = start.strip_prefix(header) else return false
+  ending.is_empty() or ending.starts_with("\n") or ending.starts_with("\r\n")
+}
+
+// A pipe doesn't say which file it comes from, so this goes by what the files hold. One that can't
+// be read may hold anything.
+fn check_headers(folder: Path) {
+  for report in Report.all {
+    header = report.header else continue
+    may_go = is_empty_or_headed(report.path(folder), header) catch _ { false }
+    if not may_go { fail NotAReport { file: report.file } }
+  }
 }
 
 // There's a file for each Report.
@@ -93,11 +115,16 @@ fn draft_and_replace<E>(folder: Path, fill: fn(Drafts) -> Text fails E | io.Erro
   text
 }
 
-// Replaces the folder's reports with those that `fill` writes, and returns what that returns.
-pub fn replace_all<E>(folder: Path, fill: fn(Drafts) -> Text fails E | io.Error) -> Text
-    fails E | io.Error {
+// Replaces the folder's reports with those that `fill` writes, and returns what that returns. If an
+// input `is_piped`, it has to have ended, since whatever feeds it may also be filling a file here.
+pub fn replace_all<E>(
+  folder: Path,
+  is_piped: Bool,
+  fill: fn(Drafts) -> Text fails E | io.Error,
+) -> Text fails E | io.Error | NotAReport {
   io.make_folders(folder)
   _lock = io.lock("{folder}/")
+  if is_piped { check_headers(folder) }
   draft_and_replace(folder, fill) catch e {
     remove_drafts(folder) catch _ {}  // The first failure is the one to report.
     fail e

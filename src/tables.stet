@@ -5,6 +5,7 @@ import ./bilingual { Contrast, Thresholds, Verdict }
 import ./corpus { Session }
 import ./courses
 import ./digits
+import ./headings
 import ./kept_lines { Buffer }
 import ./normalize { Outcome }
 import ./reasons { Rejection }
@@ -36,14 +37,11 @@ pub fn VowelCells.of(targets: [Target]) -> VowelCells {
   VowelCells { targets, bare: targets.map(target => bare([target.language, target.vowel])) }
 }
 
-const pair_header = "language_a,vowel_a,samples_a,language_b,vowel_b,samples_b,overlap"
-
 fn write_side(edit writer: csv.Writer, target: Target, count: Int) {
   for cell in [target.language, target.vowel, "{count}"] { writer.write_cell(cell) }
 }
 
-pub const kept_header =
-  "line,speaker,session,age_months,language,vowel,f1_bark,f2_bark,distance_bark\n"
+pub const kept_header = "{headings.kept}\n"
 
 // Some lines of the other reports that are written a few sessions at a time.
 pub data Lines {
@@ -56,9 +54,9 @@ pub data Lines {
 
 pub fn Lines.headers() -> Lines {
   Lines {
-    rejected: concat(["line,reason\n"]),
-    sessions: concat(["speaker,session,age_months,kept,screened_out,scale\n"]),
-    bilingual: concat(["speaker,session,age_months,{pair_header},pillai,p,verdict\n"]),
+    rejected: concat(["{headings.rejected}\n"]),
+    sessions: concat(["{headings.sessions}\n"]),
+    bilingual: concat(["{headings.bilingual}\n"]),
   }
 }
 
@@ -188,7 +186,7 @@ pub fn vowels(bands: [Band], targets: [Target], minimums: Minimums) -> Text {
     }
   }
 
-  "age,language,vowel,speakers,samples,f1_bark,f2_bark,distance_bark\n{writer.take_text()}"
+  "{headings.vowels}\n{writer.take_text()}"
 }
 
 pub fn overlap(bands: [Band], targets: [Target], minimums: Minimums) -> Text {
@@ -205,10 +203,8 @@ pub fn overlap(bands: [Band], targets: [Target], minimums: Minimums) -> Text {
     }
   }
 
-  "age,{pair_header}\n{writer.take_text()}"
+  "{headings.overlap}\n{writer.take_text()}"
 }
-
-const vowels_header = "language_a,vowel_a,language_b,vowel_b"
 
 fn pair_cells(vowels: VowelPair, targets: [Target]) -> List<Text> {
   (a, b) = (targets[vowels.0], targets[vowels.1])
@@ -232,10 +228,10 @@ pub fn speakers_by_age(bands: [Band], tallied: [List<tallies.Row>], targets: [Ta
     }
   }
 
-  "age,{vowels_header},speakers,apart,overlapping,unclear,median_overlap\n{writer.take_text()}"
+  "{headings.speakers_by_age}\n{writer.take_text()}"
 }
 
-pub const children_header = "speaker,{vowels_header},sessions,course,separated_at_months\n"
+pub const children_header = "{headings.children}\n"
 
 pub fn add_child(edit out: List<u8>, name: Str, rows: [courses.Row], vowel_cells: VowelCells) {
   is_bare = bare([name]) is not none

@@ -41,5 +41,5 @@ diff -r before out
 
 echo "nor a file that's only filled as the pipe is read"
 rm out/vowels.csv
-{ cat samples.csv; sleep 1; cp samples.csv out/vowels.csv; true; } | is_refused report /dev/stdin
+{ cat samples.csv; sleep 1; cp samples.csv out/vowels.csv; } | is_refused report /dev/stdin
 diff -r before out
