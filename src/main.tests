@@ -1,5 +1,6 @@
 // These tests run the real main on a simulated machine.
 import csv
+import file_details
 import random
 import server/scenarios {
   CommandResult, check_concurrent, main_host, read_file, run_command, write_file,
@@ -920,5 +921,28 @@ test "a run on a pipe replaces a CSV file only if it's empty or has that report'
     }
 
     expect finished.size == reports.Report.all.size
+  })
+}
+
+// The tests from here on are about the reports' permissions.
+
+fn mode_of(report: reports.Report) -> Int? {
+  main_host().run_function(() => file_details.metadata("out/{report.file}", follow: false)?.mode)
+}
+
+fn set_mode(report: reports.Report, mode: Int) {
+  main_host().run_function(() => file_details.chmod("out/{report.file}", mode))
+}
+
+test "private reports are still private after a piped run that couldn't write" with scenarios {
+  with_lab(same_u, () => {
+    _ = printed_with("")
+    for report in reports.Report.all { set_mode(report, 0o600) }
+    main_host().edit_disk(disk => { disk.max_file_size = 10 })
+    expect Pipe.samples.run().exit_code == 3
+
+    main_host().edit_disk(disk => { disk.max_file_size = 1 << 20 })
+    _ = printed_with("")
+    for report in reports.Report.all { expect mode_of(report) == 0o600 }
   })
 }
