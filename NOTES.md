@@ -16,6 +16,7 @@ None.
 10. An estimate from the vowels is never put in place of a scale that the lab gave.
 11. A `scale` column whose cells are all empty changes no report.
 12. A run on a pipe never replaces a CSV file that has anything in it and lacks that report's header.
+13. A run that fails or is killed never makes a later run's reports readable by more people.
 
 ## Other rules
 - Every line after the header is a sample, so a blank one is rejected and counted. A quoted cell can't hold a line break.
@@ -38,7 +39,8 @@ None.
 - speakers_by_age.csv is in overlap.csv's order. children.csv goes by the names' bytes, before any `'` is added, and then by the targets.
 - The summary's table of speakers lists a pair if anyone it counts is unclear, even if all the others are apart. It treats a row with too few speakers as not compared.
 - The summary's table of children neither lists nor counts a pair with too few known courses, and is left out if no pair has enough. Its median age is `-` if too few children separated.
-- A report that has no earlier one to replace gets the usual permissions for a new file, even if the folder's other reports are private.
+- A report that the folder never had, or that was removed by hand, gets the usual permissions for a new file, even if the folder's other reports are private.
+- A run takes the reports' permissions when it starts to write, so it undoes a `chmod` that's made while it writes.
 - Speakers of 18 and over share one band, `adult`. A band or a vowel with no kept sample isn't listed.
 - `screened_out` in sessions.csv leaves out rows that couldn't be read, or whose age conflicts.
 - Reports are first written as hidden files, such as `.kept.csv.draft`. A run that's killed may leave those, and the next one removes them.

@@ -27,7 +27,7 @@ Both files are CSV in UTF-8, with a header. Columns may be in any order and name
 - A session has one scale for both its languages, so giving it on one row is enough, even if that row's F1, F2 or vowel is rejected. If its rows differ, it takes their median, or the lower of the middle two.
 
 ## Output
-A run replaces these files in the `--out` folder, and keeps their permissions.
+A run replaces these files in the `--out` folder, and keeps their permissions. One that fails or is killed may leave an empty hidden file in a report's place, such as `.kept.csv.permissions`. Leave it there: the next run takes that report's permissions from it, and then removes it.
 
 | File | What it has |
 |-|-|

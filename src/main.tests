@@ -244,24 +244,33 @@ test "the targets are never overwritten" (report: reports.Report) with scenarios
   })
 }
 
+// A run makes fewer changes to the disk than this, even if it clears up after a killed one.
+const most_changes = 210
+
 test "a disk that fails never leaves old reports among new ones" with scenarios {
-  changes_before_failure = each(0..100)
+  set_time_limit(120s)
   with_samples(mixed_rows, () => {
-    expect run_command(usual_arguments).exit_code == 0
-    for report in reports.Report.all { write_file("out/{report.file}", "old") }
-    main_host().edit_disk(disk => { disk.failing_changes = [changes_before_failure] })
-    exit_code = run_command(usual_arguments).exit_code
+    var unreported = 0
+    for changes_before_failure in 0..=most_changes {
+      expect run_command(usual_arguments).exit_code == 0
+      for report in reports.Report.all { write_file("out/{report.file}", "old") }
+      main_host().edit_disk(disk => { disk.failing_changes = [changes_before_failure] })
+      exit_code = run_command(usual_arguments).exit_code
+      has_failed = main_host().edit_disk(disk => disk.failing_changes.take().is_empty())
 
-    left = reports.Report.all.filter_map(report => read_file("out/{report.file}"))
-    stale = left.count(text => text == "old")
-    expect stale == 0 or stale == left.size
-    expect read_file("out/summary.txt") is none or left.size == reports.Report.all.size
-    expect exit_code == 3
-      or (exit_code == 0 and stale == 0 and left.size == reports.Report.all.size)
+      left = reports.Report.all.filter_map(report => read_file("out/{report.file}"))
+      stale = left.count(text => text == "old")
+      expect stale == 0 or stale == left.size
+      expect read_file("out/summary.txt") is none or left.size == reports.Report.all.size
+      expect (exit_code == 3 and has_failed)
+        or (exit_code == 0 and stale == 0 and left.size == reports.Report.all.size)
 
-    // The first changes make the drafts, and one that can't be given its permissions stays private.
-    if 2 * reports.Report.all.size < changes_before_failure < 80 { expect exit_code == 3 }
-    if changes_before_failure == 99 { expect exit_code == 0 }  // So every change has been tried.
+      if has_failed and exit_code == 0 { unreported += 1 }
+      if changes_before_failure == most_changes { expect not has_failed }  // So each was tried.
+    }
+
+    // A draft or a stand-in that can't be given its permissions stays private, and the run goes on.
+    expect unreported == 2 * reports.Report.all.size
   })
 }
 
@@ -290,13 +299,14 @@ test "large reports are written on any disk that has room for them" with scenari
   })
 }
 
-test "a draft that a killed run left is cleared away, unless it's an input" with scenarios {
+test "a hidden file that a killed run left is cleared away, unless it's an input" with scenarios {
+  hidden = "out/.kept.csv.{each("draft", "permissions")}"
   with_samples(mixed_rows, () => {
-    write_file("out/.kept.csv.draft", header)
-    expect run_command("out/.kept.csv.draft --targets adults.csv --min-samples 3 --out out")
+    write_file(hidden, header)
+    expect run_command("{hidden} --targets adults.csv --min-samples 3 --out out")
       == refusal("a report would overwrite an input, so choose another --out")
     expect run_command(usual_arguments).exit_code == 0
-    expect rows_of("kept.csv").size == 3 and read_file("out/.kept.csv.draft") is none
+    expect rows_of("kept.csv").size == 3 and read_file(hidden) is none
   })
 }
 
@@ -951,9 +961,6 @@ test "private reports are still private after a piped run that couldn't write" w
 }
 
 type Mishap = kill | disk_error | power_cut
-
-// A run makes fewer changes to the disk than this.
-const most_changes = 160
 
 // A run that meets a mishap `after` that many changes, unless it finishes first.
 data Attempt { is_piped: Bool, mishap: Mishap, after: Int }

@@ -22,9 +22,15 @@ pub table Report  | file: Str             | header: Str? {
 fn Report.path(self, folder: Path) -> Path { "{folder}/{@file}" }
 fn Report.draft_path(self, folder: Path) -> Path { "{folder}/.{@file}.draft" }
 
+// An empty file here holds the report's permissions, from its removal until a new one is in place.
+// It means nothing while the report is there, since it may then be out of date or half made.
+fn Report.stand_in_path(self, folder: Path) -> Path { "{folder}/.{@file}.permissions" }
+
 pub fn would_overwrite(input: Path, folder: Path) -> Bool {
   Report.all.any(report => {
-    io.is_same_file(input, report.path(folder)) or io.is_same_file(input, report.draft_path(folder))
+    io.is_same_file(input, report.path(folder))
+      or io.is_same_file(input, report.draft_path(folder))
+      or io.is_same_file(input, report.stand_in_path(folder))
   })
 }
 
@@ -75,8 +81,20 @@ fn Drafts.keep_syncing(self) {
   }
 }
 
+fn leave_stand_ins(folder: Path) {
+  present = Report.all.filter(report => io.exists(report.path(folder)))
+  for report in present {
+    io.remove(report.stand_in_path(folder), durable: false)
+    io.create_new(report.stand_in_path(folder), replacing: report.path(folder)).close()
+  }
+
+  // A power cut mustn't keep a report's removal, and lose its stand-in or that one's mode.
+  io.sync_all(present.map(report => report.stand_in_path(folder)) + [folder])
+}
+
 // If a run is cut short after this, nothing that an earlier one wrote can be taken for its work.
 fn remove_reports(folder: Path) {
+  leave_stand_ins(folder)
   for report in reverse Report.all { io.remove(report.path(folder)) }
 }
 
@@ -87,15 +105,15 @@ fn remove_drafts(folder: Path) {
   for report in Report.all { io.remove(report.draft_path(folder), durable: false) }
 }
 
+fn Report.create_draft(self, folder: Path) -> io.File {
+  earlier = if io.exists(@path(folder)) { @path(folder) } else { @stand_in_path(folder) }
+  io.create_new(@draft_path(folder), replacing: earlier)
+}
+
 fn draft_and_replace<E>(folder: Path, fill: fn(Drafts) -> Text fails E | io.Error) -> Text
     fails E | io.Error {
   remove_drafts(folder)
-  drafts = Drafts {
-    folder,
-    files: Report.all.map(
-      report => io.create_new(report.draft_path(folder), replacing: report.path(folder))
-    ),
-  }
+  drafts = Drafts { folder, files: Report.all.map(report => report.create_draft(folder)) }
 
   (text, _) = tasks.all(
     () => {
@@ -111,7 +129,11 @@ fn draft_and_replace<E>(folder: Path, fill: fn(Drafts) -> Text fails E | io.Erro
     () => tasks.each_index(drafts.files.size, i => drafts.files[i].sync()),
   )
   for file in take drafts.files { file.close() }
-  for report in Report.all { io.rename(report.draft_path(folder), report.path(folder)) }
+  for report in Report.all {
+    io.rename(report.draft_path(folder), report.path(folder))
+    io.remove(report.stand_in_path(folder), durable: false)
+  }
+
   text
 }
 

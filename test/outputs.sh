@@ -14,6 +14,16 @@ report samples.csv > printed
 cat samples.csv | report /dev/stdin > printed
 test "$(ls -l out/* | cut -c 1-10 | sort -u)" = "-rw-------"
 
+echo "and after piped runs that couldn't write, which leave only empty files"
+for _ in 1 2; do
+  status=0
+  cat samples.csv | (trap '' XFSZ; ulimit -f 8; report /dev/stdin) > printed 2> message || status=$?
+  test $status -eq 3
+  test -z "$(ls out; cat out/.[a-z]*)"
+done
+report samples.csv > printed
+test "$(ls -l out/* | cut -c 1-10 | sort -u)" = "-rw-------"
+
 if [ -c /dev/full ]; then
   echo "a summary that can't be printed is a report that can't be written"
   status=0
