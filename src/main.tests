@@ -1050,3 +1050,34 @@ test "each report gets the permissions that it last had, however many runs were 
     expect_next_run_to_give(modes)
   })
 }
+
+// The tests from here on are about the summary's warnings.
+
+fn split_warning(speakers: Str) -> Text {
+  "Warning: languages at one age are in separate sessions for {speakers}. "
+    + "Give them one session label."
+}
+
+test "a session label for each language is warned of" with scenarios {
+  rows = labeled_header + said("ana,v1_en,40,en,u", usual_u) + said("ana,v1_es,40,es,u", usual_u)
+  with_lab(same_u, () => {
+    _ = printed_with("")
+    write_file("/dev/stdin", rows)
+    result = run_command(usual_arguments.replace("in.csv", "/dev/stdin"))
+    expect result.exit_code == 0 and read_file("out/summary.txt") == result.stdout
+    expect result.stdout == """
+      8 samples: 8 kept, 0 rejected
+      {split_warning("1 speaker")}
+
+      Overlap by age, over all speakers (0 is separate, and 1 is the same)
+      Apart wherever compared, and not listed: 1 pair
+
+      Speakers who keep two languages' vowels apart, of those compared
+      No pair has enough samples and speakers to be compared.
+
+      Apart means an overlap below 0.5, and for one speaker also p below 0.05.
+      A - means too few samples or speakers. The minimums are 3 and 1.
+
+      """
+  })
+}
