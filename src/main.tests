@@ -1081,3 +1081,31 @@ test "a session label for each language is warned of" with scenarios {
       """
   })
 }
+
+fn warnings() -> List<Text> {
+  printed_with("").lines().filter(line => line.starts_with("Warning")).map(line => copy line)
+}
+
+test "a speaker is warned of once, if two sessions at an age each kept a different language" (
+  seed: u32,
+) with scenarios {
+  var rng = random.new(seed), rows = ""
+  for label in 0..12 {
+    session = "s{rng.below(3)},{label},{["40.1", "40.9", "41", "400"][rng.below(4)]}"
+    for vowel in ["en,i", "en,u", "es,i"] {
+      // These are too few to scale alone, enough, out of range, and all strays.
+      kinds: List<List<Text>> = [usual_u[..2], usual_u, ["90,1300"], ["300,600", "300,4000"]]
+      if rng.below(3) > 0 { rows.add(said("{session},{vowel}", kinds[rng.below(4)])) }
+    }
+  }
+
+  with_lab(labeled_header + rows, () => {
+    found = warnings()
+    kept = csv.rows(rows_of("kept.csv").join("\n"), ',')
+    alone = kept.filter(a => kept.all(b => a[2] != b[2] or a[4] == b[4]))
+    split = alone.filter(a => alone.any(b => a[1] == b[1] and a[3] == b[3] and a[4] != b[4]))
+    count = Set.of(split.map(row => row[1])).size
+    expect found
+      == if count == 0 { [] } else { [split_warning(count.with_noun("speaker", "speakers"))] }
+  })
+}
