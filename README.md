@@ -69,6 +69,7 @@ The screening, conversion and distances are SIMD loops, in src/kernels.stet.
 ## Limits
 - **A vowel that's said in two distant ways.** Strays are measured from one median, so the rarer way is rejected. In an even split the median lies between the two, and both can go: 38 of 40 samples did in a trial. `--max-stray` widens the limit.
 - **Scaling from few vowels.** A session with only a vowel or two still gets an estimate, which then absorbs part of their distance from the targets. A measured `scale` avoids that.
+- **A session label for each language.** `v1_en` and `v1_es` are two sessions, and each gets its own scale. That can set identical vowels apart, from an overlap of 1.000 to 0.000, and the speaker's languages are never compared in bilingual.csv. Give both one label. The summary warns of each speaker who has two sessions at the same completed months that each kept just one language, and not the same one. It misses those that fall either side of a month's end.
 - **Labels that only look alike.** `ana` and `Ana` are two speakers, as is `José` with its accent encoded in two ways. Each gets its own scale, count and course. There are no codes for missing values, so `NA` is a speaker, and an age of 999 is an adult's.
 - **A course by chance.** A pair whose overlap stays near `--apart-below` can read as `separated` or `merged` by chance.
 

@@ -20,6 +20,7 @@ import ./summary
 import ./tables { VowelCells }
 import ./tallies
 import ./targets { Targets }
+import ./warnings
 
 // Every statistic comes from a Shape, and every Shape is held to the minimum that the lab gave.
 claim before clouds.Cloud.shape(_, minimum) {
@@ -96,7 +97,7 @@ fn conclude(results: Study, settings: Settings, drafts: Drafts) -> Text {
 
   cohort = following.follow_children(sessions, settings, drafts)
   comparisons = summary.comparisons(bands, tallied, cohort, adults, minimums, settings.thresholds)
-  text = "{summary.accounting(results)}\n{comparisons}"
+  text = "{summary.accounting(results)}{warnings.of(results.visits, adults)}\n{comparisons}"
   drafts.add(:vowels, tables.vowels(bands, adults, minimums))
   drafts.add(:overlap, tables.overlap(bands, adults, minimums))
   drafts.add(:speakers_by_age, tables.speakers_by_age(bands, tallied, adults))
