@@ -426,9 +426,9 @@ const within_one_band: List<Text> = [
 test "a speaker counts once in a band, by their last clear verdict" with scenarios {
   columns = "age,language_a,vowel_a,language_b,vowel_b,speakers,apart,overlapping,unclear"
   with_speakers(labeled_header + within_one_band.join(""), () => {
-    expect printed_with("--min-speakers 4").contains("  2/4 (1 unclear)\n")
+    expect printed_with("--min-speakers 4").contains("  1/4 (1 unclear)\n")
     expect read_file("out/speakers_by_age.csv")
-      == "{columns},median_overlap\n36-47mo,en,i,es,i,4,2,1,1,0.208\n"
+      == "{columns},median_overlap\n36-47mo,en,i,es,i,4,1,2,1,0.692\n"
   })
 }
 
@@ -599,12 +599,12 @@ test "the order of sessions changes no verdict, count or course" with scenarios 
 
       Speakers who keep two languages' vowels apart, of those compared
                        36-47mo
-      en /i/ ~ es /i/  2/4 (1 unclear)
+      en /i/ ~ es /i/  1/4 (1 unclear)
       Apart wherever compared, and not listed: 0 pairs
 
       Children followed over time
                        always apart  separated  merged  never apart  median age at separation
-      en /i/ ~ es /i/  0             2          0       0            41.0mo
+      en /i/ ~ es /i/  0             1          1       0            42.0mo
       Apart wherever compared, and not listed: 0 pairs
 
       Apart means an overlap below 0.5, and for one speaker also p below 0.05.
@@ -1048,6 +1048,61 @@ test "each report gets the permissions that it last had, however many runs were 
     }
 
     expect_next_run_to_give(modes)
+  })
+}
+
+// The tests from here on are about visits in one month.
+
+const usual_i: List<Text> = ["400,3300", "420,3380", "390,3400", "410,3250"]
+const lower_i: List<Text> = ["550,2800", "570,2880", "540,2900", "560,2750"]
+
+fn visit(labels: Str, is_apart: Bool) -> Text {
+  said("{labels},en,i", usual_i) + said("{labels},es,i", if is_apart { lower_i } else { usual_i })
+}
+
+// What's printed after the totals.
+fn all_separated(children: Int, age: Str) -> Text {
+  """
+    Overlap by age, over all speakers (0 is separate, and 1 is the same)
+    Apart wherever compared, and not listed: 1 pair
+
+    Speakers who keep two languages' vowels apart, of those compared
+    Apart wherever compared, and not listed: 1 pair
+
+    Children followed over time
+                     always apart  separated  merged  never apart  median age at separation
+    en /i/ ~ es /i/  0             {children}          0       0            {age}
+    Apart wherever compared, and not listed: 0 pairs
+
+    Apart means an overlap below 0.5, and for one speaker also p below 0.05.
+    A - means too few samples or speakers. The minimums are 3 and 1.
+
+    """
+}
+
+test "two visits in a month are followed by their exact ages" with scenarios {
+  with_lab(labeled_header + visit("ana,pre,40.1", false) + visit("ana,post,40.9", true), () => {
+    expect printed_with("") == "16 samples: 16 kept, 0 rejected\n\n{all_separated(1, "40.0mo")}"
+    expect rows_of("children.csv") == ["ana,en,i,es,i,2,separated,40"]
+  })
+}
+
+test "an exact age is the lowest readable one in the month, and a tie goes by label"
+    with scenarios {
+  rows = visit("ben,b,40.5", true)
+    + visit("ben,a,40.50", false)
+    + visit("cai,v10,42.5", true)
+    + visit("cai,v9,42.8", false).replace("42.8,es,i,410", "42.25,es,i,410")
+    + visit("dee,pre,45.2", false)
+    + visit("dee,post,45.6", true)
+    + "dee,post,44.9,en,i,405,3320\ndee,post,45.1,en,i,NA,NA\n"
+  with_lab(labeled_header + rows, () => {
+    expect printed_with("") == """
+      50 samples: 49 kept, 1 rejected
+        1 bad_formant: F1 or F2 isn't a number
+
+      {all_separated(3, "42.0mo")}
+      """
   })
 }
 
