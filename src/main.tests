@@ -1106,6 +1106,41 @@ test "an exact age is the lowest readable one in the month, and a tie goes by la
   })
 }
 
+test "no label, order of rows or stray age has a child followed against their exact ages" (
+  seed: u32,
+) with scenarios {
+  var rng = random.new(seed), labels = ["a", "b", "v10", "v9"], rows = List<Text>()
+  rng.shuffle(edit labels)
+  (turn, ends_apart) = (1 + rng.below(3), rng.below(2) == 0)
+  for i, age in ["40", "40.000000001", "40.25", "4.09e1"] {
+    name = "ana,{labels[i]}"
+    var own = visit("{name},AGE", (i >= turn) == ends_apart).lines().map(row => "{row},1.3\n")
+    rng.shuffle(edit own)
+    rows.append(own[1..].map(row => row.replace("AGE", "40.9{rng.below(10)}")))
+
+    // One row gives the exact age, and that may be a row that's screened out.
+    rows.push(
+      if rng.below(2) == 0 { own[0].replace("AGE", age) } else { "{name},{age},en,i,90,3300,\n" }
+    )
+
+    // These are in another month, or can't be read.
+    for cells in [
+      "39.5,en,u,90,1300,", "41,en,u,90,1300,", "30,en,u,90,1300,", "40,en,i,NA,3300,1.3",
+      "40,fr,y,400,3300,1.3", "40,en,i,400,3300,NA",
+    ] {
+      if rng.below(3) == 0 { rows.push("{name},{cells}\n".repeat(2)) }
+    }
+  }
+
+  rng.shuffle(edit rows)
+  with_lab("{labeled_header.trim()},scale\n{rows.join("")}", () => {
+    _ = printed_with("")
+    (course, counts) = if ends_apart { ("separated,40", "1,0,0") } else { ("merged,", "0,1,0") }
+    expect rows_of("children.csv") == ["ana,en,i,es,i,4,{course}"]
+    expect rows_of("speakers_by_age.csv")[0].starts_with("36-47mo,en,i,es,i,1,{counts},")
+  })
+}
+
 // The tests from here on are about the summary's warnings.
 
 fn split_warning(speakers: Str) -> Text {

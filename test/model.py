@@ -152,13 +152,14 @@ def band_of(age):
     return "adult" if years >= 18 else f"{years * 12}-{years * 12 + 11}mo"
 
 
-Reading = namedtuple("Reading", "age label speaker overlap verdict")
+Reading = namedtuple("Reading", "age exact_age label speaker overlap verdict")
 
 
-def readings(by_session, a, b):
+def readings(by_session, exact_ages, a, b):
     """What each session that compared two vowels says of them, in order of time."""
     return sorted(
-        Reading(age, label.encode(), speaker, overlap(*sides), judge(*sides)[2])
+        Reading(age, exact_ages[speaker, label], label.encode(), speaker,
+                overlap(*sides), judge(*sides)[2])
         for (speaker, label, age), groups in by_session.items()
         for sides in [(groups.get(a, []), groups.get(b, []))]
         if a[0] != b[0] and min(map(len, sides)) >= MINIMUM
@@ -215,10 +216,14 @@ def expect_table(name, key_size, expected):
 
 
 def compare(samples, more_columns):
+    rng = random.Random(3)
+    days = defaultdict(lambda: rng.randrange(25))  # A session's rows are from five days in a row.
+    ages = [session[2] + (days[session] + rng.randrange(5)) / 30 for session, *_ in samples]
     with open("in.csv", "w", encoding="utf-8", newline="") as file:
         writer = csv.writer(file, quoting=csv.QUOTE_NONNUMERIC)
         writer.writerow("speaker session age_months language vowel f1 f2".split() + more_columns)
-        writer.writerows((*session, *vowel, *cells) for session, vowel, *cells in samples)
+        for age, (session, vowel, *cells) in zip(ages, samples):
+            writer.writerow((*session[:2], age, *vowel, *cells))
     options = ["--targets", TARGETS, "--min-samples", str(MINIMUM), "--out", "out"]
     options += ["--apart-below", str(APART_BELOW), "--significance", str(SIGNIFICANCE)]
     options += ["--min-speakers", str(MIN_SPEAKERS)]
@@ -258,7 +263,13 @@ def compare(samples, more_columns):
         for pair in pairs(groups)
         if pair[0] != pair[3] and pair[-1] != ""
     ])
-    by_pair = {(*a, *b): readings(by_session, a, b) for a, b in combinations(targets, 2)}
+    unreadable = {line for line, reason in rejected if reason.startswith("bad_")}
+    exact_ages = defaultdict(lambda: math.inf)
+    for line, (age, (session, *_)) in enumerate(zip(ages, samples), 2):
+        if line not in unreadable:
+            exact_ages[session[:2]] = min(exact_ages[session[:2]], age)
+    by_pair = {(*a, *b): readings(by_session, exact_ages, a, b)
+               for a, b in combinations(targets, 2)}
     expect_table("speakers_by_age", 0, list(speakers_by_age(by_pair)))
     followed = list(children({speaker for speaker, _, _ in by_session}, by_pair))
     assert len({row[6] for row in followed}) == 5, "the samples should have every kind of course"
