@@ -17,11 +17,13 @@ None.
 11. A `scale` column whose cells are all empty changes no report.
 12. A run on a pipe never replaces a CSV file that has anything in it and lacks that report's header.
 13. A run that fails or is killed never makes a later run's reports readable by more people.
+14. A speaker's sessions are never followed against their exact ages, whatever their labels or the order of the rows.
 
 ## Other rules
 - Every line after the header is a sample, so a blank one is rejected and counted. A quoted cell can't hold a line break.
 - Labels are compared exactly, apart from the spaces around them.
-- An age may have decimals, and is rounded down to completed months.
+- An age may have decimals, and is rounded down to completed months, except to order sessions. Ages that agree to 15 digits may tie there.
+- A row is readable unless it's rejected for its line or one of its cells, as with `bad_formant`, `no_target` or `bad_scale`. One that's screened out is still readable.
 - A labeled session's age is the one that most of its readable rows give, or the youngest in a tie. Rows within a month of it stay in the session, and others are rejected.
 - A session with no scale from the lab, and fewer plausible samples than the minimum, gets no scale, and they're all rejected. With a scale from the lab, even its rows with an empty cell are kept.
 - A rejected row's scale counts if its speaker, session and age can be read and its age doesn't conflict. No row is rejected for giving a different scale from the others.
@@ -34,7 +36,7 @@ None.
 - One sample's distance from its target isn't a comparison, so kept.csv gives it even for a vowel that's below the minimum.
 - A vowel's speakers in a band are all those with a kept sample of it. A pooled overlap needs `--min-speakers` of each vowel, who needn't be the same people.
 - A vowel with too few speakers still shows its numbers of speakers and samples. It doesn't stretch the charts' axes.
-- Among a speaker's sessions at one age, one with no label comes first, and `v10` comes before `v2`.
+- Among a speaker's sessions at one exact age, `v10` comes before `v2`.
 - Verdicts go by unrounded values. Every median of an even number is the mean of the middle two, except that of the lab's scales.
 - speakers_by_age.csv is in overlap.csv's order. children.csv goes by the names' bytes, before any `'` is added, and then by the targets.
 - The summary's table of speakers lists a pair if anyone it counts is unclear, even if all the others are apart. It treats a row with too few speakers as not compared.

@@ -59,7 +59,7 @@ Either input may be a pipe, such as `/dev/stdin`. The program can't see which fi
 5. **Measure** the straight-line distance to the adult target.
 6. **Compare.** Overlap is the Bhattacharyya coefficient of the normal distributions that fit two vowels, from 0 (separate) to 1 (the same). It runs low on a handful of samples, so below about 10, a low overlap alone says little.
 7. **Judge each session.** A pair is `overlapping` unless its overlap is below `--apart-below` (0.5). Then it's `apart` if the p of its Pillai score is below `--significance` (0.05), and else `unclear`.
-8. **Count speakers by age.** A speaker's sessions go by completed months, and then by their labels' bytes. They count once in a band, by their last clear verdict there, or else their last unclear one.
+8. **Count speakers by age.** A speaker's sessions go by completed months, then by exact age, and only then by their labels' bytes. A session's exact age is the lowest that its readable rows give within its completed month. A speaker counts once in a band, by their last clear verdict there, or else their last unclear one.
 9. **Follow each child** until they turn 18, by clear verdicts alone. With fewer than two, the course is `unknown`. If they agree, it's `always_apart` or `never_apart`. Otherwise it's `separated` if the last is apart, and else `merged`. The age at separation is that of the first apart verdict after the last overlapping one.
 
 `--min-speakers` (1) withholds any group's mean, ellipse, overlap, median or tally that would rest on fewer speakers. It never affects one session's or one child's own rows.

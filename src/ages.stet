@@ -1,6 +1,6 @@
 // Sorts sessions into age bands, and compares the vowels within a band.
 import ./clouds { Cloud, Shape }
-import ./corpus { Session }
+import ./corpus { ExactAge, Session }
 import ./normalize { Minimum, Outcome }
 import ./targets { VowelId }
 
@@ -13,7 +13,7 @@ pub type MinSpeakers = Int where it >= 1, "must be at least 1"
 pub data Minimums { samples: Minimum, speakers: MinSpeakers }
 
 // All that's remembered of a session: the sums for each of its vowels, in the targets' order.
-pub data Visit { speaker: Text, label: Text, age: Size, vowels: List<Summed> }
+pub data Visit { speaker: Text, label: Text, age: Size, exact_age: ExactAge, vowels: List<Summed> }
 pub data Summed { vowel: VowelId, cloud: Cloud }
 
 pub fn Visit.of(session: Session, outcome: Outcome) -> Visit {
@@ -28,11 +28,17 @@ pub fn Visit.of(session: Session, outcome: Outcome) -> Visit {
     cloud: outcome.kept[i].cloud,
   })
 
-  Visit { speaker: session.speaker, label: session.label, age: session.age, vowels }
+  Visit {
+    speaker: session.speaker,
+    label: session.label,
+    age: session.age,
+    exact_age: session.exact_age,
+    vowels,
+  }
 }
 
 spec fn comes_before(a: Visit, b: Visit) -> Bool {
-  (a.age, a.label, a.speaker) < (b.age, b.label, b.speaker)
+  (a.age, a.exact_age, a.label, a.speaker) < (b.age, b.exact_age, b.label, b.speaker)
 }
 
 // Puts each speaker's sessions in order of time. No two sessions tie, so the file's order can't
@@ -41,9 +47,19 @@ pub fn in_order(sessions: [Visit]) -> List<read Visit> {
   claim is_permutation(result, sessions)
   claim every i in 1..result.size { not comes_before(result[i], result[i - 1]) }
 
+  // No label puts a session after an older one.
+  claim every j in 0..result.size {
+    every i in 0..j {
+      result[i].age < result[j].age
+        or (result[i].age == result[j].age and result[i].exact_age <= result[j].exact_age)
+    }
+  }
+
   var ordered = List<read Visit>()
   for session in sessions { ordered.push(session) }
-  ordered.sort_by(session => (session.age, session.label[..], session.speaker[..]))
+  ordered.sort_by(
+    session => (session.age, session.exact_age, session.label[..], session.speaker[..])
+  )
   ordered
 }
 
@@ -237,7 +253,7 @@ test "bands start at multiples of their width, and adults have one of their own"
   expect [215, 216, 900].map(age => band_label(age, 100)) == ["200-215mo", "adult", "adult"]
 }
 
-test "sessions go by completed months, and then by their labels' bytes" {
+test "sessions go by age, and then by their labels' bytes" {
   expected: List<(Size, Text, Text)> = [
     (9, "z", "ana"),
     (10, "", "ana"),
@@ -248,7 +264,14 @@ test "sessions go by completed months, and then by their labels' bytes" {
     (10, "é", "ana"),
   ]
 
-  var visits = expected.map(((age, label, speaker)) => Visit { speaker, label, age, vowels: [] })
+  var visits = expected.map(((age, label, speaker)) => Visit {
+    speaker,
+    label,
+    age,
+    exact_age: F64(age),
+    vowels: [],
+  })
+
   visits.swap(each(0..7), each(0..7))
   expect in_order(visits).map(visit => (visit.age, visit.label, visit.speaker)) == expected
 }

@@ -9,12 +9,17 @@ import ./targets { Targets, VowelId }
 
 part proofs/corpus, proofs/names
 
+// An age in months, with its decimals.
+pub type ExactAge = F64 where it >= 0.0
+
 // The label is empty if the file has no session column. The age is in completed months. A session
 // has no samples if it's only named by rejected rows that give its scale.
 pub data Session {
   speaker: Text,
   label: Text,
   age: Size,
+  // The lowest that its readable rows give within that month.
+  exact_age: ExactAge = F64.infinity(),
   runs: List<Run> = [],
   measured: Measured = Measured(),
 }
@@ -38,6 +43,10 @@ spec fn name_of(speaker: [u8], label: [u8], age: Size) -> Name {
 pub spec fn Session.name(self) -> Name { name_of(@speaker.bytes, @label.bytes, @age) }
 
 pub fn Session.size(self) -> Int { @runs.sum(run => run.size) }
+
+fn Session.lower_age(edit self, given: ExactAge) {
+  if given < @exact_age { @exact_age = given }
+}
 
 fn Session.add(edit self, run: Run) {
   claim @runs.sum(each => each.size) == (old @runs).sum(each => each.size) + run.size
@@ -156,19 +165,21 @@ fn write_key(edit key: List<u8>, speaker: [u8], label: [u8], age: Size) {
   key.extend(label)
 }
 
-data Naming { speaker: [u8], label: [u8], age: Size }
+data Naming { speaker: [u8], label: [u8], age: Size, exact_age: ExactAge }
 data Entry { vowel: VowelId, f1: F32, f2: F32, scale: F32? }
 
-fn read_age(cell: [u8]) -> Size? {
-  if cell.parse_digits(10) is some(months) { return Size.of(months) }
-  Size.of(try (try cell.to_float()).floor().to_int())
+// Returns the completed months, and the age as it's given.
+fn read_age(cell: [u8]) -> (Size, ExactAge)? {
+  if cell.parse_digits(10) is some(months) { return (try Size.of(months), F64(months)) }
+  exact = try ExactAge.of(try cell.to_float())
+  (try Size.of(try exact.floor().to_int()), exact)
 }
 
 fn read_formant(cell: [u8]) -> F32 { cell.to_f32() else fail Reason.bad_formant }
 
 spec fn name_in(cells: [[u8]], columns: Columns) -> Name? {
   label: [u8] = if columns.session is some(column) { try cells.get(column) } else { [] }
-  name_of(try cells.get(columns.speaker), label, try read_age(try cells.get(columns.age)))
+  name_of(try cells.get(columns.speaker), label, (try read_age(try cells.get(columns.age))).0)
 }
 
 fn read_naming(cells: [[u8]], columns: Columns) -> Naming {
@@ -183,7 +194,8 @@ fn read_naming(cells: [[u8]], columns: Columns) -> Naming {
     fail Reason.missing_label
   }
 
-  Naming { speaker, label, age: read_age(cells[columns.age]) else fail Reason.bad_age }
+  (age, exact_age) = read_age(cells[columns.age]) else fail Reason.bad_age
+  Naming { speaker, label, age, exact_age }
 }
 
 fn read_scale(cells: [[u8]], columns: Columns) -> F32? {
@@ -256,6 +268,7 @@ fn Gathered.add_cells(edit self, cells: [[u8]], layout: Layout) -> Size? {
   position = @find_or_start(naming)
   @samples.put(@row_count, samples.slot_of(entry.vowel), entry.f1, entry.f2)
   if entry.scale is some(scale) { @sessions[position].measured.add([scale]) }
+  @sessions[position].lower_age(naming.exact_age)
   @accept(position, 1, proof_only(name_in(cells, layout.columns)))
   position
 }
@@ -301,7 +314,8 @@ fn Gathered.add_block(edit self, block: Block, values: Values, window: [u8], lay
   (first_row, count) = (@row_count, block.line_count)
   @samples.extend(values.slots[..count], values.f1[..count], values.f2[..count])
 
-  // This is the session that the line before names, if that's known.
+  // This is the session that the line before names, if that's known. It has taken a readable row
+  // with that line's very age, so a line that repeats it can't lower its exact age.
   var previous: Size? = none
   var cells = List.filled(layout.columns.count, window[..0])
   while @row_count < first_row + count {
@@ -401,6 +415,7 @@ pub fn Gathered.append(edit self, later: Gathered) {
 
     @sessions[position].extend(session.runs, offset)
     @sessions[position].measured.extend(session.measured)
+    @sessions[position].lower_age(session.exact_age)
   }
 
   prove every row: Size {

@@ -105,6 +105,7 @@ fn any_spelling(cell: Str) -> Text {
 table Line | text: Str {
   english  | "a,36,en,i,400,2900\n"
   spanish  | "a,36,es,i,380,2800\r\n"
+  older    | "b,40.5,es,i,380,2800\n"
   other    | "b,40,es,i,380,2800\n"
   blank    | "\n"
   broken   | "a,\"36\n"
