@@ -624,6 +624,7 @@ test "the order of sessions changes no verdict, count or course" with scenarios 
 // The tests from here on are about scales that the lab gives.
 
 const scale_header = "speaker,age_months,language,vowel,f1,f2,scale\n"
+const full_header = "speaker,session,age_months,language,vowel,f1,f2,scale\n"
 
 const ana = session("ana,40", apart)
 
@@ -820,7 +821,7 @@ test "a scale counts across a month's end, but not from a row whose age conflict
   f1 = each("390", "NA")
   rows = scaled(session("ana,v1,40", apart), [""])
     + "ana,v1,41,en,i,{f1},3500,1.7\nana,v1,60,en,i,{f1},3500,1.1\n"
-  with_speakers("{labeled_header.trim()},scale\n{rows}", () => {
+  with_speakers(full_header + rows, () => {
     _ = printed_with("")
     expect rows_of("sessions.csv") == ["ana,v1,40,{6 + Int(f1 != "NA")},0,1.7000"]
   })
@@ -1133,7 +1134,7 @@ test "no label, order of rows or stray age has a child followed against their ex
   }
 
   rng.shuffle(edit rows)
-  with_lab("{labeled_header.trim()},scale\n{rows.join("")}", () => {
+  with_lab(full_header + rows.join(""), () => {
     _ = printed_with("")
     (course, counts) = if ends_apart { ("separated,40", "1,0,0") } else { ("merged,", "0,1,0") }
     expect rows_of("children.csv") == ["ana,en,i,es,i,4,{course}"]
@@ -1197,5 +1198,82 @@ test "a speaker is warned of once, if two sessions at an age each kept a differe
     count = Set.of(split.map(row => row[1])).size
     expect found
       == if count == 0 { [] } else { [split_warning(count.with_noun("speaker", "speakers"))] }
+  })
+}
+
+fn scales_warning(sessions: Str) -> Text {
+  "Warning: rows give different scales in {sessions}. See scale_from in sessions.csv."
+}
+
+test "a session whose rows give different scales is warned of, and marked" with scenarios {
+  rows = "ana,v1,40,en,i,372,3120,1.2\n".repeat(3)
+    + "ana,v1,40,es,i,525,3780,1.5\n".repeat(3)
+    + scaled(said("ben,v1,52,en,i", usual_i), ["1.3"])
+    + scaled(said("ben,v1,52,es,i", usual_i), ["1.30", "1.30", "1.30", ""])
+    + "ben,v1,52,es,i,410,3250,NA\nben,v1,60,es,i,410,3250,1.1\n"
+    + scaled(visit("cai,v1,52", false), [""])
+  with_lab(full_header + rows, () => {
+    expect printed_with("") == """
+      24 samples: 22 kept, 2 rejected
+        1 bad_scale: its scale isn't a number from 0.5 to 3
+        1 conflicting_age: its age is over a month from its session's
+      {scales_warning("1 session")}
+
+      Overlap by age, over all speakers (0 is separate, and 1 is the same)
+                       36-47mo  48-59mo
+      en /i/ ~ es /i/  0.00     1.00
+      Apart wherever compared, and not listed: 0 pairs
+
+      Speakers who keep two languages' vowels apart, of those compared
+                       36-47mo  48-59mo
+      en /i/ ~ es /i/  1/1      0/2
+      Apart wherever compared, and not listed: 0 pairs
+
+      Apart means an overlap below 0.5, and for one speaker also p below 0.05.
+      A - means too few samples or speakers. The minimums are 3 and 1.
+
+      """
+
+    expect read_file("out/sessions.csv") == """
+      speaker,session,age_months,kept,screened_out,scale,scale_from
+      ana,v1,40,6,0,1.2000,lab_differs
+      ben,v1,52,8,0,1.3000,lab
+      cai,v1,52,8,0,1.2669,estimate
+
+      """
+  })
+}
+
+test "both warnings come in order, under the reasons" with scenarios {
+  unmeasured = ["ana,v40_en,40,en", "ana,v40_es,40,es", "ana,v52_en,52,en", "ana,v52_es,52,es"]
+  rows = unmeasured.map(labels => scaled(said("{labels},u", usual_u), [""])).join("")
+    + scaled(said("ben,v41_en,41,en,u", usual_u) + said("ben,v41_es,41,es,u", usual_u), ["1.3"])
+    + "ben,v41_en,41,es,u,100,1300,1.4\n"
+    + scaled(said("cai,a,40.9,en,u", usual_u) + said("cai,b,41,es,u", usual_u), [""])
+    + scaled(said("dee,a,40,en,u", usual_u), ["1.3"])
+    + "dee,a,40,es,u,450,1300,1.3\ndee,a,40,es,u,NA,NA,2.9\n"
+    + scaled(said("dee,b,40,es,u", usual_u), ["1.3"])
+    + scaled(said("eva,a,40,en,u", usual_u) + said("eva,b,40,es,u", usual_u[..2]), [""])
+  with_lab(full_header + rows, () => {
+    expect printed_with("") == """
+      49 samples: 45 kept, 4 rejected
+        1 bad_formant: F1 or F2 isn't a number
+        1 f1_out_of_range: no vowel has such an F1
+        2 too_few_to_scale: its session has fewer plausible samples than the minimum
+      {split_warning("2 speakers")}
+      {scales_warning("2 sessions")}
+
+      Overlap by age, over all speakers (0 is separate, and 1 is the same)
+                       36-47mo  48-59mo
+      en /u/ ~ es /u/  0.52     0.00
+      Apart wherever compared, and not listed: 0 pairs
+
+      Speakers who keep two languages' vowels apart, of those compared
+      No pair has enough samples and speakers to be compared.
+
+      Apart means an overlap below 0.5, and for one speaker also p below 0.05.
+      A - means too few samples or speakers. The minimums are 3 and 1.
+
+      """
   })
 }
