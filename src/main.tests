@@ -1277,3 +1277,46 @@ test "both warnings come in order, under the reasons" with scenarios {
       """
   })
 }
+
+test "a warning's count is written as the total of samples is" with scenarios {
+  rows = List.filled_by(
+    1000,
+    name => "{name},a,40,en,u,450,1300,1.2\n{name},b,40,es,u,450,1300,1.2\n{name},b,40,es,u,450,1300,1.3\n",
+  )
+  with_lab(full_header + rows.join(""), () => {
+    expect warnings() == [split_warning("1,000 speakers"), scales_warning("1,000 sessions")]
+  })
+}
+
+test "scale_from says what the scales that count were, and the warning counts its rows" (seed: u32)
+    with scenarios {
+  var rng = random.new(seed), rows = List<Text>(), expected = List<Text>()
+  for name in 0..6 {
+    var given = Set<Int>()
+    plausible = [0, 2, 3][rng.below(3)]
+    rows.grow_by(plausible, "{name},v,40,en,i,400,3300,\n")
+    for _ in 0..rng.below(5) {
+      (value, cell) =
+        [(0, "2.9"), (0, "2.90"), (0, "29e-1"), (0, "2.9000000000"), (1, "2.900001")][rng.below(5)]
+      age = [40, 40, 41, 60][rng.below(4)]
+      rows.push("{name},v,{age},{["en,i,NA", "fr,y,400"][rng.below(2)]},3300,{cell}\n")
+      if age < 60 { given.add(value) }
+    }
+
+    rows.grow_by(rng.below(2), "{name},v,40,en,i,400,3300,3.1\n")
+    if plausible == 0 { continue }  // It isn't listed.
+    expected.push(match given.size {
+      0 => if plausible < 3 { "" } else { "estimate" }
+      1 => "lab"
+      else => "lab_differs"
+    })
+  }
+
+  if rng.below(2) == 0 { rng.shuffle(edit rows) }
+  with_lab(full_header + rows.join(""), () => {
+    count = expected.count(word => word == "lab_differs")
+    expect warnings()
+      == if count == 0 { [] } else { [scales_warning(count.with_noun("session", "sessions"))] }
+    expect rows_of("sessions.csv").sorted().map(row => copy row.split(',').list()[6]) == expected
+  })
+}

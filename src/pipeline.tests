@@ -116,6 +116,7 @@ test "a session gets the median of the lab's scales, wherever its rows and batch
     cells = row.split(',').list()
     scales = given.get(cells[1]) else continue
     expect cells[5] == scales.sorted()[(scales.size - 1) / 2]
+    expect cells[6] == if Set.of(scales).size > 1 { "lab_differs" } else { "lab" }
   }
 }
 

@@ -106,7 +106,9 @@ def analyze(samples):
                     rejected.append((line, "stray"))
                 else:
                     kept.append((line, session, vowel, (*z, math.dist(z, barks(targets[vowel])))))
-    return kept, rejected, scales
+    sources = {s: "estimate" if scale else "" for s, scale in scales.items()}
+    sources |= {s: "lab_differs" if len(set(given)) > 1 else "lab" for s, given in measured.items()}
+    return kept, rejected, scales, sources
 
 
 def fit(points):
@@ -230,7 +232,7 @@ def compare(samples, more_columns):
     command = [os.environ["PROGRAM"], "in.csv", *options]
     subprocess.run(command, check=True, stdout=subprocess.DEVNULL)
 
-    kept, rejected, scales = analyze(samples)
+    kept, rejected, scales, sources = analyze(samples)
     by_band, by_session = (defaultdict(lambda: defaultdict(list)) for _ in range(2))
     speakers = defaultdict(set)
     for _, session, vowel, point in kept:
@@ -244,7 +246,7 @@ def compare(samples, more_columns):
     expect_table("rejected", 1, rejected)
     screened_out = [samples[n - 2][0] for n, reason in rejected if not reason.startswith("bad_")]
     expect_table("sessions", 2, [
-        (*s, sum(row[1] == s for row in kept), screened_out.count(s), scale)
+        (*s, sum(row[1] == s for row in kept), screened_out.count(s), scale, sources[s])
         for s, scale in scales.items()
     ])
     expect_table("vowels", 3, [
