@@ -1,7 +1,7 @@
 # Notes
 
 ## Open questions
-None.
+- **Should a run on a pipe replace a sessions.csv from before `scale_from`?** Its first line isn't exactly today's header, so by rule 12 it's refused, until it's removed or a run on files replaces it. Accepting the old header too would spare each existing folder that step.
 
 ## Rules that must always hold
 1. One speaker's two languages always get the same scaling within a session.

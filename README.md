@@ -13,7 +13,7 @@ The example's samples and targets are made up. Among what it prints is:
     en /i/ ~ es /i/  0/20     0/20     0/20     2/20     10/20    18/20
     en /ɪ/ ~ es /e/  0/20     0/20     0/20     0/20     6/20     18/20
 
-`--help` lists the options. It exits with 2 if an option or an input file can't be used, and with 3 if a report can't be written or printed. Rejected samples aren't an error.
+`--help` lists the options. It exits with 2 if an option or an input file can't be used, and with 3 if a report can't be written or printed. Rejected samples and the summary's warnings aren't errors.
 
 ## Input
 Both files are CSV in UTF-8, with a header. Columns may be in any order and named in either case, others are ignored, and frequencies are in Hz.
@@ -24,7 +24,7 @@ Both files are CSV in UTF-8, with a header. Columns may be in any order and name
 `scale` is for a lab that measures voice size itself, from F3 say. 1.3 means resonances that are 30% higher than the targets'. It's used in place of the estimate, however few samples the session has.
 - It has to be a number from 0.5 to 3. Anything else, `NA` too, rejects the sample as `bad_scale`.
 - An empty cell gives no scale. A session whose rows give none is estimated, so one file can hold both measured and unmeasured children.
-- A session has one scale for both its languages, so giving it on one row is enough, even if that row's F1, F2 or vowel is rejected. If its rows differ, it takes their median, or the lower of the middle two.
+- A session has one scale for both its languages, so giving it on one row is enough, even if that row's F1, F2 or vowel is rejected. If its rows differ, it takes their median, or the lower of the middle two, and the summary warns of it.
 
 ## Output
 A run replaces these files in the `--out` folder, and keeps their permissions. One that fails or is killed may leave an empty hidden file in a report's place, such as `.kept.csv.permissions`. Leave it there: the next run takes that report's permissions from it, and then removes it.
@@ -38,7 +38,7 @@ A run replaces these files in the `--out` folder, and keeps their permissions. O
 | speakers_by_age.csv | For each band and pair across languages, how many speakers have each verdict, and their median overlap. These are empty below `--min-speakers`. |
 | children.csv | Each child's course over time for each pair, and the age at which it separated |
 | vowels.csv | Each vowel's mean, and mean distance from its target, by age band. These are empty below either minimum. |
-| sessions.csv | Each session's scale, measured or estimated |
+| sessions.csv | Each session's scale. `scale_from` is `estimate`, `lab`, or `lab_differs` if the scales that count toward its median aren't all equal, and is empty where the scale is. A difference under a millionth may go unseen. |
 | kept.csv | Each kept sample's line number, its scaled place in Bark, and its distance from its target |
 | rejected.csv | Each other line's number, and the reason. src/reasons.stet lists the reasons. |
 
@@ -47,7 +47,7 @@ Either input may be a pipe, such as `/dev/stdin`. The program can't see which fi
 - Only the first line is looked at, so a report that you've edited below its header is replaced.
 - charts.svg, summary.txt and the program's hidden files are replaced whatever they hold.
 - The files are looked at once, when the pipe has ended. One that's put in the folder after that isn't protected.
-- A report from a version with other columns is refused too. Remove it, or run once on files.
+- A report from a version with other columns is refused too, such as a sessions.csv without `scale_from`. Remove it, or run once on files.
 
 **Input that was cut short reads as whole.** If `zcat` fails halfway, the reports look finished, but have only the samples that arrived, and the last of those may have lost digits. Check the summary's total.
 

@@ -2,6 +2,7 @@
 import ./clouds { Cloud, Shape }
 import ./corpus { ExactAge, Session }
 import ./normalize { Minimum, Outcome }
+import ./scales { Origin }
 import ./targets { VowelId }
 
 pub const adult_age = 18 * 12
@@ -13,8 +14,21 @@ pub type MinSpeakers = Int where it >= 1, "must be at least 1"
 pub data Minimums { samples: Minimum, speakers: MinSpeakers }
 
 // All that's remembered of a session: the sums for each of its vowels, in the targets' order.
-pub data Visit { speaker: Text, label: Text, age: Size, exact_age: ExactAge, vowels: List<Summed> }
+pub data Visit {
+  speaker: Text,
+  label: Text,
+  age: Size,
+  exact_age: ExactAge,
+  scale_from: Origin? = none,
+  vowels: List<Summed>,
+}
+
 pub data Summed { vowel: VowelId, cloud: Cloud }
+
+// Returns none if the session has no scale, or isn't listed in sessions.csv.
+pub fn scale_from(session: Session, outcome: Outcome) -> Origin? {
+  if outcome.scale is none or session.size() == 0 { none } else { session.measured.origin() }
+}
 
 pub fn Visit.of(session: Session, outcome: Outcome) -> Visit {
   claim result.vowels.sum(each => each.cloud.count) == outcome.kept.sum(each => each.cloud.count)
@@ -33,6 +47,7 @@ pub fn Visit.of(session: Session, outcome: Outcome) -> Visit {
     label: session.label,
     age: session.age,
     exact_age: session.exact_age,
+    scale_from: scale_from(session, outcome),
     vowels,
   }
 }

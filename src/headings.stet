@@ -6,7 +6,7 @@ const comparison = "language_a,vowel_a,samples_a,language_b,vowel_b,samples_b,ov
 
 pub const kept = "line,{session},language,vowel,f1_bark,f2_bark,distance_bark"
 pub const rejected = "line,reason"
-pub const sessions = "{session},kept,screened_out,scale"
+pub const sessions = "{session},kept,screened_out,scale,scale_from"
 pub const vowels = "age,language,vowel,speakers,samples,f1_bark,f2_bark,distance_bark"
 pub const overlap = "age,{comparison}"
 pub const bilingual = "{session},{comparison},pillai,p,verdict"

@@ -49,7 +49,7 @@ test "every line is accounted for" with scenarios {
       "3,ana,,30,es,a,6.525,10.641,0.000",
     ]
     expect rows_of("rejected.csv") == ["4,bad_formant", "5,too_few_to_scale", "7,f1_out_of_range"]
-    expect rows_of("sessions.csv") == ["ana,,30,3,1,1.5000", "ben,,50,0,1,"]
+    expect rows_of("sessions.csv") == ["ana,,30,3,1,1.5000,estimate", "ben,,50,0,1,,"]
   })
 }
 
@@ -708,7 +708,7 @@ fn twelve_kept(overlap: Str, speakers: Str) -> Text {
 test "the lab's scale is used in place of the estimate" with scenarios {
   with_speakers(scale_header + scaled(ana, ["1.1"]) + scaled(ben, ["1.6"]), () => {
     expect printed_with("--apart-below 0.2") == twelve_kept("0.38", "1/2") + closing_lines
-    expect rows_of("sessions.csv") == ["ana,,40,6,0,1.1000", "ben,,41,6,0,1.6000"]
+    expect rows_of("sessions.csv") == ["ana,,40,6,0,1.1000,lab", "ben,,41,6,0,1.6000,lab"]
   })
 }
 
@@ -736,7 +736,7 @@ test "a file can hold measured and unmeasured children, with the column anywhere
   rows = ana.replace("ana", `"1.7",ana`) + ben.replace("ben", ",ben")
   with_speakers("Scale,{header}{rows}", () => {
     expect printed_with("--apart-below 0.2") == twelve_kept("0.38", "1/2") + closing_lines
-    expect rows_of("sessions.csv") == ["ana,,40,6,0,1.7000", "ben,,41,6,0,1.4289"]
+    expect rows_of("sessions.csv") == ["ana,,40,6,0,1.7000,lab", "ben,,41,6,0,1.4289,estimate"]
   })
 }
 
@@ -789,11 +789,19 @@ test "measured samples are screened as any others, by their frequencies as writt
 
 test "both languages get one of the lab's scales, if the rows differ or some give none"
     with scenarios {
-  cells = each("1.2,1.2,1.2,1.6,1.6,1.6", ",,,,,1.2", "3,1.1,,1.2,0.5,1.25").split(',').list()
+  (cells, differ) =
+    each(("1.2,1.2,1.2,1.6,1.6,1.6", true), (",,,,,1.2", false), ("3,1.1,,1.2,0.5,1.25", true))
   with_speakers(scale_header + scaled(ana, ["1.2"]), () => {
-    alike = all_reports()
-    write_file("in.csv", scale_header + scaled(ana, cells))
-    expect all_reports() == alike
+    var expected = all_reports()
+    if differ {
+      warned = "0 rejected\n{scales_warning("1 session")}\n"
+      expected = expected.map(
+        text => text?.replace(",lab\n", ",lab_differs\n").replace("0 rejected\n", warned)
+      )
+    }
+
+    write_file("in.csv", scale_header + scaled(ana, cells.split(',').list()))
+    expect all_reports() == expected
   })
 }
 
@@ -803,7 +811,8 @@ test "a session's only scale is used, even if its row is rejected" with scenario
   rows.insert(each(0, 3, 12), rejected)
   with_speakers(scale_header + rows.join(""), () => {
     expect printed_with("").starts_with("13 samples: 12 kept, 1 rejected\n")
-    expect rows_of("sessions.csv").map(row => copy row.last_bytes(6)) == ["1.7000", "1.4289"]
+    expect rows_of("sessions.csv").map(row => row.split(',').list()[5..].join(","))
+      == ["1.7000,lab", "1.4289,estimate"]
   })
 }
 
@@ -813,7 +822,7 @@ test "an unreadable row's scale neither adds a session to the reports nor moves 
   with_speakers(scale_header + rows, () => {
     _ = printed_with("")
     expect rows_of("sessions.csv")
-      == ["ana,,40,6,0,1.3000", "ben,,41,6,0,1.3000", "dee,,40,0,1,1.3000"]
+      == ["ana,,40,6,0,1.3000,lab", "ben,,41,6,0,1.3000,lab", "dee,,40,0,1,1.3000,lab"]
   })
 }
 
@@ -823,7 +832,7 @@ test "a scale counts across a month's end, but not from a row whose age conflict
     + "ana,v1,41,en,i,{f1},3500,1.7\nana,v1,60,en,i,{f1},3500,1.1\n"
   with_speakers(full_header + rows, () => {
     _ = printed_with("")
-    expect rows_of("sessions.csv") == ["ana,v1,40,{6 + Int(f1 != "NA")},0,1.7000"]
+    expect rows_of("sessions.csv") == ["ana,v1,40,{6 + Int(f1 != "NA")},0,1.7000,lab"]
   })
 }
 
@@ -1238,7 +1247,7 @@ test "a session whose rows give different scales is warned of, and marked" with 
       speaker,session,age_months,kept,screened_out,scale,scale_from
       ana,v1,40,6,0,1.2000,lab_differs
       ben,v1,52,8,0,1.3000,lab
-      cai,v1,52,8,0,1.2669,estimate
+      cai,v1,52,8,0,1.2670,estimate
 
       """
   })

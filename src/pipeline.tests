@@ -131,7 +131,8 @@ test "a file with its English first isn't streamed, wherever its batches end" {
 
 test "a file with its English first gets one scale for each session" {
   expect held_whole(english_first) == streamed(input_of(english_first, english_first.size))
-  expect io.read_text("out/sessions.csv").lines()[1..] == ["a,1,36,6,0,1.3000", "b,1,36,6,0,1.3000"]
+  expect io.read_text("out/sessions.csv").lines()[1..]
+    == ["a,1,36,6,0,1.3000,estimate", "b,1,36,6,0,1.3000,estimate"]
 }
 
 const three_sessions =

@@ -17,11 +17,15 @@ pub fn read_cell(cell: [u8]) -> F32? {
 // Vector code holds this for an empty cell.
 pub const blank: F32 = 0.0
 
+// Where a session's scale comes from, as sessions.csv words it.
+pub type Origin = estimate | lab | lab_differs
+
 // The scales that one session's rows gave. They're usually all the same, so the first is only
 // counted.
 pub type Measured { first: F32 = blank, repeats: Size = 0, others: List<F32> = [] }
   claim if @repeats == 0 { @first == blank and @others.is_empty() } else { is_in_range(@first) }
   claim every other in @others { is_in_range(other) }
+  claim @others.is_empty() or @others[0] != @first
 
 spec fn Measured.has(self, scale: F32) -> Bool {
   (@repeats > 0 and @first == scale) or any other in @others { other == scale }
@@ -66,6 +70,17 @@ pub fn Measured.extend(edit self, more: Measured) {
 
   @others.extend(more.others)
   prove if more.repeats > 0 and more.first != @first { @others[old @others.size] == more.first }
+}
+
+pub fn Measured.origin(self) -> Origin {
+  claim (result is :estimate) == every scale: F32 { not @has(scale) }
+  claim (result is :lab_differs) == any a: F32 {
+    @has(a) and any b: F32 { @has(b) and a != b }
+  }
+
+  prove @repeats == 0 or @has(@first)
+  prove @others.is_empty() or @has(@others[0])
+  if @repeats == 0 { :estimate } else if @others.is_empty() { :lab } else { :lab_differs }
 }
 
 // Of an even number, this is the lower of the middle two, so it's always one that the lab gave.

@@ -98,7 +98,10 @@ pub fn Lines.add_session(
   if session.size() == 0 { return }
   cells: List<Text> = [session.speaker, session.label, "{session.age}"]
   scale = outcome.scale?.to_fixed(4) else ""
-  @sessions.extend(row_of(cells + ["{outcome.kept_count()}", "{outcome.rejected.size}", scale]))
+  origin = ages.scale_from(session, outcome)?.name else ""
+  @sessions.extend(
+    row_of(cells + ["{outcome.kept_count()}", "{outcome.rejected.size}", scale, origin])
+  )
   @sessions.push('\n')
 
   bare_cells = bare(cells)

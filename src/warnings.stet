@@ -33,5 +33,11 @@ pub fn of(sessions: [Visit], targets: [Target]) -> Text {
     out.add("{split.with_noun("speaker", "speakers")}. Give them one session label.\n")
   }
 
+  differing = sessions.count(session => session.scale_from == :lab_differs)
+  if differing > 0 {
+    out.add("Warning: rows give different scales in ")
+    out.add("{differing.with_noun("session", "sessions")}. See scale_from in sessions.csv.\n")
+  }
+
   out
 }

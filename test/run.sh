@@ -57,6 +57,6 @@ diff -r out unmeasured
 echo "a scale reaches its session from an unreadable row at the other end of the file"
 { cat unmeasured.csv; echo child1,24,en,i,NA,NA,1.25; } > measured.csv
 "$PROGRAM" measured.csv --targets "$example/targets.csv" --min-samples 20 --out measured > printed
-grep -q '^child1,,24,.*,1\.2500$' measured/sessions.csv
+grep -q '^child1,,24,.*,1\.2500,lab$' measured/sessions.csv
 sed 2d out/sessions.csv > others
 sed 2d measured/sessions.csv | cmp - others
