@@ -93,6 +93,7 @@ The proofs cover runs that finish. They start from the rows as they were parsed,
 - Proved: each sample that a session keeps is one of its own rows, under that row's vowel, with both frequencies divided by the session's one scale.
 - Proved: once a session has any scales from the lab, it's scaled by one of them, never by an estimate, and none of its samples is `too_few_to_scale`.
 - Proved: a session with no scale from the lab gets an estimate exactly when enough of its samples pass the first screen.
+- Proved: given the scales that reached a session, they're found to differ exactly when two of them do. That this reaches `scale_from` is only tested.
 - Only tested: that the scale on a row reaches that row's session. It doesn't if the line is malformed, its speaker, session or age can't be read, or its age conflicts. A session that's left with no scale is then estimated.
 - Only tested: that the lab's scale which is chosen is the median, the value of an estimate, and that an empty `scale` column changes no report.
 
@@ -106,7 +107,7 @@ The proofs cover runs that finish. They start from the rows as they were parsed,
 **Speakers and children**
 - Proved: given the overlap, p and the two thresholds, the verdict is as in step 7. Given a speaker's verdicts in order, the one that counts is chosen as in step 8, and the course and its age are as in step 9.
 - Proved: a band has one row of speakers_by_age.csv for each pair that its sessions compared, and no others. `speakers` counts everyone who was compared exactly once, and the three counts, where shown, add up to it.
-- Proved: sessions are sorted into the same order, whatever order they come in. That this leaves every verdict, count and course the same is only tested.
+- Proved: sessions are sorted into the same order, whatever order they come in, and no label puts one after an older one. Finding each session's exact age is only tested, as is that the order of the rows changes no verdict, count or course.
 - Only tested: that the thresholds are the `--apart-below` and `--significance` that were given, that each speaker's own verdicts reach steps 8 and 9 in order, that adults' sessions aren't followed, that each verdict or course goes in its own column, and the medians.
 
 **The totals**
@@ -119,6 +120,7 @@ The proofs cover runs that finish. They start from the rows as they were parsed,
 - That a voice's size doesn't change its results, that one tracking error doesn't throw off the estimate from four good samples or more, and that a vowel isn't rejected for being unlike the adult's.
 - The vector code that parses lines, sees that a line names the same session as the one before, finds medians and writes digits.
 - That a file gives the same reports whether or not it's held in memory, and that it's read again if its sessions turn out to be mixed up.
-- The charts, the refusal to overwrite an input, and runs that fail or share a folder.
+- The charts, the warnings, the refusal to overwrite an input or what may be a piped one, and runs that fail or share a folder.
+- That reports keep their permissions, with a kill, a disk error or a power cut tried at each change that a run makes.
 
 Indexes and sums that aren't proved safe are checked at run time.
