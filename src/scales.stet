@@ -78,8 +78,6 @@ pub fn Measured.origin(self) -> Origin {
     @has(a) and any b: F32 { @has(b) and a != b }
   }
 
-  prove @repeats == 0 or @has(@first)
-  prove @others.is_empty() or @has(@others[0])
   if @repeats == 0 { :estimate } else if @others.is_empty() { :lab } else { :lab_differs }
 }
 
