@@ -13,7 +13,7 @@ The example's samples and targets are made up. Among what it prints is:
     en /i/ ~ es /i/  0/20     0/20     0/20     2/20     10/20    18/20
     en /ɪ/ ~ es /e/  0/20     0/20     0/20     0/20     6/20     18/20
 
-`--help` lists the options. It exits with 2 if an option or an input file can't be used, and with 3 if a report can't be written or printed. Rejected samples and the summary's warnings aren't errors.
+`--min-samples` has no default, and is at least 3. `--help` lists the other options. It exits with 2 if an option or an input file can't be used, and with 3 if a report can't be written or printed. Rejected samples and the summary's warnings aren't errors.
 
 ## Input
 Both files are CSV in UTF-8, with a header. Columns may be in any order and named in either case, others are ignored, and frequencies are in Hz.
@@ -70,8 +70,13 @@ The screening, conversion and distances are SIMD loops, in src/kernels.stet.
 - **A vowel that's said in two distant ways.** Strays are measured from one median, so the rarer way is rejected. In an even split the median lies between the two, and both can go: 38 of 40 samples did in a trial. `--max-stray` widens the limit.
 - **Scaling from few vowels.** A session with only a vowel or two still gets an estimate, which then absorbs part of their distance from the targets. A measured `scale` avoids that.
 - **A session label for each language.** `v1_en` and `v1_es` are two sessions, and each gets its own scale. That can set identical vowels apart, from an overlap of 1.000 to 0.000, and the speaker's languages are never compared in bilingual.csv. Give both one label. The summary warns of each speaker who has two sessions at the same completed months that each kept just one language, and not the same one. It misses those that fall either side of a month's end.
+- **A session label that's used again.** If a speaker's two visits have one label, they're joined into one session when their completed months differ by one at most. Otherwise one of them is rejected as `conflicting_age`. Give each visit its own label.
+- **Rows that are given twice** count twice. That can lift a pair over the minimum and make it `apart`.
+- **One talkative child** can be nearly all of a pooled mean or overlap, whatever `--min-speakers` is, since those weigh every sample alike. The counts of speakers weigh each child once.
 - **Labels that only look alike.** `ana` and `Ana` are two speakers, as is `José` with its accent encoded in two ways. Each gets its own scale, count and course. There are no codes for missing values, so `NA` is a speaker, and an age of 999 is an adult's.
 - **A course by chance.** A pair whose overlap stays near `--apart-below` can read as `separated` or `merged` by chance.
+- **More than six languages.** The charts have six colors, so a seventh language repeats one.
+- **Many rejected rows.** Memory grows with rejected rows, to about 1 GB for 20 million, as when every scale is `NA`.
 
 ## Speed
 On four cores with AVX-512 and a fast disk, 20 million samples (1 GB) take from 0.25 to 0.5 seconds, depending on the machine, and 33 MB. They take about 0.1 seconds more if there are reports as large to replace. To time it:
@@ -81,7 +86,7 @@ On four cores with AVX-512 and a fast disk, 20 million samples (1 GB) take from 
 
 That's for a file that's listed session by session, where each session is reported as soon as the next one starts. Any other order, or a pipe, gives the same results, but has to be held in memory: about 15 bytes a sample, or 45 if the rows are shuffled.
 
-A `scale` column adds little time or memory. Scales of 15 digits take about a third longer, mostly for the longer lines. Scales that differ from row to row take about a tenth longer, and 5 more bytes for each sample that's held in memory.
+A `scale` column adds little time or memory, unless its cells are rejected. Scales of 15 digits take about a third longer, mostly for the longer lines. Scales that differ from row to row take about a tenth longer, and 5 more bytes for each sample that's held in memory.
 
 Time and memory also grow with the number of sessions, of which that corpus has 6,000. As many samples in 47,000 sessions take about a second and 110 MB, and in 390,000 about 6 seconds and 800 MB.
 
