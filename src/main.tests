@@ -6,22 +6,78 @@ import server/scenarios {
   CommandResult, check_concurrent, main_host, read_file, run_command, write_file,
 }
 
-const header = "speaker,age_months,language,vowel,f1,f2\n"
-const adult_vowels = "language,vowel,f1,f2\nen,i,300,2300\nes,i,280,2200\nes,a,700,1400\n"
 const usual_arguments = "in.csv --targets adults.csv --min-samples 3 --out out"
 
-fn with_samples(rows: Str, scene: fn()) {
-  samples = "{header}{rows}"
-  files = [("in.csv", samples.bytes), ("adults.csv", adult_vowels.bytes)]
+// A simulated machine has a device in place of the pipe, which a test fills by `write_file`.
+const piped_arguments = "/dev/stdin --targets adults.csv --min-samples 3 --out out"
+
+// Runs the scene on a machine that has just these two files, as in.csv and adults.csv.
+fn with_inputs(samples: Str, adults: Str, scene: fn()) {
+  files = [("in.csv", samples.bytes), ("adults.csv", adults.bytes)]
   scenarios.run(main, autostart: false, files: files, scene)
 }
 
-// Returns a report's rows, without its header.
-fn rows_of(file: Str) -> List<Text> {
-  text = read_file("out/{file}") else panic("the report wasn't written")
-  text.lines()[1..].map(line => copy line)
+// Runs the command with `options` after the usual ones, and expects it to succeed.
+fn printed_with(options: Str) -> Text {
+  result = run_command("{usual_arguments} {options}".trim())
+  expect result.exit_code == 0 and result.stderr == ""
+  result.stdout
 }
 
+fn refusal(message: Str) -> CommandResult {
+  CommandResult { exit_code: 2, stderr: "vowelspace: {message}\n" }
+}
+
+fn text_of(file: Str) -> Text {
+  read_file("out/{file}") else panic("the report wasn't written")
+}
+
+// Returns a report's rows, without its header.
+fn rows_of(file: Str) -> List<Text> { text_of(file).lines()[1..].map(line => copy line) }
+
+// The first two sets of targets differ in how far the English /i/ is from the Spanish.
+const near_i_targets = "language,vowel,f1,f2\nen,i,300,2300\nes,i,280,2200\nes,a,700,1400\n"
+const far_i_targets = "language,vowel,f1,f2\nen,i,300,2700\nes,i,380,2400\nes,a,800,1500\n"
+
+const i_and_u_targets =
+  "language,vowel,f1,f2\nen,i,310,2600\nen,u,350,1400\nes,i,350,2520\nes,u,370,880\n"
+
+const header = "speaker,age_months,language,vowel,f1,f2\n"
+const labeled_header = "speaker,session,age_months,language,vowel,f1,f2\n"
+const scale_header = "speaker,age_months,language,vowel,f1,f2,scale\n"
+const full_header = "speaker,session,age_months,language,vowel,f1,f2,scale\n"
+
+// Each English /i/ here is named for how it compares with `spanish_i`. Their overlaps are 0.016,
+// 0.400 and 0.984.
+const apart: List<Text> = ["364,3445", "416,3458", "390,3627"]
+const unclear: List<Text> = ["416,3224", "468,3237", "442,3406"]
+const overlapping: List<Text> = ["462,3081", "514,3094", "488,3263"]
+const spanish_i: List<Text> = ["468,3055", "520,3068", "494,3237"]
+
+// These suit either language. `lower_i` is well apart from `usual_i`.
+const usual_i: List<Text> = ["400,3300", "420,3380", "390,3400", "410,3250"]
+const lower_i: List<Text> = ["550,2800", "570,2880", "540,2900", "560,2750"]
+const usual_u: List<Text> = ["450,1300", "470,1380", "440,1400", "460,1250"]
+
+// Returns a row for each pair of frequencies.
+fn said(labels: Str, hertz: [Text]) -> Text { hertz.map(pair => "{labels},{pair}\n").join("") }
+
+// Returns the rows of a session that has /i/ in both languages.
+fn session(labels: Str, english: [Text], spanish: [Text] = spanish_i) -> Text {
+  said("{labels},en,i", english) + said("{labels},es,i", spanish)
+}
+
+// Ends each row with the next of the cells, going round them.
+fn scaled(rows: Str, cells: [Str]) -> Text {
+  var text = ""
+  for i, row in rows.lines() { text.add("{row},{cells[i % cells.size]}\n") }
+  text
+}
+
+// A whole file, of one child who says /u/ the same way in both languages.
+const same_u = labeled_header + said("ana,v1,40,en,u", usual_u) + said("ana,v1,40,es,u", usual_u)
+
+// Three of these are kept, and three are rejected for different reasons.
 const mixed_rows = """
   ana,30,en,i,450,3450
   ana,30,es,a,1050,2100
@@ -32,7 +88,7 @@ const mixed_rows = """
   """
 
 test "every line is accounted for" with scenarios {
-  with_samples(mixed_rows, () => {
+  with_inputs(header + mixed_rows, near_i_targets, () => {
     result = run_command(usual_arguments)
     expect result.exit_code == 0 and result.stderr == ""
     expect result.stdout.starts_with("""
@@ -54,7 +110,7 @@ test "every line is accounted for" with scenarios {
 }
 
 test "a file with no samples gives empty reports" with scenarios {
-  with_samples("", () => {
+  with_inputs(header, near_i_targets, () => {
     expect run_command(usual_arguments).stdout.starts_with("0 samples: 0 kept, 0 rejected\n")
     expect rows_of("kept.csv").is_empty()
   })
@@ -63,7 +119,7 @@ test "a file with no samples gives empty reports" with scenarios {
 test "the minimum counts kept samples, on each side of a comparison" with scenarios {
   rows = "ana,30,en,i,300,2300\nana,30,es,a,700,1400\n".repeat(3)
     + "ana,30,es,i,280,2200\nana,30,es,i,280,2200\nana,30,es,i,280,900\n"
-  with_samples(rows, () => {
+  with_inputs(header + rows, near_i_targets, () => {
     expect run_command(usual_arguments).exit_code == 0
     expect rows_of("vowels.csv") == [
       "24-35mo,en,i,1,3,3.029,13.945,0.000",
@@ -77,7 +133,7 @@ test "the minimum counts kept samples, on each side of a comparison" with scenar
 
 test "a band pools its sessions, and counts each speaker once" with scenarios {
   rows = "ana,30,en,i,450,3450\nana,35,en,i,420,3220\nben,24,en,i,480,3680\n".repeat(3)
-  with_samples(rows, () => {
+  with_inputs(header + rows, near_i_targets, () => {
     expect run_command(usual_arguments).exit_code == 0
     expect rows_of("vowels.csv") == ["24-35mo,en,i,2,9,3.029,13.945,0.000"]
 
@@ -99,7 +155,7 @@ const opposite_children = """
 test "children who separate two vowels in opposite ways both keep them apart" with scenarios {
   merged = "cy,30,en,i,290,2250\ncy,30,es,i,290,2250\n".repeat(3)
   quiet = "di,40,en,i,290,2250\ndi,40,es,i,290,2250\n".repeat(2)
-  with_samples("{opposite_children}{merged}{quiet}", () => {
+  with_inputs(header + "{opposite_children}{merged}{quiet}", near_i_targets, () => {
     printed = run_command("{usual_arguments} --apart-below 0.1").stdout
     rows = printed.lines().filter(line => line.contains("~")).map(line => line.words().list())
     expect rows.size == 2 and rows[0][6] == "-"
@@ -113,7 +169,7 @@ test "children who separate two vowels in opposite ways both keep them apart" wi
 }
 
 test "a band's samples don't count toward a speaker's minimum" with scenarios {
-  with_samples(opposite_children, () => {
+  with_inputs(header + opposite_children, near_i_targets, () => {
     printed = run_command("in.csv --targets adults.csv --min-samples 4 --out out").stdout
     expect printed.contains(
       "of those compared\nNo pair has enough samples and speakers to be compared."
@@ -123,12 +179,11 @@ test "a band's samples don't count toward a speaker's minimum" with scenarios {
   })
 }
 
-fn chart() -> Text {
-  read_file("out/charts.svg") else panic("the chart wasn't written")
-}
+fn chart() -> Text { text_of("charts.svg") }
 
 test "a vowel is drawn only from the minimum on" with scenarios {
-  with_samples("{opposite_children}ana,30,en,i,345,2000\nben,30,en,i,276,2500", () => {
+  rows = "{opposite_children}ana,30,en,i,345,2000\nben,30,en,i,276,2500"
+  with_inputs(header + rows, near_i_targets, () => {
     for (minimum, drawn) in [(6, 2), (7, 1), (8, 0)] {
       _ = run_command("in.csv --targets adults.csv --min-samples {minimum} --out out")
       expect chart().count("<polygon") == drawn
@@ -148,7 +203,7 @@ const one_speaks_spanish = """
 
 test "a vowel with too few speakers has no mean, distance, ellipse or overlap" with scenarios {
   (fewest, shown) = each((1, 2), (2, 1), (3, 0))
-  with_samples(one_speaks_spanish, () => {
+  with_inputs(header + one_speaks_spanish, near_i_targets, () => {
     expect run_command("{usual_arguments} --min-speakers {fewest}").exit_code == 0
     withheld: List<Text> = ["24-35mo,en,i,2,15,,,", "24-35mo,es,a,1,10,,,"]
     expect rows_of("vowels.csv").filter(row => row.ends_with(",")) == withheld[shown..]
@@ -160,7 +215,7 @@ test "a vowel with too few speakers has no mean, distance, ellipse or overlap" w
 }
 
 test "the chart's axes don't give away a vowel that has too few speakers" with scenarios {
-  with_samples("ana,30,es,a,700,1400\n".repeat(3), () => {
+  with_inputs(header + "ana,30,es,a,700,1400\n".repeat(3), near_i_targets, () => {
     _ = run_command("{usual_arguments} --min-speakers 2")
     on_target = chart()
     write_file("in.csv", header + "ana,30,es,a,980,1000\n".repeat(3))
@@ -170,8 +225,8 @@ test "the chart's axes don't give away a vowel that has too few speakers" with s
 }
 
 test "labels can't become markup or formulas" with scenarios {
-  with_samples("\"=1,2\",30,<b>,&,300,2300\n".repeat(3), () => {
-    write_file("adults.csv", "language,vowel,f1,f2\n<b>,&,300,2300")
+  rows = "\"=1,2\",30,<b>,&,300,2300\n".repeat(3)
+  with_inputs(header + rows, "language,vowel,f1,f2\n<b>,&,300,2300", () => {
     expect run_command(usual_arguments).exit_code == 0
     expect chart().contains("&lt;b&gt;</tspan>") and chart().contains(">&amp;</text>")
     expect rows_of("kept.csv")[0].starts_with("2,\"'=1,2\",")
@@ -180,26 +235,23 @@ test "labels can't become markup or formulas" with scenarios {
 
 test "a label can't put a character that XML forbids in the chart" with scenarios {
   odd = each("\u{0}", "\u{b}", "\u{1b}", "\u{fffe}", "\u{ffff}")
-  with_samples("a,30,e{odd}n,i{odd}j,300,2300\n".repeat(3), () => {
-    write_file("adults.csv", "language,vowel,f1,f2\ne{odd}n,i{odd}j,300,2300")
+  rows = "a,30,e{odd}n,i{odd}j,300,2300\n".repeat(3)
+  with_inputs(header + rows, "language,vowel,f1,f2\ne{odd}n,i{odd}j,300,2300", () => {
     expect run_command(usual_arguments).exit_code == 0
     expect chart().contains("<polygon") and not chart().contains(odd)
   })
 }
 
 test "a vowel that's scaled to below 0 Bark is still listed" with scenarios {
-  with_samples("a,30,en,i,2000,5000\na,30,es,i,2000,5000\na,30,es,a,150,400\n", () => {
+  rows = "a,30,en,i,2000,5000\na,30,es,i,2000,5000\na,30,es,a,150,400\n"
+  with_inputs(header + rows, near_i_targets, () => {
     expect run_command(usual_arguments).exit_code == 0
     expect rows_of("kept.csv")[2].starts_with("4,a,,30,es,a,-0.002,0.834,")
   })
 }
 
-fn refusal(message: Str) -> CommandResult {
-  CommandResult { exit_code: 2, stderr: "vowelspace: {message}\n" }
-}
-
 test "input that can't be used is refused before anything is written" with scenarios {
-  with_samples(mixed_rows, () => {
+  with_inputs(header + mixed_rows, near_i_targets, () => {
     expect run_command("x --targets adults.csv --min-samples 3 --out out")
       == refusal("can't read the samples: \"x\": no such file or folder")
     expect run_command("adults.csv --targets adults.csv --min-samples 3 --out out")
@@ -208,7 +260,7 @@ test "input that can't be used is refused before anything is written" with scena
     expect run_command("in.csv --targets adults.csv --out out").exit_code == 2
     expect run_command("{usual_arguments} --max-stray 0").exit_code == 2
 
-    write_file("adults.csv", "{adult_vowels}en,i,300,2300")
+    write_file("adults.csv", "{near_i_targets}en,i,300,2300")
     expect run_command(usual_arguments) == refusal("can't read the targets: en /i/ has two targets")
     expect read_file("out/kept.csv") is none
   })
@@ -218,7 +270,7 @@ test "a significance is strictly between 0 and 1, and there's at least 1 speaker
   (option, values) =
     each(("significance", ["0", "1", "-0.1", "nan"]), ("min-speakers", ["0", "-1", "1.5", "few"]))
 
-  with_samples(mixed_rows, () => {
+  with_inputs(header + mixed_rows, near_i_targets, () => {
     for value in values {
       result = run_command("{usual_arguments} --{option} {value}")
       expect result.exit_code == 2 and result.stdout == "" and result.stderr.contains(option)
@@ -227,7 +279,7 @@ test "a significance is strictly between 0 and 1, and there's at least 1 speaker
 }
 
 test "an input is never overwritten" (report: reports.Report) with scenarios {
-  with_samples("", () => {
+  with_inputs(header, near_i_targets, () => {
     write_file(report.file, header)
     expect run_command("{report.file} --targets adults.csv --min-samples 3 --out .")
       == refusal("a report would overwrite an input, so choose another --out")
@@ -236,11 +288,11 @@ test "an input is never overwritten" (report: reports.Report) with scenarios {
 }
 
 test "the targets are never overwritten" (report: reports.Report) with scenarios {
-  with_samples("", () => {
-    write_file(report.file, adult_vowels)
+  with_inputs(header, near_i_targets, () => {
+    write_file(report.file, near_i_targets)
     expect run_command("in.csv --targets {report.file} --min-samples 3 --out .")
       == refusal("a report would overwrite an input, so choose another --out")
-    expect read_file(report.file) == adult_vowels
+    expect read_file(report.file) == near_i_targets
   })
 }
 
@@ -249,7 +301,7 @@ const most_changes = 210
 
 test "a disk that fails never leaves old reports among new ones" with scenarios {
   set_time_limit(120s)
-  with_samples(mixed_rows, () => {
+  with_inputs(header + mixed_rows, near_i_targets, () => {
     var unreported = 0
     for changes_before_failure in 0..=most_changes {
       expect run_command(usual_arguments).exit_code == 0
@@ -275,7 +327,7 @@ test "a disk that fails never leaves old reports among new ones" with scenarios 
 }
 
 test "the disk needs room for only one run's reports" with scenarios {
-  with_samples(mixed_rows, () => {
+  with_inputs(header + mixed_rows, near_i_targets, () => {
     first = run_command(usual_arguments)
     main_host().edit_disk(disk => { disk.free_bytes = 100 })
     second = run_command(usual_arguments)
@@ -288,7 +340,7 @@ test "large reports are written on any disk that has room for them" with scenari
   speaker = "a".repeat(10_000)
   rows = List.filled_by(300, age => "{speaker},{age},en,i,400,2900\n".repeat(3)).join("")
   spare = each(0..8) << 20
-  with_samples(rows, () => {
+  with_inputs(header + rows, near_i_targets, () => {
     expected = run_command("in.csv --targets adults.csv --min-samples 3 --out roomy")
     needed = reports.Report.all.filter_map(report => read_file("roomy/{report.file}")?.size).sum()
     main_host().edit_disk(disk => { disk.free_bytes = needed + spare })
@@ -301,7 +353,7 @@ test "large reports are written on any disk that has room for them" with scenari
 
 test "a hidden file that a killed run left is cleared away, unless it's an input" with scenarios {
   hidden = "out/.kept.csv.{each("draft", "permissions")}"
-  with_samples(mixed_rows, () => {
+  with_inputs(header + mixed_rows, near_i_targets, () => {
     write_file(hidden, header)
     expect run_command("{hidden} --targets adults.csv --min-samples 3 --out out")
       == refusal("a report would overwrite an input, so choose another --out")
@@ -311,7 +363,7 @@ test "a hidden file that a killed run left is cleared away, unless it's an input
 }
 
 test "a reader that stops early ends the run quietly, with its reports in place" with scenarios {
-  with_samples(mixed_rows, () => {
+  with_inputs(header + mixed_rows, near_i_targets, () => {
     process = scenarios.start_command(usual_arguments, has_piped_output: true)
     process.close_output()
     expect process.wait_for_exit(10s) == 141 and process.stderr() == ""
@@ -322,24 +374,14 @@ test "a reader that stops early ends the run quietly, with its reports in place"
 test "two runs into one folder take turns" with scenarios {
   set_time_limit(120s)
   other_arguments = "in.csv --targets adults.csv --min-samples 4 --out out"
-  with_samples(mixed_rows, () => check_concurrent(usual_arguments, other_arguments))
+  with_inputs(
+    header + mixed_rows,
+    near_i_targets,
+    () => check_concurrent(usual_arguments, other_arguments),
+  )
 }
 
 // The tests from here on are about what's said of each speaker.
-
-fn with_speakers(samples: Str, scene: fn()) {
-  with_samples("", () => {
-    write_file("in.csv", samples)
-    write_file("adults.csv", "language,vowel,f1,f2\nen,i,300,2700\nes,i,380,2400\nes,a,800,1500\n")
-    scene()
-  })
-}
-
-fn printed_with(options: Str) -> Text {
-  result = run_command("{usual_arguments} {options}".trim())
-  expect result.exit_code == 0 and result.stderr == ""
-  result.stdout
-}
 
 const three_children = header + """
   ana,40,en,i,364,3445
@@ -390,26 +432,12 @@ test "a speaker is apart only if p is below the significance" with scenarios {
 
     """
 
-  with_speakers(three_children, () => {
+  with_inputs(three_children, far_i_targets, () => {
     expect printed_with("") == expected
     expect printed_with("--significance 0.3")
       == expected.replace("1/3 (1 unclear)", "2/3").replace("0.05", "0.3")
   })
 }
-
-// A session's English /i/, which is named for how it compares with `spanish_i`. Their
-// overlaps are 0.016, 0.400 and 0.984.
-const apart: List<Text> = ["364,3445", "416,3458", "390,3627"]
-const unclear: List<Text> = ["416,3224", "468,3237", "442,3406"]
-const overlapping: List<Text> = ["462,3081", "514,3094", "488,3263"]
-const spanish_i: List<Text> = ["468,3055", "520,3068", "494,3237"]
-
-fn session(labels: Str, english_i: [Text]) -> Text {
-  english_i.map(hertz => "{labels},en,i,{hertz}\n").join("")
-    + spanish_i.map(hertz => "{labels},es,i,{hertz}\n").join("")
-}
-
-const labeled_header = "speaker,session,age_months,language,vowel,f1,f2\n"
 
 const within_one_band: List<Text> = [
   session("ana,c,46", unclear),
@@ -425,7 +453,7 @@ const within_one_band: List<Text> = [
 
 test "a speaker counts once in a band, by their last clear verdict" with scenarios {
   columns = "age,language_a,vowel_a,language_b,vowel_b,speakers,apart,overlapping,unclear"
-  with_speakers(labeled_header + within_one_band.join(""), () => {
+  with_inputs(labeled_header + within_one_band.join(""), far_i_targets, () => {
     expect printed_with("--min-speakers 4").contains("  1/4 (1 unclear)\n")
     expect read_file("out/speakers_by_age.csv")
       == "{columns},median_overlap\n36-47mo,en,i,es,i,4,1,2,1,0.692\n"
@@ -433,7 +461,7 @@ test "a speaker counts once in a band, by their last clear verdict" with scenari
 }
 
 test "a row with too few speakers has no tally, and isn't compared in the summary" with scenarios {
-  with_speakers(labeled_header + within_one_band.join(""), () => {
+  with_inputs(labeled_header + within_one_band.join(""), far_i_targets, () => {
     expect printed_with("--min-speakers 5") == """
       53 samples: 53 kept, 0 rejected
 
@@ -455,7 +483,7 @@ test "a row with too few speakers has no tally, and isn't compared in the summar
 test "a talkative child counts no more than any other" with scenarios {
   quiet = List.filled_by(19, child => session("child{child},40", apart)).join("")
   talkative = List.filled_by(12, month => session("tal,{36 + month}", overlapping).repeat(50))
-  with_speakers(header + quiet + talkative.join(""), () => {
+  with_inputs(header + quiet + talkative.join(""), far_i_targets, () => {
     expect printed_with("").contains("  19/20\n")
     expect rows_of("speakers_by_age.csv") == ["36-47mo,en,i,es,i,20,19,1,0,0.016"]
   })
@@ -482,7 +510,7 @@ const over_the_years: List<Text> = [
 
 test "each child has a course, whatever the fewest speakers" with scenarios {
   fewest = each(1, 99)
-  with_speakers(header + over_the_years.join(""), () => {
+  with_inputs(header + over_the_years.join(""), far_i_targets, () => {
     _ = printed_with("--min-speakers {fewest}")
     expect read_file("out/children.csv") == """
       speaker,language_a,vowel_a,language_b,vowel_b,sessions,course,separated_at_months
@@ -503,7 +531,7 @@ test "a child is followed until they turn 18" with scenarios {
     session("a,215.9", apart),
     session("a,216", overlapping),
   ]
-  with_speakers(header + sessions.join(""), () => {
+  with_inputs(header + sessions.join(""), far_i_targets, () => {
     _ = printed_with("")
     expect rows_of("children.csv") == ["a,en,i,es,i,2,separated,215"]
   })
@@ -511,15 +539,15 @@ test "a child is followed until they turn 18" with scenarios {
 
 test "children go by their names' own bytes, and a name can't become a formula" with scenarios {
   sessions = ["é", "b", "=1", "\"a,b\"", "Z", "9"].map(name => session("{name},40", apart))
-  with_speakers(header + sessions.join(""), () => {
+  with_inputs(header + sessions.join(""), far_i_targets, () => {
     _ = printed_with("")
-    text = read_file("out/children.csv") else panic("the report wasn't written")
+    text = text_of("children.csv")
     expect csv.rows(text, ',').map(row => row[0]) == ["speaker", "9", "'=1", "Z", "a,b", "b", "é"]
   })
 }
 
 test "the summary counts each pair's courses" with scenarios {
-  with_speakers(header + over_the_years.join(""), () => {
+  with_inputs(header + over_the_years.join(""), far_i_targets, () => {
     expect printed_with("") == """
       96 samples: 96 kept, 0 rejected
 
@@ -546,7 +574,7 @@ test "the summary counts each pair's courses" with scenarios {
 }
 
 test "a median age needs enough children who separated, and a row enough courses" with scenarios {
-  with_speakers(header + over_the_years.join(""), () => {
+  with_inputs(header + over_the_years.join(""), far_i_targets, () => {
     expect printed_with("--min-speakers 4") == """
       96 samples: 96 kept, 0 rejected
 
@@ -580,7 +608,7 @@ test "a pair that's always apart is only counted, if it has enough known courses
   sessions = ["ana,30", "ana,40", "ben,30", "ben,40", "cai,30"].map(each => session(each, apart))
   spanish_a = "ana,30,es,a,1040,1950\nana,40,es,a,1040,1950\n".repeat(3)
   (fewest, count) = each((1, "2 pairs"), (2, "1 pair"))
-  with_speakers(header + sessions.join("") + spanish_a, () => {
+  with_inputs(header + sessions.join("") + spanish_a, far_i_targets, () => {
     expect printed_with("--min-speakers {fewest}")
       .contains("over time\nApart wherever compared, and not listed: {count}\n\n")
   })
@@ -588,7 +616,7 @@ test "a pair that's always apart is only counted, if it has enough known courses
 
 test "the order of sessions changes no verdict, count or course" with scenarios {
   var sessions = within_one_band, rng = random.new(each(0..8))
-  with_speakers(labeled_header + within_one_band.join(""), () => {
+  with_inputs(labeled_header + within_one_band.join(""), far_i_targets, () => {
     expect printed_with("") == """
       53 samples: 53 kept, 0 rejected
 
@@ -623,9 +651,6 @@ test "the order of sessions changes no verdict, count or course" with scenarios 
 
 // The tests from here on are about scales that the lab gives.
 
-const scale_header = "speaker,age_months,language,vowel,f1,f2,scale\n"
-const full_header = "speaker,session,age_months,language,vowel,f1,f2,scale\n"
-
 const ana = session("ana,40", apart)
 
 const ben = """
@@ -637,13 +662,6 @@ const ben = """
   ben,41,es,i,532,3486
 
   """
-
-// Ends each row with the next of the cells, going round them.
-fn scaled(rows: Str, cells: [Str]) -> Text {
-  var text = ""
-  for i, row in rows.lines() { text.add("{row},{cells[i % cells.size]}\n") }
-  text
-}
 
 const closing_lines = """
   Apart means an overlap below 0.2, and for one speaker also p below 0.05.
@@ -668,7 +686,7 @@ test "a bad scale rejects its sample, after a bad formant and before the screens
   rows = scaled(ana, ["1.3"])
     + scaled(ben, ["NA", "0", "-1.4", "0.49", "3.01", `"1,4"`])
     + "ben,41,es,a,NA,2030,NA\nben,41,es,a,100,2030,9\n"
-  with_speakers(scale_header + rows, () => {
+  with_inputs(scale_header + rows, far_i_targets, () => {
     expect printed_with("--apart-below 0.2") == """
       14 samples: 6 kept, 8 rejected
         1 bad_formant: F1 or F2 isn't a number
@@ -680,7 +698,7 @@ test "a bad scale rejects its sample, after a bad formant and before the screens
 }
 
 test "two columns of scales are refused" with scenarios {
-  with_speakers("{scale_header.trim()},SCALE\n{scaled(ana, ["1.3,1.3"])}", () => {
+  with_inputs("{scale_header.trim()},SCALE\n{scaled(ana, ["1.3,1.3"])}", far_i_targets, () => {
     expect run_command(usual_arguments)
       == refusal("can't read the samples: the header has two columns called scale")
   })
@@ -706,14 +724,14 @@ fn twelve_kept(overlap: Str, speakers: Str) -> Text {
 }
 
 test "the lab's scale is used in place of the estimate" with scenarios {
-  with_speakers(scale_header + scaled(ana, ["1.1"]) + scaled(ben, ["1.6"]), () => {
+  with_inputs(scale_header + scaled(ana, ["1.1"]) + scaled(ben, ["1.6"]), far_i_targets, () => {
     expect printed_with("--apart-below 0.2") == twelve_kept("0.38", "1/2") + closing_lines
     expect rows_of("sessions.csv") == ["ana,,40,6,0,1.1000,lab", "ben,,41,6,0,1.6000,lab"]
   })
 }
 
 test "an empty cell, or one of spaces, gives no scale" with scenarios {
-  with_speakers(scale_header + scaled(ana, [""]) + scaled(ben, ["  "]), () => {
+  with_inputs(scale_header + scaled(ana, [""]) + scaled(ben, ["  "]), far_i_targets, () => {
     expect printed_with("--apart-below 0.2") == twelve_kept("0.57", "1/2") + closing_lines
   })
 }
@@ -725,7 +743,7 @@ fn all_reports() -> List<Text?> {
 
 test "a column of empty scales changes no report" with scenarios {
   rows = "{ana}{ben}cai,40,en,i,NA,3000\n{mixed_rows}"
-  with_speakers(header + rows, () => {
+  with_inputs(header + rows, far_i_targets, () => {
     without = all_reports()
     write_file("in.csv", scale_header + scaled(rows, ["", " ", `""`]))
     expect all_reports() == without
@@ -734,7 +752,7 @@ test "a column of empty scales changes no report" with scenarios {
 
 test "a file can hold measured and unmeasured children, with the column anywhere" with scenarios {
   rows = ana.replace("ana", `"1.7",ana`) + ben.replace("ben", ",ben")
-  with_speakers("Scale,{header}{rows}", () => {
+  with_inputs("Scale,{header}{rows}", far_i_targets, () => {
     expect printed_with("--apart-below 0.2") == twelve_kept("0.38", "1/2") + closing_lines
     expect rows_of("sessions.csv") == ["ana,,40,6,0,1.7000,lab", "ben,,41,6,0,1.4289,estimate"]
   })
@@ -742,7 +760,7 @@ test "a file can hold measured and unmeasured children, with the column anywhere
 
 test "each of a child's sessions has its own scale" with scenarios {
   rows = scaled(ana, ["1.45"]) + scaled(ben.replace("ben,41", "ana,46"), [" 12e-1 "])
-  with_speakers(scale_header + rows, () => {
+  with_inputs(scale_header + rows, far_i_targets, () => {
     expect printed_with("--apart-below 0.2") == twelve_kept("0.37", "0/1") + """
       Children followed over time
                        always apart  separated  merged  never apart  median age at separation
@@ -764,7 +782,7 @@ test "a measured session is never too small to scale, but is too small to compar
     fay,42,es,i,510,3150,
     """
 
-  with_speakers(scale_header + rows, () => {
+  with_inputs(scale_header + rows, far_i_targets, () => {
     expect printed_with("--apart-below 0.2") == """
       6 samples: 4 kept, 2 rejected
         2 too_few_to_scale: its session has fewer plausible samples than the minimum
@@ -776,7 +794,7 @@ test "a measured session is never too small to scale, but is too small to compar
 
 test "measured samples are screened as any others, by their frequencies as written" with scenarios {
   rows = "{ana}ana,40,en,i,390,1700\nana,40,en,i,390,5001\nana,40,es,a,150,1900"
-  with_speakers(scale_header + scaled(rows, ["1.3"]), () => {
+  with_inputs(scale_header + scaled(rows, ["1.3"]), far_i_targets, () => {
     expect printed_with("--apart-below 0.2") == """
       9 samples: 7 kept, 2 rejected
         1 f2_out_of_range: no vowel has such an F2
@@ -791,7 +809,7 @@ test "both languages get one of the lab's scales, if the rows differ or some giv
     with scenarios {
   (cells, differ) =
     each(("1.2,1.2,1.2,1.6,1.6,1.6", true), (",,,,,1.2", false), ("3,1.1,,1.2,0.5,1.25", true))
-  with_speakers(scale_header + scaled(ana, ["1.2"]), () => {
+  with_inputs(scale_header + scaled(ana, ["1.2"]), far_i_targets, () => {
     var expected = all_reports()
     if differ {
       warned = "0 rejected\n{scales_warning("1 session")}\n"
@@ -809,7 +827,7 @@ test "a session's only scale is used, even if its row is rejected" with scenario
   rejected = "ana,40,{each("en,i,NA,3000", "fr,y,400,3000", "en,i,90,3000", "en,i,390,900")},1.7\n"
   var rows = scaled(ana + ben, [""]).lines().map(row => "{row}\n")
   rows.insert(each(0, 3, 12), rejected)
-  with_speakers(scale_header + rows.join(""), () => {
+  with_inputs(scale_header + rows.join(""), far_i_targets, () => {
     expect printed_with("").starts_with("13 samples: 12 kept, 1 rejected\n")
     expect rows_of("sessions.csv").map(row => row.split(',').list()[5..].join(","))
       == ["1.7000,lab", "1.4289,estimate"]
@@ -819,7 +837,7 @@ test "a session's only scale is used, even if its row is rejected" with scenario
 test "an unreadable row's scale neither adds a session to the reports nor moves one"
     with scenarios {
   rows = scaled("cai,40,en,i,NA,3000\nben,41,en,i,NA,3000\n{ana}{ben}dee,40,en,i,90,3000", ["1.3"])
-  with_speakers(scale_header + rows, () => {
+  with_inputs(scale_header + rows, far_i_targets, () => {
     _ = printed_with("")
     expect rows_of("sessions.csv")
       == ["ana,,40,6,0,1.3000,lab", "ben,,41,6,0,1.3000,lab", "dee,,40,0,1,1.3000,lab"]
@@ -830,7 +848,7 @@ test "a scale counts across a month's end, but not from a row whose age conflict
   f1 = each("390", "NA")
   rows = scaled(session("ana,v1,40", apart), [""])
     + "ana,v1,41,en,i,{f1},3500,1.7\nana,v1,60,en,i,{f1},3500,1.1\n"
-  with_speakers(full_header + rows, () => {
+  with_inputs(full_header + rows, far_i_targets, () => {
     _ = printed_with("")
     expect rows_of("sessions.csv") == ["ana,v1,40,{6 + Int(f1 != "NA")},0,1.7000,lab"]
   })
@@ -838,28 +856,11 @@ test "a scale counts across a month's end, but not from a row whose age conflict
 
 // The tests from here on are about input that comes by a pipe.
 
-const lab_targets =
-  "language,vowel,f1,f2\nen,i,310,2600\nen,u,350,1400\nes,i,350,2520\nes,u,370,880\n"
-
-fn with_lab(samples: Str, scene: fn()) {
-  with_speakers(samples, () => {
-    write_file("adults.csv", lab_targets)
-    scene()
-  })
-}
-
-// Returns a row for each pair of frequencies.
-fn said(labels: Str, hertz: [Text]) -> Text { hertz.map(pair => "{labels},{pair}\n").join("") }
-
-const usual_u: List<Text> = ["450,1300", "470,1380", "440,1400", "460,1250"]
-const same_u = labeled_header + said("ana,v1,40,en,u", usual_u) + said("ana,v1,40,es,u", usual_u)
-
 table Pipe | inputs: Str                       | text: Str {
   samples  | "/dev/stdin --targets adults.csv" | same_u
-  targets  | "in.csv --targets /dev/stdin"     | lab_targets
+  targets  | "in.csv --targets /dev/stdin"     | i_and_u_targets
 }
 
-// A simulated machine has a device in place of the pipe. test/outputs.sh tries real ones.
 fn Pipe.run(self) -> CommandResult {
   write_file("/dev/stdin", @text)
   run_command("{@inputs} --min-samples 3 --out out")
@@ -873,8 +874,8 @@ fn not_a_report(file: Str) -> CommandResult {
 }
 
 test "measurements that are piped from a file with a report's name are left alone" with scenarios {
-  with_lab(same_u, () => {
-    write_file("out/vowels.csv", lab_targets.replace(",", ";"))
+  with_inputs(same_u, i_and_u_targets, () => {
+    write_file("out/vowels.csv", i_and_u_targets.replace(",", ";"))
     expect Pipe.targets.run() == not_a_report("vowels.csv")
 
     write_file("out/vowels.csv", same_u)
@@ -925,10 +926,10 @@ test "a run on a pipe replaces a CSV file only if it's empty or has that report'
   report: reports.Report,
   pipe: Pipe,
 ) with scenarios {
-  with_lab(same_u, () => {
+  with_inputs(same_u, i_and_u_targets, () => {
     expected = run_command(usual_arguments)
     (finished, path) = (files_in_out(), "out/{report.file}")
-    written = read_file(path) else panic("the report wasn't written")
+    written = text_of(report.file)
     for contents in Contents.all {
       write_file(path, contents.text.replace("#", written.cut('\n').0))
       before = files_in_out()
@@ -958,7 +959,7 @@ fn set_mode(report: reports.Report, mode: Int) {
 }
 
 test "private reports are still private after a piped run that couldn't write" with scenarios {
-  with_lab(same_u, () => {
+  with_inputs(same_u, i_and_u_targets, () => {
     _ = printed_with("")
     for report in reports.Report.all { set_mode(report, 0o600) }
     main_host().edit_disk(disk => { disk.max_file_size = 10 })
@@ -988,9 +989,7 @@ fn Attempt.run(self) {
     disk.changes_tried
   })
 
-  _ = run_command(
-    if @is_piped { usual_arguments.replace("in.csv", "/dev/stdin") } else { usual_arguments }
-  )
+  _ = run_command(if @is_piped { piped_arguments } else { usual_arguments })
   end = main_host().edit_disk(disk => {
     tried = disk.changes_tried
     if @mishap is not :disk_error { disk = disk.at_snapshot() }
@@ -1029,7 +1028,7 @@ test "each report keeps its permissions, wherever a run is cut short" with scena
     after: each(0..most_changes),
   }
 
-  with_lab(same_u, () => {
+  with_inputs(same_u, i_and_u_targets, () => {
     modes = write_earlier_reports()
     attempt.run()
     expect_next_run_to_give(modes)
@@ -1040,7 +1039,7 @@ test "each report gets the permissions that it last had, however many runs were 
   seed: u32,
 ) with scenarios {
   var rng = random.new(seed)
-  with_lab(same_u, () => {
+  with_inputs(same_u, i_and_u_targets, () => {
     var modes = write_earlier_reports()
     for _ in 0..5 {
       Attempt {
@@ -1063,13 +1062,6 @@ test "each report gets the permissions that it last had, however many runs were 
 
 // The tests from here on are about visits in one month.
 
-const usual_i: List<Text> = ["400,3300", "420,3380", "390,3400", "410,3250"]
-const lower_i: List<Text> = ["550,2800", "570,2880", "540,2900", "560,2750"]
-
-fn visit(labels: Str, is_apart: Bool) -> Text {
-  said("{labels},en,i", usual_i) + said("{labels},es,i", if is_apart { lower_i } else { usual_i })
-}
-
 // What's printed after the totals.
 fn all_separated(children: Int, age: Str) -> Text {
   """
@@ -1091,7 +1083,8 @@ fn all_separated(children: Int, age: Str) -> Text {
 }
 
 test "two visits in a month are followed by their exact ages" with scenarios {
-  with_lab(labeled_header + visit("ana,pre,40.1", false) + visit("ana,post,40.9", true), () => {
+  rows = session("ana,pre,40.1", usual_i, usual_i) + session("ana,post,40.9", usual_i, lower_i)
+  with_inputs(labeled_header + rows, i_and_u_targets, () => {
     expect printed_with("") == "16 samples: 16 kept, 0 rejected\n\n{all_separated(1, "40.0mo")}"
     expect rows_of("children.csv") == ["ana,en,i,es,i,2,separated,40"]
   })
@@ -1099,14 +1092,14 @@ test "two visits in a month are followed by their exact ages" with scenarios {
 
 test "an exact age is the lowest readable one in the month, and a tie goes by label"
     with scenarios {
-  rows = visit("ben,b,40.5", true)
-    + visit("ben,a,40.50", false)
-    + visit("cai,v10,42.5", true)
-    + visit("cai,v9,42.8", false).replace("42.8,es,i,410", "42.25,es,i,410")
-    + visit("dee,pre,45.2", false)
-    + visit("dee,post,45.6", true)
+  rows = session("ben,b,40.5", usual_i, lower_i)
+    + session("ben,a,40.50", usual_i, usual_i)
+    + session("cai,v10,42.5", usual_i, lower_i)
+    + session("cai,v9,42.8", usual_i, usual_i).replace("42.8,es,i,410", "42.25,es,i,410")
+    + session("dee,pre,45.2", usual_i, usual_i)
+    + session("dee,post,45.6", usual_i, lower_i)
     + "dee,post,44.9,en,i,405,3320\ndee,post,45.1,en,i,NA,NA\n"
-  with_lab(labeled_header + rows, () => {
+  with_inputs(labeled_header + rows, i_and_u_targets, () => {
     expect printed_with("") == """
       50 samples: 49 kept, 1 rejected
         1 bad_formant: F1 or F2 isn't a number
@@ -1124,7 +1117,8 @@ test "no label, order of rows or stray age has a child followed against their ex
   (turn, ends_apart) = (1 + rng.below(3), rng.below(2) == 0)
   for i, age in ["40", "40.000000001", "40.25", "4.09e1"] {
     name = "ana,{labels[i]}"
-    var own = visit("{name},AGE", (i >= turn) == ends_apart).lines().map(row => "{row},1.3\n")
+    spanish = if (i >= turn) == ends_apart { lower_i } else { usual_i }
+    var own = session("{name},AGE", usual_i, spanish).lines().map(row => "{row},1.3\n")
     rng.shuffle(edit own)
     rows.append(own[1..].map(row => row.replace("AGE", "40.9{rng.below(10)}")))
 
@@ -1143,7 +1137,7 @@ test "no label, order of rows or stray age has a child followed against their ex
   }
 
   rng.shuffle(edit rows)
-  with_lab(full_header + rows.join(""), () => {
+  with_inputs(full_header + rows.join(""), i_and_u_targets, () => {
     _ = printed_with("")
     (course, counts) = if ends_apart { ("separated,40", "1,0,0") } else { ("merged,", "0,1,0") }
     expect rows_of("children.csv") == ["ana,en,i,es,i,4,{course}"]
@@ -1160,10 +1154,10 @@ fn split_warning(speakers: Str) -> Text {
 
 test "a session label for each language is warned of" with scenarios {
   rows = labeled_header + said("ana,v1_en,40,en,u", usual_u) + said("ana,v1_es,40,es,u", usual_u)
-  with_lab(same_u, () => {
+  with_inputs(same_u, i_and_u_targets, () => {
     _ = printed_with("")
     write_file("/dev/stdin", rows)
-    result = run_command(usual_arguments.replace("in.csv", "/dev/stdin"))
+    result = run_command(piped_arguments)
     expect result.exit_code == 0 and read_file("out/summary.txt") == result.stdout
     expect result.stdout == """
       8 samples: 8 kept, 0 rejected
@@ -1199,7 +1193,7 @@ test "a speaker is warned of once, if two sessions at an age each kept a differe
     }
   }
 
-  with_lab(labeled_header + rows, () => {
+  with_inputs(labeled_header + rows, i_and_u_targets, () => {
     found = warnings()
     kept = csv.rows(rows_of("kept.csv").join("\n"), ',')
     alone = kept.filter(a => kept.all(b => a[2] != b[2] or a[4] == b[4]))
@@ -1220,8 +1214,8 @@ test "a session whose rows give different scales is warned of, and marked" with 
     + scaled(said("ben,v1,52,en,i", usual_i), ["1.3"])
     + scaled(said("ben,v1,52,es,i", usual_i), ["1.30", "1.30", "1.30", ""])
     + "ben,v1,52,es,i,410,3250,NA\nben,v1,60,es,i,410,3250,1.1\n"
-    + scaled(visit("cai,v1,52", false), [""])
-  with_lab(full_header + rows, () => {
+    + scaled(session("cai,v1,52", usual_i, usual_i), [""])
+  with_inputs(full_header + rows, i_and_u_targets, () => {
     expect printed_with("") == """
       24 samples: 22 kept, 2 rejected
         1 bad_scale: its scale isn't a number from 0.5 to 3
@@ -1263,7 +1257,7 @@ test "both warnings come in order, under the reasons" with scenarios {
     + "dee,a,40,es,u,450,1300,1.3\ndee,a,40,es,u,NA,NA,2.9\n"
     + scaled(said("dee,b,40,es,u", usual_u), ["1.3"])
     + scaled(said("eva,a,40,en,u", usual_u) + said("eva,b,40,es,u", usual_u[..2]), [""])
-  with_lab(full_header + rows, () => {
+  with_inputs(full_header + rows, i_and_u_targets, () => {
     expect printed_with("") == """
       49 samples: 45 kept, 4 rejected
         1 bad_formant: F1 or F2 isn't a number
@@ -1292,7 +1286,7 @@ test "a warning's count is written as the total of samples is" with scenarios {
     1000,
     name => "{name},a,40,en,u,450,1300,1.2\n{name},b,40,es,u,450,1300,1.2\n{name},b,40,es,u,450,1300,1.3\n",
   )
-  with_lab(full_header + rows.join(""), () => {
+  with_inputs(full_header + rows.join(""), i_and_u_targets, () => {
     expect warnings() == [split_warning("1,000 speakers"), scales_warning("1,000 sessions")]
   })
 }
@@ -1322,7 +1316,7 @@ test "scale_from says what the scales that count were, and the warning counts it
   }
 
   if rng.below(2) == 0 { rng.shuffle(edit rows) }
-  with_lab(full_header + rows.join(""), () => {
+  with_inputs(full_header + rows.join(""), i_and_u_targets, () => {
     count = expected.count(word => word == "lab_differs")
     expect warnings()
       == if count == 0 { [] } else { [scales_warning(count.with_noun("session", "sessions"))] }
