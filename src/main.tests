@@ -87,6 +87,49 @@ const mixed_rows = """
   ana,30,es,i,90,3300
   """
 
+// Returns a whole summary. Each part is given without its heading or its last line feed.
+fn summary_of(
+  totals: Str,
+  overlaps: Str,
+  speakers: Str,
+  children: Str? = none,
+  apart_below: Str = "0.5",
+  min_speakers: Int = 1,
+) -> Text {
+  over_time = if children is some(rows) { "\nChildren followed over time\n{rows}\n" } else { "" }
+  """
+    {totals}
+
+    Overlap by age, over all speakers (0 is separate, and 1 is the same)
+    {overlaps}
+
+    Speakers who keep two languages' vowels apart, of those compared
+    {speakers}
+    {over_time}
+    Apart means an overlap below {apart_below}, and for one speaker also p below 0.05.
+    A - means too few samples or speakers. The minimums are 3 and {min_speakers}.
+
+    """
+}
+
+const unlisted_label = "Apart wherever compared, and not listed:"
+
+// Returns one of the summary's tables, with its last line.
+fn listing(rows: Str, unlisted: Str = "0 pairs") -> Text { "{rows}\n{unlisted_label} {unlisted}" }
+
+// These stand in place of a table that has no rows.
+const one_pair_apart = "{unlisted_label} 1 pair"
+const no_pair = "No pair has enough samples and speakers to be compared."
+
+fn split_warning(speakers: Str) -> Text {
+  "Warning: languages at one age are in separate sessions for {speakers}. "
+    + "Give them one session label."
+}
+
+fn scales_warning(sessions: Str) -> Text {
+  "Warning: rows give different scales in {sessions}. See scale_from in sessions.csv."
+}
+
 test "every line is accounted for" with scenarios {
   with_inputs(header + mixed_rows, near_i_targets, () => {
     result = run_command(usual_arguments)
@@ -414,23 +457,23 @@ const three_children = header + """
   """
 
 test "a speaker is apart only if p is below the significance" with scenarios {
-  expected = """
-    27 samples: 27 kept, 0 rejected
-
-    Overlap by age, over all speakers (0 is separate, and 1 is the same)
-                     36-47mo
-    en /i/ ~ es /i/  0.58
-    Apart wherever compared, and not listed: 2 pairs
-
-    Speakers who keep two languages' vowels apart, of those compared
-                     36-47mo
-    en /i/ ~ es /i/  1/3 (1 unclear)
-    Apart wherever compared, and not listed: 1 pair
-
-    Apart means an overlap below 0.5, and for one speaker also p below 0.05.
-    A - means too few samples or speakers. The minimums are 3 and 1.
-
-    """
+  expected = summary_of(
+    totals: "27 samples: 27 kept, 0 rejected",
+    overlaps: listing(
+      """
+                         36-47mo
+        en /i/ ~ es /i/  0.58
+        """,
+      unlisted: "2 pairs",
+    ),
+    speakers: listing(
+      """
+                         36-47mo
+        en /i/ ~ es /i/  1/3 (1 unclear)
+        """,
+      unlisted: "1 pair",
+    ),
+  )
 
   with_inputs(three_children, far_i_targets, () => {
     expect printed_with("") == expected
@@ -462,19 +505,12 @@ test "a speaker counts once in a band, by their last clear verdict" with scenari
 
 test "a row with too few speakers has no tally, and isn't compared in the summary" with scenarios {
   with_inputs(labeled_header + within_one_band.join(""), far_i_targets, () => {
-    expect printed_with("--min-speakers 5") == """
-      53 samples: 53 kept, 0 rejected
-
-      Overlap by age, over all speakers (0 is separate, and 1 is the same)
-      No pair has enough samples and speakers to be compared.
-
-      Speakers who keep two languages' vowels apart, of those compared
-      No pair has enough samples and speakers to be compared.
-
-      Apart means an overlap below 0.5, and for one speaker also p below 0.05.
-      A - means too few samples or speakers. The minimums are 3 and 5.
-
-      """
+    expect printed_with("--min-speakers 5") == summary_of(
+      totals: "53 samples: 53 kept, 0 rejected",
+      overlaps: no_pair,
+      speakers: no_pair,
+      min_speakers: 5,
+    )
 
     expect rows_of("speakers_by_age.csv") == ["36-47mo,en,i,es,i,4,,,,"]
   })
@@ -548,55 +584,43 @@ test "children go by their names' own bytes, and a name can't become a formula" 
 
 test "the summary counts each pair's courses" with scenarios {
   with_inputs(header + over_the_years.join(""), far_i_targets, () => {
-    expect printed_with("") == """
-      96 samples: 96 kept, 0 rejected
-
-      Overlap by age, over all speakers (0 is separate, and 1 is the same)
-                       24-35mo  36-47mo  48-59mo  60-71mo  adult
-      en /i/ ~ es /i/  0.57     0.46     0.56     0.02     0.01
-      Apart wherever compared, and not listed: 0 pairs
-
-      Speakers who keep two languages' vowels apart, of those compared
-                       24-35mo  36-47mo  48-59mo  60-71mo  adult
-      en /i/ ~ es /i/  1/2      4/6      2/4      1/1      1/1
-      Apart wherever compared, and not listed: 0 pairs
-
-      Children followed over time
-                       always apart  separated  merged  never apart  median age at separation
-      en /i/ ~ es /i/  1             2          1       1            47.5mo
-      Apart wherever compared, and not listed: 0 pairs
-
-      Apart means an overlap below 0.5, and for one speaker also p below 0.05.
-      A - means too few samples or speakers. The minimums are 3 and 1.
-
-      """
+    expect printed_with("")
+      == summary_of(
+        totals: "96 samples: 96 kept, 0 rejected",
+        overlaps: listing("""
+                           24-35mo  36-47mo  48-59mo  60-71mo  adult
+          en /i/ ~ es /i/  0.57     0.46     0.56     0.02     0.01
+          """),
+        speakers: listing("""
+                           24-35mo  36-47mo  48-59mo  60-71mo  adult
+          en /i/ ~ es /i/  1/2      4/6      2/4      1/1      1/1
+          """),
+        children: listing("""
+                           always apart  separated  merged  never apart  median age at separation
+          en /i/ ~ es /i/  1             2          1       1            47.5mo
+          """),
+      )
   })
 }
 
 test "a median age needs enough children who separated, and a row enough courses" with scenarios {
   with_inputs(header + over_the_years.join(""), far_i_targets, () => {
-    expect printed_with("--min-speakers 4") == """
-      96 samples: 96 kept, 0 rejected
-
-      Overlap by age, over all speakers (0 is separate, and 1 is the same)
-                       24-35mo  36-47mo  48-59mo  60-71mo  adult
-      en /i/ ~ es /i/  -        0.46     0.56     -        -
-      Apart wherever compared, and not listed: 0 pairs
-
-      Speakers who keep two languages' vowels apart, of those compared
-                       24-35mo  36-47mo  48-59mo  60-71mo  adult
-      en /i/ ~ es /i/  -        4/6      2/4      -        -
-      Apart wherever compared, and not listed: 0 pairs
-
-      Children followed over time
-                       always apart  separated  merged  never apart  median age at separation
-      en /i/ ~ es /i/  1             2          1       1            -
-      Apart wherever compared, and not listed: 0 pairs
-
-      Apart means an overlap below 0.5, and for one speaker also p below 0.05.
-      A - means too few samples or speakers. The minimums are 3 and 4.
-
-      """
+    expect printed_with("--min-speakers 4") == summary_of(
+      totals: "96 samples: 96 kept, 0 rejected",
+      overlaps: listing("""
+                         24-35mo  36-47mo  48-59mo  60-71mo  adult
+        en /i/ ~ es /i/  -        0.46     0.56     -        -
+        """),
+      speakers: listing("""
+                         24-35mo  36-47mo  48-59mo  60-71mo  adult
+        en /i/ ~ es /i/  -        4/6      2/4      -        -
+        """),
+      children: listing("""
+                         always apart  separated  merged  never apart  median age at separation
+        en /i/ ~ es /i/  1             2          1       1            -
+        """),
+      min_speakers: 4,
+    )
 
     expect printed_with("--min-speakers 2").contains("47.5mo")
     expect printed_with("--min-speakers 5").contains("over time")
@@ -617,28 +641,22 @@ test "a pair that's always apart is only counted, if it has enough known courses
 test "the order of sessions changes no verdict, count or course" with scenarios {
   var sessions = within_one_band, rng = random.new(each(0..8))
   with_inputs(labeled_header + within_one_band.join(""), far_i_targets, () => {
-    expect printed_with("") == """
-      53 samples: 53 kept, 0 rejected
-
-      Overlap by age, over all speakers (0 is separate, and 1 is the same)
-                       36-47mo
-      en /i/ ~ es /i/  0.57
-      Apart wherever compared, and not listed: 0 pairs
-
-      Speakers who keep two languages' vowels apart, of those compared
-                       36-47mo
-      en /i/ ~ es /i/  1/4 (1 unclear)
-      Apart wherever compared, and not listed: 0 pairs
-
-      Children followed over time
-                       always apart  separated  merged  never apart  median age at separation
-      en /i/ ~ es /i/  0             1          1       0            42.0mo
-      Apart wherever compared, and not listed: 0 pairs
-
-      Apart means an overlap below 0.5, and for one speaker also p below 0.05.
-      A - means too few samples or speakers. The minimums are 3 and 1.
-
-      """
+    expect printed_with("")
+      == summary_of(
+        totals: "53 samples: 53 kept, 0 rejected",
+        overlaps: listing("""
+                           36-47mo
+          en /i/ ~ es /i/  0.57
+          """),
+        speakers: listing("""
+                           36-47mo
+          en /i/ ~ es /i/  1/4 (1 unclear)
+          """),
+        children: listing("""
+                           always apart  separated  merged  never apart  median age at separation
+          en /i/ ~ es /i/  0             1          1       0            42.0mo
+          """),
+      )
 
     files = ["summary.txt", "speakers_by_age.csv", "children.csv", "overlap.csv"]
     before = (files.map(rows_of), rows_of("bilingual.csv").sorted())
@@ -663,37 +681,21 @@ const ben = """
 
   """
 
-const closing_lines = """
-  Apart means an overlap below 0.2, and for one speaker also p below 0.05.
-  A - means too few samples or speakers. The minimums are 3 and 1.
-
-  """
-
-// What's printed after the totals, if both tables have only this line.
-fn bare_tables(line: Str) -> Text {
-  """
-    Overlap by age, over all speakers (0 is separate, and 1 is the same)
-    {line}
-
-    Speakers who keep two languages' vowels apart, of those compared
-    {line}
-
-    {closing_lines}
-    """
-}
-
 test "a bad scale rejects its sample, after a bad formant and before the screens" with scenarios {
   rows = scaled(ana, ["1.3"])
     + scaled(ben, ["NA", "0", "-1.4", "0.49", "3.01", `"1,4"`])
     + "ben,41,es,a,NA,2030,NA\nben,41,es,a,100,2030,9\n"
   with_inputs(scale_header + rows, far_i_targets, () => {
-    expect printed_with("--apart-below 0.2") == """
-      14 samples: 6 kept, 8 rejected
-        1 bad_formant: F1 or F2 isn't a number
-        7 bad_scale: its scale isn't a number from 0.5 to 3
-
-      {bare_tables("Apart wherever compared, and not listed: 1 pair")}
-      """
+    expect printed_with("--apart-below 0.2") == summary_of(
+      totals: """
+        14 samples: 6 kept, 8 rejected
+          1 bad_formant: F1 or F2 isn't a number
+          7 bad_scale: its scale isn't a number from 0.5 to 3
+        """,
+      overlaps: one_pair_apart,
+      speakers: one_pair_apart,
+      apart_below: "0.2",
+    )
   })
 }
 
@@ -704,35 +706,33 @@ test "two columns of scales are refused" with scenarios {
   })
 }
 
-// What's printed for two sessions in one band, up to any table of children.
-fn twelve_kept(overlap: Str, speakers: Str) -> Text {
-  """
-    12 samples: 12 kept, 0 rejected
-
-    Overlap by age, over all speakers (0 is separate, and 1 is the same)
-                     36-47mo
-    en /i/ ~ es /i/  {overlap}
-    Apart wherever compared, and not listed: 0 pairs
-
-    Speakers who keep two languages' vowels apart, of those compared
-                     36-47mo
-    en /i/ ~ es /i/  {speakers}
-    Apart wherever compared, and not listed: 0 pairs
-
-
-    """
+// What's printed for two sessions in one band, with `--apart-below 0.2`.
+fn twelve_kept(overlap: Str, speakers: Str, children: Str? = none) -> Text {
+  summary_of(
+    totals: "12 samples: 12 kept, 0 rejected",
+    overlaps: listing("""
+                       36-47mo
+      en /i/ ~ es /i/  {overlap}
+      """),
+    speakers: listing("""
+                       36-47mo
+      en /i/ ~ es /i/  {speakers}
+      """),
+    children: children,
+    apart_below: "0.2",
+  )
 }
 
 test "the lab's scale is used in place of the estimate" with scenarios {
   with_inputs(scale_header + scaled(ana, ["1.1"]) + scaled(ben, ["1.6"]), far_i_targets, () => {
-    expect printed_with("--apart-below 0.2") == twelve_kept("0.38", "1/2") + closing_lines
+    expect printed_with("--apart-below 0.2") == twelve_kept("0.38", "1/2")
     expect rows_of("sessions.csv") == ["ana,,40,6,0,1.1000,lab", "ben,,41,6,0,1.6000,lab"]
   })
 }
 
 test "an empty cell, or one of spaces, gives no scale" with scenarios {
   with_inputs(scale_header + scaled(ana, [""]) + scaled(ben, ["  "]), far_i_targets, () => {
-    expect printed_with("--apart-below 0.2") == twelve_kept("0.57", "1/2") + closing_lines
+    expect printed_with("--apart-below 0.2") == twelve_kept("0.57", "1/2")
   })
 }
 
@@ -753,7 +753,7 @@ test "a column of empty scales changes no report" with scenarios {
 test "a file can hold measured and unmeasured children, with the column anywhere" with scenarios {
   rows = ana.replace("ana", `"1.7",ana`) + ben.replace("ben", ",ben")
   with_inputs("Scale,{header}{rows}", far_i_targets, () => {
-    expect printed_with("--apart-below 0.2") == twelve_kept("0.38", "1/2") + closing_lines
+    expect printed_with("--apart-below 0.2") == twelve_kept("0.38", "1/2")
     expect rows_of("sessions.csv") == ["ana,,40,6,0,1.7000,lab", "ben,,41,6,0,1.4289,estimate"]
   })
 }
@@ -761,14 +761,12 @@ test "a file can hold measured and unmeasured children, with the column anywhere
 test "each of a child's sessions has its own scale" with scenarios {
   rows = scaled(ana, ["1.45"]) + scaled(ben.replace("ben,41", "ana,46"), [" 12e-1 "])
   with_inputs(scale_header + rows, far_i_targets, () => {
-    expect printed_with("--apart-below 0.2") == twelve_kept("0.37", "0/1") + """
-      Children followed over time
+    merged = listing("""
                        always apart  separated  merged  never apart  median age at separation
       en /i/ ~ es /i/  0             0          1       0            -
-      Apart wherever compared, and not listed: 0 pairs
+      """)
 
-      {closing_lines}
-      """
+    expect printed_with("--apart-below 0.2") == twelve_kept("0.37", "0/1", children: merged)
   })
 }
 
@@ -783,25 +781,31 @@ test "a measured session is never too small to scale, but is too small to compar
     """
 
   with_inputs(scale_header + rows, far_i_targets, () => {
-    expect printed_with("--apart-below 0.2") == """
-      6 samples: 4 kept, 2 rejected
-        2 too_few_to_scale: its session has fewer plausible samples than the minimum
-
-      {bare_tables("No pair has enough samples and speakers to be compared.")}
-      """
+    expect printed_with("--apart-below 0.2") == summary_of(
+      totals: """
+        6 samples: 4 kept, 2 rejected
+          2 too_few_to_scale: its session has fewer plausible samples than the minimum
+        """,
+      overlaps: no_pair,
+      speakers: no_pair,
+      apart_below: "0.2",
+    )
   })
 }
 
 test "measured samples are screened as any others, by their frequencies as written" with scenarios {
   rows = "{ana}ana,40,en,i,390,1700\nana,40,en,i,390,5001\nana,40,es,a,150,1900"
   with_inputs(scale_header + scaled(rows, ["1.3"]), far_i_targets, () => {
-    expect printed_with("--apart-below 0.2") == """
-      9 samples: 7 kept, 2 rejected
-        1 f2_out_of_range: no vowel has such an F2
-        1 stray: it's too far from the speaker's usual way of saying this vowel
-
-      {bare_tables("Apart wherever compared, and not listed: 1 pair")}
-      """
+    expect printed_with("--apart-below 0.2") == summary_of(
+      totals: """
+        9 samples: 7 kept, 2 rejected
+          1 f2_out_of_range: no vowel has such an F2
+          1 stray: it's too far from the speaker's usual way of saying this vowel
+        """,
+      overlaps: one_pair_apart,
+      speakers: one_pair_apart,
+      apart_below: "0.2",
+    )
   })
 }
 
@@ -880,24 +884,19 @@ test "measurements that are piped from a file with a report's name are left alon
 
     write_file("out/vowels.csv", same_u)
     expect Pipe.samples.run() == not_a_report("vowels.csv")
-    expect run_command("out/vowels.csv --targets adults.csv --min-samples 3 --out new").stdout
-      == """
-        8 samples: 8 kept, 0 rejected
-
-        Overlap by age, over all speakers (0 is separate, and 1 is the same)
-                         36-47mo
-        en /u/ ~ es /u/  1.00
-        Apart wherever compared, and not listed: 0 pairs
-
-        Speakers who keep two languages' vowels apart, of those compared
-                         36-47mo
-        en /u/ ~ es /u/  0/1
-        Apart wherever compared, and not listed: 0 pairs
-
-        Apart means an overlap below 0.5, and for one speaker also p below 0.05.
-        A - means too few samples or speakers. The minimums are 3 and 1.
-
-        """
+    by_name = run_command("out/vowels.csv --targets adults.csv --min-samples 3 --out new")
+    expect by_name.stdout
+      == summary_of(
+        totals: "8 samples: 8 kept, 0 rejected",
+        overlaps: listing("""
+                           36-47mo
+          en /u/ ~ es /u/  1.00
+          """),
+        speakers: listing("""
+                           36-47mo
+          en /u/ ~ es /u/  0/1
+          """),
+      )
   })
 }
 
@@ -1062,30 +1061,23 @@ test "each report gets the permissions that it last had, however many runs were 
 
 // The tests from here on are about visits in one month.
 
-// What's printed after the totals.
-fn all_separated(children: Int, age: Str) -> Text {
-  """
-    Overlap by age, over all speakers (0 is separate, and 1 is the same)
-    Apart wherever compared, and not listed: 1 pair
-
-    Speakers who keep two languages' vowels apart, of those compared
-    Apart wherever compared, and not listed: 1 pair
-
-    Children followed over time
-                     always apart  separated  merged  never apart  median age at separation
-    en /i/ ~ es /i/  0             {children}          0       0            {age}
-    Apart wherever compared, and not listed: 0 pairs
-
-    Apart means an overlap below 0.5, and for one speaker also p below 0.05.
-    A - means too few samples or speakers. The minimums are 3 and 1.
-
-    """
+// What's printed if every child separated the two /i/s within one band.
+fn all_separated(totals: Str, children: Int, age: Str) -> Text {
+  summary_of(
+    totals: totals,
+    overlaps: one_pair_apart,
+    speakers: one_pair_apart,
+    children: listing("""
+                       always apart  separated  merged  never apart  median age at separation
+      en /i/ ~ es /i/  0             {children}          0       0            {age}
+      """),
+  )
 }
 
 test "two visits in a month are followed by their exact ages" with scenarios {
   rows = session("ana,pre,40.1", usual_i, usual_i) + session("ana,post,40.9", usual_i, lower_i)
   with_inputs(labeled_header + rows, i_and_u_targets, () => {
-    expect printed_with("") == "16 samples: 16 kept, 0 rejected\n\n{all_separated(1, "40.0mo")}"
+    expect printed_with("") == all_separated("16 samples: 16 kept, 0 rejected", 1, "40.0mo")
     expect rows_of("children.csv") == ["ana,en,i,es,i,2,separated,40"]
   })
 }
@@ -1100,12 +1092,8 @@ test "an exact age is the lowest readable one in the month, and a tie goes by la
     + session("dee,post,45.6", usual_i, lower_i)
     + "dee,post,44.9,en,i,405,3320\ndee,post,45.1,en,i,NA,NA\n"
   with_inputs(labeled_header + rows, i_and_u_targets, () => {
-    expect printed_with("") == """
-      50 samples: 49 kept, 1 rejected
-        1 bad_formant: F1 or F2 isn't a number
-
-      {all_separated(3, "42.0mo")}
-      """
+    totals = "50 samples: 49 kept, 1 rejected\n  1 bad_formant: F1 or F2 isn't a number"
+    expect printed_with("") == all_separated(totals, 3, "42.0mo")
   })
 }
 
@@ -1147,11 +1135,6 @@ test "no label, order of rows or stray age has a child followed against their ex
 
 // The tests from here on are about the summary's warnings.
 
-fn split_warning(speakers: Str) -> Text {
-  "Warning: languages at one age are in separate sessions for {speakers}. "
-    + "Give them one session label."
-}
-
 test "a session label for each language is warned of" with scenarios {
   rows = labeled_header + said("ana,v1_en,40,en,u", usual_u) + said("ana,v1_es,40,es,u", usual_u)
   with_inputs(same_u, i_and_u_targets, () => {
@@ -1159,20 +1142,14 @@ test "a session label for each language is warned of" with scenarios {
     write_file("/dev/stdin", rows)
     result = run_command(piped_arguments)
     expect result.exit_code == 0 and read_file("out/summary.txt") == result.stdout
-    expect result.stdout == """
-      8 samples: 8 kept, 0 rejected
-      {split_warning("1 speaker")}
-
-      Overlap by age, over all speakers (0 is separate, and 1 is the same)
-      Apart wherever compared, and not listed: 1 pair
-
-      Speakers who keep two languages' vowels apart, of those compared
-      No pair has enough samples and speakers to be compared.
-
-      Apart means an overlap below 0.5, and for one speaker also p below 0.05.
-      A - means too few samples or speakers. The minimums are 3 and 1.
-
-      """
+    expect result.stdout == summary_of(
+      totals: """
+        8 samples: 8 kept, 0 rejected
+        {split_warning("1 speaker")}
+        """,
+      overlaps: one_pair_apart,
+      speakers: no_pair,
+    )
   })
 }
 
@@ -1204,10 +1181,6 @@ test "a speaker is warned of once, if two sessions at an age each kept a differe
   })
 }
 
-fn scales_warning(sessions: Str) -> Text {
-  "Warning: rows give different scales in {sessions}. See scale_from in sessions.csv."
-}
-
 test "a session whose rows give different scales is warned of, and marked" with scenarios {
   rows = "ana,v1,40,en,i,372,3120,1.2\n".repeat(3)
     + "ana,v1,40,es,i,525,3780,1.5\n".repeat(3)
@@ -1216,26 +1189,23 @@ test "a session whose rows give different scales is warned of, and marked" with 
     + "ben,v1,52,es,i,410,3250,NA\nben,v1,60,es,i,410,3250,1.1\n"
     + scaled(session("cai,v1,52", usual_i, usual_i), [""])
   with_inputs(full_header + rows, i_and_u_targets, () => {
-    expect printed_with("") == """
-      24 samples: 22 kept, 2 rejected
-        1 bad_scale: its scale isn't a number from 0.5 to 3
-        1 conflicting_age: its age is over a month from its session's
-      {scales_warning("1 session")}
-
-      Overlap by age, over all speakers (0 is separate, and 1 is the same)
-                       36-47mo  48-59mo
-      en /i/ ~ es /i/  0.00     1.00
-      Apart wherever compared, and not listed: 0 pairs
-
-      Speakers who keep two languages' vowels apart, of those compared
-                       36-47mo  48-59mo
-      en /i/ ~ es /i/  1/1      0/2
-      Apart wherever compared, and not listed: 0 pairs
-
-      Apart means an overlap below 0.5, and for one speaker also p below 0.05.
-      A - means too few samples or speakers. The minimums are 3 and 1.
-
-      """
+    expect printed_with("")
+      == summary_of(
+        totals: """
+          24 samples: 22 kept, 2 rejected
+            1 bad_scale: its scale isn't a number from 0.5 to 3
+            1 conflicting_age: its age is over a month from its session's
+          {scales_warning("1 session")}
+          """,
+        overlaps: listing("""
+                           36-47mo  48-59mo
+          en /i/ ~ es /i/  0.00     1.00
+          """),
+        speakers: listing("""
+                           36-47mo  48-59mo
+          en /i/ ~ es /i/  1/1      0/2
+          """),
+      )
 
     expect read_file("out/sessions.csv") == """
       speaker,session,age_months,kept,screened_out,scale,scale_from
@@ -1258,26 +1228,21 @@ test "both warnings come in order, under the reasons" with scenarios {
     + scaled(said("dee,b,40,es,u", usual_u), ["1.3"])
     + scaled(said("eva,a,40,en,u", usual_u) + said("eva,b,40,es,u", usual_u[..2]), [""])
   with_inputs(full_header + rows, i_and_u_targets, () => {
-    expect printed_with("") == """
-      49 samples: 45 kept, 4 rejected
-        1 bad_formant: F1 or F2 isn't a number
-        1 f1_out_of_range: no vowel has such an F1
-        2 too_few_to_scale: its session has fewer plausible samples than the minimum
-      {split_warning("2 speakers")}
-      {scales_warning("2 sessions")}
-
-      Overlap by age, over all speakers (0 is separate, and 1 is the same)
-                       36-47mo  48-59mo
-      en /u/ ~ es /u/  0.52     0.00
-      Apart wherever compared, and not listed: 0 pairs
-
-      Speakers who keep two languages' vowels apart, of those compared
-      No pair has enough samples and speakers to be compared.
-
-      Apart means an overlap below 0.5, and for one speaker also p below 0.05.
-      A - means too few samples or speakers. The minimums are 3 and 1.
-
-      """
+    expect printed_with("") == summary_of(
+      totals: """
+        49 samples: 45 kept, 4 rejected
+          1 bad_formant: F1 or F2 isn't a number
+          1 f1_out_of_range: no vowel has such an F1
+          2 too_few_to_scale: its session has fewer plausible samples than the minimum
+        {split_warning("2 speakers")}
+        {scales_warning("2 sessions")}
+        """,
+      overlaps: listing("""
+                         36-47mo  48-59mo
+        en /u/ ~ es /u/  0.52     0.00
+        """),
+      speakers: no_pair,
+    )
   })
 }
 
