@@ -1,163 +1,62 @@
 // These tests run the real main on a simulated machine.
 import csv
 import file_details
+import io
 import random
 import server/scenarios {
   CommandResult, check_concurrent, main_host, read_file, run_command, write_file,
 }
+import ./end_to_end/fixtures {
+  apart, far_i_targets, full_header, header, labeled_header, lower_i, mixed_rows, near_i_targets,
+  opposite_children, overlapping, said, same_u, scale_header, scaled, session, unclear, usual_i,
+  usual_u, within_one_band,
+}
+import ./end_to_end/wording {
+  listing, no_pair, one_pair_apart, scales_warning, split_warning, summary_of,
+}
 
-const usual_arguments = "in.csv --targets adults.csv --min-samples 3 --out out"
+pub const usual_arguments = "in.csv --targets adults.csv --min-samples 3 --out out"
 
 // A simulated machine has a device in place of the pipe, which a test fills by `write_file`.
-const piped_arguments = "/dev/stdin --targets adults.csv --min-samples 3 --out out"
+pub const piped_arguments = "/dev/stdin --targets adults.csv --min-samples 3 --out out"
 
 // Runs the scene on a machine that has just these two files, as in.csv and adults.csv.
-fn with_inputs(samples: Str, adults: Str, scene: fn()) {
+pub fn with_inputs(samples: Str, adults: Str, scene: fn()) {
   files = [("in.csv", samples.bytes), ("adults.csv", adults.bytes)]
   scenarios.run(main, autostart: false, files: files, scene)
 }
 
 // Runs the command with `options` after the usual ones, and expects it to succeed.
-fn printed_with(options: Str) -> Text {
+pub fn printed_with(options: Str) -> Text {
   result = run_command("{usual_arguments} {options}".trim())
   expect result.exit_code == 0 and result.stderr == ""
   result.stdout
 }
 
-fn refusal(message: Str) -> CommandResult {
+pub fn refusal(message: Str) -> CommandResult {
   CommandResult { exit_code: 2, stderr: "vowelspace: {message}\n" }
 }
 
-fn text_of(file: Str) -> Text {
+pub fn text_of(file: Str) -> Text {
   read_file("out/{file}") else panic("the report wasn't written")
 }
 
 // Returns a report's rows, without its header.
-fn rows_of(file: Str) -> List<Text> { text_of(file).lines()[1..].map(line => copy line) }
+pub fn rows_of(file: Str) -> List<Text> { text_of(file).lines()[1..].map(line => copy line) }
 
-// The first two sets of targets differ in how far the English /i/ is from the Spanish.
-const near_i_targets = "language,vowel,f1,f2\nen,i,300,2300\nes,i,280,2200\nes,a,700,1400\n"
-const far_i_targets = "language,vowel,f1,f2\nen,i,300,2700\nes,i,380,2400\nes,a,800,1500\n"
+pub fn chart() -> Text { text_of("charts.svg") }
+
+pub fn files_in_out() -> Map<Text, List<u8>> {
+  var files = main_host().edit_disk(disk => copy disk.files)
+  files.retain((path, _) => path.starts_with("out/"))
+  files
+}
+
+// A run makes fewer changes to the disk than this, even if it clears up after a killed one.
+pub const most_changes = 210
 
 const i_and_u_targets =
   "language,vowel,f1,f2\nen,i,310,2600\nen,u,350,1400\nes,i,350,2520\nes,u,370,880\n"
-
-const header = "speaker,age_months,language,vowel,f1,f2\n"
-const labeled_header = "speaker,session,age_months,language,vowel,f1,f2\n"
-const scale_header = "speaker,age_months,language,vowel,f1,f2,scale\n"
-const full_header = "speaker,session,age_months,language,vowel,f1,f2,scale\n"
-
-// Each English /i/ here is named for how it compares with `spanish_i`. Their overlaps are 0.016,
-// 0.400 and 0.984.
-const apart: List<Text> = ["364,3445", "416,3458", "390,3627"]
-const unclear: List<Text> = ["416,3224", "468,3237", "442,3406"]
-const overlapping: List<Text> = ["462,3081", "514,3094", "488,3263"]
-const spanish_i: List<Text> = ["468,3055", "520,3068", "494,3237"]
-
-// These suit either language. `lower_i` is well apart from `usual_i`.
-const usual_i: List<Text> = ["400,3300", "420,3380", "390,3400", "410,3250"]
-const lower_i: List<Text> = ["550,2800", "570,2880", "540,2900", "560,2750"]
-const usual_u: List<Text> = ["450,1300", "470,1380", "440,1400", "460,1250"]
-
-// Returns a row for each pair of frequencies.
-fn said(labels: Str, hertz: [Text]) -> Text { hertz.map(pair => "{labels},{pair}\n").join("") }
-
-// Returns the rows of a session that has /i/ in both languages.
-fn session(labels: Str, english: [Text], spanish: [Text] = spanish_i) -> Text {
-  said("{labels},en,i", english) + said("{labels},es,i", spanish)
-}
-
-// Ends each row with the next of the cells, going round them.
-fn scaled(rows: Str, cells: [Str]) -> Text {
-  var text = ""
-  for i, row in rows.lines() { text.add("{row},{cells[i % cells.size]}\n") }
-  text
-}
-
-// A whole file, of one child who says /u/ the same way in both languages.
-const same_u = labeled_header + said("ana,v1,40,en,u", usual_u) + said("ana,v1,40,es,u", usual_u)
-
-// Three of these are kept, and three are rejected for different reasons.
-const mixed_rows = """
-  ana,30,en,i,450,3450
-  ana,30,es,a,1050,2100
-  ana,30,es,a,NA,2100
-  ben,50,es,a,900,1800
-  ana,30,es,i,440,3150
-  ana,30,es,i,90,3300
-  """
-
-// Returns a whole summary. Each part is given without its heading or its last line feed.
-fn summary_of(
-  totals: Str,
-  overlaps: Str,
-  speakers: Str,
-  children: Str? = none,
-  apart_below: Str = "0.5",
-  min_speakers: Int = 1,
-) -> Text {
-  over_time = if children is some(rows) { "\nChildren followed over time\n{rows}\n" } else { "" }
-  """
-    {totals}
-
-    Overlap by age, over all speakers (0 is separate, and 1 is the same)
-    {overlaps}
-
-    Speakers who keep two languages' vowels apart, of those compared
-    {speakers}
-    {over_time}
-    Apart means an overlap below {apart_below}, and for one speaker also p below 0.05.
-    A - means too few samples or speakers. The minimums are 3 and {min_speakers}.
-
-    """
-}
-
-const unlisted_label = "Apart wherever compared, and not listed:"
-
-// Returns one of the summary's tables, with its last line.
-fn listing(rows: Str, unlisted: Str = "0 pairs") -> Text { "{rows}\n{unlisted_label} {unlisted}" }
-
-// These stand in place of a table that has no rows.
-const one_pair_apart = "{unlisted_label} 1 pair"
-const no_pair = "No pair has enough samples and speakers to be compared."
-
-fn split_warning(speakers: Str) -> Text {
-  "Warning: languages at one age are in separate sessions for {speakers}. "
-    + "Give them one session label."
-}
-
-fn scales_warning(sessions: Str) -> Text {
-  "Warning: rows give different scales in {sessions}. See scale_from in sessions.csv."
-}
-
-test "every line is accounted for" with scenarios {
-  with_inputs(header + mixed_rows, near_i_targets, () => {
-    result = run_command(usual_arguments)
-    expect result.exit_code == 0 and result.stderr == ""
-    expect result.stdout.starts_with("""
-      6 samples: 3 kept, 3 rejected
-        1 bad_formant: F1 or F2 isn't a number
-        1 f1_out_of_range: no vowel has such an F1
-        1 too_few_to_scale: its session has fewer plausible samples than the minimum
-      """)
-
-    expect read_file("out/summary.txt") == result.stdout
-    expect rows_of("kept.csv") == [
-      "2,ana,,30,en,i,3.029,13.945,0.000",
-      "6,ana,,30,es,i,2.960,13.337,0.341",
-      "3,ana,,30,es,a,6.525,10.641,0.000",
-    ]
-    expect rows_of("rejected.csv") == ["4,bad_formant", "5,too_few_to_scale", "7,f1_out_of_range"]
-    expect rows_of("sessions.csv") == ["ana,,30,3,1,1.5000,estimate", "ben,,50,0,1,,"]
-  })
-}
-
-test "a file with no samples gives empty reports" with scenarios {
-  with_inputs(header, near_i_targets, () => {
-    expect run_command(usual_arguments).stdout.starts_with("0 samples: 0 kept, 0 rejected\n")
-    expect rows_of("kept.csv").is_empty()
-  })
-}
 
 test "the minimum counts kept samples, on each side of a comparison" with scenarios {
   rows = "ana,30,en,i,300,2300\nana,30,es,a,700,1400\n".repeat(3)
@@ -186,15 +85,6 @@ test "a band pools its sessions, and counts each speaker once" with scenarios {
   })
 }
 
-// Each of these has three samples of each vowel, and a scale of 1.
-const opposite_children = """
-  ana,30,en,i,345,2000
-  ana,30,es,i,246.4,2500
-  ben,30,en,i,276,2500
-  ben,30,es,i,308,2000
-
-  """.repeat(3)
-
 test "children who separate two vowels in opposite ways both keep them apart" with scenarios {
   merged = "cy,30,en,i,290,2250\ncy,30,es,i,290,2250\n".repeat(3)
   quiet = "di,40,en,i,290,2250\ndi,40,es,i,290,2250\n".repeat(2)
@@ -221,8 +111,6 @@ test "a band's samples don't count toward a speaker's minimum" with scenarios {
     expect rows_of("overlap.csv")[0].starts_with("24-35mo,en,i,6,es,i,6,0.")
   })
 }
-
-fn chart() -> Text { text_of("charts.svg") }
 
 test "a vowel is drawn only from the minimum on" with scenarios {
   rows = "{opposite_children}ana,30,en,i,345,2000\nben,30,en,i,276,2500"
@@ -285,14 +173,6 @@ test "a label can't put a character that XML forbids in the chart" with scenario
   })
 }
 
-test "a vowel that's scaled to below 0 Bark is still listed" with scenarios {
-  rows = "a,30,en,i,2000,5000\na,30,es,i,2000,5000\na,30,es,a,150,400\n"
-  with_inputs(header + rows, near_i_targets, () => {
-    expect run_command(usual_arguments).exit_code == 0
-    expect rows_of("kept.csv")[2].starts_with("4,a,,30,es,a,-0.002,0.834,")
-  })
-}
-
 test "input that can't be used is refused before anything is written" with scenarios {
   with_inputs(header + mixed_rows, near_i_targets, () => {
     expect run_command("x --targets adults.csv --min-samples 3 --out out")
@@ -338,9 +218,6 @@ test "the targets are never overwritten" (report: reports.Report) with scenarios
     expect read_file(report.file) == near_i_targets
   })
 }
-
-// A run makes fewer changes to the disk than this, even if it clears up after a killed one.
-const most_changes = 210
 
 test "a disk that fails never leaves old reports among new ones" with scenarios {
   set_time_limit(120s)
@@ -424,8 +301,6 @@ test "two runs into one folder take turns" with scenarios {
   )
 }
 
-// The tests from here on are about what's said of each speaker.
-
 const three_children = header + """
   ana,40,en,i,364,3445
   ana,40,en,i,416,3458
@@ -481,18 +356,6 @@ test "a speaker is apart only if p is below the significance" with scenarios {
       == expected.replace("1/3 (1 unclear)", "2/3").replace("0.05", "0.3")
   })
 }
-
-const within_one_band: List<Text> = [
-  session("ana,c,46", unclear),
-  session("ana,b,42", apart),
-  session("ana,z,37", overlapping),
-  session("ben,b,40.1", apart),
-  session("ben,a,40.9", overlapping),
-  session("cai,a,38", overlapping),
-  session("cai,b,45", apart[..2]),
-  session("dee,a,36", unclear),
-  session("dee,b,47", unclear),
-]
 
 test "a speaker counts once in a band, by their last clear verdict" with scenarios {
   columns = "age,language_a,vowel_a,language_b,vowel_b,speakers,apart,overlapping,unclear"
@@ -666,8 +529,6 @@ test "the order of sessions changes no verdict, count or course" with scenarios 
     expect (files.map(rows_of), rows_of("bilingual.csv").sorted()) == before
   })
 }
-
-// The tests from here on are about scales that the lab gives.
 
 const ana = session("ana,40", apart)
 
@@ -858,8 +719,6 @@ test "a scale counts across a month's end, but not from a row whose age conflict
   })
 }
 
-// The tests from here on are about input that comes by a pipe.
-
 table Pipe | inputs: Str                       | text: Str {
   samples  | "/dev/stdin --targets adults.csv" | same_u
   targets  | "in.csv --targets /dev/stdin"     | i_and_u_targets
@@ -900,12 +759,6 @@ test "measurements that are piped from a file with a report's name are left alon
   })
 }
 
-fn files_in_out() -> Map<Text, List<u8>> {
-  var files = main_host().edit_disk(disk => copy disk.files)
-  files.retain((path, _) => path.starts_with("out/"))
-  files
-}
-
 // What a file with a report's name may hold. # stands for that report's header.
 table Contents   | text: Str      | may_go: Bool {
   empty          | ""             | true
@@ -943,8 +796,6 @@ test "a run on a pipe replaces a CSV file only if it's empty or has that report'
     expect finished.size == reports.Report.all.size
   })
 }
-
-// The tests from here on are about the reports' permissions.
 
 fn mode_of(report: reports.Report) -> Int? {
   main_host().run_function(() => file_details.metadata("out/{report.file}", follow: false)?.mode)
@@ -1059,8 +910,6 @@ test "each report gets the permissions that it last had, however many runs were 
   })
 }
 
-// The tests from here on are about visits in one month.
-
 // What's printed if every child separated the two /i/s within one band.
 fn all_separated(totals: Str, children: Int, age: Str) -> Text {
   summary_of(
@@ -1132,8 +981,6 @@ test "no label, order of rows or stray age has a child followed against their ex
     expect rows_of("speakers_by_age.csv")[0].starts_with("36-47mo,en,i,es,i,1,{counts},")
   })
 }
-
-// The tests from here on are about the summary's warnings.
 
 test "a session label for each language is warned of" with scenarios {
   rows = labeled_header + said("ana,v1_en,40,en,u", usual_u) + said("ana,v1_es,40,es,u", usual_u)
