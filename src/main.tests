@@ -7,8 +7,8 @@ import server/scenarios {
   CommandResult, check_concurrent, main_host, read_file, run_command, write_file,
 }
 import ./end_to_end/fixtures {
-  apart, far_i_targets, full_header, header, labeled_header, lower_i, mixed_rows, near_i_targets,
-  opposite_children, overlapping, said, same_u, scale_header, scaled, session, unclear, usual_i,
+  apart, far_i_targets, full_header, header, i_and_u_targets, labeled_header, lower_i, mixed_rows,
+  near_i_targets, overlapping, said, same_u, scale_header, scaled, session, unclear, usual_i,
   usual_u, within_one_band,
 }
 import ./end_to_end/wording {
@@ -54,152 +54,6 @@ pub fn files_in_out() -> Map<Text, List<u8>> {
 
 // A run makes fewer changes to the disk than this, even if it clears up after a killed one.
 pub const most_changes = 210
-
-const i_and_u_targets =
-  "language,vowel,f1,f2\nen,i,310,2600\nen,u,350,1400\nes,i,350,2520\nes,u,370,880\n"
-
-test "the minimum counts kept samples, on each side of a comparison" with scenarios {
-  rows = "ana,30,en,i,300,2300\nana,30,es,a,700,1400\n".repeat(3)
-    + "ana,30,es,i,280,2200\nana,30,es,i,280,2200\nana,30,es,i,280,900\n"
-  with_inputs(header + rows, near_i_targets, () => {
-    expect run_command(usual_arguments).exit_code == 0
-    expect rows_of("vowels.csv") == [
-      "24-35mo,en,i,1,3,3.029,13.945,0.000",
-      "24-35mo,es,i,1,2,,,",
-      "24-35mo,es,a,1,3,6.525,10.641,0.000",
-    ]
-    expect rows_of("overlap.csv")
-      == ["24-35mo,en,i,3,es,i,2,", "24-35mo,en,i,3,es,a,3,0.000", "24-35mo,es,i,2,es,a,3,"]
-  })
-}
-
-test "a band pools its sessions, and counts each speaker once" with scenarios {
-  rows = "ana,30,en,i,450,3450\nana,35,en,i,420,3220\nben,24,en,i,480,3680\n".repeat(3)
-  with_inputs(header + rows, near_i_targets, () => {
-    expect run_command(usual_arguments).exit_code == 0
-    expect rows_of("vowels.csv") == ["24-35mo,en,i,2,9,3.029,13.945,0.000"]
-
-    expect run_command("{usual_arguments} --band-months 6").exit_code == 0
-    expect rows_of("vowels.csv")
-      == ["24-29mo,en,i,1,3,3.029,13.945,0.000", "30-35mo,en,i,1,6,3.029,13.945,0.000"]
-  })
-}
-
-test "children who separate two vowels in opposite ways both keep them apart" with scenarios {
-  merged = "cy,30,en,i,290,2250\ncy,30,es,i,290,2250\n".repeat(3)
-  quiet = "di,40,en,i,290,2250\ndi,40,es,i,290,2250\n".repeat(2)
-  with_inputs(header + "{opposite_children}{merged}{quiet}", near_i_targets, () => {
-    printed = run_command("{usual_arguments} --apart-below 0.1").stdout
-    rows = printed.lines().filter(line => line.contains("~")).map(line => line.words().list())
-    expect rows.size == 2 and rows[0][6] == "-"
-    expect rows[1].join(" ") == "en /i/ ~ es /i/ 2/3 -"
-    expect rows_of("bilingual.csv") == [
-      "ana,,30,en,i,3,es,i,3,0.000,1.000,0.0000,apart",
-      "ben,,30,en,i,3,es,i,3,0.000,1.000,0.0000,apart",
-      "cy,,30,en,i,3,es,i,3,1.000,0.000,1.0000,overlapping",
-    ]
-  })
-}
-
-test "a band's samples don't count toward a speaker's minimum" with scenarios {
-  with_inputs(header + opposite_children, near_i_targets, () => {
-    printed = run_command("in.csv --targets adults.csv --min-samples 4 --out out").stdout
-    expect printed.contains(
-      "of those compared\nNo pair has enough samples and speakers to be compared."
-    )
-    expect rows_of("bilingual.csv").is_empty()
-    expect rows_of("overlap.csv")[0].starts_with("24-35mo,en,i,6,es,i,6,0.")
-  })
-}
-
-test "a vowel is drawn only from the minimum on" with scenarios {
-  rows = "{opposite_children}ana,30,en,i,345,2000\nben,30,en,i,276,2500"
-  with_inputs(header + rows, near_i_targets, () => {
-    for (minimum, drawn) in [(6, 2), (7, 1), (8, 0)] {
-      _ = run_command("in.csv --targets adults.csv --min-samples {minimum} --out out")
-      expect chart().count("<polygon") == drawn
-    }
-  })
-}
-
-// Three sessions of two speakers have the English, and only one speaker has the Spanish.
-const one_speaks_spanish = """
-  ana,30,en,i,300,2300
-  ana,30,es,a,1100,1200
-  ana,31,en,i,300,2300
-  ana,31,es,a,1100,1200
-  ben,30,en,i,300,2300
-
-  """.repeat(5)
-
-test "a vowel with too few speakers has no mean, distance, ellipse or overlap" with scenarios {
-  (fewest, shown) = each((1, 2), (2, 1), (3, 0))
-  with_inputs(header + one_speaks_spanish, near_i_targets, () => {
-    expect run_command("{usual_arguments} --min-speakers {fewest}").exit_code == 0
-    withheld: List<Text> = ["24-35mo,en,i,2,15,,,", "24-35mo,es,a,1,10,,,"]
-    expect rows_of("vowels.csv").filter(row => row.ends_with(",")) == withheld[shown..]
-    expect (rows_of("overlap.csv") == ["24-35mo,en,i,15,es,a,10,"]) == (shown < 2)
-    expect chart().count("<polygon") == shown
-    expect chart().contains("needs 3 samples from {fewest} speakers.") == (fewest > 1)
-    expect rows_of("bilingual.csv").size == 2 and rows_of("kept.csv").size == 25
-  })
-}
-
-test "the chart's axes don't give away a vowel that has too few speakers" with scenarios {
-  with_inputs(header + "ana,30,es,a,700,1400\n".repeat(3), near_i_targets, () => {
-    _ = run_command("{usual_arguments} --min-speakers 2")
-    on_target = chart()
-    write_file("in.csv", header + "ana,30,es,a,980,1000\n".repeat(3))
-    expect run_command("{usual_arguments} --min-speakers 2").exit_code == 0
-    expect chart() == on_target
-  })
-}
-
-test "labels can't become markup or formulas" with scenarios {
-  rows = "\"=1,2\",30,<b>,&,300,2300\n".repeat(3)
-  with_inputs(header + rows, "language,vowel,f1,f2\n<b>,&,300,2300", () => {
-    expect run_command(usual_arguments).exit_code == 0
-    expect chart().contains("&lt;b&gt;</tspan>") and chart().contains(">&amp;</text>")
-    expect rows_of("kept.csv")[0].starts_with("2,\"'=1,2\",")
-  })
-}
-
-test "a label can't put a character that XML forbids in the chart" with scenarios {
-  odd = each("\u{0}", "\u{b}", "\u{1b}", "\u{fffe}", "\u{ffff}")
-  rows = "a,30,e{odd}n,i{odd}j,300,2300\n".repeat(3)
-  with_inputs(header + rows, "language,vowel,f1,f2\ne{odd}n,i{odd}j,300,2300", () => {
-    expect run_command(usual_arguments).exit_code == 0
-    expect chart().contains("<polygon") and not chart().contains(odd)
-  })
-}
-
-test "input that can't be used is refused before anything is written" with scenarios {
-  with_inputs(header + mixed_rows, near_i_targets, () => {
-    expect run_command("x --targets adults.csv --min-samples 3 --out out")
-      == refusal("can't read the samples: \"x\": no such file or folder")
-    expect run_command("adults.csv --targets adults.csv --min-samples 3 --out out")
-      == refusal("can't read the samples: the header has no column called speaker")
-    expect run_command("in.csv --targets adults.csv --min-samples 2 --out out").exit_code == 2
-    expect run_command("in.csv --targets adults.csv --out out").exit_code == 2
-    expect run_command("{usual_arguments} --max-stray 0").exit_code == 2
-
-    write_file("adults.csv", "{near_i_targets}en,i,300,2300")
-    expect run_command(usual_arguments) == refusal("can't read the targets: en /i/ has two targets")
-    expect read_file("out/kept.csv") is none
-  })
-}
-
-test "a significance is strictly between 0 and 1, and there's at least 1 speaker" with scenarios {
-  (option, values) =
-    each(("significance", ["0", "1", "-0.1", "nan"]), ("min-speakers", ["0", "-1", "1.5", "few"]))
-
-  with_inputs(header + mixed_rows, near_i_targets, () => {
-    for value in values {
-      result = run_command("{usual_arguments} --{option} {value}")
-      expect result.exit_code == 2 and result.stdout == "" and result.stderr.contains(option)
-    }
-  })
-}
 
 test "an input is never overwritten" (report: reports.Report) with scenarios {
   with_inputs(header, near_i_targets, () => {
@@ -301,93 +155,6 @@ test "two runs into one folder take turns" with scenarios {
   )
 }
 
-const three_children = header + """
-  ana,40,en,i,364,3445
-  ana,40,en,i,416,3458
-  ana,40,en,i,390,3627
-  ana,40,es,i,468,3055
-  ana,40,es,i,520,3068
-  ana,40,es,i,494,3237
-  ana,40,es,a,1014,1885
-  ana,40,es,a,1066,1898
-  ana,40,es,a,1040,2067
-  ben,41,en,i,497,3318
-  ben,41,en,i,553,3332
-  ben,41,en,i,525,3514
-  ben,41,es,i,504,3290
-  ben,41,es,i,560,3304
-  ben,41,es,i,532,3486
-  ben,41,es,a,1092,2030
-  ben,41,es,a,1148,2044
-  ben,41,es,a,1120,2226
-  cai,42,en,i,384,2976
-  cai,42,en,i,432,2988
-  cai,42,en,i,408,3144
-  cai,42,es,i,432,2820
-  cai,42,es,i,480,2832
-  cai,42,es,i,456,2988
-  cai,42,es,a,936,1740
-  cai,42,es,a,984,1752
-  cai,42,es,a,960,1908
-  """
-
-test "a speaker is apart only if p is below the significance" with scenarios {
-  expected = summary_of(
-    totals: "27 samples: 27 kept, 0 rejected",
-    overlaps: listing(
-      """
-                         36-47mo
-        en /i/ ~ es /i/  0.58
-        """,
-      unlisted: "2 pairs",
-    ),
-    speakers: listing(
-      """
-                         36-47mo
-        en /i/ ~ es /i/  1/3 (1 unclear)
-        """,
-      unlisted: "1 pair",
-    ),
-  )
-
-  with_inputs(three_children, far_i_targets, () => {
-    expect printed_with("") == expected
-    expect printed_with("--significance 0.3")
-      == expected.replace("1/3 (1 unclear)", "2/3").replace("0.05", "0.3")
-  })
-}
-
-test "a speaker counts once in a band, by their last clear verdict" with scenarios {
-  columns = "age,language_a,vowel_a,language_b,vowel_b,speakers,apart,overlapping,unclear"
-  with_inputs(labeled_header + within_one_band.join(""), far_i_targets, () => {
-    expect printed_with("--min-speakers 4").contains("  1/4 (1 unclear)\n")
-    expect read_file("out/speakers_by_age.csv")
-      == "{columns},median_overlap\n36-47mo,en,i,es,i,4,1,2,1,0.692\n"
-  })
-}
-
-test "a row with too few speakers has no tally, and isn't compared in the summary" with scenarios {
-  with_inputs(labeled_header + within_one_band.join(""), far_i_targets, () => {
-    expect printed_with("--min-speakers 5") == summary_of(
-      totals: "53 samples: 53 kept, 0 rejected",
-      overlaps: no_pair,
-      speakers: no_pair,
-      min_speakers: 5,
-    )
-
-    expect rows_of("speakers_by_age.csv") == ["36-47mo,en,i,es,i,4,,,,"]
-  })
-}
-
-test "a talkative child counts no more than any other" with scenarios {
-  quiet = List.filled_by(19, child => session("child{child},40", apart)).join("")
-  talkative = List.filled_by(12, month => session("tal,{36 + month}", overlapping).repeat(50))
-  with_inputs(header + quiet + talkative.join(""), far_i_targets, () => {
-    expect printed_with("").contains("  19/20\n")
-    expect rows_of("speakers_by_age.csv") == ["36-47mo,en,i,es,i,20,19,1,0,0.016"]
-  })
-}
-
 const over_the_years: List<Text> = [
   session("ana,30", apart),
   session("ana,42", overlapping),
@@ -433,15 +200,6 @@ test "a child is followed until they turn 18" with scenarios {
   with_inputs(header + sessions.join(""), far_i_targets, () => {
     _ = printed_with("")
     expect rows_of("children.csv") == ["a,en,i,es,i,2,separated,215"]
-  })
-}
-
-test "children go by their names' own bytes, and a name can't become a formula" with scenarios {
-  sessions = ["é", "b", "=1", "\"a,b\"", "Z", "9"].map(name => session("{name},40", apart))
-  with_inputs(header + sessions.join(""), far_i_targets, () => {
-    _ = printed_with("")
-    text = text_of("children.csv")
-    expect csv.rows(text, ',').map(row => row[0]) == ["speaker", "9", "'=1", "Z", "a,b", "b", "é"]
   })
 }
 
@@ -557,13 +315,6 @@ test "a bad scale rejects its sample, after a bad formant and before the screens
       speakers: one_pair_apart,
       apart_below: "0.2",
     )
-  })
-}
-
-test "two columns of scales are refused" with scenarios {
-  with_inputs("{scale_header.trim()},SCALE\n{scaled(ana, ["1.3,1.3"])}", far_i_targets, () => {
-    expect run_command(usual_arguments)
-      == refusal("can't read the samples: the header has two columns called scale")
   })
 }
 

@@ -4,6 +4,9 @@
 pub const near_i_targets = "language,vowel,f1,f2\nen,i,300,2300\nes,i,280,2200\nes,a,700,1400\n"
 pub const far_i_targets = "language,vowel,f1,f2\nen,i,300,2700\nes,i,380,2400\nes,a,800,1500\n"
 
+pub const i_and_u_targets =
+  "language,vowel,f1,f2\nen,i,310,2600\nen,u,350,1400\nes,i,350,2520\nes,u,370,880\n"
+
 pub const header = "speaker,age_months,language,vowel,f1,f2\n"
 pub const labeled_header = "speaker,session,age_months,language,vowel,f1,f2\n"
 pub const scale_header = "speaker,age_months,language,vowel,f1,f2,scale\n"
