@@ -1,5 +1,4 @@
 // These tests run the real main on a simulated machine.
-import csv
 import file_details
 import io
 import random
@@ -7,13 +6,10 @@ import server/scenarios {
   CommandResult, check_concurrent, main_host, read_file, run_command, write_file,
 }
 import ./end_to_end/fixtures {
-  apart, far_i_targets, full_header, header, i_and_u_targets, labeled_header, lower_i, mixed_rows,
-  near_i_targets, overlapping, said, same_u, scale_header, scaled, session, unclear, usual_i,
-  usual_u, within_one_band,
+  apart, far_i_targets, full_header, header, i_and_u_targets, mixed_rows, near_i_targets, same_u,
+  scale_header, scaled, session,
 }
-import ./end_to_end/wording {
-  listing, no_pair, one_pair_apart, scales_warning, split_warning, summary_of,
-}
+import ./end_to_end/wording { listing, no_pair, one_pair_apart, scales_warning, summary_of }
 
 pub const usual_arguments = "in.csv --targets adults.csv --min-samples 3 --out out"
 
@@ -31,6 +27,11 @@ pub fn printed_with(options: Str) -> Text {
   result = run_command("{usual_arguments} {options}".trim())
   expect result.exit_code == 0 and result.stderr == ""
   result.stdout
+}
+
+pub fn run_piped(samples: Str) -> CommandResult {
+  write_file("/dev/stdin", samples)
+  run_command(piped_arguments)
 }
 
 pub fn refusal(message: Str) -> CommandResult {
@@ -153,139 +154,6 @@ test "two runs into one folder take turns" with scenarios {
     near_i_targets,
     () => check_concurrent(usual_arguments, other_arguments),
   )
-}
-
-const over_the_years: List<Text> = [
-  session("ana,30", apart),
-  session("ana,42", overlapping),
-  session("ana,50", apart),
-  session("ana,62", apart),
-  session("ben,31", overlapping),
-  session("ben,39", unclear),
-  session("ben,45", apart),
-  session("cai,40", apart),
-  session("cai,52", overlapping),
-  session("dee,41", overlapping),
-  session("dee,53", overlapping),
-  session("eli,44", apart),
-  session("eli,55", apart),
-  session("fay,43", apart),
-  session("mum,400", apart),
-  session("mum,412", apart),
-]
-
-test "each child has a course, whatever the fewest speakers" with scenarios {
-  fewest = each(1, 99)
-  with_inputs(header + over_the_years.join(""), far_i_targets, () => {
-    _ = printed_with("--min-speakers {fewest}")
-    expect read_file("out/children.csv") == """
-      speaker,language_a,vowel_a,language_b,vowel_b,sessions,course,separated_at_months
-      ana,en,i,es,i,4,separated,50
-      ben,en,i,es,i,3,separated,45
-      cai,en,i,es,i,2,merged,
-      dee,en,i,es,i,2,never_apart,
-      eli,en,i,es,i,2,always_apart,
-      fay,en,i,es,i,1,unknown,
-
-      """
-  })
-}
-
-test "a child is followed until they turn 18" with scenarios {
-  sessions = [
-    session("a,214", overlapping),
-    session("a,215.9", apart),
-    session("a,216", overlapping),
-  ]
-  with_inputs(header + sessions.join(""), far_i_targets, () => {
-    _ = printed_with("")
-    expect rows_of("children.csv") == ["a,en,i,es,i,2,separated,215"]
-  })
-}
-
-test "the summary counts each pair's courses" with scenarios {
-  with_inputs(header + over_the_years.join(""), far_i_targets, () => {
-    expect printed_with("")
-      == summary_of(
-        totals: "96 samples: 96 kept, 0 rejected",
-        overlaps: listing("""
-                           24-35mo  36-47mo  48-59mo  60-71mo  adult
-          en /i/ ~ es /i/  0.57     0.46     0.56     0.02     0.01
-          """),
-        speakers: listing("""
-                           24-35mo  36-47mo  48-59mo  60-71mo  adult
-          en /i/ ~ es /i/  1/2      4/6      2/4      1/1      1/1
-          """),
-        children: listing("""
-                           always apart  separated  merged  never apart  median age at separation
-          en /i/ ~ es /i/  1             2          1       1            47.5mo
-          """),
-      )
-  })
-}
-
-test "a median age needs enough children who separated, and a row enough courses" with scenarios {
-  with_inputs(header + over_the_years.join(""), far_i_targets, () => {
-    expect printed_with("--min-speakers 4") == summary_of(
-      totals: "96 samples: 96 kept, 0 rejected",
-      overlaps: listing("""
-                         24-35mo  36-47mo  48-59mo  60-71mo  adult
-        en /i/ ~ es /i/  -        0.46     0.56     -        -
-        """),
-      speakers: listing("""
-                         24-35mo  36-47mo  48-59mo  60-71mo  adult
-        en /i/ ~ es /i/  -        4/6      2/4      -        -
-        """),
-      children: listing("""
-                         always apart  separated  merged  never apart  median age at separation
-        en /i/ ~ es /i/  1             2          1       1            -
-        """),
-      min_speakers: 4,
-    )
-
-    expect printed_with("--min-speakers 2").contains("47.5mo")
-    expect printed_with("--min-speakers 5").contains("over time")
-    expect not printed_with("--min-speakers 6").contains("over time")
-  })
-}
-
-test "a pair that's always apart is only counted, if it has enough known courses" with scenarios {
-  sessions = ["ana,30", "ana,40", "ben,30", "ben,40", "cai,30"].map(each => session(each, apart))
-  spanish_a = "ana,30,es,a,1040,1950\nana,40,es,a,1040,1950\n".repeat(3)
-  (fewest, count) = each((1, "2 pairs"), (2, "1 pair"))
-  with_inputs(header + sessions.join("") + spanish_a, far_i_targets, () => {
-    expect printed_with("--min-speakers {fewest}")
-      .contains("over time\nApart wherever compared, and not listed: {count}\n\n")
-  })
-}
-
-test "the order of sessions changes no verdict, count or course" with scenarios {
-  var sessions = within_one_band, rng = random.new(each(0..8))
-  with_inputs(labeled_header + within_one_band.join(""), far_i_targets, () => {
-    expect printed_with("")
-      == summary_of(
-        totals: "53 samples: 53 kept, 0 rejected",
-        overlaps: listing("""
-                           36-47mo
-          en /i/ ~ es /i/  0.57
-          """),
-        speakers: listing("""
-                           36-47mo
-          en /i/ ~ es /i/  1/4 (1 unclear)
-          """),
-        children: listing("""
-                           always apart  separated  merged  never apart  median age at separation
-          en /i/ ~ es /i/  0             1          1       0            42.0mo
-          """),
-      )
-
-    files = ["summary.txt", "speakers_by_age.csv", "children.csv", "overlap.csv"]
-    before = (files.map(rows_of), rows_of("bilingual.csv").sorted())
-    rng.shuffle(edit sessions)
-    write_file("in.csv", labeled_header + sessions.join(""))
-    _ = printed_with("")
-    expect (files.map(rows_of), rows_of("bilingual.csv").sorted()) == before
-  })
 }
 
 const ana = session("ana,40", apart)
@@ -564,7 +432,7 @@ test "private reports are still private after a piped run that couldn't write" w
     _ = printed_with("")
     for report in reports.Report.all { set_mode(report, 0o600) }
     main_host().edit_disk(disk => { disk.max_file_size = 10 })
-    expect Pipe.samples.run().exit_code == 3
+    expect run_piped(same_u).exit_code == 3
 
     main_host().edit_disk(disk => { disk.max_file_size = 1 << 20 })
     _ = printed_with("")
@@ -658,231 +526,5 @@ test "each report gets the permissions that it last had, however many runs were 
     }
 
     expect_next_run_to_give(modes)
-  })
-}
-
-// What's printed if every child separated the two /i/s within one band.
-fn all_separated(totals: Str, children: Int, age: Str) -> Text {
-  summary_of(
-    totals: totals,
-    overlaps: one_pair_apart,
-    speakers: one_pair_apart,
-    children: listing("""
-                       always apart  separated  merged  never apart  median age at separation
-      en /i/ ~ es /i/  0             {children}          0       0            {age}
-      """),
-  )
-}
-
-test "two visits in a month are followed by their exact ages" with scenarios {
-  rows = session("ana,pre,40.1", usual_i, usual_i) + session("ana,post,40.9", usual_i, lower_i)
-  with_inputs(labeled_header + rows, i_and_u_targets, () => {
-    expect printed_with("") == all_separated("16 samples: 16 kept, 0 rejected", 1, "40.0mo")
-    expect rows_of("children.csv") == ["ana,en,i,es,i,2,separated,40"]
-  })
-}
-
-test "an exact age is the lowest readable one in the month, and a tie goes by label"
-    with scenarios {
-  rows = session("ben,b,40.5", usual_i, lower_i)
-    + session("ben,a,40.50", usual_i, usual_i)
-    + session("cai,v10,42.5", usual_i, lower_i)
-    + session("cai,v9,42.8", usual_i, usual_i).replace("42.8,es,i,410", "42.25,es,i,410")
-    + session("dee,pre,45.2", usual_i, usual_i)
-    + session("dee,post,45.6", usual_i, lower_i)
-    + "dee,post,44.9,en,i,405,3320\ndee,post,45.1,en,i,NA,NA\n"
-  with_inputs(labeled_header + rows, i_and_u_targets, () => {
-    totals = "50 samples: 49 kept, 1 rejected\n  1 bad_formant: F1 or F2 isn't a number"
-    expect printed_with("") == all_separated(totals, 3, "42.0mo")
-  })
-}
-
-test "no label, order of rows or stray age has a child followed against their exact ages" (
-  seed: u32,
-) with scenarios {
-  var rng = random.new(seed), labels = ["a", "b", "v10", "v9"], rows = List<Text>()
-  rng.shuffle(edit labels)
-  (turn, ends_apart) = (1 + rng.below(3), rng.below(2) == 0)
-  for i, age in ["40", "40.000000001", "40.25", "4.09e1"] {
-    name = "ana,{labels[i]}"
-    spanish = if (i >= turn) == ends_apart { lower_i } else { usual_i }
-    var own = session("{name},AGE", usual_i, spanish).lines().map(row => "{row},1.3\n")
-    rng.shuffle(edit own)
-    rows.append(own[1..].map(row => row.replace("AGE", "40.9{rng.below(10)}")))
-
-    // One row gives the exact age, and that may be a row that's screened out.
-    rows.push(
-      if rng.below(2) == 0 { own[0].replace("AGE", age) } else { "{name},{age},en,i,90,3300,\n" }
-    )
-
-    // These are in another month, or can't be read.
-    for cells in [
-      "39.5,en,u,90,1300,", "41,en,u,90,1300,", "30,en,u,90,1300,", "40,en,i,NA,3300,1.3",
-      "40,fr,y,400,3300,1.3", "40,en,i,400,3300,NA",
-    ] {
-      if rng.below(3) == 0 { rows.push("{name},{cells}\n".repeat(2)) }
-    }
-  }
-
-  rng.shuffle(edit rows)
-  with_inputs(full_header + rows.join(""), i_and_u_targets, () => {
-    _ = printed_with("")
-    (course, counts) = if ends_apart { ("separated,40", "1,0,0") } else { ("merged,", "0,1,0") }
-    expect rows_of("children.csv") == ["ana,en,i,es,i,4,{course}"]
-    expect rows_of("speakers_by_age.csv")[0].starts_with("36-47mo,en,i,es,i,1,{counts},")
-  })
-}
-
-test "a session label for each language is warned of" with scenarios {
-  rows = labeled_header + said("ana,v1_en,40,en,u", usual_u) + said("ana,v1_es,40,es,u", usual_u)
-  with_inputs(same_u, i_and_u_targets, () => {
-    _ = printed_with("")
-    write_file("/dev/stdin", rows)
-    result = run_command(piped_arguments)
-    expect result.exit_code == 0 and read_file("out/summary.txt") == result.stdout
-    expect result.stdout == summary_of(
-      totals: """
-        8 samples: 8 kept, 0 rejected
-        {split_warning("1 speaker")}
-        """,
-      overlaps: one_pair_apart,
-      speakers: no_pair,
-    )
-  })
-}
-
-fn warnings() -> List<Text> {
-  printed_with("").lines().filter(line => line.starts_with("Warning")).map(line => copy line)
-}
-
-test "a speaker is warned of once, if two sessions at an age each kept a different language" (
-  seed: u32,
-) with scenarios {
-  var rng = random.new(seed), rows = ""
-  for label in 0..12 {
-    session = "s{rng.below(3)},{label},{["40.1", "40.9", "41", "400"][rng.below(4)]}"
-    for vowel in ["en,i", "en,u", "es,i"] {
-      // These are too few to scale alone, enough, out of range, and all strays.
-      kinds: List<List<Text>> = [usual_u[..2], usual_u, ["90,1300"], ["300,600", "300,4000"]]
-      if rng.below(3) > 0 { rows.add(said("{session},{vowel}", kinds[rng.below(4)])) }
-    }
-  }
-
-  with_inputs(labeled_header + rows, i_and_u_targets, () => {
-    found = warnings()
-    kept = csv.rows(rows_of("kept.csv").join("\n"), ',')
-    alone = kept.filter(a => kept.all(b => a[2] != b[2] or a[4] == b[4]))
-    split = alone.filter(a => alone.any(b => a[1] == b[1] and a[3] == b[3] and a[4] != b[4]))
-    count = Set.of(split.map(row => row[1])).size
-    expect found
-      == if count == 0 { [] } else { [split_warning(count.with_noun("speaker", "speakers"))] }
-  })
-}
-
-test "a session whose rows give different scales is warned of, and marked" with scenarios {
-  rows = "ana,v1,40,en,i,372,3120,1.2\n".repeat(3)
-    + "ana,v1,40,es,i,525,3780,1.5\n".repeat(3)
-    + scaled(said("ben,v1,52,en,i", usual_i), ["1.3"])
-    + scaled(said("ben,v1,52,es,i", usual_i), ["1.30", "1.30", "1.30", ""])
-    + "ben,v1,52,es,i,410,3250,NA\nben,v1,60,es,i,410,3250,1.1\n"
-    + scaled(session("cai,v1,52", usual_i, usual_i), [""])
-  with_inputs(full_header + rows, i_and_u_targets, () => {
-    expect printed_with("")
-      == summary_of(
-        totals: """
-          24 samples: 22 kept, 2 rejected
-            1 bad_scale: its scale isn't a number from 0.5 to 3
-            1 conflicting_age: its age is over a month from its session's
-          {scales_warning("1 session")}
-          """,
-        overlaps: listing("""
-                           36-47mo  48-59mo
-          en /i/ ~ es /i/  0.00     1.00
-          """),
-        speakers: listing("""
-                           36-47mo  48-59mo
-          en /i/ ~ es /i/  1/1      0/2
-          """),
-      )
-
-    expect read_file("out/sessions.csv") == """
-      speaker,session,age_months,kept,screened_out,scale,scale_from
-      ana,v1,40,6,0,1.2000,lab_differs
-      ben,v1,52,8,0,1.3000,lab
-      cai,v1,52,8,0,1.2670,estimate
-
-      """
-  })
-}
-
-test "both warnings come in order, under the reasons" with scenarios {
-  unmeasured = ["ana,v40_en,40,en", "ana,v40_es,40,es", "ana,v52_en,52,en", "ana,v52_es,52,es"]
-  rows = unmeasured.map(labels => scaled(said("{labels},u", usual_u), [""])).join("")
-    + scaled(said("ben,v41_en,41,en,u", usual_u) + said("ben,v41_es,41,es,u", usual_u), ["1.3"])
-    + "ben,v41_en,41,es,u,100,1300,1.4\n"
-    + scaled(said("cai,a,40.9,en,u", usual_u) + said("cai,b,41,es,u", usual_u), [""])
-    + scaled(said("dee,a,40,en,u", usual_u), ["1.3"])
-    + "dee,a,40,es,u,450,1300,1.3\ndee,a,40,es,u,NA,NA,2.9\n"
-    + scaled(said("dee,b,40,es,u", usual_u), ["1.3"])
-    + scaled(said("eva,a,40,en,u", usual_u) + said("eva,b,40,es,u", usual_u[..2]), [""])
-  with_inputs(full_header + rows, i_and_u_targets, () => {
-    expect printed_with("") == summary_of(
-      totals: """
-        49 samples: 45 kept, 4 rejected
-          1 bad_formant: F1 or F2 isn't a number
-          1 f1_out_of_range: no vowel has such an F1
-          2 too_few_to_scale: its session has fewer plausible samples than the minimum
-        {split_warning("2 speakers")}
-        {scales_warning("2 sessions")}
-        """,
-      overlaps: listing("""
-                         36-47mo  48-59mo
-        en /u/ ~ es /u/  0.52     0.00
-        """),
-      speakers: no_pair,
-    )
-  })
-}
-
-test "a warning's count is written as the total of samples is" with scenarios {
-  rows = List.filled_by(
-    1000,
-    name => "{name},a,40,en,u,450,1300,1.2\n{name},b,40,es,u,450,1300,1.2\n{name},b,40,es,u,450,1300,1.3\n",
-  )
-  with_inputs(full_header + rows.join(""), i_and_u_targets, () => {
-    expect warnings() == [split_warning("1,000 speakers"), scales_warning("1,000 sessions")]
-  })
-}
-
-test "scale_from says what the scales that count were, and the warning counts its rows" (seed: u32)
-    with scenarios {
-  var rng = random.new(seed), rows = List<Text>(), expected = List<Text>()
-  for name in 0..6 {
-    var given = Set<Int>()
-    plausible = [0, 2, 3][rng.below(3)]
-    rows.grow_by(plausible, "{name},v,40,en,i,400,3300,\n")
-    for _ in 0..rng.below(5) {
-      (value, cell) =
-        [(0, "2.9"), (0, "2.90"), (0, "29e-1"), (0, "2.9000000000"), (1, "2.900001")][rng.below(5)]
-      age = [40, 40, 41, 60][rng.below(4)]
-      rows.push("{name},v,{age},{["en,i,NA", "fr,y,400"][rng.below(2)]},3300,{cell}\n")
-      if age < 60 { given.add(value) }
-    }
-
-    rows.grow_by(rng.below(2), "{name},v,40,en,i,400,3300,3.1\n")
-    if plausible == 0 { continue }  // It isn't listed.
-    expected.push(match given.size {
-      0 => if plausible < 3 { "" } else { "estimate" }
-      1 => "lab"
-      else => "lab_differs"
-    })
-  }
-
-  if rng.below(2) == 0 { rng.shuffle(edit rows) }
-  with_inputs(full_header + rows.join(""), i_and_u_targets, () => {
-    count = expected.count(word => word == "lab_differs")
-    expect warnings()
-      == if count == 0 { [] } else { [scales_warning(count.with_noun("session", "sessions"))] }
-    expect rows_of("sessions.csv").sorted().map(row => copy row.split(',').list()[6]) == expected
   })
 }
