@@ -1,7 +1,10 @@
 // Each child's course over time, in children.csv and in the summary.
 import server/scenarios { read_file }
 import ../main { printed_with, rows_of, with_inputs }
-import ./fixtures { apart, far_i_targets, header, overlapping, session, unclear }
+import ./fixtures {
+  apart, far_i_targets, header, i_and_u_targets, labeled_header, lower_i, overlapping, session,
+  unclear, usual_i,
+}
 import ./wording { listing, summary_of }
 
 const over_the_years: List<Text> = [
@@ -105,5 +108,30 @@ test "a pair that's always apart is only counted, if it has enough known courses
   with_inputs(header + sessions.join("") + spanish_a, far_i_targets, () => {
     expect printed_with("--min-speakers {fewest}")
       .contains("over time\nApart wherever compared, and not listed: {count}\n\n")
+  })
+}
+
+test "the last band of children ends at 18, however wide the bands are" with scenarios {
+  rows = session("ana,a,99.9", usual_i, usual_i)
+    + session("ana,b,100", usual_i, usual_i)
+    + session("ana,c,215.9", usual_i, lower_i)
+    + session("ana,d,216", usual_i, usual_i)
+  with_inputs(labeled_header + rows, i_and_u_targets, () => {
+    expect printed_with("--band-months 100")
+      == summary_of(
+        totals: "32 samples: 32 kept, 0 rejected",
+        overlaps: listing("""
+                           0-99mo  100-199mo  200-215mo  adult
+          en /i/ ~ es /i/  1.00    1.00       0.00       1.00
+          """),
+        speakers: listing("""
+                           0-99mo  100-199mo  200-215mo  adult
+          en /i/ ~ es /i/  0/1     0/1        1/1        0/1
+          """),
+        children: listing("""
+                           always apart  separated  merged  never apart  median age at separation
+          en /i/ ~ es /i/  0             1          0       0            215.0mo
+          """),
+      )
   })
 }

@@ -1,9 +1,11 @@
 // A run never overwrites its own inputs, whether they're named or piped. test/outputs.sh tries real
 // pipes.
 import server/scenarios { CommandResult, read_file, run_command, write_file }
-import ../main { files_in_out, refusal, rows_of, text_of, usual_arguments, with_inputs }
+import ../main { files_in_out, refusal, rows_of, run_piped, text_of, usual_arguments, with_inputs }
 import ../reports
-import ./fixtures { header, i_and_u_targets, mixed_rows, near_i_targets, same_u }
+import ./fixtures {
+  header, i_and_u_targets, labeled_header, mixed_rows, near_i_targets, same_u, session, usual_i,
+}
 import ./wording { listing, summary_of }
 
 test "an input is never overwritten" (report: reports.Report) with scenarios {
@@ -21,6 +23,16 @@ test "the targets are never overwritten" (report: reports.Report) with scenarios
     expect run_command("in.csv --targets {report.file} --min-samples 3 --out .")
       == refusal("a report would overwrite an input, so choose another --out")
     expect read_file(report.file) == near_i_targets
+  })
+}
+
+test "samples that have a report's name aren't overwritten in their own folder" with scenarios {
+  samples = labeled_header + session("ana,v1,40", usual_i, usual_i)
+  with_inputs(samples, i_and_u_targets, () => {
+    write_file("lab/kept.csv", samples)
+    expect run_command("lab/kept.csv --targets adults.csv --min-samples 3 --out lab")
+      == refusal("a report would overwrite an input, so choose another --out")
+    expect read_file("lab/kept.csv") == samples
   })
 }
 
@@ -110,5 +122,15 @@ test "a run on a pipe replaces a CSV file only if it's empty or has that report'
     }
 
     expect finished.size == reports.Report.all.size
+  })
+}
+
+test "a run on a pipe refuses a sessions.csv from before scale_from" with scenarios {
+  samples = labeled_header + session("ana,v1,40", usual_i, usual_i)
+  earlier = "speaker,session,age_months,kept,screened_out,scale\nana,v1,40,8,0,1.2670\n"
+  with_inputs(samples, i_and_u_targets, () => {
+    write_file("out/sessions.csv", earlier)
+    expect run_piped(samples) == not_a_report("sessions.csv")
+    expect text_of("sessions.csv") == earlier
   })
 }

@@ -2,8 +2,8 @@
 import server/scenarios { read_file, run_command }
 import ../main { printed_with, rows_of, usual_arguments, with_inputs }
 import ./fixtures {
-  apart, far_i_targets, header, labeled_header, near_i_targets, opposite_children, overlapping,
-  session, within_one_band,
+  apart, far_i_targets, header, labeled_header, lower_i, near_i_targets, opposite_children,
+  overlapping, said, session, usual_i, within_one_band,
 }
 import ./wording { listing, summary_of }
 
@@ -94,5 +94,36 @@ test "a talkative child counts no more than any other" with scenarios {
   with_inputs(header + quiet + talkative.join(""), far_i_targets, () => {
     expect printed_with("").contains("  19/20\n")
     expect rows_of("speakers_by_age.csv") == ["36-47mo,en,i,es,i,20,19,1,0,0.016"]
+  })
+}
+
+test "three languages are compared in pairs, in a file that lists them in turn" with scenarios {
+  (mei, ben) = (`"Li, Mei",v1,40`, "ben,v1,41")
+  rows = said("{mei},en,i", usual_i)
+    + said("{ben},en,i", usual_i)
+    + said("{mei},es,i", lower_i)
+    + said("{ben},es,i", usual_i)
+    + said("{mei},zh,i", usual_i)
+    + said("{ben},zh,i", usual_i[..2])
+  adults = "language,vowel,f1,f2\nen,i,310,2600\nes,i,350,2520\nzh,i,300,2700\n"
+  with_inputs(labeled_header + rows, adults, () => {
+    expect printed_with("") == summary_of(
+      totals: "22 samples: 22 kept, 0 rejected",
+      overlaps: listing(
+        """
+                           36-47mo
+          en /i/ ~ zh /i/  0.99
+          """,
+        unlisted: "2 pairs",
+      ),
+      speakers: listing(
+        """
+                           36-47mo
+          en /i/ ~ es /i/  1/2
+          en /i/ ~ zh /i/  0/1
+          """,
+        unlisted: "1 pair",
+      ),
+    )
   })
 }
