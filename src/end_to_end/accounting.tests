@@ -1,6 +1,6 @@
 // Every line of the input is listed as kept or as rejected.
 import server/scenarios { read_file, run_command }
-import ../main { printed_with, rows_of, usual_arguments, with_inputs }
+import ../main { printed_with, rows_of, run_piped, text_of, usual_arguments, with_inputs }
 import ./fixtures {
   header, i_and_u_targets, labeled_header, lower_i, mixed_rows, near_i_targets, said, usual_i,
   usual_u,
@@ -33,6 +33,26 @@ test "a file with no samples gives empty reports" with scenarios {
   with_inputs(header, near_i_targets, () => {
     expect run_command(usual_arguments).stdout.starts_with("0 samples: 0 kept, 0 rejected\n")
     expect rows_of("kept.csv").is_empty()
+  })
+}
+
+test "each CSV report has its header once, from a file or a pipe" with scenarios {
+  with_inputs(header, near_i_targets, () => {
+    result = if each(false, true) { run_piped(header) } else { run_command(usual_arguments) }
+    expect result.exit_code == 0
+
+    (who, pair) = ("speaker,session,age_months", "language_a,vowel_a,language_b,vowel_b")
+    sides = "language_a,vowel_a,samples_a,language_b,vowel_b,samples_b"
+    expect text_of("kept.csv") == "line,{who},language,vowel,f1_bark,f2_bark,distance_bark\n"
+    expect text_of("rejected.csv") == "line,reason\n"
+    expect text_of("sessions.csv") == "{who},kept,screened_out,scale,scale_from\n"
+    expect text_of("bilingual.csv") == "{who},{sides},overlap,pillai,p,verdict\n"
+    expect text_of("vowels.csv")
+      == "age,language,vowel,speakers,samples,f1_bark,f2_bark,distance_bark\n"
+    expect text_of("overlap.csv") == "age,{sides},overlap\n"
+    expect text_of("speakers_by_age.csv")
+      == "age,{pair},speakers,apart,overlapping,unclear,median_overlap\n"
+    expect text_of("children.csv") == "speaker,{pair},sessions,course,separated_at_months\n"
   })
 }
 

@@ -2,7 +2,7 @@
 import csv
 import server/scenarios { run_command }
 import ../main { chart, printed_with, rows_of, text_of, usual_arguments, with_inputs }
-import ./fixtures { apart, far_i_targets, header, session }
+import ./fixtures { apart, far_i_targets, header, said, session, usual_u }
 
 test "labels can't become markup or formulas" with scenarios {
   rows = "\"=1,2\",30,<b>,&,300,2300\n".repeat(3)
@@ -28,5 +28,27 @@ test "children go by their names' own bytes, and a name can't become a formula" 
     _ = printed_with("")
     text = text_of("children.csv")
     expect csv.rows(text, ',').map(row => row[0]) == ["speaker", "9", "'=1", "Z", "a,b", "b", "é"]
+  })
+}
+
+test "a row that needs quotes has the cells that it would have without them" with scenarios {
+  rows = ["ana", `"a,b"`]
+    .map(name => session("{name},40", apart) + said("{name},40,es,@", usual_u))
+    .join("")
+  adults = "language,vowel,f1,f2\nen,i,300,2700\nes,i,380,2400\nes,@,500,1500\n"
+  with_inputs(header + rows, adults, () => {
+    _ = printed_with("")
+    expect rows_of("bilingual.csv") == [
+      `ana,,40,en,i,3,es,i,3,0.016,0.926,0.0203,apart`,
+      `ana,,40,en,i,3,es,"'@","4","0.000","0.995","0.0000","apart"`,
+      `"a,b",,40,en,i,3,es,i,3,0.016,0.926,0.0203,apart`,
+      `"a,b",,40,en,i,3,es,"'@","4","0.000","0.995","0.0000","apart"`,
+    ]
+    expect rows_of("children.csv") == [
+      `"a,b",en,i,es,i,1,unknown,`,
+      `"a,b","en","i","es","'@","1","unknown",""`,
+      `ana,en,i,es,i,1,unknown,`,
+      `"ana","en","i","es","'@","1","unknown",""`,
+    ]
   })
 }
