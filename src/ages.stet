@@ -1,17 +1,14 @@
 // Sorts sessions into age bands, and compares the vowels within a band.
 import ./clouds { Cloud, Shape }
 import ./corpus { ExactAge, Session }
-import ./normalize { Minimum, Outcome }
+import ./minimums { Minimums }
+import ./normalize { Outcome }
 import ./scales { Origin }
 import ./targets { VowelId }
 
 pub const adult_age = 18 * 12
 
 pub type BandWidth = Int where 1 <= it <= adult_age
-pub type MinSpeakers = Int where it >= 1, "must be at least 1"
-
-// The fewest samples and speakers that a group's statistic may rest on.
-pub data Minimums { samples: Minimum, speakers: MinSpeakers }
 
 // All that's remembered of a session: the sums for each of its vowels, in the targets' order.
 pub data Visit {

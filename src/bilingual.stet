@@ -2,7 +2,7 @@
 // say that: children who separate two vowels in different ways look as if they merged them.
 import ./ages { Summed, Visit }
 import ./clouds { Difference }
-import ./normalize { Minimum }
+import ./minimums { MinSamples }
 import ./targets { Target, VowelId }
 
 pub data Side { vowel: VowelId, count: Int }
@@ -24,7 +24,7 @@ pub fn Contrast.verdict(self, thresholds: Thresholds) -> Verdict {
 fn Side.of(summed: Summed) -> Side { Side { vowel: summed.vowel, count: summed.cloud.count } }
 
 // They're in two languages, and each has enough samples.
-pub spec fn are_comparable(a: Summed, b: Summed, targets: [Target], minimum: Minimum) -> Bool {
+pub spec fn are_comparable(a: Summed, b: Summed, targets: [Target], minimum: MinSamples) -> Bool {
   a.cloud.count >= minimum
     and b.cloud.count >= minimum
     and targets.get(a.vowel) is some(first)
@@ -33,7 +33,7 @@ pub spec fn are_comparable(a: Summed, b: Summed, targets: [Target], minimum: Min
 }
 
 // The pair's vowels, counts and statistics are all those of these two clouds.
-spec fn Contrast.is_of(self, a: Summed, b: Summed, minimum: Minimum) -> Bool {
+spec fn Contrast.is_of(self, a: Summed, b: Summed, minimum: MinSamples) -> Bool {
   @a == Side { vowel: a.vowel, count: a.cloud.count }
     and @b == Side { vowel: b.vowel, count: b.cloud.count }
     and a.cloud.shape(minimum) is some(first)
@@ -47,7 +47,7 @@ spec fn covers(
   a: Summed,
   b: Summed,
   targets: [Target],
-  minimum: Minimum,
+  minimum: MinSamples,
 ) -> Bool {
   not are_comparable(a, b, targets, minimum) or any pair in pairs { pair.is_of(a, b, minimum) }
 }
@@ -56,7 +56,7 @@ spec fn are_sound(
   pairs: [Contrast],
   vowels: [Summed],
   targets: [Target],
-  minimum: Minimum,
+  minimum: MinSamples,
 ) -> Bool {
   every pair in pairs {
     any j in 0..vowels.size {
@@ -69,7 +69,7 @@ spec fn are_sound(
 }
 
 // Returns the session's pairs that span two languages, and have enough samples to be compared.
-pub fn contrasts(visit: Visit, targets: [Target], minimum: Minimum) -> List<Contrast> {
+pub fn contrasts(visit: Visit, targets: [Target], minimum: MinSamples) -> List<Contrast> {
   spec vowels = visit.vowels
   claim every pair in result { pair.a.count >= minimum and pair.b.count >= minimum }
 

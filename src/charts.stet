@@ -2,8 +2,9 @@
 // to the right and F1 rises downward, so that the chart is a mouth that faces left.
 import markup
 import math
-import ./ages { Band, Minimums }
+import ./ages { Band }
 import ./clouds { Shape }
+import ./minimums { Minimums }
 import ./targets { Target }
 
 // Sizes are in pixels. A panel is a plot, with room around it for its title and axes.

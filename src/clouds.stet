@@ -1,7 +1,7 @@
 // Sums up a set of samples, and compares two such sets. A Cloud's sums are private, and the only
 // way to a statistic is `Cloud.shape`, which asks for the lab's minimum.
 import cpu/simd512
-import ./normalize { Minimum }
+import ./minimums { MinSamples }
 
 // The sums of F1 and F2 in Bark, of their products, and of the distances from the adult target.
 pub type Cloud {
@@ -139,7 +139,7 @@ pub type Shape {
 // area. It's 0.01 Bark squared, which is about what rounding to the nearest Hz or two hides.
 const least_variance = 0.0001
 
-pub fn Cloud.shape(self, minimum: Minimum) -> Shape? {
+pub fn Cloud.shape(self, minimum: MinSamples) -> Shape? {
   claim (result is not none) == (@count >= minimum)
 
   if @count < minimum { return none }

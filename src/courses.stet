@@ -1,10 +1,11 @@
 // Follows each child over time, to see whether a pair of vowels comes apart, and when.
-import ./ages { MinSpeakers, Visit, adult_age }
+import ./ages { Visit, adult_age }
 import ./bilingual { Verdict }
 import ./histories { Reading }
+import ./medians
+import ./minimums { MinSpeakers }
 import ./study { Settings }
 import ./targets { VowelPair }
-import ./medians
 
 // `separated` holds the age in months from which the pair has stayed apart.
 pub type Course = unknown | always_apart | never_apart | separated(Size) | merged

@@ -4,14 +4,15 @@ import cores
 import io
 import system
 import tasks
-import ./ages { BandWidth, MinSpeakers }
+import ./ages { BandWidth }
 import ./bilingual { Thresholds }
 import ./charts
 import ./clouds
 import ./corpus
 import ./courses
 import ./following
-import ./normalize { Minimum, Screening }
+import ./minimums { MinSamples, MinSpeakers }
+import ./normalize { Screening }
 import ./pipeline { Input, Unreadable }
 import ./reports { Drafts, NotAReport }
 import ./stitching { Scattered }
@@ -53,7 +54,7 @@ data Options {
   // a CSV of speaker, age_months, language, vowel, f1, f2 and maybe session and scale
   samples: cli.File,
   targets: cli.File,              // the adult targets: a CSV of language, vowel, f1 and f2
-  min_samples: Minimum,           // the fewest samples that a comparison may rest on
+  min_samples: MinSamples,        // the fewest samples that a comparison may rest on
   min_speakers: MinSpeakers = 1,  // the fewest speakers that a group's statistic may rest on
   out: cli.File,                  // where to write the reports
   band_months: BandWidth = 12,    // the width of an age band

@@ -4,6 +4,7 @@ import ./clouds { Cloud }
 import ./grouping { Grouped, Span, are_apart, count_in_slot, times_at }
 import ./kernels { Point }
 import ./medians
+import ./minimums { MinSamples }
 import ./reasons { Reason, Rejection, times_rejected }
 import ./samples { Run, Samples, times_in }
 import ./strays
@@ -11,10 +12,7 @@ import ./targets { Target, VowelId }
 
 part proofs/normalize
 
-// It takes three points to have a spread in two dimensions.
-pub type Minimum = Int where it >= 3, "must be at least 3"
-
-pub data Screening { minimum: Minimum, max_stray: F32 }
+pub data Screening { minimum: MinSamples, max_stray: F32 }
 
 // What's kept of one vowel in one session, and where that starts in the outcome's columns.
 pub data Kept { vowel: VowelId, start: Size, cloud: Cloud }

@@ -21,7 +21,7 @@ fn every_vowel(factor: F32) -> Samples {
   said
 }
 
-fn outcome_of(take said: Samples, minimum: Minimum = 3) -> Outcome {
+fn outcome_of(take said: Samples, minimum: MinSamples = 3) -> Outcome {
   said.screen()
   runs = [Run { start: 0, size: said.slots.size }]
   normalize_session(said, runs, none, adults, Screening { minimum, max_stray: 2.5 })

@@ -1,9 +1,10 @@
 // Normalizes sessions, and accounts for each of their rows. A few sessions are taken at a time, and
 // their lines of the reports are written out at once, so only their sums need to be remembered.
-import ./ages { BandWidth, MinSpeakers, Minimums, Visit }
+import ./ages { BandWidth, Visit }
 import ./bilingual { Thresholds }
 import ./corpus { Corpus, Session, SessionKey, times_filed }
 import ./kept_lines { Buffer }
+import ./minimums { MinSpeakers, Minimums }
 import ./normalize { Kept, Screening, times_kept }
 import ./reasons { Reason, Rejection, times_rejected }
 import ./samples

@@ -1,9 +1,10 @@
 // Writes the report that's printed on the terminal.
 import unicode
-import ./ages { Band, Minimums }
+import ./ages { Band }
 import ./bilingual { Thresholds }
 import ./clouds
 import ./courses { Cohort }
+import ./minimums { Minimums }
 import ./reasons { Reason }
 import ./study { Study }
 import ./tallies

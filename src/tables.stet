@@ -1,12 +1,13 @@
 // Writes the CSV reports.
 import csv
-import ./ages { Band, Minimums }
+import ./ages { Band }
 import ./bilingual { Contrast, Thresholds, Verdict }
 import ./corpus { Session }
 import ./courses
 import ./digits
 import ./headings
 import ./kept_lines { Buffer }
+import ./minimums { Minimums }
 import ./normalize { Outcome }
 import ./reasons { Rejection }
 import ./reports { Drafts }

@@ -1,7 +1,8 @@
 // Counts the speakers in an age band who keep each pair of vowels apart.
-import ./ages { Band, MinSpeakers, Visit }
+import ./ages { Band, Visit }
 import ./histories { Reading }
 import ./medians
+import ./minimums { MinSpeakers }
 import ./study { Settings }
 import ./targets { VowelPair }
 
