@@ -1,5 +1,5 @@
 // Reads the lab's samples, and gathers them by session.
-import ./header { Columns }
+import ./input_columns { Columns }
 import ./quick { Layout, Values }
 import ./reasons { Reason, Rejection, times_rejected }
 import ./rows { Block }

@@ -1,13 +1,13 @@
 import io
 import sim
 import system { FakeDisk }
-import ./header { HeaderError }
+import ./input_columns { HeaderError }
 import ./pipeline { Input }
 import ./targets { Target }
 
 with Fs, Disk, FileInfo, FileControl = FakeDisk.new()
 
-const first_line = "speaker,age_months,language,vowel,f1,f2\n"
+const header = "speaker,age_months,language,vowel,f1,f2\n"
 
 fn corpus_of(text: Str, batch_bytes: Size = 1000) -> Corpus {
   io.save("samples.csv", text)
@@ -22,7 +22,7 @@ fn Corpus.rows_by_session(self) -> List<List<Int>> {
 }
 
 test "without a session column, a session is a speaker at one age, in any language" {
-  found = corpus_of("{first_line}a,36,en,i,1,2\nb,36,en,i,1,2\na,36.9,es,i,1,2\na,37,en,i,1,2\n")
+  found = corpus_of("{header}a,36,en,i,1,2\nb,36,en,i,1,2\na,36.9,es,i,1,2\na,37,en,i,1,2\n")
   expect found.rows_by_session() == [[0, 2], [1], [3]]
 }
 
@@ -56,7 +56,7 @@ test "a labeled session stays whole across a month's end, and rejects ages furth
   expect found.rejected.all(each => each.reason is :conflicting_age)
 }
 
-fn reason_of(line: Str) -> Reason { corpus_of("{first_line}{line}\n").rejected[0].reason }
+fn reason_of(line: Str) -> Reason { corpus_of("{header}{line}\n").rejected[0].reason }
 
 test "each kind of unreadable row has its reason" {
   expect reason_of(each("", " \r")) == :blank_line
@@ -75,7 +75,7 @@ test "a formant has to be a number" {
 test "a header that can't be used is refused" {
   expect corpus_of(each("", "\n", "\"speaker")) fails HeaderError.unreadable
   expect corpus_of("speaker,age,language,vowel,f1,f2") fails HeaderError.missing("age_months")
-  expect corpus_of("F1,{first_line}") fails HeaderError.repeated("f1")
+  expect corpus_of("F1,{header}") fails HeaderError.repeated("f1")
 }
 
 test "a table's columns and cells mean the same as samples and as targets" (_seed: u8) {
@@ -112,7 +112,7 @@ table Line | text: Str {
 }
 
 test "where the batches end makes no difference" (lines: List<Line>, batch_bytes: u8) {
-  text = "{first_line}{lines.map(line => line.text).join("")}"
+  text = "{header}{lines.map(line => line.text).join("")}"
   found = corpus_of(text, Int(batch_bytes) + 1)
   whole = corpus_of(text, 1 << 20)
   expect (found.first_line, found.samples, found.sessions, found.rejected)
@@ -196,18 +196,18 @@ test "a repeated scale isn't taken from a line that vector code didn't read" {
   lines = "{start},NA,x\n".repeat(each(13..18))
     + "{start},{cell},\"x,y\"\n"
     + "{start},{cell},x\n".repeat(40)
-  found = corpus_of("{first_line.trim()},scale,word\n{lines}", 1 << 20)
+  found = corpus_of("{header.trim()},scale,word\n{lines}", 1 << 20)
   expect found.sessions[0].size() == 41 and found.sessions[0].measured.median() == 1.25
 }
 
 test "a line may be longer than a block's window" {
   line = "{"a".repeat(each(65_380, 65_500, 70_000))},36,en,i,400,2900\r\n"
-  expect corpus_of("{first_line}{line}b,36,en,i,1,2\n{line}").rows_by_session() == [[0, 2], [1]]
+  expect corpus_of("{header}{line}b,36,en,i,1,2\n{line}").rows_by_session() == [[0, 2], [1]]
 }
 
 test "what's left of an earlier block, or in the margin, isn't taken for rows" {
   (line, count) = ("a,36,en,i,400,2900\n", each(260..280))
   targets = Targets.read("language,vowel,f1,f2\nen,i,300,2300")
-  layout = Layout(Columns.of(first_line.trim()), targets)
+  layout = Layout(Columns.of(header.trim()), targets)
   expect read_batch(line.repeat(4000), count * line.size, layout).row_count == count
 }

@@ -7,7 +7,7 @@ import tasks
 import ./batches { Plan }
 import ./collecting { Chapter, Collector }
 import ./corpus { Corpus, Gathered, Session, line_after_header }
-import ./header { Columns, HeaderError }
+import ./input_columns { Columns, HeaderError }
 import ./quick { Layout }
 import ./reports { Drafts }
 import ./rows

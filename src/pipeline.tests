@@ -8,7 +8,7 @@ import ./summary
 
 with Fs, Disk, FileInfo, FileControl = FakeDisk.new()
 
-const first_line = "speaker,session,age_months,language,vowel,f1,f2\n"
+const header = "speaker,session,age_months,language,vowel,f1,f2\n"
 
 fn adults() -> Targets {
   Targets.read("language,vowel,f1,f2\nen,i,300,2300\nes,i,280,2200")
@@ -25,7 +25,7 @@ fn settings() -> Settings {
   }
 }
 
-fn input_of(lines: Str, batch_bytes: Size, columns: Str = first_line) -> Input {
+fn input_of(lines: Str, batch_bytes: Size, columns: Str = header) -> Input {
   io.save("in.csv", "{columns}{lines}")
   Input.open("in.csv", adults(), batch_bytes)
 }
@@ -108,7 +108,7 @@ test "a session gets the median of the lab's scales, wherever its rows and batch
 
   trace(lines)
   size = Int(batch_bytes) + 10
-  input = input_of(lines, size, "{first_line.trim()},scale\n")
+  input = input_of(lines, size, "{header.trim()},scale\n")
   found = some(streamed(input)) catch Scattered(_) { none }
   whole = in_jobs(input.read_whole(size), samples_per_job)
   expect found == whole or (found is none and not is_in_order)
@@ -182,8 +182,8 @@ test "samples that change in any way once they're opened are refused, streamed o
   lines = three_sessions.replace("400", each("400", "410")).repeat(2)
   size = three_sessions.size + each(-30..=30)
   file = io.open_to_write("in.csv")
-  file.write_at(first_line.size, lines)
-  file.resize(first_line.size + size)
+  file.write_at(header.size, lines)
+  file.resize(header.size + size)
 
   expect streamed(input) fails Unreadable { .. }
   expect input.read_whole() fails Unreadable { .. }

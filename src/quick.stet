@@ -2,7 +2,7 @@
 // and a session that's the same as on the line before. It leaves anything else for the caller.
 import masks
 import cpu/simd512
-import ./header { Columns }
+import ./input_columns { Columns }
 import ./kernels { lanes }
 import ./rows { Block, LineSet, Positions, max_groups, max_lines, window_size }
 import ./samples { Slot }

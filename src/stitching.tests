@@ -1,5 +1,5 @@
 import sim
-import ./header { Columns }
+import ./input_columns { Columns }
 import ./quick { Layout }
 import ./rows
 import ./targets { Targets }

@@ -1,6 +1,6 @@
 // The adult targets, which are also the list of vowels that the program knows.
 import csv
-import ./header { find_column }
+import ./input_columns { find_column }
 import ./kernels { Point }
 
 pub data Target { language: Text, vowel: Text, f1: F32, f2: F32 }

@@ -11,8 +11,8 @@ test "a vowel is found by its language and its symbol" {
 test "targets that can't be used are refused" {
   expect Targets.read("") fails TargetError.empty
   expect read_rows(each("", "\n \n,,,\n")) fails TargetError.empty
-  expect Targets.read("language,vowel,f1") fails header.HeaderError.missing("f2")
-  expect Targets.read("language,vowel,f1,f2,F1") fails header.HeaderError.repeated("f1")
+  expect Targets.read("language,vowel,f1") fails input_columns.HeaderError.missing("f2")
+  expect Targets.read("language,vowel,f1,f2,F1") fails input_columns.HeaderError.repeated("f1")
   expect read_rows(each("\nen,i,300", "\nen,i,300,2,300")) fails TargetError.miscounted(3)
   expect read_rows(each("en,i,NA,2300", "en,i,300,")) fails TargetError.not_a_number(2)
   expect read_rows(each("en,,300,2300", ",i,300,2300")) fails TargetError.unlabeled

@@ -1,4 +1,4 @@
-// Finds the columns of a CSV file by their names, in either case.
+// Finds the columns of an input file by the names in its header, in either case.
 import ./rows
 
 // The position of each column. Any others are ignored.
