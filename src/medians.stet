@@ -84,11 +84,11 @@ pub simd fn of_both(first: [F32], second: [F32], count: Size) -> (F32, F32) {
   (a.median(first, count), b.median(second, count))
 }
 
-// Finds a median the plain way, for the reports. Of an even number, it's the mean of the middle
-// two.
-pub fn of(values: [F64]) -> F64 {
+// Finds a median by sorting, for a list that isn't padded. Of an even number, it's the mean of the
+// middle two.
+pub fn of(take values: List<F64>) -> F64 {
   require not values.is_empty()
 
-  sorted = values.sorted_by(value => value)
-  (sorted[(sorted.size - 1) / 2] + sorted[sorted.size / 2]) / 2.0
+  values.sort_by(value => value)
+  (values[(values.size - 1) / 2] + values[values.size / 2]) / 2.0
 }

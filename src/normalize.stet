@@ -66,15 +66,14 @@ const most_votes = 3
 // of its first few samples. So one that's mispronounced is outvoted however often it was said, and
 // so is one whose only sample was mistracked.
 fn estimate_scale(usuals: [Usual], targets: [Target]) -> F32 {
-  var ratios = List<F32>()
+  var ratios = List<F64>()
   for usual in usuals {
     target = targets[usual.vowel]
     ratio = (usual.f1 / target.f1 * (usual.f2 / target.f2)).sqrt()
     ratios.grow_by(min(usual.span.count, most_votes), ratio)
   }
 
-  ratios.sort_by(ratio => ratio)
-  (ratios[(ratios.size - 1) / 2] + ratios[ratios.size / 2]) / 2.0
+  F32(medians.of(ratios))
 }
 
 // Each of the vowel's kept samples is a row of `runs` that was said as that vowel, and is placed
