@@ -1,9 +1,9 @@
 // Sorts sessions into age bands, and compares the vowels within a band.
 import ./clouds { Cloud, Shape }
-import ./corpus { ExactAge, Session }
 import ./minimums { Minimums }
 import ./normalize { Outcome }
 import ./scales { Origin }
+import ./sessions { ExactAge, Session }
 import ./targets { VowelId }
 
 pub const adult_age = 18 * 12

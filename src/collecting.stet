@@ -1,7 +1,8 @@
 // Joins the findings of a streamed file's stretches into one study, and notices a session that
 // turns up in two of them.
-import ./corpus { Corpus, SessionKey, line_after_header }
+import ./corpus { Corpus, line_after_header }
 import ./kept_lines { Buffer }
+import ./sessions { SessionKey }
 import ./study { Findings, Settings, Study, are_distinct }
 import ./tables { Lines }
 

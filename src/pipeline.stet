@@ -6,11 +6,12 @@ import system
 import tasks
 import ./batches { Plan }
 import ./collecting { Chapter, Collector }
-import ./corpus { Corpus, Gathered, Session, line_after_header }
+import ./corpus { Corpus, Gathered, line_after_header }
 import ./input_columns { Columns, HeaderError }
 import ./quick { Layout }
 import ./reports { Drafts }
 import ./rows
+import ./sessions { Session }
 import ./stitching { Cut, Scattered, Stitcher, Stretch }
 import ./study { Findings, Settings, Study, are_distinct }
 import ./targets { Targets }

@@ -1,6 +1,7 @@
 // Puts parsed batches back in order, and hands out sessions as soon as they seem complete, which is
 // when another session's rows follow.
-import ./corpus { Corpus, Gathered, Name, SessionKey, line_after_header, names_in }
+import ./corpus { Corpus, Gathered, line_after_header, names_in }
+import ./sessions { Name, SessionKey }
 
 // A session's rows aren't all together, so it can't be normalized until the whole file is read.
 pub data Scattered {}

@@ -2,12 +2,13 @@
 // their lines of the reports are written out at once, so only their sums need to be remembered.
 import ./ages { BandWidth, Visit }
 import ./bilingual { Thresholds }
-import ./corpus { Corpus, Session, SessionKey, times_filed }
+import ./corpus { Corpus, times_filed }
 import ./kept_lines { Buffer }
 import ./minimums { MinSpeakers, Minimums }
 import ./normalize { Kept, Screening, times_kept }
 import ./reasons { Reason, Rejection, times_rejected }
 import ./samples
+import ./sessions { Session, SessionKey }
 import ./tables { Lines, VowelCells }
 import ./targets { Target }
 

@@ -2,7 +2,6 @@
 import csv
 import ./ages { Band }
 import ./bilingual { Contrast, Thresholds, Verdict }
-import ./corpus { Session }
 import ./courses
 import ./digits
 import ./headings
@@ -11,6 +10,7 @@ import ./minimums { Minimums }
 import ./normalize { Outcome }
 import ./reasons { Rejection }
 import ./reports { Drafts }
+import ./sessions { Session }
 import ./tallies
 import ./targets { Target, VowelPair }
 

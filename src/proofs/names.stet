@@ -16,10 +16,6 @@ spec fn is_index(positions: Map<List<u8>, Size>, sessions: [Session]) -> Bool {
   }
 }
 
-spec fn key_name(key: SessionKey) -> Name {
-  Name { speaker: key.0.bytes, label: key.1.bytes, age: key.2 }
-}
-
 spec fn is_renumbered(was: Session, now: Session, at: Int) -> Bool {
   now.speaker == was.speaker
     and now.label == was.label
