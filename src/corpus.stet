@@ -1,12 +1,10 @@
 // Reads the lab's samples, and gathers them by session.
-import ./input_columns { Columns }
 import ./quick { Layout, Values }
 import ./reasons { Reason, Rejection, times_rejected }
 import ./rows { Block }
+import ./sample_cells { Naming, name_in, read_entry, read_formant, read_naming, read_scale }
 import ./samples { Run, Samples, times_in }
-import ./scales
-import ./sessions { ExactAge, Name, Session, SessionKey, key_name, name_of }
-import ./targets { Targets, VowelId }
+import ./sessions { Name, Session, SessionKey, key_name, name_of }
 
 part proofs/corpus, proofs/names
 
@@ -104,49 +102,6 @@ fn write_key(edit key: List<u8>, speaker: [u8], label: [u8], age: Size) {
   key.extend(label)
 }
 
-data Naming { speaker: [u8], label: [u8], age: Size, exact_age: ExactAge }
-data Entry { vowel: VowelId, f1: F32, f2: F32, scale: F32? }
-
-// Returns the completed months, and the age as it's given.
-fn read_age(cell: [u8]) -> (Size, ExactAge)? {
-  if cell.parse_digits(10) is some(months) { return (try Size.of(months), F64(months)) }
-  exact = try ExactAge.of(try cell.to_float())
-  (try Size.of(try exact.floor().to_int()), exact)
-}
-
-fn read_formant(cell: [u8]) -> F32 { cell.to_f32() else fail Reason.bad_formant }
-
-spec fn name_in(cells: [[u8]], columns: Columns) -> Name? {
-  label: [u8] = if columns.session is some(column) { try cells.get(column) } else { [] }
-  name_of(try cells.get(columns.speaker), label, (try read_age(try cells.get(columns.age))).0)
-}
-
-fn read_naming(cells: [[u8]], columns: Columns) -> Naming {
-  claim if succeeds {
-    name_in(cells, columns) == some(name_of(result.speaker, result.label, result.age))
-  }
-
-  if cells.size != columns.count { fail Reason.malformed_row }
-  speaker = cells[columns.speaker]
-  label = if columns.session is some(column) { cells[column] } else { speaker[..0] }
-  if speaker.is_empty() or (label.is_empty() and columns.session is not none) {
-    fail Reason.missing_label
-  }
-
-  (age, exact_age) = read_age(cells[columns.age]) else fail Reason.bad_age
-  Naming { speaker, label, age, exact_age }
-}
-
-fn read_scale(cells: [[u8]], columns: Columns) -> F32? {
-  scales.read_cell(cells[try columns.scale])
-}
-
-fn read_entry(cells: [[u8]], columns: Columns, targets: Targets) -> Entry {
-  vowel = targets.find(cells[columns.language], cells[columns.vowel]) else fail Reason.no_target
-  (f1, f2) = (read_formant(cells[columns.f1]), read_formant(cells[columns.f2]))
-  Entry { vowel, f1, f2, scale: read_scale(cells, columns) }
-}
-
 // Counts the next row as rejected.
 fn Gathered.reject(edit self, reason: Reason) {
   claim @row_count == old @row_count + 1
@@ -170,15 +125,16 @@ fn Gathered.accept(edit self, session: Size, count: Size, name: ProofOnly<Name?>
 // at that row.
 fn Gathered.find_or_start(edit self, naming: Naming) -> Size {
   claim @row_count == old @row_count
-  claim @sessions.get(result)?.name() == some(name_of(naming.speaker, naming.label, naming.age))
+  claim @sessions.get(result)?.name()
+    == some(name_of(naming.speaker, naming.label, naming.age.months))
 
-  write_key(edit @key, naming.speaker, naming.label, naming.age)
+  write_key(edit @key, naming.speaker, naming.label, naming.age.months)
   position = @positions.get_or_insert(@key, @sessions.size)
   if position == @sessions.size {
     (some(speaker), some(label)) = (naming.speaker.utf8(), naming.label.utf8())
       else panic("only a line in UTF-8 is split into cells")
     runs: List<Run> = [Run { start: @row_count, size: 0 }]
-    @sessions.push(Session { speaker, label, age: naming.age, runs })
+    @sessions.push(Session { speaker, label, age: naming.age.months, runs })
   }
 
   position
@@ -207,7 +163,7 @@ fn Gathered.add_cells(edit self, cells: [[u8]], layout: Layout) -> Size? {
   position = @find_or_start(naming)
   @samples.put(@row_count, samples.slot_of(entry.vowel), entry.f1, entry.f2)
   if entry.scale is some(scale) { @sessions[position].measured.add([scale]) }
-  @sessions[position].lower_age(naming.exact_age)
+  @sessions[position].lower_age(naming.age.exact)
   @accept(position, 1, proof_only(name_in(cells, layout.columns)))
   position
 }

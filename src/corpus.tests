@@ -1,9 +1,9 @@
 import io
 import sim
 import system { FakeDisk }
-import ./input_columns { HeaderError }
+import ./input_columns { Columns, HeaderError }
 import ./pipeline { Input }
-import ./targets { Target }
+import ./targets { Target, Targets }
 
 with Fs, Disk, FileInfo, FileControl = FakeDisk.new()
 
