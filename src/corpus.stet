@@ -6,6 +6,7 @@ import ./sample_cells { Naming, name_in, read_entry, read_formant, read_naming, 
 import ./samples { Run, Samples, times_in }
 import ./sessions { Name, Session, SessionKey, key_name, name_of }
 
+part corpus/filing, corpus/blocks
 part proofs/corpus, proofs/names
 
 pub type Corpus {
@@ -100,181 +101,6 @@ fn write_key(edit key: List<u8>, speaker: [u8], label: [u8], age: Size) {
   key.put_le64(u64(speaker.size))
   key.extend(speaker)
   key.extend(label)
-}
-
-// Counts the next row as rejected.
-fn Gathered.reject(edit self, reason: Reason) {
-  claim @row_count == old @row_count + 1
-
-  @rejected.push(Rejection { row: @row_count, reason })
-  @row_count += 1
-  @names = proof_only(@names + [none])
-}
-
-// Counts the next rows as a session's. Their samples have been stored.
-fn Gathered.accept(edit self, session: Size, count: Size, name: ProofOnly<Name?>) {
-  proved require session >= @sessions.size or name == some(@sessions[session].name())
-  claim @row_count == old @row_count + count
-
-  @sessions[session].add(Run { start: @row_count, size: count })
-  @row_count += count
-  @names = proof_only(@names + range_list(0, count).map(_ => name))
-}
-
-// Returns the position of the session that the next row names. A new one starts with an empty run
-// at that row.
-fn Gathered.find_or_start(edit self, naming: Naming) -> Size {
-  claim @row_count == old @row_count
-  claim @sessions.get(result)?.name()
-    == some(name_of(naming.speaker, naming.label, naming.age.months))
-
-  write_key(edit @key, naming.speaker, naming.label, naming.age.months)
-  position = @positions.get_or_insert(@key, @sessions.size)
-  if position == @sessions.size {
-    (some(speaker), some(label)) = (naming.speaker.utf8(), naming.label.utf8())
-      else panic("only a line in UTF-8 is split into cells")
-    runs: List<Run> = [Run { start: @row_count, size: 0 }]
-    @sessions.push(Session { speaker, label, age: naming.age.months, runs })
-  }
-
-  position
-}
-
-// Adds the next row, and returns its session's position unless it's rejected.
-fn Gathered.add_cells(edit self, cells: [[u8]], layout: Layout) -> Size? {
-  claim @row_count == old @row_count + 1
-
-  naming = read_naming(cells, layout.columns) catch reason {
-    @reject(reason)
-    return none
-  }
-
-  entry = read_entry(cells, layout.columns, layout.targets) catch reason {
-    // This may be the only row that gives its session's scale.
-    if (read_scale(cells, layout.columns) catch _ { none }) is some(scale) {
-      session = @find_or_start(naming)
-      @sessions[session].measured.add([scale])
-    }
-
-    @reject(reason)
-    return none
-  }
-
-  position = @find_or_start(naming)
-  @samples.put(@row_count, samples.slot_of(entry.vowel), entry.f1, entry.f2)
-  if entry.scale is some(scale) { @sessions[position].measured.add([scale]) }
-  @sessions[position].lower_age(naming.age.exact)
-  @accept(position, 1, proof_only(name_in(cells, layout.columns)))
-  position
-}
-
-fn Gathered.add_plainly(edit self, line: [u8], layout: Layout) {
-  claim @row_count == old @row_count + 1
-
-  cells = rows.split_line(line) catch reason { return @reject(reason) }
-  _ = @add_cells(cells.map(cell => cell.bytes), layout)
-}
-
-// Reads what vector code couldn't, of an ordinary line whose session is known.
-fn read_rest(
-  edit into: Samples,
-  row: Size,
-  block: Block,
-  values: Values,
-  window: [u8],
-  line: Size,
-  layout: Layout,
-) {
-  columns = layout.columns
-  if into.slots[row] == quick.unknown {
-    language = block.cell(window, line, columns.language)
-    vowel = layout.targets.find(language, block.cell(window, line, columns.vowel))
-    into.slots[row] = samples.slot_of(vowel else fail Reason.no_target)
-  }
-
-  if into.f1[row].is_nan() {
-    into.f1[row] = read_formant(block.cell(window, line, columns.f1))
-  }
-
-  if into.f2[row].is_nan() {
-    into.f2[row] = read_formant(block.cell(window, line, columns.f2))
-  }
-
-  if values.scales[line].is_nan() { fail Reason.bad_scale }
-}
-
-fn Gathered.add_block(edit self, block: Block, values: Values, window: [u8], layout: Layout) {
-  claim @row_count == old @row_count + block.line_count
-
-  (first_row, count) = (@row_count, block.line_count)
-  @samples.extend(values.slots[..count], values.f1[..count], values.f2[..count])
-
-  // This is the session that the line before names, if that's known. It has taken a readable row
-  // with that line's very age, so a line that repeats it can't lower its exact age.
-  var previous: Size? = none
-  var cells = List.filled(layout.columns.count, window[..0])
-  while @row_count < first_row + count {
-    line = @row_count - first_row
-    if previous is some(session) and rows.has_line(values.same_session, line) {
-      complete = values.complete_from(line)
-      if line + complete > count { panic("only a block's own lines are complete") }
-      if layout.columns.scale is not none {
-        @sessions[session].measured.add(values.scales[line..line + max(complete, 1)])
-      }
-
-      if complete == 0 {
-        read_rest(edit @samples, @row_count, block, values, window, line, layout) catch reason {
-          @reject(reason)
-          continue
-        }
-      }
-
-      // The proofs take the vector code's word that these lines name the same session.
-      @accept(session, max(complete, 1), proof_only(@sessions.get(session)?.name()))
-    } else if rows.has_line(block.ordinary, line) {
-      for column in layout.used { cells[column] = block.cell(window, line, column) }
-      previous = @add_cells(cells, layout)
-    } else {
-      text = block.line(window, line)
-      if rows.is_miscounted(text, cells.size) {
-        @reject(:malformed_row)
-      } else {
-        @add_plainly(text, layout)
-      }
-
-      previous = none
-    }
-  }
-}
-
-// Reads the lines in the first `size` bytes. The rest are a margin, which may hold anything.
-pub fn read_batch(text: [u8], size: Size, layout: Layout) -> Gathered {
-  require size + rows.window_size <= text.size
-
-  var batch = Gathered {}, block = Block(layout.columns.count), values = Values(), at: Size = 0
-  while at < size {
-    window = text[at..at + rows.window_size]
-    block.read(window, size - at)
-    if block.size() > 0 {
-      // The first block says about how many rows to expect.
-      if at == 0 {
-        batch.samples.reserve((size + size / 8) * block.line_count / block.size())
-      }
-
-      values.read(block, window, layout)
-      batch.add_block(block, values, window, layout)
-      at += block.size()
-    } else {
-      (line, rest) = text[at..size].cut('\n')
-      batch.samples.push(0, 0.0, 0.0)
-      batch.add_plainly(if rest is none { line } else { line.strip_suffix("\r") else line }, layout)
-      at += line.size + 1
-    }
-  }
-
-  for each in batch.rejected { batch.samples.put(each.row, samples.implausible, 0.0, 0.0) }
-  batch.samples.screen()
-  batch
 }
 
 // Adds the rows that come next in the file.

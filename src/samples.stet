@@ -29,6 +29,10 @@ pub fn Samples.push(edit self, vowel: VowelId, f1: F32, f2: F32) {
   @f2.push(f2)
 }
 
+// Adds a row whose values mean nothing, so that later rows are at their own numbers even if this
+// one is rejected. If it isn't, `put` fills it in.
+pub fn Samples.hold_place(edit self) { @push(0, 0.0, 0.0) }
+
 pub fn Samples.put(edit self, row: Size, slot: Slot, f1: F32, f2: F32) {
   (@slots[row], @f1[row], @f2[row]) = (slot, f1, f2)
 }
