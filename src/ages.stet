@@ -1,96 +1,12 @@
 // Sorts sessions into age bands, and compares the vowels within a band.
 import ./clouds { Cloud, Shape }
 import ./minimums { Minimums }
-import ./normalize { Outcome }
-import ./scales { Origin }
-import ./sessions { ExactAge, Session }
 import ./targets { VowelId }
+import ./visits { Summed, Visit }
 
 pub const adult_age = 18 * 12
 
 pub type BandWidth = Int where 1 <= it <= adult_age
-
-// All that's remembered of a session: the sums for each of its vowels, in the targets' order.
-pub data Visit {
-  speaker: Text,
-  label: Text,
-  age: Size,
-  exact_age: ExactAge,
-  scale_from: Origin? = none,
-  vowels: List<Summed>,
-}
-
-pub data Summed { vowel: VowelId, cloud: Cloud }
-
-// Returns none if the session has no scale, or isn't listed in sessions.csv.
-pub fn scale_from(session: Session, outcome: Outcome) -> Origin? {
-  if outcome.scale is none or session.size() == 0 { none } else { session.measured.origin() }
-}
-
-pub fn Visit.of(session: Session, outcome: Outcome) -> Visit {
-  claim result.vowels.sum(each => each.cloud.count) == outcome.kept.sum(each => each.cloud.count)
-  claim result.vowels.size == outcome.kept.size
-  claim every i, kept in outcome.kept {
-    result.vowels[i].vowel == kept.vowel and identical(result.vowels[i].cloud, kept.cloud)
-  }
-
-  vowels = List.filled_by(outcome.kept.size, i => Summed {
-    vowel: outcome.kept[i].vowel,
-    cloud: outcome.kept[i].cloud,
-  })
-
-  Visit {
-    speaker: session.speaker,
-    label: session.label,
-    age: session.age,
-    exact_age: session.exact_age,
-    scale_from: scale_from(session, outcome),
-    vowels,
-  }
-}
-
-spec fn comes_before(a: Visit, b: Visit) -> Bool {
-  (a.age, a.exact_age, a.label, a.speaker) < (b.age, b.exact_age, b.label, b.speaker)
-}
-
-// Puts each speaker's sessions in order of time. No two sessions tie, so the file's order can't
-// change a result, even by how a sum is rounded.
-pub fn in_order(sessions: [Visit]) -> List<read Visit> {
-  claim is_permutation(result, sessions)
-  claim every i in 1..result.size { not comes_before(result[i], result[i - 1]) }
-
-  // No label puts a session after an older one.
-  claim every j in 0..result.size {
-    every i in 0..j {
-      result[i].age < result[j].age
-        or (result[i].age == result[j].age and result[i].exact_age <= result[j].exact_age)
-    }
-  }
-
-  var ordered = List<read Visit>()
-  for session in sessions { ordered.push(session) }
-  ordered.sort_by(
-    session => (session.age, session.exact_age, session.label[..], session.speaker[..])
-  )
-  ordered
-}
-
-pub proof fn file_order_is_ignored(sessions: [Visit], shuffled: [Visit]) {
-  require is_permutation(sessions, shuffled)
-  require sessions.all_distinct(each => (each.age, each.label, each.speaker))
-  claim identical(in_order(sessions), in_order(shuffled))
-
-  permutation_sorted(in_order(shuffled), in_order(sessions), (a, b) => comes_before(a, b))
-}
-
-pub fn by_speaker(sessions: [read Visit]) -> Map<Text, List<read Visit>> {
-  claim every session in sessions { result.has(session.speaker) }
-  claim every name, own in result {
-    identical(own, sessions.filter(session => session.speaker == name))
-  }
-
-  sessions.group_by(session => session.speaker)
-}
 
 // The kept samples of one vowel, from a band's sessions.
 pub data Group { vowel: VowelId, speakers: Size, cloud: Cloud }
@@ -242,7 +158,8 @@ fn band_label(age: Size, width: BandWidth) -> Text {
   "{first}-{min(first + width, adult_age) - 1}mo"
 }
 
-// Returns the bands that have a kept sample, youngest first. The sessions come from `in_order`.
+// Returns the bands that have a kept sample, youngest first. The sessions come from
+// `visits.in_order`.
 pub fn bands(sessions: [read Visit], width: BandWidth) -> List<Band> {
   var found = List<Band>()
   for session in sessions {
@@ -263,27 +180,4 @@ test "bands start at multiples of their width, and adults have one of their own"
   expect [0, 35, 36, 47].map(age => band_label(age, 12))
     == ["0-11mo", "24-35mo", "36-47mo", "36-47mo"]
   expect [215, 216, 900].map(age => band_label(age, 100)) == ["200-215mo", "adult", "adult"]
-}
-
-test "sessions go by age, and then by their labels' bytes" {
-  expected: List<(Size, Text, Text)> = [
-    (9, "z", "ana"),
-    (10, "", "ana"),
-    (10, "Z", "ana"),
-    (10, "v10", "ana"),
-    (10, "v2", "ana"),
-    (10, "v2", "ben"),
-    (10, "é", "ana"),
-  ]
-
-  var visits = expected.map(((age, label, speaker)) => Visit {
-    speaker,
-    label,
-    age,
-    exact_age: F64(age),
-    vowels: [],
-  })
-
-  visits.swap(each(0..7), each(0..7))
-  expect in_order(visits).map(visit => (visit.age, visit.label, visit.speaker)) == expected
 }

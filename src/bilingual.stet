@@ -1,9 +1,9 @@
 // Asks whether each speaker keeps their two languages' vowels apart. A band's pooled overlap can't
 // say that: children who separate two vowels in different ways look as if they merged them.
-import ./ages { Summed, Visit }
 import ./clouds { Difference }
 import ./minimums { MinSamples }
 import ./targets { Target, VowelId }
+import ./visits { Summed, Visit }
 
 pub data Side { vowel: VowelId, count: Int }
 pub data Contrast { a: Side, b: Side, overlap: F64, difference: Difference }

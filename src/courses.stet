@@ -1,11 +1,12 @@
 // Follows each child over time, to see whether a pair of vowels comes apart, and when.
-import ./ages { Visit, adult_age }
+import ./ages { adult_age }
 import ./bilingual { Verdict }
 import ./histories { Reading }
 import ./medians
 import ./minimums { MinSpeakers }
 import ./study { Settings }
 import ./targets { VowelPair }
+import ./visits { Visit, by_speaker }
 
 // `separated` holds the age in months from which the pair has stayed apart.
 pub type Course = unknown | always_apart | never_apart | separated(Size) | merged
@@ -61,9 +62,9 @@ fn Course.of(history: [Reading]) -> Course {
 
 pub data Child { name: Text, sessions: List<read Visit> }
 
-// Returns each speaker's sessions before adulthood, by name. They come from `ages.in_order`.
+// Returns each speaker's sessions before adulthood, by name. They come from `visits.in_order`.
 pub fn children(sessions: [read Visit]) -> List<Child> {
-  by_name = ages.by_speaker(sessions.filter(session => session.age < adult_age))
+  by_name = by_speaker(sessions.filter(session => session.age < adult_age))
   var found = by_name.map((name, own) => Child { name, sessions: own })
   found.sort_by(child => child.name[..])
   found

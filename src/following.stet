@@ -1,11 +1,11 @@
 // Writes children.csv on all cores. It takes a few children at a time, since a corpus of many short
 // sessions has millions of rows.
 import cores
-import ./ages { Visit }
 import ./courses { Child, Cohort, Row }
 import ./reports { Drafts }
 import ./study { Settings }
 import ./tables
+import ./visits { Visit }
 
 const children_per_job = 32
 

@@ -1,9 +1,9 @@
 // Gathers what one speaker's sessions say about each pair of vowels. This is worked out again from
 // the sessions' sums, since keeping every session's pairs would take more memory than the sums do.
-import ./ages { Visit }
 import ./bilingual { Verdict }
 import ./study { Settings }
 import ./targets { VowelPair }
+import ./visits { Visit }
 
 // What one session says about one pair.
 pub data Reading { age: Size, overlap: F64, verdict: Verdict }

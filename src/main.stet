@@ -21,6 +21,7 @@ import ./summary
 import ./tables { VowelCells }
 import ./tallies
 import ./targets { Targets }
+import ./visits
 import ./warnings
 
 // Every statistic comes from a Shape, and every Shape is held to the minimum that the lab gave.
@@ -88,7 +89,7 @@ fn conclude(results: Study, settings: Settings, drafts: Drafts) -> Text {
   claim before clouds.Cloud.shape(_, minimum) { minimum == settings.screening.minimum }
 
   (adults, minimums) = (settings.targets, settings.minimums())
-  sessions = ages.in_order(results.visits)
+  sessions = visits.in_order(results.visits)
   bands = ages.bands(sessions, settings.band_months)
   tallied = cores.map(bands, band => {
     // Yielding lets the drafts be synced, and stops the work if that has failed.

@@ -1,6 +1,6 @@
 // Normalizes sessions, and accounts for each of their rows. A few sessions are taken at a time, and
 // their lines of the reports are written out at once, so only their sums need to be remembered.
-import ./ages { BandWidth, Visit }
+import ./ages { BandWidth }
 import ./bilingual { Thresholds }
 import ./corpus { Corpus, times_filed }
 import ./kept_lines { Buffer }
@@ -11,6 +11,7 @@ import ./samples
 import ./sessions { Session, SessionKey }
 import ./tables { Lines, VowelCells }
 import ./targets { Target }
+import ./visits { Visit }
 
 part proofs/study
 

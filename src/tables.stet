@@ -13,6 +13,7 @@ import ./reports { Drafts }
 import ./sessions { Session }
 import ./tallies
 import ./targets { Target, VowelPair }
+import ./visits { scale_from }
 
 // Labels come from the input, so they're written in a way that a spreadsheet won't run.
 fn new_writer() -> csv.Writer { csv.Writer.for_people(',', line_ending: :lf) }
@@ -99,7 +100,7 @@ pub fn Lines.add_session(
   if session.size() == 0 { return }
   cells: List<Text> = [session.speaker, session.label, "{session.age}"]
   scale = outcome.scale?.to_fixed(4) else ""
-  origin = ages.scale_from(session, outcome)?.name else ""
+  origin = scale_from(session, outcome)?.name else ""
   @sessions.extend(
     row_of(cells + ["{outcome.kept_count()}", "{outcome.rejected.size}", scale, origin])
   )

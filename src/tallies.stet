@@ -1,10 +1,11 @@
 // Counts the speakers in an age band who keep each pair of vowels apart.
-import ./ages { Band, Visit }
+import ./ages { Band }
 import ./histories { Reading }
 import ./medians
 import ./minimums { MinSpeakers }
 import ./study { Settings }
 import ./targets { VowelPair }
+import ./visits { Visit, by_speaker }
 
 // Returns the reading that a speaker is counted by: their last clear one, or else their last.
 fn deciding(history: [Reading]) -> Reading {
@@ -52,7 +53,7 @@ spec fn compared_among(speakers: [List<read Visit>], pair: VowelPair, settings: 
 
 // Returns a row for each pair that any of the band's sessions compared, in the targets' order.
 pub fn of_band(band: Band, settings: Settings) -> List<Row> {
-  spec everyone = ages.by_speaker(band.sessions).values()
+  spec everyone = by_speaker(band.sessions).values()
 
   // Everyone who was compared counts once, however many samples or sessions they gave.
   claim every row in result {
@@ -74,7 +75,7 @@ pub fn of_band(band: Band, settings: Settings) -> List<Row> {
       }
   }
 
-  speakers = ages.by_speaker(band.sessions).values()
+  speakers = by_speaker(band.sessions).values()
   var found = Map<VowelPair, Counted>()
   for i, sessions in speakers {
     invariant every _, counted in found { counted.overlaps.size > 0 }

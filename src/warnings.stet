@@ -1,6 +1,6 @@
 // Warns of input that's reported by the rules, but probably not as the lab meant.
-import ./ages { Visit }
 import ./targets { Target }
+import ./visits { Visit }
 
 // Returns none if the session kept samples of several languages, or no samples.
 fn only_language(session: Visit, targets: [Target]) -> Str? {
