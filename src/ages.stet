@@ -1,4 +1,4 @@
-// Sorts sessions into age bands, and compares the vowels within a band.
+// Sorts visits into age bands, and compares the vowels within a band.
 import ./clouds { Cloud, Shape }
 import ./minimums { Minimums }
 import ./targets { VowelId }
@@ -8,7 +8,7 @@ pub const adult_age = 18 * 12
 
 pub type BandWidth = Int where 1 <= it <= adult_age
 
-// The kept samples of one vowel, from a band's sessions.
+// The kept samples of one vowel, from a band's visits.
 pub data Group { vowel: VowelId, speakers: Size, cloud: Cloud }
 
 spec fn Group.reaches(self, minimums: Minimums) -> Bool {
@@ -31,25 +31,25 @@ spec fn has_kept(vowels: [Summed], vowel: VowelId) -> Bool {
 }
 
 // Each speaker who has a kept sample of the vowel, once.
-spec fn speakers_of(sessions: [read Visit], vowel: VowelId) -> [Text] {
-  last = sessions.last() else return []
-  earlier = speakers_of(sessions[..sessions.size - 1], vowel)
+spec fn speakers_of(visits: [read Visit], vowel: VowelId) -> [Text] {
+  last = visits.last() else return []
+  earlier = speakers_of(visits[..visits.size - 1], vowel)
   is_new = has_kept(last.vowels, vowel) and not earlier.has(last.speaker)
   if is_new { earlier + [last.speaker] } else { earlier }
 }
 
 // Returns a group for each vowel that has a kept sample, in the targets' order.
-fn pool(sessions: [read Visit]) -> List<Group> {
-  // The count that's held against the minimum is the number of samples that these sessions kept.
+fn pool(visits: [read Visit]) -> List<Group> {
+  // The count that's held against the minimum is the number of samples that these visits kept.
   claim every group in result {
-    group.cloud.count == sessions.sum(session => samples_of(session.vowels, group.vowel))
+    group.cloud.count == visits.sum(visit => samples_of(visit.vowels, group.vowel))
   }
 
-  claim every group in result { group.speakers == speakers_of(sessions, group.vowel).size }
+  claim every group in result { group.speakers == speakers_of(visits, group.vowel).size }
 
   // No vowel that they kept is left out, and none is listed twice.
   claim every vowel: VowelId {
-    sessions.sum(session => samples_of(session.vowels, vowel)) == 0
+    visits.sum(visit => samples_of(visit.vowels, vowel)) == 0
       or any group in result { group.vowel == vowel }
   }
 
@@ -58,32 +58,31 @@ fn pool(sessions: [read Visit]) -> List<Group> {
   }
 
   var found = Map<VowelId, (Cloud, Set<Text>)>()
-  for i, session in sessions {
+  for i, visit in visits {
     invariant every vowel: VowelId {
-      (found.get(vowel)?.0.count else 0)
-        == sessions[..i].sum(each => samples_of(each.vowels, vowel))
+      (found.get(vowel)?.0.count else 0) == visits[..i].sum(each => samples_of(each.vowels, vowel))
     }
 
     invariant every vowel: VowelId {
-      (found.get(vowel)?.1.keys() else []) == speakers_of(sessions[..i], vowel)
+      (found.get(vowel)?.1.keys() else []) == speakers_of(visits[..i], vowel)
     }
 
-    for j, kept in session.vowels {
+    for j, kept in visit.vowels {
       invariant every vowel: VowelId {
         (found.get(vowel)?.0.count else 0)
-          == sessions[..i].sum(each => samples_of(each.vowels, vowel))
-            + samples_of(session.vowels[..j], vowel)
+          == visits[..i].sum(each => samples_of(each.vowels, vowel))
+            + samples_of(visit.vowels[..j], vowel)
       }
 
       invariant every vowel: VowelId {
         (found.get(vowel)?.1.keys() else [])
-          == speakers_of(sessions[..i + Int(has_kept(session.vowels[..j], vowel))], vowel)
+          == speakers_of(visits[..i + Int(has_kept(visit.vowels[..j], vowel))], vowel)
       }
 
       if kept.cloud.count == 0 { continue }
       edit entry = found.get_or_insert(kept.vowel, (Cloud(), Set()))
       entry.0.add(kept.cloud)
-      entry.1.add(session.speaker)
+      entry.1.add(visit.speaker)
     }
   }
 
@@ -144,7 +143,7 @@ pub fn pairs(groups: [Group], minimums: Minimums) -> List<Pair> {
   found
 }
 
-pub data Band { start: Size, label: Text, sessions: List<read Visit>, groups: List<Group> }
+pub data Band { start: Size, label: Text, visits: List<read Visit>, groups: List<Group> }
 
 // Returns the first age in an age's band.
 fn band_start(age: Size, width: BandWidth) -> Size {
@@ -158,21 +157,21 @@ fn band_label(age: Size, width: BandWidth) -> Text {
   "{first}-{min(first + width, adult_age) - 1}mo"
 }
 
-// Returns the bands that have a kept sample, youngest first. The sessions come from
+// Returns the bands that have a kept sample, youngest first. The visits come from
 // `visits.in_order`.
-pub fn bands(sessions: [read Visit], width: BandWidth) -> List<Band> {
+pub fn bands(visits: [read Visit], width: BandWidth) -> List<Band> {
   var found = List<Band>()
-  for session in sessions {
-    if session.vowels.all(kept => kept.cloud.count == 0) { continue }
-    start = band_start(session.age, width)
+  for visit in visits {
+    if visit.vowels.all(kept => kept.cloud.count == 0) { continue }
+    start = band_start(visit.age, width)
     if found.last()?.start != start {
-      found.push(Band { start, label: band_label(start, width), sessions: [], groups: [] })
+      found.push(Band { start, label: band_label(start, width), visits: [], groups: [] })
     }
 
-    found[found.size - 1].sessions.push(session)
+    found[found.size - 1].visits.push(visit)
   }
 
-  found.parallel_each((_, edit band) => { band.groups = pool(band.sessions) })
+  found.parallel_each((_, edit band) => { band.groups = pool(band.visits) })
   found
 }
 

@@ -116,7 +116,7 @@ fn Chart.panel(self, band: Band, position: Size) -> Html {
     vowels.push(@vowel(@targets[group.vowel], shape))
   }
 
-  var title = "{band.label}: {band.sessions.size.with_noun("session", "sessions")}"
+  var title = "{band.label}: {band.visits.size.with_noun("session", "sessions")}"
   withheld = band.groups.size - vowels.size
   if withheld > 0 {
     title.add(", {withheld.with_noun("vowel", "vowels")} left out")

@@ -8,7 +8,7 @@ import ./tables { Lines }
 
 // The findings of one stretch.
 pub type Chapter { first_line: Size, findings: Findings }
-  claim @findings.study.lists_each_line_once(@first_line), are_distinct(@findings.sessions)
+  claim @findings.study.lists_each_line_once(@first_line), are_distinct(@findings.session_keys)
 
 pub fn Chapter.of(
   input: Corpus,
@@ -29,7 +29,7 @@ pub type Collector {
   early: Map<Int, Chapter> = Map(),
 }
   claim @study.lists_each_line_once(line_after_header)
-  claim @seen.keys() == @study.sessions
+  claim @seen.keys() == @study.session_keys
   claim every line, chapter in @early { chapter.first_line == line }
 
 pub fn Collector.new() -> Collector { Collector {} }
@@ -48,14 +48,15 @@ pub fn Collector.add(edit self, take chapter: Chapter) -> Bool {
 
 fn Collector.append(edit self, take next: Chapter) -> Bool {
   proved require next.first_line == line_after_header + @study.row_count
-  claim result == not (old next).findings.sessions.any(key => (old @study).sessions.has(key))
+  claim result
+    == not (old next).findings.session_keys.any(key => (old @study).session_keys.has(key))
   claim if result {
     @study.row_count == old @study.row_count + (old next).findings.study.row_count
   }
 
-  if next.findings.sessions.any(key => @seen.has(key)) { return false }
-  for i, key in next.findings.sessions {
-    invariant @seen.keys() == @study.sessions + next.findings.sessions[..i]
+  if next.findings.session_keys.any(key => @seen.has(key)) { return false }
+  for i, key in next.findings.session_keys {
+    invariant @seen.keys() == @study.session_keys + next.findings.session_keys[..i]
 
     @seen.add(key)
   }
@@ -67,7 +68,7 @@ fn Collector.append(edit self, take next: Chapter) -> Bool {
 pub fn Collector.take_all(edit self) -> Collector { replace(edit self, Collector {}) }
 
 pub fn Collector.into_study(take self) -> Study {
-  claim result.lists_each_line_once(line_after_header), are_distinct(result.sessions)
+  claim result.lists_each_line_once(line_after_header), are_distinct(result.session_keys)
 
   take @study
 }

@@ -42,7 +42,7 @@ pub spec fn have_different_names(sessions: [Session]) -> Bool {
   }
 }
 
-// Rows that name the same speaker and visit are in one session, whatever their languages, unless
+// Rows that name the same session are all in it, whatever their languages, unless
 // one is rejected.
 pub proof fn rows_that_name_a_session_share_it(
   corpus: Corpus,

@@ -60,22 +60,22 @@ fn Course.of(history: [Reading]) -> Course {
   :separated(since[first_apart].age)
 }
 
-pub data Child { name: Text, sessions: List<read Visit> }
+pub data Child { name: Text, visits: List<read Visit> }
 
-// Returns each speaker's sessions before adulthood, by name. They come from `visits.in_order`.
-pub fn children(sessions: [read Visit]) -> List<Child> {
-  by_name = by_speaker(sessions.filter(session => session.age < adult_age))
-  var found = by_name.map((name, own) => Child { name, sessions: own })
+// Returns each speaker's visits before adulthood, by name. They come from `visits.in_order`.
+pub fn children(visits: [read Visit]) -> List<Child> {
+  by_name = by_speaker(visits.filter(visit => visit.age < adult_age))
+  var found = by_name.map((name, own) => Child { name, visits: own })
   found.sort_by(child => child.name[..])
   found
 }
 
-pub data Row { vowels: VowelPair, sessions: Size, course: Course }
+pub data Row { vowels: VowelPair, visit_count: Size, course: Course }
 
-// Returns a row for each pair that any of the child's sessions compared, in the targets' order.
+// Returns a row for each pair that any of the child's visits compared, in the targets' order.
 pub fn Child.rows(self, settings: Settings) -> List<Row> {
-  var rows = histories.of(@sessions, settings).map((vowels, history) => {
-    Row { vowels, sessions: history.size, course: Course.of(history) }
+  var rows = histories.of(@visits, settings).map((vowels, history) => {
+    Row { vowels, visit_count: history.size, course: Course.of(history) }
   })
 
   rows.sort_by(row => row.vowels)

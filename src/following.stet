@@ -22,8 +22,8 @@ fn Followed.of(children: [Child], settings: Settings) -> Followed {
   Followed { rows, lines }
 }
 
-pub fn follow_children(sessions: [read Visit], settings: Settings, drafts: Drafts) -> Cohort {
-  children = courses.children(sessions)
+pub fn follow_children(visits: [read Visit], settings: Settings, drafts: Drafts) -> Cohort {
+  children = courses.children(visits)
   drafts.add(:children, tables.children_header)
   cores.fold(
     children.chunks(children_per_job).list(),

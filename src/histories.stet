@@ -1,16 +1,16 @@
-// Gathers what one speaker's sessions say about each pair of vowels. This is worked out again from
-// the sessions' sums, since keeping every session's pairs would take more memory than the sums do.
+// Gathers what one speaker's visits say about each pair of vowels. This is worked out again from
+// the visits' sums, since keeping every visit's pairs would take more memory than the sums do.
 import ./bilingual { Verdict }
 import ./study { Settings }
 import ./targets { VowelPair }
 import ./visits { Visit }
 
-// What one session says about one pair.
+// What one visit says about one pair.
 pub data Reading { age: Size, overlap: F64, verdict: Verdict }
 
-// The session has enough samples of both vowels, and they're in two languages.
-spec fn compares(session: Visit, pair: VowelPair, settings: Settings) -> Bool {
-  vowels = session.vowels
+// The visit has enough samples of both vowels, and they're in two languages.
+spec fn compares(visit: Visit, pair: VowelPair, settings: Settings) -> Bool {
+  vowels = visit.vowels
   any j in 0..vowels.size {
     any i in 0..j {
       (vowels[i].vowel, vowels[j].vowel) == pair
@@ -24,38 +24,36 @@ spec fn compares(session: Visit, pair: VowelPair, settings: Settings) -> Bool {
   }
 }
 
-pub spec fn any_compares(sessions: [read Visit], pair: VowelPair, settings: Settings) -> Bool {
-  any session in sessions { compares(session, pair, settings) }
+pub spec fn any_compares(visits: [read Visit], pair: VowelPair, settings: Settings) -> Bool {
+  any visit in visits { compares(visit, pair, settings) }
 }
 
-// Returns the readings of each pair that one speaker's sessions compared, in the sessions' order.
-pub fn of(sessions: [read Visit], settings: Settings) -> Map<VowelPair, List<Reading>> {
-  claim every vowels: VowelPair {
-    result.has(vowels) == any_compares(sessions, vowels, settings)
-  }
+// Returns the readings of each pair that one speaker's visits compared, in the visits' order.
+pub fn of(visits: [read Visit], settings: Settings) -> Map<VowelPair, List<Reading>> {
+  claim every vowels: VowelPair { result.has(vowels) == any_compares(visits, vowels, settings) }
 
   var found = Map<VowelPair, List<Reading>>()
-  for i, session in sessions {
+  for i, visit in visits {
     invariant every vowels: VowelPair {
-      found.has(vowels) == any_compares(sessions[..i], vowels, settings)
+      found.has(vowels) == any_compares(visits[..i], vowels, settings)
     }
 
-    pairs = bilingual.contrasts(session, settings.targets, settings.screening.minimum)
+    pairs = bilingual.contrasts(visit, settings.targets, settings.screening.minimum)
     prove every vowels: VowelPair {
-      compares(session, vowels, settings)
+      compares(visit, vowels, settings)
         == any pair in pairs { (pair.a.vowel, pair.b.vowel) == vowels }
     }
 
     for j, pair in pairs {
       invariant every vowels: VowelPair {
         found.has(vowels)
-          == (any_compares(sessions[..i], vowels, settings)
+          == (any_compares(visits[..i], vowels, settings)
             or any each in pairs[..j] { (each.a.vowel, each.b.vowel) == vowels })
       }
 
       verdict = pair.verdict(settings.thresholds)
       edit history = found.get_or_insert((pair.a.vowel, pair.b.vowel), [])
-      history.push(Reading { age: session.age, overlap: pair.overlap, verdict })
+      history.push(Reading { age: visit.age, overlap: pair.overlap, verdict })
     }
   }
 

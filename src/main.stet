@@ -85,19 +85,19 @@ fn conclude(results: Study, settings: Settings, drafts: Drafts) -> Text {
   // Whichever way the samples were read, no line is lost or repeated, and no session is scaled
   // twice.
   proved require results.lists_each_line_once(corpus.line_after_header),
-    study.are_distinct(results.sessions)
+    study.are_distinct(results.session_keys)
   claim before clouds.Cloud.shape(_, minimum) { minimum == settings.screening.minimum }
 
   (adults, minimums) = (settings.targets, settings.minimums())
-  sessions = visits.in_order(results.visits)
-  bands = ages.bands(sessions, settings.band_months)
+  ordered = visits.in_order(results.visits)
+  bands = ages.bands(ordered, settings.band_months)
   tallied = cores.map(bands, band => {
     // Yielding lets the drafts be synced, and stops the work if that has failed.
     if not tasks.yield_now() { fail drafts.canceled() }
     tallies.of_band(band, settings)
   })
 
-  cohort = following.follow_children(sessions, settings, drafts)
+  cohort = following.follow_children(ordered, settings, drafts)
   comparisons = summary.comparisons(bands, tallied, cohort, adults, minimums, settings.thresholds)
   text = "{summary.accounting(results)}{warnings.of(results.visits, adults)}\n{comparisons}"
   drafts.add(:vowels, tables.vowels(bands, adults, minimums))

@@ -152,7 +152,7 @@ pub fn Input.can_stream(self) -> Bool { @plan is not none }
 // session turns up again, and the input can then still be read whole.
 pub fn Input.study_streamed(self, settings: Settings, drafts: Drafts) -> Study {
   claim if succeeds {
-    result.lists_each_line_once(line_after_header) and are_distinct(result.sessions)
+    result.lists_each_line_once(line_after_header) and are_distinct(result.session_keys)
   }
 
   // It has as many rows as the batches did. This one holds because it's checked below.
@@ -220,7 +220,7 @@ pub fn study_whole(
 ) -> Study {
   claim if succeeds { result.row_count == input.row_count }
   claim if succeeds {
-    result.lists_each_line_once(input.first_line) and are_distinct(result.sessions)
+    result.lists_each_line_once(input.first_line) and are_distinct(result.session_keys)
   }
 
   drafts.make_room()

@@ -38,12 +38,12 @@ pub type Study {
   unlisted: List<Rejection> = [],
   // The session that each visit is of, and the line numbers that were given to kept.csv and
   // rejected.csv.
-  pub readonly sessions: ProofOnly<List<SessionKey>> = proof_only([]),
+  pub readonly session_keys: ProofOnly<List<SessionKey>> = proof_only([]),
   listed: ProofOnly<List<Line>> = proof_only([]),
 }
   // Kept and rejected samples add up exactly to the input.
   claim kept_in(@visits) + @rejected_count + @unlisted.size == @row_count
-  claim @sessions.size == @visits.size
+  claim @session_keys.size == @visits.size
 
 spec data Line { number: Int }
 
@@ -67,7 +67,7 @@ pub spec fn are_distinct(sessions: [SessionKey]) -> Bool {
 // The study has these sessions, and accounts for just their rows.
 pub spec fn Study.is_of(self, sessions: [Session], first_line: Int) -> Bool {
   @row_count == corpus.sample_count(sessions)
-    and @sessions == sessions.map(session => session.key())
+    and @session_keys == sessions.map(session => session.key())
     and every line: Size {
       @times_listed(line) + @times_unlisted(line - first_line)
         == times_filed(sessions, line - first_line)
@@ -88,8 +88,8 @@ pub fn Study.kept_count(self) -> Int {
 }
 
 // What some sessions add to a study.
-pub type Findings { pub readonly sessions: List<SessionKey>, pub readonly study: Study }
-  claim @sessions == @study.sessions
+pub type Findings { pub readonly session_keys: List<SessionKey>, pub readonly study: Study }
+  claim @session_keys == @study.session_keys
 
 // Appends the sessions' lines of the reports to `kept` and `lines`.
 pub fn Findings.of(
@@ -159,12 +159,12 @@ pub fn Findings.of(
   }
 
   Findings {
-    sessions: sessions.map(session => session.key()),
+    session_keys: sessions.map(session => session.key()),
     study: Study {
       row_count,
       visits,
       unlisted,
-      sessions: proof_only(sessions.map(session => session.key())),
+      session_keys: proof_only(sessions.map(session => session.key())),
       listed: proof_only(listed),
     },
   }
@@ -178,8 +178,8 @@ pub fn Findings.of_all(
 ) -> Findings {
   claim result.study.row_count == input.row_count,
     result.study.lists_each_line_once(input.first_line)
-  claim result.sessions == input.sessions.map(session => session.key()),
-    are_distinct(result.sessions)
+  claim result.session_keys == input.sessions.map(session => session.key()),
+    are_distinct(result.session_keys)
 
   var findings = Findings.of(input, input.sessions, settings, edit kept, edit lines)
   lines.rejected.append(findings.study.list_rejections(input))
@@ -188,7 +188,7 @@ pub fn Findings.of_all(
 
 // Returns the lines of rejected.csv for a corpus whose sessions have all been added.
 pub fn Study.list_rejections(edit self, input: Corpus) -> List<u8> {
-  claim @row_count == old @row_count + input.rejected.size, @sessions == old @sessions
+  claim @row_count == old @row_count + input.rejected.size, @session_keys == old @session_keys
   claim if (old self).is_of(input.sessions, input.first_line) {
     @lists_each_line_once(input.first_line)
   }
@@ -222,16 +222,17 @@ pub fn Study.list_rejections(edit self, input: Corpus) -> List<u8> {
 // Adds the sessions that come next in the file.
 pub fn Study.add(edit self, take findings: Findings) {
   spec later = (old findings).study
-  claim @row_count == old @row_count + later.row_count, @sessions == old @sessions + later.sessions
+  claim @row_count == old @row_count + later.row_count,
+    @session_keys == old @session_keys + later.session_keys
   claim @listed == old @listed + later.listed, @unlisted == old @unlisted + later.unlisted
 
-  Study { row_count, visits, rejected_count, by_reason, unlisted, sessions, listed } =
+  Study { row_count, visits, rejected_count, by_reason, unlisted, session_keys, listed } =
     take findings.study
   @row_count += row_count
   @visits.append(visits)
   @rejected_count += rejected_count
   for reason, count in by_reason { @by_reason[reason] += count }
   @unlisted.append(unlisted)
-  @sessions = proof_only(@sessions + sessions)
+  @session_keys = proof_only(@session_keys + session_keys)
   @listed = proof_only(@listed + listed)
 }

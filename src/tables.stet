@@ -246,10 +246,10 @@ pub fn add_child(edit out: List<u8>, name: Str, rows: [courses.Row], vowel_cells
     if is_bare
         and vowel_cells.bare[row.vowels.0] is some(a)
         and vowel_cells.bare[row.vowels.1] is some(b) {
-      out.extend("{name},{a},{b},{row.sessions},{course},{age}")
+      out.extend("{name},{a},{b},{row.visit_count},{course},{age}")
     } else {
       labels: List<Text> = [name] + pair_cells(row.vowels, vowel_cells.targets)
-      out.extend(row_of(labels + ["{row.sessions}", course, age]))
+      out.extend(row_of(labels + ["{row.visit_count}", course, age]))
     }
 
     out.push('\n')

@@ -17,7 +17,7 @@ fn deciding(history: [Reading]) -> Reading {
     }
   }
 
-  // An unclear session never hides a clear one.
+  // An unclear visit never hides a clear one.
   claim (result.verdict is :unclear) == history.all(each => each.verdict is :unclear)
 
   history[history.find_last_where(each => each.verdict is not :unclear) else (history.size - 1)]
@@ -48,14 +48,14 @@ fn Counted.tally(self, min_speakers: MinSpeakers) -> Tally? {
 pub data Row { vowels: VowelPair, speakers: Size, tally: Tally? }
 
 spec fn compared_among(speakers: [List<read Visit>], pair: VowelPair, settings: Settings) -> Int {
-  speakers.count(sessions => histories.any_compares(sessions, pair, settings))
+  speakers.count(visits => histories.any_compares(visits, pair, settings))
 }
 
-// Returns a row for each pair that any of the band's sessions compared, in the targets' order.
+// Returns a row for each pair that any of the band's visits compared, in the targets' order.
 pub fn of_band(band: Band, settings: Settings) -> List<Row> {
-  spec everyone = by_speaker(band.sessions).values()
+  spec everyone = by_speaker(band.visits).values()
 
-  // Everyone who was compared counts once, however many samples or sessions they gave.
+  // Everyone who was compared counts once, however many samples or visits they gave.
   claim every row in result {
     row.speakers == compared_among(everyone, row.vowels, settings)
   }
@@ -75,15 +75,15 @@ pub fn of_band(band: Band, settings: Settings) -> List<Row> {
       }
   }
 
-  speakers = by_speaker(band.sessions).values()
+  speakers = by_speaker(band.visits).values()
   var found = Map<VowelPair, Counted>()
-  for i, sessions in speakers {
+  for i, visits in speakers {
     invariant every _, counted in found { counted.overlaps.size > 0 }
     invariant every pair: VowelPair {
       (found.get(pair)?.overlaps.size else 0) == compared_among(speakers[..i], pair, settings)
     }
 
-    own = histories.of(sessions, settings)
+    own = histories.of(visits, settings)
     for vowels, history in own {
       invariant every _, counted in found { counted.overlaps.size > 0 }
       invariant every pair: VowelPair {

@@ -48,13 +48,13 @@ spec fn comes_before(a: Visit, b: Visit) -> Bool {
   (a.age, a.exact_age, a.label, a.speaker) < (b.age, b.exact_age, b.label, b.speaker)
 }
 
-// Puts each speaker's sessions in order of time. No two sessions tie, so the file's order can't
+// Puts each speaker's visits in order of time. No two visits tie, so the file's order can't
 // change a result, even by how a sum is rounded.
-pub fn in_order(sessions: [Visit]) -> List<read Visit> {
-  claim is_permutation(result, sessions)
+pub fn in_order(visits: [Visit]) -> List<read Visit> {
+  claim is_permutation(result, visits)
   claim every i in 1..result.size { not comes_before(result[i], result[i - 1]) }
 
-  // No label puts a session after an older one.
+  // No label puts a visit after an older one.
   claim every j in 0..result.size {
     every i in 0..j {
       result[i].age < result[j].age
@@ -63,28 +63,26 @@ pub fn in_order(sessions: [Visit]) -> List<read Visit> {
   }
 
   var ordered = List<read Visit>()
-  for session in sessions { ordered.push(session) }
-  ordered.sort_by(
-    session => (session.age, session.exact_age, session.label[..], session.speaker[..])
-  )
+  for visit in visits { ordered.push(visit) }
+  ordered.sort_by(visit => (visit.age, visit.exact_age, visit.label[..], visit.speaker[..]))
   ordered
 }
 
-pub proof fn file_order_is_ignored(sessions: [Visit], shuffled: [Visit]) {
-  require is_permutation(sessions, shuffled)
-  require sessions.all_distinct(each => (each.age, each.label, each.speaker))
-  claim identical(in_order(sessions), in_order(shuffled))
+pub proof fn file_order_is_ignored(visits: [Visit], shuffled: [Visit]) {
+  require is_permutation(visits, shuffled)
+  require visits.all_distinct(each => (each.age, each.label, each.speaker))
+  claim identical(in_order(visits), in_order(shuffled))
 
-  permutation_sorted(in_order(shuffled), in_order(sessions), (a, b) => comes_before(a, b))
+  permutation_sorted(in_order(shuffled), in_order(visits), (a, b) => comes_before(a, b))
 }
 
-pub fn by_speaker(sessions: [read Visit]) -> Map<Text, List<read Visit>> {
-  claim every session in sessions { result.has(session.speaker) }
+pub fn by_speaker(visits: [read Visit]) -> Map<Text, List<read Visit>> {
+  claim every visit in visits { result.has(visit.speaker) }
   claim every name, own in result {
-    identical(own, sessions.filter(session => session.speaker == name))
+    identical(own, visits.filter(visit => visit.speaker == name))
   }
 
-  sessions.group_by(session => session.speaker)
+  visits.group_by(visit => visit.speaker)
 }
 
 test "sessions go by age, and then by their labels' bytes" {
