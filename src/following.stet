@@ -16,7 +16,7 @@ fn Followed.of(children: [Child], settings: Settings) -> Followed {
   rows = children.map(child => child.rows(settings))
   var lines = List<u8>()
   for i, child in children {
-    tables.add_child(edit lines, child.name, rows[i], settings.vowel_cells)
+    tables.add_child(edit lines, child.name, rows[i], settings.vowel_labels)
   }
 
   Followed { rows, lines }

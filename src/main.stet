@@ -18,7 +18,7 @@ import ./reports { Drafts, NotAReport }
 import ./stitching { Scattered }
 import ./study { Settings, Study }
 import ./summary
-import ./tables { VowelCells }
+import ./tables
 import ./tallies
 import ./targets { Targets }
 import ./visits
@@ -146,7 +146,7 @@ fn run(options: Options) -> Text {
 
   settings = Settings {
     targets: adults.all,
-    vowel_cells: VowelCells.of(adults.all),
+    vowel_labels: tables.vowel_labels(adults.all),
     screening: Screening { minimum: options.min_samples, max_stray: options.max_stray },
     band_months: options.band_months,
     thresholds: Thresholds { apart_below: options.apart_below, significance: options.significance },

@@ -3,7 +3,7 @@ import system { FakeDisk }
 import ./bilingual { Thresholds }
 import ./normalize { Screening }
 import ./stitching { Scattered }
-import ./tables { VowelCells }
+import ./tables
 import ./summary
 
 with Fs, Disk, FileInfo, FileControl = FakeDisk.new()
@@ -17,7 +17,7 @@ fn adults() -> Targets {
 fn settings() -> Settings {
   Settings {
     targets: adults().all,
-    vowel_cells: VowelCells.of(adults().all),
+    vowel_labels: tables.vowel_labels(adults().all),
     screening: Screening { minimum: 3, max_stray: 2.5 },
     band_months: 12,
     thresholds: Thresholds { apart_below: 0.5, significance: 0.05 },

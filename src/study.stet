@@ -7,9 +7,10 @@ import ./kept_lines { Buffer }
 import ./minimums { MinSpeakers, Minimums }
 import ./normalize { Kept, Screening, times_kept }
 import ./reasons { Reason, Rejection, times_rejected }
+import ./row_writer { Labels }
 import ./samples
 import ./sessions { Session, SessionKey }
-import ./tables { Lines, VowelCells }
+import ./tables { Lines }
 import ./targets { Target }
 import ./visits { Visit }
 
@@ -17,7 +18,7 @@ part proofs/study
 
 pub data Settings {
   targets: List<Target>,
-  vowel_cells: VowelCells,
+  vowel_labels: List<Labels>,
   screening: Screening,
   band_months: BandWidth,
   thresholds: Thresholds,
@@ -140,7 +141,7 @@ pub fn Findings.of(
       outcome,
       contrasts,
       settings.thresholds,
-      settings.vowel_cells,
+      settings.vowel_labels,
       input.first_line,
       edit kept,
     )

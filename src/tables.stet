@@ -1,7 +1,7 @@
 // Writes the CSV reports.
 import csv
 import ./ages { Band }
-import ./bilingual { Contrast, Thresholds, Verdict }
+import ./bilingual { Contrast, Thresholds }
 import ./courses
 import ./digits
 import ./headings
@@ -10,33 +10,15 @@ import ./minimums { Minimums }
 import ./normalize { Outcome }
 import ./reasons { Rejection }
 import ./reports { Drafts }
+import ./row_writer { Labels, RowWriter, csv_writer, row_of }
 import ./sessions { Session }
 import ./tallies
 import ./targets { Target, VowelPair }
 import ./visits { scale_from }
 
-// Labels come from the input, so they're written in a way that a spreadsheet won't run.
-fn new_writer() -> csv.Writer { csv.Writer.for_people(',', line_ending: :lf) }
-
-// Returns a row without its ending.
-fn row_of(cells: [Text]) -> Text {
-  var writer = new_writer()
-  writer.write_row(cells)
-  writer.take_text().trim_suffix("\n")
-}
-
-// Joins cells with commas, if that's all that the writer would do. It may quote a whole row for one
-// cell's sake, so a row is only pieced together by hand if every piece is bare.
-fn bare(cells: [Text]) -> Text? {
-  joined = cells.join(",")
-  if row_of(cells) == joined { joined } else { none }
-}
-
-// Each target's language and vowel.
-pub type VowelCells { targets: List<Target>, bare: List<Text?> }
-
-pub fn VowelCells.of(targets: [Target]) -> VowelCells {
-  VowelCells { targets, bare: targets.map(target => bare([target.language, target.vowel])) }
+// Returns each target's language and vowel.
+pub fn vowel_labels(targets: [Target]) -> List<Labels> {
+  targets.map(target => Labels([target.language, target.vowel]))
 }
 
 fn write_side(edit writer: csv.Writer, target: Target, count: Int) {
@@ -93,7 +75,7 @@ pub fn Lines.add_session(
   outcome: Outcome,
   contrasts: [Contrast],
   thresholds: Thresholds,
-  vowel_cells: VowelCells,
+  by_vowel: [Labels],
   first_line: Size,
   edit kept_text: Buffer,
 ) {
@@ -106,58 +88,33 @@ pub fn Lines.add_session(
   )
   @sessions.push('\n')
 
-  bare_cells = bare(cells)
+  labels = Labels(cells)
   for kept in outcome.kept {
-    target = vowel_cells.targets[kept.vowel]
-    labels = if bare_cells is some(start) and vowel_cells.bare[kept.vowel] is some(vowel) {
-      ",{start},{vowel}"
+    vowel = by_vowel[kept.vowel]
+    middle = if labels.bare is some(first) and vowel.bare is some(second) {
+      ",{first},{second}"
     } else {
-      ",{row_of(copy cells + [target.language, target.vowel])}"
+      ",{row_of(labels.cells + vowel.cells)}"
     }
 
-    kept_lines.add(edit kept_text, outcome, kept, labels, first_line)
+    kept_lines.add(edit kept_text, outcome, kept, middle, first_line)
   }
 
+  var writer = RowWriter(@bilingual.take(), :by_cell)
   for pair in contrasts {
-    verdict = pair.verdict(thresholds)
-    if bare_cells is some(start)
-        and vowel_cells.bare[pair.a.vowel] is some(a)
-        and vowel_cells.bare[pair.b.vowel] is some(b) {
-      @bilingual.extend(start)
-      add_side(edit @bilingual, a, pair.a.count)
-      add_side(edit @bilingual, b, pair.b.count)
-      @bilingual.push(',')
-      digits.add_fraction(edit @bilingual, pair.overlap, 3)
-      @bilingual.push(',')
-      digits.add_fraction(edit @bilingual, pair.difference.pillai, 3)
-      @bilingual.push(',')
-      digits.add_fraction(edit @bilingual, pair.difference.p, 4)
-      @bilingual.push(',')
-      @bilingual.extend(verdict.name)
-      @bilingual.push('\n')
-    } else {
-      @bilingual.extend(contrast_row(cells, pair, verdict, vowel_cells.targets))
-    }
+    writer.add_labels(labels)
+    writer.add_labels(by_vowel[pair.a.vowel])
+    writer.add_whole(pair.a.count)
+    writer.add_labels(by_vowel[pair.b.vowel])
+    writer.add_whole(pair.b.count)
+    writer.add_fraction(pair.overlap, 3)
+    writer.add_fraction(pair.difference.pillai, 3)
+    writer.add_fraction(pair.difference.p, 4)
+    writer.add_word(pair.verdict(thresholds).name)
+    writer.end_row()
   }
-}
 
-inline fn add_side(edit out: List<u8>, vowel: Str, count: Int) {
-  out.push(',')
-  out.extend(vowel)
-  out.push(',')
-  digits.add_whole(edit out, count)
-}
-
-fn contrast_row(session: [Text], pair: Contrast, verdict: Verdict, targets: [Target]) -> Text {
-  var writer = new_writer()
-  for cell in session { writer.write_cell(cell) }
-  for side in [pair.a, pair.b] { write_side(edit writer, targets[side.vowel], side.count) }
-  writer.write_cell(pair.overlap.to_fixed(3))
-  writer.write_cell(pair.difference.pillai.to_fixed(3))
-  writer.write_cell(pair.difference.p.to_fixed(4))
-  writer.write_cell(verdict.name)
-  writer.end_row()
-  writer.take_text()
+  @bilingual = writer.into_bytes()
 }
 
 pub fn rejected(take rejections: List<Rejection>, first_line: Size) -> List<u8> {
@@ -174,7 +131,7 @@ pub fn rejected(take rejections: List<Rejection>, first_line: Size) -> List<u8> 
 }
 
 pub fn vowels(bands: [Band], targets: [Target], minimums: Minimums) -> Text {
-  var writer = new_writer()
+  var writer = csv_writer()
   for band in bands {
     for group in band.groups {
       (target, shape) = (targets[group.vowel], group.shape(minimums))
@@ -195,7 +152,7 @@ pub fn vowels(bands: [Band], targets: [Target], minimums: Minimums) -> Text {
 }
 
 pub fn overlap(bands: [Band], targets: [Target], minimums: Minimums) -> Text {
-  var writer = new_writer()
+  var writer = csv_writer()
   for band in bands {
     for pair in ages.pairs(band.groups, minimums) {
       writer.write_cell(band.label)
@@ -218,7 +175,7 @@ fn pair_cells(vowels: VowelPair, targets: [Target]) -> List<Text> {
 
 // `tallied` has the rows of each band.
 pub fn speakers_by_age(bands: [Band], tallied: [List<tallies.Row>], targets: [Target]) -> Text {
-  var writer = new_writer()
+  var writer = csv_writer()
   for i, band in bands {
     for row in tallied[i] {
       writer.write_cell(band.label)
@@ -238,20 +195,18 @@ pub fn speakers_by_age(bands: [Band], tallied: [List<tallies.Row>], targets: [Ta
 
 pub const children_header = "{headings.children}\n"
 
-pub fn add_child(edit out: List<u8>, name: Str, rows: [courses.Row], vowel_cells: VowelCells) {
-  is_bare = bare([name]) is not none
+pub fn add_child(edit out: List<u8>, name: Str, rows: [courses.Row], by_vowel: [Labels]) {
+  child = Labels([name])
+  var writer = RowWriter(out.take(), :by_row)
   for row in rows {
-    course = courses.word_for(row.course)
-    age = if row.course is :separated(months) { "{months}" } else { "" }
-    if is_bare
-        and vowel_cells.bare[row.vowels.0] is some(a)
-        and vowel_cells.bare[row.vowels.1] is some(b) {
-      out.extend("{name},{a},{b},{row.visit_count},{course},{age}")
-    } else {
-      labels: List<Text> = [name] + pair_cells(row.vowels, vowel_cells.targets)
-      out.extend(row_of(labels + ["{row.visit_count}", course, age]))
-    }
-
-    out.push('\n')
+    writer.add_labels(child)
+    writer.add_labels(by_vowel[row.vowels.0])
+    writer.add_labels(by_vowel[row.vowels.1])
+    writer.add_whole(row.visit_count)
+    writer.add_word(courses.word_for(row.course))
+    if row.course is :separated(months) { writer.add_whole(months) } else { writer.add_word("") }
+    writer.end_row()
   }
+
+  out = writer.into_bytes()
 }
