@@ -5,7 +5,7 @@ import ./bilingual { Thresholds }
 import ./corpus { Corpus, times_filed }
 import ./kept_lines { Buffer }
 import ./minimums { MinSpeakers, Minimums }
-import ./normalize { Kept, Screening, times_kept }
+import ./normalize { Kept, Outcome, Screening, times_kept }
 import ./reasons { Reason, Rejection, times_rejected }
 import ./row_writer { Labels }
 import ./samples
@@ -88,6 +88,28 @@ pub fn Study.kept_count(self) -> Int {
   @visits.sum(visit => visit.vowels.sum(each => each.cloud.count))
 }
 
+// Hands a session to each report that lists it, and returns what's remembered of it.
+fn report_session(
+  session: Session,
+  outcome: Outcome,
+  first_line: Size,
+  settings: Settings,
+  edit kept: Buffer,
+  edit lines: Lines,
+) -> Visit {
+  claim result.vowels.sum(each => each.cloud.count) == outcome.kept.sum(each => each.cloud.count)
+
+  visit = Visit.of(session, outcome)
+  if session.size() == 0 { return visit }
+  labels = tables.session_labels(visit)
+  contrasts = bilingual.contrasts(visit, settings.targets, settings.screening.minimum)
+  by_vowel = settings.vowel_labels
+  tables.add_kept(edit kept, labels, outcome, first_line, by_vowel)
+  tables.add_session(edit lines.sessions, labels, outcome, visit.scale_from)
+  tables.add_contrasts(edit lines.bilingual, labels, contrasts, settings.thresholds, by_vowel)
+  visit
+}
+
 // What some sessions add to a study.
 pub type Findings { pub readonly session_keys: List<SessionKey>, pub readonly study: Study }
   claim @session_keys == @study.session_keys
@@ -103,9 +125,9 @@ pub fn Findings.of(
   claim result.study.is_of(sessions, input.first_line)
 
   // The reports are handed each session once, normalized as a whole.
-  claim Lines.add_session.calls.size == sessions.size
-  claim before Lines.add_session(_, session, outcome, _, _, _, first_line, _) {
-    identical(sessions.get(Lines.add_session.calls.size), some(session))
+  claim report_session.calls.size == sessions.size
+  claim before report_session(session, outcome, first_line, _, _, _) {
+    identical(sessions.get(report_session.calls.size), some(session))
       and first_line == input.first_line
       and any normalize.normalize_session(columns, runs, measured, _, _) returned normalized {
         identical(columns, input.samples)
@@ -134,17 +156,7 @@ pub fn Findings.of(
       settings.targets,
       settings.screening,
     )
-    visit = Visit.of(session, outcome)
-    contrasts = bilingual.contrasts(visit, settings.targets, settings.screening.minimum)
-    lines.add_session(
-      session,
-      outcome,
-      contrasts,
-      settings.thresholds,
-      settings.vowel_labels,
-      input.first_line,
-      edit kept,
-    )
+    visit = report_session(session, outcome, input.first_line, settings, edit kept, edit lines)
     spec added = kept_lines_of(outcome.kept, outcome.rows, input.first_line)
     prove every line: Size {
       times_among(added, line) + times_rejected(outcome.rejected, line - input.first_line)

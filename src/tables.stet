@@ -11,10 +11,10 @@ import ./normalize { Outcome }
 import ./reasons { Rejection }
 import ./reports { Drafts }
 import ./row_writer { Labels, RowWriter, csv_writer, row_of }
-import ./sessions { Session }
+import ./scales { Origin }
 import ./tallies
 import ./targets { Target, VowelPair }
-import ./visits { scale_from }
+import ./visits { Visit }
 
 // Returns each target's language and vowel.
 pub fn vowel_labels(targets: [Target]) -> List<Labels> {
@@ -69,26 +69,30 @@ pub fn Lines.write(self, drafts: Drafts) {
   drafts.write_at(:bilingual, @places[2], @bilingual)
 }
 
-pub fn Lines.add_session(
-  edit self,
-  session: Session,
-  outcome: Outcome,
-  contrasts: [Contrast],
-  thresholds: Thresholds,
-  by_vowel: [Labels],
-  first_line: Size,
-  edit kept_text: Buffer,
-) {
-  if session.size() == 0 { return }
-  cells: List<Text> = [session.speaker, session.label, "{session.age}"]
-  scale = outcome.scale?.to_fixed(4) else ""
-  origin = scale_from(session, outcome)?.name else ""
-  @sessions.extend(
-    row_of(cells + ["{outcome.kept_count()}", "{outcome.rejected.size}", scale, origin])
-  )
-  @sessions.push('\n')
+pub fn session_labels(visit: Visit) -> Labels {
+  Labels([visit.speaker, visit.label, "{visit.age}"])
+}
 
-  labels = Labels(cells)
+pub fn add_session(edit out: List<u8>, labels: Labels, outcome: Outcome, scale_from: Origin?) {
+  results: List<Text> = [
+    "{outcome.kept_count()}",
+    "{outcome.rejected.size}",
+    outcome.scale?.to_fixed(4) else "",
+    scale_from?.name else "",
+  ]
+
+  out.extend(row_of(labels.cells + results))
+  out.push('\n')
+}
+
+// `kept_lines` puts the line number before each row's labels, and the three Barks after them.
+pub fn add_kept(
+  edit out: Buffer,
+  labels: Labels,
+  outcome: Outcome,
+  first_line: Size,
+  by_vowel: [Labels],
+) {
   for kept in outcome.kept {
     vowel = by_vowel[kept.vowel]
     middle = if labels.bare is some(first) and vowel.bare is some(second) {
@@ -97,10 +101,18 @@ pub fn Lines.add_session(
       ",{row_of(labels.cells + vowel.cells)}"
     }
 
-    kept_lines.add(edit kept_text, outcome, kept, middle, first_line)
+    kept_lines.add(edit out, outcome, kept, middle, first_line)
   }
+}
 
-  var writer = RowWriter(@bilingual.take(), :by_cell)
+pub fn add_contrasts(
+  edit out: List<u8>,
+  labels: Labels,
+  contrasts: [Contrast],
+  thresholds: Thresholds,
+  by_vowel: [Labels],
+) {
+  var writer = RowWriter(out.take(), :by_cell)
   for pair in contrasts {
     writer.add_labels(labels)
     writer.add_labels(by_vowel[pair.a.vowel])
@@ -114,7 +126,7 @@ pub fn Lines.add_session(
     writer.end_row()
   }
 
-  @bilingual = writer.into_bytes()
+  out = writer.into_bytes()
 }
 
 pub fn rejected(take rejections: List<Rejection>, first_line: Size) -> List<u8> {

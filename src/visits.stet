@@ -18,7 +18,7 @@ pub data Visit {
 pub data Summed { vowel: VowelId, cloud: Cloud }
 
 // Returns none if the session has no scale, or isn't listed in sessions.csv.
-pub fn scale_from(session: Session, outcome: Outcome) -> Origin? {
+fn scale_from(session: Session, outcome: Outcome) -> Origin? {
   if outcome.scale is none or session.size() == 0 { none } else { session.measured.origin() }
 }
 
