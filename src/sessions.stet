@@ -5,8 +5,7 @@ import ./scales { Measured }
 // An age in months, with its decimals.
 pub type ExactAge = F64 where it >= 0.0
 
-// The label is empty if the file has no session column. The age is in completed months. A session
-// has no samples if it's only named by rejected rows that give its scale.
+// The label is empty if the file has no session column. The age is in completed months.
 pub data Session {
   speaker: Text,
   label: Text,
@@ -40,6 +39,10 @@ pub spec fn key_name(key: SessionKey) -> Name {
 }
 
 pub fn Session.size(self) -> Int { @runs.sum(run => run.size) }
+
+// A session has no samples if it's only named by rejected rows that give its scale. It's held in
+// case samples turn up, and if none do, it isn't reported.
+pub fn Session.has_samples(self) -> Bool { @runs.any(run => run.size > 0) }
 
 pub fn Session.lower_age(edit self, given: ExactAge) {
   if given < @exact_age { @exact_age = given }

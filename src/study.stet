@@ -37,14 +37,15 @@ pub type Study {
   pub readonly by_reason: List<Int> = List.filled(Reason.all.size, 0),
   // These wait until the rest of their corpus is done, since they're listed in the input's order.
   unlisted: List<Rejection> = [],
-  // The session that each visit is of, and the line numbers that were given to kept.csv and
-  // rejected.csv.
+  // Each session has a visit, or else is counted as having no samples.
   pub readonly session_keys: ProofOnly<List<SessionKey>> = proof_only([]),
+  without_samples: ProofOnly<Int> = proof_only(0),
+  // The line numbers that were given to kept.csv and rejected.csv.
   listed: ProofOnly<List<Line>> = proof_only([]),
 }
   // Kept and rejected samples add up exactly to the input.
   claim kept_in(@visits) + @rejected_count + @unlisted.size == @row_count
-  claim @session_keys.size == @visits.size
+  claim @session_keys.size == @visits.size + @without_samples, @without_samples >= 0
 
 spec data Line { number: Int }
 
@@ -69,6 +70,7 @@ pub spec fn are_distinct(sessions: [SessionKey]) -> Bool {
 pub spec fn Study.is_of(self, sessions: [Session], first_line: Int) -> Bool {
   @row_count == corpus.sample_count(sessions)
     and @session_keys == sessions.map(session => session.key())
+    and @without_samples == sessions.count(session => not session.has_samples())
     and every line: Size {
       @times_listed(line) + @times_unlisted(line - first_line)
         == times_filed(sessions, line - first_line)
@@ -100,7 +102,6 @@ fn report_session(
   claim result.vowels.sum(each => each.cloud.count) == outcome.kept.sum(each => each.cloud.count)
 
   visit = Visit.of(session, outcome)
-  if session.size() == 0 { return visit }
   labels = tables.session_labels(visit)
   contrasts = bilingual.contrasts(visit, settings.targets, settings.screening.minimum)
   by_vowel = settings.vowel_labels
@@ -110,9 +111,14 @@ fn report_session(
   visit
 }
 
-// What some sessions add to a study.
+// What some sessions add to a study. Even one with no samples has its key here, so that a streamed
+// run notices if the samples that need its scale are in another part of the file.
 pub type Findings { pub readonly session_keys: List<SessionKey>, pub readonly study: Study }
   claim @session_keys == @study.session_keys
+
+spec fn with_samples(sessions: [Session]) -> [Session] {
+  sessions.filter(session => session.has_samples())
+}
 
 // Appends the sessions' lines of the reports to `kept` and `lines`.
 pub fn Findings.of(
@@ -124,10 +130,10 @@ pub fn Findings.of(
 ) -> Findings {
   claim result.study.is_of(sessions, input.first_line)
 
-  // The reports are handed each session once, normalized as a whole.
-  claim report_session.calls.size == sessions.size
+  // The reports are handed each session that has samples once, normalized as a whole.
+  claim report_session.calls.size == with_samples(sessions).size
   claim before report_session(session, outcome, first_line, _, _, _) {
-    identical(sessions.get(report_session.calls.size), some(session))
+    identical(with_samples(sessions).get(report_session.calls.size), some(session))
       and first_line == input.first_line
       and any normalize.normalize_session(columns, runs, measured, _, _) returned normalized {
         identical(columns, input.samples)
@@ -141,7 +147,7 @@ pub fn Findings.of(
   var row_count = 0
   spec var listed: [Line] = []
   for i, session in sessions {
-    invariant visits.size == i,
+    invariant visits.size + sessions[..i].count(each => not each.has_samples()) == i,
       row_count == corpus.sample_count(sessions[..i]),
       kept_in(visits) + unlisted.size == row_count
     invariant every line: Size {
@@ -149,6 +155,7 @@ pub fn Findings.of(
         == times_filed(sessions[..i], line - input.first_line)
     }
 
+    if not session.has_samples() { continue }
     outcome = normalize.normalize_session(
       input.samples,
       session.runs,
@@ -178,6 +185,7 @@ pub fn Findings.of(
       visits,
       unlisted,
       session_keys: proof_only(sessions.map(session => session.key())),
+      without_samples: proof_only(sessions.count(session => not session.has_samples())),
       listed: proof_only(listed),
     },
   }
@@ -239,13 +247,23 @@ pub fn Study.add(edit self, take findings: Findings) {
     @session_keys == old @session_keys + later.session_keys
   claim @listed == old @listed + later.listed, @unlisted == old @unlisted + later.unlisted
 
-  Study { row_count, visits, rejected_count, by_reason, unlisted, session_keys, listed } =
-    take findings.study
+  Study {
+    row_count,
+    visits,
+    rejected_count,
+    by_reason,
+    unlisted,
+    session_keys,
+    without_samples,
+    listed,
+  } = take findings.study
+
   @row_count += row_count
   @visits.append(visits)
   @rejected_count += rejected_count
   for reason, count in by_reason { @by_reason[reason] += count }
   @unlisted.append(unlisted)
   @session_keys = proof_only(@session_keys + session_keys)
+  @without_samples = proof_only(@without_samples + without_samples)
   @listed = proof_only(@listed + listed)
 }

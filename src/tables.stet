@@ -98,7 +98,7 @@ pub fn add_kept(
     middle = if labels.bare is some(first) and vowel.bare is some(second) {
       ",{first},{second}"
     } else {
-      ",{row_of(labels.cells + vowel.cells)}"
+      ",{row_of(copy labels.cells + vowel.cells)}"
     }
 
     kept_lines.add(edit out, outcome, kept, middle, first_line)

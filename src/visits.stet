@@ -11,16 +11,11 @@ pub data Visit {
   label: Text,
   age: Size,
   exact_age: ExactAge,
-  scale_from: Origin? = none,
+  scale_from: Origin? = none,  // This is none if the session got no scale.
   vowels: List<Summed>,
 }
 
 pub data Summed { vowel: VowelId, cloud: Cloud }
-
-// Returns none if the session has no scale, or isn't listed in sessions.csv.
-fn scale_from(session: Session, outcome: Outcome) -> Origin? {
-  if outcome.scale is none or session.size() == 0 { none } else { session.measured.origin() }
-}
 
 pub fn Visit.of(session: Session, outcome: Outcome) -> Visit {
   claim result.vowels.sum(each => each.cloud.count) == outcome.kept.sum(each => each.cloud.count)
@@ -39,7 +34,7 @@ pub fn Visit.of(session: Session, outcome: Outcome) -> Visit {
     label: session.label,
     age: session.age,
     exact_age: session.exact_age,
-    scale_from: scale_from(session, outcome),
+    scale_from: if outcome.scale is none { none } else { session.measured.origin() },
     vowels,
   }
 }
