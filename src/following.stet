@@ -24,7 +24,6 @@ fn Followed.of(children: [Child], settings: Settings) -> Followed {
 
 pub fn follow_children(visits: [read Visit], settings: Settings, drafts: Drafts) -> Cohort {
   children = courses.children(visits)
-  drafts.add(:children, tables.children_header)
   cores.fold(
     children.chunks(children_per_job).list(),
     :in_order,

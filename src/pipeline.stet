@@ -161,10 +161,11 @@ pub fn Input.study_streamed(self, settings: Settings, drafts: Drafts) -> Study {
   }
 
   plan = @plan else panic("a pipe isn't streamed")
+  drafts.write_headers()
   core_count = min(cores.count(), plan.count())
   with Stitching = Stitcher(plan.count(), max_lead: 4 * core_count),
       Collecting = Collector(),
-      Turns = Ledger.start(drafts, may_reserve: true) {
+      Turns = Ledger(may_reserve: true) {
     cores.each(core_count, _core => @study_stretches(plan, settings, drafts))
     turns.finish(drafts)
     whole = Collecting.take_all().into_study()
@@ -224,8 +225,9 @@ pub fn study_whole(
   }
 
   drafts.make_room()
+  drafts.write_headers()
   jobs = jobs_for(input.sessions, job_size)
-  found = with Turns = Ledger.start(drafts, may_reserve: false) {
+  found = with Turns = Ledger(may_reserve: false) {
     by_job = cores.map(jobs, job => job.run(input, settings, drafts))
     turns.finish(drafts)
     by_job

@@ -3,20 +3,25 @@
 import io
 import system
 import tasks
-import ./headings
+import ./tables
 
 // The files that a run leaves, in order. The summary is last, so it marks a finished run.
 pub table Report  | file: Str             | header: Str? {
-  kept            | "kept.csv"            | headings.kept
-  rejected        | "rejected.csv"        | headings.rejected
-  sessions        | "sessions.csv"        | headings.sessions
-  vowels          | "vowels.csv"          | headings.vowels
-  overlap         | "overlap.csv"         | headings.overlap
-  bilingual       | "bilingual.csv"       | headings.bilingual
-  speakers_by_age | "speakers_by_age.csv" | headings.speakers_by_age
-  children        | "children.csv"        | headings.children
+  kept            | "kept.csv"            | tables.kept_header
+  rejected        | "rejected.csv"        | tables.rejected_header
+  sessions        | "sessions.csv"        | tables.sessions_header
+  vowels          | "vowels.csv"          | tables.vowels_header
+  overlap         | "overlap.csv"         | tables.overlap_header
+  bilingual       | "bilingual.csv"       | tables.bilingual_header
+  speakers_by_age | "speakers_by_age.csv" | tables.speakers_by_age_header
+  children        | "children.csv"        | tables.children_header
   charts          | "charts.svg"          | none
   summary         | "summary.txt"         | none
+}
+
+// Returns where a CSV report's rows start in its file, which is after the header's line.
+pub fn Report.rows_start(self) -> Size {
+  (@header else panic("only a CSV report has rows")).size + 1
 }
 
 fn Report.path(self, folder: Path) -> Path { "{folder}/{@file}" }
@@ -59,6 +64,14 @@ fn check_headers(folder: Path) {
 pub type Drafts { folder: Path, files: List<io.File> }
 
 pub fn Drafts.add(self, report: Report, text: [u8]) { @files[Int(report)].add(text) }
+
+// This comes before any rows. The drafts aren't made with their headers, since a full disk may have
+// no room for those until `make_room`.
+pub fn Drafts.write_headers(self) {
+  for report in Report.all {
+    if report.header is some(header) { @add(report, "{header}\n") }
+  }
+}
 
 pub fn Drafts.write_at(self, report: Report, at: Size, text: [u8]) {
   @files[Int(report)].write_at(at, text)

@@ -3,7 +3,7 @@
 // from one core's cache to another's costs as much as making it.
 import tasks
 import ./kept_lines { Buffer }
-import ./reports { Drafts }
+import ./reports { Drafts, Report }
 import ./tables { Lines }
 
 // A core stops to wait for its turns once its buffer holds this many bytes.
@@ -14,13 +14,36 @@ const enough_to_write = 1 << 17
 
 const reserve_step = 1 << 24
 
+// Lines that are ready to be written, and where they go in each file.
+type Placed {
+  lines: Lines = Lines {},
+  rejected_at: Size = Report.rejected.rows_start(),
+  sessions_at: Size = Report.sessions.rows_start(),
+  bilingual_at: Size = Report.bilingual.rows_start(),
+}
+
+// Leaves no lines, with the places that come after those that it returns.
+fn Placed.take_all(edit self) -> Placed {
+  replace(edit self, Placed {
+    rejected_at: @rejected_at + @lines.rejected.size,
+    sessions_at: @sessions_at + @lines.sessions.size,
+    bilingual_at: @bilingual_at + @lines.bilingual.size,
+  })
+}
+
+fn Placed.write(self, drafts: Drafts) {
+  drafts.write_at(:rejected, @rejected_at, @lines.rejected)
+  drafts.write_at(:sessions, @sessions_at, @lines.sessions)
+  drafts.write_at(:bilingual, @bilingual_at, @lines.bilingual)
+}
+
 pub type Ledger {
   // The number of jobs that have been added, and those that have ended before their turn.
   added: Size = 0,
   early: Map<Size, (Lines, Size)> = Map(),
-  lines: Lines = Lines.headers(),
+  ready: Placed = Placed {},
   // Where kept.csv ends so far, and where the lines go of each job that has yet to ask.
-  kept_size: Size = tables.kept_header.size,
+  kept_size: Size = Report.kept.rows_start(),
   places: Map<Size, Size> = Map(),
   writers: Size = 0,
   // Where its reserved space ends, or none if no more is to be reserved.
@@ -30,8 +53,7 @@ pub type Ledger {
 
 // Reserving is a little quicker, but may take space that the other reports need. So it's only for a
 // run that can start again if the disk fills. A short file gets none.
-pub fn Ledger.start(drafts: Drafts, may_reserve: Bool) -> Ledger {
-  drafts.add(:kept, tables.kept_header)
+pub fn Ledger.new(may_reserve: Bool) -> Ledger {
   Ledger { reserved: if may_reserve { reserve_step / 4 } else { none } }
 }
 
@@ -39,7 +61,7 @@ fn Ledger.end_job(edit self, number: Size, take lines: Lines, kept_size: Size, d
   @early[number] = (lines, kept_size)
   while @early.swap_remove(@added) is some(ended) {
     (next, size) = take ended
-    @lines.extend(next)
+    @ready.lines.extend(next)
     if size > 0 { @places[@added] = @kept_size }
     @kept_size += size
     @added += 1
@@ -64,8 +86,8 @@ fn Ledger.start_write(edit self, number: Size, is_urgent: Bool) -> Size? {
 fn Ledger.end_write(edit self) { @writers -= 1 }
 
 // Returns lines once there are enough of them, with the places that they go.
-fn Ledger.take_lines(edit self, at_least: Size) -> Lines? {
-  if @lines.size() >= at_least { @lines.take_unwritten() } else { none }
+fn Ledger.take_lines(edit self, at_least: Size) -> Placed? {
+  if @ready.lines.size() >= at_least { @ready.take_all() } else { none }
 }
 
 // The latest desk to be returned is nearly always the caller's own.
