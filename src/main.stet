@@ -14,7 +14,7 @@ import ./following
 import ./minimums { MinSamples, MinSpeakers }
 import ./normalize { Screening }
 import ./pipeline { Input, Unreadable }
-import ./reports { Drafts, NotAReport }
+import ./reports { Destination, Drafts, NotAReport, WouldOverwrite }
 import ./stitching { Scattered }
 import ./study { Settings, Study }
 import ./summary
@@ -77,8 +77,16 @@ Options is cli.Cli {
   max_stray as "--max-stray BARK"
 }
 
-// Each case holds the message for the user.
-type Failure = bad_input(Text) | write_failed(Text)
+fn Options.settings(self, adults: Targets) -> Settings {
+  Settings {
+    targets: adults.all,
+    vowel_labels: tables.vowel_labels(adults.all),
+    screening: Screening { minimum: @min_samples, max_stray: @max_stray },
+    band_months: @band_months,
+    thresholds: Thresholds { apart_below: @apart_below, significance: @significance },
+    min_speakers: @min_speakers,
+  }
+}
 
 // Writes the reports that are about the whole study, and returns the summary.
 fn conclude(results: Study, settings: Settings, drafts: Drafts) -> Text {
@@ -108,76 +116,46 @@ fn conclude(results: Study, settings: Settings, drafts: Drafts) -> Text {
   text
 }
 
-// Returns the summary.
-fn write_reports(take input: Input, settings: Settings, folder: Path, is_piped: Bool) -> Text {
-  if input.can_stream() {
-    {
-      return reports.replace_all(
-        folder,
-        is_piped,
-        drafts => conclude(input.study_streamed(settings, drafts), settings, drafts),
-      )
-    } catch e {
-      match e {
-        // A full disk may have room once the old reports are removed, and nothing is reserved.
-        Scattered(_) | io.Error { reason: :full, .. } => {}
-        io.Error(other) => fail other
-        NotAReport(other) => fail other
-        Unreadable(other) => fail other
-      }
+// Reports each session as it's read, and returns the summary. Returns none if the samples have to
+// be held in memory instead.
+fn try_streamed(input: Input, settings: Settings, out: Destination) -> Text? {
+  if not input.can_stream() { return none }
+  out.replace_all(
+    drafts => conclude(input.study_streamed(settings, drafts), settings, drafts)
+  ) catch e {
+    match e {
+      // A session's rows aren't all together, so it can't be scaled until they've all been read.
+      Scattered(_) => return none
+      // `write_whole` may find room, since it removes the old reports first and reserves no space.
+      io.Error { reason: :full, .. } => return none
+      io.Error(other) => fail other
+      NotAReport(other) => fail other
+      Unreadable(other) => fail other
     }
   }
+}
 
+// Reads all the samples before it reports any, and returns the summary.
+fn write_whole(take input: Input, settings: Settings, out: Destination) -> Text {
   whole = input.read_whole()
-  reports.replace_all(
-    folder,
-    is_piped,
-    drafts => conclude(pipeline.study_whole(whole, settings, drafts), settings, drafts),
+  out.replace_all(
+    drafts => conclude(pipeline.study_whole(whole, settings, drafts), settings, drafts)
   )
 }
 
-// A terminal or a socket counts too, since it also hides where its input comes from.
-fn is_pipe(input: Path) -> Bool { io.stat(input)?.kind != :file }
+data UnreadableTargets { cause: Text }
 
+// Writes the reports, and returns the summary.
 fn run(options: Options) -> Text {
-  adults = Targets.read(io.read_text(options.targets.path())) catch e {
-    fail Failure.bad_input("can't read the targets: {e}")
+  (samples_path, targets_path) = (options.samples.path(), options.targets.path())
+  adults = Targets.read(io.read_text(targets_path)) catch e {
+    fail UnreadableTargets { cause: "{e}" }
   }
 
-  settings = Settings {
-    targets: adults.all,
-    vowel_labels: tables.vowel_labels(adults.all),
-    screening: Screening { minimum: options.min_samples, max_stray: options.max_stray },
-    band_months: options.band_months,
-    thresholds: Thresholds { apart_below: options.apart_below, significance: options.significance },
-    min_speakers: options.min_speakers,
-  }
-
-  input = Input.open(options.samples.path(), adults) catch e {
-    fail Failure.bad_input("can't read the samples: {e}")
-  }
-
-  folder = options.out.path()
-  {
-    if reports.would_overwrite(options.samples.path(), folder)
-        or reports.would_overwrite(options.targets.path(), folder) {
-      fail Failure.bad_input("a report would overwrite an input, so choose another --out")
-    }
-
-    is_piped = is_pipe(options.samples.path()) or is_pipe(options.targets.path())
-    write_reports(input, settings, folder, is_piped) catch e {
-      match e {
-        Unreadable { cause } => fail Failure.bad_input("can't read the samples: {cause}")
-        NotAReport { file } => fail Failure.bad_input(
-          "{file} may be the piped input, since that report's header wasn't found in it. "
-            + "Move it, or choose another --out"
-        )
-        io.Error(other) => fail other
-      }
-    }
-  } catch io.Error(e) {
-    fail Failure.write_failed("can't write the reports: {e}")
-  }
+  input = Input.open(samples_path, adults) catch e { fail Unreadable { cause: "{e}" } }
+  out = Destination(options.out.path(), inputs: [samples_path, targets_path])
+  settings = options.settings(adults)
+  try_streamed(input, settings, out) else write_whole(input, settings, out)
 }
 
 fn report_error(exit_code: u8, message: Str) -> u8 {
@@ -188,8 +166,16 @@ fn main() -> u8 {
   options = cli.read<Options>("vowelspace") catch e { return cli.report(e) }
   text = run(options) catch failure {
     return match failure {
-      :bad_input(message) => report_error(2, message)
-      :write_failed(message) => report_error(3, message)
+      UnreadableTargets { cause } => report_error(2, "can't read the targets: {cause}")
+      Unreadable { cause } => report_error(2, "can't read the samples: {cause}")
+      WouldOverwrite(_) =>
+        report_error(2, "a report would overwrite an input, so choose another --out")
+      NotAReport { file } => report_error(
+        2,
+        "{file} may be the piped input, since that report's header wasn't found in it. "
+          + "Move it, or choose another --out",
+      )
+      io.Error(e) => report_error(3, "can't write the reports: {e}")
     }
   }
 

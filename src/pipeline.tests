@@ -2,9 +2,10 @@ import sim
 import system { FakeDisk }
 import ./bilingual { Thresholds }
 import ./normalize { Screening }
+import ./reports { Destination }
 import ./stitching { Scattered }
-import ./tables
 import ./summary
+import ./tables
 
 with Fs, Disk, FileInfo, FileControl = FakeDisk.new()
 
@@ -40,22 +41,16 @@ fn listed_lines() -> List<Int> {
 }
 
 fn streamed(input: Input) -> Text {
-  totals = reports.replace_all(
-    "out",
-    is_piped: false,
-    fill: drafts => summary.accounting(input.study_streamed(settings(), drafts)),
-  )
+  totals = Destination("out", ["in.csv"])
+    .replace_all(drafts => summary.accounting(input.study_streamed(settings(), drafts)))
   totals + written()
 }
 
 fn held_whole(lines: Str) -> Text { in_jobs(input_of(lines, 1).read_whole(), samples_per_job) }
 
 fn in_jobs(whole: Corpus, job_size: Size) -> Text {
-  totals = reports.replace_all(
-    "out",
-    is_piped: false,
-    fill: drafts => summary.accounting(study_whole(whole, settings(), drafts, job_size)),
-  )
+  totals = Destination("out", ["in.csv"])
+    .replace_all(drafts => summary.accounting(study_whole(whole, settings(), drafts, job_size)))
   totals + written()
 }
 

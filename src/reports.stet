@@ -31,35 +31,6 @@ fn Report.draft_path(self, folder: Path) -> Path { "{folder}/.{@file}.draft" }
 // It means nothing while the report is there, since it may then be out of date or half made.
 fn Report.stand_in_path(self, folder: Path) -> Path { "{folder}/.{@file}.permissions" }
 
-pub fn would_overwrite(input: Path, folder: Path) -> Bool {
-  Report.all.any(report => {
-    io.is_same_file(input, report.path(folder))
-      or io.is_same_file(input, report.draft_path(folder))
-      or io.is_same_file(input, report.stand_in_path(folder))
-  })
-}
-
-// A file has a report's name, but may be the one that a pipe's input came from.
-pub data NotAReport { file: Text }
-
-fn is_empty_or_headed(path: Path, header: Str) -> Bool {
-  stat = io.stat(path) else return true
-  if stat.kind is not :file or stat.size == 0 { return true }  // Only a file is ever replaced.
-  start = io.open(path).read_exact(0, min(stat.size, header.size + 2)) else return false
-  ending = start.strip_prefix(header) else return false
-  ending.is_empty() or ending.starts_with("\n") or ending.starts_with("\r\n")
-}
-
-// A pipe doesn't say which file it comes from, so this goes by what the files hold. One that can't
-// be read may hold anything.
-fn check_headers(folder: Path) {
-  for report in Report.all {
-    header = report.header else continue
-    may_go = is_empty_or_headed(report.path(folder), header) catch _ { false }
-    if not may_go { fail NotAReport { file: report.file } }
-  }
-}
-
 // There's a file for each Report.
 pub type Drafts { folder: Path, files: List<io.File> }
 
@@ -150,18 +121,59 @@ fn draft_and_replace<E>(folder: Path, fill: fn(Drafts) -> Text fails E | io.Erro
   text
 }
 
-// Replaces the folder's reports with those that `fill` writes, and returns what that returns. If an
-// input `is_piped`, it has to have ended, since whatever feeds it may also be filling a file here.
-pub fn replace_all<E>(
-  folder: Path,
-  is_piped: Bool,
-  fill: fn(Drafts) -> Text fails E | io.Error,
-) -> Text fails E | io.Error | NotAReport {
-  io.make_folders(folder)
-  _lock = io.lock("{folder}/")
-  if is_piped { check_headers(folder) }
-  draft_and_replace(folder, fill) catch e {
-    remove_drafts(folder) catch _ {}  // The first failure is the one to report.
+// An input is one of the files that a run writes or removes.
+pub data WouldOverwrite {}
+
+fn would_overwrite(input: Path, folder: Path) -> Bool {
+  Report.all.any(report => {
+    io.is_same_file(input, report.path(folder))
+      or io.is_same_file(input, report.draft_path(folder))
+      or io.is_same_file(input, report.stand_in_path(folder))
+  })
+}
+
+// A file has a report's name, but may be the one that a pipe's input came from.
+pub data NotAReport { file: Text }
+
+fn is_empty_or_headed(path: Path, header: Str) -> Bool {
+  stat = io.stat(path) else return true
+  if stat.kind is not :file or stat.size == 0 { return true }  // Only a file is ever replaced.
+  start = io.open(path).read_exact(0, min(stat.size, header.size + 2)) else return false
+  ending = start.strip_prefix(header) else return false
+  ending.is_empty() or ending.starts_with("\n") or ending.starts_with("\r\n")
+}
+
+// A pipe doesn't say which file it comes from, so this goes by what the files hold. One that can't
+// be read may hold anything.
+fn check_headers(folder: Path) {
+  for report in Report.all {
+    header = report.header else continue
+    may_go = is_empty_or_headed(report.path(folder), header) catch _ { false }
+    if not may_go { fail NotAReport { file: report.file } }
+  }
+}
+
+// A folder that reports may be written to. Two guards keep them from overwriting an input. `new`
+// goes by the inputs' paths. If one `is_piped`, `replace_all` also goes by what the files hold.
+pub type Destination { folder: Path, is_piped: Bool }
+
+// A terminal or a socket counts too, since it also hides where its input comes from.
+fn is_pipe(input: Path) -> Bool { io.stat(input)?.kind != :file }
+
+pub fn Destination.new(folder: Path, inputs: [Path]) -> Destination {
+  if inputs.any(input => would_overwrite(input, folder)) { fail WouldOverwrite {} }
+  Destination { folder, is_piped: inputs.any(is_pipe) }
+}
+
+// Replaces the folder's reports with those that `fill` writes, and returns what that returns. A
+// pipe has to have ended by now, since whatever feeds it may also be filling a file here.
+pub fn Destination.replace_all<E>(self, fill: fn(Drafts) -> Text fails E | io.Error) -> Text
+    fails E | io.Error | NotAReport {
+  io.make_folders(@folder)
+  _lock = io.lock("{@folder}/")
+  if @is_piped { check_headers(@folder) }
+  draft_and_replace(@folder, fill) catch e {
+    remove_drafts(@folder) catch _ {}  // The first failure is the one to report.
     fail e
   }
 }
