@@ -32,7 +32,9 @@ pub type RowWriter {
   text: List<u8>,
   row_start: Size,
   quoting: Quoting,
-  // The row's cells up to its last labels that aren't bare. The rest are in `text`.
+  // Labels that aren't bare hand the row to the library. To quote it by row, its cells are held.
+  is_bare: Bool = true,
+  library: csv.Writer = csv_writer(),
   held: List<Text> = [],
 }
 
@@ -60,33 +62,40 @@ pub inline fn RowWriter.add_fraction(edit self, value: F64, places: Size) {
 }
 
 pub inline fn RowWriter.add_labels(edit self, labels: Labels) {
-  if labels.bare is some(joined) { @add_word(joined) } else { @hold(labels.cells) }
+  if labels.bare is some(joined) { @add_word(joined) } else { @hand_over(labels.cells) }
 }
 
 pub inline fn RowWriter.end_row(edit self) {
-  if @held.is_empty() { @text[@text.size - 1] = '\n' } else { @end_held_row() }
+  if @is_bare { @text[@text.size - 1] = '\n' } else { @end_quoted_row() }
   @row_start = @text.size
 }
 
-// Takes the row so far back out of the text, to be quoted, and then adds `more` to it. A bare cell
-// has no comma, so commas are enough to split it.
-fn RowWriter.hold(edit self, more: [Text]) {
-  if @text.size > @row_start {
-    for cell in @text[@row_start..@text.size - 1].split(',') { @held.push(cell.utf8_lossy()) }
-    @text.truncate(@row_start)
+// Moves the row's cells out of the text and to the library, and then adds `more`. A bare cell has
+// no comma, so commas are enough to split them.
+fn RowWriter.hand_over(edit self, more: [Text]) {
+  @is_bare = false
+  text = @text.take()
+  if text.size > @row_start {
+    bare = text[@row_start..text.size - 1].utf8() else panic("every cell is text")
+    for cell in bare.split(',') { @quote(cell) }
   }
 
-  @held.extend(more)
+  for cell in more { @quote(cell) }
+  @text = text
+  @text.truncate(@row_start)
 }
 
-fn RowWriter.end_held_row(edit self) {
-  @hold([])
-  var writer = csv_writer()
+fn RowWriter.quote(edit self, cell: Str) {
   match @quoting {
-    :by_row => writer.write_row(@held)
-    :by_cell => for cell in @held { writer.write_cell(cell) }
+    :by_row => @held.push(cell)
+    :by_cell => @library.write_cell(cell)
   }
+}
 
-  @text.extend(writer.take_text())
+fn RowWriter.end_quoted_row(edit self) {
+  @hand_over([])
+  if @quoting is :by_row { @library.write_row(@held) }
+  @text.extend(@library.take_text())
   @held.clear()
+  @is_bare = true
 }
