@@ -39,14 +39,15 @@ pub type Study {
   unlisted: List<Rejection> = [],
   // Each session has a visit, or else is counted as having no samples.
   pub readonly session_keys: ProofOnly<List<SessionKey>> = proof_only([]),
-  without_samples: ProofOnly<Int> = proof_only(0),
+  without_samples: ProofOnly<Count> = proof_only(Count { value: 0 }),
   // The line numbers that were given to kept.csv and rejected.csv.
   listed: ProofOnly<List<Line>> = proof_only([]),
 }
   // Kept and rejected samples add up exactly to the input.
   claim kept_in(@visits) + @rejected_count + @unlisted.size == @row_count
-  claim @session_keys.size == @visits.size + @without_samples, @without_samples >= 0
+  claim @session_keys.size == @visits.size + @without_samples.value
 
+spec data Count { value: Int }
 spec data Line { number: Int }
 
 pub spec fn Study.times_listed(self, line: Int) -> Int { times_among(@listed, line) }
@@ -70,7 +71,7 @@ pub spec fn are_distinct(sessions: [SessionKey]) -> Bool {
 pub spec fn Study.is_of(self, sessions: [Session], first_line: Int) -> Bool {
   @row_count == corpus.sample_count(sessions)
     and @session_keys == sessions.map(session => session.key())
-    and @without_samples == sessions.count(session => not session.has_samples())
+    and @without_samples.value == sessions.count(session => not session.has_samples())
     and every line: Size {
       @times_listed(line) + @times_unlisted(line - first_line)
         == times_filed(sessions, line - first_line)
@@ -185,7 +186,7 @@ pub fn Findings.of(
       visits,
       unlisted,
       session_keys: proof_only(sessions.map(session => session.key())),
-      without_samples: proof_only(sessions.count(session => not session.has_samples())),
+      without_samples: proof_only(Count { value: sessions.size - visits.size }),
       listed: proof_only(listed),
     },
   }
@@ -245,6 +246,7 @@ pub fn Study.add(edit self, take findings: Findings) {
   spec later = (old findings).study
   claim @row_count == old @row_count + later.row_count,
     @session_keys == old @session_keys + later.session_keys
+  claim @without_samples.value == old @without_samples.value + later.without_samples.value
   claim @listed == old @listed + later.listed, @unlisted == old @unlisted + later.unlisted
 
   Study {
@@ -264,6 +266,6 @@ pub fn Study.add(edit self, take findings: Findings) {
   for reason, count in by_reason { @by_reason[reason] += count }
   @unlisted.append(unlisted)
   @session_keys = proof_only(@session_keys + session_keys)
-  @without_samples = proof_only(@without_samples + without_samples)
+  @without_samples = proof_only(Count { value: @without_samples.value + without_samples.value })
   @listed = proof_only(@listed + listed)
 }
